@@ -1,0 +1,19 @@
+# Notes
+
+## Open questions about the spec
+- **Which rules for ties?** The spec names none. There are four: share the better position, share
+  the worse one, a fixed order, and "undecided". Goal difference, head-to-head records and play-offs
+  aren't modelled. "Undecided" stands in for them, since its verdicts hold however a tie is broken.
+- **Can a question stay open when the flow calculation applies?** Yes, in the middle of the table.
+  One flow settles who can come first, or last. Any other position also means choosing which rivals
+  to let past, which is NP-hard, so those choices are searched and count against the budget.
+
+## Rules that must always hold
+1. A position that I'm told I can reach comes with a result for every remaining contest. Each is a
+   result that its contest allows, and together they put me in exactly that position.
+2. If I'm told that I've clinched a place, no results can take it from me.
+3. If I'm told that I'm out, no results can get me in.
+4. When the budget runs out, I'm told that the question is open. I'm never given a guess.
+5. With enough budget, every question is settled.
+6. When every contest shares out a fixed total freely, who can still win is settled by a flow
+   calculation, without trying results one by one.
