@@ -1,0 +1,92 @@
+// The remaining contests, in numbers alone.
+//
+// A *seat* is one contestant's entry in one contest. Seats are numbered contest by contest, so a
+// result for every contest is one list of `awards`, with the points that each seat gets.
+
+// Which points a contest may award to its seats.
+pub type Rule =
+  // Any one of these lists.
+  | listed(List<List<Int>>)
+  // Any whole numbers that add up to this total, with none on the other side of zero.
+  | shared(Int)
+  // These prizes, one for each seat, in any order.
+  | ranked(List<Int>)
+
+// A contest has the seats `first..end`.
+pub data Contest { first: Size, end: Size, rule: Rule } where first <= end
+
+pub type Schedule {
+  // The contestant in each seat.
+  pub readonly owners: List<Size>,
+  pub readonly contests: List<Contest>,
+}
+
+pub fn Schedule.new() -> Schedule { Schedule { owners: [], contests: [] } }
+
+pub fn Schedule.add(edit self, entrants: [Size], take rule: Rule) {
+  first = @owners.size
+  @owners.extend(entrants)
+  @contests.push(Contest { first, end: @owners.size, rule })
+}
+
+pub spec fn Rule.allows(self, awards: [Int]) -> Bool {
+  match self {
+    :listed(outcomes) => any outcome in outcomes { outcome == awards }
+    :shared(total) => awards.sum() == total
+      and every award in awards { min(total, 0) <= award <= max(total, 0) }
+    :ranked(prizes) => is_permutation(awards, prizes)
+  }
+}
+
+// Whether the contests can really end with these awards.
+pub spec fn Schedule.allows(self, awards: [Int]) -> Bool {
+  awards.size == @owners.size and every contest in @contests {
+    contest.end <= awards.size and contest.rule.allows(awards[contest.first..contest.end])
+  }
+}
+
+fn Rule.accepts(self, awards: [Int]) -> Bool {
+  claim if result { @allows(awards) }
+
+  match self {
+    :listed(outcomes) => outcomes.any(outcome => outcome == awards)
+    :shared(total) =>
+      awards.all(award => min(total, 0) <= award <= max(total, 0)) and awards.sum() == total
+    :ranked(prizes) => awards.sorted() == prizes.sorted()
+  }
+}
+
+// Tests `allows` at run time.
+pub fn Schedule.accepts(self, awards: [Int]) -> Bool {
+  claim if result { @allows(awards) }
+
+  awards.size == @owners.size
+    and @contests.all(contest => contest.rule.accepts(awards[contest.first..contest.end]))
+}
+
+// The points that one contestant's seats are awarded.
+pub spec fn gained(owners: [Size], awards: [Int], contestant: Int) -> Int {
+  seat = min(owners.size, awards.size) - 1
+  if seat < 0 { return 0 }
+  gained(owners, awards[..seat], contestant)
+    + if owners[seat] == contestant { awards[seat] } else { 0 }
+}
+
+// Each contestant's points, after adding the awards to those that they start with.
+pub fn Schedule.totals(self, start: [Int], awards: [Int]) -> List<Int> {
+  require awards.size == @owners.size
+  claim result.size == start.size
+  claim every who in 0..start.size { result[who] == start[who] + gained(@owners, awards, who) }
+
+  var totals = copy start
+  for seat, award in awards {
+    invariant totals.size == start.size
+    invariant every who in 0..start.size {
+      totals[who] == start[who] + gained(@owners, awards[..seat], who)
+    }
+
+    totals[@owners[seat]] += award
+  }
+
+  totals
+}
