@@ -9,7 +9,7 @@ pub type Rule =
   | listed(List<List<Int>>)
   // Any whole numbers that add up to this total, with none on the other side of zero.
   | shared(Int)
-  // These prizes, one for each seat, in any order.
+  // These prizes, one for each seat, in any order. They are listed from the smallest up.
   | ranked(List<Int>)
 
 // A contest has the seats `first..end`.
