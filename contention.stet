@@ -2,9 +2,9 @@
 
 pub module
 
-part parts/contests, parts/problems
+part parts/contests, parts/problems, parts/examples
 
-import ./solver/schedule { Rule, Schedule }
+import ./solver/schedule { Rule, Schedule, gained }
 
 // A contestant, and the points that they have now.
 pub data Standing { name: Text, points: Int }

@@ -1,0 +1,91 @@
+// One way that a league can end, and the positions that it gives.
+
+part of contention
+
+// The awards give a result to every contest. If ties are undecided, the lower lot wins one.
+data Ending { awards: List<Int>, lots: List<Int> }
+
+spec fn League.allows(self, ending: Ending) -> Bool {
+  @schedule.allows(ending.awards) and ending.lots.size == @standings.size
+}
+
+spec fn League.is_ahead(self, ending: Ending, rival: Int, who: Int) -> Bool {
+  count = @standings.size
+  if not (0 <= rival < count and 0 <= who < count and ending.lots.size == count) { return false }
+
+  theirs = @standings[rival].points + gained(@schedule.owners, ending.awards, rival)
+  ours = @standings[who].points + gained(@schedule.owners, ending.awards, who)
+  if rival == who or theirs != ours { return theirs > ours }
+
+  match @ties {
+    :share_better => false
+    :share_worse => true
+    :first_listed => rival < who
+    :undecided => ending.lots[rival] < ending.lots[who]
+  }
+}
+
+// What a final position means, in every claim of this package.
+spec fn League.position(self, ending: Ending, who: Int) -> Int {
+  1 + range_list(0, @standings.size).count(rival => @is_ahead(ending, rival, who))
+}
+
+// A full set of results for the remaining contests.
+pub type Example { league: Frozen<League>, ending: Ending }
+  // Each result is one that its contest allows.
+  claim @league.allows(@ending)
+
+// A line of a final table.
+pub data Row { position: Int, name: Text, points: Int }
+
+// The outcome of each remaining contest, in the order that the contests were given.
+pub fn Example.outcomes(self) -> List<Outcome> {
+  List.filled_by(@league.remaining.size, index => {
+    seats = @league.schedule.contests[index]
+    @league.remaining[index].outcome(@ending.awards[seats.first..seats.end])
+  })
+}
+
+fn Contest.outcome(self, points: [Int]) -> Outcome {
+  if @scoring is :one_of(outcomes) {
+    return outcomes.first_where(outcome => outcome.points == points)
+      else panic("an example only has awards that its contests allow")
+  }
+
+  shares = List.filled_by(points.size, at => "{@entrants[at]} {points[at]}")
+  Outcome { label: "{@name}: {shares.join(", ")}", points }
+}
+
+// The final table, from the top down. If ties are undecided, it shows how this example breaks them.
+pub fn Example.final_table(self) -> List<Row> {
+  totals = @totals()
+  rows = List.filled_by(totals.size, who => {
+    Row { position: @position(totals, who), name: @league.standings[who].name, points: totals[who] }
+  })
+
+  rows.sorted_by(row => row.position)
+}
+
+fn Example.totals(self) -> List<Int> {
+  @league.schedule.totals(@league.standings.map(standing => standing.points), @ending.awards)
+}
+
+fn Example.position(self, totals: [Int], who: Size) -> Int {
+  var position = 1
+  for rival, total in totals {
+    wins_tie = @league.ties.favors(rival, who, is_lucky: @ending.lots[rival] < @ending.lots[who])
+    if total > totals[who] or (total == totals[who] and wins_tie) { position += 1 }
+  }
+
+  position
+}
+
+// Whether a rival counts as ahead of a contestant with whom they finish level.
+fn Ties.favors(self, rival: Size, who: Size, is_lucky: Bool) -> Bool {
+  rival != who and match self {
+    :share_better => false
+    :share_worse => true
+    :first_listed => rival < who
+    :undecided => is_lucky
+  }
+}
