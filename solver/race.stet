@@ -1,0 +1,31 @@
+// The one question that the solver answers: how few rivals can finish ahead of one contestant?
+
+import ./schedule { Schedule, gained }
+
+// A rival is *ahead* if they finish with more points than `who`, and otherwise they're *behind*.
+// The rule for ties is part of `start`, where a rival who would win a tie has an extra point.
+pub data Race { schedule: Schedule, start: List<Int>, who: Size } where who < start.size
+
+pub spec fn Race.total(self, awards: [Int], contestant: Int) -> Int {
+  (@start.get(contestant) else 0) + gained(@schedule.owners, awards, contestant)
+}
+
+pub spec fn Race.is_ahead(self, awards: [Int], rival: Int) -> Bool {
+  @total(awards, rival) > @total(awards, @who)
+}
+
+pub spec fn Race.ahead_count(self, awards: [Int]) -> Int {
+  range_list(0, @start.size).count(rival => @is_ahead(awards, rival))
+}
+
+// Whether the awards are possible, and leave no more than `quota` rivals ahead.
+pub spec fn Race.is_solved_by(self, awards: [Int], quota: Int) -> Bool {
+  @schedule.allows(awards) and @ahead_count(awards) <= quota
+}
+
+pub fn Race.totals(self, awards: [Int]) -> List<Int> { @schedule.totals(@start, awards) }
+
+pub fn Race.count_ahead(self, awards: [Int]) -> Int {
+  totals = @totals(awards)
+  totals.count(total => total > totals[@who])
+}

@@ -1,0 +1,41 @@
+import ./schedule { Schedule }
+
+// Contestant 0 has finished on 10 points. 1 plays 2, and 2 plays 3.
+fn chain(start: [Int]) -> Race {
+  var schedule = Schedule()
+  schedule.add([1, 2], :listed([[3, 0], [1, 1], [0, 3]]))
+  schedule.add([2, 3], :listed([[3, 0], [1, 1], [0, 3]]))
+  Race { schedule, start, who: 0 }
+}
+
+test "one forced result forces the next" {
+  race = chain([10, 10, 7, 0])
+  var region = Region.whole(race)
+  expect region.narrow(race, 0)
+  expect region.spans == [0, 3, 0, 3].map(award => Span { low: award, high: award })
+  expect race.count_ahead([0, 3, 0, 3]) == 0 and race.count_ahead([1, 1, 3, 0]) == 2
+}
+
+test "a region with nowhere for the points to go is empty, unless a rival may be ahead" {
+  race = chain([10, 10, 7, 8])
+  quota = each(0, 1)
+  var region = Region.whole(race)
+  expect region.narrow(race, quota) == (quota == 1)
+}
+
+test "a rival who's out of reach uses up the quota" {
+  race = chain([10, 10, 0, 11])
+  var region = Region.whole(race)
+  expect region.narrow(race, 2) and region.sides == [:behind, :either, :either, :ahead]
+  expect region.narrow(race, 1) and region.sides == [:behind, :behind, :behind, :ahead]
+  region.choose(Choice.at_most(0, 0).opposite())
+  expect not region.narrow(race, 1)
+}
+
+test "narrowing ends promptly on huge shared totals" {
+  var schedule = Schedule()
+  for _ in 0..2 { schedule.add([1, 2], :shared(1_000_000_000)) }
+  race = Race { schedule, start: [1_000_000_000, 0, 1], who: 0 }
+  var region = Region.whole(race)
+  expect region.narrow(race, 0)
+}

@@ -1,0 +1,96 @@
+// What each seat of a contest can still be awarded, given what's known about its other seats.
+
+import ./schedule { Rule }
+
+// An award from `low` to `high`, inclusive.
+pub data Span { low: Int, high: Int }
+
+pub fn Span.has(self, award: Int) -> Bool { @low <= award <= @high }
+
+pub fn Span.is_fixed(self) -> Bool { @low == @high }
+
+pub fn all_fit(spans: [Span], awards: [Int]) -> Bool {
+  every seat, span in spans { span.has(awards[seat]) }
+}
+
+// A span that has everything that the rule can award.
+pub fn widest(rule: Rule) -> Span {
+  match rule {
+    :listed(outcomes) => around(outcomes.flat_map(outcome => outcome))
+    :shared(total) => around([0, total])
+    :ranked(prizes) => around(prizes)
+  }
+}
+
+fn around(awards: [Int]) -> Span {
+  (some(low), some(high)) = (awards.min(), awards.max()) else panic("a contest awards something")
+  Span { low, high }
+}
+
+// Shrinks one contest's spans, without losing any result that the rule allows. Returns false if it
+// finds that no result fits them.
+pub fn tighten(rule: Rule, edit spans: [Span]) -> Bool {
+  match rule {
+    :listed(outcomes) => tighten_listed(outcomes, edit spans)
+    :shared(total) => tighten_shared(total, edit spans)
+    :ranked(prizes) => tighten_ranked(prizes, edit spans)
+  }
+}
+
+fn tighten_listed(outcomes: [List<Int>], edit spans: [Span]) -> Bool {
+  for seat in 0..spans.size {
+    var low = Int.max_value(), high = Int.min_value()
+    for outcome in outcomes {
+      if all_fit(spans, outcome) {
+        low = min(low, outcome[seat])
+        high = max(high, outcome[seat])
+      }
+    }
+
+    if low > high { return false }
+    spans[seat] = Span { low, high }
+  }
+
+  true
+}
+
+// A seat gets whatever the other seats leave.
+fn tighten_shared(total: Int, edit spans: [Span]) -> Bool {
+  unclaimed = total - spans.sum(span => span.low)
+  unused = spans.sum(span => span.high) - total
+  if unclaimed < 0 or unused < 0 { return false }
+
+  for seat in 0..spans.size {
+    Span { low, high } = spans[seat]
+    if low > high { return false }
+    spans[seat] = Span { low: max(low, high - unused), high: min(high, low + unclaimed) }
+  }
+
+  true
+}
+
+// A seat can't get a prize that other seats have used up.
+fn tighten_ranked(prizes: [Int], edit spans: [Span]) -> Bool {
+  var spare = copy prizes
+  for span in spans {
+    if span.is_fixed() { _ = spare.remove(spare.find(span.low) else return false) }
+  }
+
+  for seat in 0..spans.size {
+    span = spans[seat]
+    if span.is_fixed() { continue }
+
+    var low = Int.max_value(), high = Int.min_value()
+    for prize in spare {
+      if span.has(prize) {
+        low = min(low, prize)
+        high = max(high, prize)
+      }
+    }
+
+    if low > high { return false }
+    spans[seat] = Span { low, high }
+  }
+
+  true
+}
