@@ -1,0 +1,62 @@
+// A depth-first search for an ending that leaves no more than a quota of rivals ahead.
+//
+// The guide does the clever work, and nothing that it says is taken on trust. Bad advice can waste
+// steps, but can't make the answer wrong.
+
+import ./guide { advise }
+import ./race { Race }
+import ./region { Choice, Region }
+
+pub type Answer = found(List<Int>) | impossible | out_of_steps
+
+// A choice on the way to the current region. It's forced once its opposite has been ruled out.
+data Turn { choice: Choice, is_forced: Bool }
+
+type Visit = found(List<Int>) | dead_end | split(Choice)
+
+// Each region that's visited takes one of the steps.
+pub fn search(race: Race, quota: Int, edit steps: Int) -> Answer {
+  whole = Region.whole(race)
+  var path = List<Turn>()
+  while steps > 0 {
+    steps -= 1
+    match visit(race, quota, follow(whole, path)) {
+      :found(awards) => return :found(awards)
+      :split(choice) => path.push(Turn { choice, is_forced: false })
+      :dead_end => if not back_up(edit path) { return :impossible }
+    }
+  }
+
+  :out_of_steps
+}
+
+// Working each region out afresh keeps the memory of a deep search small.
+fn follow(whole: Region, path: [Turn]) -> Region {
+  var region = copy whole
+  for turn in path { region.choose(turn.choice) }
+  region
+}
+
+fn visit(race: Race, quota: Int, take region: Region) -> Visit {
+  if not region.narrow(race, quota) { return :dead_end }
+
+  if region.spans.all(span => span.is_fixed()) {
+    awards = region.spans.map(span => span.low)
+    return if solves(race, quota, awards) { :found(awards) } else { :dead_end }
+  }
+
+  :split(advise(region))
+}
+
+fn solves(race: Race, quota: Int, awards: [Int]) -> Bool {
+  race.schedule.accepts(awards) and race.count_ahead(awards) <= quota
+}
+
+// Takes the other half of the latest split that has one left. Returns false if none has.
+fn back_up(edit path: List<Turn>) -> Bool {
+  last = path.find_last_where(turn => not turn.is_forced) else return false
+  choice = path[last].choice.opposite()
+  path.truncate(last)
+  path.push(Turn { choice, is_forced: true })
+  true
+}

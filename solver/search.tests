@@ -1,0 +1,28 @@
+import ./schedule { Schedule }
+
+// Contestant 0 has finished on `lead` points, and three others on 0 have yet to play each other.
+fn triangle(lead: Int) -> Race {
+  var schedule = Schedule()
+  for home in 1..=3 {
+    schedule.add([home, home % 3 + 1], :listed([[3, 0], [1, 1], [0, 3]]))
+  }
+
+  Race { schedule, start: [lead, 0, 0, 0], who: 0 }
+}
+
+fn answer(lead: Int, quota: Int, budget: Int) -> Answer {
+  var steps = budget
+  search(triangle(lead), quota, edit steps)
+}
+
+test answer {
+  2, 0, 100 => :found([1, 1, 1, 1, 1, 1])
+  1, 0, 100 => :impossible
+  0, 1, 100 => :impossible
+  0, 1, 0   => :out_of_steps
+}
+
+test "a quota can be met by giving one rival all that they can win" {
+  :found(awards) = answer(1, 1, 100) else panic("one can win twice while the others draw")
+  expect triangle(1).totals(awards).sorted() == [1, 1, 1, 6]
+}
