@@ -2,8 +2,10 @@
 
 pub module
 
-part parts/contests, parts/problems, parts/examples
+part parts/contests, parts/problems, parts/examples, parts/prospects
 
+import ./solver/extremes { Finding, fewest_ahead, most_ahead }
+import ./solver/race { Race }
 import ./solver/schedule { Rule, Schedule, gained }
 
 // A contestant, and the points that they have now.
@@ -44,4 +46,20 @@ pub fn League.new(standings: [Standing], remaining: [Contest], ties: Ties) -> Le
   }
 
   League { standings, remaining, ties, schedule }
+}
+
+// A budget is the number of search steps for each contestant's best position, and the same again
+// for their worst. It counts work and not time, so the same question always gets the same answer.
+pub const default_budget = 10_000
+
+// What's still possible for each contestant, in the order of the standings.
+pub fn League.prospects(self, budget: Size = default_budget) -> List<Prospect> {
+  league = Frozen.of(self)
+  List.filled_by(@standings.size, who => Prospect.find(league, who, budget))
+}
+
+// What's still possible for one contestant, or none if the name isn't in the standings.
+pub fn League.prospect(self, name: Str, budget: Size = default_budget) -> Prospect? {
+  who = try @standings.find_where(standing => standing.name == name)
+  Prospect.find(Frozen.of(self), who, budget)
 }

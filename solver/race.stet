@@ -29,3 +29,9 @@ pub fn Race.count_ahead(self, awards: [Int]) -> Int {
   totals = @totals(awards)
   totals.count(total => total > totals[@who])
 }
+
+// The race in which negated awards put just those rivals ahead who are behind in this one.
+pub fn Race.mirrored(self) -> Race {
+  start = List.filled_by(@start.size, contestant => Int(contestant != @who) - @start[contestant])
+  Race { schedule: @schedule.mirrored(), start, who: @who }
+}

@@ -90,3 +90,19 @@ pub fn Schedule.totals(self, start: [Int], awards: [Int]) -> List<Int> {
 
   totals
 }
+
+pub fn negated(awards: [Int]) -> List<Int> { awards.map(award => -award) }
+
+// The same contests with every award negated, which turns the table upside down.
+pub fn Schedule.mirrored(self) -> Schedule {
+  contests = @contests.map(contest => Contest { ..contest, rule: contest.rule.mirrored() })
+  Schedule { owners: @owners, contests }
+}
+
+fn Rule.mirrored(self) -> Rule {
+  match self {
+    :listed(outcomes) => :listed(outcomes.map(outcome => negated(outcome)))
+    :shared(total) => :shared(-total)
+    :ranked(prizes) => :ranked(negated(prizes).sorted())
+  }
+}

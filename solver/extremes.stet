@@ -1,0 +1,75 @@
+// Finds the fewest, or the most, rivals who can finish ahead, as closely as a budget allows.
+
+import ./race { Race }
+import ./schedule { Rule, negated }
+import ./search { search }
+
+// The awards are the most extreme ending that was found, and leave `reached` rivals ahead. No
+// ending goes past `bound`. The question is settled when the two are equal.
+pub data Finding { awards: List<Int>, reached: Int, bound: Int }
+
+pub fn most_ahead(race: Race, budget: Size) -> Finding {
+  mirror = fewest_ahead(race.mirrored(), budget)
+  rivals = race.start.size - 1
+  Finding {
+    awards: negated(mirror.awards),
+    reached: rivals - mirror.reached,
+    bound: rivals - mirror.bound,
+  }
+}
+
+// One hard quota mustn't take the whole budget while easier ones could narrow the answer. So each
+// search gets an allowance of steps, which grows only when neither end of the gap can move.
+pub fn fewest_ahead(race: Race, budget: Size) -> Finding {
+  awards = race.schedule.contests.flat_map(
+    contest => any_result(contest.rule, contest.end - contest.first)
+  )
+  if not race.schedule.accepts(awards) { panic("every contest has a result") }
+
+  var finding = Finding { awards, reached: race.count_ahead(awards), bound: 0 }
+  var steps_left: Int = budget, allowance = 1, too_hard = List<Int>()
+  while finding.bound < finding.reached and steps_left > 0 {
+    quota = finding.next_quota(too_hard) else {
+      allowance *= 4
+      too_hard.clear()
+      continue
+    }
+
+    var steps = min(allowance, steps_left)
+    steps_left -= steps
+    match search(race, quota, edit steps) {
+      :found(better) => finding = Finding {
+        awards: better,
+        reached: race.count_ahead(better),
+        bound: finding.bound,
+      }
+      :impossible => finding.bound = quota + 1
+      :out_of_steps => too_hard.push(quota)
+    }
+
+    steps_left += steps
+  }
+
+  finding
+}
+
+// First place is always asked about first. After that, this bisects the quotas below all those
+// that were too hard, and then the quotas above them.
+fn Finding.next_quota(self, too_hard: [Int]) -> Int? {
+  if @bound == 0 and not too_hard.has(0) { return 0 }
+
+  in_gap = too_hard.filter(quota => @bound <= quota < @reached)
+  lowest = in_gap.min() else @reached
+  if @bound < lowest { return (@bound + lowest) / 2 }
+
+  highest = try in_gap.max()
+  if highest + 1 < @reached { (highest + 1 + @reached) / 2 } else { none }
+}
+
+fn any_result(rule: Rule, seats: Size) -> List<Int> {
+  match rule {
+    :listed(outcomes) => outcomes[0]
+    :shared(total) => List.filled_by(seats, seat => if seat == 0 { total } else { 0 })
+    :ranked(prizes) => prizes
+  }
+}

@@ -1,0 +1,159 @@
+// Compares the package with a model that plays out every ending of a small league.
+import contention { Contest, Extreme, League, Outcome, Scoring, Standing, Ties, game }
+import random { Rng }
+
+// Every list of points that a contest can award.
+fn results_of(contest: Contest) -> List<List<Int>> {
+  count = contest.entrants.size
+  match contest.scoring {
+    :one_of(outcomes) => outcomes.map(outcome => outcome.points)
+    :shared(total) =>
+      all_lists(count, min(total, 0), max(total, 0)).filter(shares => shares.sum() == total)
+    :ranked(prizes) => all_lists(count, 0, count - 1)
+      .filter(places => Set.of(places).size == count)
+      .map(places => places.map(place => if place < prizes.size { prizes[place] } else { 0 }))
+  }
+}
+
+fn all_lists(size: Int, low: Int, high: Int) -> List<List<Int>> {
+  var lists: List<List<Int>> = [[]]
+  for _ in 0..size {
+    lists = lists.flat_map(list => List.filled_by(high - low + 1, at => list + [low + at]))
+  }
+
+  lists
+}
+
+fn after(league: League, totals: [Int], contest: Contest, points: [Int]) -> List<Int> {
+  List.filled_by(totals.size, who => {
+    totals[who]
+      + if contest.entrants.find(league.standings[who].name) is some(at) { points[at] } else { 0 }
+  })
+}
+
+fn all_final_totals(league: League) -> List<List<Int>> {
+  var tables: List<List<Int>> = [league.standings.map(standing => standing.points)]
+  for contest in league.remaining {
+    results = results_of(contest)
+    next = tables.flat_map(totals => results.map(points => after(league, totals, contest, points)))
+    tables = Set.of(next).keys()
+  }
+
+  tables
+}
+
+// The best and worst position that these final points can mean.
+fn places(ties: Ties, totals: [Int], who: Int) -> (Int, Int) {
+  top = 1 + totals.count(total => total > totals[who])
+  bottom = totals.count(total => total >= totals[who])
+  in_order = top + totals[..who].count(total => total == totals[who])
+  match ties {
+    :share_better => (top, top)
+    :share_worse => (bottom, bottom)
+    :first_listed => (in_order, in_order)
+    :undecided => (top, bottom)
+  }
+}
+
+// Adds up an example's outcomes, and expects them to give its table and its position.
+fn replay(league: League, who: Int, extreme: Extreme) {
+  outcomes = extreme.example.outcomes()
+  expect outcomes.size == league.remaining.size
+  var totals = league.standings.map(standing => standing.points)
+  for at, contest in league.remaining {
+    expect results_of(contest).has(outcomes[at].points)
+    if contest.scoring is :one_of(listed) { expect listed.has(outcomes[at]) }
+    totals = after(league, totals, contest, outcomes[at].points)
+  }
+
+  rows = extreme.example.final_table()
+  expect rows.size == totals.size and rows.map(row => row.position).is_sorted()
+  if league.ties is :undecided {
+    expect every at, row in rows { row.position == at + 1 }
+  }
+
+  for number, standing in league.standings {
+    row = rows.first_where(line => line.name == standing.name) else panic("everyone has a row")
+    (top, bottom) = places(league.ties, totals, number)
+    expect row.points == totals[number] and top <= row.position <= bottom
+    if number == who { expect row.position == extreme.reached }
+  }
+}
+
+fn compare(league: League, budget: Size, must_settle: Bool) {
+  tables = all_final_totals(league)
+  prospects = league.prospects(budget)
+  expect prospects.map(prospect => prospect.name) == league.standings.map(standing => standing.name)
+  for who, prospect in prospects {
+    best = tables.map(totals => places(league.ties, totals, who).0).min() else panic("no ending")
+    worst = tables.map(totals => places(league.ties, totals, who).1).max() else panic("no ending")
+    expect 1 <= prospect.best.bound <= best <= prospect.best.reached
+    expect prospect.worst.reached <= worst <= prospect.worst.bound <= prospects.size
+    if must_settle {
+      expect prospect.best.position() == best and prospect.worst.position() == worst
+    }
+
+    replay(league, who, prospect.best)
+    replay(league, who, prospect.worst)
+  }
+}
+
+type Sport = football | win_or_lose | chess | quiz | judged | odd_outcomes
+
+fn random_contest(edit rng: Rng, names: [Text], sport: Sport) -> Contest {
+  entrants = rng.sample(names, rng.between(1, 4))
+  pair = rng.sample(names, 2)
+  scoring: Scoring = match sport {
+    :football => return game(pair[0], pair[1], win: 3, draw: 1)
+    :win_or_lose => return game(pair[0], pair[1], win: 2)
+    :chess => return game(pair[0], pair[1], win: 2, draw: 1)
+    :quiz => :shared(rng.between(-2, 4))
+    :judged => :ranked(List.filled_by(rng.between(0, 4), _ => rng.between(-1, 5)))
+    :odd_outcomes => :one_of(List.filled_by(rng.between(1, 4), at => {
+      Outcome {
+        label: "outcome {at}",
+        points: List.filled_by(entrants.size, _ => rng.between(-3, 5)),
+      }
+    }))
+  }
+
+  Contest { name: sport.name, entrants, scoring }
+}
+
+// Each league mixes one to three sports, and its points are close enough for ties to be common.
+fn random_league(seed: u32, ties: Ties) -> League {
+  var rng = random.new(seed)
+  names = List.filled_by(rng.between(2, 6), number => "team {number}")
+  spread = rng.between(1, 8)
+  standings = names.map(name => Standing { name, points: rng.between(-1, spread) })
+  sports = rng.sample(Sport.all, rng.between(1, 3))
+  longest = if sports.has(:quiz) or sports.has(:judged) { 4 } else { 8 }
+  remaining = List.filled_by(rng.between(0, longest), _ => {
+    sport = sports[rng.below(sports.size)]
+    random_contest(edit rng, names, sport)
+  })
+
+  League(standings, remaining, ties)
+}
+
+test "with enough budget, every extreme is the model's" (seed: u32, ties: Ties) {
+  compare(random_league(seed, ties), 1_000_000, must_settle: true)
+}
+
+test "with too little budget, nothing false is said" (seed: u32, ties: Ties, budget: u8) {
+  compare(random_league(seed, ties), budget % 8, must_settle: false)
+}
+
+test "a fixed batch of leagues agrees with the model" {
+  set_time_limit(120s)
+  for seed in 0..1000 {
+    compare(random_league(u32(seed), Ties.all[seed % 4]), 1_000_000, must_settle: true)
+  }
+}
+
+test "a league of nobody, or of one, has nothing to settle" {
+  ties = each(Ties.all)
+  compare(League([], [], ties), 0, must_settle: true)
+  solo = Contest { name: "solo", entrants: ["Ann"], scoring: :shared(3) }
+  compare(League([Standing { name: "Ann", points: 0 }], [solo], ties), 0, must_settle: true)
+}
