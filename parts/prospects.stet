@@ -55,3 +55,47 @@ fn Extreme.of(league: Frozen<League>, who: Size, finding: Finding, is_lucky: Boo
   example = Example { league, ending: Ending { awards: finding.awards, lots } }
   Extreme { reached: finding.reached + 1, bound: finding.bound + 1, example }
 }
+
+// Whether a contestant will finish in the top so many places.
+pub type Verdict =
+  // They will, whatever happens.
+  | clinched
+  // They won't, whatever happens.
+  | eliminated
+  // They do in their best example, and don't in their worst.
+  | in_contention
+  // The budget ran out before any of those was shown.
+  | still_open
+
+// With `top: 1` this is about winning. To ask who's safe when the last 3 of 20 go down, use 17.
+pub fn Prospect.verdict(self, top: Int) -> Verdict {
+  if @worst.bound <= top { return :clinched }
+  if @best.bound > top { return :eliminated }
+  if @best.reached <= top < @worst.reached { :in_contention } else { :still_open }
+}
+
+// The names of the contestants who have each verdict.
+pub data Verdicts {
+  clinched: List<Text>,
+  eliminated: List<Text>,
+  in_contention: List<Text>,
+  still_open: List<Text>,
+}
+
+// Who has clinched a place in the top so many, and who is out.
+pub fn verdicts(prospects: [Prospect], top: Int) -> Verdicts {
+  Verdicts {
+    clinched: names_with(prospects, top, :clinched),
+    eliminated: names_with(prospects, top, :eliminated),
+    in_contention: names_with(prospects, top, :in_contention),
+    still_open: names_with(prospects, top, :still_open),
+  }
+}
+
+fn names_with(prospects: [Prospect], top: Int, verdict: Verdict) -> List<Text> {
+  prospects.filter_map(prospect => if prospect.verdict(top) == verdict {
+    some(prospect.name)
+  } else {
+    none
+  })
+}

@@ -1,5 +1,5 @@
 // Compares the package with a model that plays out every ending of a small league.
-import contention { Contest, Extreme, League, Outcome, Scoring, Standing, Ties, game }
+import contention { Contest, Extreme, League, Outcome, Scoring, Standing, Ties, Verdict, game }
 import random { Rng }
 
 // Every list of points that a contest can award.
@@ -95,6 +95,18 @@ fn compare(league: League, budget: Size, must_settle: Bool) {
 
     replay(league, who, prospect.best)
     replay(league, who, prospect.worst)
+    for top in 0..=prospects.size + 1 {
+      truth: Verdict = if worst <= top {
+        :clinched
+      } else if best > top {
+        :eliminated
+      } else {
+        :in_contention
+      }
+
+      verdict = prospect.verdict(top)
+      expect verdict == truth or (verdict is :still_open and not must_settle)
+    }
   }
 }
 

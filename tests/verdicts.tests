@@ -1,0 +1,46 @@
+// Cases that are small enough to work out by hand.
+import contention { League, Standing, Ties, Verdicts, game, verdicts }
+
+// Bo can draw level with Ann by beating her. Cy or Di can draw level with Bo, but not with Ann.
+fn last_round(ties: Ties) -> League {
+  standings = [("Ann", 12), ("Bo", 9), ("Cy", 6), ("Di", 6), ("Ed", 0)].map(
+    ((name, points)) => Standing { name, points }
+  )
+  League(standings, [game("Ann", "Bo", win: 3, draw: 1), game("Cy", "Di", win: 3, draw: 1)], ties)
+}
+
+fn ranges(ties: Ties) -> Text {
+  last_round(ties).prospects().map(prospect => "{prospect.best}-{prospect.worst}").join(" ")
+}
+
+test ranges {
+  :share_better => "1-1 1-2 2-4 2-4 5-5"
+  :share_worse  => "1-2 2-3 3-4 3-4 5-5"
+  :first_listed => "1-1 2-2 3-4 3-4 5-5"
+  :undecided    => "1-2 1-3 2-4 2-4 5-5"
+}
+
+test "who has clinched a place in the top two, and who is out" {
+  expect verdicts(last_round(:undecided).prospects(), top: 2) == Verdicts {
+    clinched: ["Ann"],
+    eliminated: ["Ed"],
+    in_contention: ["Bo", "Cy", "Di"],
+    still_open: [],
+  }
+}
+
+test "with no budget, nobody is called safe or out" {
+  prospects = last_round(:undecided).prospects(budget: 0)
+  title = verdicts(prospects, top: 1)
+  expect title.clinched.is_empty() and title.eliminated.is_empty() and title.still_open.has("Ed")
+  expect prospects[4].best.position() is none
+  expect "{prospects[4].best}" == "1 to 5 (still open)"
+}
+
+test "one contestant can be asked about by name" {
+  league = last_round(:undecided)
+  bo = league.prospect("Bo") else panic("Bo is in the standings")
+  expect bo.best.example.outcomes()[0].label == "Bo beats Ann"
+  expect bo.best.example.final_table()[0].name == "Bo"
+  expect league.prospect("Flo") is none
+}
