@@ -43,10 +43,17 @@ pub fn Region.choose(edit self, choice: Choice) {
   }
 }
 
+// The most points that `who` can finish with.
+pub fn Region.ceiling(self, race: Race) -> Int {
+  race.totals(@spans.map(span => span.high))[race.who]
+}
+
+pub fn Region.ahead_count(self) -> Int { @sides.count(side => side is :ahead) }
+
 // How many points each contestant can gain, above the least that they must, and still be behind if
 // `who` gains all that they can.
-pub fn Region.rooms(self, race: Race) -> List<Int> {
-  ceiling = race.totals(@spans.map(span => span.high))[race.who]
+fn Region.rooms(self, race: Race) -> List<Int> {
+  ceiling = @ceiling(race)
   race.totals(@spans.map(span => span.low)).map(floor => ceiling - floor)
 }
 
@@ -84,7 +91,7 @@ fn Region.place_rivals(edit self, rooms: [Int], quota: Int) -> Bool {
     @sides[rival] = :ahead
   }
 
-  ahead = @sides.count(side => side is :ahead)
+  ahead = @ahead_count()
   if ahead == quota {
     @sides = @sides.map(side => if side is :ahead { Side.ahead } else { :behind })
   }

@@ -1,0 +1,181 @@
+// The counting argument that rules out a whole region at once: the contests have to hand out more
+// points than the contestants can hold.
+//
+// Each contestant's points are counted with a weight. With weights of 0 and 1, this is the familiar
+// "these teams still have to play each other, so one of them will pass you". The argument is sound
+// for any weights and any scale, so it doesn't matter where they come from.
+
+import ./race { Race }
+import ./region { Region }
+import ./schedule { Rule }
+import ./spans { Span, all_fit }
+
+// Counts an award as `up / down` of itself, rounded down. That shows, for one, that room for 5
+// points only holds two wins of 2.
+pub data Scale { up: Size, down: Int } where down >= 1
+
+pub const unscaled = Scale { up: 1, down: 1 }
+
+pub fn Scale.apply(self, award: Int) -> Int { (@up * award).floor_div(@down) }
+
+// The most scaled points that a contestant can gain, on each side of `who`.
+pub data Hold { if_behind: Int, if_ahead: Int }
+
+pub fn holds(race: Race, region: Region, scale: Scale) -> List<Hold> {
+  ceiling = region.ceiling(race)
+  highs = region.spans.map(span => scale.apply(span.high))
+  most = race.schedule.totals(List.filled(race.start.size, 0), highs)
+  List.filled_by(most.size, rival => {
+    Hold { if_behind: scale.apply(ceiling - race.start[rival]), if_ahead: most[rival] }
+  })
+}
+
+// If this is true, no ending in the region leaves at most `quota` rivals ahead.
+pub fn is_overloaded(
+  race: Race,
+  quota: Int,
+  region: Region,
+  scale: Scale,
+  weights: [Size],
+) -> Bool {
+  least_load(race, region, scale, weights) > capacity(race, quota, region, scale, weights)
+}
+
+// The most weighted points that the contestants can hold between them. Each one who's ahead pays a
+// toll, and the tolls for a full quota are paid back, so any toll gives a true limit.
+fn capacity(race: Race, quota: Int, region: Region, scale: Scale, weights: [Size]) -> i128 {
+  limits = holds(race, region, scale)
+  toll = max(best_toll(quota, region, limits, weights), 0)
+  var total = toll * quota
+  for rival, limit in limits {
+    if_behind = i128(weights[rival]) * limit.if_behind
+    if_ahead = i128(weights[rival]) * limit.if_ahead - toll
+    total += match region.sides[rival] {
+      :behind => if_behind
+      :ahead => if_ahead
+      :either => max(if_behind, if_ahead)
+    }
+  }
+
+  total
+}
+
+// The limit is tightest when going ahead is worth the toll to just as many as the quota allows.
+fn best_toll(quota: Int, region: Region, limits: [Hold], weights: [Size]) -> i128 {
+  var gains = List<i128>()
+  for rival, limit in limits {
+    if region.sides[rival] is :either {
+      gains.push(i128(weights[rival]) * (limit.if_ahead - limit.if_behind))
+    }
+  }
+
+  gains.sort()
+  spare = quota - region.ahead_count()
+  if spare < gains.size { gains[gains.size - 1 - spare] } else { 0 }
+}
+
+// The fewest weighted points that the contests can hand out.
+fn least_load(race: Race, region: Region, scale: Scale, weights: [Size]) -> i128 {
+  seat_weights = race.schedule.owners.map(owner => weights[owner])
+  var total: i128 = 0
+  for contest in race.schedule.contests {
+    (first, end) = (contest.first, contest.end)
+    total += least_of(contest.rule, region.spans[first..end], scale, seat_weights[first..end])
+  }
+
+  total
+}
+
+fn least_of(rule: Rule, spans: [Span], scale: Scale, weights: [Size]) -> i128 {
+  match rule {
+    :listed(outcomes) => least_listed(outcomes, spans, scale, weights)
+    :shared(total) if scale == unscaled => least_shared(total, spans, weights)
+    // Shares that are rounded down have no fixed total, so only their low ends can be counted.
+    :shared(_) => load(spans.map(span => span.low), scale, weights)
+    :ranked(prizes) => least_ranked(prizes, spans, scale, weights)
+  }
+}
+
+fn load(awards: [Int], scale: Scale, weights: [Size]) -> i128 {
+  var total: i128 = 0
+  for seat, award in awards { total += i128(weights[seat]) * scale.apply(award) }
+  total
+}
+
+fn least_listed(outcomes: [List<Int>], spans: [Span], scale: Scale, weights: [Size]) -> i128 {
+  var least = load_ceiling
+  for outcome in outcomes {
+    if all_fit(spans, outcome) { least = min(least, load(outcome, scale, weights)) }
+  }
+
+  least
+}
+
+// Stands for the least of no loads. It's more than any real load, and many can still be added up.
+const load_ceiling: i128 = 1 << 100
+
+// Every point is charged one price, and then each seat makes up the difference from its own weight
+// as cheaply as it can. Any price gives a true limit.
+fn least_shared(total: Int, spans: [Span], weights: [Size]) -> i128 {
+  unclaimed = total - spans.sum(span => span.low)
+  price = marginal_weight(lightest_first(spans, weights), unclaimed, span => span.high - span.low)
+  var least = i128(price) * total
+  for seat, span in spans {
+    extra = i128(weights[seat]) - price
+    least += extra * if extra >= 0 { span.low } else { span.high }
+  }
+
+  least
+}
+
+// The same, with a price for each prize.
+fn least_ranked(prizes: [Int], spans: [Span], scale: Scale, weights: [Size]) -> i128 {
+  prices = prize_prices(prizes, spans, scale, weights)
+  var least: i128 = 0
+  for prize in prizes { least += prices[prize] }
+  for seat, span in spans {
+    var cheapest = load_ceiling
+    for prize, price in prices {
+      if span.has(prize) {
+        cheapest = min(cheapest, i128(weights[seat]) * scale.apply(prize) - price)
+      }
+    }
+
+    least += cheapest
+  }
+
+  least
+}
+
+// Each step up from one prize to the next is priced by the last seat that has to take it.
+fn prize_prices(prizes: [Int], spans: [Span], scale: Scale, weights: [Size]) -> Map<Int, i128> {
+  seats = lightest_first(spans, weights)
+  var prices = Map<Int, i128>(), price: i128 = 0
+  for at, prize in prizes {
+    if at > 0 and prize > prizes[at - 1] {
+      unclaimed = prizes.size - at - spans.count(span => span.low >= prize)
+      weight = marginal_weight(seats, unclaimed, span => Int(span.low < prize <= span.high))
+      price += i128(weight) * (scale.apply(prize) - scale.apply(prizes[at - 1]))
+    }
+
+    prices[prize] = price
+  }
+
+  prices
+}
+
+fn lightest_first(spans: [Span], weights: [Size]) -> List<(Size, Span)> {
+  List.filled_by(spans.size, seat => (weights[seat], spans[seat])).sorted_by(seat => seat.0)
+}
+
+// If the seats take what they can of an amount in turn, this is the weight of the one that ends it.
+fn marginal_weight(seats: [(Size, Span)], amount: Int, takes: fn(Span) -> Int) -> Size {
+  var left = amount, marginal: Size = 0
+  for (weight, span) in seats {
+    if left <= 0 { break }
+    left -= takes(span)
+    marginal = weight
+  }
+
+  marginal
+}
