@@ -1,12 +1,37 @@
-// Suggests what the search should do with a region.
+// Suggests what the search should do with a region that its flows haven't ruled out.
 
+import ./flow { Flow }
+import ./race { Race }
 import ./region { Choice, Region }
 
-// The region has to have a seat whose award isn't fixed.
-pub fn advise(region: Region) -> Choice {
-  if region.sides.find(:either) is some(rival) { return :behind(rival) }
+// An ending to try, and how to split the region if that isn't good enough.
+pub data Advice { awards: List<Int>, split: Choice }
 
-  seat = region.spans.find_where(span => not span.is_fixed()) else panic("a seat is open")
+// The region has to have a seat whose award isn't fixed.
+pub fn advise(race: Race, region: Region, flows: [Flow]) -> Advice {
+  awards = flows[0].rounded(race, region)
+  Advice { split: choose_split(race, region, flows, awards), awards }
+}
+
+// Who's ahead is decided before any result is. When the flow is exact, that's all that it takes.
+fn choose_split(race: Race, region: Region, flows: [Flow], awards: [Int]) -> Choice {
+  for flow in reverse flows {
+    if flow.overflowing.first() is some(rival) { return :ahead(rival) }
+  }
+
+  totals = race.totals(awards)
+  for rival, total in totals {
+    if total > totals[race.who] and region.sides[rival] is :either { return :ahead(rival) }
+  }
+
+  open_seats =
+    List.filled_by(awards.size, seat => seat).filter(seat => not region.spans[seat].is_fixed())
+  worst = open_seats.max_by(seat => {
+    owner = race.schedule.owners[seat]
+    (region.sides[owner] is :behind, totals[owner])
+  })
+
+  seat = worst else panic("a seat is open")
   span = region.spans[seat]
   :at_most(seat, (span.low + span.high).floor_div(2))
 }

@@ -63,13 +63,11 @@ const max_rounds = 8
 
 // Drops endings that can't leave at most `quota` rivals ahead. Returns false if none can.
 pub fn Region.narrow(edit self, race: Race, quota: Int) -> Bool {
-  if not @follow_rules(race) { return false }
-
-  for _ in 0..max_rounds {
+  for round in 1..=max_rounds {
+    if not @follow_rules(race) { return false }
     rooms = @rooms(race)
     if not @place_rivals(rooms, quota) { return false }
-    if not @hold_back(race, rooms) { break }
-    if not @follow_rules(race) { return false }
+    if round == max_rounds or not @hold_back(race, rooms) { break }
   }
 
   true

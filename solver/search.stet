@@ -1,9 +1,11 @@
 // A depth-first search for an ending that leaves no more than a quota of rivals ahead.
 //
-// The guide does the clever work, and nothing that it says is taken on trust. Bad advice can waste
-// steps, but can't make the answer wrong.
+// The flows and the guide do the clever work, and nothing that they say is taken on trust. Bad
+// advice can waste steps, but can't make the answer wrong.
 
+import ./flow { Flow, pour, useful_scales }
 import ./guide { advise }
+import ./overload { Scale, is_overloaded }
 import ./race { Race }
 import ./region { Choice, Region }
 
@@ -17,10 +19,11 @@ type Visit = found(List<Int>) | dead_end | split(Choice)
 // Each region that's visited takes one of the steps.
 pub fn search(race: Race, quota: Int, edit steps: Int) -> Answer {
   whole = Region.whole(race)
+  scales = useful_scales(race.schedule)
   var path = List<Turn>()
   while steps > 0 {
     steps -= 1
-    match visit(race, quota, follow(whole, path)) {
+    match visit(race, quota, follow(whole, path), scales) {
       :found(awards) => return :found(awards)
       :split(choice) => path.push(Turn { choice, is_forced: false })
       :dead_end => if not back_up(edit path) { return :impossible }
@@ -37,7 +40,7 @@ fn follow(whole: Region, path: [Turn]) -> Region {
   region
 }
 
-fn visit(race: Race, quota: Int, take region: Region) -> Visit {
+fn visit(race: Race, quota: Int, take region: Region, scales: [Scale]) -> Visit {
   if not region.narrow(race, quota) { return :dead_end }
 
   if region.spans.all(span => span.is_fixed()) {
@@ -45,7 +48,18 @@ fn visit(race: Race, quota: Int, take region: Region) -> Visit {
     return if solves(race, quota, awards) { :found(awards) } else { :dead_end }
   }
 
-  :split(advise(region))
+  var flows = List<Flow>()
+  for scale in scales {
+    flow = pour(race, region, scale)
+    if flow.weights is some(weights) and is_overloaded(race, quota, region, scale, weights) {
+      return :dead_end
+    }
+
+    flows.push(flow)
+  }
+
+  advice = advise(race, region, flows)
+  if solves(race, quota, advice.awards) { :found(advice.awards) } else { :split(advice.split) }
 }
 
 fn solves(race: Race, quota: Int, awards: [Int]) -> Bool {

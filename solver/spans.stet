@@ -33,7 +33,7 @@ pub fn tighten(rule: Rule, edit spans: [Span]) -> Bool {
   match rule {
     :listed(outcomes) => tighten_listed(outcomes, edit spans)
     :shared(total) => tighten_shared(total, edit spans)
-    :ranked(prizes) => tighten_ranked(prizes, edit spans)
+    :ranked(prizes) => tighten_ranked(prizes, edit spans) and has_takers(prizes, spans)
   }
 }
 
@@ -90,6 +90,19 @@ fn tighten_ranked(prizes: [Int], edit spans: [Span]) -> Bool {
 
     if low > high { return false }
     spans[seat] = Span { low, high }
+  }
+
+  true
+}
+
+// For each prize, there are enough that good for the seats that need one, and enough seats that can
+// take those.
+fn has_takers(prizes: [Int], spans: [Span]) -> Bool {
+  for at, prize in prizes {
+    if at > 0 and prize == prizes[at - 1] { continue }
+    as_good = prizes.count(other => other >= prize)
+    if spans.count(span => span.low >= prize) > as_good { return false }
+    if spans.count(span => span.high >= prize) < as_good { return false }
   }
 
   true

@@ -22,5 +22,6 @@ test "a prize is only awarded as often as it's listed" {
   race = Rule.ranked([0, 0, 5, 9])
   expect tightened(race, [(9, 9), (0, 0), (0, 9), (0, 8)]) == [(9, 9), (0, 0), (0, 5), (0, 5)]
   expect tightened(race, [(9, 9), (9, 9), (0, 9), (0, 9)]) is none
+  expect tightened(race, [(5, 9), (5, 9), (5, 9), (0, 9)]) is none
   expect tightened(race, [(1, 4), (0, 9), (0, 9), (0, 9)]) is none
 }

@@ -1,0 +1,190 @@
+// The flow calculation. It treats each contest as a pool of points that its entrants may split in
+// any way, and pours those into the contestants so that as few as possible overflow.
+//
+// That's exact for a contest that shares out a fixed total freely. For any other it's too generous,
+// so a flow that fails still rules a region out, and one that works is only a hint.
+
+import ./overload { Scale, holds, unscaled }
+import ./pools { Pools }
+import ./race { Race }
+import ./region { Region }
+import ./schedule { Contest, Schedule }
+import ./spans { Span, all_fit, widest }
+
+pub data Flow {
+  scale: Scale,
+  // The scaled points that each seat was given.
+  amounts: List<Int>,
+  // The rivals who could be on either side, and were given too much to stay behind.
+  overflowing: List<Size>,
+  // The weights that make the strongest case that the region is overloaded, unless it all fitted.
+  weights: List<Size>?,
+}
+
+// The scales that are worth a flow. The first loses nothing, since it divides by a unit that every
+// award is a multiple of. The second counts a win as 2, which suits a game of 3, 1 or 0 points.
+pub fn useful_scales(schedule: Schedule) -> List<Scale> {
+  var unit = 0, swing = 0
+  for contest in schedule.contests {
+    match contest.rule {
+      :shared(0) => {}
+      :shared(_) => return [unscaled]
+      :ranked(prizes) => for prize in prizes { unit = unit.gcd(prize) }
+      :listed(outcomes) => {
+        for award in outcomes.flat_map(outcome => outcome) { unit = unit.gcd(award) }
+        span = widest(contest.rule)
+        swing = max(swing, span.high - span.low)
+      }
+    }
+  }
+
+  if unit == 0 { return [unscaled] }
+  exact = Scale { up: 1, down: unit }
+  if swing > 2 * unit { [exact, Scale { up: 2, down: swing }] } else { [exact] }
+}
+
+// What it costs to let one rival ahead. It's large so that dividing it among their points is
+// precise.
+const place_price = 1 << 48
+
+// The region has to be narrowed first.
+pub fn pour(race: Race, region: Region, scale: Scale) -> Flow {
+  var pools = Pools(race.start.size)
+  for contest in race.schedule.contests {
+    add_contest(edit pools, contest, race.schedule.owners, region.spans, scale)
+  }
+
+  // The pools only have what the seats can gain above their low ends.
+  var amounts = region.spans.map(span => scale.apply(span.low))
+  floors = race.schedule.totals(List.filled(race.start.size, 0), amounts)
+  limits = holds(race, region, scale)
+
+  // Everyone's room is measured against the most that `who` can get, so `who` has to go first.
+  _ = pools.fill(race.who, pools.left, price: 0)
+  var extras = List<(Size, Int)>()
+  for rival, limit in limits {
+    most = if region.sides[rival] is :ahead { limit.if_ahead } else { limit.if_behind }
+    _ = pools.fill(rival, most - floors[rival], price: 0)
+    if region.sides[rival] is :either and limit.if_ahead > most {
+      extras.push((rival, limit.if_ahead - most))
+    }
+  }
+
+  // Whatever is left goes first to the rivals who could take the most by going ahead.
+  has_fitted = pools.left == 0
+  var overflowing = List<Size>(), price: Size = 0
+  for (rival, extra) in extras.sorted_by(entry => -entry.1) {
+    if pools.left == 0 { break }
+    price = place_price / extra
+    if pools.fill(rival, pools.left, price) > 0 { overflowing.push(rival) }
+  }
+
+  for pipe in pools.pipes { amounts[pipe.seat] += pipe.flow }
+  Flow {
+    scale,
+    amounts,
+    overflowing,
+    weights: if has_fitted { none } else { cut_weights(pools, price) },
+  }
+}
+
+// If some points had nowhere to go, these mark the minimum cut. Otherwise they're what one more
+// point would have cost at each contestant.
+fn cut_weights(pools: Pools, last_price: Size) -> List<Size> {
+  if pools.left > 0 {
+    return pools.cut_off_at.map(price => Size(Int(price is none)))
+  }
+
+  pools.cut_off_at.map(price => price else last_price)
+}
+
+fn add_contest(
+  edit pools: Pools,
+  contest: Contest,
+  owners: [Size],
+  all_spans: [Span],
+  scale: Scale,
+) {
+  spans = all_spans[contest.first..contest.end]
+  match contest.rule {
+    :listed(outcomes) => {
+      var least = Int.max_value()
+      for outcome in outcomes {
+        if all_fit(spans, outcome) { least = min(least, outcome.sum(award => scale.apply(award))) }
+      }
+
+      pools.add_pool(least - spans.sum(span => scale.apply(span.low)))
+      connect(
+        edit pools,
+        contest,
+        owners,
+        spans,
+        span => scale.apply(span.high) - scale.apply(span.low),
+      )
+    }
+    :shared(total) => {
+      pools.add_pool(total - spans.sum(span => span.low))
+      connect(edit pools, contest, owners, spans, span => span.high - span.low)
+    }
+    // Each step up from one prize to the next is a pool, since a known number of seats take it.
+    :ranked(prizes) => for at in 1..prizes.size {
+      prize = prizes[at]
+      step = scale.apply(prize) - scale.apply(prizes[at - 1])
+      if step == 0 { continue }
+
+      pools.add_pool(step * (prizes.size - at - spans.count(span => span.low >= prize)))
+      connect(edit pools, contest, owners, spans, span => step * Int(span.low < prize <= span.high))
+    }
+  }
+}
+
+fn connect(
+  edit pools: Pools,
+  contest: Contest,
+  owners: [Size],
+  spans: [Span],
+  width_of: fn(Span) -> Int,
+) {
+  for at, span in spans {
+    (seat, width) = (contest.first + at, width_of(span))
+    if width > 0 { pools.add_pipe(owners[seat], seat, width) }
+  }
+}
+
+// The real results that are nearest to the flow, among those that give `who` all that they can get.
+pub fn Flow.rounded(self, race: Race, region: Region) -> List<Int> {
+  var awards = List<Int>()
+  for contest in race.schedule.contests {
+    amounts = @amounts[contest.first..contest.end]
+    spans = region.spans[contest.first..contest.end]
+    own_seat = race.schedule.owners[contest.first..contest.end].find(race.who)
+    match contest.rule {
+      :shared(_) => awards.extend(amounts)
+      :ranked(prizes) => awards.append(in_order_of(amounts, prizes, own_seat))
+      :listed(outcomes) => {
+        nearest = outcomes.min_by(outcome => {
+          own = if own_seat is some(seat) { outcome[seat] } else { 0 }
+          (not all_fit(spans, outcome), -own, excess(outcome, amounts, @scale))
+        })
+
+        awards.extend(nearest else panic("a contest has an outcome"))
+      }
+    }
+  }
+
+  awards
+}
+
+fn excess(outcome: [Int], amounts: [Int], scale: Scale) -> Int {
+  var total = 0
+  for seat, award in outcome { total += max(scale.apply(award) - amounts[seat], 0) }
+  total
+}
+
+fn in_order_of(amounts: [Int], prizes: [Int], own_seat: Size?) -> List<Int> {
+  seats =
+    List.filled_by(amounts.size, seat => seat).sorted_by(seat => (amounts[seat], own_seat == seat))
+  var awards = copy prizes
+  for place, seat in seats { awards[seat] = prizes[place] }
+  awards
+}

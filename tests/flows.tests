@@ -1,0 +1,68 @@
+// When every contest shares out a fixed total freely, one step settles who can still win.
+import contention { Contest, League, Standing, Ties, game, verdicts }
+import random
+
+// The American League East on 30 August 1996. Detroit can still reach 76 wins, one more than New
+// York has, but the four teams above it have too many games against each other.
+test "Detroit is out, though no one team is out of its reach" {
+  standings = [
+    ("New York", 75),
+    ("Baltimore", 71),
+    ("Boston", 69),
+    ("Toronto", 63),
+    ("Detroit", 49),
+  ].map(((name, points)) => Standing { name, points })
+  var remaining = List<Contest>()
+  for (home, away, games) in [
+    (0, 1, 3),
+    (0, 2, 8),
+    (0, 3, 7),
+    (0, 4, 3),
+    (1, 2, 2),
+    (1, 3, 7),
+    (1, 4, 4),
+  ] {
+    remaining.grow_by(games, game(standings[home].name, standings[away].name, win: 1))
+  }
+
+  remaining.push(Contest {
+    name: "other divisions",
+    entrants: ["Detroit", "Others"],
+    scoring: :shared(20),
+  })
+
+  league = League(standings + [Standing { name: "Others", points: 0 }], remaining, :undecided)
+  detroit = league.prospect("Detroit", budget: 1) else panic("Detroit is in the standings")
+  toronto = league.prospect("Toronto", budget: 1) else panic("Toronto is in the standings")
+  expect detroit.verdict(top: 1) == :eliminated
+  expect toronto.best.position() == 1
+}
+
+test "one step settles who can come first, and who can come last" (seed: u32, ties: Ties) {
+  var rng = random.new(seed)
+  names = List.filled_by(10, number => "team {number}")
+  standings = names.map(name => Standing { name, points: rng.below(14) })
+  remaining = List.filled_by(rng.below(50), _ => {
+    entrants = rng.sample(names, rng.between(2, 4))
+    match rng.below(4) {
+      0 => game(entrants[0], entrants[1], win: 2, loss: 1)
+      1 => game(entrants[0], entrants[1], win: 2, draw: 1)
+      2 => Contest { name: "one winner", entrants, scoring: :ranked([1]) }
+      else => Contest { name: "quiz", entrants, scoring: :shared(rng.between(-3, 6)) }
+    }
+  })
+
+  for prospect in League(standings, remaining, ties).prospects(budget: 1) {
+    expect prospect.best.reached == 1 or prospect.best.bound > 1
+    expect prospect.worst.reached == 10 or prospect.worst.bound < 10
+  }
+}
+
+test "a vote of a billion is settled to the last point" {
+  (lead, out) = each((499_999_999, "Ann"), (500_000_000, ""))
+  standings =
+    [("Ann", lead), ("Bo", 0), ("Cy", 0)].map(((name, points)) => Standing { name, points })
+  vote = Contest { name: "vote", entrants: ["Bo", "Cy"], scoring: :shared(500_000_000) }
+  prospects = League(standings, [vote, vote], :share_better).prospects(budget: 1)
+  expect verdicts(prospects, top: 1).eliminated.join(" ") == out
+}
