@@ -3,14 +3,14 @@
 
 import ./seasons { Sport, season }
 
-const seasons_each = 3
+const seasons_each = 20
 
 fn main() {
   chosen = Env.args()
   for sport in Sport.all {
     if not (chosen.is_empty() or chosen.any(name => name == sport.name)) { continue }
 
-    for rounds_left in [1, 3, 5, 10, 20, 38] {
+    for rounds_left in [1, 3, 5, 10, 15, 38] {
       if rounds_left > sport.rounds { break }
 
       start = Clock.monotonic()

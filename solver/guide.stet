@@ -1,16 +1,22 @@
 // Suggests what the search should do with a region that its flows haven't ruled out.
 
+import random { Rng }
 import ./flow { Flow }
 import ./race { Race }
 import ./region { Choice, Region }
+import ./repair { repaired }
+
+// A repair is kept short, since every step starts a new one from a different ending.
+const repair_tries = 100
 
 // An ending to try, and how to split the region if that isn't good enough.
 pub data Advice { awards: List<Int>, split: Choice }
 
 // The region has to have a seat whose award isn't fixed.
-pub fn advise(race: Race, region: Region, flows: [Flow]) -> Advice {
+pub fn advise(race: Race, quota: Int, region: Region, flows: [Flow], edit rng: Rng) -> Advice {
   awards = flows[0].rounded(race, region)
-  Advice { split: choose_split(race, region, flows, awards), awards }
+  split = choose_split(race, region, flows, awards)
+  Advice { awards: repaired(race, quota, awards, repair_tries, edit rng), split }
 }
 
 // Who's ahead is decided before any result is. When the flow is exact, that's all that it takes.

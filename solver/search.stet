@@ -3,6 +3,7 @@
 // The flows and the guide do the clever work, and nothing that they say is taken on trust. Bad
 // advice can waste steps, but can't make the answer wrong.
 
+import random { Rng }
 import ./flow { Flow, pour, useful_scales }
 import ./guide { advise }
 import ./overload { Scale, is_overloaded }
@@ -20,10 +21,10 @@ type Visit = found(List<Int>) | dead_end | split(Choice)
 pub fn search(race: Race, quota: Int, edit steps: Int) -> Answer {
   whole = Region.whole(race)
   scales = useful_scales(race.schedule)
-  var path = List<Turn>()
+  var path = List<Turn>(), rng = random.new(steps)
   while steps > 0 {
     steps -= 1
-    match visit(race, quota, follow(whole, path), scales) {
+    match visit(race, quota, follow(whole, path), scales, edit rng) {
       :found(awards) => return :found(awards)
       :split(choice) => path.push(Turn { choice, is_forced: false })
       :dead_end => if not back_up(edit path) { return :impossible }
@@ -40,7 +41,7 @@ fn follow(whole: Region, path: [Turn]) -> Region {
   region
 }
 
-fn visit(race: Race, quota: Int, take region: Region, scales: [Scale]) -> Visit {
+fn visit(race: Race, quota: Int, take region: Region, scales: [Scale], edit rng: Rng) -> Visit {
   if not region.narrow(race, quota) { return :dead_end }
 
   if region.spans.all(span => span.is_fixed()) {
@@ -58,7 +59,7 @@ fn visit(race: Race, quota: Int, take region: Region, scales: [Scale]) -> Visit 
     flows.push(flow)
   }
 
-  advice = advise(race, region, flows)
+  advice = advise(race, quota, region, flows, edit rng)
   if solves(race, quota, advice.awards) { :found(advice.awards) } else { :split(advice.split) }
 }
 
