@@ -1,5 +1,7 @@
 // What each seat of a contest can still be awarded, given what's known about its other seats.
 
+part proofs/spans
+
 import ./schedule { Rule }
 
 // An award from `low` to `high`, inclusive.
@@ -9,12 +11,25 @@ pub fn Span.has(self, award: Int) -> Bool { @low <= award <= @high }
 
 pub fn Span.is_fixed(self) -> Bool { @low == @high }
 
+pub spec fn covers(spans: [Span], awards: [Int]) -> Bool {
+  awards.size == spans.size
+    and every seat in 0..spans.size { spans[seat].low <= awards[seat] <= spans[seat].high }
+}
+
 pub fn all_fit(spans: [Span], awards: [Int]) -> Bool {
+  claim if covers(spans, awards) { result }
+
   every seat, span in spans { span.has(awards[seat]) }
 }
 
 // A span that has everything that the rule can award.
 pub fn widest(rule: Rule) -> Span {
+  claim every awards: List<Int> {
+    if rule.allows(awards) {
+      every award in awards { result.low <= award <= result.high }
+    }
+  }
+
   match rule {
     :listed(outcomes) => around(outcomes.flat_map(outcome => outcome))
     :shared(total) => around([0, total])
@@ -30,6 +45,10 @@ fn around(awards: [Int]) -> Span {
 // Shrinks one contest's spans, without losing any result that the rule allows. Returns false if it
 // finds that no result fits them.
 pub fn tighten(rule: Rule, edit spans: [Span]) -> Bool {
+  claim every awards: List<Int> {
+    if rule.allows(awards) and covers(old spans, awards) { result and covers(spans, awards) }
+  }
+
   match rule {
     :listed(outcomes) => tighten_listed(outcomes, edit spans)
     :shared(total) => tighten_shared(total, edit spans)
@@ -38,9 +57,21 @@ pub fn tighten(rule: Rule, edit spans: [Span]) -> Bool {
 }
 
 fn tighten_listed(outcomes: [List<Int>], edit spans: [Span]) -> Bool {
+  claim every outcome in outcomes {
+    if covers(old spans, outcome) { result and covers(spans, outcome) }
+  }
+
   for seat in 0..spans.size {
+    invariant every outcome in outcomes {
+      if covers(old spans, outcome) { covers(spans, outcome) }
+    }
+
     var low = Int.max_value(), high = Int.min_value()
-    for outcome in outcomes {
+    for at, outcome in outcomes {
+      invariant every seen in 0..at {
+        if covers(spans, outcomes[seen]) { low <= outcomes[seen][seat] <= high }
+      }
+
       if all_fit(spans, outcome) {
         low = min(low, outcome[seat])
         high = max(high, outcome[seat])
@@ -56,11 +87,29 @@ fn tighten_listed(outcomes: [List<Int>], edit spans: [Span]) -> Bool {
 
 // A seat gets whatever the other seats leave.
 fn tighten_shared(total: Int, edit spans: [Span]) -> Bool {
+  claim every awards: List<Int> {
+    if Rule.shared(total).allows(awards) and covers(old spans, awards) {
+      result and covers(spans, awards)
+    }
+  }
+
   unclaimed = total - spans.sum(span => span.low)
   unused = spans.sum(span => span.high) - total
+  prove every awards: List<Int> {
+    if Rule.shared(total).allows(awards) and covers(spans, awards) {
+      is_near_ends(spans, awards, unclaimed, unused)
+    }
+  } by {
+    near_ends(spans, awards)
+  }
+
   if unclaimed < 0 or unused < 0 { return false }
 
   for seat in 0..spans.size {
+    invariant every awards: List<Int> {
+      if Rule.shared(total).allows(awards) and covers(old spans, awards) { covers(spans, awards) }
+    }
+
     Span { low, high } = spans[seat]
     if low > high { return false }
     spans[seat] = Span { low: max(low, high - unused), high: min(high, low + unclaimed) }
@@ -71,17 +120,49 @@ fn tighten_shared(total: Int, edit spans: [Span]) -> Bool {
 
 // A seat can't get a prize that other seats have used up.
 fn tighten_ranked(prizes: [Int], edit spans: [Span]) -> Bool {
+  claim every awards: List<Int> {
+    if Rule.ranked(prizes).allows(awards) and covers(old spans, awards) {
+      result and covers(spans, awards)
+    }
+  }
+
   var spare = copy prizes
-  for span in spans {
+  for at, span in spans {
+    invariant every prize: Int {
+      spare.count_of(prize) == prizes.count_of(prize) - fixed_count(spans[..at], prize)
+    }
+
+    prove every awards: List<Int> {
+      if is_permutation(awards, prizes) and covers(spans, awards) and span.is_fixed() {
+        spare.has(span.low)
+      }
+    } by {
+      spare_for_seat(spans, awards, prizes, spare, at, at)
+    }
+
     if span.is_fixed() { _ = spare.remove(spare.find(span.low) else return false) }
   }
 
   for seat in 0..spans.size {
+    invariant every awards: List<Int> {
+      if Rule.ranked(prizes).allows(awards) and covers(old spans, awards) { covers(spans, awards) }
+    }
+
     span = spans[seat]
     if span.is_fixed() { continue }
 
+    prove every awards: List<Int> {
+      if is_permutation(awards, prizes) and covers(old spans, awards) { spare.has(awards[seat]) }
+    } by {
+      spare_for_seat(old spans, awards, prizes, spare, spans.size, seat)
+    }
+
     var low = Int.max_value(), high = Int.min_value()
-    for prize in spare {
+    for at, prize in spare {
+      invariant every seen in 0..at {
+        if span.has(spare[seen]) { low <= spare[seen] <= high }
+      }
+
       if span.has(prize) {
         low = min(low, prize)
         high = max(high, prize)
@@ -98,9 +179,21 @@ fn tighten_ranked(prizes: [Int], edit spans: [Span]) -> Bool {
 // For each prize, there are enough that good for the seats that need one, and enough seats that can
 // take those.
 fn has_takers(prizes: [Int], spans: [Span]) -> Bool {
+  claim every awards: List<Int> {
+    if is_permutation(awards, prizes) and covers(spans, awards) { result }
+  }
+
   for at, prize in prizes {
     if at > 0 and prize == prizes[at - 1] { continue }
     as_good = prizes.count(other => other >= prize)
+    prove every awards: List<Int> {
+      if is_permutation(awards, prizes) and covers(spans, awards) {
+        spans.count(span => span.low >= prize) <= as_good <= spans.count(span => span.high >= prize)
+      }
+    } by {
+      takers(spans, awards, prizes, prize)
+    }
+
     if spans.count(span => span.low >= prize) > as_good { return false }
     if spans.count(span => span.high >= prize) < as_good { return false }
   }
