@@ -23,10 +23,22 @@ pub spec fn Race.is_solved_by(self, awards: [Int], quota: Int) -> Bool {
   @schedule.allows(awards) and @ahead_count(awards) <= quota
 }
 
-pub fn Race.totals(self, awards: [Int]) -> List<Int> { @schedule.totals(@start, awards) }
+pub fn Race.totals(self, awards: [Int]) -> List<Int> {
+  claim result.size == @start.size and awards.size == @schedule.owners.size
+  claim every contestant in 0..@start.size { result[contestant] == @total(awards, contestant) }
+
+  @schedule.totals(@start, awards)
+}
 
 pub fn Race.count_ahead(self, awards: [Int]) -> Int {
+  claim result == @ahead_count(awards)
+
   totals = @totals(awards)
+  prove every n in 0..=totals.size {
+    totals[..n].count(total => total > totals[@who])
+      == range_list(0, n).count(rival => @is_ahead(awards, rival))
+  }
+
   totals.count(total => total > totals[@who])
 }
 

@@ -1,12 +1,25 @@
 // A part of the search space, and the deductions that shrink it.
 
+part proofs/region
+
 import ./race { Race }
-import ./spans { Span, tighten, widest }
+import ./schedule { gained, seats_before }
+import ./spans { Span, covers, tighten, widest }
 
 pub type Side = ahead | behind | either
 
 // The endings in which each seat's award is in its span, and each contestant is on their side.
 pub data Region { spans: List<Span>, sides: List<Side> }
+
+pub spec fn Region.has(self, race: Race, awards: [Int]) -> Bool {
+  covers(@spans, awards) and are_right(@sides, race, awards)
+}
+
+spec fn are_right(sides: [Side], race: Race, awards: [Int]) -> Bool {
+  sides.size == race.start.size and every rival in 0..sides.size {
+    sides[rival] is :either or (sides[rival] is :ahead) == race.is_ahead(awards, rival)
+  }
+}
 
 // One half of a split of the search space.
 pub type Choice =
@@ -16,6 +29,15 @@ pub type Choice =
   // These two hold a rival.
   | ahead(Size)
   | behind(Size)
+
+pub spec fn Choice.is_met(self, race: Race, awards: [Int]) -> Bool {
+  match self {
+    :at_most(seat, limit) => seat < awards.size and awards[seat] <= limit
+    :more_than(seat, limit) => seat >= awards.size or awards[seat] > limit
+    :ahead(rival) => race.is_ahead(awards, rival)
+    :behind(rival) => not race.is_ahead(awards, rival)
+  }
+}
 
 pub fn Choice.opposite(self) -> Choice {
   match self {
@@ -28,13 +50,33 @@ pub fn Choice.opposite(self) -> Choice {
 
 // The region that has every ending.
 pub fn Region.whole(race: Race) -> Region {
+  claim every awards: List<Int> {
+    if race.schedule.allows(awards) { result.has(race, awards) }
+  }
+
   var spans = List<Span>(), sides = List.filled(race.start.size, Side.either)
-  for contest in race.schedule.contests { spans.grow_to(contest.end, widest(contest.rule)) }
+  for at, contest in race.schedule.contests {
+    invariant spans.size == seats_before(race.schedule.contests, at)
+    invariant every awards: List<Int> {
+      if race.schedule.allows(awards) {
+        spans.size <= awards.size and covers(spans, awards[..spans.size])
+      }
+    }
+
+    spans.grow_to(contest.end, widest(contest.rule))
+  }
+
   sides[race.who] = :behind
   Region { spans, sides }
 }
 
 pub fn Region.choose(edit self, choice: Choice) {
+  claim every race: Race {
+    every awards: List<Int> {
+      if (old self).has(race, awards) and choice.is_met(race, awards) { @has(race, awards) }
+    }
+  }
+
   match choice {
     :at_most(seat, award) => @spans[seat].high = min(@spans[seat].high, award)
     :more_than(seat, award) => @spans[seat].low = max(@spans[seat].low, award + 1)
@@ -45,7 +87,19 @@ pub fn Region.choose(edit self, choice: Choice) {
 
 // The most points that `who` can finish with.
 pub fn Region.ceiling(self, race: Race) -> Int {
-  race.totals(@spans.map(span => span.high))[race.who]
+  claim every awards: List<Int> {
+    if covers(@spans, awards) { race.total(awards, race.who) <= result }
+  }
+
+  highs = @spans.map(span => span.high)
+  totals = race.totals(highs)
+  prove every awards: List<Int> {
+    if covers(@spans, awards) { race.total(awards, race.who) <= race.total(highs, race.who) }
+  } by {
+    gain_grows(race.schedule.owners, awards, highs, race.who)
+  }
+
+  totals[race.who]
 }
 
 pub fn Region.ahead_count(self) -> Int { @sides.count(side => side is :ahead) }
@@ -53,8 +107,20 @@ pub fn Region.ahead_count(self) -> Int { @sides.count(side => side is :ahead) }
 // How many points each contestant can gain, above the least that they must, and still be behind if
 // `who` gains all that they can.
 fn Region.rooms(self, race: Race) -> List<Int> {
+  claim every awards: List<Int> {
+    if covers(@spans, awards) { keeps_to(result, @spans, race, awards) }
+  }
+
   ceiling = @ceiling(race)
-  race.totals(@spans.map(span => span.low)).map(floor => ceiling - floor)
+  lows = @spans.map(span => span.low)
+  rooms = race.totals(lows).map(floor => ceiling - floor)
+  prove every awards: List<Int> {
+    if covers(@spans, awards) { keeps_to(rooms, @spans, race, awards) }
+  } by {
+    rooms_are_kept_to(rooms, @spans, lows, ceiling, race, awards)
+  }
+
+  rooms
 }
 
 // Two large shared totals can go on shaving a point off each other's spans for millions of rounds,
@@ -63,7 +129,17 @@ const max_rounds = 8
 
 // Drops endings that can't leave at most `quota` rivals ahead. Returns false if none can.
 pub fn Region.narrow(edit self, race: Race, quota: Int) -> Bool {
+  claim every awards: List<Int> {
+    if race.is_solved_by(awards, quota) and (old self).has(race, awards) {
+      result and @has(race, awards)
+    }
+  }
+
   for round in 1..=max_rounds {
+    invariant every awards: List<Int> {
+      if race.is_solved_by(awards, quota) and (old self).has(race, awards) { @has(race, awards) }
+    }
+
     if not @follow_rules(race) { return false }
     rooms = @rooms(race)
     if not @place_rivals(rooms, quota) { return false }
@@ -74,7 +150,24 @@ pub fn Region.narrow(edit self, race: Race, quota: Int) -> Bool {
 }
 
 fn Region.follow_rules(edit self, race: Race) -> Bool {
+  claim @sides == old @sides
+  claim every awards: List<Int> {
+    if race.schedule.allows(awards) and covers(old @spans, awards) {
+      result and covers(@spans, awards)
+    }
+  }
+
   for contest in race.schedule.contests {
+    invariant every awards: List<Int> {
+      if race.schedule.allows(awards) and covers(old @spans, awards) { covers(@spans, awards) }
+    }
+
+    prove every awards: List<Int> {
+      if race.schedule.allows(awards) and covers(@spans, awards) {
+        covers(@spans[contest.first..contest.end], awards[contest.first..contest.end])
+      }
+    }
+
     if not tighten(contest.rule, edit @spans[contest.first..contest.end]) { return false }
   }
 
@@ -83,13 +176,40 @@ fn Region.follow_rules(edit self, race: Race) -> Bool {
 
 // A rival with no room is ahead. Once the quota is used up, everyone else has to be behind.
 fn Region.place_rivals(edit self, rooms: [Int], quota: Int) -> Bool {
+  claim @spans == old @spans
+  claim every race: Race {
+    every awards: List<Int> {
+      if keeps_to(rooms, @spans, race, awards)
+          and are_right(old @sides, race, awards)
+          and race.ahead_count(awards) <= quota {
+        result and are_right(@sides, race, awards)
+      }
+    }
+  }
+
   for rival, room in rooms {
+    invariant every race: Race {
+      every awards: List<Int> {
+        if keeps_to(rooms, @spans, race, awards) and are_right(old @sides, race, awards) {
+          are_right(@sides, race, awards)
+        }
+      }
+    }
+
     if room >= 0 { continue }
     if @sides[rival] is :behind { return false }
     @sides[rival] = :ahead
   }
 
   ahead = @ahead_count()
+  prove every race: Race {
+    every awards: List<Int> {
+      if are_right(@sides, race, awards) { counts_all_ahead(@sides, race, awards, @sides.size) }
+    }
+  } by {
+    ahead_are_counted(@sides, race, awards, @sides.size)
+  }
+
   if ahead == quota {
     @sides = @sides.map(side => if side is :ahead { Side.ahead } else { :behind })
   }
@@ -99,8 +219,22 @@ fn Region.place_rivals(edit self, rooms: [Int], quota: Int) -> Bool {
 
 // No seat of a rival who's behind can gain more than their room. Returns whether a span shrank.
 fn Region.hold_back(edit self, race: Race, rooms: [Int]) -> Bool {
+  claim every awards: List<Int> {
+    if (old self).has(race, awards) and keeps_to(rooms, old @spans, race, awards) {
+      @has(race, awards)
+    }
+  }
+
   var has_shrunk = false
   for seat, rival in race.schedule.owners {
+    invariant @spans.size == old @spans.size
+      and every at in 0..@spans.size { @spans[at].low == (old @spans)[at].low }
+    invariant every awards: List<Int> {
+      if (old self).has(race, awards) and keeps_to(rooms, old @spans, race, awards) {
+        covers(@spans, awards)
+      }
+    }
+
     Span { low, high } = @spans[seat]
     if @sides[rival] is :behind and low + rooms[rival] < high {
       @spans[seat].high = low + rooms[rival]

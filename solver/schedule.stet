@@ -20,6 +20,15 @@ pub type Schedule {
   pub readonly owners: List<Size>,
   pub readonly contests: List<Contest>,
 }
+  // Each seat is in exactly one contest.
+  claim @owners.size == seats_before(@contests, @contests.size)
+  claim every at, contest in @contests {
+    contest.first == seats_before(@contests, at) and contest.end <= @owners.size
+  }
+
+pub spec fn seats_before(contests: [Contest], at: Int) -> Int {
+  if 0 < at <= contests.size { contests[at - 1].end } else { 0 }
+}
 
 pub fn Schedule.new() -> Schedule { Schedule { owners: [], contests: [] } }
 
@@ -46,7 +55,7 @@ pub spec fn Schedule.allows(self, awards: [Int]) -> Bool {
 }
 
 fn Rule.accepts(self, awards: [Int]) -> Bool {
-  claim if result { @allows(awards) }
+  claim result == @allows(awards)
 
   match self {
     :listed(outcomes) => outcomes.any(outcome => outcome == awards)
@@ -58,7 +67,7 @@ fn Rule.accepts(self, awards: [Int]) -> Bool {
 
 // Tests `allows` at run time.
 pub fn Schedule.accepts(self, awards: [Int]) -> Bool {
-  claim if result { @allows(awards) }
+  claim result == @allows(awards)
 
   awards.size == @owners.size
     and @contests.all(contest => contest.rule.accepts(awards[contest.first..contest.end]))
