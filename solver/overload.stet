@@ -5,10 +5,12 @@
 // "these teams still have to play each other, so one of them will pass you". The argument is sound
 // for any weights and any scale, so it doesn't matter where they come from.
 
+part proofs/overload
+
 import ./race { Race }
-import ./region { Region }
-import ./schedule { Rule }
-import ./spans { Span, all_fit }
+import ./region { Region, gain_grows }
+import ./schedule { Rule, gained, seats_before }
+import ./spans { Span, all_fit, covers }
 
 // Counts an award as `up / down` of itself, rounded down. That shows, for one, that room for 5
 // points only holds two wins of 2.
@@ -16,15 +18,39 @@ pub data Scale { up: Size, down: Int } where down >= 1
 
 pub const unscaled = Scale { up: 1, down: 1 }
 
-pub fn Scale.apply(self, award: Int) -> Int { (@up * award).floor_div(@down) }
+pub fn Scale.apply(self, award: Int) -> Int {
+  claim result == scaled(self, award)
+
+  (@up * award).floor_div(@down)
+}
 
 // The most scaled points that a contestant can gain, on each side of `who`.
 pub data Hold { if_behind: Int, if_ahead: Int }
 
 pub fn holds(race: Race, region: Region, scale: Scale) -> List<Hold> {
+  claim result.size == race.start.size
+  claim every awards: List<Int> {
+    if covers(region.spans, awards) {
+      every rival in 0..result.size { is_held(result[rival], race, scale, awards, rival) }
+    }
+  }
+
   ceiling = region.ceiling(race)
   highs = region.spans.map(span => scale.apply(span.high))
   most = race.schedule.totals(List.filled(race.start.size, 0), highs)
+  prove every awards: List<Int> {
+    every rival in 0..most.size {
+      if covers(region.spans, awards) {
+        scaled_gain(race, scale, awards, rival) <= most[rival]
+          and (race.is_ahead(awards, rival)
+            or scaled_gain(race, scale, awards, rival)
+              <= scaled(scale, ceiling - race.start[rival]))
+      }
+    }
+  } by {
+    gain_limits(race, scale, region.spans, highs, ceiling, awards, rival)
+  }
+
   List.filled_by(most.size, rival => {
     Hold { if_behind: scale.apply(ceiling - race.start[rival]), if_ahead: most[rival] }
   })
@@ -38,18 +64,44 @@ pub fn is_overloaded(
   scale: Scale,
   weights: [Size],
 ) -> Bool {
+  claim every awards: List<Int> {
+    if race.is_solved_by(awards, quota) and region.has(race, awards) { not result }
+  }
+
   least_load(race, region, scale, weights) > capacity(race, quota, region, scale, weights)
 }
 
 // The most weighted points that the contestants can hold between them. Each one who's ahead pays a
 // toll, and the tolls for a full quota are paid back, so any toll gives a true limit.
 fn capacity(race: Race, quota: Int, region: Region, scale: Scale, weights: [Size]) -> i128 {
+  require weights.size == race.start.size
+  claim every awards: List<Int> {
+    if race.ahead_count(awards) <= quota and region.has(race, awards) {
+      held_by(race, scale, weights, awards, weights.size) <= result
+    }
+  }
+
   limits = holds(race, region, scale)
   toll = max(best_toll(quota, region, limits, weights), 0)
   var total = toll * quota
   for rival, limit in limits {
+    invariant every awards: List<Int> {
+      if region.has(race, awards) {
+        held_by(race, scale, weights, awards, rival)
+            + toll * (quota - range_list(0, rival).count(other => race.is_ahead(awards, other)))
+          <= total
+      }
+    }
+
     if_behind = i128(weights[rival]) * limit.if_behind
     if_ahead = i128(weights[rival]) * limit.if_ahead - toll
+    prove every awards: List<Int> {
+      if region.has(race, awards) {
+        weights[rival] * scaled_gain(race, scale, awards, rival)
+          <= if race.is_ahead(awards, rival) { if_ahead + toll } else { if_behind }
+      }
+    }
+
     total += match region.sides[rival] {
       :behind => if_behind
       :ahead => if_ahead
@@ -76,17 +128,60 @@ fn best_toll(quota: Int, region: Region, limits: [Hold], weights: [Size]) -> i12
 
 // The fewest weighted points that the contests can hand out.
 fn least_load(race: Race, region: Region, scale: Scale, weights: [Size]) -> i128 {
+  claim every awards: List<Int> {
+    if race.schedule.allows(awards) and covers(region.spans, awards) {
+      result <= held_by(race, scale, weights, awards, weights.size)
+    }
+  }
+
   seat_weights = race.schedule.owners.map(owner => weights[owner])
   var total: i128 = 0
-  for contest in race.schedule.contests {
+  for at, contest in race.schedule.contests {
+    invariant every awards: List<Int> {
+      if race.schedule.allows(awards) and covers(region.spans, awards) {
+        total <= weighed(awards[..seats_before(race.schedule.contests, at)], scale, seat_weights)
+      }
+    }
+
     (first, end) = (contest.first, contest.end)
+    prove every awards: List<Int> {
+      if race.schedule.allows(awards) and covers(region.spans, awards) {
+        covers(region.spans[first..end], awards[first..end])
+          and weighed(awards[..end], scale, seat_weights)
+            == weighed(awards[..first], scale, seat_weights)
+              + weighed(awards[first..end], scale, seat_weights[first..end])
+      }
+    } by {
+      weighed_in_parts(awards, scale, seat_weights, first, end)
+    }
+
     total += least_of(contest.rule, region.spans[first..end], scale, seat_weights[first..end])
+  }
+
+  prove every awards: List<Int> {
+    if race.schedule.allows(awards) {
+      weighed(awards, scale, seat_weights) == held_by(race, scale, weights, awards, weights.size)
+    }
+  } by {
+    weighed_by_contestant(race, scale, weights, seat_weights, awards)
   }
 
   total
 }
 
 fn least_of(rule: Rule, spans: [Span], scale: Scale, weights: [Size]) -> i128 {
+  claim every awards: List<Int> {
+    if rule.allows(awards) and covers(spans, awards) { result <= weighed(awards, scale, weights) }
+  }
+
+  prove every awards: List<Int> {
+    if covers(spans, awards) {
+      weighed(spans.map(span => span.low), scale, weights) <= weighed(awards, scale, weights)
+    }
+  } by {
+    weighed_grows(spans.map(span => span.low), awards, scale, weights)
+  }
+
   match rule {
     :listed(outcomes) => least_listed(outcomes, spans, scale, weights)
     :shared(total) if scale == unscaled => least_shared(total, spans, weights)
@@ -97,14 +192,29 @@ fn least_of(rule: Rule, spans: [Span], scale: Scale, weights: [Size]) -> i128 {
 }
 
 fn load(awards: [Int], scale: Scale, weights: [Size]) -> i128 {
+  claim result == weighed(awards, scale, weights)
+
   var total: i128 = 0
-  for seat, award in awards { total += i128(weights[seat]) * scale.apply(award) }
+  for seat, award in awards {
+    invariant total == weighed(awards[..seat], scale, weights)
+
+    total += i128(weights[seat]) * scale.apply(award)
+  }
+
   total
 }
 
 fn least_listed(outcomes: [List<Int>], spans: [Span], scale: Scale, weights: [Size]) -> i128 {
+  claim every outcome in outcomes {
+    if covers(spans, outcome) { result <= weighed(outcome, scale, weights) }
+  }
+
   var least = load_ceiling
-  for outcome in outcomes {
+  for at, outcome in outcomes {
+    invariant every seen in outcomes[..at] {
+      if covers(spans, seen) { least <= weighed(seen, scale, weights) }
+    }
+
     if all_fit(spans, outcome) { least = min(least, load(outcome, scale, weights)) }
   }
 
@@ -117,11 +227,29 @@ const load_ceiling: i128 = 1 << 100
 // Every point is charged one price, and then each seat makes up the difference from its own weight
 // as cheaply as it can. Any price gives a true limit.
 fn least_shared(total: Int, spans: [Span], weights: [Size]) -> i128 {
+  claim every awards: List<Int> {
+    if awards.sum() == total and covers(spans, awards) {
+      result <= weighed(awards, unscaled, weights)
+    }
+  }
+
   unclaimed = total - spans.sum(span => span.low)
   price = marginal_weight(lightest_first(spans, weights), unclaimed, span => span.high - span.low)
   var least = i128(price) * total
   for seat, span in spans {
+    invariant every awards: List<Int> {
+      if covers(spans, awards) {
+        least <= weighed(awards[..seat], unscaled, weights) + price * (total - awards[..seat].sum())
+      }
+    }
+
     extra = i128(weights[seat]) - price
+    prove every awards: List<Int> {
+      if covers(spans, awards) {
+        extra * awards[seat] >= extra * if extra >= 0 { span.low } else { span.high }
+      }
+    }
+
     least += extra * if extra >= 0 { span.low } else { span.high }
   }
 
@@ -130,14 +258,44 @@ fn least_shared(total: Int, spans: [Span], weights: [Size]) -> i128 {
 
 // The same, with a price for each prize.
 fn least_ranked(prizes: [Int], spans: [Span], scale: Scale, weights: [Size]) -> i128 {
+  claim every awards: List<Int> {
+    if is_permutation(awards, prizes) and covers(spans, awards) {
+      result <= weighed(awards, scale, weights)
+    }
+  }
+
   prices = prize_prices(prizes, spans, scale, weights)
   var least: i128 = 0
-  for prize in prizes { least += prices[prize] }
+  for at, prize in prizes {
+    invariant least == priced(prizes[..at], prices)
+    invariant every seen in prizes[..at] { prices.has(seen) }
+
+    least += prices[prize]
+  }
+
+  prove every awards: List<Int> {
+    if is_permutation(awards, prizes) {
+      priced(awards, prices) == priced(prizes, prices)
+        and every award in awards { prices.has(award) }
+    }
+  } by {
+    priced_in_any_order(awards, prizes, prices)
+  }
+
   for seat, span in spans {
-    var cheapest = load_ceiling
-    for prize, price in prices {
-      if span.has(prize) {
-        cheapest = min(cheapest, i128(weights[seat]) * scale.apply(prize) - price)
+    invariant every awards: List<Int> {
+      if is_permutation(awards, prizes) and covers(spans, awards) {
+        least
+          <= weighed(awards[..seat], scale, weights)
+            + priced(prizes, prices)
+            - priced(awards[..seat], prices)
+      }
+    }
+
+    cheapest = cheapest_prize(prices, span, scale, weights[seat])
+    prove every awards: List<Int> {
+      if is_permutation(awards, prizes) and covers(spans, awards) {
+        cheapest <= weights[seat] * scaled(scale, awards[seat]) - price_of(prices, awards[seat])
       }
     }
 
@@ -145,6 +303,21 @@ fn least_ranked(prizes: [Int], spans: [Span], scale: Scale, weights: [Size]) -> 
   }
 
   least
+}
+
+fn cheapest_prize(prices: Map<Int, i128>, span: Span, scale: Scale, weight: Size) -> i128 {
+  claim every prize, price in prices {
+    if span.has(prize) { result <= weight * scaled(scale, prize) - price }
+  }
+
+  var cheapest = load_ceiling
+  for prize, price in prices {
+    if span.has(prize) {
+      cheapest = min(cheapest, i128(weight) * scale.apply(prize) - price)
+    }
+  }
+
+  cheapest
 }
 
 // Each step up from one prize to the next is priced by the last seat that has to take it.

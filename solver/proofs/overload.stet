@@ -1,0 +1,163 @@
+part of overload
+
+spec fn scaled(scale: Scale, award: Int) -> Int { (scale.up * award).floor_div(scale.down) }
+
+// The weighted points in some awards, added up seat by seat.
+spec fn weighed(awards: [Int], scale: Scale, weights: [Size]) -> Int {
+  seat = awards.size - 1
+  if seat < 0 { return 0 }
+  weighed(awards[..seat], scale, weights) + (weights.get(seat) else 0) * scaled(scale, awards[seat])
+}
+
+spec fn scaled_gain(race: Race, scale: Scale, awards: [Int], contestant: Int) -> Int {
+  gained(race.schedule.owners, awards.map(award => scaled(scale, award)), contestant)
+}
+
+// The weighted points that the first `count` contestants get.
+spec fn held_by(race: Race, scale: Scale, weights: [Size], awards: [Int], count: Int) -> Int {
+  if not 0 < count <= weights.size { return 0 }
+  held_by(race, scale, weights, awards, count - 1)
+    + weights[count - 1] * scaled_gain(race, scale, awards, count - 1)
+}
+
+spec fn is_held(hold: Hold, race: Race, scale: Scale, awards: [Int], rival: Int) -> Bool {
+  scaled_gain(race, scale, awards, rival)
+    <= if race.is_ahead(awards, rival) { hold.if_ahead } else { hold.if_behind }
+}
+
+spec fn priced(awards: [Int], prices: Map<Int, i128>) -> Int {
+  awards.sum(award => price_of(prices, award))
+}
+
+spec fn price_of(prices: Map<Int, i128>, award: Int) -> Int { SpecMap.of(prices).get(award) else 0 }
+
+proof fn priced_in_any_order(awards: List<Int>, prizes: List<Int>, prices: Map<Int, i128>) {
+  require is_permutation(awards, prizes)
+  claim priced(awards, prices) == priced(prizes, prices)
+}
+
+proof fn scaled_grows(scale: Scale, lower: Int, higher: Int) {
+  claim if lower <= higher { scaled(scale, lower) <= scaled(scale, higher) }
+}
+
+proof fn scaled_parts(scale: Scale, a: Int, b: Int) {
+  claim scaled(scale, a) + scaled(scale, b) <= scaled(scale, a + b)
+
+  prove scale.down * scaled(scale, a) <= scale.up * a
+  prove scale.down * scaled(scale, b) <= scale.up * b
+  prove scale.down * (scaled(scale, a + b) + 1) > scale.up * (a + b)
+}
+
+proof fn last_seat_gain(race: Race, scale: Scale, awards: [Int], contestant: Int) {
+  require 0 < awards.size <= race.schedule.owners.size
+
+  spec seat = awards.size - 1
+  claim scaled_gain(race, scale, awards, contestant)
+    == scaled_gain(race, scale, awards[..seat], contestant)
+      + if race.schedule.owners[seat] == contestant { scaled(scale, awards[seat]) } else { 0 }
+
+  prove awards.map(award => scaled(scale, award))[..seat]
+    == awards[..seat].map(award => scaled(scale, award))
+}
+
+// Rounding each award down loses at least as much as rounding their total does.
+proof fn rounding_loses(race: Race, scale: Scale, awards: [Int], rival: Int) {
+  require awards.size <= race.schedule.owners.size
+  claim scaled_gain(race, scale, awards, rival)
+    <= scaled(scale, gained(race.schedule.owners, awards, rival))
+
+  seat = awards.size - 1
+  if seat >= 0 {
+    rounding_loses(race, scale, awards[..seat], rival)
+    last_seat_gain(race, scale, awards, rival)
+    scaled_parts(scale, gained(race.schedule.owners, awards[..seat], rival), awards[seat])
+  }
+}
+
+proof fn gain_limits(
+  race: Race,
+  scale: Scale,
+  spans: [Span],
+  highs: [Int],
+  ceiling: Int,
+  awards: [Int],
+  rival: Int,
+) {
+  require covers(spans, awards), awards.size == race.schedule.owners.size, highs.size == spans.size
+  require every seat in 0..spans.size { highs[seat] == scaled(scale, spans[seat].high) }
+  require 0 <= rival < race.start.size, race.total(awards, race.who) <= ceiling
+
+  spec gain = scaled_gain(race, scale, awards, rival)
+  claim gain <= gained(race.schedule.owners, highs, rival)
+  claim race.is_ahead(awards, rival) or gain <= scaled(scale, ceiling - race.start[rival])
+
+  prove every seat in 0..spans.size { scaled(scale, awards[seat]) <= highs[seat] } by {
+    scaled_grows(scale, awards[seat], spans[seat].high)
+  }
+
+  gain_grows(race.schedule.owners, awards.map(award => scaled(scale, award)), highs, rival)
+  rounding_loses(race, scale, awards, rival)
+  scaled_grows(scale, gained(race.schedule.owners, awards, rival), ceiling - race.start[rival])
+}
+
+proof fn weighed_grows(lower: [Int], higher: [Int], scale: Scale, weights: [Size]) {
+  require lower.size == higher.size, every seat in 0..lower.size { lower[seat] <= higher[seat] }
+  claim weighed(lower, scale, weights) <= weighed(higher, scale, weights)
+
+  last = lower.size - 1
+  if last >= 0 {
+    weighed_grows(lower[..last], higher[..last], scale, weights)
+    scaled_grows(scale, lower[last], higher[last])
+  }
+}
+
+proof fn weighed_in_parts(awards: [Int], scale: Scale, weights: [Size], first: Int, end: Int) {
+  require 0 <= first <= end <= awards.size, end <= weights.size
+  claim weighed(awards[..end], scale, weights)
+    == weighed(awards[..first], scale, weights)
+      + weighed(awards[first..end], scale, weights[first..end])
+
+  prove every seat in first..=end {
+    weighed(awards[..seat], scale, weights)
+      == weighed(awards[..first], scale, weights)
+        + weighed(awards[first..seat], scale, weights[first..end])
+  }
+}
+
+proof fn last_seat_held(race: Race, scale: Scale, weights: [Size], awards: [Int], count: Int) {
+  require 0 < awards.size <= race.schedule.owners.size, 0 <= count <= weights.size
+
+  spec seat = awards.size - 1
+  spec owner = race.schedule.owners[seat]
+  claim held_by(race, scale, weights, awards, count)
+    == held_by(race, scale, weights, awards[..seat], count)
+      + if owner < count { weights[owner] * scaled(scale, awards[seat]) } else { 0 }
+
+  if count > 0 {
+    last_seat_held(race, scale, weights, awards, count - 1)
+    last_seat_gain(race, scale, awards, count - 1)
+  }
+}
+
+// What the seats are awarded is what the contestants get.
+proof fn weighed_by_contestant(
+  race: Race,
+  scale: Scale,
+  weights: [Size],
+  seat_weights: [Size],
+  awards: [Int],
+) {
+  require awards.size <= seat_weights.size, seat_weights.size == race.schedule.owners.size
+  require every seat, owner in race.schedule.owners {
+    owner < weights.size and seat_weights[seat] == weights[owner]
+  }
+
+  claim weighed(awards, scale, seat_weights) == held_by(race, scale, weights, awards, weights.size)
+
+  if awards.size == 0 {
+    prove every count in 0..=weights.size { held_by(race, scale, weights, awards, count) == 0 }
+  } else {
+    weighed_by_contestant(race, scale, weights, seat_weights, awards[..awards.size - 1])
+    last_seat_held(race, scale, weights, awards, weights.size)
+  }
+}
