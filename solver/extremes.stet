@@ -1,15 +1,29 @@
 // Finds the fewest, or the most, rivals who can finish ahead, as closely as a budget allows.
 
 import ./race { Race }
-import ./schedule { Rule, negated }
+import ./schedule { Rule, flipped, negated }
 import ./search { search }
 
 // The awards are the most extreme ending that was found, and leave `reached` rivals ahead. No
 // ending goes past `bound`. The question is settled when the two are equal.
 pub data Finding { awards: List<Int>, reached: Int, bound: Int }
 
+pub spec fn Finding.is_real(self, race: Race) -> Bool {
+  race.schedule.allows(@awards) and @reached == race.ahead_count(@awards)
+}
+
 pub fn most_ahead(race: Race, budget: Size) -> Finding {
-  mirror = fewest_ahead(race.mirrored(), budget)
+  claim result.is_real(race)
+  claim every awards: List<Int> {
+    if race.schedule.allows(awards) { race.ahead_count(awards) <= result.bound }
+  }
+
+  upside_down = race.mirrored()
+  mirror = fewest_ahead(upside_down, budget)
+  prove every awards: List<Int> {
+    if race.schedule.allows(awards) { upside_down.ahead_count(flipped(awards)) >= mirror.bound }
+  }
+
   rivals = race.start.size - 1
   Finding {
     awards: negated(mirror.awards),
@@ -21,14 +35,24 @@ pub fn most_ahead(race: Race, budget: Size) -> Finding {
 // One hard quota mustn't take the whole budget while easier ones could narrow the answer. So each
 // search gets an allowance of steps, which grows only when neither end of the gap can move.
 pub fn fewest_ahead(race: Race, budget: Size) -> Finding {
-  awards = race.schedule.contests.flat_map(
+  claim result.is_real(race)
+  claim every awards: List<Int> {
+    if race.schedule.allows(awards) { race.ahead_count(awards) >= result.bound }
+  }
+
+  first = race.schedule.contests.flat_map(
     contest => any_result(contest.rule, contest.end - contest.first)
   )
-  if not race.schedule.accepts(awards) { panic("every contest has a result") }
+  if not race.schedule.accepts(first) { panic("every contest has a result") }
 
-  var finding = Finding { awards, reached: race.count_ahead(awards), bound: 0 }
+  var finding = Finding { awards: first, reached: race.count_ahead(first), bound: 0 }
   var steps_left: Int = budget, allowance = 1, too_hard = List<Int>()
   while finding.bound < finding.reached and steps_left > 0 {
+    invariant finding.is_real(race)
+    invariant every awards: List<Int> {
+      if race.schedule.allows(awards) { race.ahead_count(awards) >= finding.bound }
+    }
+
     quota = finding.next_quota(too_hard) else {
       allowance *= 4
       too_hard.clear()

@@ -1,6 +1,8 @@
 // The one question that the solver answers: how few rivals can finish ahead of one contestant?
 
-import ./schedule { Schedule, gained }
+part proofs/race
+
+import ./schedule { Schedule, can_flip, flipped, gained }
 
 // A rival is *ahead* if they finish with more points than `who`, and otherwise they're *behind*.
 // The rule for ties is part of `start`, where a rival who would win a tie has an extra point.
@@ -44,6 +46,31 @@ pub fn Race.count_ahead(self, awards: [Int]) -> Int {
 
 // The race in which negated awards put just those rivals ahead who are behind in this one.
 pub fn Race.mirrored(self) -> Race {
+  claim every awards: List<Int> {
+    if @schedule.allows(awards) { can_flip(awards) and is_mirrored_by(self, result, awards) }
+  }
+
+  claim every awards: List<Int> {
+    if result.schedule.allows(awards) { is_mirrored_by(result, self, awards) }
+  }
+
   start = List.filled_by(@start.size, contestant => Int(contestant != @who) - @start[contestant])
-  Race { schedule: @schedule.mirrored(), start, who: @who }
+  mirror = Race { schedule: @schedule.mirrored(), start, who: @who }
+  prove every awards: List<Int> {
+    swaps_sides(self, mirror, awards) and swaps_sides(mirror, self, awards)
+  } by {
+    sides_swap(self, mirror, awards)
+    sides_swap(mirror, self, awards)
+  }
+
+  mirror
+}
+
+pub spec fn is_mirrored_by(race: Race, mirror: Race, awards: [Int]) -> Bool {
+  mirror.schedule.allows(flipped(awards)) and swaps_sides(race, mirror, awards)
+}
+
+spec fn swaps_sides(race: Race, mirror: Race, awards: [Int]) -> Bool {
+  race.start.size == mirror.start.size
+    and race.ahead_count(awards) + mirror.ahead_count(flipped(awards)) == race.start.size - 1
 }

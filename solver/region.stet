@@ -40,6 +40,10 @@ pub spec fn Choice.is_met(self, race: Race, awards: [Int]) -> Bool {
 }
 
 pub fn Choice.opposite(self) -> Choice {
+  claim every race: Race {
+    every awards: List<Int> { result.is_met(race, awards) != @is_met(race, awards) }
+  }
+
   match self {
     :at_most(seat, award) => :more_than(seat, award)
     :more_than(seat, award) => :at_most(seat, award)

@@ -3,6 +3,8 @@
 // A *seat* is one contestant's entry in one contest. Seats are numbered contest by contest, so a
 // result for every contest is one list of `awards`, with the points that each seat gets.
 
+part proofs/schedule
+
 // Which points a contest may award to its seats.
 pub type Rule =
   // Any one of these lists.
@@ -100,15 +102,51 @@ pub fn Schedule.totals(self, start: [Int], awards: [Int]) -> List<Int> {
   totals
 }
 
-pub fn negated(awards: [Int]) -> List<Int> { awards.map(award => -award) }
+pub spec fn flipped(awards: [Int]) -> [Int] { awards.map(award => -award) }
+
+// The least Int has no negation in 64 bits.
+pub spec fn can_flip(awards: [Int]) -> Bool {
+  every award in awards { award > Int.min_value() }
+}
+
+pub fn negated(awards: [Int]) -> List<Int> {
+  claim result == flipped(awards) and can_flip(awards)
+
+  awards.map(award => -award)
+}
 
 // The same contests with every award negated, which turns the table upside down.
 pub fn Schedule.mirrored(self) -> Schedule {
+  claim every awards: List<Int> {
+    if @allows(awards) { can_flip(awards) and result.allows(flipped(awards)) }
+  }
+
+  claim every awards: List<Int> {
+    if result.allows(awards) { @allows(flipped(awards)) }
+  }
+
+  claim result.owners == @owners
+
   contests = @contests.map(contest => Contest { ..contest, rule: contest.rule.mirrored() })
-  Schedule { owners: @owners, contests }
+  mirror = Schedule { owners: @owners, contests }
+  prove every awards: List<Int> {
+    if @allows(awards) { can_flip(awards) and mirror.allows(flipped(awards)) }
+  } by {
+    mirror_allows(self, mirror, awards)
+  }
+
+  prove every awards: List<Int> {
+    if mirror.allows(awards) { @allows(flipped(awards)) }
+  } by {
+    mirror_allows(mirror, self, awards)
+  }
+
+  mirror
 }
 
 fn Rule.mirrored(self) -> Rule {
+  claim is_mirror(self, result) and is_mirror(result, self)
+
   match self {
     :listed(outcomes) => :listed(outcomes.map(outcome => negated(outcome)))
     :shared(total) => :shared(-total)

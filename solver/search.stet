@@ -15,14 +15,36 @@ pub type Answer = found(List<Int>) | impossible | out_of_steps
 // A choice on the way to the current region. It's forced once its opposite has been ruled out.
 data Turn { choice: Choice, is_forced: Bool }
 
+spec fn is_on(path: [Turn], race: Race, awards: [Int]) -> Bool {
+  every at in 0..path.size { path[at].choice.is_met(race, awards) }
+}
+
+// The search has left an ending behind if it first parts from the path at a forced turn.
+spec fn is_passed(path: [Turn], race: Race, awards: [Int]) -> Bool {
+  any at in 0..path.size {
+    path[at].is_forced
+      and is_on(path[..at], race, awards)
+      and not path[at].choice.is_met(race, awards)
+  }
+}
+
 type Visit = found(List<Int>) | dead_end | split(Choice)
 
 // Each region that's visited takes one of the steps.
 pub fn search(race: Race, quota: Int, edit steps: Int) -> Answer {
+  claim if result is :found(awards) { race.is_solved_by(awards, quota) }
+  claim every awards: List<Int> {
+    if race.is_solved_by(awards, quota) { result is not :impossible }
+  }
+
   whole = Region.whole(race)
   scales = useful_scales(race.schedule)
   var path = List<Turn>(), rng = random.new(steps)
   while steps > 0 {
+    invariant every awards: List<Int> {
+      if race.is_solved_by(awards, quota) { not is_passed(path, race, awards) }
+    }
+
     steps -= 1
     match visit(race, quota, follow(whole, path), scales, edit rng) {
       :found(awards) => return :found(awards)
@@ -36,17 +58,43 @@ pub fn search(race: Race, quota: Int, edit steps: Int) -> Answer {
 
 // Working each region out afresh keeps the memory of a deep search small.
 fn follow(whole: Region, path: [Turn]) -> Region {
+  claim every race: Race {
+    every awards: List<Int> {
+      if whole.has(race, awards) and is_on(path, race, awards) { result.has(race, awards) }
+    }
+  }
+
   var region = copy whole
-  for turn in path { region.choose(turn.choice) }
+  for turn in path {
+    invariant every race: Race {
+      every awards: List<Int> {
+        if whole.has(race, awards) and is_on(path, race, awards) { region.has(race, awards) }
+      }
+    }
+
+    region.choose(turn.choice)
+  }
+
   region
 }
 
 fn visit(race: Race, quota: Int, take region: Region, scales: [Scale], edit rng: Rng) -> Visit {
+  claim if result is :found(awards) { race.is_solved_by(awards, quota) }
+  claim every awards: List<Int> {
+    if race.is_solved_by(awards, quota) and (old region).has(race, awards) {
+      result is not :dead_end
+    }
+  }
+
   if not region.narrow(race, quota) { return :dead_end }
 
   if region.spans.all(span => span.is_fixed()) {
-    awards = region.spans.map(span => span.low)
-    return if solves(race, quota, awards) { :found(awards) } else { :dead_end }
+    only = region.spans.map(span => span.low)
+    prove every awards: List<Int> {
+      if region.has(race, awards) { awards == only }
+    }
+
+    return if solves(race, quota, only) { :found(only) } else { :dead_end }
   }
 
   var flows = List<Flow>()
@@ -64,11 +112,21 @@ fn visit(race: Race, quota: Int, take region: Region, scales: [Scale], edit rng:
 }
 
 fn solves(race: Race, quota: Int, awards: [Int]) -> Bool {
+  claim result == race.is_solved_by(awards, quota)
+
   race.schedule.accepts(awards) and race.count_ahead(awards) <= quota
 }
 
 // Takes the other half of the latest split that has one left. Returns false if none has.
 fn back_up(edit path: List<Turn>) -> Bool {
+  claim every race: Race {
+    every awards: List<Int> {
+      if not is_on(old path, race, awards) and not is_passed(old path, race, awards) {
+        result and not is_passed(path, race, awards)
+      }
+    }
+  }
+
   last = path.find_last_where(turn => not turn.is_forced) else return false
   choice = path[last].choice.opposite()
   path.truncate(last)

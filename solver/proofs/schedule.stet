@@ -1,0 +1,44 @@
+part of schedule
+
+spec fn is_mirror(rule: Rule, mirror: Rule) -> Bool {
+  match rule {
+    :listed(outcomes) => mirror is :listed(others)
+      and others.size == outcomes.size
+      and every at, outcome in outcomes { can_flip(outcome) and others[at] == flipped(outcome) }
+    :shared(total) => mirror is :shared(other) and other == -total
+    :ranked(prizes) =>
+      mirror is :ranked(others) and can_flip(prizes) and is_permutation(flipped(prizes), others)
+  }
+}
+
+proof fn mirror_rule_allows(rule: Rule, mirror: Rule, awards: [Int]) {
+  require is_mirror(rule, mirror), rule.allows(awards)
+  claim can_flip(awards) and mirror.allows(flipped(awards))
+
+  if rule is :ranked(prizes) { permutation_map(awards, prizes, award => -award) }
+}
+
+proof fn mirror_allows(schedule: Schedule, mirror: Schedule, awards: [Int]) {
+  require schedule.allows(awards), mirror.owners == schedule.owners
+  require mirror.contests.size == schedule.contests.size
+  require every at, contest in schedule.contests {
+    other = mirror.contests[at]
+    other.first == contest.first
+      and other.end == contest.end
+      and is_mirror(contest.rule, other.rule)
+  }
+
+  claim can_flip(awards) and mirror.allows(flipped(awards))
+
+  prove every at, contest in mirror.contests {
+    can_flip(awards[contest.first..contest.end])
+      and contest.rule.allows(flipped(awards)[contest.first..contest.end])
+  } by {
+    mirror_rule_allows(schedule.contests[at].rule, contest.rule, awards[contest.first..contest.end])
+    prove flipped(awards)[contest.first..contest.end] == flipped(awards[contest.first..contest.end])
+  }
+
+  prove every at in 0..=mirror.contests.size {
+    can_flip(awards[..seats_before(mirror.contests, at)])
+  }
+}
