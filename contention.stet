@@ -2,7 +2,7 @@
 
 pub module
 
-part parts/contests, parts/problems, parts/examples, parts/prospects
+part parts/contests, parts/problems, parts/examples, parts/prospects, parts/lemmas
 
 import ./solver/extremes { Finding, fewest_ahead, most_ahead }
 import ./solver/race { Race }
@@ -54,12 +54,22 @@ pub const default_budget = 10_000
 
 // What's still possible for each contestant, in the order of the standings.
 pub fn League.prospects(self, budget: Size = default_budget) -> List<Prospect> {
+  claim result.size == @standings.size
+  claim every who, prospect in result {
+    identical(prospect.league.value, self) and prospect.who == who
+  }
+
   league = Frozen.of(self)
   List.filled_by(@standings.size, who => Prospect.find(league, who, budget))
 }
 
 // What's still possible for one contestant, or none if the name isn't in the standings.
 pub fn League.prospect(self, name: Str, budget: Size = default_budget) -> Prospect? {
+  claim (result is not none) == @standings.any(standing => standing.name == name)
+  claim if result is some(prospect) {
+    identical(prospect.league.value, self) and prospect.name == name
+  }
+
   who = try @standings.find_where(standing => standing.name == name)
   Prospect.find(Frozen.of(self), who, budget)
 }

@@ -9,12 +9,18 @@ spec fn League.allows(self, ending: Ending) -> Bool {
   @schedule.allows(ending.awards) and ending.lots.size == @standings.size
 }
 
+spec fn League.final_points(self, ending: Ending, who: Int) -> Int {
+  require 0 <= who < @standings.size
+
+  @standings[who].points + gained(@schedule.owners, ending.awards, who)
+}
+
 spec fn League.is_ahead(self, ending: Ending, rival: Int, who: Int) -> Bool {
   count = @standings.size
   if not (0 <= rival < count and 0 <= who < count and ending.lots.size == count) { return false }
 
-  theirs = @standings[rival].points + gained(@schedule.owners, ending.awards, rival)
-  ours = @standings[who].points + gained(@schedule.owners, ending.awards, who)
+  theirs = @final_points(ending, rival)
+  ours = @final_points(ending, who)
   if rival == who or theirs != ours { return theirs > ours }
 
   match @ties {
@@ -58,10 +64,22 @@ fn Contest.outcome(self, points: [Int]) -> Outcome {
 
 // The final table, from the top down. If ties are undecided, it shows how this example breaks them.
 pub fn Example.final_table(self) -> List<Row> {
+  // Each contestant has a row with their final position and points.
+  claim result.size == @league.standings.size
+  claim every who, standing in @league.standings {
+    any row in result {
+      row.name == standing.name
+        and row.position == @league.position(@ending, who)
+        and row.points == @league.final_points(@ending, who)
+    }
+  }
+
   totals = @totals()
   rows = List.filled_by(totals.size, who => {
     Row { position: @position(totals, who), name: @league.standings[who].name, points: totals[who] }
   })
+
+  prove every who in 0..rows.size { rows[who].position == @league.position(@ending, who) }
 
   rows.sorted_by(row => row.position)
 }
@@ -71,8 +89,15 @@ fn Example.totals(self) -> List<Int> {
 }
 
 fn Example.position(self, totals: [Int], who: Size) -> Int {
+  proved require totals.size == @league.standings.size
+    and every at in 0..totals.size { totals[at] == @league.final_points(@ending, at) }
+  claim result == @league.position(@ending, who)
+
   var position = 1
   for rival, total in totals {
+    invariant position
+      == 1 + range_list(0, rival).count(other => @league.is_ahead(@ending, other, who))
+
     wins_tie = @league.ties.favors(rival, who, is_lucky: @ending.lots[rival] < @ending.lots[who])
     if total > totals[who] or (total == totals[who] and wins_tie) { position += 1 }
   }

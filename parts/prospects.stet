@@ -13,6 +13,12 @@ pub type Extreme {
 
 // The extreme position, or none if the question is still open.
 pub fn Extreme.position(self) -> Int? {
+  claim if result is some(position) {
+    position == @reached and position == @bound
+  } else {
+    @reached != @bound
+  }
+
   if @reached == @bound { @reached } else { none }
 }
 
@@ -28,20 +34,54 @@ pub type Prospect {
   pub readonly name: Text,
   pub readonly best: Extreme,
   pub readonly worst: Extreme,
+  league: Frozen<League>,
+  who: Size,
+}
+  claim @who < @league.standings.size and @name == @league.standings[@who].name
+  // Each example puts the contestant in exactly the position that's said to be reached.
+  claim @best.is_reached(@league.value, @who) and @worst.is_reached(@league.value, @who)
+  // No ending takes them past either bound.
+  claim every ending: Ending {
+    if @league.allows(ending) {
+      @best.bound <= @league.position(ending, @who) <= @worst.bound
+    }
+  }
+
+spec fn Extreme.is_reached(self, league: League, who: Int) -> Bool {
+  identical(@example.league.value, league)
+    and league.allows(@example.ending)
+    and league.position(@example.ending, who) == @reached
 }
 
 fn Prospect.find(league: Frozen<League>, who: Size, budget: Size) -> Prospect {
-  best = fewest_ahead(league.race(who, is_lucky: true), budget)
-  worst = most_ahead(league.race(who, is_lucky: false), budget)
+  claim identical(result.league.value, league.value) and result.who == who
+
+  (lucky, unlucky) = (league.race(who, is_lucky: true), league.race(who, is_lucky: false))
+  (best, worst) = (fewest_ahead(lucky, budget), most_ahead(unlucky, budget))
+  prove every ending: Ending {
+    if league.allows(ending) {
+      1 + lucky.ahead_count(ending.awards)
+        <= league.position(ending, who)
+        <= 1 + unlucky.ahead_count(ending.awards)
+    }
+  } by {
+    luck_bounds_position(league.value, lucky, true, ending)
+    luck_bounds_position(league.value, unlucky, false, ending)
+  }
+
   Prospect {
     name: league.standings[who].name,
-    best: Extreme.of(league, who, best, is_lucky: true),
-    worst: Extreme.of(league, who, worst, is_lucky: false),
+    best: Extreme.of(league, lucky, best, is_lucky: true),
+    worst: Extreme.of(league, unlucky, worst, is_lucky: false),
+    league,
+    who,
   }
 }
 
 // A lucky contestant wins every undecided tie, and an unlucky one loses them all.
 fn League.race(self, who: Size, is_lucky: Bool) -> Race {
+  claim @has_race(result, is_lucky) and result.who == who
+
   start = List.filled_by(@standings.size, rival => {
     @standings[rival].points + Int(@ties.favors(rival, who, is_lucky: not is_lucky))
   })
@@ -49,10 +89,14 @@ fn League.race(self, who: Size, is_lucky: Bool) -> Race {
   Race { schedule: @schedule, start, who }
 }
 
-fn Extreme.of(league: Frozen<League>, who: Size, finding: Finding, is_lucky: Bool) -> Extreme {
+fn Extreme.of(league: Frozen<League>, race: Race, finding: Finding, is_lucky: Bool) -> Extreme {
+  proved require league.has_race(race, is_lucky) and finding.is_real(race)
+  claim result.is_reached(league.value, race.who) and result.bound == finding.bound + 1
+
   var lots = List.filled_by(league.standings.size, contestant => Int(contestant))
-  lots[who] = if is_lucky { -1 } else { lots.size }
+  lots[race.who] = if is_lucky { -1 } else { lots.size }
   example = Example { league, ending: Ending { awards: finding.awards, lots } }
+  proof luck_bounds_position(league.value, race, is_lucky, example.ending)
   Extreme { reached: finding.reached + 1, bound: finding.bound + 1, example }
 }
 
@@ -69,6 +113,23 @@ pub type Verdict =
 
 // With `top: 1` this is about winning. To ask who's safe when the last 3 of 20 go down, use 17.
 pub fn Prospect.verdict(self, top: Int) -> Verdict {
+  // Nobody who's told that they're safe can miss out, and nobody who's told that they're out can
+  // get in.
+  claim every ending: Ending {
+    if @league.allows(ending) {
+      if @league.position(ending, @who) <= top {
+        result is not :eliminated
+      } else {
+        result is not :clinched
+      }
+    }
+  }
+
+  claim (result is :in_contention) == (@best.reached <= top < @worst.reached)
+  claim if @best.position() is not none and @worst.position() is not none {
+    result is not :still_open
+  }
+
   if @worst.bound <= top { return :clinched }
   if @best.bound > top { return :eliminated }
   if @best.reached <= top < @worst.reached { :in_contention } else { :still_open }
@@ -84,12 +145,27 @@ pub data Verdicts {
 
 // Who has clinched a place in the top so many, and who is out.
 pub fn verdicts(prospects: [Prospect], top: Int) -> Verdicts {
+  claim lists(result.clinched, prospects, top, :clinched)
+  claim lists(result.eliminated, prospects, top, :eliminated)
+  claim lists(result.in_contention, prospects, top, :in_contention)
+  claim lists(result.still_open, prospects, top, :still_open)
+
   Verdicts {
     clinched: names_with(prospects, top, :clinched),
     eliminated: names_with(prospects, top, :eliminated),
     in_contention: names_with(prospects, top, :in_contention),
     still_open: names_with(prospects, top, :still_open),
   }
+}
+
+// The list has just the names of those who have this verdict.
+spec fn lists(names: [Text], prospects: [Prospect], top: Int, verdict: Verdict) -> Bool {
+  (every name in names {
+    any prospect in prospects { prospect.name == name and prospect.verdict(top) == verdict }
+  })
+    and every prospect in prospects {
+      if prospect.verdict(top) == verdict { names.has(prospect.name) }
+    }
 }
 
 fn names_with(prospects: [Prospect], top: Int, verdict: Verdict) -> List<Text> {

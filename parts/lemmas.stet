@@ -1,0 +1,35 @@
+// Why the solver's count of rivals ahead gives a position in the league.
+
+part of contention
+
+// The race gives an extra point to each rival who'd win a tie, if its contestant has this luck.
+spec fn League.has_race(self, race: Race, is_lucky: Bool) -> Bool {
+  identical(race.schedule, @schedule)
+    and race.start.size == @standings.size
+    and every rival in 0..race.start.size {
+      wins_tie = @ties is :share_worse
+        or (@ties is :first_listed and rival < race.who)
+        or (@ties is :undecided and not is_lucky)
+      race.start[rival] == @standings[rival].points + Int(rival != race.who and wins_tie)
+    }
+}
+
+proof fn luck_bounds_position(league: League, race: Race, is_lucky: Bool, ending: Ending) {
+  require league.has_race(race, is_lucky), league.allows(ending)
+
+  spec who = race.who
+  spec in_race = 1 + race.ahead_count(ending.awards)
+  spec has_that_luck = every rival in 0..ending.lots.size {
+    rival == who or (ending.lots[rival] < ending.lots[who]) != is_lucky
+  }
+
+  claim if is_lucky or has_that_luck { in_race <= league.position(ending, who) }
+  claim if not is_lucky or has_that_luck { in_race >= league.position(ending, who) }
+
+  prove every count in 0..=race.start.size {
+    by_race = range_list(0, count).count(rival => race.is_ahead(ending.awards, rival))
+    by_league = range_list(0, count).count(rival => league.is_ahead(ending, rival, who))
+    (if is_lucky or has_that_luck { by_race <= by_league })
+      and (if not is_lucky or has_that_luck { by_race >= by_league })
+  }
+}
