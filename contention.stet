@@ -28,11 +28,32 @@ pub type League {
   pub readonly ties: Ties,
   schedule: Schedule,
 }
+  // The solver works on just the contests that were given.
+  claim is_schedule_of(@schedule, @remaining, @standings)
+
+spec fn is_schedule_of(schedule: Schedule, contests: [Contest], standings: [Standing]) -> Bool {
+  schedule.contests.size == contests.size and every at, contest in contests {
+    seats = schedule.contests[at]
+    contest.has_rule(seats.rule)
+      and seats.end == seats.first + contest.entrants.size
+      and seats.end <= schedule.owners.size
+      and every seat in seats.first..seats.end {
+        schedule.owners[seat] < standings.size
+          and standings[schedule.owners[seat]].name == contest.entrants[seat - seats.first]
+      }
+  }
+}
 
 // The standings needn't be in order of points.
 pub fn League.new(standings: [Standing], remaining: [Contest], ties: Ties) -> League fails Problem {
+  claim if succeeds {
+    result.standings == standings and result.remaining == remaining and result.ties == ties
+  }
+
   var numbers = Map<Text, Size>()
   for number, standing in standings {
+    invariant every name, at in numbers { at < standings.size and standings[at].name == name }
+
     if numbers.has(standing.name) { fail :repeated_contestant(standing.name) }
     if not is_in_range(standing.points) { fail :too_many_points(standing.name) }
     numbers[standing.name] = number
@@ -40,6 +61,8 @@ pub fn League.new(standings: [Standing], remaining: [Contest], ties: Ties) -> Le
 
   var schedule = Schedule()
   for index, contest in remaining {
+    invariant is_schedule_of(schedule, remaining[..index], standings)
+
     schedule.add(contest.entrant_numbers(numbers), contest.rule()) catch fault {
       fail :bad_contest(BadContest { index, name: contest.name, fault })
     }

@@ -30,20 +30,46 @@ pub fn game(home: Str, away: Str, win: Int, draw: Int? = none, loss: Int = 0) ->
   Contest { name: "{home} v {away}", entrants: [home, away], scoring: :one_of(outcomes) }
 }
 
+// Whether the contest can end with these points for its entrants.
+spec fn Contest.allows(self, points: [Int]) -> Bool {
+  match @scoring {
+    :one_of(outcomes) => any outcome in outcomes { outcome.points == points }
+    :shared(total) => points.sum() == total
+      and every share in points { min(total, 0) <= share <= max(total, 0) }
+    :ranked(prizes) =>
+      is_permutation(points, range_list(0, @entrants.size).map(place => prizes.get(place) else 0))
+  }
+}
+
+spec fn Contest.has_rule(self, rule: Rule) -> Bool {
+  every points: List<Int> { rule.allows(points) == @allows(points) }
+}
+
 fn Contest.entrant_numbers(self, numbers: Map<Text, Size>) -> List<Size> fails Fault {
+  claim if succeeds {
+    result.size == @entrants.size
+      and every at, number in result { numbers.get(@entrants[at]) == number }
+  }
+
   if @entrants.is_empty() { fail :no_entrants }
 
-  var entered = Set<Size>()
-  for name in @entrants {
+  var entered = Set<Size>(), in_order = List<Size>()
+  for done, name in @entrants {
+    invariant in_order.size == done
+      and every at, number in in_order { numbers.get(@entrants[at]) == number }
+
     number = numbers.get(name) else fail :unknown_entrant(name)
     if entered.has(number) { fail :repeated_entrant(name) }
     entered.add(number)
+    in_order.push(number)
   }
 
-  entered.keys()
+  in_order
 }
 
 fn Contest.rule(self) -> Rule fails Fault {
+  claim if succeeds { @has_rule(result) }
+
   match @scoring {
     :one_of(outcomes) => {
       if outcomes.is_empty() { fail :no_outcomes }
@@ -62,6 +88,7 @@ fn Contest.rule(self) -> Rule fails Fault {
       if not prizes.all(is_in_range) { fail :too_many_points }
       var awarded = copy prizes.first_items(@entrants.size)
       awarded.grow_to(@entrants.size, 0)
+      prove awarded == range_list(0, @entrants.size).map(place => prizes.get(place) else 0)
       :ranked(awarded.sorted())
     }
   }

@@ -46,6 +46,13 @@ pub data Row { position: Int, name: Text, points: Int }
 
 // The outcome of each remaining contest, in the order that the contests were given.
 pub fn Example.outcomes(self) -> List<Outcome> {
+  claim result.size == @league.remaining.size
+  claim every at, outcome in result {
+    seats = @league.schedule.contests[at]
+    outcome.points == @ending.awards[seats.first..seats.end]
+      and @league.remaining[at].allows(outcome.points)
+  }
+
   List.filled_by(@league.remaining.size, index => {
     seats = @league.schedule.contests[index]
     @league.remaining[index].outcome(@ending.awards[seats.first..seats.end])
@@ -53,6 +60,8 @@ pub fn Example.outcomes(self) -> List<Outcome> {
 }
 
 fn Contest.outcome(self, points: [Int]) -> Outcome {
+  claim result.points == points
+
   if @scoring is :one_of(outcomes) {
     return outcomes.first_where(outcome => outcome.points == points)
       else panic("an example only has awards that its contests allow")
