@@ -6,7 +6,7 @@ part parts/contests, parts/problems, parts/examples, parts/prospects, parts/lemm
 
 import ./solver/extremes { Finding, fewest_ahead, most_ahead }
 import ./solver/race { Race }
-import ./solver/schedule { Rule, Schedule, gained }
+import ./solver/schedule { Rule, Schedule, are_distinct, gained }
 
 // A contestant, and the points that they have now.
 pub data Standing { name: Text, points: Int }

@@ -46,6 +46,7 @@ spec fn Contest.has_rule(self, rule: Rule) -> Bool {
 }
 
 fn Contest.entrant_numbers(self, numbers: Map<Text, Size>) -> List<Size> fails Fault {
+  claim if succeeds { are_distinct(result) }
   claim if succeeds {
     result.size == @entrants.size
       and every at, number in result { numbers.get(@entrants[at]) == number }
@@ -55,6 +56,7 @@ fn Contest.entrant_numbers(self, numbers: Map<Text, Size>) -> List<Size> fails F
 
   var entered = Set<Size>(), in_order = List<Size>()
   for done, name in @entrants {
+    invariant are_distinct(in_order) and every number in in_order { entered.has(number) }
     invariant in_order.size == done
       and every at, number in in_order { numbers.get(@entrants[at]) == number }
 

@@ -110,7 +110,7 @@ pub fn Region.ahead_count(self) -> Int { @sides.count(side => side is :ahead) }
 
 // How many points each contestant can gain, above the least that they must, and still be behind if
 // `who` gains all that they can.
-fn Region.rooms(self, race: Race) -> List<Int> {
+pub fn Region.rooms(self, race: Race) -> List<Int> {
   claim every awards: List<Int> {
     if covers(@spans, awards) { keeps_to(result, @spans, race, awards) }
   }

@@ -27,6 +27,16 @@ pub type Schedule {
   claim every at, contest in @contests {
     contest.first == seats_before(@contests, at) and contest.end <= @owners.size
   }
+  // Nobody has two seats in one contest.
+  claim every contest in @contests {
+    contest.end <= @owners.size and are_distinct(@owners[contest.first..contest.end])
+  }
+
+pub spec fn are_distinct(entrants: [Size]) -> Bool {
+  every j in 0..entrants.size {
+    every i in 0..j { entrants[i] != entrants[j] }
+  }
+}
 
 pub spec fn seats_before(contests: [Contest], at: Int) -> Int {
   if 0 < at <= contests.size { contests[at - 1].end } else { 0 }
@@ -35,6 +45,8 @@ pub spec fn seats_before(contests: [Contest], at: Int) -> Int {
 pub fn Schedule.new() -> Schedule { Schedule { owners: [], contests: [] } }
 
 pub fn Schedule.add(edit self, entrants: [Size], take rule: Rule) {
+  proved require are_distinct(entrants)
+
   first = @owners.size
   @owners.extend(entrants)
   @contests.push(Contest { first, end: @owners.size, rule })

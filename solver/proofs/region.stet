@@ -18,7 +18,7 @@ pub proof fn gain_grows(owners: [Size], lower: [Int], higher: [Int], contestant:
 }
 
 // Each rival who's behind has room, and none of their seats gains more than that.
-spec fn keeps_to(rooms: [Int], spans: [Span], race: Race, awards: [Int]) -> Bool {
+pub spec fn keeps_to(rooms: [Int], spans: [Span], race: Race, awards: [Int]) -> Bool {
   owners = race.schedule.owners
   spans.size == owners.size
     and awards.size == owners.size

@@ -1,0 +1,31 @@
+// With one ranked contest left, a greedy choice gives the true answer for a field of any size.
+import contention { Contest, League, Standing }
+import random
+
+// How many rivals can be given a prize that suits them, if each takes the first one left that does.
+fn suited(standings: [Standing], who: Int, prizes: [Int], suits: fn(Int) -> Bool) -> Int {
+  var left = copy prizes
+  for rival, standing in standings {
+    if rival != who and left.find_where(prize => suits(standing.points + prize)) is some(at) {
+      _ = left.remove(at)
+    }
+  }
+
+  prizes.size - left.size
+}
+
+test "a last race with steep prizes is settled for a field of 30" {
+  set_time_limit(120s)
+  var rng = random.new(each(0..3))
+  standings = List.filled_by(30, number => Standing { name: "{number}", points: rng.below(2000) })
+  prizes = List.filled_by(30, place => 2000 / (place + 1))
+  entrants = standings.map(standing => standing.name)
+  race = Contest { name: "final", entrants, scoring: :ranked(prizes) }
+  for who, prospect in League(standings, [race], :undecided).prospects() {
+    (most, least) = (standings[who].points + prizes[0], standings[who].points + prizes[29])
+    behind = suited(standings, who, prizes[1..], total => total <= most)
+    ahead = suited(standings, who, prizes[..29].reversed(), total => total >= least)
+    expect prospect.best.position() == 30 - behind
+    expect prospect.worst.position() == 1 + ahead
+  }
+}
