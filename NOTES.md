@@ -17,3 +17,16 @@
 5. With enough budget, every question is settled.
 6. When every contest shares out a fixed total freely, who can still win is settled by a flow
    calculation, without trying results one by one.
+
+## Other rules
+- Nothing is said about the positions between the best and the worst. Some may be impossible.
+- Contests are independent. A knockout, where one result decides who plays next, has to be given as
+  one contest that lists its outcomes.
+- With undecided ties, a best example gives its contestant every tie and a worst example gives them
+  none. Other ties go in the order of the standings.
+- A budget of 0 still gives examples, but rules nothing out. First and last place are asked about
+  before any other.
+- Names have to match exactly. Contests may share a name, and contestants may not.
+- If two outcomes of a contest give the same points, an example names the first.
+- A ranked contest with more prizes than entrants doesn't award the extra ones.
+- Everyone is out of the top 0, and everyone has clinched a top that's as large as the field.

@@ -1,4 +1,99 @@
 # contention
 
-Who can still win? A package that finds the best and worst final position still open to each
-contestant.
+Who can still win? This package finds the best and worst final position that's still open to each
+contestant in a league, a quiz or a judged competition. It says who has clinched a place and who is
+out, and gives a full set of results that leads to each extreme.
+
+Add it to a project with `stet add PATH/TO/THIS/FOLDER sports/contention`, and then:
+
+```stet
+import sports/contention { League, Standing, game, verdicts }
+
+fn main() {
+  standings = [
+    Standing { name: "Harbour", points: 20 },
+    Standing { name: "Rovers", points: 19 },
+    Standing { name: "United", points: 17 },
+    Standing { name: "Town", points: 9 },
+  ]
+
+  remaining = [game("Harbour", "Rovers", win: 3, draw: 1), game("United", "Town", win: 3, draw: 1)]
+  prospects = League(standings, remaining, ties: :undecided).prospects()
+
+  title = verdicts(prospects, top: 1)
+  Console.print("Out: {title.eliminated.join(", ")}")  // Out: United, Town
+  for name in title.still_open { Console.print("Not settled: {name}") }
+
+  united = prospects[2]
+  Console.print("Best {united.best}, worst {united.worst}")  // Best 2, worst 3
+  for outcome in united.best.example.outcomes() { Console.print(outcome.label) }
+}
+```
+
+demo/main.stet goes further, with a quiz. Build it with `stet build demo/main.stet -o tmp/demo`.
+
+## What you give it
+`League(standings, remaining, ties)` fails with a `Problem` if, say, an entrant isn't in the
+standings. Points are whole numbers, at most a billion from zero, so double them if you have halves.
+
+A `Contest` has a name, any number of entrants, and a scoring:
+
+| Scoring | The contest |
+|-|-|
+| `:one_of(outcomes)` | ends in one of the outcomes that you list. `game(…)` makes one of these. |
+| `:shared(10)` | splits 10 points among its entrants in any way. |
+| `:ranked([25, 18, 15])` | puts its entrants in any order, with these points for the first places. |
+
+| Ties | Contestants who finish level |
+|-|-|
+| `:share_better` | share the better position: 1, 2, 2, 4. |
+| `:share_worse` | share the worse position: 1, 3, 3, 4. |
+| `:first_listed` | go in the order that you listed the standings. |
+| `:undecided` | could go in any order. Use this for goal difference, head-to-head or a play-off. |
+
+## What you get
+`league.prospects()` returns a `Prospect` for everyone, and `league.prospect(name)` for one.
+
+| From a prospect | |
+|-|-|
+| `verdict(top: 4)` | `:clinched`, `:eliminated`, `:in_contention`, or `:still_open` if the budget ran out. `verdicts(prospects, top: 4)` sorts the names by this. |
+| `best.position()` | The best position, or none if that's still open. `worst` works in the same way. |
+| `best.reached`, `best.bound` | A position that can be reached, and one that can't be passed. They differ only if it's still open. |
+| `best.example` | The `outcomes()` that give `reached`, and their `final_table()`. |
+
+Both calls take a `budget`, which is the search steps for each extreme, and 10,000 by default.
+
+## How it works
+When every contest shares out a fixed total freely (`:shared`, or games scored 1-0 or 2-1-0), one
+flow calculation settles whether a contestant can come first, and one whether they can come last.
+Other positions also take a search, over which rivals to let past. Any other scoring takes a search
+over results, which the flow prunes.
+
+These are average times for a whole table on the default budget, from bench/main.stet:
+
+| Competition | Rounds left | Time | Extremes left open |
+|-|-|-|-|
+| Football, 20 teams | 10 | 90 ms | 4 of 800 |
+| Baseball, 30 teams | 38 | 10 ms | 0 of 1,200 |
+| Motor racing, 20 drivers | 5 | 75 ms | 2 of 800 |
+| Song contest, 26 entries | 10 | 60 ms | 0 of 1,040 |
+| Quiz, 60 teams | 10 | 3 ms | 0 of 2,400 |
+
+Time grows quickly with the field: a quiz of 2,000 takes about two minutes, or 55 ms for one name.
+Several ranked contests with many different large prizes are the hardest case.
+
+## What's proved
+For every league and budget:
+- An example has an outcome for each contest, with points that the contest allows. Those put the
+  contestant in exactly the position `reached`, and its table has everyone's position and points.
+  This holds because every example is checked as it's found.
+- No results, and no way of breaking undecided ties, take a contestant past `best.bound` or
+  `worst.bound`. So whoever has `:clinched` can't miss out, and whoever is `:eliminated` can't get in.
+- `:in_contention` means that one example makes the cut and the other doesn't. `position()` gives a
+  number only when the example meets the bound.
+
+The proofs would allow leaving everything open, and don't cover a call that panics or never ends. So
+these are only tested: that enough budget settles every question (against a model that plays out
+every ending of small leagues), that one flow settles first and last place, that good input is
+accepted and bad input refused, the outcomes' labels, and the order of a table's rows. Indexes and
+overflow are checked at run time.
