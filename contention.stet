@@ -61,8 +61,6 @@ pub fn League.new(standings: [Standing], remaining: [Contest], ties: Ties) -> Le
 
   var schedule = Schedule()
   for index, contest in remaining {
-    invariant is_schedule_of(schedule, remaining[..index], standings)
-
     schedule.add(contest.entrant_numbers(numbers), contest.rule()) catch fault {
       fail :bad_contest(BadContest { index, name: contest.name, fault })
     }

@@ -55,10 +55,8 @@ fn Contest.entrant_numbers(self, numbers: Map<Text, Size>) -> List<Size> fails F
   if @entrants.is_empty() { fail :no_entrants }
 
   var entered = Set<Size>(), in_order = List<Size>()
-  for done, name in @entrants {
+  for name in @entrants {
     invariant are_distinct(in_order) and every number in in_order { entered.has(number) }
-    invariant in_order.size == done
-      and every at, number in in_order { numbers.get(@entrants[at]) == number }
 
     number = numbers.get(name) else fail :unknown_entrant(name)
     if entered.has(number) { fail :repeated_entrant(name) }

@@ -48,6 +48,7 @@ pub fn fewest_ahead(race: Race, budget: Size) -> Finding {
   var finding = Finding { awards: first, reached: race.count_ahead(first), bound: 0 }
   var steps_left: Int = budget, allowance = 1, too_hard = List<Int>()
   while finding.bound < finding.reached and steps_left > 0 {
+    // The finding is true after every search, so the budget can end at any point.
     invariant finding.is_real(race)
     invariant every awards: List<Int> {
       if race.schedule.allows(awards) { race.ahead_count(awards) >= finding.bound }

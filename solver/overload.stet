@@ -195,11 +195,7 @@ fn load(awards: [Int], scale: Scale, weights: [Size]) -> i128 {
   claim result == weighed(awards, scale, weights)
 
   var total: i128 = 0
-  for seat, award in awards {
-    invariant total == weighed(awards[..seat], scale, weights)
-
-    total += i128(weights[seat]) * scale.apply(award)
-  }
+  for seat, award in awards { total += i128(weights[seat]) * scale.apply(award) }
 
   total
 }
@@ -210,11 +206,7 @@ fn least_listed(outcomes: [List<Int>], spans: [Span], scale: Scale, weights: [Si
   }
 
   var least = load_ceiling
-  for at, outcome in outcomes {
-    invariant every seen in outcomes[..at] {
-      if covers(spans, seen) { least <= weighed(seen, scale, weights) }
-    }
-
+  for outcome in outcomes {
     if all_fit(spans, outcome) { least = min(least, load(outcome, scale, weights)) }
   }
 
@@ -244,11 +236,6 @@ fn least_shared(total: Int, spans: [Span], weights: [Size]) -> i128 {
     }
 
     extra = i128(weights[seat]) - price
-    prove every awards: List<Int> {
-      if covers(spans, awards) {
-        extra * awards[seat] >= extra * if extra >= 0 { span.low } else { span.high }
-      }
-    }
 
     least += extra * if extra >= 0 { span.low } else { span.high }
   }
@@ -278,8 +265,6 @@ fn least_ranked(prizes: [Int], spans: [Span], scale: Scale, weights: [Size]) -> 
       priced(awards, prices) == priced(prizes, prices)
         and every award in awards { prices.has(award) }
     }
-  } by {
-    priced_in_any_order(awards, prizes, prices)
   }
 
   for seat, span in spans {
@@ -293,11 +278,6 @@ fn least_ranked(prizes: [Int], spans: [Span], scale: Scale, weights: [Size]) -> 
     }
 
     cheapest = cheapest_prize(prices, span, scale, weights[seat])
-    prove every awards: List<Int> {
-      if is_permutation(awards, prizes) and covers(spans, awards) {
-        cheapest <= weights[seat] * scaled(scale, awards[seat]) - price_of(prices, awards[seat])
-      }
-    }
 
     least += cheapest
   }

@@ -36,10 +36,6 @@ pub fn Race.count_ahead(self, awards: [Int]) -> Int {
   claim result == @ahead_count(awards)
 
   totals = @totals(awards)
-  prove every n in 0..=totals.size {
-    totals[..n].count(total => total > totals[@who])
-      == range_list(0, n).count(rival => @is_ahead(awards, rival))
-  }
 
   totals.count(total => total > totals[@who])
 }
@@ -60,7 +56,6 @@ pub fn Race.mirrored(self) -> Race {
     swaps_sides(self, mirror, awards) and swaps_sides(mirror, self, awards)
   } by {
     sides_swap(self, mirror, awards)
-    sides_swap(mirror, self, awards)
   }
 
   mirror

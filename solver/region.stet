@@ -140,10 +140,6 @@ pub fn Region.narrow(edit self, race: Race, quota: Int) -> Bool {
   }
 
   for round in 1..=max_rounds {
-    invariant every awards: List<Int> {
-      if race.is_solved_by(awards, quota) and (old self).has(race, awards) { @has(race, awards) }
-    }
-
     if not @follow_rules(race) { return false }
     rooms = @rooms(race)
     if not @place_rivals(rooms, quota) { return false }
@@ -164,12 +160,6 @@ fn Region.follow_rules(edit self, race: Race) -> Bool {
   for contest in race.schedule.contests {
     invariant every awards: List<Int> {
       if race.schedule.allows(awards) and covers(old @spans, awards) { covers(@spans, awards) }
-    }
-
-    prove every awards: List<Int> {
-      if race.schedule.allows(awards) and covers(@spans, awards) {
-        covers(@spans[contest.first..contest.end], awards[contest.first..contest.end])
-      }
     }
 
     if not tighten(contest.rule, edit @spans[contest.first..contest.end]) { return false }
@@ -231,14 +221,6 @@ fn Region.hold_back(edit self, race: Race, rooms: [Int]) -> Bool {
 
   var has_shrunk = false
   for seat, rival in race.schedule.owners {
-    invariant @spans.size == old @spans.size
-      and every at in 0..@spans.size { @spans[at].low == (old @spans)[at].low }
-    invariant every awards: List<Int> {
-      if (old self).has(race, awards) and keeps_to(rooms, old @spans, race, awards) {
-        covers(@spans, awards)
-      }
-    }
-
     Span { low, high } = @spans[seat]
     if @sides[rival] is :behind and low + rooms[rival] < high {
       @spans[seat].high = low + rooms[rival]

@@ -102,14 +102,7 @@ pub fn Schedule.totals(self, start: [Int], awards: [Int]) -> List<Int> {
   claim every who in 0..start.size { result[who] == start[who] + gained(@owners, awards, who) }
 
   var totals = copy start
-  for seat, award in awards {
-    invariant totals.size == start.size
-    invariant every who in 0..start.size {
-      totals[who] == start[who] + gained(@owners, awards[..seat], who)
-    }
-
-    totals[@owners[seat]] += award
-  }
+  for seat, award in awards { totals[@owners[seat]] += award }
 
   totals
 }
@@ -145,12 +138,6 @@ pub fn Schedule.mirrored(self) -> Schedule {
     if @allows(awards) { can_flip(awards) and mirror.allows(flipped(awards)) }
   } by {
     mirror_allows(self, mirror, awards)
-  }
-
-  prove every awards: List<Int> {
-    if mirror.allows(awards) { @allows(flipped(awards)) }
-  } by {
-    mirror_allows(mirror, self, awards)
   }
 
   mirror

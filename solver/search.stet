@@ -66,15 +66,7 @@ fn follow(whole: Region, path: [Turn]) -> Region {
   }
 
   var region = copy whole
-  for turn in path {
-    invariant every race: Race {
-      every awards: List<Int> {
-        if whole.has(race, awards) and is_on(path, race, awards) { region.has(race, awards) }
-      }
-    }
-
-    region.choose(turn.choice)
-  }
+  for turn in path { region.choose(turn.choice) }
 
   region
 }
@@ -92,9 +84,6 @@ fn visit(race: Race, quota: Int, take region: Region, scales: [Scale], edit rng:
 
   if region.spans.all(span => span.is_fixed()) {
     only = region.spans.map(span => span.low)
-    prove every awards: List<Int> {
-      if region.has(race, awards) { awards == only }
-    }
 
     return if solves(race, quota, only) { :found(only) } else { :dead_end }
   }

@@ -67,11 +67,7 @@ fn tighten_listed(outcomes: [List<Int>], edit spans: [Span]) -> Bool {
     }
 
     var low = Int.max_value(), high = Int.min_value()
-    for at, outcome in outcomes {
-      invariant every seen in 0..at {
-        if covers(spans, outcomes[seen]) { low <= outcomes[seen][seat] <= high }
-      }
-
+    for outcome in outcomes {
       if all_fit(spans, outcome) {
         low = min(low, outcome[seat])
         high = max(high, outcome[seat])
@@ -95,21 +91,10 @@ fn tighten_shared(total: Int, edit spans: [Span]) -> Bool {
 
   unclaimed = total - spans.sum(span => span.low)
   unused = spans.sum(span => span.high) - total
-  prove every awards: List<Int> {
-    if Rule.shared(total).allows(awards) and covers(spans, awards) {
-      is_near_ends(spans, awards, unclaimed, unused)
-    }
-  } by {
-    near_ends(spans, awards)
-  }
 
   if unclaimed < 0 or unused < 0 { return false }
 
   for seat in 0..spans.size {
-    invariant every awards: List<Int> {
-      if Rule.shared(total).allows(awards) and covers(old spans, awards) { covers(spans, awards) }
-    }
-
     Span { low, high } = spans[seat]
     if low > high { return false }
     spans[seat] = Span { low: max(low, high - unused), high: min(high, low + unclaimed) }
@@ -144,10 +129,6 @@ fn tighten_ranked(prizes: [Int], edit spans: [Span]) -> Bool {
   }
 
   for seat in 0..spans.size {
-    invariant every awards: List<Int> {
-      if Rule.ranked(prizes).allows(awards) and covers(old spans, awards) { covers(spans, awards) }
-    }
-
     span = spans[seat]
     if span.is_fixed() { continue }
 

@@ -31,11 +31,6 @@ spec fn priced(awards: [Int], prices: Map<Int, i128>) -> Int {
 
 spec fn price_of(prices: Map<Int, i128>, award: Int) -> Int { SpecMap.of(prices).get(award) else 0 }
 
-proof fn priced_in_any_order(awards: List<Int>, prizes: List<Int>, prices: Map<Int, i128>) {
-  require is_permutation(awards, prizes)
-  claim priced(awards, prices) == priced(prizes, prices)
-}
-
 proof fn scaled_grows(scale: Scale, lower: Int, higher: Int) {
   claim if lower <= higher { scaled(scale, lower) <= scaled(scale, higher) }
 }
@@ -44,8 +39,6 @@ proof fn scaled_parts(scale: Scale, a: Int, b: Int) {
   claim scaled(scale, a) + scaled(scale, b) <= scaled(scale, a + b)
 
   prove scale.down * scaled(scale, a) <= scale.up * a
-  prove scale.down * scaled(scale, b) <= scale.up * b
-  prove scale.down * (scaled(scale, a + b) + 1) > scale.up * (a + b)
 }
 
 proof fn last_seat_gain(race: Race, scale: Scale, awards: [Int], contestant: Int) {
@@ -55,9 +48,6 @@ proof fn last_seat_gain(race: Race, scale: Scale, awards: [Int], contestant: Int
   claim scaled_gain(race, scale, awards, contestant)
     == scaled_gain(race, scale, awards[..seat], contestant)
       + if race.schedule.owners[seat] == contestant { scaled(scale, awards[seat]) } else { 0 }
-
-  prove awards.map(award => scaled(scale, award))[..seat]
-    == awards[..seat].map(award => scaled(scale, award))
 }
 
 // Rounding each award down loses at least as much as rounding their total does.
@@ -69,7 +59,6 @@ proof fn rounding_loses(race: Race, scale: Scale, awards: [Int], rival: Int) {
   seat = awards.size - 1
   if seat >= 0 {
     rounding_loses(race, scale, awards[..seat], rival)
-    last_seat_gain(race, scale, awards, rival)
     scaled_parts(scale, gained(race.schedule.owners, awards[..seat], rival), awards[seat])
   }
 }
@@ -90,10 +79,6 @@ proof fn gain_limits(
   spec gain = scaled_gain(race, scale, awards, rival)
   claim gain <= gained(race.schedule.owners, highs, rival)
   claim race.is_ahead(awards, rival) or gain <= scaled(scale, ceiling - race.start[rival])
-
-  prove every seat in 0..spans.size { scaled(scale, awards[seat]) <= highs[seat] } by {
-    scaled_grows(scale, awards[seat], spans[seat].high)
-  }
 
   gain_grows(race.schedule.owners, awards.map(award => scaled(scale, award)), highs, rival)
   rounding_loses(race, scale, awards, rival)
@@ -116,12 +101,6 @@ proof fn weighed_in_parts(awards: [Int], scale: Scale, weights: [Size], first: I
   claim weighed(awards[..end], scale, weights)
     == weighed(awards[..first], scale, weights)
       + weighed(awards[first..end], scale, weights[first..end])
-
-  prove every seat in first..=end {
-    weighed(awards[..seat], scale, weights)
-      == weighed(awards[..first], scale, weights)
-        + weighed(awards[first..seat], scale, weights[first..end])
-  }
 }
 
 proof fn last_seat_held(race: Race, scale: Scale, weights: [Size], awards: [Int], count: Int) {

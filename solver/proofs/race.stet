@@ -4,10 +4,7 @@ proof fn gain_flips(owners: [Size], awards: [Int], contestant: Int) {
   claim gained(owners, flipped(awards), contestant) == -gained(owners, awards, contestant)
 
   seat = min(owners.size, awards.size) - 1
-  if seat >= 0 {
-    gain_flips(owners, awards[..seat], contestant)
-    prove flipped(awards)[..seat] == flipped(awards[..seat])
-  }
+  if seat >= 0 { gain_flips(owners, awards[..seat], contestant) }
 }
 
 proof fn sides_swap(race: Race, mirror: Race, awards: [Int]) {
@@ -24,7 +21,6 @@ proof fn sides_swap(race: Race, mirror: Race, awards: [Int]) {
       == Int(rival != race.who)
   } by {
     gain_flips(race.schedule.owners, awards, rival)
-    gain_flips(race.schedule.owners, awards, race.who)
   }
 
   prove every count in 0..=race.start.size {

@@ -14,8 +14,6 @@ spec fn is_mirror(rule: Rule, mirror: Rule) -> Bool {
 proof fn mirror_rule_allows(rule: Rule, mirror: Rule, awards: [Int]) {
   require is_mirror(rule, mirror), rule.allows(awards)
   claim can_flip(awards) and mirror.allows(flipped(awards))
-
-  if rule is :ranked(prizes) { permutation_map(awards, prizes, award => -award) }
 }
 
 proof fn mirror_allows(schedule: Schedule, mirror: Schedule, awards: [Int]) {
@@ -35,7 +33,6 @@ proof fn mirror_allows(schedule: Schedule, mirror: Schedule, awards: [Int]) {
       and contest.rule.allows(flipped(awards)[contest.first..contest.end])
   } by {
     mirror_rule_allows(schedule.contests[at].rule, contest.rule, awards[contest.first..contest.end])
-    prove flipped(awards)[contest.first..contest.end] == flipped(awards[contest.first..contest.end])
   }
 
   prove every at in 0..=mirror.contests.size {

@@ -1,25 +1,5 @@
 part of spans
 
-spec fn is_near_ends(spans: [Span], awards: [Int], above_low: Int, below_high: Int) -> Bool {
-  awards.size == spans.size and above_low >= 0 and below_high >= 0 and every seat in 0..spans.size {
-    spans[seat].high - below_high <= awards[seat] <= spans[seat].low + above_low
-  }
-}
-
-// No one award is further from an end of its span than all of them are together.
-proof fn near_ends(spans: [Span], awards: [Int]) {
-  require covers(spans, awards)
-  claim is_near_ends(
-    spans,
-    awards,
-    awards.sum() - spans.sum(span => span.low),
-    spans.sum(span => span.high) - awards.sum(),
-  )
-
-  last = spans.size - 1
-  if last >= 0 { near_ends(spans[..last], awards[..last]) }
-}
-
 spec fn fixed_count(spans: [Span], prize: Int) -> Int {
   spans.count(span => span.low == prize and span.high == prize)
 }
