@@ -7,6 +7,7 @@ part parts/contests, parts/problems, parts/examples, parts/prospects, parts/lemm
 import ./solver/extremes { Finding, fewest_ahead, most_ahead }
 import ./solver/race { Race }
 import ./solver/schedule { Rule, Schedule, are_distinct, gained }
+import ./solver/search { steps_taken }
 
 // A contestant, and the points that they have now.
 pub data Standing { name: Text, points: Int }
@@ -80,8 +81,20 @@ pub fn League.prospects(self, budget: Size = default_budget) -> List<Prospect> {
     identical(prospect.league.value, self) and prospect.who == who
   }
 
+  // It keeps to the budget, and has spent a whole one on each extreme that it leaves open.
+  claim steps_taken() <= 2 * budget * @standings.size
+  claim steps_taken() >= budget * result.sum(prospect => prospect.open_count())
+
   league = Frozen.of(self)
-  List.filled_by(@standings.size, who => Prospect.find(league, who, budget))
+  var prospects = List<Prospect>()
+  for who in 0..@standings.size {
+    invariant steps_taken() <= 2 * budget * who
+    invariant steps_taken() >= budget * prospects.sum(prospect => prospect.open_count())
+
+    prospects.push(Prospect.find(league, who, budget))
+  }
+
+  prospects
 }
 
 // What's still possible for one contestant, or none if the name isn't in the standings.
@@ -90,6 +103,9 @@ pub fn League.prospect(self, name: Str, budget: Size = default_budget) -> Prospe
   claim if result is some(prospect) {
     identical(prospect.league.value, self) and prospect.name == name
   }
+
+  claim steps_taken() <= 2 * budget
+  claim if result is some(prospect) { steps_taken() >= budget * prospect.open_count() }
 
   who = try @standings.find_where(standing => standing.name == name)
   Prospect.find(Frozen.of(self), who, budget)

@@ -53,8 +53,14 @@ spec fn Extreme.is_reached(self, league: League, who: Int) -> Bool {
     and league.position(@example.ending, who) == @reached
 }
 
+// How many of the two extremes are still open.
+spec fn Prospect.open_count(self) -> Int {
+  Int(@best.reached != @best.bound) + Int(@worst.reached != @worst.bound)
+}
+
 fn Prospect.find(league: Frozen<League>, who: Size, budget: Size) -> Prospect {
   claim identical(result.league.value, league.value) and result.who == who
+  claim budget * result.open_count() <= steps_taken() <= 2 * budget
 
   (lucky, unlucky) = (league.race(who, is_lucky: true), league.race(who, is_lucky: false))
   (best, worst) = (fewest_ahead(lucky, budget), most_ahead(unlucky, budget))

@@ -2,7 +2,7 @@
 
 import ./race { Race }
 import ./schedule { Rule, flipped, negated }
-import ./search { search }
+import ./search { search, steps_taken }
 
 // The awards are the most extreme ending that was found, and leave `reached` rivals ahead. No
 // ending goes past `bound`. The question is settled when the two are equal.
@@ -17,6 +17,9 @@ pub fn most_ahead(race: Race, budget: Size) -> Finding {
   claim every awards: List<Int> {
     if race.schedule.allows(awards) { race.ahead_count(awards) <= result.bound }
   }
+
+  claim steps_taken() <= budget
+  claim if result.reached != result.bound { steps_taken() == budget }
 
   upside_down = race.mirrored()
   mirror = fewest_ahead(upside_down, budget)
@@ -40,6 +43,9 @@ pub fn fewest_ahead(race: Race, budget: Size) -> Finding {
     if race.schedule.allows(awards) { race.ahead_count(awards) >= result.bound }
   }
 
+  claim steps_taken() <= budget
+  claim if result.reached != result.bound { steps_taken() == budget }
+
   first = race.schedule.contests.flat_map(
     contest => any_result(contest.rule, contest.end - contest.first)
   )
@@ -53,6 +59,8 @@ pub fn fewest_ahead(race: Race, budget: Size) -> Finding {
     invariant every awards: List<Int> {
       if race.schedule.allows(awards) { race.ahead_count(awards) >= finding.bound }
     }
+
+    invariant steps_left == budget - steps_taken() and steps_left >= 0 and allowance >= 1
 
     quota = finding.next_quota(too_hard) else {
       allowance *= 4

@@ -31,12 +31,18 @@ spec fn is_passed(path: [Turn], race: Race, awards: [Int]) -> Bool {
 
 type Visit = found(List<Int>) | dead_end | split(Choice)
 
-// Each region that's visited takes one of the steps.
+// What a budget counts, in a claim: each region that the call has visited is one step.
+pub spec fn steps_taken() -> Int { visit.calls.size }
+
 pub fn search(race: Race, quota: Int, edit steps: Int) -> Answer {
   claim if result is :found(awards) { race.is_solved_by(awards, quota) }
   claim every awards: List<Int> {
     if race.is_solved_by(awards, quota) { result is not :impossible }
   }
+
+  claim steps == old steps - steps_taken()
+  claim if old steps > 0 { 0 <= steps < old steps }
+  claim if result is :out_of_steps { steps <= 0 }
 
   whole = Region.whole(race)
   scales = useful_scales(race.schedule)

@@ -1,0 +1,26 @@
+// What a budget buys, seen from outside.
+import contention { League, Prospect, Standing, game }
+
+// Nobody can catch anyone else, so only the budget can leave a position open.
+fn spread_out() -> League {
+  standings = List.filled_by(9, number => Standing { name: "{number + 1}", points: -10 * number })
+  League(standings, [game("4", "5", win: 3, draw: 1)], :undecided)
+}
+
+fn bounds(prospect: Prospect) -> (Int, Int) { (prospect.best.bound, prospect.worst.bound) }
+
+// The bounds of whoever is fifth, which are the same whichever way they're asked for.
+fn fifth_after(budget: Size) -> (Int, Int) {
+  league = spread_out()
+  by_name = league.prospect("5", budget) else panic("5 is in the standings")
+  expect bounds(league.prospects(budget)[4]) == bounds(by_name)
+  bounds(by_name)
+}
+
+// The first step rules out first and last place, and each later one halves the gap.
+test fifth_after {
+  0 => (1, 9)
+  1 => (2, 8)
+  2 => (4, 6)
+  3 => (5, 5)
+}
