@@ -25,6 +25,10 @@ pub fn Extreme.position(self) -> Int? {
 // Shows "3", or "3 to 5 (still open)".
 Extreme is Shown {
   fn text(self) -> Text {
+    claim if @reached == @bound { result == "{@reached}" }
+    claim if @reached < @bound { result == "{@reached} to {@bound} (still open)" }
+    claim if @bound < @reached { result == "{@bound} to {@reached} (still open)" }
+
     if @position() is some(position) { return "{position}" }
     "{min(@reached, @bound)} to {max(@reached, @bound)} (still open)"
   }
@@ -40,6 +44,7 @@ pub type Prospect {
   claim @who < @league.standings.size and @name == @league.standings[@who].name
   // Each example puts the contestant in exactly the position that's said to be reached.
   claim @best.is_reached(@league.value, @who) and @worst.is_reached(@league.value, @who)
+  claim 1 <= @best.bound and @worst.bound <= @league.standings.size
   // No ending takes them past either bound.
   claim every ending: Ending {
     if @league.allows(ending) {
@@ -136,6 +141,10 @@ pub fn Prospect.verdict(self, top: Int) -> Verdict {
     result is not :still_open
   }
 
+  // Whatever the budget, nobody is in the top 0 and everyone is in a top that's the whole field.
+  claim if top <= 0 { result is :eliminated }
+  claim if top >= @league.standings.size { result is :clinched }
+
   if @worst.bound <= top { return :clinched }
   if @best.bound > top { return :eliminated }
   if @best.reached <= top < @worst.reached { :in_contention } else { :still_open }
@@ -156,6 +165,13 @@ pub fn verdicts(prospects: [Prospect], top: Int) -> Verdicts {
   claim lists(result.in_contention, prospects, top, :in_contention)
   claim lists(result.still_open, prospects, top, :still_open)
 
+  // Nobody is left out or counted twice.
+  claim result.clinched.size
+      + result.eliminated.size
+      + result.in_contention.size
+      + result.still_open.size
+    == prospects.size
+
   Verdicts {
     clinched: names_with(prospects, top, :clinched),
     eliminated: names_with(prospects, top, :eliminated),
@@ -164,14 +180,10 @@ pub fn verdicts(prospects: [Prospect], top: Int) -> Verdicts {
   }
 }
 
-// The list has just the names of those who have this verdict.
+// The list has one name for each prospect with this verdict, in the order of the prospects.
 spec fn lists(names: [Text], prospects: [Prospect], top: Int, verdict: Verdict) -> Bool {
-  (every name in names {
-    any prospect in prospects { prospect.name == name and prospect.verdict(top) == verdict }
-  })
-    and every prospect in prospects {
-      if prospect.verdict(top) == verdict { names.has(prospect.name) }
-    }
+  names
+    == prospects.filter(prospect => prospect.verdict(top) == verdict).map(prospect => prospect.name)
 }
 
 fn names_with(prospects: [Prospect], top: Int, verdict: Verdict) -> List<Text> {

@@ -13,7 +13,7 @@ pub spec fn Finding.is_real(self, race: Race) -> Bool {
 }
 
 pub fn most_ahead(race: Race, budget: Size) -> Finding {
-  claim result.is_real(race)
+  claim result.is_real(race) and result.bound < race.start.size
   claim every awards: List<Int> {
     if race.schedule.allows(awards) { race.ahead_count(awards) <= result.bound }
   }
@@ -38,7 +38,7 @@ pub fn most_ahead(race: Race, budget: Size) -> Finding {
 // One hard quota mustn't take the whole budget while easier ones could narrow the answer. So each
 // search gets an allowance of steps, which grows only when neither end of the gap can move.
 pub fn fewest_ahead(race: Race, budget: Size) -> Finding {
-  claim result.is_real(race)
+  claim result.is_real(race) and result.bound >= 0
   claim every awards: List<Int> {
     if race.schedule.allows(awards) { race.ahead_count(awards) >= result.bound }
   }

@@ -34,7 +34,17 @@ test "with no budget, nobody is called safe or out" {
   title = verdicts(prospects, top: 1)
   expect title.clinched.is_empty() and title.eliminated.is_empty() and title.still_open.has("Ed")
   expect prospects[4].best.position() is none
+}
+
+test "an open position is shown from the top of the table down" {
+  prospects = last_round(:undecided).prospects(budget: 0)
   expect "{prospects[4].best}" == "1 to 5 (still open)"
+  expect "{prospects[2].worst}" == "3 to 5 (still open)"
+}
+
+test "names are listed in the order of the prospects" {
+  backwards = last_round(:undecided).prospects().reversed()
+  expect verdicts(backwards, top: 2).in_contention == ["Di", "Cy", "Bo"]
 }
 
 test "one contestant can be asked about by name" {
