@@ -5,6 +5,20 @@ part of contention
 // The awards give a result to every contest. If ties are undecided, the lower lot wins one.
 data Ending { awards: List<Int>, lots: List<Int> }
 
+// One contestant wins every undecided tie, or else loses them all. Other ties go to whoever is
+// listed first in the standings.
+spec fn Ending.has_luck(self, who: Int, is_lucky: Bool) -> Bool {
+  every later in 0..@lots.size {
+    every earlier in 0..later {
+      if later == who and is_lucky or earlier == who and not is_lucky {
+        @lots[later] < @lots[earlier]
+      } else {
+        @lots[earlier] < @lots[later]
+      }
+    }
+  }
+}
+
 spec fn League.allows(self, ending: Ending) -> Bool {
   @schedule.allows(ending.awards) and ending.lots.size == @standings.size
 }
@@ -51,6 +65,7 @@ pub fn Example.outcomes(self) -> List<Outcome> {
     seats = @league.schedule.contests[at]
     outcome.points == @ending.awards[seats.first..seats.end]
       and @league.remaining[at].allows(outcome.points)
+      and @league.remaining[at].names(outcome)
   }
 
   List.filled_by(@league.remaining.size, index => {
@@ -59,8 +74,16 @@ pub fn Example.outcomes(self) -> List<Outcome> {
   })
 }
 
+// If the contest lists its outcomes, this is the first of them that gives its points.
+spec fn Contest.names(self, outcome: Outcome) -> Bool {
+  :one_of(outcomes) = @scoring else return true
+  any at, listed in outcomes {
+    listed == outcome and every earlier in outcomes[..at] { earlier.points != outcome.points }
+  }
+}
+
 fn Contest.outcome(self, points: [Int]) -> Outcome {
-  claim result.points == points
+  claim result.points == points and @names(result)
 
   if @scoring is :one_of(outcomes) {
     return outcomes.first_where(outcome => outcome.points == points)
@@ -82,6 +105,8 @@ pub fn Example.final_table(self) -> List<Row> {
         and row.points == @league.final_points(@ending, who)
     }
   }
+
+  claim every at in 1..result.size { result[at - 1].position <= result[at].position }
 
   totals = @totals()
   rows = List.filled_by(totals.size, who => {

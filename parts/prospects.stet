@@ -44,6 +44,9 @@ pub type Prospect {
   claim @who < @league.standings.size and @name == @league.standings[@who].name
   // Each example puts the contestant in exactly the position that's said to be reached.
   claim @best.is_reached(@league.value, @who) and @worst.is_reached(@league.value, @who)
+  // The best example gives them every undecided tie, and the worst gives them none.
+  claim @best.example.ending.has_luck(@who, is_lucky: true)
+  claim @worst.example.ending.has_luck(@who, is_lucky: false)
   claim 1 <= @best.bound and @worst.bound <= @league.standings.size
   // No ending takes them past either bound.
   claim every ending: Ending {
@@ -103,6 +106,7 @@ fn League.race(self, who: Size, is_lucky: Bool) -> Race {
 fn Extreme.of(league: Frozen<League>, race: Race, finding: Finding, is_lucky: Bool) -> Extreme {
   proved require league.has_race(race, is_lucky) and finding.is_real(race)
   claim result.is_reached(league.value, race.who) and result.bound == finding.bound + 1
+  claim result.example.ending.has_luck(race.who, is_lucky)
 
   var lots = List.filled_by(league.standings.size, contestant => Int(contestant))
   lots[race.who] = if is_lucky { -1 } else { lots.size }

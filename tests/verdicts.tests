@@ -1,5 +1,5 @@
 // Cases that are small enough to work out by hand.
-import contention { League, Standing, Ties, Verdicts, game, verdicts }
+import contention { Contest, League, Outcome, Standing, Ties, Verdicts, game, verdicts }
 
 // Bo can draw level with Ann by beating her. Cy or Di can draw level with Bo, but not with Ann.
 fn last_round(ties: Ties) -> League {
@@ -53,4 +53,25 @@ test "one contestant can be asked about by name" {
   expect bo.best.example.outcomes()[0].label == "Bo beats Ann"
   expect bo.best.example.final_table()[0].name == "Bo"
   expect league.prospect("Flo") is none
+}
+
+test "of two outcomes with the same points, an example names the first" {
+  outcomes = [
+    ("Bo on points", [0, 2]),
+    ("Ann on points", [2, 0]),
+    ("Ann by knockout", [2, 0]),
+    ("Bo by knockout", [0, 2]),
+  ].map(((label, points)) => Outcome { label, points })
+  bout = Contest { name: "bout", entrants: ["Ann", "Bo"], scoring: :one_of(outcomes) }
+  standings = bout.entrants.map(name => Standing { name, points: 0 })
+  ann = League(standings, [bout], :undecided).prospects()[0]
+  expect ann.best.example.outcomes()[0].label == "Ann on points"
+  expect ann.worst.example.outcomes()[0].label == "Bo on points"
+}
+
+test "an example breaks undecided ties for or against its contestant, and others as listed" {
+  standings = ["Di", "Ann", "Cy", "Bo"].map(name => Standing { name, points: 7 })
+  cy = League(standings, [], :undecided).prospects()[2]
+  expect cy.best.example.final_table().map(row => row.name) == ["Cy", "Di", "Ann", "Bo"]
+  expect cy.worst.example.final_table().map(row => row.name) == ["Di", "Ann", "Bo", "Cy"]
 }
