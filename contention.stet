@@ -47,13 +47,15 @@ spec fn is_schedule_of(schedule: Schedule, contests: [Contest], standings: [Stan
 
 // The standings needn't be in order of points.
 pub fn League.new(standings: [Standing], remaining: [Contest], ties: Ties) -> League fails Problem {
+  claim succeeds == is_valid_league(standings, remaining)
   claim if succeeds {
     result.standings == standings and result.remaining == remaining and result.ties == ties
   }
 
   var numbers = Map<Text, Size>()
   for number, standing in standings {
-    invariant every name, at in numbers { at < standings.size and standings[at].name == name }
+    invariant every name, at in numbers { at < number and standings[at].name == name }
+    invariant every at in 0..number { numbers.get(standings[at].name) == at }
 
     if numbers.has(standing.name) { fail :repeated_contestant(standing.name) }
     if not is_in_range(standing.points) { fail :too_many_points(standing.name) }
@@ -62,6 +64,8 @@ pub fn League.new(standings: [Standing], remaining: [Contest], ties: Ties) -> Le
 
   var schedule = Schedule()
   for index, contest in remaining {
+    invariant every at in 0..index { remaining[at].is_valid(standings) }
+
     schedule.add(contest.entrant_numbers(numbers), contest.rule()) catch fault {
       fail :bad_contest(BadContest { index, name: contest.name, fault })
     }

@@ -18,6 +18,14 @@ pub data Contest { name: Text, entrants: List<Text>, scoring: Scoring }
 
 // A game between two contestants. It can only be drawn if you give the points for a draw.
 pub fn game(home: Str, away: Str, win: Int, draw: Int? = none, loss: Int = 0) -> Contest {
+  claim result.entrants == [home, away]
+  claim every points: List<Int> {
+    result.allows(points)
+      == (points == [win, loss]
+        or points == [loss, win]
+        or (draw is some(level) and points == [level, level]))
+  }
+
   var outcomes: List<Outcome> = [
     Outcome { label: "{home} beats {away}", points: [win, loss] },
     Outcome { label: "{away} beats {home}", points: [loss, win] },
@@ -46,6 +54,11 @@ spec fn Contest.has_rule(self, rule: Rule) -> Bool {
 }
 
 fn Contest.entrant_numbers(self, numbers: Map<Text, Size>) -> List<Size> fails Fault {
+  proved require every name, number in numbers {
+    every other, other_number in numbers { name == other or number != other_number }
+  }
+
+  claim succeeds == (@has_distinct_entrants() and every name in @entrants { numbers.has(name) })
   claim if succeeds { are_distinct(result) }
   claim if succeeds {
     result.size == @entrants.size
@@ -57,6 +70,7 @@ fn Contest.entrant_numbers(self, numbers: Map<Text, Size>) -> List<Size> fails F
   var entered = Set<Size>(), in_order = List<Size>()
   for name in @entrants {
     invariant are_distinct(in_order) and every number in in_order { entered.has(number) }
+    invariant every number in entered { in_order.has(number) }
 
     number = numbers.get(name) else fail :unknown_entrant(name)
     if entered.has(number) { fail :repeated_entrant(name) }
@@ -68,6 +82,7 @@ fn Contest.entrant_numbers(self, numbers: Map<Text, Size>) -> List<Size> fails F
 }
 
 fn Contest.rule(self) -> Rule fails Fault {
+  claim succeeds == @has_valid_scoring()
   claim if succeeds { @has_rule(result) }
 
   match @scoring {

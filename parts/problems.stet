@@ -8,6 +8,41 @@ pub const max_points = 1_000_000_000
 
 fn is_in_range(points: Int) -> Bool { -max_points <= points <= max_points }
 
+// Exactly these leagues are accepted.
+spec fn is_valid_league(standings: [Standing], remaining: [Contest]) -> Bool {
+  (every at, standing in standings {
+    is_within_billion(standing.points)
+      and every earlier in 0..at { standings[earlier].name != standing.name }
+  }) and every contest in remaining { contest.is_valid(standings) }
+}
+
+spec fn Contest.is_valid(self, standings: [Standing]) -> Bool {
+  @has_distinct_entrants()
+    and (every name in @entrants {
+      any standing in standings { standing.name == name }
+    })
+    and @has_valid_scoring()
+}
+
+spec fn Contest.has_distinct_entrants(self) -> Bool {
+  @entrants.size > 0 and every at, name in @entrants {
+    every earlier in 0..at { @entrants[earlier] != name }
+  }
+}
+
+spec fn Contest.has_valid_scoring(self) -> Bool {
+  match @scoring {
+    :one_of(outcomes) => outcomes.size > 0 and every outcome in outcomes {
+      outcome.points.size == @entrants.size
+        and every points in outcome.points { is_within_billion(points) }
+    }
+    :shared(total) => is_within_billion(total)
+    :ranked(prizes) => every prize in prizes { is_within_billion(prize) }
+  }
+}
+
+spec fn is_within_billion(points: Int) -> Bool { -1_000_000_000 <= points <= 1_000_000_000 }
+
 pub type Problem =
   // These two hold the contestant's name.
   | repeated_contestant(Text)

@@ -55,3 +55,10 @@ test "points are accepted up to the limit, on either side of zero" {
       == "contest 2 (final): it awards points that are more than 1,000,000,000 from zero"
   }
 }
+
+test "names have to match exactly" {
+  near = each("ann", "Ann ", "An")
+  expect reply_to([near], :shared(1)) == "contest 2 (final): {near} isn't in the standings"
+  expect reply(pair + [Standing { name: near, points: 0 }], []) == "accepted"
+  expect League(pair, [], :undecided).prospect(near) is none
+}
