@@ -30,11 +30,18 @@ fn choose_split(race: Race, region: Region, flows: [Flow], awards: [Int]) -> Cho
     if total > totals[race.who] and region.sides[rival] is :either { return :ahead(rival) }
   }
 
+  // Shares are split last. One may have a billion values to try, and the flow is exact about them
+  // once every other contest has its result.
+  var is_share = List<Bool>()
+  for contest in race.schedule.contests {
+    is_share.grow_to(contest.end, contest.rule is :shared(_))
+  }
+
   open_seats =
     List.filled_by(awards.size, seat => seat).filter(seat => not region.spans[seat].is_fixed())
   worst = open_seats.max_by(seat => {
     owner = race.schedule.owners[seat]
-    (region.sides[owner] is :behind, totals[owner])
+    (not is_share[seat], region.sides[owner] is :behind, totals[owner])
   })
 
   seat = worst else panic("a seat is open")

@@ -15,6 +15,14 @@ fn results_of(contest: Contest) -> List<List<Int>> {
   }
 }
 
+// A shared total may have too many results to list.
+fn is_result(contest: Contest, points: [Int]) -> Bool {
+  :shared(total) = contest.scoring else return results_of(contest).has(points)
+  points.size == contest.entrants.size
+    and points.sum() == total
+    and points.all(share => share * total.sign() == share.abs())
+}
+
 fn all_lists(size: Int, low: Int, high: Int) -> List<List<Int>> {
   var lists: List<List<Int>> = [[]]
   for _ in 0..size {
@@ -31,7 +39,7 @@ fn after(league: League, totals: [Int], contest: Contest, points: [Int]) -> List
   })
 }
 
-fn all_final_totals(league: League) -> List<List<Int>> {
+pub fn all_final_totals(league: League) -> List<List<Int>> {
   var tables: List<List<Int>> = [league.standings.map(standing => standing.points)]
   for contest in league.remaining {
     results = results_of(contest)
@@ -61,7 +69,7 @@ fn replay(league: League, who: Int, extreme: Extreme) {
   expect outcomes.size == league.remaining.size
   var totals = league.standings.map(standing => standing.points)
   for at, contest in league.remaining {
-    expect results_of(contest).has(outcomes[at].points)
+    expect is_result(contest, outcomes[at].points)
     if contest.scoring is :one_of(listed) { expect listed.has(outcomes[at]) }
     totals = after(league, totals, contest, outcomes[at].points)
   }
@@ -80,13 +88,25 @@ fn replay(league: League, who: Int, extreme: Extreme) {
   }
 }
 
-fn compare(league: League, budget: Size, must_settle: Bool) {
+// Each contestant's best and worst position.
+pub fn played_out(league: League) -> List<(Int, Int)> {
   tables = all_final_totals(league)
+  List.filled_by(league.standings.size, who => {
+    best = tables.map(totals => places(league.ties, totals, who).0).min() else panic("no ending")
+    worst = tables.map(totals => places(league.ties, totals, who).1).max() else panic("no ending")
+    (best, worst)
+  })
+}
+
+fn compare(league: League, budget: Size, must_settle: Bool) {
+  compare_with(played_out(league), league, budget, must_settle)
+}
+
+pub fn compare_with(extremes: [(Int, Int)], league: League, budget: Size, must_settle: Bool) {
   prospects = league.prospects(budget)
   expect prospects.map(prospect => prospect.name) == league.standings.map(standing => standing.name)
   for who, prospect in prospects {
-    best = tables.map(totals => places(league.ties, totals, who).0).min() else panic("no ending")
-    worst = tables.map(totals => places(league.ties, totals, who).1).max() else panic("no ending")
+    (best, worst) = extremes[who]
     expect 1 <= prospect.best.bound <= best <= prospect.best.reached
     expect prospect.worst.reached <= worst <= prospect.worst.bound <= prospects.size
     if must_settle {
@@ -133,7 +153,7 @@ fn random_contest(edit rng: Rng, names: [Text], sport: Sport) -> Contest {
 }
 
 // Each league mixes one to three sports, and its points are close enough for ties to be common.
-fn random_league(seed: u32, ties: Ties) -> League {
+pub fn random_league(seed: u32, ties: Ties) -> League {
   var rng = random.new(seed)
   names = List.filled_by(rng.between(2, 6), number => "team {number}")
   spread = rng.between(1, 8)
