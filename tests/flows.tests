@@ -66,3 +66,15 @@ test "a vote of a billion is settled to the last point" {
   prospects = League(standings, [vote, vote], :share_better).prospects(budget: 1)
   expect verdicts(prospects, top: 1).eliminated.join(" ") == out
 }
+
+// Seven rivals each need four points to catch Ann, and their ten games could give them 30. But each
+// needs a win and a draw, or more, and that takes ten and a half games.
+test "one step shows that a football team can't come last, though there are points enough" {
+  names = List.filled_by(7, number => "team {number}")
+  standings =
+    [Standing { name: "Ann", points: 4 }] + names.map(name => Standing { name, points: 0 })
+  pairs = List.filled_by(7, at => (at, (at + 1) % 7)) + [(0, 3), (1, 4), (2, 5)]
+  remaining = pairs.map(((home, away)) => game(names[home], names[away], win: 3, draw: 1))
+  ann = League(standings, remaining, :undecided).prospects(budget: 1)[0]
+  expect ann.verdict(top: 7) == :clinched
+}

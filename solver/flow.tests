@@ -1,0 +1,17 @@
+import ./schedule { Rule }
+
+fn scales_for(rules: [Rule]) -> List<(Size, Int)> {
+  var schedule = Schedule()
+  for rule in rules { schedule.add([0, 1], rule) }
+  useful_scales(schedule).map(scale => (scale.up, scale.down))
+}
+
+test scales_for {
+  []                                         => [(1, 1)]
+  [:listed([[3, 0], [1, 1], [0, 3]])]        => [(1, 1), (2, 3)]
+  [:listed([[-3, 0], [-1, -1], [0, -3]])]    => [(1, 1), (2, 3)]
+  [:listed([[30, 0], [10, 10]]), :shared(0)] => [(1, 10), (2, 30)]
+  [:listed([[2, 0], [1, 1], [0, 2]])]        => [(1, 1)]
+  [:listed([[4, 0], [0, 4]]), :ranked([0, 6])] => [(1, 2)]
+  [:listed([[3, 0], [1, 1], [0, 3]]), :shared(300)] => [(1, 1)]
+}
