@@ -5,6 +5,7 @@ pub module
 part parts/contests, parts/problems, parts/examples, parts/prospects, parts/lemmas
 
 import ./solver/extremes { Finding, fewest_ahead, most_ahead }
+import ./solver/limits { Points, Start, Total }
 import ./solver/race { Race }
 import ./solver/schedule { Rule, Schedule, are_distinct, gained }
 import ./solver/search { steps_taken }
@@ -52,6 +53,8 @@ pub fn League.new(standings: [Standing], remaining: [Contest], ties: Ties) -> Le
     result.standings == standings and result.remaining == remaining and result.ties == ties
   }
 
+  if standings.size > max_contestants { fail :too_many_contestants }
+
   var numbers = Map<Text, Size>()
   for number, standing in standings {
     invariant every name, at in numbers { at < number and standings[at].name == name }
@@ -66,6 +69,7 @@ pub fn League.new(standings: [Standing], remaining: [Contest], ties: Ties) -> Le
   for index, contest in remaining {
     invariant every at in 0..index { remaining[at].is_valid(standings) }
 
+    if schedule.owners.size + contest.entrants.size > max_entries { fail :too_many_entries }
     schedule.add(contest.entrant_numbers(numbers), contest.rule()) catch fault {
       fail :bad_contest(BadContest { index, name: contest.name, fault })
     }

@@ -93,7 +93,7 @@ fn Contest.rule(self) -> Rule fails Fault {
         if not outcome.points.all(is_in_range) { fail :too_many_points }
       }
 
-      :listed(outcomes.map(outcome => outcome.points))
+      :listed(outcomes.map(outcome => as_points(outcome.points)))
     }
     :shared(total) => {
       if not is_in_range(total) { fail :too_many_points }
@@ -101,10 +101,16 @@ fn Contest.rule(self) -> Rule fails Fault {
     }
     :ranked(prizes) => {
       if not prizes.all(is_in_range) { fail :too_many_points }
-      var awarded = copy prizes.first_items(@entrants.size)
+      var awarded = as_points(prizes.first_items(@entrants.size))
       awarded.grow_to(@entrants.size, 0)
       prove awarded == range_list(0, @entrants.size).map(place => prizes.get(place) else 0)
       :ranked(awarded.sorted())
     }
   }
+}
+
+fn as_points(numbers: [Int]) -> List<Points> {
+  claim result == numbers
+
+  numbers.map(number => Points(number))
 }

@@ -3,7 +3,7 @@
 part of contention
 
 // The awards give a result to every contest. If ties are undecided, the lower lot wins one.
-data Ending { awards: List<Int>, lots: List<Int> }
+data Ending { awards: List<Points>, lots: List<Int> }
 
 // One contestant wins every undecided tie, or else loses them all. Other ties go to whoever is
 // listed first in the standings.
@@ -116,8 +116,9 @@ pub fn Example.final_table(self) -> List<Row> {
   rows.sorted_by(row => row.position)
 }
 
-fn Example.totals(self) -> List<Int> {
-  @league.schedule.totals(@league.standings.map(standing => standing.points), @ending.awards)
+fn Example.totals(self) -> List<Total> {
+  start: List<Start> = @league.standings.map(standing => standing.points)
+  @league.schedule.totals(start, @ending.awards)
 }
 
 fn Example.position(self, totals: [Int], who: Size) -> Int {

@@ -2,9 +2,13 @@
 
 part of contention
 
-// The most that a standing or an award can be above or below zero. It keeps every sum of them
-// within 64 bits.
-pub const max_points = 1_000_000_000
+// The most that a standing or an award can be above or below zero. With the next two limits, it
+// keeps every sum from overflowing.
+pub const max_points = limits.max_points
+pub const max_contestants = limits.max_contestants
+
+// The most entrants that all of the remaining contests can have, added up.
+pub const max_entries = limits.max_seats
 
 fn is_in_range(points: Int) -> Bool { -max_points <= points <= max_points }
 
@@ -13,7 +17,10 @@ spec fn is_valid_league(standings: [Standing], remaining: [Contest]) -> Bool {
   (every at, standing in standings {
     is_within_billion(standing.points)
       and every earlier in 0..at { standings[earlier].name != standing.name }
-  }) and every contest in remaining { contest.is_valid(standings) }
+  })
+    and standings.size <= 10_000_000
+    and remaining.sum(contest => contest.entrants.size) <= 10_000_000
+    and every contest in remaining { contest.is_valid(standings) }
 }
 
 spec fn Contest.is_valid(self, standings: [Standing]) -> Bool {
@@ -48,9 +55,11 @@ pub type Problem =
   | repeated_contestant(Text)
   | too_many_points(Text)
   | bad_contest(BadContest)
+  | too_many_contestants
+  | too_many_entries
 
 // The index counts from 0 in the list of remaining contests.
-pub data BadContest { index: Int, name: Text, fault: Fault }
+pub data BadContest { index: Size, name: Text, fault: Fault }
 
 pub type Fault =
   | no_entrants
@@ -67,6 +76,8 @@ Problem is Shown {
       :repeated_contestant(name) => "{name} is in the standings twice"
       :too_many_points(name) => "{name} has points that are {beyond_limit()}"
       :bad_contest(bad) => "contest {bad.index + 1} ({bad.name}): {bad.fault}"
+      :too_many_contestants => "there are more than {max_contestants.with_commas()} contestants"
+      :too_many_entries => "the contests have more than {max_entries.with_commas()} entrants in all"
     }
   }
 }

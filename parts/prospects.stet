@@ -96,7 +96,7 @@ fn Prospect.find(league: Frozen<League>, who: Size, budget: Size) -> Prospect {
 fn League.race(self, who: Size, is_lucky: Bool) -> Race {
   claim @has_race(result, is_lucky) and result.who == who
 
-  start = List.filled_by(@standings.size, rival => {
+  start: List<Start> = List.filled_by(@standings.size, rival => {
     @standings[rival].points + Int(@ties.favors(rival, who, is_lucky: not is_lucky))
   })
 

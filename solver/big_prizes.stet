@@ -6,6 +6,7 @@
 
 part proofs/big_prizes
 
+import ./limits { Gap }
 import ./race { Race }
 import ./region { Region, keeps_to }
 import ./schedule { Contest, are_distinct }
@@ -39,7 +40,7 @@ pub fn has_too_many_big_prizes(race: Race, quota: Int, region: Region) -> Bool {
 }
 
 // The most that each of a contest's seats can get, without one more rival going ahead.
-fn safe_awards(race: Race, region: Region, rooms: [Int], contest: Contest) -> List<Int> {
+fn safe_awards(race: Race, region: Region, rooms: [Gap], contest: Contest) -> List<Int> {
   claim every awards: List<Int> {
     if region.has(race, awards)
         and keeps_to(rooms, region.spans, race, awards)

@@ -1,12 +1,13 @@
 // Finds the fewest, or the most, rivals who can finish ahead, as closely as a budget allows.
 
+import ./limits { Points }
 import ./race { Race }
 import ./schedule { Rule, flipped, negated }
 import ./search { search, steps_taken }
 
 // The awards are the most extreme ending that was found, and leave `reached` rivals ahead. No
 // ending goes past `bound`. The question is settled when the two are equal.
-pub data Finding { awards: List<Int>, reached: Int, bound: Int }
+pub data Finding { awards: List<Points>, reached: Int, bound: Int }
 
 pub spec fn Finding.is_real(self, race: Race) -> Bool {
   race.schedule.allows(@awards) and @reached == race.ahead_count(@awards)
@@ -99,7 +100,7 @@ fn Finding.next_quota(self, too_hard: [Int]) -> Int? {
   if highest + 1 < @reached { (highest + 1 + @reached) / 2 } else { none }
 }
 
-fn any_result(rule: Rule, seats: Size) -> List<Int> {
+fn any_result(rule: Rule, seats: Size) -> List<Points> {
   match rule {
     :listed(outcomes) => outcomes[0]
     :shared(total) => List.filled_by(seats, seat => if seat == 0 { total } else { 0 })

@@ -4,7 +4,8 @@
 // That's exact for a contest that shares out a fixed total freely. For any other it's too generous,
 // so a flow that fails still rules a region out, and one that works is only a hint.
 
-import ./overload { Scale, holds, unscaled }
+import ./limits { Points }
+import ./overload { Scale, Weight, holds, max_weight, unscaled }
 import ./pools { Pools }
 import ./race { Race }
 import ./region { Region }
@@ -14,11 +15,11 @@ import ./spans { Span, all_fit, widest }
 pub data Flow {
   scale: Scale,
   // The scaled points that each seat was given.
-  amounts: List<Int>,
+  amounts: List<Points>,
   // The rivals who could be on either side, and were given too much to stay behind.
   overflowing: List<Size>,
   // The weights that make the strongest case that the region is overloaded, unless it all fitted.
-  weights: List<Size>?,
+  weights: List<Weight>?,
 }
 
 // The scales that are worth a flow. The first loses nothing, since it divides by a unit that every
@@ -43,9 +44,8 @@ pub fn useful_scales(schedule: Schedule) -> List<Scale> {
   if swing > 2 * unit { [exact, Scale { up: 2, down: swing }] } else { [exact] }
 }
 
-// What it costs to let one rival ahead. It's large so that dividing it among their points is
-// precise.
-const place_price = 1 << 48
+// What it costs to let one rival ahead.
+const place_price = max_weight
 
 // The region has to be narrowed first.
 pub fn pour(race: Race, region: Region, scale: Scale) -> Flow {
@@ -55,7 +55,7 @@ pub fn pour(race: Race, region: Region, scale: Scale) -> Flow {
   }
 
   // The pools only have what the seats can gain above their low ends.
-  var amounts = region.spans.map(span => scale.apply(span.low))
+  var amounts: List<Points> = region.spans.map(span => scale.apply(span.low))
   floors = race.schedule.totals(List.filled(race.start.size, 0), amounts)
   limits = holds(race, region, scale)
 
@@ -72,7 +72,7 @@ pub fn pour(race: Race, region: Region, scale: Scale) -> Flow {
 
   // Whatever is left goes first to the rivals who could take the most by going ahead.
   has_fitted = pools.left == 0
-  var overflowing = List<Size>(), price: Size = 0
+  var overflowing = List<Size>(), price: Weight = 0
   for (rival, extra) in extras.sorted_by(entry => -entry.1) {
     if pools.left == 0 { break }
     price = place_price / extra
@@ -90,10 +90,8 @@ pub fn pour(race: Race, region: Region, scale: Scale) -> Flow {
 
 // If some points had nowhere to go, these mark the minimum cut. Otherwise they're what one more
 // point would have cost at each contestant.
-fn cut_weights(pools: Pools, last_price: Size) -> List<Size> {
-  if pools.left > 0 {
-    return pools.cut_off_at.map(price => Size(Int(price is none)))
-  }
+fn cut_weights(pools: Pools, last_price: Weight) -> List<Weight> {
+  if pools.left > 0 { return pools.cut_off_at.map(price => Int(price is none)) }
 
   pools.cut_off_at.map(price => price else last_price)
 }
@@ -152,8 +150,8 @@ fn connect(
 }
 
 // The real results that are nearest to the flow, among those that give `who` all that they can get.
-pub fn Flow.rounded(self, race: Race, region: Region) -> List<Int> {
-  var awards = List<Int>()
+pub fn Flow.rounded(self, race: Race, region: Region) -> List<Points> {
+  var awards = List<Points>()
   for contest in race.schedule.contests {
     amounts = @amounts[contest.first..contest.end]
     spans = region.spans[contest.first..contest.end]
@@ -175,13 +173,13 @@ pub fn Flow.rounded(self, race: Race, region: Region) -> List<Int> {
   awards
 }
 
-fn excess(outcome: [Int], amounts: [Int], scale: Scale) -> Int {
+fn excess(outcome: [Points], amounts: [Points], scale: Scale) -> Int {
   var total = 0
   for seat, award in outcome { total += max(scale.apply(award) - amounts[seat], 0) }
   total
 }
 
-fn in_order_of(amounts: [Int], prizes: [Int], own_seat: Size?) -> List<Int> {
+fn in_order_of(amounts: [Int], prizes: [Points], own_seat: Size?) -> List<Points> {
   seats =
     List.filled_by(amounts.size, seat => seat).sorted_by(seat => (amounts[seat], own_seat == seat))
   var awards = copy prizes

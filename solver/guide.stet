@@ -2,6 +2,7 @@
 
 import random { Rng }
 import ./flow { Flow }
+import ./limits { Points }
 import ./race { Race }
 import ./region { Choice, Region }
 import ./repair { repaired }
@@ -10,7 +11,7 @@ import ./repair { repaired }
 const repair_tries = 100
 
 // An ending to try, and how to split the region if that isn't good enough.
-pub data Advice { awards: List<Int>, split: Choice }
+pub data Advice { awards: List<Points>, split: Choice }
 
 // The region has to have a seat whose award isn't fixed.
 pub fn advise(race: Race, quota: Int, region: Region, flows: [Flow], edit rng: Rng) -> Advice {
@@ -20,7 +21,7 @@ pub fn advise(race: Race, quota: Int, region: Region, flows: [Flow], edit rng: R
 }
 
 // Who's ahead is decided before any result is. When the flow is exact, that's all that it takes.
-fn choose_split(race: Race, region: Region, flows: [Flow], awards: [Int]) -> Choice {
+fn choose_split(race: Race, region: Region, flows: [Flow], awards: [Points]) -> Choice {
   for flow in reverse flows {
     if flow.overflowing.first() is some(rival) { return :ahead(rival) }
   }

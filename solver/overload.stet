@@ -7,6 +7,7 @@
 
 part proofs/overload
 
+import ./limits { Points, max_points, max_total }
 import ./race { Race }
 import ./region { Region, gain_grows }
 import ./schedule { Rule, gained, seats_before }
@@ -14,18 +15,28 @@ import ./spans { Span, all_fit, covers }
 
 // Counts an award as `up / down` of itself, rounded down. That shows, for one, that room for 5
 // points only holds two wins of 2.
-pub data Scale { up: Size, down: Int } where down >= 1
+pub data Scale { up: Size, down: Int } where down >= 1 and up <= min(down, 2)
 
 pub const unscaled = Scale { up: 1, down: 1 }
 
-pub fn Scale.apply(self, award: Int) -> Int {
-  claim result == scaled(self, award)
+pub fn Scale.apply(self, award: Points) -> Points { @apply_to_total(award) }
 
-  (@up * award).floor_div(@down)
+fn Scale.apply_to_total(self, total: Held) -> Held {
+  claim result == scaled(self, total)
+  claim min(total, 0) <= result <= max(total, 0)
+
+  (@up * total).floor_div(@down)
 }
 
+// A total, less a start.
+type Held = Int where -max_total - max_points - 1 <= it <= max_total + max_points + 1
+
+// It's large so that a flow can divide it among a rival's points precisely.
+pub const max_weight = 1 << 48
+pub type Weight = Int where 0 <= it <= max_weight
+
 // The most scaled points that a contestant can gain, on each side of `who`.
-pub data Hold { if_behind: Int, if_ahead: Int }
+pub data Hold { if_behind: Held, if_ahead: Held }
 
 pub fn holds(race: Race, region: Region, scale: Scale) -> List<Hold> {
   claim result.size == race.start.size
@@ -36,7 +47,7 @@ pub fn holds(race: Race, region: Region, scale: Scale) -> List<Hold> {
   }
 
   ceiling = region.ceiling(race)
-  highs = region.spans.map(span => scale.apply(span.high))
+  highs: List<Points> = region.spans.map(span => scale.apply(span.high))
   most = race.schedule.totals(List.filled(race.start.size, 0), highs)
   prove every awards: List<Int> {
     every rival in 0..most.size {
@@ -52,7 +63,7 @@ pub fn holds(race: Race, region: Region, scale: Scale) -> List<Hold> {
   }
 
   List.filled_by(most.size, rival => {
-    Hold { if_behind: scale.apply(ceiling - race.start[rival]), if_ahead: most[rival] }
+    Hold { if_behind: scale.apply_to_total(ceiling - race.start[rival]), if_ahead: most[rival] }
   })
 }
 
@@ -62,7 +73,7 @@ pub fn is_overloaded(
   quota: Int,
   region: Region,
   scale: Scale,
-  weights: [Size],
+  weights: [Weight],
 ) -> Bool {
   claim every awards: List<Int> {
     if race.is_solved_by(awards, quota) and region.has(race, awards) { not result }
@@ -73,7 +84,7 @@ pub fn is_overloaded(
 
 // The most weighted points that the contestants can hold between them. Each one who's ahead pays a
 // toll, and the tolls for a full quota are paid back, so any toll gives a true limit.
-fn capacity(race: Race, quota: Int, region: Region, scale: Scale, weights: [Size]) -> i128 {
+fn capacity(race: Race, quota: Int, region: Region, scale: Scale, weights: [Weight]) -> i128 {
   require weights.size == race.start.size
   claim every awards: List<Int> {
     if race.ahead_count(awards) <= quota and region.has(race, awards) {
@@ -113,7 +124,7 @@ fn capacity(race: Race, quota: Int, region: Region, scale: Scale, weights: [Size
 }
 
 // The limit is tightest when going ahead is worth the toll to just as many as the quota allows.
-fn best_toll(quota: Int, region: Region, limits: [Hold], weights: [Size]) -> i128 {
+fn best_toll(quota: Int, region: Region, limits: [Hold], weights: [Weight]) -> i128 {
   var gains = List<i128>()
   for rival, limit in limits {
     if region.sides[rival] is :either {
@@ -127,14 +138,14 @@ fn best_toll(quota: Int, region: Region, limits: [Hold], weights: [Size]) -> i12
 }
 
 // The fewest weighted points that the contests can hand out.
-fn least_load(race: Race, region: Region, scale: Scale, weights: [Size]) -> i128 {
+fn least_load(race: Race, region: Region, scale: Scale, weights: [Weight]) -> i128 {
   claim every awards: List<Int> {
     if race.schedule.allows(awards) and covers(region.spans, awards) {
       result <= held_by(race, scale, weights, awards, weights.size)
     }
   }
 
-  seat_weights = race.schedule.owners.map(owner => weights[owner])
+  seat_weights: List<Weight> = race.schedule.owners.map(owner => weights[owner])
   var total: i128 = 0
   for at, contest in race.schedule.contests {
     invariant every awards: List<Int> {
@@ -169,7 +180,7 @@ fn least_load(race: Race, region: Region, scale: Scale, weights: [Size]) -> i128
   total
 }
 
-fn least_of(rule: Rule, spans: [Span], scale: Scale, weights: [Size]) -> i128 {
+fn least_of(rule: Rule, spans: [Span], scale: Scale, weights: [Weight]) -> i128 {
   claim every awards: List<Int> {
     if rule.allows(awards) and covers(spans, awards) { result <= weighed(awards, scale, weights) }
   }
@@ -191,7 +202,7 @@ fn least_of(rule: Rule, spans: [Span], scale: Scale, weights: [Size]) -> i128 {
   }
 }
 
-fn load(awards: [Int], scale: Scale, weights: [Size]) -> i128 {
+fn load(awards: [Points], scale: Scale, weights: [Weight]) -> i128 {
   claim result == weighed(awards, scale, weights)
 
   var total: i128 = 0
@@ -200,7 +211,7 @@ fn load(awards: [Int], scale: Scale, weights: [Size]) -> i128 {
   total
 }
 
-fn least_listed(outcomes: [List<Int>], spans: [Span], scale: Scale, weights: [Size]) -> i128 {
+fn least_listed(outcomes: [List<Points>], spans: [Span], scale: Scale, weights: [Weight]) -> i128 {
   claim every outcome in outcomes {
     if covers(spans, outcome) { result <= weighed(outcome, scale, weights) }
   }
@@ -218,7 +229,7 @@ const load_ceiling: i128 = 1 << 100
 
 // Every point is charged one price, and then each seat makes up the difference from its own weight
 // as cheaply as it can. Any price gives a true limit.
-fn least_shared(total: Int, spans: [Span], weights: [Size]) -> i128 {
+fn least_shared(total: Points, spans: [Span], weights: [Weight]) -> i128 {
   claim every awards: List<Int> {
     if awards.sum() == total and covers(spans, awards) {
       result <= weighed(awards, unscaled, weights)
@@ -244,7 +255,7 @@ fn least_shared(total: Int, spans: [Span], weights: [Size]) -> i128 {
 }
 
 // The same, with a price for each prize.
-fn least_ranked(prizes: [Int], spans: [Span], scale: Scale, weights: [Size]) -> i128 {
+fn least_ranked(prizes: [Points], spans: [Span], scale: Scale, weights: [Weight]) -> i128 {
   claim every awards: List<Int> {
     if is_permutation(awards, prizes) and covers(spans, awards) {
       result <= weighed(awards, scale, weights)
@@ -285,7 +296,7 @@ fn least_ranked(prizes: [Int], spans: [Span], scale: Scale, weights: [Size]) -> 
   least
 }
 
-fn cheapest_prize(prices: Map<Int, i128>, span: Span, scale: Scale, weight: Size) -> i128 {
+fn cheapest_prize(prices: Map<Points, i128>, span: Span, scale: Scale, weight: Weight) -> i128 {
   claim every prize, price in prices {
     if span.has(prize) { result <= weight * scaled(scale, prize) - price }
   }
@@ -301,9 +312,14 @@ fn cheapest_prize(prices: Map<Int, i128>, span: Span, scale: Scale, weight: Size
 }
 
 // Each step up from one prize to the next is priced by the last seat that has to take it.
-fn prize_prices(prizes: [Int], spans: [Span], scale: Scale, weights: [Size]) -> Map<Int, i128> {
+fn prize_prices(
+  prizes: [Points],
+  spans: [Span],
+  scale: Scale,
+  weights: [Weight],
+) -> Map<Points, i128> {
   seats = lightest_first(spans, weights)
-  var prices = Map<Int, i128>(), price: i128 = 0
+  var prices = Map<Points, i128>(), price: i128 = 0
   for at, prize in prizes {
     if at > 0 and prize > prizes[at - 1] {
       unclaimed = prizes.size - at - spans.count(span => span.low >= prize)
@@ -317,13 +333,13 @@ fn prize_prices(prizes: [Int], spans: [Span], scale: Scale, weights: [Size]) -> 
   prices
 }
 
-fn lightest_first(spans: [Span], weights: [Size]) -> List<(Size, Span)> {
+fn lightest_first(spans: [Span], weights: [Weight]) -> List<(Weight, Span)> {
   List.filled_by(spans.size, seat => (weights[seat], spans[seat])).sorted_by(seat => seat.0)
 }
 
 // If the seats take what they can of an amount in turn, this is the weight of the one that ends it.
-fn marginal_weight(seats: [(Size, Span)], amount: Int, takes: fn(Span) -> Int) -> Size {
-  var left = amount, marginal: Size = 0
+fn marginal_weight(seats: [(Weight, Span)], amount: Int, takes: fn(Span) -> Int) -> Weight {
+  var left = amount, marginal: Weight = 0
   for (weight, span) in seats {
     if left <= 0 { break }
     left -= takes(span)

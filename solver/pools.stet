@@ -4,6 +4,8 @@
 // So filling them from the cheapest up gives a maximum flow at the least cost, along with the cut
 // at every price. graph's flows give only one cut, and only have 32 bits for a capacity.
 
+import ./overload { Weight }
+
 pub data Pipe { pool: Size, contestant: Size, seat: Size, width: Int, flow: Int = 0 }
 
 // A pool has the pipes `first..end`.
@@ -20,7 +22,7 @@ pub type Pools {
   // The points that are still in the pools.
   pub readonly left: Int,
   // For each contestant who's known to be cut off from those points, the price when that was found.
-  pub readonly cut_off_at: List<Size?>,
+  pub readonly cut_off_at: List<Weight?>,
 }
 
 pub fn Pools.new(contestants: Size) -> Pools {
@@ -47,7 +49,7 @@ pub fn Pools.add_pipe(edit self, contestant: Size, seat: Size, width: Int) {
 }
 
 // Sends a contestant as much as possible of what they want, and returns how much that was.
-pub fn Pools.fill(edit self, contestant: Size, wanted: Int, price: Size) -> Int {
+pub fn Pools.fill(edit self, contestant: Size, wanted: Int, price: Weight) -> Int {
   if @cut_off_at[contestant] is not none { return 0 }
 
   var sent = 0
@@ -71,7 +73,7 @@ fn Pools.draw(edit self, inlet: Size, wanted: Int) -> Int {
 
 // Looks for the shortest chain of handovers from the target to a pool that isn't empty, and sends
 // what it can along it. If there's no such chain, everyone that it reached is cut off for good.
-fn Pools.reroute(edit self, target: Size, wanted: Int, price: Size) -> Int? {
+fn Pools.reroute(edit self, target: Size, wanted: Int, price: Weight) -> Int? {
   var queue: List<Size> = [target], next = 0
   var handovers = List<Handover?>.filled(@inlets.size, none)
   var is_seen = List.filled(@pools.size, false)

@@ -2,11 +2,15 @@
 
 part proofs/race
 
+import ./limits { Points, Start, Total, max_contestants, max_points }
 import ./schedule { Schedule, can_flip, flipped, gained }
 
 // A rival is *ahead* if they finish with more points than `who`, and otherwise they're *behind*.
 // The rule for ties is part of `start`, where a rival who would win a tie has an extra point.
-pub data Race { schedule: Schedule, start: List<Int>, who: Size } where who < start.size
+pub data Race { schedule: Schedule, start: List<Start>, who: Size }
+  where who < start.size <= max_contestants
+    and start[who] <= max_points
+    and schedule.owners.all(owner => owner < start.size)
 
 pub spec fn Race.total(self, awards: [Int], contestant: Int) -> Int {
   (@start.get(contestant) else 0) + gained(@schedule.owners, awards, contestant)
@@ -25,14 +29,16 @@ pub spec fn Race.is_solved_by(self, awards: [Int], quota: Int) -> Bool {
   @schedule.allows(awards) and @ahead_count(awards) <= quota
 }
 
-pub fn Race.totals(self, awards: [Int]) -> List<Int> {
-  claim result.size == @start.size and awards.size == @schedule.owners.size
+pub fn Race.totals(self, awards: [Points]) -> List<Total> {
+  proved require awards.size == @schedule.owners.size
+  claim result.size == @start.size
   claim every contestant in 0..@start.size { result[contestant] == @total(awards, contestant) }
 
   @schedule.totals(@start, awards)
 }
 
-pub fn Race.count_ahead(self, awards: [Int]) -> Int {
+pub fn Race.count_ahead(self, awards: [Points]) -> Int {
+  proved require awards.size == @schedule.owners.size
   claim result == @ahead_count(awards)
 
   totals = @totals(awards)
@@ -50,7 +56,8 @@ pub fn Race.mirrored(self) -> Race {
     if result.schedule.allows(awards) { is_mirrored_by(result, self, awards) }
   }
 
-  start = List.filled_by(@start.size, contestant => Int(contestant != @who) - @start[contestant])
+  start: List<Start> =
+    List.filled_by(@start.size, contestant => Int(contestant != @who) - @start[contestant])
   mirror = Race { schedule: @schedule.mirrored(), start, who: @who }
   prove every awards: List<Int> {
     swaps_sides(self, mirror, awards) and swaps_sides(mirror, self, awards)

@@ -2,6 +2,7 @@
 
 part proofs/region
 
+import ./limits { Gap, Points, Total, max_points }
 import ./race { Race }
 import ./schedule { gained, seats_before }
 import ./spans { Span, covers, tighten, widest }
@@ -21,11 +22,14 @@ spec fn are_right(sides: [Side], race: Race, awards: [Int]) -> Bool {
   }
 }
 
+// An award that has another above it.
+pub type Divide = Int where -max_points <= it < max_points
+
 // One half of a split of the search space.
 pub type Choice =
   // These two hold a seat and an award.
-  | at_most(Size, Int)
-  | more_than(Size, Int)
+  | at_most(Size, Divide)
+  | more_than(Size, Divide)
   // These two hold a rival.
   | ahead(Size)
   | behind(Size)
@@ -90,12 +94,12 @@ pub fn Region.choose(edit self, choice: Choice) {
 }
 
 // The most points that `who` can finish with.
-pub fn Region.ceiling(self, race: Race) -> Int {
+pub fn Region.ceiling(self, race: Race) -> Total {
   claim every awards: List<Int> {
     if covers(@spans, awards) { race.total(awards, race.who) <= result }
   }
 
-  highs = @spans.map(span => span.high)
+  highs: List<Points> = @spans.map(span => span.high)
   totals = race.totals(highs)
   prove every awards: List<Int> {
     if covers(@spans, awards) { race.total(awards, race.who) <= race.total(highs, race.who) }
@@ -110,14 +114,14 @@ pub fn Region.ahead_count(self) -> Int { @sides.count(side => side is :ahead) }
 
 // How many points each contestant can gain, above the least that they must, and still be behind if
 // `who` gains all that they can.
-pub fn Region.rooms(self, race: Race) -> List<Int> {
+pub fn Region.rooms(self, race: Race) -> List<Gap> {
   claim every awards: List<Int> {
     if covers(@spans, awards) { keeps_to(result, @spans, race, awards) }
   }
 
   ceiling = @ceiling(race)
-  lows = @spans.map(span => span.low)
-  rooms = race.totals(lows).map(floor => ceiling - floor)
+  lows: List<Points> = @spans.map(span => span.low)
+  rooms: List<Gap> = race.totals(lows).map(floor => ceiling - floor)
   prove every awards: List<Int> {
     if covers(@spans, awards) { keeps_to(rooms, @spans, race, awards) }
   } by {
@@ -212,7 +216,7 @@ fn Region.place_rivals(edit self, rooms: [Int], quota: Int) -> Bool {
 }
 
 // No seat of a rival who's behind can gain more than their room. Returns whether a span shrank.
-fn Region.hold_back(edit self, race: Race, rooms: [Int]) -> Bool {
+fn Region.hold_back(edit self, race: Race, rooms: [Gap]) -> Bool {
   claim every awards: List<Int> {
     if (old self).has(race, awards) and keeps_to(rooms, old @spans, race, awards) {
       @has(race, awards)

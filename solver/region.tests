@@ -1,7 +1,8 @@
+import ./limits { Start }
 import ./schedule { Schedule }
 
 // Contestant 0 has finished on 10 points. 1 plays 2, and 2 plays 3.
-fn chain(start: [Int]) -> Race {
+fn chain(start: [Start]) -> Race {
   var schedule = Schedule()
   schedule.add([1, 2], :listed([[3, 0], [1, 1], [0, 3]]))
   schedule.add([2, 3], :listed([[3, 0], [1, 1], [0, 3]]))

@@ -4,6 +4,7 @@
 // starts to count for more, until it's worth pushing someone else over in their place.
 
 import random { Rng }
+import ./limits { Points }
 import ./race { Race }
 import ./schedule { Contest }
 
@@ -11,7 +12,7 @@ import ./schedule { Contest }
 type Move = outcome(Size) | pass(Size, Int)
 
 type Repair {
-  awards: List<Int>,
+  awards: List<Points>,
   // How far ahead of `who` each contestant is.
   leads: List<Int>,
   // What a point of each one's lead costs. That's nothing for those who may stay ahead.
@@ -22,10 +23,10 @@ type Repair {
 pub fn repaired(
   race: Race,
   quota: Int,
-  take awards: List<Int>,
+  take awards: List<Points>,
   tries: Int,
   edit rng: Rng,
-) -> List<Int> {
+) -> List<Points> {
   totals = race.totals(awards)
   leads = totals.map(total => total - totals[race.who])
   everyone = List.filled_by(leads.size, contestant => contestant)
@@ -108,7 +109,7 @@ fn Repair.each_move(self, race: Race, contest: Contest, seat: Size, visit: fn(Mo
 }
 
 // Returns none if the outcome would change the points of `who`.
-fn Repair.saving_of(self, race: Race, contest: Contest, outcome: [Int]) -> Int? {
+fn Repair.saving_of(self, race: Race, contest: Contest, outcome: [Points]) -> Int? {
   var saving = 0
   for seat in contest.first..contest.end {
     (owner, gain) = (race.schedule.owners[seat], outcome[seat - contest.first] - @awards[seat])

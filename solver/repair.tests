@@ -7,7 +7,7 @@ fn three_meetings(rule: Rule, lead: Int) -> Race {
   Race { schedule, start: [lead, 0, 0, 0], who: 0 }
 }
 
-const lopsided = [4, 2, 0, 4, 2, 0, 4, 2, 0]
+const lopsided: List<Points> = [4, 2, 0, 4, 2, 0, 4, 2, 0]
 const rules = [Rule.shared(6), :ranked([0, 2, 4]), :listed([[4, 2, 0], [0, 4, 2], [2, 0, 4]])]
 
 test "points are spread until nobody is ahead" {

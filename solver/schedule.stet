@@ -5,14 +5,25 @@
 
 part proofs/schedule
 
+import ./limits { Points, Start, Total, max_points, max_seats }
+
 // Which points a contest may award to its seats.
 pub type Rule =
   // Any one of these lists.
-  | listed(List<List<Int>>)
+  | listed(List<List<Points>>)
   // Any whole numbers that add up to this total, with none on the other side of zero.
-  | shared(Int)
+  | shared(Points)
   // These prizes, one for each seat, in any order. They are listed from the smallest up.
-  | ranked(List<Int>)
+  | ranked(List<Points>)
+
+// Whether this can be the rule of a contest with so many seats.
+pub spec fn Rule.suits(self, seats: Int) -> Bool {
+  0 < seats <= max_seats and match self {
+    :listed(outcomes) => outcomes.size > 0 and every outcome in outcomes { outcome.size == seats }
+    :shared(_) => true
+    :ranked(prizes) => prizes.size == seats and prizes.is_sorted()
+  }
+}
 
 // A contest has the seats `first..end`.
 pub data Contest { first: Size, end: Size, rule: Rule } where first <= end
@@ -27,6 +38,8 @@ pub type Schedule {
   claim every at, contest in @contests {
     contest.first == seats_before(@contests, at) and contest.end <= @owners.size
   }
+  claim @owners.size <= max_seats
+  claim every contest in @contests { contest.rule.suits(contest.end - contest.first) }
   // Nobody has two seats in one contest.
   claim every contest in @contests {
     contest.end <= @owners.size and are_distinct(@owners[contest.first..contest.end])
@@ -45,7 +58,8 @@ pub spec fn seats_before(contests: [Contest], at: Int) -> Int {
 pub fn Schedule.new() -> Schedule { Schedule { owners: [], contests: [] } }
 
 pub fn Schedule.add(edit self, entrants: [Size], take rule: Rule) {
-  proved require are_distinct(entrants)
+  proved require are_distinct(entrants) and rule.suits(entrants.size)
+  proved require @owners.size + entrants.size <= max_seats
 
   first = @owners.size
   @owners.extend(entrants)
@@ -68,7 +82,8 @@ pub spec fn Schedule.allows(self, awards: [Int]) -> Bool {
   }
 }
 
-fn Rule.accepts(self, awards: [Int]) -> Bool {
+fn Rule.accepts(self, awards: [Points]) -> Bool {
+  proved require awards.size <= max_seats
   claim result == @allows(awards)
 
   match self {
@@ -80,7 +95,7 @@ fn Rule.accepts(self, awards: [Int]) -> Bool {
 }
 
 // Tests `allows` at run time.
-pub fn Schedule.accepts(self, awards: [Int]) -> Bool {
+pub fn Schedule.accepts(self, awards: [Points]) -> Bool {
   claim result == @allows(awards)
 
   awards.size == @owners.size
@@ -96,13 +111,17 @@ pub spec fn gained(owners: [Size], awards: [Int], contestant: Int) -> Int {
 }
 
 // Each contestant's points, after adding the awards to those that they start with.
-pub fn Schedule.totals(self, start: [Int], awards: [Int]) -> List<Int> {
-  require awards.size == @owners.size
+pub fn Schedule.totals(self, start: [Start], awards: [Points]) -> List<Total> {
+  proved require awards.size == @owners.size and every owner in @owners { owner < start.size }
   claim result.size == start.size
   claim every who in 0..start.size { result[who] == start[who] + gained(@owners, awards, who) }
 
-  var totals = copy start
-  for seat, award in awards { totals[@owners[seat]] += award }
+  var totals = start.map(points => Total(points))
+  for seat, award in awards {
+    invariant every total in totals { total.abs() <= (seat + 1) * max_points + 1 }
+
+    totals[@owners[seat]] += award
+  }
 
   totals
 }
@@ -114,7 +133,7 @@ pub spec fn can_flip(awards: [Int]) -> Bool {
   every award in awards { award > Int.min_value() }
 }
 
-pub fn negated(awards: [Int]) -> List<Int> {
+pub fn negated(awards: [Points]) -> List<Points> {
   claim result == flipped(awards) and can_flip(awards)
 
   awards.map(award => -award)
@@ -145,6 +164,9 @@ pub fn Schedule.mirrored(self) -> Schedule {
 
 fn Rule.mirrored(self) -> Rule {
   claim is_mirror(self, result) and is_mirror(result, self)
+  claim every seats: Int {
+    if @suits(seats) { result.suits(seats) }
+  }
 
   match self {
     :listed(outcomes) => :listed(outcomes.map(outcome => negated(outcome)))

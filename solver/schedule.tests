@@ -6,7 +6,7 @@ fn sample() -> Schedule {
   schedule
 }
 
-fn is_accepted(awards: [Int]) -> Bool { sample().accepts(awards) }
+fn is_accepted(awards: [Points]) -> Bool { sample().accepts(awards) }
 
 test is_accepted {
   [3, 0, 5, 0, 0, 0, 4]    => true

@@ -7,11 +7,12 @@ import random { Rng }
 import ./big_prizes { has_too_many_big_prizes }
 import ./flow { Flow, pour, useful_scales }
 import ./guide { advise }
+import ./limits { Points }
 import ./overload { Scale, is_overloaded }
 import ./race { Race }
 import ./region { Choice, Region }
 
-pub type Answer = found(List<Int>) | impossible | out_of_steps
+pub type Answer = found(List<Points>) | impossible | out_of_steps
 
 // A choice on the way to the current region. It's forced once its opposite has been ruled out.
 data Turn { choice: Choice, is_forced: Bool }
@@ -29,7 +30,7 @@ spec fn is_passed(path: [Turn], race: Race, awards: [Int]) -> Bool {
   }
 }
 
-type Visit = found(List<Int>) | dead_end | split(Choice)
+type Visit = found(List<Points>) | dead_end | split(Choice)
 
 // What a budget counts, in a claim: each region that the call has visited is one step.
 pub spec fn steps_taken() -> Int { visit.calls.size }
@@ -108,7 +109,7 @@ fn visit(race: Race, quota: Int, take region: Region, scales: [Scale], edit rng:
   if solves(race, quota, advice.awards) { :found(advice.awards) } else { :split(advice.split) }
 }
 
-fn solves(race: Race, quota: Int, awards: [Int]) -> Bool {
+fn solves(race: Race, quota: Int, awards: [Points]) -> Bool {
   claim result == race.is_solved_by(awards, quota)
 
   race.schedule.accepts(awards) and race.count_ahead(awards) <= quota

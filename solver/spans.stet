@@ -2,10 +2,11 @@
 
 part proofs/spans
 
+import ./limits { Points, max_points }
 import ./schedule { Rule }
 
 // An award from `low` to `high`, inclusive.
-pub data Span { low: Int, high: Int }
+pub data Span { low: Points, high: Points }
 
 pub fn Span.has(self, award: Int) -> Bool { @low <= award <= @high }
 
@@ -37,7 +38,7 @@ pub fn widest(rule: Rule) -> Span {
   }
 }
 
-fn around(awards: [Int]) -> Span {
+fn around(awards: [Points]) -> Span {
   (some(low), some(high)) = (awards.min(), awards.max()) else panic("a contest awards something")
   Span { low, high }
 }
@@ -56,7 +57,7 @@ pub fn tighten(rule: Rule, edit spans: [Span]) -> Bool {
   }
 }
 
-fn tighten_listed(outcomes: [List<Int>], edit spans: [Span]) -> Bool {
+fn tighten_listed(outcomes: [List<Points>], edit spans: [Span]) -> Bool {
   claim every outcome in outcomes {
     if covers(old spans, outcome) { result and covers(spans, outcome) }
   }
@@ -82,7 +83,7 @@ fn tighten_listed(outcomes: [List<Int>], edit spans: [Span]) -> Bool {
 }
 
 // A seat gets whatever the other seats leave.
-fn tighten_shared(total: Int, edit spans: [Span]) -> Bool {
+fn tighten_shared(total: Points, edit spans: [Span]) -> Bool {
   claim every awards: List<Int> {
     if Rule.shared(total).allows(awards) and covers(old spans, awards) {
       result and covers(spans, awards)
@@ -104,7 +105,7 @@ fn tighten_shared(total: Int, edit spans: [Span]) -> Bool {
 }
 
 // A seat can't get a prize that other seats have used up.
-fn tighten_ranked(prizes: [Int], edit spans: [Span]) -> Bool {
+fn tighten_ranked(prizes: [Points], edit spans: [Span]) -> Bool {
   claim every awards: List<Int> {
     if Rule.ranked(prizes).allows(awards) and covers(old spans, awards) {
       result and covers(spans, awards)

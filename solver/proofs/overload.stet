@@ -25,11 +25,13 @@ spec fn is_held(hold: Hold, race: Race, scale: Scale, awards: [Int], rival: Int)
     <= if race.is_ahead(awards, rival) { hold.if_ahead } else { hold.if_behind }
 }
 
-spec fn priced(awards: [Int], prices: Map<Int, i128>) -> Int {
+spec fn priced(awards: [Int], prices: Map<Points, i128>) -> Int {
   awards.sum(award => price_of(prices, award))
 }
 
-spec fn price_of(prices: Map<Int, i128>, award: Int) -> Int { SpecMap.of(prices).get(award) else 0 }
+spec fn price_of(prices: Map<Points, i128>, award: Int) -> Int {
+  SpecMap.of(prices).get(award) else 0
+}
 
 proof fn scaled_grows(scale: Scale, lower: Int, higher: Int) {
   claim if lower <= higher { scaled(scale, lower) <= scaled(scale, higher) }
