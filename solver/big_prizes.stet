@@ -6,6 +6,8 @@
 
 part proofs/big_prizes
 
+must not panic
+
 import ./limits { Gap }
 import ./race { Race }
 import ./region { Region, keeps_to }
@@ -13,6 +15,7 @@ import ./schedule { Contest, are_distinct }
 
 // If this is true, no ending in the region leaves at most `quota` rivals ahead.
 pub fn has_too_many_big_prizes(race: Race, quota: Int, region: Region) -> Bool {
+  proved require region.is_for(race) and quota >= 0
   claim every awards: List<Int> {
     if race.is_solved_by(awards, quota) and region.has(race, awards) { not result }
   }
@@ -41,6 +44,8 @@ pub fn has_too_many_big_prizes(race: Race, quota: Int, region: Region) -> Bool {
 
 // The most that each of a contest's seats can get, without one more rival going ahead.
 fn safe_awards(race: Race, region: Region, rooms: [Gap], contest: Contest) -> List<Int> {
+  proved require region.is_for(race) and rooms.size == race.start.size
+  proved require contest.end <= region.spans.size
   claim every awards: List<Int> {
     if region.has(race, awards)
         and keeps_to(rooms, region.spans, race, awards)

@@ -2,6 +2,8 @@
 
 part proofs/region
 
+must not panic
+
 import ./limits { Gap, Points, Total, max_points }
 import ./race { Race }
 import ./schedule { gained, seats_before }
@@ -11,6 +13,10 @@ pub type Side = ahead | behind | either
 
 // The endings in which each seat's award is in its span, and each contestant is on their side.
 pub data Region { spans: List<Span>, sides: List<Side> }
+
+pub spec fn Region.is_for(self, race: Race) -> Bool {
+  @spans.size == race.schedule.owners.size and @sides.size == race.start.size
+}
 
 pub spec fn Region.has(self, race: Race, awards: [Int]) -> Bool {
   covers(@spans, awards) and are_right(@sides, race, awards)
@@ -33,6 +39,13 @@ pub type Choice =
   // These two hold a rival.
   | ahead(Size)
   | behind(Size)
+
+pub spec fn Choice.is_among(self, seats: Int, contestants: Int) -> Bool {
+  match self {
+    :at_most(seat, _) | :more_than(seat, _) => seat < seats
+    :ahead(rival) | :behind(rival) => rival < contestants
+  }
+}
 
 pub spec fn Choice.is_met(self, race: Race, awards: [Int]) -> Bool {
   match self {
@@ -58,6 +71,7 @@ pub fn Choice.opposite(self) -> Choice {
 
 // The region that has every ending.
 pub fn Region.whole(race: Race) -> Region {
+  claim result.is_for(race)
   claim every awards: List<Int> {
     if race.schedule.allows(awards) { result.has(race, awards) }
   }
@@ -79,6 +93,8 @@ pub fn Region.whole(race: Race) -> Region {
 }
 
 pub fn Region.choose(edit self, choice: Choice) {
+  proved require choice.is_among(@spans.size, @sides.size)
+  claim @spans.size == old @spans.size and @sides.size == old @sides.size
   claim every race: Race {
     every awards: List<Int> {
       if (old self).has(race, awards) and choice.is_met(race, awards) { @has(race, awards) }
@@ -95,6 +111,7 @@ pub fn Region.choose(edit self, choice: Choice) {
 
 // The most points that `who` can finish with.
 pub fn Region.ceiling(self, race: Race) -> Total {
+  proved require @is_for(race)
   claim every awards: List<Int> {
     if covers(@spans, awards) { race.total(awards, race.who) <= result }
   }
@@ -115,6 +132,8 @@ pub fn Region.ahead_count(self) -> Int { @sides.count(side => side is :ahead) }
 // How many points each contestant can gain, above the least that they must, and still be behind if
 // `who` gains all that they can.
 pub fn Region.rooms(self, race: Race) -> List<Gap> {
+  proved require @is_for(race)
+  claim result.size == race.start.size
   claim every awards: List<Int> {
     if covers(@spans, awards) { keeps_to(result, @spans, race, awards) }
   }
@@ -137,6 +156,8 @@ const max_rounds = 8
 
 // Drops endings that can't leave at most `quota` rivals ahead. Returns false if none can.
 pub fn Region.narrow(edit self, race: Race, quota: Int) -> Bool {
+  proved require @is_for(race)
+  claim @is_for(race) and if result { @ahead_count() <= quota }
   claim every awards: List<Int> {
     if race.is_solved_by(awards, quota) and (old self).has(race, awards) {
       result and @has(race, awards)
@@ -154,7 +175,8 @@ pub fn Region.narrow(edit self, race: Race, quota: Int) -> Bool {
 }
 
 fn Region.follow_rules(edit self, race: Race) -> Bool {
-  claim @sides == old @sides
+  proved require @is_for(race)
+  claim @sides == old @sides and @is_for(race)
   claim every awards: List<Int> {
     if race.schedule.allows(awards) and covers(old @spans, awards) {
       result and covers(@spans, awards)
@@ -172,9 +194,15 @@ fn Region.follow_rules(edit self, race: Race) -> Bool {
   true
 }
 
+spec fn Region.has_room_behind(self, rooms: [Int]) -> Bool {
+  rooms.size == @sides.size and every rival, room in rooms { room >= 0 or @sides[rival] is :ahead }
+}
+
 // A rival with no room is ahead. Once the quota is used up, everyone else has to be behind.
 fn Region.place_rivals(edit self, rooms: [Int], quota: Int) -> Bool {
-  claim @spans == old @spans
+  proved require rooms.size == @sides.size
+  claim @spans == old @spans and @sides.size == rooms.size
+  claim if result { @ahead_count() <= quota and @has_room_behind(rooms) }
   claim every race: Race {
     every awards: List<Int> {
       if keeps_to(rooms, @spans, race, awards)
@@ -217,6 +245,8 @@ fn Region.place_rivals(edit self, rooms: [Int], quota: Int) -> Bool {
 
 // No seat of a rival who's behind can gain more than their room. Returns whether a span shrank.
 fn Region.hold_back(edit self, race: Race, rooms: [Gap]) -> Bool {
+  proved require @is_for(race) and @has_room_behind(rooms)
+  claim @sides == old @sides and @is_for(race)
   claim every awards: List<Int> {
     if (old self).has(race, awards) and keeps_to(rooms, old @spans, race, awards) {
       @has(race, awards)

@@ -2,7 +2,7 @@
 
 part proofs/spans
 
-import ./limits { Points, max_points }
+import ./limits { Points, max_seats }
 import ./schedule { Rule }
 
 // An award from `low` to `high`, inclusive.
@@ -18,13 +18,15 @@ pub spec fn covers(spans: [Span], awards: [Int]) -> Bool {
 }
 
 pub fn all_fit(spans: [Span], awards: [Int]) -> Bool {
-  claim if covers(spans, awards) { result }
+  proved require awards.size == spans.size
+  claim result == covers(spans, awards)
 
   every seat, span in spans { span.has(awards[seat]) }
 }
 
 // A span that has everything that the rule can award.
 pub fn widest(rule: Rule) -> Span {
+  proved require any seats: Int { rule.suits(seats) }
   claim every awards: List<Int> {
     if rule.allows(awards) {
       every award in awards { result.low <= award <= result.high }
@@ -46,6 +48,7 @@ fn around(awards: [Points]) -> Span {
 // Shrinks one contest's spans, without losing any result that the rule allows. Returns false if it
 // finds that no result fits them.
 pub fn tighten(rule: Rule, edit spans: [Span]) -> Bool {
+  proved require rule.suits(spans.size)
   claim every awards: List<Int> {
     if rule.allows(awards) and covers(old spans, awards) { result and covers(spans, awards) }
   }
@@ -58,6 +61,7 @@ pub fn tighten(rule: Rule, edit spans: [Span]) -> Bool {
 }
 
 fn tighten_listed(outcomes: [List<Points>], edit spans: [Span]) -> Bool {
+  proved require every outcome in outcomes { outcome.size == spans.size }
   claim every outcome in outcomes {
     if covers(old spans, outcome) { result and covers(spans, outcome) }
   }
@@ -84,6 +88,7 @@ fn tighten_listed(outcomes: [List<Points>], edit spans: [Span]) -> Bool {
 
 // A seat gets whatever the other seats leave.
 fn tighten_shared(total: Points, edit spans: [Span]) -> Bool {
+  proved require spans.size <= max_seats
   claim every awards: List<Int> {
     if Rule.shared(total).allows(awards) and covers(old spans, awards) {
       result and covers(spans, awards)
