@@ -8,6 +8,9 @@ pub const max_seats = 10_000_000
 // A standing or an award.
 pub type Points = Int where -max_points <= it <= max_points
 
+// The difference between two awards.
+pub type Width = Int where -2 * max_points <= it <= 2 * max_points
+
 // A standing, perhaps with an extra point for winning a tie.
 pub type Start = Int where -max_points <= it <= max_points + 1
 

@@ -7,7 +7,9 @@
 
 part proofs/overload
 
-import ./limits { Points, max_points, max_total }
+must not panic
+
+import ./limits { Points, Width, max_contestants, max_points, max_seats, max_total }
 import ./race { Race }
 import ./region { Region, gain_grows }
 import ./schedule { Rule, gained, seats_before }
@@ -39,6 +41,7 @@ pub type Weight = Int where 0 <= it <= max_weight
 pub data Hold { if_behind: Held, if_ahead: Held }
 
 pub fn holds(race: Race, region: Region, scale: Scale) -> List<Hold> {
+  proved require region.is_for(race)
   claim result.size == race.start.size
   claim every awards: List<Int> {
     if covers(region.spans, awards) {
@@ -75,6 +78,8 @@ pub fn is_overloaded(
   scale: Scale,
   weights: [Weight],
 ) -> Bool {
+  proved require region.is_for(race) and weights.size == race.start.size
+  proved require region.ahead_count() <= quota <= race.start.size
   claim every awards: List<Int> {
     if race.is_solved_by(awards, quota) and region.has(race, awards) { not result }
   }
@@ -85,7 +90,8 @@ pub fn is_overloaded(
 // The most weighted points that the contestants can hold between them. Each one who's ahead pays a
 // toll, and the tolls for a full quota are paid back, so any toll gives a true limit.
 fn capacity(race: Race, quota: Int, region: Region, scale: Scale, weights: [Weight]) -> i128 {
-  require weights.size == race.start.size
+  proved require region.is_for(race) and weights.size == race.start.size
+  proved require region.ahead_count() <= quota <= race.start.size
   claim every awards: List<Int> {
     if race.ahead_count(awards) <= quota and region.has(race, awards) {
       held_by(race, scale, weights, awards, weights.size) <= result
@@ -95,7 +101,9 @@ fn capacity(race: Race, quota: Int, region: Region, scale: Scale, weights: [Weig
   limits = holds(race, region, scale)
   toll = max(best_toll(quota, region, limits, weights), 0)
   var total = toll * quota
+  prove 0 <= total <= 2 * max_holding * max_contestants
   for rival, limit in limits {
+    invariant -3 * max_holding * rival <= total - toll * quota <= max_holding * rival
     invariant every awards: List<Int> {
       if region.has(race, awards) {
         held_by(race, scale, weights, awards, rival)
@@ -106,6 +114,7 @@ fn capacity(race: Race, quota: Int, region: Region, scale: Scale, weights: [Weig
 
     if_behind = i128(weights[rival]) * limit.if_behind
     if_ahead = i128(weights[rival]) * limit.if_ahead - toll
+    prove is_within(if_behind, max_holding) and is_within(if_ahead + toll, max_holding)
     prove every awards: List<Int> {
       if region.has(race, awards) {
         weights[rival] * scaled_gain(race, scale, awards, rival)
@@ -125,6 +134,9 @@ fn capacity(race: Race, quota: Int, region: Region, scale: Scale, weights: [Weig
 
 // The limit is tightest when going ahead is worth the toll to just as many as the quota allows.
 fn best_toll(quota: Int, region: Region, limits: [Hold], weights: [Weight]) -> i128 {
+  proved require region.sides.size == limits.size == weights.size and region.ahead_count() <= quota
+  claim result <= 2 * max_holding
+
   var gains = List<i128>()
   for rival, limit in limits {
     if region.sides[rival] is :either {
@@ -139,6 +151,7 @@ fn best_toll(quota: Int, region: Region, limits: [Hold], weights: [Weight]) -> i
 
 // The fewest weighted points that the contests can hand out.
 fn least_load(race: Race, region: Region, scale: Scale, weights: [Weight]) -> i128 {
+  proved require region.is_for(race) and weights.size == race.start.size
   claim every awards: List<Int> {
     if race.schedule.allows(awards) and covers(region.spans, awards) {
       result <= held_by(race, scale, weights, awards, weights.size)
@@ -148,6 +161,7 @@ fn least_load(race: Race, region: Region, scale: Scale, weights: [Weight]) -> i1
   seat_weights: List<Weight> = race.schedule.owners.map(owner => weights[owner])
   var total: i128 = 0
   for at, contest in race.schedule.contests {
+    invariant is_load_of(total, seats_before(race.schedule.contests, at))
     invariant every awards: List<Int> {
       if race.schedule.allows(awards) and covers(region.spans, awards) {
         total <= weighed(awards[..seats_before(race.schedule.contests, at)], scale, seat_weights)
@@ -181,6 +195,8 @@ fn least_load(race: Race, region: Region, scale: Scale, weights: [Weight]) -> i1
 }
 
 fn least_of(rule: Rule, spans: [Span], scale: Scale, weights: [Weight]) -> i128 {
+  proved require rule.suits(spans.size) and weights.size == spans.size
+  claim is_load_of(result, spans.size)
   claim every awards: List<Int> {
     if rule.allows(awards) and covers(spans, awards) { result <= weighed(awards, scale, weights) }
   }
@@ -203,15 +219,23 @@ fn least_of(rule: Rule, spans: [Span], scale: Scale, weights: [Weight]) -> i128 
 }
 
 fn load(awards: [Points], scale: Scale, weights: [Weight]) -> i128 {
-  claim result == weighed(awards, scale, weights)
+  proved require awards.size == weights.size <= max_seats
+  claim result == weighed(awards, scale, weights) and is_load_of(result, awards.size)
 
   var total: i128 = 0
-  for seat, award in awards { total += i128(weights[seat]) * scale.apply(award) }
+  for seat, award in awards {
+    invariant is_load_of(total, seat)
+
+    total += i128(weights[seat]) * scale.apply(award)
+  }
 
   total
 }
 
 fn least_listed(outcomes: [List<Points>], spans: [Span], scale: Scale, weights: [Weight]) -> i128 {
+  proved require 0 < spans.size <= max_seats and weights.size == spans.size
+  proved require every outcome in outcomes { outcome.size == spans.size }
+  claim is_load_of(result, spans.size)
   claim every outcome in outcomes {
     if covers(spans, outcome) { result <= weighed(outcome, scale, weights) }
   }
@@ -230,6 +254,8 @@ const load_ceiling: i128 = 1 << 100
 // Every point is charged one price, and then each seat makes up the difference from its own weight
 // as cheaply as it can. Any price gives a true limit.
 fn least_shared(total: Points, spans: [Span], weights: [Weight]) -> i128 {
+  proved require 0 < spans.size <= max_seats and weights.size == spans.size
+  claim is_load_of(result, spans.size)
   claim every awards: List<Int> {
     if awards.sum() == total and covers(spans, awards) {
       result <= weighed(awards, unscaled, weights)
@@ -240,6 +266,7 @@ fn least_shared(total: Points, spans: [Span], weights: [Weight]) -> i128 {
   price = marginal_weight(lightest_first(spans, weights), unclaimed, span => span.high - span.low)
   var least = i128(price) * total
   for seat, span in spans {
+    invariant is_within(least, (seat + 1) * max_step)
     invariant every awards: List<Int> {
       if covers(spans, awards) {
         least <= weighed(awards[..seat], unscaled, weights) + price * (total - awards[..seat].sum())
@@ -256,6 +283,8 @@ fn least_shared(total: Points, spans: [Span], weights: [Weight]) -> i128 {
 
 // The same, with a price for each prize.
 fn least_ranked(prizes: [Points], spans: [Span], scale: Scale, weights: [Weight]) -> i128 {
+  proved require prizes.size == spans.size <= max_seats and weights.size == spans.size
+  claim is_load_of(result, spans.size)
   claim every awards: List<Int> {
     if is_permutation(awards, prizes) and covers(spans, awards) {
       result <= weighed(awards, scale, weights)
@@ -265,7 +294,7 @@ fn least_ranked(prizes: [Points], spans: [Span], scale: Scale, weights: [Weight]
   prices = prize_prices(prizes, spans, scale, weights)
   var least: i128 = 0
   for at, prize in prizes {
-    invariant least == priced(prizes[..at], prices)
+    invariant least == priced(prizes[..at], prices) and is_within(least, at * max_price)
     invariant every seen in prizes[..at] { prices.has(seen) }
 
     least += prices[prize]
@@ -279,6 +308,7 @@ fn least_ranked(prizes: [Points], spans: [Span], scale: Scale, weights: [Weight]
   }
 
   for seat, span in spans {
+    invariant is_within(least, spans.size * max_price + seat * (max_price + max_step))
     invariant every awards: List<Int> {
       if is_permutation(awards, prizes) and covers(spans, awards) {
         least
@@ -297,6 +327,8 @@ fn least_ranked(prizes: [Points], spans: [Span], scale: Scale, weights: [Weight]
 }
 
 fn cheapest_prize(prices: Map<Points, i128>, span: Span, scale: Scale, weight: Weight) -> i128 {
+  proved require every _, price in prices { is_within(price, max_price) }
+  claim is_within(result, max_price + max_step)
   claim every prize, price in prices {
     if span.has(prize) { result <= weight * scaled(scale, prize) - price }
   }
@@ -318,9 +350,15 @@ fn prize_prices(
   scale: Scale,
   weights: [Weight],
 ) -> Map<Points, i128> {
+  proved require prizes.size == spans.size <= max_seats and weights.size == spans.size
+  claim every prize in prizes { result.has(prize) }
+  claim every _, price in result { is_within(price, max_price) }
+
   seats = lightest_first(spans, weights)
   var prices = Map<Points, i128>(), price: i128 = 0
   for at, prize in prizes {
+    invariant is_within(price, at * max_step)
+
     if at > 0 and prize > prizes[at - 1] {
       unclaimed = prizes.size - at - spans.count(span => span.low >= prize)
       weight = marginal_weight(seats, unclaimed, span => Int(span.low < prize <= span.high))
@@ -334,13 +372,20 @@ fn prize_prices(
 }
 
 fn lightest_first(spans: [Span], weights: [Weight]) -> List<(Weight, Span)> {
+  proved require spans.size == weights.size
+  claim result.size == spans.size
+
   List.filled_by(spans.size, seat => (weights[seat], spans[seat])).sorted_by(seat => seat.0)
 }
 
 // If the seats take what they can of an amount in turn, this is the weight of the one that ends it.
-fn marginal_weight(seats: [(Weight, Span)], amount: Int, takes: fn(Span) -> Int) -> Weight {
+fn marginal_weight(seats: [(Weight, Span)], amount: Int, takes: fn(Span) -> Width) -> Weight {
+  proved require seats.size <= max_seats and amount <= max_total
+
   var left = amount, marginal: Weight = 0
-  for (weight, span) in seats {
+  for at, (weight, span) in seats {
+    invariant left <= max_total + at * 2 * max_points
+
     if left <= 0 { break }
     left -= takes(span)
     marginal = weight

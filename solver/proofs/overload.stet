@@ -1,5 +1,17 @@
 part of overload
 
+// Limits on the sums that are kept in 128 bits: one contestant's weighted points, the weighted step
+// from one prize to the next, and the price of a prize.
+const max_holding = i128(max_weight) * (max_total + max_points + 1)
+const max_step = i128(max_weight) * 2 * max_points
+const max_price = max_step * max_seats
+
+spec fn is_within(number: Int, limit: Int) -> Bool { -limit <= number <= limit }
+
+spec fn is_load_of(load: Int, seats: Int) -> Bool {
+  is_within(load, seats * (2 * max_price + max_step))
+}
+
 spec fn scaled(scale: Scale, award: Int) -> Int { (scale.up * award).floor_div(scale.down) }
 
 // The weighted points in some awards, added up seat by seat.
