@@ -4,12 +4,14 @@
 // That's exact for a contest that shares out a fixed total freely. For any other it's too generous,
 // so a flow that fails still rules a region out, and one that works is only a hint.
 
-import ./limits { Points }
+must not panic
+
+import ./limits { Points, Width, max_points, max_seats }
 import ./overload { Scale, Weight, holds, max_weight, unscaled }
 import ./pools { Pools }
 import ./race { Race }
 import ./region { Region }
-import ./schedule { Contest, Schedule }
+import ./schedule { Contest, Schedule, seats_before }
 import ./spans { Span, all_fit, widest }
 
 pub data Flow {
@@ -22,10 +24,18 @@ pub data Flow {
   weights: List<Weight>?,
 }
 
+pub spec fn Flow.is_for(self, race: Race) -> Bool {
+  @amounts.size == race.schedule.owners.size
+    and (every rival in @overflowing { rival < race.start.size })
+    and if @weights is some(weights) { weights.size == race.start.size }
+}
+
 // The scales that are worth a flow. The first loses nothing, since it divides by a unit that every
 // award is a multiple of. The second counts a win as 2, which suits a game of 3, 1 or 0 points.
 pub fn useful_scales(schedule: Schedule) -> List<Scale> {
-  var unit = 0, swing = 0
+  claim result.size > 0
+
+  var unit: Points = 0, swing: Width = 0
   for contest in schedule.contests {
     match contest.rule {
       :shared(0) => {}
@@ -44,13 +54,23 @@ pub fn useful_scales(schedule: Schedule) -> List<Scale> {
   if swing > 2 * unit { [exact, Scale { up: 2, down: swing }] } else { [exact] }
 }
 
+// How much more a rival could take by going ahead.
+type Extra = Size where it > 0
+
 // What it costs to let one rival ahead.
 const place_price = max_weight
 
-// The region has to be narrowed first.
+// The region has to be narrowed first. Then no pool or room is negative, and no seat is given more
+// than its span. That isn't proved, so amounts are kept in range here: at worst, it's bad advice.
 pub fn pour(race: Race, region: Region, scale: Scale) -> Flow {
-  var pools = Pools(race.start.size)
-  for contest in race.schedule.contests {
+  proved require region.is_for(race)
+  claim result.is_for(race)
+
+  var pools = Pools(race.start.size, seats: region.spans.size)
+  for at, contest in race.schedule.contests {
+    invariant pools.contestants() == race.start.size and pools.seats == region.spans.size
+    invariant pools.left <= 2 * max_points * seats_before(race.schedule.contests, at)
+
     add_contest(edit pools, contest, race.schedule.owners, region.spans, scale)
   }
 
@@ -61,10 +81,13 @@ pub fn pour(race: Race, region: Region, scale: Scale) -> Flow {
 
   // Everyone's room is measured against the most that `who` can get, so `who` has to go first.
   _ = pools.fill(race.who, pools.left, price: 0)
-  var extras = List<(Size, Int)>()
+  var extras = List<(Size, Extra)>()
   for rival, limit in limits {
+    invariant pools.contestants() == race.start.size and pools.seats == region.spans.size
+    invariant every entry in extras { entry.0 < race.start.size }
+
     most = if region.sides[rival] is :ahead { limit.if_ahead } else { limit.if_behind }
-    _ = pools.fill(rival, most - floors[rival], price: 0)
+    _ = pools.fill(rival, max(most - floors[rival], 0), price: 0)
     if region.sides[rival] is :either and limit.if_ahead > most {
       extras.push((rival, limit.if_ahead - most))
     }
@@ -74,12 +97,18 @@ pub fn pour(race: Race, region: Region, scale: Scale) -> Flow {
   has_fitted = pools.left == 0
   var overflowing = List<Size>(), price: Weight = 0
   for (rival, extra) in extras.sorted_by(entry => -entry.1) {
+    invariant pools.contestants() == race.start.size and pools.seats == region.spans.size
+    invariant every other in overflowing { other < race.start.size }
+
     if pools.left == 0 { break }
     price = place_price / extra
     if pools.fill(rival, pools.left, price) > 0 { overflowing.push(rival) }
   }
 
-  for pipe in pools.pipes { amounts[pipe.seat] += pipe.flow }
+  for pipe in pools.pipes {
+    amounts[pipe.seat] = min(amounts[pipe.seat] + pipe.flow, max_points)
+  }
+
   Flow {
     scale,
     amounts,
@@ -91,6 +120,8 @@ pub fn pour(race: Race, region: Region, scale: Scale) -> Flow {
 // If some points had nowhere to go, these mark the minimum cut. Otherwise they're what one more
 // point would have cost at each contestant.
 fn cut_weights(pools: Pools, last_price: Weight) -> List<Weight> {
+  claim result.size == pools.contestants()
+
   if pools.left > 0 { return pools.cut_off_at.map(price => Int(price is none)) }
 
   pools.cut_off_at.map(price => price else last_price)
@@ -103,15 +134,22 @@ fn add_contest(
   all_spans: [Span],
   scale: Scale,
 ) {
+  proved require contest.end <= owners.size and owners.size == pools.seats
+  proved require every owner in owners { owner < pools.contestants() }
+  proved require all_spans.size == owners.size and contest.rule.suits(contest.end - contest.first)
+  proved require pools.left <= 2 * max_points * max_seats
+  claim pools.seats == old pools.seats and pools.contestants() == (old pools).contestants()
+  claim pools.left <= old pools.left + 2 * max_points * (contest.end - contest.first)
+
   spans = all_spans[contest.first..contest.end]
   match contest.rule {
     :listed(outcomes) => {
-      var least = Int.max_value()
+      var least = spans.sum(span => scale.apply(span.high))
       for outcome in outcomes {
         if all_fit(spans, outcome) { least = min(least, outcome.sum(award => scale.apply(award))) }
       }
 
-      pools.add_pool(least - spans.sum(span => scale.apply(span.low)))
+      pools.add_pool(max(least - spans.sum(span => scale.apply(span.low)), 0))
       connect(
         edit pools,
         contest,
@@ -121,16 +159,19 @@ fn add_contest(
       )
     }
     :shared(total) => {
-      pools.add_pool(total - spans.sum(span => span.low))
+      pools.add_pool(max(total - spans.sum(span => span.low), 0))
       connect(edit pools, contest, owners, spans, span => span.high - span.low)
     }
     // Each step up from one prize to the next is a pool, since a known number of seats take it.
     :ranked(prizes) => for at in 1..prizes.size {
+      invariant pools.left
+        <= old pools.left + (scale.apply(prizes[at - 1]) + max_points) * prizes.size
+
       prize = prizes[at]
       step = scale.apply(prize) - scale.apply(prizes[at - 1])
       if step == 0 { continue }
 
-      pools.add_pool(step * (prizes.size - at - spans.count(span => span.low >= prize)))
+      pools.add_pool(step * max(prizes.size - at - spans.count(span => span.low >= prize), 0))
       connect(edit pools, contest, owners, spans, span => step * Int(span.low < prize <= span.high))
     }
   }
@@ -141,8 +182,14 @@ fn connect(
   contest: Contest,
   owners: [Size],
   spans: [Span],
-  width_of: fn(Span) -> Int,
+  width_of: fn(Span) -> Width,
 ) {
+  proved require contest.end <= owners.size and owners.size == pools.seats
+  proved require every owner in owners { owner < pools.contestants() }
+  proved require pools.has_pool() and spans.size == contest.end - contest.first
+  claim pools.seats == old pools.seats and pools.contestants() == (old pools).contestants()
+  claim pools.left == old pools.left
+
   for at, span in spans {
     (seat, width) = (contest.first + at, width_of(span))
     if width > 0 { pools.add_pipe(owners[seat], seat, width) }
@@ -151,8 +198,13 @@ fn connect(
 
 // The real results that are nearest to the flow, among those that give `who` all that they can get.
 pub fn Flow.rounded(self, race: Race, region: Region) -> List<Points> {
+  proved require @is_for(race) and region.is_for(race)
+  claim result.size == race.schedule.owners.size
+
   var awards = List<Points>()
-  for contest in race.schedule.contests {
+  for at, contest in race.schedule.contests {
+    invariant awards.size == seats_before(race.schedule.contests, at)
+
     amounts = @amounts[contest.first..contest.end]
     spans = region.spans[contest.first..contest.end]
     own_seat = race.schedule.owners[contest.first..contest.end].find(race.who)
@@ -174,12 +226,17 @@ pub fn Flow.rounded(self, race: Race, region: Region) -> List<Points> {
 }
 
 fn excess(outcome: [Points], amounts: [Points], scale: Scale) -> Int {
+  proved require outcome.size == amounts.size <= max_seats
+
   var total = 0
   for seat, award in outcome { total += max(scale.apply(award) - amounts[seat], 0) }
   total
 }
 
 fn in_order_of(amounts: [Int], prizes: [Points], own_seat: Size?) -> List<Points> {
+  proved require amounts.size == prizes.size
+  claim result.size == prizes.size
+
   seats =
     List.filled_by(amounts.size, seat => seat).sorted_by(seat => (amounts[seat], own_seat == seat))
   var awards = copy prizes

@@ -4,29 +4,53 @@
 // So filling them from the cheapest up gives a maximum flow at the least cost, along with the cut
 // at every price. graph's flows give only one cut, and only have 32 bits for a capacity.
 
+part proofs/pools
+
+must not panic
+
 import ./overload { Weight }
 
-pub data Pipe { pool: Size, contestant: Size, seat: Size, width: Int, flow: Int = 0 }
+pub data Pipe { pool: Size, contestant: Size, seat: Size, width: Size, flow: Size = 0 }
 
 // A pool has the pipes `first..end`.
-data Pool { left: Int, first: Size, end: Size }
+data Pool { left: Size, first: Size, end: Size }
 
-// A contestant can give up some of the flow in one pipe to another pipe from the same pool.
-data Handover { from: Size, to: Size }
+// A contestant can give up some of the flow in one pipe to another pipe from the same pool. The
+// order says when it was found, and falls along a chain of handovers, so no chain has a loop.
+data Handover { from: Size, to: Size, order: ProofOnly<Int> }
 
 pub type Pools {
+  pub readonly seats: Size,
   pools: List<Pool>,
   pub readonly pipes: List<Pipe>,
   // The pipes into each contestant.
   inlets: List<List<Size>>,
   // The points that are still in the pools.
-  pub readonly left: Int,
+  pub readonly left: Size,
   // For each contestant who's known to be cut off from those points, the price when that was found.
   pub readonly cut_off_at: List<Weight?>,
 }
+  claim @inlets.size == @cut_off_at.size and @left == @pools.sum(pool => pool.left)
+  claim every pool in @pools { pool.end <= @pipes.size }
+  claim every pipe in @pipes {
+    pipe.pool < @pools.size
+      and pipe.contestant < @inlets.size
+      and pipe.seat < @seats
+      and pipe.flow <= pipe.width
+  }
+  claim every contestant, inlets in @inlets {
+    every inlet in inlets {
+      inlet < @pipes.size and @pipes[inlet].contestant == contestant
+    }
+  }
 
-pub fn Pools.new(contestants: Size) -> Pools {
+pub spec fn Pools.contestants(self) -> Int { @cut_off_at.size }
+
+pub spec fn Pools.has_pool(self) -> Bool { @pools.size > 0 }
+
+pub fn Pools.new(contestants: Size, seats: Size) -> Pools {
   Pools {
+    seats,
     pools: [],
     pipes: [],
     inlets: List.filled(contestants, List<Size>()),
@@ -35,13 +59,17 @@ pub fn Pools.new(contestants: Size) -> Pools {
   }
 }
 
-pub fn Pools.add_pool(edit self, amount: Int) {
+pub fn Pools.add_pool(edit self, amount: Size) {
+  proved require @left + amount <= 1 << 56
+
   @pools.push(Pool { left: amount, first: @pipes.size, end: @pipes.size })
   @left += amount
 }
 
 // Adds a pipe from the latest pool.
-pub fn Pools.add_pipe(edit self, contestant: Size, seat: Size, width: Int) {
+pub fn Pools.add_pipe(edit self, contestant: Size, seat: Size, width: Size) {
+  proved require @has_pool() and contestant < @contestants() and seat < @seats
+
   pool = @pools.size - 1
   @inlets[contestant].push(@pipes.size)
   @pipes.push(Pipe { pool, contestant, seat, width })
@@ -49,12 +77,18 @@ pub fn Pools.add_pipe(edit self, contestant: Size, seat: Size, width: Int) {
 }
 
 // Sends a contestant as much as possible of what they want, and returns how much that was.
-pub fn Pools.fill(edit self, contestant: Size, wanted: Int, price: Weight) -> Int {
+pub fn Pools.fill(edit self, contestant: Size, wanted: Size, price: Weight) -> Size {
+  proved require contestant < @contestants()
+  claim @contestants() == (old self).contestants() and @seats == old @seats
+  claim terminates
+
   if @cut_off_at[contestant] is not none { return 0 }
 
-  var sent = 0
+  var sent: Size = 0
   for at in 0..@inlets[contestant].size { sent += @draw(@inlets[contestant][at], wanted - sent) }
   while sent < wanted and @left > 0 {
+    decreases wanted - sent
+
     sent += @reroute(contestant, wanted - sent, price) else break
   }
 
@@ -62,7 +96,13 @@ pub fn Pools.fill(edit self, contestant: Size, wanted: Int, price: Weight) -> In
 }
 
 // Moves up to `wanted` from a pipe's pool into the pipe, and returns how much it moved.
-fn Pools.draw(edit self, inlet: Size, wanted: Int) -> Int {
+fn Pools.draw(edit self, inlet: Size, wanted: Size) -> Size {
+  proved require inlet < @pipes.size
+  spec was = old @pipes[inlet]
+  claim result == min(wanted, min(was.width - was.flow, (old @pools)[was.pool].left))
+  claim @pipes.size == old @pipes.size
+  claim every at, pipe in @pipes { at == inlet or pipe == (old @pipes)[at] }
+
   edit pipe = @pipes[inlet]
   amount = min(wanted, min(pipe.width - pipe.flow, @pools[pipe.pool].left))
   pipe.flow += amount
@@ -73,14 +113,23 @@ fn Pools.draw(edit self, inlet: Size, wanted: Int) -> Int {
 
 // Looks for the shortest chain of handovers from the target to a pool that isn't empty, and sends
 // what it can along it. If there's no such chain, everyone that it reached is cut off for good.
-fn Pools.reroute(edit self, target: Size, wanted: Int, price: Weight) -> Int? {
+fn Pools.reroute(edit self, target: Size, wanted: Size, price: Weight) -> Size? {
+  proved require target < @contestants() and wanted > 0
+  claim if result is some(sent) { 0 < sent <= wanted }
+  claim @contestants() == (old self).contestants()
+
   var queue: List<Size> = [target], next = 0
   var handovers = List<Handover?>.filled(@inlets.size, none)
   var is_seen = List.filled(@pools.size, false)
   while next < queue.size {
+    decreases handovers.size + 1 - next
+    invariant is_search_from(target, queue, handovers, @pipes)
+
     receiver = queue[next]
     next += 1
     for at in 0..@inlets[receiver].size {
+      invariant is_search_from(target, queue, handovers, @pipes)
+
       inlet = @inlets[receiver][at]
       pipe = @pipes[inlet]
       if pipe.flow == pipe.width or is_seen[pipe.pool] { continue }
@@ -90,10 +139,12 @@ fn Pools.reroute(edit self, target: Size, wanted: Int, price: Weight) -> Int? {
 
       is_seen[pipe.pool] = true
       for outlet in pool.first..pool.end {
+        invariant is_search_from(target, queue, handovers, @pipes)
+
         giver = @pipes[outlet].contestant
         is_new = giver != target and handovers[giver] is none and @cut_off_at[giver] is none
         if is_new and @pipes[outlet].flow > 0 {
-          handovers[giver] = Handover { from: outlet, to: inlet }
+          handovers[giver] = Handover { from: outlet, to: inlet, order: proof_only(queue.size) }
           queue.push(giver)
         }
       }
@@ -105,9 +156,27 @@ fn Pools.reroute(edit self, target: Size, wanted: Int, price: Weight) -> Int? {
 }
 
 // Draws through a pipe, and passes as much along the chain that starts with its contestant.
-fn Pools.send(edit self, inlet: Size, handovers: [Handover?], wanted: Int) -> Int {
+fn Pools.send(edit self, inlet: Size, handovers: [Handover?], wanted: Size) -> Size {
+  proved require handovers.size == @contestants() and are_chained(handovers, @pipes)
+  proved require inlet < @pipes.size and @pipes[inlet].flow < @pipes[inlet].width
+  proved require wanted > 0 and @pools[@pipes[inlet].pool].left > 0
+  claim 0 < result <= wanted
+
   var chain = List<Handover>(), giver = @pipes[inlet].contestant, most = wanted
+  spec start = order_of(handovers, giver)
   while handovers[giver] is some(handover) {
+    decreases order_of(handovers, giver)
+    invariant giver < handovers.size and 0 < most <= wanted and order_of(handovers, giver) <= start
+    invariant every link in chain {
+      can_pass(link, @pipes, most)
+        and link.to != inlet
+        and link.from < @pipes.size
+        and order_of(handovers, @pipes[link.from].contestant) > order_of(handovers, giver)
+        and order_of(handovers, @pipes[link.to].contestant) >= order_of(handovers, giver)
+    }
+
+    invariant are_apart(chain)
+
     (from, to) = (@pipes[handover.from], @pipes[handover.to])
     most = min(most, min(from.flow, to.width - to.flow))
     chain.push(handover)
@@ -115,7 +184,9 @@ fn Pools.send(edit self, inlet: Size, handovers: [Handover?], wanted: Int) -> In
   }
 
   amount = @draw(inlet, most)
-  for handover in chain {
+  for done, handover in chain {
+    invariant every at in done..chain.size { can_pass(chain[at], @pipes, amount) }
+
     @pipes[handover.from].flow -= amount
     @pipes[handover.to].flow += amount
   }

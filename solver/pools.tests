@@ -2,7 +2,7 @@ import graph { Network }
 import random
 
 test "an earlier contestant moves over for a later one, and loses nothing" {
-  var pools = Pools(2)
+  var pools = Pools(2, seats: 3)
   pools.add_pool(3)
   pools.add_pipe(0, seat: 0, width: 3)
   pools.add_pipe(1, seat: 1, width: 3)
@@ -16,7 +16,10 @@ test "an earlier contestant moves over for a later one, and loses nothing" {
 }
 
 test "it sends as much as graph's maximum flow" (seed: u32) {
-  var rng = random.new(seed), pools = Pools(6), edges = List<(Int, Int)>(), widths = List<u32>()
+  var rng = random.new(seed)
+  var pools = Pools(6, seats: 1)
+  var edges = List<(Int, Int)>()
+  var widths = List<u32>()
   (source, sink) = (6, 7)
   for pool in 8..20 {
     amount = rng.below(9)

@@ -1,0 +1,52 @@
+part of pools
+
+spec fn can_pass(handover: Handover, pipes: [Pipe], amount: Int) -> Bool {
+  handover.from < pipes.size
+    and handover.to < pipes.size
+    and amount <= pipes[handover.from].flow
+    and amount <= pipes[handover.to].width - pipes[handover.to].flow
+}
+
+spec fn order_of(handovers: [Handover?], contestant: Int) -> Int {
+  if 0 <= contestant < handovers.size and handovers[contestant] is some(handover) {
+    handover.order
+  } else {
+    0
+  }
+}
+
+// Each handover can pass something from its contestant to one who was reached earlier.
+spec fn are_chained(handovers: [Handover?], pipes: [Pipe]) -> Bool {
+  every giver, entry in handovers {
+    if entry is some(handover) {
+      can_pass(handover, pipes, 1)
+        and pipes[handover.from].contestant == giver
+        and 0 <= order_of(handovers, pipes[handover.to].contestant) < handover.order
+    }
+  }
+}
+
+spec fn is_reached(contestant: Int, target: Int, handovers: [Handover?]) -> Bool {
+  0 <= contestant < handovers.size and (contestant == target) == (handovers[contestant] is none)
+}
+
+// The queue has the target, and one more contestant for each handover.
+spec fn is_search_from(target: Int, queue: [Size], handovers: [Handover?], pipes: [Pipe]) -> Bool {
+  are_chained(handovers, pipes)
+    and queue.size == 1 + handovers.count(entry => entry is not none)
+    and (every contestant in queue { is_reached(contestant, target, handovers) })
+    and every entry in handovers {
+      if entry is some(handover) {
+        handover.order < queue.size and is_reached(pipes[handover.to].contestant, target, handovers)
+      }
+    }
+}
+
+// No two handovers take from the same pipe, or give to the same one.
+spec fn are_apart(chain: [Handover]) -> Bool {
+  every j in 0..chain.size {
+    every i in 0..j {
+      chain[i].from != chain[j].from and chain[i].to != chain[j].to
+    }
+  }
+}
