@@ -1,11 +1,14 @@
 // Suggests what the search should do with a region that its flows haven't ruled out.
 
+must not panic
+
 import random { Rng }
 import ./flow { Flow }
 import ./limits { Points }
 import ./race { Race }
 import ./region { Choice, Region }
 import ./repair { repaired }
+import ./schedule { seats_before }
 
 // A repair is kept short, since every step starts a new one from a different ending.
 const repair_tries = 100
@@ -13,8 +16,12 @@ const repair_tries = 100
 // An ending to try, and how to split the region if that isn't good enough.
 pub data Advice { awards: List<Points>, split: Choice }
 
-// The region has to have a seat whose award isn't fixed.
 pub fn advise(race: Race, quota: Int, region: Region, flows: [Flow], edit rng: Rng) -> Advice {
+  proved require region.is_for(race) and not region.spans.all(span => span.is_fixed())
+  proved require every flow in flows { flow.is_for(race) }
+  proved require flows.size > 0 and quota >= 0
+  claim result.split.is_among(region.spans.size, region.sides.size)
+
   awards = flows[0].rounded(race, region)
   split = choose_split(race, region, flows, awards)
   Advice { awards: repaired(race, quota, awards, repair_tries, edit rng), split }
@@ -22,6 +29,11 @@ pub fn advise(race: Race, quota: Int, region: Region, flows: [Flow], edit rng: R
 
 // Who's ahead is decided before any result is. When the flow is exact, that's all that it takes.
 fn choose_split(race: Race, region: Region, flows: [Flow], awards: [Points]) -> Choice {
+  proved require region.is_for(race) and not region.spans.all(span => span.is_fixed())
+  proved require every flow in flows { flow.is_for(race) }
+  proved require awards.size == region.spans.size
+  claim result.is_among(region.spans.size, region.sides.size)
+
   for flow in reverse flows {
     if flow.overflowing.first() is some(rival) { return :ahead(rival) }
   }
@@ -34,7 +46,9 @@ fn choose_split(race: Race, region: Region, flows: [Flow], awards: [Points]) -> 
   // Shares are split last. One may have a billion values to try, and the flow is exact about them
   // once every other contest has its result.
   var is_share = List<Bool>()
-  for contest in race.schedule.contests {
+  for at, contest in race.schedule.contests {
+    invariant is_share.size == seats_before(race.schedule.contests, at)
+
     is_share.grow_to(contest.end, contest.rule is :shared(_))
   }
 

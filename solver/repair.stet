@@ -3,20 +3,29 @@
 // It moves points away from one of those rivals at a time. When no move helps, that rival's excess
 // starts to count for more, until it's worth pushing someone else over in their place.
 
+part proofs/repair
+
+must not panic
+
 import random { Rng }
-import ./limits { Points }
+import ./limits { Points, Width, max_points, max_total }
 import ./race { Race }
 import ./schedule { Contest }
 
 // New awards for one contest, as a listed outcome or as points passed from one seat to another.
-type Move = outcome(Size) | pass(Size, Int)
+type Move = outcome(Size) | pass(Size, Width)
+
+// There are at most 255 tries. Each adds at most 1 to a penalty, and a move's points to a lead.
+const max_penalty = 256
+type Penalty = Int where 0 <= it <= max_penalty
+type Lead = Int where -3 * max_total <= it <= 3 * max_total
 
 type Repair {
   awards: List<Points>,
   // How far ahead of `who` each contestant is.
-  leads: List<Int>,
+  leads: List<Lead>,
   // What a point of each one's lead costs. That's nothing for those who may stay ahead.
-  penalties: List<Int>,
+  penalties: List<Penalty>,
 }
 
 // Leaves the points of `who` as they are. The result may still have too many rivals ahead.
@@ -24,21 +33,29 @@ pub fn repaired(
   race: Race,
   quota: Int,
   take awards: List<Points>,
-  tries: Int,
+  tries: u8,
   edit rng: Rng,
 ) -> List<Points> {
+  proved require awards.size == race.schedule.owners.size and quota >= 0
+
   totals = race.totals(awards)
-  leads = totals.map(total => total - totals[race.who])
+  leads: List<Lead> = totals.map(total => total - totals[race.who])
   everyone = List.filled_by(leads.size, contestant => contestant)
-  var penalties = List.filled(leads.size, 1)
-  for rival in everyone.sorted_by(contestant => -leads[contestant]).first_items(quota) {
+  var penalties = List<Penalty>.filled(leads.size, 1)
+  for done, rival in everyone.sorted_by(contestant => -leads[contestant]).first_items(quota) {
+    invariant penalties.count(penalty => penalty == 0) <= done
+      and every penalty in penalties { penalty <= 1 }
+
     penalties[rival] = 0
   }
 
   seats = seats_by_contestant(race)
   var repair = Repair { awards, leads, penalties }
-  for _ in 0..tries {
+  for done in 0..Int(tries) {
+    invariant repair.is_for(race) and repair.is_after(done) and repair.free_count() <= quota
+
     if repair.leads.count(lead => lead > 0) <= quota { break }
+    proof someone_pays(repair)
     unwanted = everyone.filter(rival => repair.cost(rival, 0) > 0)
     rival = rng.choice(unwanted) else panic("only a quota of rivals have no penalty")
     repair.relieve(race, rival, seats[rival], edit rng)
@@ -49,6 +66,8 @@ pub fn repaired(
 
 // Each contestant's seats, with the number of the contest that each is in.
 fn seats_by_contestant(race: Race) -> List<List<(Size, Size)>> {
+  claim result.size == race.start.size and every own in result { are_seats(own, race) }
+
   var seats = List.filled(race.start.size, List<(Size, Size)>())
   for number, contest in race.schedule.contests {
     for seat in contest.first..contest.end {
@@ -60,32 +79,52 @@ fn seats_by_contestant(race: Race) -> List<List<(Size, Size)>> {
 }
 
 // What a contestant's lead would cost if they gained some points.
-fn Repair.cost(self, contestant: Size, gain: Int) -> Int {
+fn Repair.cost(self, contestant: Size, gain: Width) -> Int {
+  proved require contestant < @leads.size and @penalties.size == @leads.size
+
   @penalties[contestant] * max(@leads[contestant] + gain, 0)
 }
 
-fn Repair.saving(self, contestant: Size, gain: Int) -> Int {
+fn Repair.saving(self, contestant: Size, gain: Width) -> Int {
+  proved require contestant < @leads.size and @penalties.size == @leads.size
+  claim result.abs() <= max_penalty * 2 * max_points
+
   @cost(contestant, 0) - @cost(contestant, gain)
 }
 
 // Makes the move that saves the most, among those that take points from this rival.
 fn Repair.relieve(edit self, race: Race, rival: Size, seats: [(Size, Size)], edit rng: Rng) {
+  proved require @is_for(race)
+    and @is_after(254)
+    and rival < race.start.size
+    and are_seats(seats, race)
+  claim @is_for(race) and @free_count() <= (old self).free_count()
+  claim every done in 0..255 {
+    if (old self).is_after(done) { @is_after(done + 1) }
+  }
+
   var best: (Size, Size, Move)? = none, most = 0, equals = 0
   for (seat, number) in seats {
+    invariant equals >= 0
+      and if best is some((from, at, chosen)) { @allows(race, at, from, chosen) }
+
     @each_move(race, race.schedule.contests[number], seat, (move, saving) => {
+      invariant equals >= 0
+        and if best is some((from, at, chosen)) { @allows(race, at, from, chosen) }
+
       if saving < most { return }
-      equals = if saving > most { 1 } else { equals + 1 }
+      equals = if saving > most { 1 } else { equals.saturating_add(1) }
       most = saving
       if rng.below(equals) == 0 { best = (seat, number, move) }
     })
   }
 
   if most == 0 { @penalties[rival] += 1 }
-  if best is some((seat, number, move)) { @make(race, race.schedule.contests[number], seat, move) }
+  if best is some((seat, number, move)) { @make(race, number, seat, move) }
 }
 
 // Visits each move that lowers a seat's award, with what it would save.
-fn Repair.each_move(self, race: Race, contest: Contest, seat: Size, visit: fn(Move, Int)) {
+inline fn Repair.each_move(self, race: Race, contest: Contest, seat: Size, visit: fn(Move, Int)) {
   owners = race.schedule.owners
   if contest.rule is :listed(outcomes) {
     for number, outcome in outcomes {
@@ -110,8 +149,14 @@ fn Repair.each_move(self, race: Race, contest: Contest, seat: Size, visit: fn(Mo
 
 // Returns none if the outcome would change the points of `who`.
 fn Repair.saving_of(self, race: Race, contest: Contest, outcome: [Points]) -> Int? {
+  proved require @is_for(race)
+    and contest.end <= @awards.size
+    and outcome.size == contest.end - contest.first
+
   var saving = 0
   for seat in contest.first..contest.end {
+    invariant saving.abs() <= max_penalty * 2 * max_points * (seat - contest.first)
+
     (owner, gain) = (race.schedule.owners[seat], outcome[seat - contest.first] - @awards[seat])
     if owner == race.who and gain != 0 { return none }
     saving += @saving(owner, gain)
@@ -120,22 +165,34 @@ fn Repair.saving_of(self, race: Race, contest: Contest, outcome: [Points]) -> In
   saving
 }
 
-fn Repair.make(edit self, race: Race, contest: Contest, seat: Size, move: Move) {
+fn Repair.make(edit self, race: Race, number: Size, seat: Size, move: Move) {
+  proved require @is_for(race) and @allows(race, number, seat, move)
+  proved require every lead in @leads { lead.abs() <= 3 * max_total - max_shift }
+  claim @is_for(race) and @penalties == old @penalties
+  claim every at, lead in @leads { (lead - (old @leads)[at]).abs() <= max_shift }
+
+  contest = race.schedule.contests[number]
   match move {
     :pass(other, amount) => {
       @add(race, seat, -amount)
       @add(race, other, amount)
     }
-    :outcome(number) => {
+    :outcome(chosen) => {
       :listed(outcomes) = contest.rule else panic("only a listed contest has outcomes")
-      for at, award in outcomes[number] {
+      for at, award in outcomes[chosen] {
+        invariant @is_for(race) and @penalties == old @penalties
+        invariant every rival, lead in @leads { (lead - (old @leads)[rival]).abs() <= max_shift }
+        invariant every later in contest.first + at..contest.end {
+          @leads[race.schedule.owners[later]] == (old @leads)[race.schedule.owners[later]]
+        }
+
         @add(race, contest.first + at, award - @awards[contest.first + at])
       }
     }
   }
 }
 
-fn Repair.add(edit self, race: Race, seat: Size, gain: Int) {
+inline fn Repair.add(edit self, race: Race, seat: Size, gain: Int) {
   @awards[seat] += gain
   @leads[race.schedule.owners[seat]] += gain
 }
