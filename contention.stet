@@ -2,6 +2,10 @@
 
 pub module
 
+// This covers the solver too, so every index and sum in the package has to be proved.
+must not panic
+must terminate
+
 part parts/contests, parts/problems, parts/examples, parts/prospects, parts/lemmas
 
 import ./solver/extremes { Finding, fewest_ahead, most_ahead }
@@ -30,6 +34,9 @@ pub type League {
   pub readonly ties: Ties,
   schedule: Schedule,
 }
+  claim @standings.size <= max_contestants
+    and every standing in @standings { is_within_billion(standing.points) }
+  claim every owner in @schedule.owners { owner < @standings.size }
   // The solver works on just the contests that were given.
   claim is_schedule_of(@schedule, @remaining, @standings)
 
@@ -68,6 +75,8 @@ pub fn League.new(standings: [Standing], remaining: [Contest], ties: Ties) -> Le
   var schedule = Schedule()
   for index, contest in remaining {
     invariant every at in 0..index { remaining[at].is_valid(standings) }
+    invariant schedule.owners.size == remaining[..index].sum(earlier => earlier.entrants.size)
+    invariant every owner in schedule.owners { owner < standings.size }
 
     if schedule.owners.size + contest.entrants.size > max_entries { fail :too_many_entries }
     schedule.add(contest.entrant_numbers(numbers), contest.rule()) catch fault {

@@ -83,6 +83,7 @@ fn Contest.entrant_numbers(self, numbers: Map<Text, Size>) -> List<Size> fails F
 
 fn Contest.rule(self) -> Rule fails Fault {
   claim succeeds == @has_valid_scoring()
+  claim if succeeds and 0 < @entrants.size <= max_entries { result.suits(@entrants.size) }
   claim if succeeds { @has_rule(result) }
 
   match @scoring {
@@ -110,6 +111,7 @@ fn Contest.rule(self) -> Rule fails Fault {
 }
 
 fn as_points(numbers: [Int]) -> List<Points> {
+  proved require every number in numbers { is_within_billion(number) }
   claim result == numbers
 
   numbers.map(number => Points(number))

@@ -83,6 +83,7 @@ spec fn Contest.names(self, outcome: Outcome) -> Bool {
 }
 
 fn Contest.outcome(self, points: [Int]) -> Outcome {
+  proved require @allows(points) and points.size == @entrants.size
   claim result.points == points and @names(result)
 
   if @scoring is :one_of(outcomes) {
@@ -122,7 +123,8 @@ fn Example.totals(self) -> List<Total> {
 }
 
 fn Example.position(self, totals: [Int], who: Size) -> Int {
-  proved require totals.size == @league.standings.size
+  proved require who < totals.size
+    and totals.size == @league.standings.size
     and every at in 0..totals.size { totals[at] == @league.final_points(@ending, at) }
   claim result == @league.position(@ending, who)
 

@@ -67,6 +67,7 @@ spec fn Prospect.open_count(self) -> Int {
 }
 
 fn Prospect.find(league: Frozen<League>, who: Size, budget: Size) -> Prospect {
+  proved require who < league.standings.size
   claim identical(result.league.value, league.value) and result.who == who
   claim budget * result.open_count() <= steps_taken() <= 2 * budget
 
@@ -94,17 +95,19 @@ fn Prospect.find(league: Frozen<League>, who: Size, budget: Size) -> Prospect {
 
 // A lucky contestant wins every undecided tie, and an unlucky one loses them all.
 fn League.race(self, who: Size, is_lucky: Bool) -> Race {
+  proved require who < @standings.size
   claim @has_race(result, is_lucky) and result.who == who
 
   start: List<Start> = List.filled_by(@standings.size, rival => {
     @standings[rival].points + Int(@ties.favors(rival, who, is_lucky: not is_lucky))
   })
 
-  Race { schedule: @schedule, start, who }
+  Race(@schedule, start, who)
 }
 
 fn Extreme.of(league: Frozen<League>, race: Race, finding: Finding, is_lucky: Bool) -> Extreme {
   proved require league.has_race(race, is_lucky) and finding.is_real(race)
+  proved require finding.bound < race.start.size
   claim result.is_reached(league.value, race.who) and result.bound == finding.bound + 1
   claim result.example.ending.has_luck(race.who, is_lucky)
 

@@ -6,8 +6,6 @@
 
 part proofs/big_prizes
 
-must not panic
-
 import ./limits { Gap }
 import ./race { Race }
 import ./region { Region, keeps_to }

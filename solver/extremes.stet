@@ -1,8 +1,8 @@
 // Finds the fewest, or the most, rivals who can finish ahead, as closely as a budget allows.
 
-import ./limits { Points }
+import ./limits { Points, max_contestants }
 import ./race { Race }
-import ./schedule { Rule, flipped, negated }
+import ./schedule { Rule, Schedule, flipped, negated, seats_before }
 import ./search { search, steps_taken }
 
 // The awards are the most extreme ending that was found, and leave `reached` rivals ahead. No
@@ -14,7 +14,7 @@ pub spec fn Finding.is_real(self, race: Race) -> Bool {
 }
 
 pub fn most_ahead(race: Race, budget: Size) -> Finding {
-  claim result.is_real(race) and result.bound < race.start.size
+  claim result.is_real(race) and 0 <= result.reached <= result.bound < race.start.size
   claim every awards: List<Int> {
     if race.schedule.allows(awards) { race.ahead_count(awards) <= result.bound }
   }
@@ -39,7 +39,7 @@ pub fn most_ahead(race: Race, budget: Size) -> Finding {
 // One hard quota mustn't take the whole budget while easier ones could narrow the answer. So each
 // search gets an allowance of steps, which grows only when neither end of the gap can move.
 pub fn fewest_ahead(race: Race, budget: Size) -> Finding {
-  claim result.is_real(race) and result.bound >= 0
+  claim result.is_real(race) and 0 <= result.bound <= result.reached < race.start.size
   claim every awards: List<Int> {
     if race.schedule.allows(awards) { race.ahead_count(awards) >= result.bound }
   }
@@ -47,21 +47,20 @@ pub fn fewest_ahead(race: Race, budget: Size) -> Finding {
   claim steps_taken() <= budget
   claim if result.reached != result.bound { steps_taken() == budget }
 
-  first = race.schedule.contests.flat_map(
-    contest => any_result(contest.rule, contest.end - contest.first)
-  )
-  if not race.schedule.accepts(first) { panic("every contest has a result") }
-
+  first = any_ending(race.schedule)
   var finding = Finding { awards: first, reached: race.count_ahead(first), bound: 0 }
   var steps_left: Int = budget, allowance = 1, too_hard = List<Int>()
   while finding.bound < finding.reached and steps_left > 0 {
+    decreases (steps_left, too_hard.size)
+
     // The finding is true after every search, so the budget can end at any point.
-    invariant finding.is_real(race)
+    invariant finding.is_real(race) and finding.reached < race.start.size
     invariant every awards: List<Int> {
       if race.schedule.allows(awards) { race.ahead_count(awards) >= finding.bound }
     }
 
     invariant steps_left == budget - steps_taken() and steps_left >= 0 and allowance >= 1
+    invariant finding.bound >= 0 and (too_hard.is_empty() or steps_left == 0 or allowance <= budget)
 
     quota = finding.next_quota(too_hard) else {
       allowance *= 4
@@ -90,6 +89,9 @@ pub fn fewest_ahead(race: Race, budget: Size) -> Finding {
 // First place is always asked about first. After that, this bisects the quotas below all those
 // that were too hard, and then the quotas above them.
 fn Finding.next_quota(self, too_hard: [Int]) -> Int? {
+  proved require 0 <= @bound < @reached <= max_contestants
+  claim if result is some(quota) { 0 <= quota < @reached } else { not too_hard.is_empty() }
+
   if @bound == 0 and not too_hard.has(0) { return 0 }
 
   in_gap = too_hard.filter(quota => @bound <= quota < @reached)
@@ -100,7 +102,26 @@ fn Finding.next_quota(self, too_hard: [Int]) -> Int? {
   if highest + 1 < @reached { (highest + 1 + @reached) / 2 } else { none }
 }
 
+fn any_ending(schedule: Schedule) -> List<Points> {
+  claim schedule.allows(result)
+
+  var awards = List<Points>()
+  for at, contest in schedule.contests {
+    invariant awards.size == seats_before(schedule.contests, at)
+    invariant every earlier in schedule.contests[..at] {
+      earlier.end <= awards.size and earlier.rule.allows(awards[earlier.first..earlier.end])
+    }
+
+    awards.append(any_result(contest.rule, contest.end - contest.first))
+  }
+
+  awards
+}
+
 fn any_result(rule: Rule, seats: Size) -> List<Points> {
+  proved require rule.suits(seats)
+  claim result.size == seats and rule.allows(result)
+
   match rule {
     :listed(outcomes) => outcomes[0]
     :shared(total) => List.filled_by(seats, seat => if seat == 0 { total } else { 0 })

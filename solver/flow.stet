@@ -4,8 +4,6 @@
 // That's exact for a contest that shares out a fixed total freely. For any other it's too generous,
 // so a flow that fails still rules a region out, and one that works is only a hint.
 
-must not panic
-
 import ./limits { Points, Width, max_points, max_seats }
 import ./overload { Scale, Weight, holds, max_weight, unscaled }
 import ./pools { Pools }

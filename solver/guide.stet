@@ -1,7 +1,5 @@
 // Suggests what the search should do with a region that its flows haven't ruled out.
 
-must not panic
-
 import random { Rng }
 import ./flow { Flow }
 import ./limits { Points }

@@ -7,8 +7,6 @@
 
 part proofs/overload
 
-must not panic
-
 import ./limits { Points, Width, max_contestants, max_points, max_seats, max_total }
 import ./race { Race }
 import ./region { Region, gain_grows }

@@ -4,7 +4,7 @@ import ./schedule { Schedule }
 fn is_ruled_out(rule: Rule, lead: Int, quota: Int, scale: Scale = unscaled) -> Bool {
   var schedule = Schedule()
   for _ in 0..3 { schedule.add([1, 2, 3], rule) }
-  race = Race { schedule, start: [lead, 0, 0, 0], who: 0 }
+  race = Race(schedule, [lead, 0, 0, 0], who: 0)
   is_overloaded(race, quota, Region.whole(race), scale, [0, 1, 1, 1])
 }
 
@@ -24,7 +24,7 @@ test "rounding shows that room for part of a win is no use" {
   wins = Rule.listed([[2, 2, 0], [2, 0, 2], [0, 2, 2]])
   var schedule = Schedule()
   schedule.add([1, 2, 3], wins)
-  race = Race { schedule, start: [3, 0, 2, 2], who: 0 }
+  race = Race(schedule, [3, 0, 2, 2], who: 0)
   expect not is_overloaded(race, 0, Region.whole(race), unscaled, [0, 1, 1, 1])
   expect is_overloaded(race, 0, Region.whole(race), Scale { up: 1, down: 2 }, [0, 1, 1, 1])
 }

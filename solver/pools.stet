@@ -6,8 +6,6 @@
 
 part proofs/pools
 
-must not panic
-
 import ./overload { Weight }
 
 pub data Pipe { pool: Size, contestant: Size, seat: Size, width: Size, flow: Size = 0 }

@@ -7,10 +7,20 @@ import ./schedule { Schedule, can_flip, flipped, gained }
 
 // A rival is *ahead* if they finish with more points than `who`, and otherwise they're *behind*.
 // The rule for ties is part of `start`, where a rival who would win a tie has an extra point.
-pub data Race { schedule: Schedule, start: List<Start>, who: Size }
-  where who < start.size <= max_contestants
-    and start[who] <= max_points
-    and schedule.owners.all(owner => owner < start.size)
+pub type Race {
+  pub readonly schedule: Schedule,
+  pub readonly start: List<Start>,
+  pub readonly who: Size,
+} where who < start.size
+  claim @start.size <= max_contestants and @start[@who] <= max_points
+  claim every owner in @schedule.owners { owner < @start.size }
+
+pub fn Race.new(take schedule: Schedule, take start: List<Start>, who: Size) -> Race {
+  proved require who < start.size <= max_contestants and start[who] <= max_points
+  proved require every owner in schedule.owners { owner < start.size }
+
+  Race { schedule, start, who }
+}
 
 pub spec fn Race.total(self, awards: [Int], contestant: Int) -> Int {
   (@start.get(contestant) else 0) + gained(@schedule.owners, awards, contestant)
@@ -39,7 +49,7 @@ pub fn Race.totals(self, awards: [Points]) -> List<Total> {
 
 pub fn Race.count_ahead(self, awards: [Points]) -> Int {
   proved require awards.size == @schedule.owners.size
-  claim result == @ahead_count(awards)
+  claim result == @ahead_count(awards) and 0 <= result < @start.size
 
   totals = @totals(awards)
 

@@ -2,8 +2,6 @@
 
 part proofs/region
 
-must not panic
-
 import ./limits { Gap, Points, Total, max_points }
 import ./race { Race }
 import ./schedule { gained, seats_before }

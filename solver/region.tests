@@ -6,7 +6,7 @@ fn chain(start: [Start]) -> Race {
   var schedule = Schedule()
   schedule.add([1, 2], :listed([[3, 0], [1, 1], [0, 3]]))
   schedule.add([2, 3], :listed([[3, 0], [1, 1], [0, 3]]))
-  Race { schedule, start, who: 0 }
+  Race(schedule, start, who: 0)
 }
 
 test "one forced result forces the next" {
@@ -36,7 +36,7 @@ test "a rival who's out of reach uses up the quota" {
 test "narrowing ends promptly on huge shared totals" {
   var schedule = Schedule()
   for _ in 0..2 { schedule.add([1, 2], :shared(1_000_000_000)) }
-  race = Race { schedule, start: [1_000_000_000, 0, 1], who: 0 }
+  race = Race(schedule, [1_000_000_000, 0, 1], who: 0)
   var region = Region.whole(race)
   expect region.narrow(race, 0)
 }

@@ -5,8 +5,6 @@
 
 part proofs/repair
 
-must not panic
-
 import random { Rng }
 import ./limits { Points, Width, max_points, max_total }
 import ./race { Race }
@@ -40,7 +38,7 @@ pub fn repaired(
 
   totals = race.totals(awards)
   leads: List<Lead> = totals.map(total => total - totals[race.who])
-  everyone = List.filled_by(leads.size, contestant => contestant)
+  everyone: List<Size> = List.filled_by(leads.size, contestant => contestant)
   var penalties = List<Penalty>.filled(leads.size, 1)
   for done, rival in everyone.sorted_by(contestant => -leads[contestant]).first_items(quota) {
     invariant penalties.count(penalty => penalty == 0) <= done
@@ -56,7 +54,7 @@ pub fn repaired(
 
     if repair.leads.count(lead => lead > 0) <= quota { break }
     proof someone_pays(repair)
-    unwanted = everyone.filter(rival => repair.cost(rival, 0) > 0)
+    unwanted = everyone.filter(rival => repair.leads[rival] > 0 and repair.penalties[rival] > 0)
     rival = rng.choice(unwanted) else panic("only a quota of rivals have no penalty")
     repair.relieve(race, rival, seats[rival], edit rng)
   }
@@ -125,6 +123,9 @@ fn Repair.relieve(edit self, race: Race, rival: Size, seats: [(Size, Size)], edi
 
 // Visits each move that lowers a seat's award, with what it would save.
 inline fn Repair.each_move(self, race: Race, contest: Contest, seat: Size, visit: fn(Move, Int)) {
+  proved require @is_for(race) and contest.first <= seat < contest.end <= @awards.size
+  proved require contest.rule.suits(contest.end - contest.first)
+
   owners = race.schedule.owners
   if contest.rule is :listed(outcomes) {
     for number, outcome in outcomes {

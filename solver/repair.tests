@@ -4,7 +4,7 @@ import ./schedule { Rule, Schedule }
 fn three_meetings(rule: Rule, lead: Int) -> Race {
   var schedule = Schedule()
   for _ in 0..3 { schedule.add([1, 2, 3], rule) }
-  Race { schedule, start: [lead, 0, 0, 0], who: 0 }
+  Race(schedule, [lead, 0, 0, 0], who: 0)
 }
 
 const lopsided: List<Points> = [4, 2, 0, 4, 2, 0, 4, 2, 0]

@@ -25,6 +25,14 @@ pub spec fn Rule.suits(self, seats: Int) -> Bool {
   }
 }
 
+pub spec fn Rule.has_award(self) -> Bool {
+  match self {
+    :listed(outcomes) => outcomes.size > 0 and outcomes[0].size > 0
+    :shared(_) => true
+    :ranked(prizes) => prizes.size > 0
+  }
+}
+
 // A contest has the seats `first..end`.
 pub data Contest { first: Size, end: Size, rule: Rule } where first <= end
 
@@ -90,8 +98,14 @@ fn Rule.accepts(self, awards: [Points]) -> Bool {
     :listed(outcomes) => outcomes.any(outcome => outcome == awards)
     :shared(total) =>
       awards.all(award => min(total, 0) <= award <= max(total, 0)) and awards.sum() == total
-    :ranked(prizes) => awards.sorted() == prizes.sorted()
+    :ranked(prizes) => are_rearranged(awards, prizes)
   }
+}
+
+fn are_rearranged(awards: [Int], prizes: [Int]) -> Bool {
+  claim result == is_permutation(awards, prizes)
+
+  awards.sorted() == prizes.sorted()
 }
 
 // Tests `allows` at run time.

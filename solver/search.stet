@@ -21,6 +21,10 @@ spec fn is_on(path: [Turn], race: Race, awards: [Int]) -> Bool {
   every at in 0..path.size { path[at].choice.is_met(race, awards) }
 }
 
+spec fn is_within(path: [Turn], region: Region) -> Bool {
+  every turn in path { turn.choice.is_among(region.spans.size, region.sides.size) }
+}
+
 // The search has left an ending behind if it first parts from the path at a forced turn.
 spec fn is_passed(path: [Turn], race: Race, awards: [Int]) -> Bool {
   any at in 0..path.size {
@@ -36,6 +40,7 @@ type Visit = found(List<Points>) | dead_end | split(Choice)
 pub spec fn steps_taken() -> Int { visit.calls.size }
 
 pub fn search(race: Race, quota: Int, edit steps: Int) -> Answer {
+  proved require 0 <= quota <= race.start.size
   claim if result is :found(awards) { race.is_solved_by(awards, quota) }
   claim every awards: List<Int> {
     if race.is_solved_by(awards, quota) { result is not :impossible }
@@ -49,6 +54,7 @@ pub fn search(race: Race, quota: Int, edit steps: Int) -> Answer {
   scales = useful_scales(race.schedule)
   var path = List<Turn>(), rng = random.new(steps)
   while steps > 0 {
+    invariant is_within(path, whole)
     invariant every awards: List<Int> {
       if race.is_solved_by(awards, quota) { not is_passed(path, race, awards) }
     }
@@ -66,6 +72,8 @@ pub fn search(race: Race, quota: Int, edit steps: Int) -> Answer {
 
 // Working each region out afresh keeps the memory of a deep search small.
 fn follow(whole: Region, path: [Turn]) -> Region {
+  proved require is_within(path, whole)
+  claim result.spans.size == whole.spans.size and result.sides.size == whole.sides.size
   claim every race: Race {
     every awards: List<Int> {
       if whole.has(race, awards) and is_on(path, race, awards) { result.has(race, awards) }
@@ -79,6 +87,8 @@ fn follow(whole: Region, path: [Turn]) -> Region {
 }
 
 fn visit(race: Race, quota: Int, take region: Region, scales: [Scale], edit rng: Rng) -> Visit {
+  proved require 0 <= quota <= race.start.size and region.is_for(race) and scales.size > 0
+  claim if result is :split(choice) { choice.is_among(race.schedule.owners.size, race.start.size) }
   claim if result is :found(awards) { race.is_solved_by(awards, quota) }
   claim every awards: List<Int> {
     if race.is_solved_by(awards, quota) and (old region).has(race, awards) {
@@ -117,6 +127,10 @@ fn solves(race: Race, quota: Int, awards: [Points]) -> Bool {
 
 // Takes the other half of the latest split that has one left. Returns false if none has.
 fn back_up(edit path: List<Turn>) -> Bool {
+  claim every region: Region {
+    if is_within(old path, region) { is_within(path, region) }
+  }
+
   claim every race: Race {
     every awards: List<Int> {
       if not is_on(old path, race, awards) and not is_passed(old path, race, awards) {

@@ -7,7 +7,7 @@ fn triangle(lead: Int) -> Race {
     schedule.add([home, home % 3 + 1], :listed([[3, 0], [1, 1], [0, 3]]))
   }
 
-  Race { schedule, start: [lead, 0, 0, 0], who: 0 }
+  Race(schedule, [lead, 0, 0, 0], who: 0)
 }
 
 fn answer(lead: Int, quota: Int, budget: Int) -> Answer {

@@ -26,7 +26,7 @@ pub fn all_fit(spans: [Span], awards: [Int]) -> Bool {
 
 // A span that has everything that the rule can award.
 pub fn widest(rule: Rule) -> Span {
-  proved require any seats: Int { rule.suits(seats) }
+  proved require rule.has_award()
   claim every awards: List<Int> {
     if rule.allows(awards) {
       every award in awards { result.low <= award <= result.high }
@@ -41,6 +41,8 @@ pub fn widest(rule: Rule) -> Span {
 }
 
 fn around(awards: [Points]) -> Span {
+  proved require awards.size > 0
+
   (some(low), some(high)) = (awards.min(), awards.max()) else panic("a contest awards something")
   Span { low, high }
 }
@@ -119,7 +121,7 @@ fn tighten_ranked(prizes: [Points], edit spans: [Span]) -> Bool {
 
   var spare = copy prizes
   for at, span in spans {
-    invariant every prize: Int {
+    invariant every prize: Points {
       spare.count_of(prize) == prizes.count_of(prize) - fixed_count(spans[..at], prize)
     }
 
