@@ -65,7 +65,6 @@ pub fn League.new(standings: [Standing], remaining: [Contest], ties: Ties) -> Le
   var numbers = Map<Text, Size>()
   for number, standing in standings {
     invariant every name, at in numbers { at < number and standings[at].name == name }
-    invariant every at in 0..number { numbers.get(standings[at].name) == at }
 
     if numbers.has(standing.name) { fail :repeated_contestant(standing.name) }
     if not is_in_range(standing.points) { fail :too_many_points(standing.name) }
@@ -74,9 +73,7 @@ pub fn League.new(standings: [Standing], remaining: [Contest], ties: Ties) -> Le
 
   var schedule = Schedule()
   for index, contest in remaining {
-    invariant every at in 0..index { remaining[at].is_valid(standings) }
     invariant schedule.owners.size == remaining[..index].sum(earlier => earlier.entrants.size)
-    invariant every owner in schedule.owners { owner < standings.size }
 
     if schedule.owners.size + contest.entrants.size > max_entries { fail :too_many_entries }
     schedule.add(contest.entrant_numbers(numbers), contest.rule()) catch fault {
@@ -106,7 +103,6 @@ pub fn League.prospects(self, budget: Size = default_budget) -> List<Prospect> {
   var prospects = List<Prospect>()
   for who in 0..@standings.size {
     invariant steps_taken() <= 2 * budget * who
-    invariant steps_taken() >= budget * prospects.sum(prospect => prospect.open_count())
 
     prospects.push(Prospect.find(league, who, budget))
   }

@@ -69,7 +69,6 @@ fn Contest.entrant_numbers(self, numbers: Map<Text, Size>) -> List<Size> fails F
 
   var entered = Set<Size>(), in_order = List<Size>()
   for name in @entrants {
-    invariant are_distinct(in_order) and every number in in_order { entered.has(number) }
     invariant every number in entered { in_order.has(number) }
 
     number = numbers.get(name) else fail :unknown_entrant(name)

@@ -114,6 +114,8 @@ fn Extreme.of(league: Frozen<League>, race: Race, finding: Finding, is_lucky: Bo
   var lots = List.filled_by(league.standings.size, contestant => Int(contestant))
   lots[race.who] = if is_lucky { -1 } else { lots.size }
   example = Example { league, ending: Ending { awards: finding.awards, lots } }
+
+  // With these lots, the race's count is exactly the position.
   proof luck_bounds_position(league.value, race, is_lucky, example.ending)
   Extreme { reached: finding.reached + 1, bound: finding.bound + 1, example }
 }

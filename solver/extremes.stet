@@ -108,9 +108,6 @@ fn any_ending(schedule: Schedule) -> List<Points> {
   var awards = List<Points>()
   for at, contest in schedule.contests {
     invariant awards.size == seats_before(schedule.contests, at)
-    invariant every earlier in schedule.contests[..at] {
-      earlier.end <= awards.size and earlier.rule.allows(awards[earlier.first..earlier.end])
-    }
 
     awards.append(any_result(contest.rule, contest.end - contest.first))
   }

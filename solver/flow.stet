@@ -66,7 +66,6 @@ pub fn pour(race: Race, region: Region, scale: Scale) -> Flow {
 
   var pools = Pools(race.start.size, seats: region.spans.size)
   for at, contest in race.schedule.contests {
-    invariant pools.contestants() == race.start.size and pools.seats == region.spans.size
     invariant pools.left <= 2 * max_points * seats_before(race.schedule.contests, at)
 
     add_contest(edit pools, contest, race.schedule.owners, region.spans, scale)
@@ -81,7 +80,6 @@ pub fn pour(race: Race, region: Region, scale: Scale) -> Flow {
   _ = pools.fill(race.who, pools.left, price: 0)
   var extras = List<(Size, Extra)>()
   for rival, limit in limits {
-    invariant pools.contestants() == race.start.size and pools.seats == region.spans.size
     invariant every entry in extras { entry.0 < race.start.size }
 
     most = if region.sides[rival] is :ahead { limit.if_ahead } else { limit.if_behind }
@@ -95,9 +93,6 @@ pub fn pour(race: Race, region: Region, scale: Scale) -> Flow {
   has_fitted = pools.left == 0
   var overflowing = List<Size>(), price: Weight = 0
   for (rival, extra) in extras.sorted_by(entry => -entry.1) {
-    invariant pools.contestants() == race.start.size and pools.seats == region.spans.size
-    invariant every other in overflowing { other < race.start.size }
-
     if pools.left == 0 { break }
     price = place_price / extra
     if pools.fill(rival, pools.left, price) > 0 { overflowing.push(rival) }

@@ -293,7 +293,6 @@ fn least_ranked(prizes: [Points], spans: [Span], scale: Scale, weights: [Weight]
   var least: i128 = 0
   for at, prize in prizes {
     invariant least == priced(prizes[..at], prices) and is_within(least, at * max_price)
-    invariant every seen in prizes[..at] { prices.has(seen) }
 
     least += prices[prize]
   }
@@ -381,9 +380,7 @@ fn marginal_weight(seats: [(Weight, Span)], amount: Int, takes: fn(Span) -> Widt
   proved require seats.size <= max_seats and amount <= max_total
 
   var left = amount, marginal: Weight = 0
-  for at, (weight, span) in seats {
-    invariant left <= max_total + at * 2 * max_points
-
+  for (weight, span) in seats {
     if left <= 0 { break }
     left -= takes(span)
     marginal = weight

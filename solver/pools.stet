@@ -126,8 +126,6 @@ fn Pools.reroute(edit self, target: Size, wanted: Size, price: Weight) -> Size? 
     receiver = queue[next]
     next += 1
     for at in 0..@inlets[receiver].size {
-      invariant is_search_from(target, queue, handovers, @pipes)
-
       inlet = @inlets[receiver][at]
       pipe = @pipes[inlet]
       if pipe.flow == pipe.width or is_seen[pipe.pool] { continue }
@@ -137,8 +135,6 @@ fn Pools.reroute(edit self, target: Size, wanted: Size, price: Weight) -> Size? 
 
       is_seen[pipe.pool] = true
       for outlet in pool.first..pool.end {
-        invariant is_search_from(target, queue, handovers, @pipes)
-
         giver = @pipes[outlet].contestant
         is_new = giver != target and handovers[giver] is none and @cut_off_at[giver] is none
         if is_new and @pipes[outlet].flow > 0 {

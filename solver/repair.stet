@@ -53,6 +53,8 @@ pub fn repaired(
     invariant repair.is_for(race) and repair.is_after(done) and repair.free_count() <= quota
 
     if repair.leads.count(lead => lead > 0) <= quota { break }
+
+    // More rivals are ahead than may stay there for free, so there's one to choose.
     proof someone_pays(repair)
     unwanted = everyone.filter(rival => repair.leads[rival] > 0 and repair.penalties[rival] > 0)
     rival = rng.choice(unwanted) else panic("only a quota of rivals have no penalty")
@@ -103,9 +105,6 @@ fn Repair.relieve(edit self, race: Race, rival: Size, seats: [(Size, Size)], edi
 
   var best: (Size, Size, Move)? = none, most = 0, equals = 0
   for (seat, number) in seats {
-    invariant equals >= 0
-      and if best is some((from, at, chosen)) { @allows(race, at, from, chosen) }
-
     @each_move(race, race.schedule.contests[number], seat, (move, saving) => {
       invariant equals >= 0
         and if best is some((from, at, chosen)) { @allows(race, at, from, chosen) }
@@ -156,8 +155,6 @@ fn Repair.saving_of(self, race: Race, contest: Contest, outcome: [Points]) -> In
 
   var saving = 0
   for seat in contest.first..contest.end {
-    invariant saving.abs() <= max_penalty * 2 * max_points * (seat - contest.first)
-
     (owner, gain) = (race.schedule.owners[seat], outcome[seat - contest.first] - @awards[seat])
     if owner == race.who and gain != 0 { return none }
     saving += @saving(owner, gain)
@@ -181,8 +178,6 @@ fn Repair.make(edit self, race: Race, number: Size, seat: Size, move: Move) {
     :outcome(chosen) => {
       :listed(outcomes) = contest.rule else panic("only a listed contest has outcomes")
       for at, award in outcomes[chosen] {
-        invariant @is_for(race) and @penalties == old @penalties
-        invariant every rival, lead in @leads { (lead - (old @leads)[rival]).abs() <= max_shift }
         invariant every later in contest.first + at..contest.end {
           @leads[race.schedule.owners[later]] == (old @leads)[race.schedule.owners[later]]
         }

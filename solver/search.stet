@@ -54,7 +54,6 @@ pub fn search(race: Race, quota: Int, edit steps: Int) -> Answer {
   scales = useful_scales(race.schedule)
   var path = List<Turn>(), rng = random.new(steps)
   while steps > 0 {
-    invariant is_within(path, whole)
     invariant every awards: List<Int> {
       if race.is_solved_by(awards, quota) { not is_passed(path, race, awards) }
     }
