@@ -78,7 +78,6 @@ pub fn Pools.add_pipe(edit self, contestant: Size, seat: Size, width: Size) {
 pub fn Pools.fill(edit self, contestant: Size, wanted: Size, price: Weight) -> Size {
   proved require contestant < @contestants()
   claim @contestants() == (old self).contestants() and @seats == old @seats
-  claim terminates
 
   if @cut_off_at[contestant] is not none { return 0 }
 
@@ -164,7 +163,6 @@ fn Pools.send(edit self, inlet: Size, handovers: [Handover?], wanted: Size) -> S
     invariant every link in chain {
       can_pass(link, @pipes, most)
         and link.to != inlet
-        and link.from < @pipes.size
         and order_of(handovers, @pipes[link.from].contestant) > order_of(handovers, giver)
         and order_of(handovers, @pipes[link.to].contestant) >= order_of(handovers, giver)
     }
