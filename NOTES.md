@@ -7,6 +7,8 @@
 - **Can a question stay open when the flow calculation applies?** Yes, in the middle of the table.
   One flow settles who can come first, or last. Any other position also means choosing which rivals
   to let past, which is NP-hard, so those choices are searched and count against the budget.
+- **How large may a league be?** The spec gives no limit. To rule out overflow, points are kept within
+  a billion of zero, and a league to ten million contestants and ten million entries in contests.
 
 ## Rules that must always hold
 1. A position that I'm told I can reach comes with a result for every remaining contest. Each is a
@@ -17,6 +19,8 @@
 5. With enough budget, every question is settled.
 6. When every contest shares out a fixed total freely, who can still win is settled by a flow
    calculation, without trying results one by one.
+7. The search takes no more steps than my budget, and leaves a question open only once it's spent.
+8. A league that was accepted never makes a call panic, overflow or run forever.
 
 ## Other rules
 - Nothing is said about the positions between the best and the worst. Some may be impossible.

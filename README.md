@@ -33,10 +33,14 @@ fn main() {
 demo/main.stet goes further, with a quiz. Build it with `stet build demo/main.stet -o tmp/demo`.
 
 ## What you give it
-`League(standings, remaining, ties)` fails with a `Problem` if, say, an entrant isn't in the
-standings. Points are whole numbers, at most a billion from zero, so double them if you have halves.
+`League(standings, remaining, ties)` fails with a `Problem` unless:
+- No name is in the standings twice.
+- Each contest has at least one entrant, all of them in the standings and none entered twice.
+- A contest that lists its outcomes has at least one, each with a number for every entrant.
+- Points are at most a billion from zero. They're whole numbers, so double them if you have halves.
+- There are at most ten million contestants, and ten million entries in all the contests together.
 
-A `Contest` has a name, any number of entrants, and a scoring:
+A `Contest` has a name, its entrants, and a scoring:
 
 | Scoring | The contest |
 |-|-|
@@ -84,16 +88,27 @@ Several ranked contests with many different large prizes are the hardest case.
 
 ## What's proved
 For every league and budget:
-- An example has an outcome for each contest, with points that the contest allows. Those put the
-  contestant in exactly the position `reached`, and its table has everyone's position and points.
-  This holds because every example is checked as it's found.
-- No results, and no way of breaking undecided ties, take a contestant past `best.bound` or
-  `worst.bound`. So whoever has `:clinched` can't miss out, and whoever is `:eliminated` can't get in.
-- `:in_contention` means that one example makes the cut and the other doesn't. `position()` gives a
-  number only when the example meets the bound.
+- **Examples.** An example has an outcome for each contest, with points that the contest allows. Those
+  put the contestant in exactly the position `reached`, and its table has everyone's position and
+  points, from the top down. Where outcomes are listed, it names the first that gives those points.
+  What the search suggests isn't trusted: it's checked on every call, and dropped if it's wrong.
+- **Verdicts.** No results, and no way of breaking undecided ties, take a contestant past `best.bound`
+  or `worst.bound`. So whoever has `:clinched` can't miss out, and whoever is `:eliminated` can't get
+  in. `:in_contention` means that one example makes the cut and the other doesn't. `verdicts` lists
+  each prospect once, under its own verdict, in the order that you gave them.
+- **Open questions.** `position()` gives a number only when the example meets the bound. Otherwise the
+  text has both ends, the smaller first, and "(still open)".
+- **The budget.** No extreme takes more steps than the budget, and one is left open only after all of
+  them were taken. A step is one visit to a part of the search, so this doesn't limit time.
+- **Input.** A league is accepted exactly when it keeps the rules under "What you give it". A `game`
+  can end in a win for either side, or in a draw if that has points, and in no other way.
+- **No crashes.** No call panics, overflows or runs forever. Running out of memory isn't covered, and
+  the claims of Stet's own libraries are taken as given.
 
-The proofs would allow leaving everything open, and don't cover a call that panics or never ends. So
-these are only tested: that enough budget settles every question (against a model that plays out
-every ending of small leagues), that one flow settles first and last place, that good input is
-accepted and bad input refused, the outcomes' labels, and the order of a table's rows. Indexes and
-overflow are checked at run time.
+The proofs would allow a search that spent its budget and settled nothing. So these are only tested:
+- That enough budget settles every question. Small leagues are compared with two models, one for
+  points of one digit and one for points up to the limit.
+- That one flow settles first and last place when totals are shared freely.
+- That the benchmark's seasons leave no more open than the table above says (test/seasons.stet).
+- Which `Problem` a refusal gives, and the wording of its message and of the labels that the package
+  makes up.
