@@ -1,7 +1,7 @@
 // A large field mustn't cost the square of its size. Each limit is over ten times what its case
 // takes, and far below what work on every pair of contestants would.
 
-import contention { League, Standing, game }
+import contention { Contest, League, Standing, Ties, verdicts }
 import tasks
 
 const field = 300_000
@@ -16,16 +16,36 @@ fn is_cheap(case: Str, work: concurrent fn()) -> Bool {
   true
 }
 
-fn ladder(size: Size) -> League {
-  standings = List.filled_by(size, number => Standing { name: "{number}", points: number % 1000 })
-  League(standings, [game("0", "1", win: 3, draw: 1)], :undecided) catch _ { panic("refused") }
+// Everyone has one of so many scores, and a contest of their own that awards nothing.
+fn finished(scores: Size, ties: Ties) -> League {
+  standings =
+    List.filled_by(field, number => Standing { name: "{number}", points: number % scores })
+  remaining = standings.map(standing => {
+    Contest { name: "bye", entrants: [standing.name], scoring: :shared(0) }
+  })
+
+  League(standings, remaining, ties) catch _ { panic("refused") }
+}
+
+// Makes every call that reads a prospect.
+fn read_answers(league: League) {
+  prospect = league.prospect("7") else panic("7 is there")
+  if verdicts([prospect], top: field).clinched != ["7"] { panic("everyone is in the field") }
+  for extreme in [prospect.best, prospect.worst] {
+    if extreme.example.outcomes().size != field { panic("each contest has an outcome") }
+    row = extreme.example.final_table().first_where(line => line.name == "7")
+    if row?.position != extreme.position() { panic("the table has the example's position") }
+  }
 }
 
 fn main() -> u8 {
-  has_passed = is_cheap("a final table", () => {
-    prospect = ladder(field).prospect("0") else panic("0 is there")
-    if prospect.best.example.final_table().size != field { panic("everyone has a row") }
-  })
+  var has_passed = true
+  for ties in Ties.all {
+    for scores in [1, 1000, field] {
+      case = "answers, with {scores} scores and ties {ties}"
+      if not is_cheap(case, () => read_answers(finished(scores, ties))) { has_passed = false }
+    }
+  }
 
   if has_passed { 0 } else { 1 }
 }
