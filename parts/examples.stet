@@ -110,8 +110,11 @@ pub fn Example.final_table(self) -> List<Row> {
   claim every at in 1..result.size { result[at - 1].position <= result[at].position }
 
   totals = @totals()
+  ranks = List.filled_by(totals.size, who => (-totals[who], @tie_break(who)))
+  in_order = ranks.sorted()
   rows = List.filled_by(totals.size, who => {
-    Row { position: @position(totals, who), name: @league.standings[who].name, points: totals[who] }
+    position = @position(ranks, in_order, who)
+    Row { position, name: @league.standings[who].name, points: totals[who] }
   })
 
   rows.sorted_by(row => row.position)
@@ -122,19 +125,47 @@ fn Example.totals(self) -> List<Total> {
   @league.schedule.totals(start, @ending.awards)
 }
 
-fn Example.position(self, totals: [Int], who: Size) -> Int {
-  proved require who < totals.size
-    and totals.size == @league.standings.size
-    and every at in 0..totals.size { totals[at] == @league.final_points(@ending, at) }
-  claim result == @league.position(@ending, who)
+// Of two who finish level, the one with the lower number is ahead.
+fn Example.tie_break(self, who: Size) -> Int {
+  proved require who < @league.standings.size
 
-  var position = 1
-  for rival, total in totals {
-    wins_tie = @league.ties.favors(rival, who, is_lucky: @ending.lots[rival] < @ending.lots[who])
-    if total > totals[who] or (total == totals[who] and wins_tie) { position += 1 }
+  match @league.ties {
+    :share_better | :share_worse => 0
+    :first_listed => who
+    :undecided => @ending.lots[who]
+  }
+}
+
+// A contestant's negated points and their tie-break. So ranks sort from the top of the table down.
+type Rank = (Int, Int)
+
+fn Example.position(self, ranks: [Rank], in_order: [Rank], who: Size) -> Int {
+  proved require who < ranks.size and ranks.size == @league.standings.size
+  proved require every at in 0..ranks.size {
+    ranks[at].0 == -@league.final_points(@ending, at) and ranks[at].1 == @tie_break(at)
   }
 
-  position
+  proved require is_permutation(in_order, ranks) and in_order.is_sorted()
+  claim result == @league.position(@ending, who)
+
+  own = ranks[who]
+  above = in_order.partition_point(rank => rank < own)
+  level_or_above = in_order.partition_point(rank => rank <= own)
+  prove every n in 0..=ranks.size {
+    in_order[..n].count(rank => rank < own) == min(n, above)
+      and in_order[..n].count(rank => rank <= own) == min(n, level_or_above)
+  }
+
+  prove every n in 0..=ranks.size {
+    range_list(0, n).count(rival => @league.is_ahead(@ending, rival, who))
+      == if @league.ties is :share_worse {
+        ranks[..n].count(rank => rank <= own) - Int(who < n)
+      } else {
+        ranks[..n].count(rank => rank < own)
+      }
+  }
+
+  if @league.ties is :share_worse { level_or_above } else { 1 + above }
 }
 
 // Whether a rival counts as ahead of a contestant with whom they finish level.
