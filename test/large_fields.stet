@@ -1,14 +1,14 @@
 // A large field mustn't cost the square of its size. Each limit is over ten times what its case
 // takes, and far below what work on every pair of contestants would.
 
-import contention { Contest, League, Standing, Ties, verdicts }
+import contention { Contest, League, Standing, Ties, game, verdicts }
 import tasks
 
 const field = 300_000
 
 // Prints why the work was stopped, if it was.
-fn is_cheap(case: Str, work: concurrent fn()) -> Bool {
-  tasks.isolated(limits: tasks.Limits { cpu: :total(10s) }, work) catch report {
+fn is_cheap(case: Str, memory: Int, work: concurrent fn()) -> Bool {
+  tasks.isolated(limits: tasks.Limits { cpu: :total(10s), memory }, work) catch report {
     Console.print("{case}: {report}")
     return false
   }
@@ -38,13 +38,26 @@ fn read_answers(league: League) {
   }
 }
 
+fn whole_ladder() {
+  standings = List.filled_by(3000, number => Standing { name: "{number}", points: number % 1000 })
+  remaining = [game("0", "1", win: 3, draw: 1)]
+  league = League(standings, remaining, :undecided) catch _ { panic("refused") }
+  if league.prospects().size != 3000 { panic("everyone has a prospect") }
+}
+
 fn main() -> u8 {
   var has_passed = true
   for ties in Ties.all {
     for scores in [1, 1000, field] {
       case = "answers, with {scores} scores and ties {ties}"
-      if not is_cheap(case, () => read_answers(finished(scores, ties))) { has_passed = false }
+      if not is_cheap(case, 1 << 30, () => read_answers(finished(scores, ties))) {
+        has_passed = false
+      }
     }
+  }
+
+  if not is_cheap("a ladder with one game left", 20 << 20, () => whole_ladder()) {
+    has_passed = false
   }
 
   if has_passed { 0 } else { 1 }
