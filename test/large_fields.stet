@@ -1,7 +1,7 @@
-// A large field mustn't cost the square of its size. Each limit is over ten times what its case
-// takes, and far below what work on every pair of contestants would.
+// A large field mustn't cost the square of its size. Each limit is several times what its case
+// takes, and far below what something for every pair of contestants would.
 
-import contention { Contest, League, Standing, Ties, game, verdicts }
+import contention { Contest, League, Outcome, Scoring, Standing, Ties, verdicts }
 import tasks
 
 const field = 300_000
@@ -38,27 +38,33 @@ fn read_answers(league: League) {
   }
 }
 
-fn whole_ladder() {
-  standings = List.filled_by(3000, number => Standing { name: "{number}", points: number % 1000 })
-  remaining = [game("0", "1", win: 3, draw: 1)]
-  league = League(standings, remaining, :undecided) catch _ { panic("refused") }
-  if league.prospects().size != 3000 { panic("everyone has a prospect") }
+table Kind | scoring: Scoring {
+  listed   | :one_of([Outcome { label: "win", points: [3, 0] }, Outcome { label: "loss", points: [0, 3] }])
+  shared   | :shared(3)
+  ranked   | :ranked([3, 1])
+}
+
+// An example is a result for each contest, so its size mustn't depend on who has finished playing.
+fn whole_ladder(kind: Kind, ties: Ties) {
+  standings = List.filled_by(2000, number => Standing { name: "{number}", points: number % 1000 })
+  remaining = [Contest { name: "last", entrants: ["0", "1"], scoring: kind.scoring }]
+  league = League(standings, remaining, ties) catch _ { panic("refused") }
+  if league.prospects().size != standings.size { panic("everyone has a prospect") }
 }
 
 fn main() -> u8 {
-  var has_passed = true
+  var passes = List<Bool>()
   for ties in Ties.all {
     for scores in [1, 1000, field] {
       case = "answers, with {scores} scores and ties {ties}"
-      if not is_cheap(case, 1 << 30, () => read_answers(finished(scores, ties))) {
-        has_passed = false
-      }
+      passes.push(is_cheap(case, 1 << 30, () => read_answers(finished(scores, ties))))
+    }
+
+    for kind in Kind.all {
+      case = "a whole ladder, with a {kind} contest and ties {ties}"
+      passes.push(is_cheap(case, 10 << 20, () => whole_ladder(kind, ties)))
     }
   }
 
-  if not is_cheap("a ladder with one game left", 20 << 20, () => whole_ladder()) {
-    has_passed = false
-  }
-
-  if has_passed { 0 } else { 1 }
+  if passes.has(false) { 1 } else { 0 }
 }
