@@ -4,7 +4,7 @@ fn level_finish(ties: Ties) -> Example {
     [("Ann", 4), ("Bo", 5), ("Cy", 6), ("Di", 0)].map(((name, points)) => Standing { name, points })
   quiz = Contest { name: "Quiz", entrants: ["Cy", "Bo"], scoring: :shared(4) }
   league = League(standings, [game("Di", "Ann", win: 3, draw: 1), quiz], ties)
-  Example { league: Frozen.of(league), ending: Ending { awards: [0, 3, 1, 3], lots: [3, 2, 1, 0] } }
+  Example { league: Frozen.of(league), awards: [0, 3, 1, 3], who: 2, is_lucky: true }
 }
 
 fn table_under(ties: Ties) -> Text {

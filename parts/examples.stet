@@ -3,7 +3,7 @@
 part of contention
 
 // The awards give a result to every contest. If ties are undecided, the lower lot wins one.
-data Ending { awards: List<Points>, lots: List<Int> }
+spec data Ending { awards: List<Points>, lots: List<Int> }
 
 // One contestant wins every undecided tie, or else loses them all. Other ties go to whoever is
 // listed first in the standings.
@@ -51,9 +51,25 @@ spec fn League.position(self, ending: Ending, who: Int) -> Int {
 }
 
 // A full set of results for the remaining contests.
-pub type Example { league: Frozen<League>, ending: Ending }
+pub type Example {
+  league: Frozen<League>,
+  awards: List<Points>,
+  // This contestant wins every undecided tie if they're lucky, and otherwise loses them all.
+  who: Size,
+  is_lucky: Bool,
+}
   // Each result is one that its contest allows.
-  claim @league.allows(@ending)
+  claim @league.schedule.allows(@awards)
+
+spec fn Example.ending(self) -> Ending {
+  lots = range_list(0, @league.standings.size).map(contestant => @lot(contestant))
+  Ending { awards: @awards, lots }
+}
+
+fn Example.lot(self, contestant: Int) -> Int {
+  if contestant != @who { return contestant }
+  if @is_lucky { -1 } else { @league.standings.size }
+}
 
 // A line of a final table.
 pub data Row { position: Int, name: Text, points: Int }
@@ -63,14 +79,14 @@ pub fn Example.outcomes(self) -> List<Outcome> {
   claim result.size == @league.remaining.size
   claim every at, outcome in result {
     seats = @league.schedule.contests[at]
-    outcome.points == @ending.awards[seats.first..seats.end]
+    outcome.points == @awards[seats.first..seats.end]
       and @league.remaining[at].allows(outcome.points)
       and @league.remaining[at].names(outcome)
   }
 
   List.filled_by(@league.remaining.size, index => {
     seats = @league.schedule.contests[index]
-    @league.remaining[index].outcome(@ending.awards[seats.first..seats.end])
+    @league.remaining[index].outcome(@awards[seats.first..seats.end])
   })
 }
 
@@ -102,8 +118,8 @@ pub fn Example.final_table(self) -> List<Row> {
   claim every who, standing in @league.standings {
     any row in result {
       row.name == standing.name
-        and row.position == @league.position(@ending, who)
-        and row.points == @league.final_points(@ending, who)
+        and row.position == @league.position(@ending(), who)
+        and row.points == @league.final_points(@ending(), who)
     }
   }
 
@@ -122,17 +138,15 @@ pub fn Example.final_table(self) -> List<Row> {
 
 fn Example.totals(self) -> List<Total> {
   start: List<Start> = @league.standings.map(standing => standing.points)
-  @league.schedule.totals(start, @ending.awards)
+  @league.schedule.totals(start, @awards)
 }
 
 // Of two who finish level, the one with the lower number is ahead.
 fn Example.tie_break(self, who: Size) -> Int {
-  proved require who < @league.standings.size
-
   match @league.ties {
     :share_better | :share_worse => 0
     :first_listed => who
-    :undecided => @ending.lots[who]
+    :undecided => @lot(who)
   }
 }
 
@@ -142,11 +156,11 @@ type Rank = (Int, Int)
 fn Example.position(self, ranks: [Rank], in_order: [Rank], who: Size) -> Int {
   proved require who < ranks.size and ranks.size == @league.standings.size
   proved require every at in 0..ranks.size {
-    ranks[at].0 == -@league.final_points(@ending, at) and ranks[at].1 == @tie_break(at)
+    ranks[at].0 == -@league.final_points(@ending(), at) and ranks[at].1 == @tie_break(at)
   }
 
   proved require is_permutation(in_order, ranks) and in_order.is_sorted()
-  claim result == @league.position(@ending, who)
+  claim result == @league.position(@ending(), who)
 
   own = ranks[who]
   above = in_order.partition_point(rank => rank < own)
@@ -157,7 +171,7 @@ fn Example.position(self, ranks: [Rank], in_order: [Rank], who: Size) -> Int {
   }
 
   prove every n in 0..=ranks.size {
-    range_list(0, n).count(rival => @league.is_ahead(@ending, rival, who))
+    range_list(0, n).count(rival => @league.is_ahead(@ending(), rival, who))
       == if @league.ties is :share_worse {
         ranks[..n].count(rank => rank <= own) - Int(who < n)
       } else {

@@ -45,8 +45,8 @@ pub type Prospect {
   // Each example puts the contestant in exactly the position that's said to be reached.
   claim @best.is_reached(@league.value, @who) and @worst.is_reached(@league.value, @who)
   // The best example gives them every undecided tie, and the worst gives them none.
-  claim @best.example.ending.has_luck(@who, is_lucky: true)
-  claim @worst.example.ending.has_luck(@who, is_lucky: false)
+  claim @best.example.ending().has_luck(@who, is_lucky: true)
+  claim @worst.example.ending().has_luck(@who, is_lucky: false)
   claim 1 <= @best.bound and @worst.bound <= @league.standings.size
   // No ending takes them past either bound.
   claim every ending: Ending {
@@ -57,8 +57,8 @@ pub type Prospect {
 
 spec fn Extreme.is_reached(self, league: League, who: Int) -> Bool {
   identical(@example.league.value, league)
-    and league.allows(@example.ending)
-    and league.position(@example.ending, who) == @reached
+    and league.allows(@example.ending())
+    and league.position(@example.ending(), who) == @reached
 }
 
 // How many of the two extremes are still open.
@@ -109,14 +109,12 @@ fn Extreme.of(league: Frozen<League>, race: Race, finding: Finding, is_lucky: Bo
   proved require league.has_race(race, is_lucky) and finding.is_real(race)
   proved require finding.bound < race.start.size
   claim result.is_reached(league.value, race.who) and result.bound == finding.bound + 1
-  claim result.example.ending.has_luck(race.who, is_lucky)
+  claim result.example.ending().has_luck(race.who, is_lucky)
 
-  var lots = List.filled_by(league.standings.size, contestant => Int(contestant))
-  lots[race.who] = if is_lucky { -1 } else { lots.size }
-  example = Example { league, ending: Ending { awards: finding.awards, lots } }
+  example = Example { league, awards: finding.awards, who: race.who, is_lucky }
 
-  // With these lots, the race's count is exactly the position.
-  proof luck_bounds_position(league.value, race, is_lucky, example.ending)
+  // With this luck, the race's count is exactly the position.
+  proof luck_bounds_position(league.value, race, is_lucky, example.ending())
   Extreme { reached: finding.reached + 1, bound: finding.bound + 1, example }
 }
 
