@@ -1,7 +1,7 @@
 // A large field mustn't cost the square of its size. Each limit is several times what its case
 // takes, and far below what something for every pair of contestants would.
 
-import contention { Contest, League, Outcome, Scoring, Standing, Ties, verdicts }
+import contention { Contest, League, Outcome, Scoring, Standing, Ties, game, verdicts }
 import tasks
 
 const field = 300_000
@@ -52,6 +52,13 @@ fn whole_ladder(kind: Kind, ties: Ties) {
   if league.prospects().size != standings.size { panic("everyone has a prospect") }
 }
 
+fn ask_about_one(remaining: fn([Text]) -> Contest) {
+  standings = List.filled_by(field, number => Standing { name: "{number}", points: number % 10 })
+  contest = remaining(standings.map(standing => standing.name))
+  league = League(standings, [contest], :undecided) catch _ { panic("refused") }
+  if league.prospect("7") is none { panic("7 is there") }
+}
+
 fn main() -> u8 {
   var passes = List<Bool>()
   for ties in Ties.all {
@@ -65,6 +72,14 @@ fn main() -> u8 {
       passes.push(is_cheap(case, 10 << 20, () => whole_ladder(kind, ties)))
     }
   }
+
+  passes.push(is_cheap("a last game", 1 << 30, () => {
+    ask_about_one(names => game(names[field - 3], names[field - 4], win: 3, draw: 1))
+  }))
+
+  passes.push(is_cheap("a last race", 1 << 30, () => {
+    ask_about_one(names => Contest { name: "race", entrants: names, scoring: :ranked([5, 3, 1]) })
+  }))
 
   if passes.has(false) { 1 } else { 0 }
 }
