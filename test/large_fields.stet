@@ -38,17 +38,24 @@ fn read_answers(league: League) {
   }
 }
 
-table Kind | scoring: Scoring {
-  listed   | :one_of([Outcome { label: "win", points: [3, 0] }, Outcome { label: "loss", points: [0, 3] }])
-  shared   | :shared(3)
-  ranked   | :ranked([3, 1])
+type Kind = listed | shared | ranked
+
+fn contest_of(kind: Kind, entrants: [Text]) -> Contest {
+  scoring: Scoring = match kind {
+    :listed => :one_of(List.filled_by(3, turn => {
+      Outcome { label: "{turn}", points: List.filled_by(entrants.size, at => (at + turn) % 3) }
+    }))
+    :shared => :shared(2 * entrants.size)
+    :ranked => :ranked([5, 3, 1])
+  }
+
+  Contest { name: kind.name, entrants, scoring }
 }
 
 // An example is a result for each contest, so its size mustn't depend on who has finished playing.
 fn whole_ladder(kind: Kind, ties: Ties) {
   standings = List.filled_by(2000, number => Standing { name: "{number}", points: number % 1000 })
-  remaining = [Contest { name: "last", entrants: ["0", "1"], scoring: kind.scoring }]
-  league = League(standings, remaining, ties) catch _ { panic("refused") }
+  league = League(standings, [contest_of(kind, ["0", "1"])], ties) catch _ { panic("refused") }
   if league.prospects().size != standings.size { panic("everyone has a prospect") }
 }
 
@@ -57,6 +64,26 @@ fn ask_about_one(remaining: fn([Text]) -> Contest) {
   contest = remaining(standings.map(standing => standing.name))
   league = League(standings, [contest], :undecided) catch _ { panic("refused") }
   if league.prospect("7") is none { panic("7 is there") }
+}
+
+// Who still has to play.
+type Draw = last_two | pairs | everyone | everyone_and_last_two
+
+// The first steps of the search have to cost no more than a few passes over the league.
+fn take_steps(kind: Kind, draw: Draw) {
+  standings = List.filled_by(field, number => Standing { name: "{number}", points: number % 10 })
+  names = standings.map(standing => standing.name)
+  remaining: List<Contest> = match draw {
+    :last_two => [contest_of(kind, names.last_items(2))]
+    :pairs => List.filled_by(field / 2, at => contest_of(kind, [names[at], names[field - 1 - at]]))
+    :everyone => [contest_of(kind, names)]
+    :everyone_and_last_two => [contest_of(kind, names), contest_of(kind, names.last_items(2))]
+  }
+
+  league = League(standings, remaining, :undecided) catch _ { panic("refused") }
+  for name in ["1", "8"] {
+    if league.prospect(name, budget: 3) is none { panic("{name} is there") }
+  }
 }
 
 fn main() -> u8 {
@@ -70,6 +97,12 @@ fn main() -> u8 {
     for kind in Kind.all {
       case = "a whole ladder, with a {kind} contest and ties {ties}"
       passes.push(is_cheap(case, 10 << 20, () => whole_ladder(kind, ties)))
+    }
+  }
+
+  for kind in Kind.all {
+    for draw in Draw.all {
+      passes.push(is_cheap("steps, {kind} for {draw}", 1 << 30, () => take_steps(kind, draw)))
     }
   }
 
