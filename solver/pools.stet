@@ -27,7 +27,15 @@ pub type Pools {
   pub readonly left: Size,
   // For each contestant who's known to be cut off from those points, the price when that was found.
   pub readonly cut_off_at: List<Weight?>,
+  // Who the latest search for a chain has reached, and how. These are kept from one search to the
+  // next, so that a short one doesn't pay for the whole field.
+  queue: List<Size>,
+  handovers: List<Handover?>,
+  // The pools that a search needn't look in, since it has been there or they lead nowhere.
+  is_seen: List<Bool>,
 }
+  claim @is_seen.size == @pools.size and @handovers.size == @inlets.size
+  claim are_listed(@queue, @handovers)
   claim @inlets.size == @cut_off_at.size and @left == @pools.sum(pool => pool.left)
   claim every pool in @pools { pool.end <= @pipes.size }
   claim every pipe in @pipes {
@@ -54,6 +62,9 @@ pub fn Pools.new(contestants: Size, seats: Size) -> Pools {
     inlets: List.filled(contestants, List<Size>()),
     left: 0,
     cut_off_at: List.filled(contestants, none),
+    queue: [],
+    handovers: List.filled(contestants, none),
+    is_seen: [],
   }
 }
 
@@ -61,6 +72,7 @@ pub fn Pools.add_pool(edit self, amount: Size) {
   proved require @left + amount <= 1 << 56
 
   @pools.push(Pool { left: amount, first: @pipes.size, end: @pipes.size })
+  @is_seen.push(false)
   @left += amount
 }
 
@@ -109,62 +121,71 @@ fn Pools.draw(edit self, inlet: Size, wanted: Size) -> Size {
 }
 
 // Looks for the shortest chain of handovers from the target to a pool that isn't empty, and sends
-// what it can along it. If there's no such chain, everyone that it reached is cut off for good.
+// what it can along it. If there's no such chain, everyone that it reached is cut off for good,
+// and the pools that it saw lead nowhere.
 fn Pools.reroute(edit self, target: Size, wanted: Size, price: Weight) -> Size? {
   proved require target < @contestants() and wanted > 0
   claim if result is some(sent) { 0 < sent <= wanted }
   claim @contestants() == (old self).contestants()
 
-  var queue: List<Size> = [target], next = 0
-  var handovers = List<Handover?>.filled(@inlets.size, none)
-  var is_seen = List.filled(@pools.size, false)
-  while next < queue.size {
-    decreases handovers.size + 1 - next
-    invariant is_search_from(target, queue, handovers, @pipes)
+  for reached in @queue { @handovers[reached] = none }
+  @queue.clear()
+  @queue.push(target)
 
-    receiver = queue[next]
+  var next = 0, seen = List<Size>()
+  while next < @queue.size {
+    decreases @handovers.size + 1 - next
+    invariant is_search_from(target, @queue, @handovers, @pipes)
+
+    receiver = @queue[next]
     next += 1
     for at in 0..@inlets[receiver].size {
       inlet = @inlets[receiver][at]
       pipe = @pipes[inlet]
-      if pipe.flow == pipe.width or is_seen[pipe.pool] { continue }
+      if pipe.flow == pipe.width or @is_seen[pipe.pool] { continue }
 
       pool = @pools[pipe.pool]
-      if pool.left > 0 { return @send(inlet, handovers, wanted) }
+      if pool.left > 0 {
+        for passed in seen { @is_seen[passed] = false }
+        return @send(inlet, wanted)
+      }
 
-      is_seen[pipe.pool] = true
+      @is_seen[pipe.pool] = true
+      seen.push(pipe.pool)
       for outlet in pool.first..pool.end {
         giver = @pipes[outlet].contestant
-        is_new = giver != target and handovers[giver] is none and @cut_off_at[giver] is none
+        is_new = giver != target and @handovers[giver] is none and @cut_off_at[giver] is none
         if is_new and @pipes[outlet].flow > 0 {
-          handovers[giver] = Handover { from: outlet, to: inlet, order: proof_only(queue.size) }
-          queue.push(giver)
+          @handovers[giver] = Handover { from: outlet, to: inlet, order: proof_only(@queue.size) }
+          @queue.push(giver)
         }
       }
     }
   }
 
-  for reached in queue { @cut_off_at[reached] = price }
+  for reached in @queue { @cut_off_at[reached] = price }
   none
 }
 
 // Draws through a pipe, and passes as much along the chain that starts with its contestant.
-fn Pools.send(edit self, inlet: Size, handovers: [Handover?], wanted: Size) -> Size {
-  proved require handovers.size == @contestants() and are_chained(handovers, @pipes)
+fn Pools.send(edit self, inlet: Size, wanted: Size) -> Size {
+  proved require are_chained(@handovers, @pipes)
   proved require inlet < @pipes.size and @pipes[inlet].flow < @pipes[inlet].width
   proved require wanted > 0 and @pools[@pipes[inlet].pool].left > 0
   claim 0 < result <= wanted
 
   var chain = List<Handover>(), giver = @pipes[inlet].contestant, most = wanted
-  spec start = order_of(handovers, giver)
-  while handovers[giver] is some(handover) {
-    decreases order_of(handovers, giver)
-    invariant giver < handovers.size and 0 < most <= wanted and order_of(handovers, giver) <= start
+  spec start = order_of(@handovers, giver)
+  while @handovers[giver] is some(handover) {
+    decreases order_of(@handovers, giver)
+    invariant giver < @handovers.size
+      and 0 < most <= wanted
+      and order_of(@handovers, giver) <= start
     invariant every link in chain {
       can_pass(link, @pipes, most)
         and link.to != inlet
-        and order_of(handovers, @pipes[link.from].contestant) > order_of(handovers, giver)
-        and order_of(handovers, @pipes[link.to].contestant) >= order_of(handovers, giver)
+        and order_of(@handovers, @pipes[link.from].contestant) > order_of(@handovers, giver)
+        and order_of(@handovers, @pipes[link.to].contestant) >= order_of(@handovers, giver)
     }
 
     invariant are_apart(chain)

@@ -30,6 +30,12 @@ spec fn is_reached(contestant: Int, target: Int, handovers: [Handover?]) -> Bool
   0 <= contestant < handovers.size and (contestant == target) == (handovers[contestant] is none)
 }
 
+// Clearing the handovers of those in the queue clears them all.
+spec fn are_listed(queue: [Size], handovers: [Handover?]) -> Bool {
+  (every contestant in queue { contestant < handovers.size })
+    and every giver, entry in handovers { entry is none or queue.has(giver) }
+}
+
 // The queue has the target, and one more contestant for each handover.
 spec fn is_search_from(target: Int, queue: [Size], handovers: [Handover?], pipes: [Pipe]) -> Bool {
   are_chained(handovers, pipes)
