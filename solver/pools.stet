@@ -152,7 +152,9 @@ fn Pools.reroute(edit self, target: Size, wanted: Size, price: Weight) -> Size? 
 
       @is_seen[pipe.pool] = true
       seen.push(pipe.pool)
-      for outlet in pool.first..pool.end {
+
+      // A giver who's filled next would need a chain of their own, so the last are asked first.
+      for outlet in reverse pool.first..pool.end {
         giver = @pipes[outlet].contestant
         is_new = giver != target and @handovers[giver] is none and @cut_off_at[giver] is none
         if is_new and @pipes[outlet].flow > 0 {

@@ -68,14 +68,15 @@ fn tighten_listed(outcomes: [List<Points>], edit spans: [Span]) -> Bool {
     if covers(old spans, outcome) { result and covers(spans, outcome) }
   }
 
+  fits = outcomes.map(outcome => all_fit(spans, outcome))
   for seat in 0..spans.size {
     invariant every outcome in outcomes {
       if covers(old spans, outcome) { covers(spans, outcome) }
     }
 
     var low = Int.max_value(), high = Int.min_value()
-    for outcome in outcomes {
-      if all_fit(spans, outcome) {
+    for at, outcome in outcomes {
+      if fits[at] {
         low = min(low, outcome[seat])
         high = max(high, outcome[seat])
       }
@@ -119,21 +120,31 @@ fn tighten_ranked(prizes: [Points], edit spans: [Span]) -> Bool {
     }
   }
 
-  var spare = copy prizes
+  // How many there are of each prize. A large field has few different ones, since most get nothing.
+  var spare = Map<Points, Int>()
+  for at, prize in prizes {
+    invariant every award: Points { (spare.get(award) else 0) == prizes[..at].count_of(award) }
+
+    spare.increment(prize)
+  }
+
   for at, span in spans {
     invariant every prize: Points {
-      spare.count_of(prize) == prizes.count_of(prize) - fixed_count(spans[..at], prize)
+      (spare.get(prize) else 0) == prizes.count_of(prize) - fixed_count(spans[..at], prize)
     }
 
     prove every awards: List<Int> {
       if is_permutation(awards, prizes) and covers(spans, awards) and span.is_fixed() {
-        spare.has(span.low)
+        (spare.get(span.low) else 0) > 0
       }
     } by {
-      spare_for_seat(spans, awards, prizes, spare, at, at)
+      spare_for_seat(spans, awards, prizes, at, at)
     }
 
-    if span.is_fixed() { _ = spare.remove(spare.find(span.low) else return false) }
+    if not span.is_fixed() { continue }
+    edit left = spare.get(span.low) else return false
+    if left <= 0 { return false }
+    left -= 1
   }
 
   for seat in 0..spans.size {
@@ -141,18 +152,20 @@ fn tighten_ranked(prizes: [Points], edit spans: [Span]) -> Bool {
     if span.is_fixed() { continue }
 
     prove every awards: List<Int> {
-      if is_permutation(awards, prizes) and covers(old spans, awards) { spare.has(awards[seat]) }
+      if is_permutation(awards, prizes) and covers(old spans, awards) {
+        (spare.get(awards[seat]) else 0) > 0
+      }
     } by {
-      spare_for_seat(old spans, awards, prizes, spare, spans.size, seat)
+      spare_for_seat(old spans, awards, prizes, spans.size, seat)
     }
 
     var low = Int.max_value(), high = Int.min_value()
-    for at, prize in spare {
-      invariant every seen in 0..at {
-        if span.has(spare[seen]) { low <= spare[seen] <= high }
+    for prize, left in spare {
+      invariant every seen, count in spare {
+        if not _rest.has(seen) and count > 0 and span.has(seen) { low <= seen <= high }
       }
 
-      if span.has(prize) {
+      if left > 0 and span.has(prize) {
         low = min(low, prize)
         high = max(high, prize)
       }

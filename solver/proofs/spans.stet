@@ -5,21 +5,12 @@ spec fn fixed_count(spans: [Span], prize: Int) -> Int {
 }
 
 // Once the fixed seats before `end` have taken their prizes, any other seat's prize is still spare.
-proof fn spare_for_seat(
-  spans: [Span],
-  awards: [Int],
-  prizes: [Int],
-  spare: [Int],
-  end: Int,
-  seat: Int,
-) {
+proof fn spare_for_seat(spans: [Span], awards: [Int], prizes: [Int], end: Int, seat: Int) {
   require is_permutation(awards, prizes), covers(spans, awards)
   require 0 <= end <= spans.size,
     0 <= seat < spans.size,
     seat >= end or spans[seat].low != spans[seat].high
-  require spare.count_of(awards[seat])
-    == prizes.count_of(awards[seat]) - fixed_count(spans[..end], awards[seat])
-  claim spare.has(awards[seat])
+  claim fixed_count(spans[..end], awards[seat]) < prizes.count_of(awards[seat])
 
   prize = awards[seat]
   prove every n in 0..=spans.size {
@@ -27,7 +18,6 @@ proof fn spare_for_seat(
   }
 
   permutation_count_of(awards, prizes, prize)
-  count_of_positive(spare, prize)
 }
 
 proof fn takers(spans: [Span], awards: [Int], prizes: [Int], prize: Int) {
