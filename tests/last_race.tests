@@ -29,3 +29,16 @@ test "a last race with steep prizes is settled for a field of 30" {
     expect prospect.worst.position() == 1 + ahead
   }
 }
+
+test "a golf season's last tournament is settled in a few steps" {
+  var rng = random.new(1)
+  standings = List.filled_by(156, number => Standing { name: "{number}", points: rng.below(1000) })
+  prizes = List.filled_by(70, place => 500 / (place + 1))
+  entrants = standings.map(standing => standing.name)
+  league =
+    League(standings, [Contest { name: "final", entrants, scoring: :ranked(prizes) }], :undecided)
+  for name in entrants.first_items(3) {
+    prospect = league.prospect(name, budget: 10) else panic("{name} is in the standings")
+    expect prospect.best.position() is not none and prospect.worst.position() is not none
+  }
+}
