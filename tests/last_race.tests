@@ -1,5 +1,5 @@
 // With one ranked contest left, a greedy choice gives the true answer for a field of any size.
-import contention { Contest, League, Standing }
+import contention { Contest, League, Standing, Ties }
 import random
 
 // How many rivals can be given a prize that suits them, if each takes the first one left that does.
@@ -39,6 +39,23 @@ test "a golf season's last tournament is settled in a few steps" {
     League(standings, [Contest { name: "final", entrants, scoring: :ranked(prizes) }], :undecided)
   for name in entrants.first_items(3) {
     prospect = league.prospect(name, budget: 10) else panic("{name} is in the standings")
+    expect prospect.best.position() is not none and prospect.worst.position() is not none
+  }
+}
+
+// One step asks about first or last place, and six more can bisect a field of 64. A position that's
+// settled is proved to be right, so this needs no model.
+test "any last race takes no more steps than a bisection" (seed: u32, ties: Ties) {
+  var rng = random.new(seed)
+  names = List.filled_by(rng.between(1, 64), number => "{number}")
+  spread = [3, 30, 1000, 1_000_000][rng.below(4)]
+  standings = names.map(name => Standing { name, points: rng.below(spread) })
+  entrants = rng.sample(names, names.size - rng.below(names.size) / 4)
+  prizes = List.filled_by(rng.below(70), place => rng.between(-spread / 4, spread) / (place + 1))
+  race = Contest { name: "final", entrants, scoring: :ranked(prizes) }
+  league = League(standings, [race], ties)
+  for name in rng.sample(names, 4) {
+    prospect = league.prospect(name, budget: 7) else panic("{name} is in the standings")
     expect prospect.best.position() is not none and prospect.worst.position() is not none
   }
 }
