@@ -1,8 +1,9 @@
 // Finds the fewest, or the most, rivals who can finish ahead, as closely as a budget allows.
 
+import ./first_ending { first_ending }
 import ./limits { Points, max_contestants }
 import ./race { Race }
-import ./schedule { Rule, Schedule, flipped, negated, seats_before }
+import ./schedule { flipped, negated }
 import ./search { search, steps_taken }
 
 // The awards are the most extreme ending that was found, and leave `reached` rivals ahead. No
@@ -47,7 +48,7 @@ pub fn fewest_ahead(race: Race, budget: Size) -> Finding {
   claim steps_taken() <= budget
   claim if result.reached != result.bound { steps_taken() == budget }
 
-  first = any_ending(race.schedule)
+  first = first_ending(race)
   var finding = Finding { awards: first, reached: race.count_ahead(first), bound: 0 }
   var steps_left: Int = budget, allowance = 1, too_hard = List<Int>()
   while finding.bound < finding.reached and steps_left > 0 {
@@ -100,28 +101,4 @@ fn Finding.next_quota(self, too_hard: [Int]) -> Int? {
 
   highest = try in_gap.max()
   if highest + 1 < @reached { (highest + 1 + @reached) / 2 } else { none }
-}
-
-fn any_ending(schedule: Schedule) -> List<Points> {
-  claim schedule.allows(result)
-
-  var awards = List<Points>()
-  for at, contest in schedule.contests {
-    invariant awards.size == seats_before(schedule.contests, at)
-
-    awards.append(any_result(contest.rule, contest.end - contest.first))
-  }
-
-  awards
-}
-
-fn any_result(rule: Rule, seats: Size) -> List<Points> {
-  proved require rule.suits(seats)
-  claim result.size == seats and rule.allows(result)
-
-  match rule {
-    :listed(outcomes) => outcomes[0]
-    :shared(total) => List.filled_by(seats, seat => if seat == 0 { total } else { 0 })
-    :ranked(prizes) => prizes
-  }
 }
