@@ -66,6 +66,14 @@ fn ask_about_one(remaining: fn([Text]) -> Contest) {
   if league.prospect("7") is none { panic("7 is there") }
 }
 
+fn ask_about_quiz() {
+  standings = List.filled_by(50_000, number => Standing { name: "{number}", points: number % 100 })
+  entrants = standings.map(standing => standing.name)
+  round = Contest { name: "round", entrants, scoring: :shared(1_000_000) }
+  league = League(standings, [round, round, round], :undecided) catch _ { panic("refused") }
+  if league.prospect("99") is none { panic("99 is there") }
+}
+
 // Who still has to play.
 type Draw = last_two | pairs | everyone | everyone_and_last_two
 
@@ -106,6 +114,7 @@ fn main() -> u8 {
     }
   }
 
+  passes.push(is_cheap("a quiz's last rounds", 1 << 30, () => ask_about_quiz()))
   passes.push(is_cheap("a last game", 1 << 30, () => {
     ask_about_one(names => game(names[field - 3], names[field - 4], win: 3, draw: 1))
   }))
