@@ -45,7 +45,7 @@ fn contest_of(kind: Kind, entrants: [Text]) -> Contest {
     :listed => :one_of(List.filled_by(3, turn => {
       Outcome { label: "{turn}", points: List.filled_by(entrants.size, at => (at + turn) % 3) }
     }))
-    :shared => :shared(2 * entrants.size)
+    :shared => :shared(5 * entrants.size)
     :ranked => :ranked([5, 3, 1])
   }
 
@@ -75,10 +75,10 @@ fn ask_about_quiz() {
 }
 
 // Who still has to play.
-type Draw = last_two | pairs | everyone | everyone_and_last_two
+type Draw = last_two | pairs | everyone | everyone_and_last_two | everyone_thrice
 
 // The first steps of the search have to cost no more than a few passes over the league.
-fn take_steps(kind: Kind, draw: Draw) {
+fn take_steps(kind: Kind, draw: Draw, name: Str) {
   standings = List.filled_by(field, number => Standing { name: "{number}", points: number % 10 })
   names = standings.map(standing => standing.name)
   remaining: List<Contest> = match draw {
@@ -86,12 +86,11 @@ fn take_steps(kind: Kind, draw: Draw) {
     :pairs => List.filled_by(field / 2, at => contest_of(kind, [names[at], names[field - 1 - at]]))
     :everyone => [contest_of(kind, names)]
     :everyone_and_last_two => [contest_of(kind, names), contest_of(kind, names.last_items(2))]
+    :everyone_thrice => List.filled(3, contest_of(kind, names))
   }
 
   league = League(standings, remaining, :undecided) catch _ { panic("refused") }
-  for name in ["1", "8"] {
-    if league.prospect(name, budget: 3) is none { panic("{name} is there") }
-  }
+  if league.prospect(name, budget: 3) is none { panic("{name} is there") }
 }
 
 fn main() -> u8 {
@@ -110,7 +109,10 @@ fn main() -> u8 {
 
   for kind in Kind.all {
     for draw in Draw.all {
-      passes.push(is_cheap("steps, {kind} for {draw}", 1 << 30, () => take_steps(kind, draw)))
+      for name in ["0", "1", "8", "9"] {
+        case = "steps for {name}, with {kind} contests for {draw}"
+        passes.push(is_cheap(case, 1 << 30, () => take_steps(kind, draw, name)))
+      }
     }
   }
 
