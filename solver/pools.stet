@@ -10,8 +10,8 @@ import ./overload { Weight }
 
 pub data Pipe { pool: Size, contestant: Size, seat: Size, width: Size, flow: Size = 0 }
 
-// A pool has the pipes `first..end`.
-data Pool { left: Size, first: Size, end: Size }
+// A pool has the pipes `first..end`. A search goes round them from where an earlier one stopped.
+data Pool { left: Size, first: Size, end: Size, stopped_at: Size = 0 }
 
 // A contestant can give up some of the flow in one pipe to another pipe from the same pool. The
 // order says when it was found, and falls along a chain of handovers, so no chain has a loop.
@@ -109,7 +109,7 @@ fn Pools.draw(edit self, inlet: Size, wanted: Size) -> Size {
   proved require inlet < @pipes.size
   spec was = old @pipes[inlet]
   claim result == min(wanted, min(was.width - was.flow, (old @pools)[was.pool].left))
-  claim @pipes.size == old @pipes.size
+  claim are_alike(@pipes, old @pipes)
   claim every at, pipe in @pipes { at == inlet or pipe == (old @pipes)[at] }
 
   edit pipe = @pipes[inlet]
@@ -120,9 +120,16 @@ fn Pools.draw(edit self, inlet: Size, wanted: Size) -> Size {
   amount
 }
 
-// Looks for the shortest chain of handovers from the target to a pool that isn't empty, and sends
-// what it can along it. If there's no such chain, everyone that it reached is cut off for good,
-// and the pools that it saw lead nowhere.
+fn Pools.can_draw(self, inlet: Size) -> Bool {
+  proved require inlet < @pipes.size
+
+  pipe = @pipes[inlet]
+  pipe.flow < pipe.width and @pools[pipe.pool].left > 0
+}
+
+// For a target who can't draw any more, looks for the shortest chains of handovers to a pool that
+// isn't empty, and sends what it can along them. If there's no such chain, everyone that it reached
+// is cut off for good, and the pools that it saw lead nowhere.
 fn Pools.reroute(edit self, target: Size, wanted: Size, price: Weight) -> Size? {
   proved require target < @contestants() and wanted > 0
   claim if result is some(sent) { 0 < sent <= wanted }
@@ -144,23 +151,12 @@ fn Pools.reroute(edit self, target: Size, wanted: Size, price: Weight) -> Size? 
       pipe = @pipes[inlet]
       if pipe.flow == pipe.width or @is_seen[pipe.pool] { continue }
 
-      pool = @pools[pipe.pool]
-      if pool.left > 0 {
-        for passed in seen { @is_seen[passed] = false }
-        return @send(inlet, wanted)
-      }
-
       @is_seen[pipe.pool] = true
       seen.push(pipe.pool)
-
-      // A giver who's filled next would need a chain of their own, so the last are asked first.
-      for outlet in reverse pool.first..pool.end {
-        giver = @pipes[outlet].contestant
-        is_new = giver != target and @handovers[giver] is none and @cut_off_at[giver] is none
-        if is_new and @pipes[outlet].flow > 0 {
-          @handovers[giver] = Handover { from: outlet, to: inlet, order: proof_only(@queue.size) }
-          @queue.push(giver)
-        }
+      sent = @ask_givers(target, inlet, wanted)
+      if sent > 0 {
+        for pool in seen { @is_seen[pool] = false }
+        return sent
       }
     }
   }
@@ -169,19 +165,60 @@ fn Pools.reroute(edit self, target: Size, wanted: Size, price: Weight) -> Size? 
   none
 }
 
+// Queues those who have flow from this pipe's pool. Each of them who can draw elsewhere hands some
+// over at once, until the chain to the target is full. Returns how much was sent.
+fn Pools.ask_givers(edit self, target: Size, inlet: Size, wanted: Size) -> Size {
+  proved require is_search_from(target, @queue, @handovers, @pipes)
+  proved require inlet < @pipes.size and is_reached(@pipes[inlet].contestant, target, @handovers)
+  claim result <= wanted and is_search_from(target, @queue, @handovers, @pipes)
+  claim @queue.size >= old @queue.size and @handovers.size == old @handovers.size
+  claim are_alike(@pipes, old @pipes) and @pools.size == old @pools.size
+  claim is_reached(@pipes[inlet].contestant, target, @handovers)
+
+  number = @pipes[inlet].pool
+  Pool { first, end, stopped_at, .. } = @pools[number]
+  var sent: Size = 0
+  for turn in 0..end - first {
+    invariant is_search_from(target, @queue, @handovers, @pipes) and are_alike(@pipes, old @pipes)
+    invariant is_reached(@pipes[inlet].contestant, target, @handovers)
+
+    place = (stopped_at + turn) % (end - first)
+    outlet = first + place
+    giver = @pipes[outlet].contestant
+    is_new = giver != target and @handovers[giver] is none and @cut_off_at[giver] is none
+    if @pipes[outlet].flow == 0 or not is_new { continue }
+
+    @handovers[giver] = Handover { from: outlet, to: inlet, order: proof_only(@queue.size) }
+    @queue.push(giver)
+    for at in 0..@inlets[giver].size {
+      invariant is_search_from(target, @queue, @handovers, @pipes) and are_alike(@pipes, old @pipes)
+
+      source = @inlets[giver][at]
+      if not @can_draw(source) { continue }
+
+      sent += @send(source, wanted - sent)
+      if @pipes[outlet].flow == 0 { break }
+      if @can_draw(source) {
+        @pools[number].stopped_at = place
+        return sent
+      }
+    }
+  }
+
+  sent
+}
+
 // Draws through a pipe, and passes as much along the chain that starts with its contestant.
 fn Pools.send(edit self, inlet: Size, wanted: Size) -> Size {
-  proved require are_chained(@handovers, @pipes)
-  proved require inlet < @pipes.size and @pipes[inlet].flow < @pipes[inlet].width
-  proved require wanted > 0 and @pools[@pipes[inlet].pool].left > 0
-  claim 0 < result <= wanted
+  proved require are_chained(@handovers, @pipes) and inlet < @pipes.size
+  claim result <= wanted and are_alike(@pipes, old @pipes) and @pools.size == old @pools.size
 
   var chain = List<Handover>(), giver = @pipes[inlet].contestant, most = wanted
   spec start = order_of(@handovers, giver)
   while @handovers[giver] is some(handover) {
     decreases order_of(@handovers, giver)
     invariant giver < @handovers.size
-      and 0 < most <= wanted
+      and 0 <= most <= wanted
       and order_of(@handovers, giver) <= start
     invariant every link in chain {
       can_pass(link, @pipes, most)

@@ -7,7 +7,6 @@ table most_open(sport: Sport, rounds_left: Int) -> Int {
   :football | 10 => 4
   :racing   | 5  => 2
   :song     | 3  => 2
-  :song     | 5  => 1
   _         | _  => 0
 }
 

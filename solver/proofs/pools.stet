@@ -7,6 +7,11 @@ spec fn can_pass(handover: Handover, pipes: [Pipe], amount: Int) -> Bool {
     and amount <= pipes[handover.to].width - pipes[handover.to].flow
 }
 
+// The pipes lead to the same contestants, whatever flows in them.
+spec fn are_alike(pipes: [Pipe], others: [Pipe]) -> Bool {
+  pipes.size == others.size and every at, pipe in pipes { pipe.contestant == others[at].contestant }
+}
+
 spec fn order_of(handovers: [Handover?], contestant: Int) -> Int {
   if 0 <= contestant < handovers.size and handovers[contestant] is some(handover) {
     handover.order
@@ -15,11 +20,12 @@ spec fn order_of(handovers: [Handover?], contestant: Int) -> Int {
   }
 }
 
-// Each handover can pass something from its contestant to one who was reached earlier.
+// Each handover is from its contestant to one who was reached earlier.
 spec fn are_chained(handovers: [Handover?], pipes: [Pipe]) -> Bool {
   every giver, entry in handovers {
     if entry is some(handover) {
-      can_pass(handover, pipes, 1)
+      handover.from < pipes.size
+        and handover.to < pipes.size
         and pipes[handover.from].contestant == giver
         and 0 <= order_of(handovers, pipes[handover.to].contestant) < handover.order
     }
