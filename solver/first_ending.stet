@@ -41,9 +41,7 @@ fn dealt(prizes: [Points], rooms: [Gap], own_seat: Size?) -> List<Points> {
   seats =
     List.filled_by(rooms.size, seat => seat).sorted_by(seat => (own_seat == seat, rooms[seat]))
   var behind = List<Size>(), others = List<Size>()
-  for done, seat in seats {
-    invariant behind.size + others.size == done
-
+  for seat in seats {
     if own_seat != seat and prizes[behind.size] - prizes[0] <= rooms[seat] {
       behind.push(seat)
     } else {

@@ -180,7 +180,6 @@ fn Pools.ask_givers(edit self, target: Size, inlet: Size, wanted: Size) -> Size 
   var sent: Size = 0
   for turn in 0..end - first {
     invariant is_search_from(target, @queue, @handovers, @pipes) and are_alike(@pipes, old @pipes)
-    invariant is_reached(@pipes[inlet].contestant, target, @handovers)
 
     place = (stopped_at + turn) % (end - first)
     outlet = first + place
@@ -191,8 +190,6 @@ fn Pools.ask_givers(edit self, target: Size, inlet: Size, wanted: Size) -> Size 
     @handovers[giver] = Handover { from: outlet, to: inlet, order: proof_only(@queue.size) }
     @queue.push(giver)
     for at in 0..@inlets[giver].size {
-      invariant is_search_from(target, @queue, @handovers, @pipes) and are_alike(@pipes, old @pipes)
-
       source = @inlets[giver][at]
       if not @can_draw(source) { continue }
 

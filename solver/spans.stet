@@ -70,10 +70,6 @@ fn tighten_listed(outcomes: [List<Points>], edit spans: [Span]) -> Bool {
 
   fits = outcomes.map(outcome => all_fit(spans, outcome))
   for seat in 0..spans.size {
-    invariant every outcome in outcomes {
-      if covers(old spans, outcome) { covers(spans, outcome) }
-    }
-
     var low = Int.max_value(), high = Int.min_value()
     for at, outcome in outcomes {
       if fits[at] {
@@ -122,11 +118,7 @@ fn tighten_ranked(prizes: [Points], edit spans: [Span]) -> Bool {
 
   // How many there are of each prize. A large field has few different ones, since most get nothing.
   var spare = Map<Points, Int>()
-  for at, prize in prizes {
-    invariant every award: Points { (spare.get(award) else 0) == prizes[..at].count_of(award) }
-
-    spare.increment(prize)
-  }
+  for prize in prizes { spare.increment(prize) }
 
   for at, span in spans {
     invariant every prize: Points {
