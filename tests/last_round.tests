@@ -1,5 +1,5 @@
 // When nobody has more than one contest left, the contests don't affect each other.
-import contention { League, Standing, game }
+import contention { Contest, League, Standing, Ties, game }
 import random
 
 fn expect_settled(league: League, name: Str, budget: Size) {
@@ -13,4 +13,28 @@ test "a chess open's last round is settled in a few steps" {
   boards = List.filled_by(250, at => game("{2 * at}", "{2 * at + 1}", win: 2, draw: 1))
   league = League(standings, boards, :undecided)
   for number in 0..5 { expect_settled(league, "{number}", budget: 12) }
+}
+
+type Sport = chess | football | plus_or_minus | split | heats
+
+fn contest_in(sport: Sport, entrants: [Text]) -> Contest {
+  match sport {
+    :chess => game(entrants[0], entrants[1], win: 2, draw: 1)
+    :football => game(entrants[0], entrants[1], win: 3, draw: 1)
+    :plus_or_minus => game(entrants[0], entrants[1], win: 1, loss: -1)
+    :split => Contest { name: "split", entrants, scoring: :shared(5) }
+    :heats => Contest { name: "heat", entrants, scoring: :ranked([6, 4, 1]) }
+  }
+}
+
+// One step asks about first or last place, and seven more can bisect a field of 128.
+test "any last round takes no more steps than a bisection" (seed: u32, ties: Ties, sport: Sport) {
+  var rng = random.new(seed)
+  names = List.filled_by(rng.between(2, 128), number => "{number}")
+  spread = rng.between(1, 20)
+  standings = names.map(name => Standing { name, points: rng.below(spread) })
+  size = if sport is :heats { rng.between(2, 6) } else { 2 }
+  round = List.filled_by(names.size / size, at => contest_in(sport, names[at * size..][..size]))
+  league = League(standings, round, ties)
+  for name in rng.sample(names, 4) { expect_settled(league, name, budget: 8) }
 }
