@@ -4,7 +4,7 @@
 // advice can waste steps, but can't make the answer wrong.
 
 import random { Rng }
-import ./big_prizes { has_too_many_big_prizes }
+import ./forced { forces_too_many_ahead }
 import ./flow { Flow, pour, useful_scales }
 import ./guide { advise }
 import ./limits { Points }
@@ -96,7 +96,7 @@ fn visit(race: Race, quota: Int, take region: Region, scales: [Scale], edit rng:
   }
 
   if not region.narrow(race, quota) { return :dead_end }
-  if has_too_many_big_prizes(race, quota, region) { return :dead_end }
+  if forces_too_many_ahead(race, quota, region) { return :dead_end }
 
   if region.spans.all(span => span.is_fixed()) {
     only = region.spans.map(span => span.low)

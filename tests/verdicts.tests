@@ -39,7 +39,7 @@ test "with no budget, nobody is called safe or out" {
 test "an open position is shown from the top of the table down" {
   prospects = last_round(:undecided).prospects(budget: 0)
   expect "{prospects[4].best}" == "1 to 5 (still open)"
-  expect "{prospects[2].worst}" == "3 to 5 (still open)"
+  expect "{prospects[2].worst}" == "4 to 5 (still open)"
 }
 
 test "names are listed in the order of the prospects" {

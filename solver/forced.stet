@@ -1,0 +1,148 @@
+// A counting argument: whatever a contest's result, some of its entrants get more than they have
+// room for, and go ahead. Contests with no entrant in common add up.
+//
+// A flow misses this, since it may let a part of a rival go ahead. In a last round or a last race,
+// this argument is all that it takes.
+
+part proofs/forced
+
+import ./limits { Points }
+import ./race { Race }
+import ./region { Region, keeps_to }
+import ./schedule { Contest, Rule, are_distinct, seats_before }
+
+// If this is true, no ending in the region leaves at most `quota` rivals ahead.
+pub fn forces_too_many_ahead(race: Race, quota: Int, region: Region) -> Bool {
+  proved require region.is_for(race) and quota >= 0
+  claim every awards: List<Int> {
+    if race.is_solved_by(awards, quota) and region.has(race, awards) { not result }
+  }
+
+  limits = safe_awards(race, region)
+  spare = quota - region.ahead_count()
+  var is_counted = List.filled(race.start.size, false), total = 0
+  spec var counted = List<Size>()
+  for at, contest in race.schedule.contests {
+    invariant are_distinct(counted) and 0 <= total <= seats_before(race.schedule.contests, at)
+    invariant is_counted.size == race.start.size
+    invariant every rival in counted { rival < is_counted.size and is_counted[rival] }
+    invariant every awards: List<Int> {
+      if race.is_solved_by(awards, quota) and region.has(race, awards) {
+        total <= newly_ahead(race, region, awards, counted)
+      }
+    }
+
+    entrants = race.schedule.owners[contest.first..contest.end]
+    forced = fewest_over(contest.rule, limits[contest.first..contest.end])
+    prove every awards: List<Int> {
+      if race.is_solved_by(awards, quota) and region.has(race, awards) {
+        forced <= newly_ahead(race, region, awards, entrants) <= spare
+      }
+    } by {
+      over_go_ahead(race, region, contest, limits, awards)
+      newly_ahead_add_up(race, region, awards, entrants)
+    }
+
+    if forced > spare { return true }
+    if forced <= 0 or entrants.any(rival => is_counted[rival]) { continue }
+
+    for done, entrant in entrants {
+      invariant every rival in counted { is_counted[rival] }
+      invariant every seat in 0..done { is_counted[entrants[seat]] }
+
+      is_counted[entrant] = true
+    }
+
+    spec counted = counted + entrants
+    total += forced
+    prove every awards: List<Int> {
+      if race.is_solved_by(awards, quota) and region.has(race, awards) { total <= spare }
+    } by {
+      newly_ahead_add_up(race, region, awards, counted)
+    }
+
+    if total > spare { return true }
+  }
+
+  false
+}
+
+// The most that each seat can get, without one more rival going ahead.
+pub fn safe_awards(race: Race, region: Region) -> List<Int> {
+  proved require region.is_for(race)
+  claim result.size == region.spans.size
+  claim every awards: List<Int> {
+    if region.has(race, awards) { are_safe(result, race, region, awards) }
+  }
+
+  rooms = region.rooms(race)
+  List.filled_by(region.spans.size, seat => {
+    (owner, span) = (race.schedule.owners[seat], region.spans[seat])
+    if region.sides[owner] is :ahead { span.high } else { min(span.high, span.low + rooms[owner]) }
+  })
+}
+
+// Every result of the contest takes at least this many of its seats over their limits.
+fn fewest_over(rule: Rule, limits: [Int]) -> Int {
+  proved require rule.suits(limits.size)
+  claim result <= limits.size
+  claim every awards: List<Int> {
+    if rule.allows(awards) and awards.size == limits.size { result <= over(awards, limits) }
+  }
+
+  match rule {
+    :listed(outcomes) => {
+      var fewest = limits.size
+      for outcome in outcomes { fewest = min(fewest, count_over(outcome, limits)) }
+      fewest
+    }
+    :shared(total) => {
+      prove every awards: List<Int> {
+        if awards.size == limits.size { over(awards, limits) > 0 or awards.sum() <= limits.sum() }
+      } by {
+        sums_are_kept_to(awards, limits)
+      }
+
+      Int(limits.sum(limit => i128(limit)) < total)
+    }
+    :ranked(prizes) => most_unplaced(prizes, limits)
+  }
+}
+
+// Each of the bigger prizes has to go to someone, even if too few seats can take them.
+fn most_unplaced(prizes: [Points], limits: [Int]) -> Int {
+  proved require prizes.size == limits.size
+  claim result <= limits.size
+  claim every awards: List<Int> {
+    if is_permutation(awards, prizes) { result <= over(awards, limits) }
+  }
+
+  var most = 0
+  for at, prize in prizes {
+    invariant most <= limits.size and every awards: List<Int> {
+      if is_permutation(awards, prizes) { most <= over(awards, limits) }
+    }
+
+    if at > 0 and prize == prizes[at - 1] { continue }
+
+    unplaced = prizes.count(other => other >= prize) - limits.count(limit => limit >= prize)
+    prove every awards: List<Int> {
+      if is_permutation(awards, prizes) { unplaced <= over(awards, limits) }
+    } by {
+      unplaced_are_over(awards, prizes, limits, prize)
+    }
+
+    most = max(most, unplaced)
+  }
+
+  most
+}
+
+pub fn count_over(awards: [Points], limits: [Int]) -> Int {
+  proved require awards.size == limits.size
+  claim result == over(awards, limits)
+
+  var count = 0
+  for seat, award in awards { count += Int(award > limits[seat]) }
+  count
+}

@@ -1,0 +1,99 @@
+part of forced
+
+// The rival is ahead, though the region doesn't say so.
+spec fn is_newly_ahead(race: Race, region: Region, awards: [Int], rival: Int) -> Bool {
+  0 <= rival < region.sides.size
+    and region.sides[rival] is not :ahead
+    and race.is_ahead(awards, rival)
+}
+
+spec fn newly_ahead(race: Race, region: Region, awards: [Int], rivals: [Size]) -> Int {
+  rivals.count(rival => is_newly_ahead(race, region, awards, rival))
+}
+
+pub spec fn are_safe(limits: [Int], race: Race, region: Region, awards: [Int]) -> Bool {
+  limits.size == awards.size == race.schedule.owners.size and every seat, limit in limits {
+    awards[seat] <= limit or is_newly_ahead(race, region, awards, race.schedule.owners[seat])
+  }
+}
+
+// How many of the awards are over their limits.
+pub spec fn over(awards: [Int], limits: [Int]) -> Int {
+  range_list(0, min(awards.size, limits.size)).count(seat => awards[seat] > limits[seat])
+}
+
+// If the entrants are all different, no more of them are newly ahead than there are in all.
+proof fn entrants_are_counted(
+  race: Race,
+  region: Region,
+  awards: [Int],
+  entrants: [Size],
+  count: Int,
+) {
+  require count >= 0, are_distinct(entrants)
+  claim entrants.count(rival => rival < count and is_newly_ahead(race, region, awards, rival))
+    <= range_list(0, count).count(rival => is_newly_ahead(race, region, awards, rival))
+
+  if count > 0 {
+    last = count - 1
+    entrants_are_counted(race, region, awards, entrants, last)
+    prove every n in 0..=entrants.size {
+      entrants[..n].count(rival => rival < count and is_newly_ahead(race, region, awards, rival))
+        == entrants[..n].count(
+          rival => rival < last and is_newly_ahead(race, region, awards, rival)
+        )
+          + Int(
+            is_newly_ahead(race, region, awards, last) and any i in 0..n { entrants[i] == last }
+          )
+    }
+  }
+}
+
+proof fn newly_ahead_add_up(race: Race, region: Region, awards: [Int], rivals: [Size]) {
+  require region.has(race, awards), are_distinct(rivals)
+  claim newly_ahead(race, region, awards, rivals)
+    <= race.ahead_count(awards) - region.sides.count(side => side is :ahead)
+
+  count = region.sides.size
+  entrants_are_counted(race, region, awards, rivals, count)
+  prove every n in 0..=count {
+    range_list(0, n).count(rival => is_newly_ahead(race, region, awards, rival))
+        + region.sides[..n].count(side => side is :ahead)
+      == range_list(0, n).count(rival => race.is_ahead(awards, rival))
+  }
+}
+
+proof fn over_go_ahead(race: Race, region: Region, contest: Contest, limits: [Int], awards: [Int]) {
+  require are_safe(limits, race, region, awards), contest.end <= awards.size
+
+  spec entrants = race.schedule.owners[contest.first..contest.end]
+  spec awarded = awards[contest.first..contest.end]
+  spec allowed = limits[contest.first..contest.end]
+  claim over(awarded, allowed) <= newly_ahead(race, region, awards, entrants)
+
+  prove every n in 0..=entrants.size {
+    range_list(0, n).count(seat => awarded[seat] > allowed[seat])
+      <= entrants[..n].count(rival => is_newly_ahead(race, region, awards, rival))
+  }
+}
+
+proof fn sums_are_kept_to(awards: [Int], limits: [Int]) {
+  require awards.size == limits.size
+  claim over(awards, limits) > 0 or awards.sum() <= limits.sum()
+
+  prove every n in 0..=limits.size {
+    range_list(0, n).count(seat => awards[seat] > limits[seat]) > 0
+      or awards[..n].sum() <= limits[..n].sum()
+  }
+}
+
+proof fn unplaced_are_over(awards: [Int], prizes: [Int], limits: [Int], prize: Int) {
+  require is_permutation(awards, prizes), prizes.size == limits.size
+  claim prizes.count(other => other >= prize) - limits.count(limit => limit >= prize)
+    <= over(awards, limits)
+
+  prove every n in 0..=limits.size {
+    awards[..n].count(other => other >= prize) - limits[..n].count(limit => limit >= prize)
+      <= range_list(0, n).count(seat => awards[seat] > limits[seat])
+  }
+}
