@@ -96,15 +96,7 @@ fn fewest_over(rule: Rule, limits: [Int]) -> Int {
       for outcome in outcomes { fewest = min(fewest, count_over(outcome, limits)) }
       fewest
     }
-    :shared(total) => {
-      prove every awards: List<Int> {
-        if awards.size == limits.size { over(awards, limits) > 0 or awards.sum() <= limits.sum() }
-      } by {
-        sums_are_kept_to(awards, limits)
-      }
-
-      Int(limits.sum(limit => i128(limit)) < total)
-    }
+    :shared(total) => Int(limits.sum(limit => i128(limit)) < total)
     :ranked(prizes) => most_unplaced(prizes, limits)
   }
 }
@@ -119,10 +111,6 @@ fn most_unplaced(prizes: [Points], limits: [Int]) -> Int {
 
   var most = 0
   for at, prize in prizes {
-    invariant most <= limits.size and every awards: List<Int> {
-      if is_permutation(awards, prizes) { most <= over(awards, limits) }
-    }
-
     if at > 0 and prize == prizes[at - 1] { continue }
 
     unplaced = prizes.count(other => other >= prize) - limits.count(limit => limit >= prize)

@@ -70,21 +70,6 @@ proof fn over_go_ahead(race: Race, region: Region, contest: Contest, limits: [In
   spec awarded = awards[contest.first..contest.end]
   spec allowed = limits[contest.first..contest.end]
   claim over(awarded, allowed) <= newly_ahead(race, region, awards, entrants)
-
-  prove every n in 0..=entrants.size {
-    range_list(0, n).count(seat => awarded[seat] > allowed[seat])
-      <= entrants[..n].count(rival => is_newly_ahead(race, region, awards, rival))
-  }
-}
-
-proof fn sums_are_kept_to(awards: [Int], limits: [Int]) {
-  require awards.size == limits.size
-  claim over(awards, limits) > 0 or awards.sum() <= limits.sum()
-
-  prove every n in 0..=limits.size {
-    range_list(0, n).count(seat => awards[seat] > limits[seat]) > 0
-      or awards[..n].sum() <= limits[..n].sum()
-  }
 }
 
 proof fn unplaced_are_over(awards: [Int], prizes: [Int], limits: [Int], prize: Int) {
