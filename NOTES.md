@@ -7,6 +7,15 @@
 - **Can a question stay open when the flow calculation applies?** Yes, in the middle of the table.
   One flow settles who can come first, or last. Any other position also means choosing which rivals
   to let past, which is NP-hard, so those choices are searched and count against the budget.
+- **How much should the default budget settle, and in what time?** The spec only asks that what's left
+  is marked as open. The budget counts steps, so it limits neither time nor memory. These stay open:
+  - 200 chess players with two rounds left: 23 of 400 extremes, after 15 s.
+  - 24 drivers with three races left for 5, 3 and 1 points: about 3 of 48, at times even last place.
+  - 150 golfers with two tournaments left: a name can take 20 s, and stay open by 11 places.
+  - Two partners a point apart, who get the same points in each of 20 matches. The search doesn't see
+    that the gap can't change.
+
+  A limit on time would make answers differ from run to run. Settling more takes new arguments.
 - **How large may a league be?** The spec gives no limit. To rule out overflow, points are kept within
   a billion of zero, and a league to ten million contestants and ten million entries in contests.
 

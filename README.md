@@ -71,20 +71,26 @@ Both calls take a `budget`, which is the search steps for each extreme, and 10,0
 When every contest shares out a fixed total freely (`:shared`, or games scored 1-0 or 2-1-0), one
 flow calculation settles whether a contestant can come first, and one whether they can come last.
 Other positions also take a search, over which rivals to let past. Any other scoring takes a search
-over results, which the flow prunes.
+over results, which the flow prunes. A last round of games, or a last race, takes only a few steps
+for any position.
 
 These are average times for a whole table on the default budget, from bench/main.stet:
 
 | Competition | Rounds left | Time | Extremes left open |
 |-|-|-|-|
-| Football, 20 teams | 10 | 90 ms | 4 of 800 |
+| Football, 20 teams | 10 | 80 ms | 4 of 800 |
 | Baseball, 30 teams | 38 | 10 ms | 0 of 1,200 |
-| Motor racing, 20 drivers | 5 | 75 ms | 2 of 800 |
-| Song contest, 26 entries | 10 | 60 ms | 0 of 1,040 |
+| Motor racing, 20 drivers | 5 | 60 ms | 2 of 800 |
+| Song contest, 26 entries | 10 | 25 ms | 0 of 1,040 |
 | Quiz, 60 teams | 10 | 3 ms | 0 of 2,400 |
 
-Time grows quickly with the field: a quiz of 2,000 takes about two minutes, or 55 ms for one name.
-Several ranked contests with many different large prizes are the hardest case.
+Each contestant has their own search and examples, so a whole table's time grows with the square of
+the field, and so does its memory if everyone still has to play. A quiz of 2,000 with 10 rounds left
+takes 8 seconds and 1.1 GB, or 5 ms for one name. In a large field, ask by name.
+
+Two or three rounds from the end is the hardest time. Expect some positions to stay open there, even
+in a field of 24 if the contests are ranked. A field of 200 can take many seconds, or that long for
+each name if there are many different prizes.
 
 ## What's proved
 For every league and budget:
@@ -109,6 +115,8 @@ The proofs would allow a search that spent its budget and settled nothing. So th
 - That enough budget settles every question. Small leagues are compared with two models, one for
   points of one digit and one for points up to the limit.
 - That one flow settles first and last place when totals are shared freely.
+- That a last round of games, or a last race, is settled in a few steps.
+- That a step, and a final table, stay cheap in a field of 300,000 (test/large_fields.stet).
 - That the benchmark's seasons leave no more open than the table above says (test/seasons.stet).
 - Which `Problem` a refusal gives, and the wording of its message and of the labels that the package
   makes up.
