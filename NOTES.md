@@ -10,7 +10,7 @@
 - **How much should the default budget settle, and in what time?** The spec only asks that what's left
   is marked as open. The budget counts steps, so it limits neither time nor memory. These stay open:
   - 200 chess players with two rounds left: 23 of 400 extremes, after 15 s.
-  - 24 drivers with three races left for 5, 3 and 1 points: about 3 of 48, at times even last place.
+  - 24 drivers with three races left for 5, 3 and 1 points: about 3 of 48.
   - 150 golfers with two tournaments left: a name can take 20 s, and stay open by 11 places.
   - Two partners a point apart, who get the same points in each of 20 matches. The search doesn't see
     that the gap can't change.

@@ -88,9 +88,9 @@ Each contestant has their own search and examples, so a whole table's time grows
 the field, and so does its memory if everyone still has to play. A quiz of 2,000 with 10 rounds left
 takes 8 seconds and 1.1 GB, or 5 ms for one name. In a large field, ask by name.
 
-Two or three rounds from the end is the hardest time. Expect some positions to stay open there, even
-in a field of 24 if the contests are ranked. A field of 200 can take many seconds, or that long for
-each name if there are many different prizes.
+The hardest cases are a large field with a few rounds left, and several ranked contests. Expect some
+positions to stay open there. A field of 200 can take many seconds, or that long for each name if
+there are many different prizes.
 
 ## What's proved
 For every league and budget:
