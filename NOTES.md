@@ -1,23 +1,8 @@
 # Notes
 
 ## Open questions about the spec
-- **Which rules for ties?** The spec names none. There are four: share the better position, share
-  the worse one, a fixed order, and "undecided". Goal difference, head-to-head records and play-offs
-  aren't modelled. "Undecided" stands in for them, since its verdicts hold however a tie is broken.
-- **Can a question stay open when the flow calculation applies?** Yes, in the middle of the table.
-  One flow settles who can come first, or last. Any other position also means choosing which rivals
-  to let past, which is NP-hard, so those choices are searched and count against the budget.
-- **How much should the default budget settle, and in what time?** The spec only asks that what's left
-  is marked as open. The budget counts steps, so it limits neither time nor memory. These stay open:
-  - 200 chess players with two rounds left: 23 of 400 extremes, after 15 s.
-  - 24 drivers with three races left for 5, 3 and 1 points: about 3 of 48.
-  - 150 golfers with two tournaments left: a name can take 20 s, and stay open by 11 places.
-  - Two partners a point apart, who get the same points in each of 20 matches. The search doesn't see
-    that the gap can't change.
-
-  A limit on time would make answers differ from run to run. Settling more takes new arguments.
-- **How large may a league be?** The spec gives no limit. To rule out overflow, points are kept within
-  a billion of zero, and a league to ten million contestants and ten million entries in contests.
+- **Whose budget does Enough use?** Enough can't be known without Risk, so the steps that find Risk
+  count for both, and Enough goes on with what Risk left. So Enough is open whenever Risk is.
 
 ## Rules that must always hold
 1. A position that I'm told I can reach comes with a result for every remaining contest. Each is a
@@ -30,16 +15,28 @@
    calculation, without trying results one by one.
 7. The search takes no more steps than my budget, and leaves a question open only once it's spent.
 8. A league that was accepted never makes a call panic, overflow or run forever.
+9. If I'm told that a haul is enough, I can really get it, and no results that give me that much or
+   more leave me outside the top.
+10. No results get me in with less than Least, or leave me out with more than Risk. Each example
+    really gives its haul and its side of the cut.
+11. I can always tell a figure that doesn't exist from one that's still open.
+12. When every contest shares out a fixed total freely, the figures for first place are settled
+    without trying results or hauls one by one.
 
 ## Other rules
 - Nothing is said about the positions between the best and the worst. Some may be impossible.
 - Contests are independent. A knockout, where one result decides who plays next, has to be given as
   one contest that lists its outcomes.
-- With undecided ties, a best example gives its contestant every tie and a worst example gives them
-  none. Other ties go in the order of the standings.
-- A budget of 0 still gives examples, but rules nothing out. First and last place are asked about
-  before any other.
+- With undecided ties, an example for a best position or for Least gives its contestant every tie,
+  and one for a worst position or for Risk gives them none. Other ties go in the order of the
+  standings.
+- A budget of 0 still gives examples of positions, but rules none out. First and last place are asked
+  about before any other.
+- A mid-table position may stay open even where a flow applies, and so may a haul for any top but 1.
 - Names have to match exactly. Contests may share a name, and contestants may not.
 - If two outcomes of a contest give the same points, an example names the first.
 - A ranked contest with more prizes than entrants doesn't award the extra ones.
-- Everyone is out of the top 0, and everyone has clinched a top that's as large as the field.
+- Whatever the budget, everyone is out of a top of 0 or less, and everyone has clinched a top that's
+  as large as the field.
+- A haul between Least and Risk may be impossible, or may be sure of the place, or may never get it.
+- An open Enough that has a haul already shows that the place is in their own hands.
