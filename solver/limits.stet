@@ -14,6 +14,10 @@ pub type Width = Int where -2 * max_points <= it <= 2 * max_points
 // A standing, perhaps with an extra point for winning a tie.
 pub type Start = Int where -max_points <= it <= max_points + 1
 
+// The points that a contestant gains from all of the contests.
+pub const max_haul = max_seats * max_points
+pub type Haul = Int where -max_haul <= it <= max_haul
+
 // A start and any of the awards.
 pub const max_total = (max_seats + 1) * max_points + 1
 pub type Total = Int where -max_total <= it <= max_total

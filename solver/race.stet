@@ -26,6 +26,9 @@ pub spec fn Race.total(self, awards: [Int], contestant: Int) -> Int {
   (@start.get(contestant) else 0) + gained(@schedule.owners, awards, contestant)
 }
 
+// The points that `who` gains.
+pub spec fn Race.haul(self, awards: [Int]) -> Int { gained(@schedule.owners, awards, @who) }
+
 pub spec fn Race.is_ahead(self, awards: [Int], rival: Int) -> Bool {
   @total(awards, rival) > @total(awards, @who)
 }

@@ -1,0 +1,196 @@
+// Which hauls the contestant's own contests can add up to.
+//
+// That's a subset sum, so there may be too many to list. They're kept as runs, and the narrowest
+// gaps are filled in when there are too many of those. So a haul that's ruled out here is
+// impossible, but one that isn't may be too.
+
+import ./limits { Haul, Width, max_haul, max_points, max_seats }
+import ./race { Race }
+import ./schedule { Rule, gained, seats_before }
+import ./spans { Span, all_fit, covers }
+
+// The hauls from `low` to `high`, inclusive.
+pub data Run { low: Haul, high: Haul }
+
+pub fn Run.has(self, haul: Int) -> Bool { @low <= haul <= @high }
+
+pub spec fn is_in(runs: [Run], haul: Int) -> Bool {
+  any run in runs { run.low <= haul <= run.high }
+}
+
+// The runs are no further from zero than so many awards can go.
+pub spec fn are_from(runs: [Run], seats: Int) -> Bool {
+  every run in runs {
+    run.low.abs() <= seats * max_points and run.high.abs() <= seats * max_points
+  }
+}
+
+// A seat of `who`, the number of its contest, and what it may be awarded.
+pub data Entry { seat: Size, contest: Size, options: List<Run> }
+
+pub spec fn Entry.is_for(self, race: Race) -> Bool {
+  @contest < race.schedule.contests.size
+    and race.schedule.contests[@contest].first <= @seat < race.schedule.contests[@contest].end
+    and are_from(@options, 1)
+}
+
+// Each entry's award is one of its options.
+spec fn are_met(entries: [Entry], awards: [Int]) -> Bool {
+  every entry in entries {
+    entry.seat < awards.size and is_in(entry.options, awards[entry.seat])
+  }
+}
+
+spec fn won_in(entries: [Entry], awards: [Int]) -> Int {
+  entries.sum(entry => awards.get(entry.seat) else 0)
+}
+
+pub fn entries_of(race: Race, spans: [Span]) -> List<Entry> {
+  proved require spans.size == race.schedule.owners.size
+  claim result.size <= max_seats and every entry in result { entry.is_for(race) }
+  claim every awards: List<Int> {
+    if race.schedule.allows(awards) and covers(spans, awards) {
+      are_met(result, awards) and won_in(result, awards) == race.haul(awards)
+    }
+  }
+
+  var entries = List<Entry>()
+  for at, contest in race.schedule.contests {
+    for seat in contest.first..contest.end {
+      if race.schedule.owners[seat] != race.who { continue }
+
+      options = options_of(contest.rule, spans[contest.first..contest.end], seat - contest.first)
+      entries.push(Entry { seat, contest: at, options })
+    }
+  }
+
+  entries
+}
+
+fn options_of(rule: Rule, spans: [Span], seat: Size) -> List<Run> {
+  proved require rule.suits(spans.size) and seat < spans.size
+  claim are_from(result, 1)
+  claim every awards: List<Int> {
+    if rule.allows(awards) and covers(spans, awards) { is_in(result, awards[seat]) }
+  }
+
+  span = spans[seat]
+  var options = List<Run>()
+  match rule {
+    :listed(outcomes) => for outcome in outcomes {
+      if all_fit(spans, outcome) {
+        options.push(Run { low: outcome[seat], high: outcome[seat] })
+      }
+    }
+    :shared(_) => options.push(Run { low: span.low, high: span.high })
+    :ranked(prizes) => for prize in prizes {
+      if span.has(prize) { options.push(Run { low: prize, high: prize }) }
+    }
+  }
+
+  joined(options.sorted_by(option => option.low), gap: 1)
+}
+
+// Every possible haul is in one of the runs, and a whole number of units away from `base`.
+pub data Hauls { runs: List<Run>, base: Haul, unit: Width } where unit >= 1
+
+pub spec fn Hauls.has(self, haul: Int) -> Bool {
+  is_in(@runs, haul) and (haul - @base) % @unit == 0
+}
+
+pub fn Hauls.of(race: Race, spans: [Span]) -> Hauls {
+  proved require spans.size == race.schedule.owners.size
+  claim every awards: List<Int> {
+    if race.schedule.allows(awards) and covers(spans, awards) { result.has(race.haul(awards)) }
+  }
+
+  entries = entries_of(race, spans)
+  unit = common_unit(entries)
+  var runs: List<Run> = [Run { low: 0, high: 0 }], base = 0
+  for entry in entries {
+    runs = sums(runs, entry.options, unit)
+    base += entry.options.first()?.low else 0
+  }
+
+  Hauls { runs, base, unit }
+}
+
+// The shortest run with all of the hauls that are in this one, or none if there aren't any.
+pub fn Hauls.within(self, window: Run) -> Run? {
+  claim if result is some(run) { window.low <= run.low <= run.high <= window.high }
+  claim every haul: Int {
+    if @has(haul) and window.low <= haul <= window.high {
+      result is some(run) and run.low <= haul <= run.high
+    }
+  }
+
+  from = window.low + (@base - window.low).floor_mod(@unit)
+  to = window.high - (window.high - @base).floor_mod(@unit)
+  var low = Int.max_value(), high = Int.min_value()
+  for run in @runs {
+    if max(run.low, from) <= min(run.high, to) {
+      low = min(low, max(run.low, from))
+      high = max(high, min(run.high, to))
+    }
+  }
+
+  if low <= high { Run { low, high } } else { none }
+}
+
+// Any two options of an entry are a whole number of these apart, like the 2 points for a win.
+pub fn common_unit(entries: [Entry]) -> Width {
+  proved require every entry in entries { are_from(entry.options, 1) }
+  claim result >= 1
+
+  var unit: Width = 0
+  for entry in entries {
+    for option in entry.options {
+      unit = unit.gcd(if option.low < option.high { 1 } else { option.low - entry.options[0].low })
+    }
+  }
+
+  max(unit, 1)
+}
+
+// What one more entry can make of these hauls. There's no haul in a gap of one unit.
+pub fn sums(runs: [Run], options: [Run], unit: Int) -> List<Run> {
+  proved require are_from(runs, max_seats - 1) and are_from(options, 1)
+
+  var all = List<Run>()
+  for option in thinned(options, unit) {
+    for run in runs {
+      all.push(Run { low: run.low + option.low, high: run.high + option.high })
+    }
+  }
+
+  thinned(all, unit)
+}
+
+// This limits the work for each entry. A gap that's filled in is left for the search to find.
+const max_runs = 128
+
+fn thinned(runs: [Run], unit: Int) -> List<Run> {
+  apart = joined(runs.sorted_by(run => run.low), gap: unit)
+  if apart.size <= max_runs { return apart }
+
+  gaps = List.filled_by(apart.size - 1, at => apart[at + 1].low - apart[at].high).sorted()
+  joined(apart, gap: gaps[apart.size - 1 - max_runs])
+}
+
+// Joins each run to the one before it, unless they're more than `gap` apart.
+fn joined(runs: [Run], gap: Int) -> List<Run> {
+  claim every haul: Int {
+    if is_in(runs, haul) { is_in(result, haul) }
+  }
+
+  var kept = List<Run>()
+  for run in runs {
+    if kept.last() is some(last) and run.low - last.high <= gap {
+      kept[kept.size - 1] = Run { low: min(last.low, run.low), high: max(last.high, run.high) }
+    } else {
+      kept.push(run)
+    }
+  }
+
+  kept
+}
