@@ -77,10 +77,13 @@ pub fn pour(race: Race, region: Region, scale: Scale) -> Flow {
   limits = holds(race, region, scale)
 
   // Everyone's room is measured against the most that `who` can get, so `who` has to go first.
-  _ = pools.fill(race.who, pools.left, price: 0)
+  own_room = max(limits[race.who].if_behind - floors[race.who], 0)
+  _ = pools.fill(race.who, if region.window is none { pools.left } else { own_room }, price: 0)
   var extras = List<(Size, Extra)>()
   for rival, limit in limits {
     invariant every entry in extras { entry.0 < race.start.size }
+
+    if rival == race.who { continue }
 
     most = if region.sides[rival] is :ahead { limit.if_ahead } else { limit.if_behind }
     _ = pools.fill(rival, max(most - floors[rival], 0), price: 0)
@@ -189,7 +192,8 @@ fn connect(
   }
 }
 
-// The real results that are nearest to the flow, among those that give `who` all that they can get.
+// The real results that are nearest to the flow. Unless a window limits the haul of `who`, they're
+// chosen among those that give `who` all that they can get.
 pub fn Flow.rounded(self, race: Race, region: Region) -> List<Points> {
   proved require @is_for(race) and region.is_for(race)
   claim result.size == race.schedule.owners.size
@@ -200,7 +204,8 @@ pub fn Flow.rounded(self, race: Race, region: Region) -> List<Points> {
 
     amounts = @amounts[contest.first..contest.end]
     spans = region.spans[contest.first..contest.end]
-    own_seat = race.schedule.owners[contest.first..contest.end].find(race.who)
+    entrants = race.schedule.owners[contest.first..contest.end]
+    own_seat = if region.window is none { entrants.find(race.who) } else { none }
     match contest.rule {
       :shared(_) => awards.extend(amounts)
       :ranked(prizes) => awards.append(in_order_of(amounts, prizes, own_seat))

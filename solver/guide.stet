@@ -7,6 +7,7 @@ import ./race { Race }
 import ./region { Choice, Region }
 import ./repair { repaired }
 import ./schedule { seats_before }
+import ./steer { steered }
 
 // A repair is kept short, since every step starts a new one from a different ending.
 const repair_tries = 100
@@ -20,7 +21,10 @@ pub fn advise(race: Race, quota: Int, region: Region, flows: [Flow], edit rng: R
   proved require flows.size > 0 and quota >= 0
   claim result.split.is_among(region.spans.size, region.sides.size)
 
-  awards = flows[0].rounded(race, region)
+  var awards = flows[0].rounded(race, region)
+
+  // The flow measured everyone's room against the top of the window.
+  if region.window is some(window) { awards = steered(race, region.spans, awards, window.high) }
   split = choose_split(race, region, flows, awards)
   Advice { awards: repaired(race, quota, awards, repair_tries, edit rng), split }
 }

@@ -14,6 +14,11 @@ pub data Run { low: Haul, high: Haul }
 
 pub fn Run.has(self, haul: Int) -> Bool { @low <= haul <= @high }
 
+// With no window, any haul will do.
+pub spec fn fits(window: Run?, haul: Int) -> Bool {
+  if window is some(run) { run.low <= haul <= run.high }
+}
+
 pub spec fn is_in(runs: [Run], haul: Int) -> Bool {
   any run in runs { run.low <= haul <= run.high }
 }

@@ -42,7 +42,7 @@ pub fn holds(race: Race, region: Region, scale: Scale) -> List<Hold> {
   proved require region.is_for(race)
   claim result.size == race.start.size
   claim every awards: List<Int> {
-    if covers(region.spans, awards) {
+    if region.has(race, awards) {
       every rival in 0..result.size { is_held(result[rival], race, scale, awards, rival) }
     }
   }
@@ -52,7 +52,7 @@ pub fn holds(race: Race, region: Region, scale: Scale) -> List<Hold> {
   most = race.schedule.totals(List.filled(race.start.size, 0), highs)
   prove every awards: List<Int> {
     every rival in 0..most.size {
-      if covers(region.spans, awards) {
+      if region.has(race, awards) {
         scaled_gain(race, scale, awards, rival) <= most[rival]
           and (race.is_ahead(awards, rival)
             or scaled_gain(race, scale, awards, rival)

@@ -2,7 +2,7 @@
 
 part proofs/race
 
-import ./limits { Points, Start, Total, max_contestants, max_points }
+import ./limits { Haul, Points, Start, Total, max_contestants, max_points }
 import ./schedule { Schedule, can_flip, flipped, gained }
 
 // A rival is *ahead* if they finish with more points than `who`, and otherwise they're *behind*.
@@ -48,6 +48,20 @@ pub fn Race.totals(self, awards: [Points]) -> List<Total> {
   claim every contestant in 0..@start.size { result[contestant] == @total(awards, contestant) }
 
   @schedule.totals(@start, awards)
+}
+
+pub fn Race.haul_in(self, awards: [Points]) -> Haul {
+  proved require awards.size == @schedule.owners.size
+  claim result == @haul(awards)
+
+  var haul = 0
+  for seat, award in awards {
+    invariant haul.abs() <= seat * max_points
+
+    if @schedule.owners[seat] == @who { haul += award }
+  }
+
+  haul
 }
 
 pub fn Race.count_ahead(self, awards: [Points]) -> Int {

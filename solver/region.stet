@@ -2,6 +2,7 @@
 
 part proofs/region
 
+import ./hauls { Hauls, Run, fits }
 import ./limits { Gap, Points, Total, max_points }
 import ./race { Race }
 import ./schedule { gained, seats_before }
@@ -9,15 +10,16 @@ import ./spans { Span, covers, tighten, widest }
 
 pub type Side = ahead | behind | either
 
-// The endings in which each seat's award is in its span, and each contestant is on their side.
-pub data Region { spans: List<Span>, sides: List<Side> }
+// The endings in which each seat's award is in its span, each contestant is on their side, and the
+// haul of `who` is in the window, if there is one.
+pub data Region { spans: List<Span>, sides: List<Side>, window: Run? }
 
 pub spec fn Region.is_for(self, race: Race) -> Bool {
   @spans.size == race.schedule.owners.size and @sides.size == race.start.size
 }
 
 pub spec fn Region.has(self, race: Race, awards: [Int]) -> Bool {
-  covers(@spans, awards) and are_right(@sides, race, awards)
+  covers(@spans, awards) and are_right(@sides, race, awards) and fits(@window, race.haul(awards))
 }
 
 spec fn are_right(sides: [Side], race: Race, awards: [Int]) -> Bool {
@@ -67,11 +69,11 @@ pub fn Choice.opposite(self) -> Choice {
   }
 }
 
-// The region that has every ending.
-pub fn Region.whole(race: Race) -> Region {
-  claim result.is_for(race)
+// The region that has every ending whose haul fits the window.
+pub fn Region.whole(race: Race, window: Run? = none) -> Region {
+  claim result.is_for(race) and result.window == window
   claim every awards: List<Int> {
-    if race.schedule.allows(awards) { result.has(race, awards) }
+    if race.schedule.allows(awards) and fits(window, race.haul(awards)) { result.has(race, awards) }
   }
 
   var spans = List<Span>(), sides = List.filled(race.start.size, Side.either)
@@ -87,12 +89,13 @@ pub fn Region.whole(race: Race) -> Region {
   }
 
   sides[race.who] = :behind
-  Region { spans, sides }
+  Region { spans, sides, window }
 }
 
 pub fn Region.choose(edit self, choice: Choice) {
   proved require choice.is_among(@spans.size, @sides.size)
   claim @spans.size == old @spans.size and @sides.size == old @sides.size
+  claim @window == old @window
   claim every race: Race {
     every awards: List<Int> {
       if (old self).has(race, awards) and choice.is_met(race, awards) { @has(race, awards) }
@@ -111,7 +114,7 @@ pub fn Region.choose(edit self, choice: Choice) {
 pub fn Region.ceiling(self, race: Race) -> Total {
   proved require @is_for(race)
   claim every awards: List<Int> {
-    if covers(@spans, awards) { race.total(awards, race.who) <= result }
+    if @has(race, awards) { race.total(awards, race.who) <= result }
   }
 
   highs: List<Points> = @spans.map(span => span.high)
@@ -122,7 +125,8 @@ pub fn Region.ceiling(self, race: Race) -> Total {
     gain_grows(race.schedule.owners, awards, highs, race.who)
   }
 
-  totals[race.who]
+  window = @window else return totals[race.who]
+  min(totals[race.who], race.start[race.who] + window.high)
 }
 
 pub fn Region.ahead_count(self) -> Int { @sides.count(side => side is :ahead) }
@@ -133,14 +137,14 @@ pub fn Region.rooms(self, race: Race) -> List<Gap> {
   proved require @is_for(race)
   claim result.size == race.start.size
   claim every awards: List<Int> {
-    if covers(@spans, awards) { keeps_to(result, @spans, race, awards) }
+    if @has(race, awards) { keeps_to(result, @spans, race, awards) }
   }
 
   ceiling = @ceiling(race)
   lows: List<Points> = @spans.map(span => span.low)
   rooms: List<Gap> = race.totals(lows).map(floor => ceiling - floor)
   prove every awards: List<Int> {
-    if covers(@spans, awards) { keeps_to(rooms, @spans, race, awards) }
+    if @has(race, awards) { keeps_to(rooms, @spans, race, awards) }
   } by {
     rooms_are_kept_to(rooms, @spans, lows, ceiling, race, awards)
   }
@@ -163,7 +167,7 @@ pub fn Region.narrow(edit self, race: Race, quota: Int) -> Bool {
   }
 
   for round in 1..=max_rounds {
-    if not @follow_rules(race) { return false }
+    if not @follow_rules(race) or not @fit_window(race) { return false }
     rooms = @rooms(race)
     if not @place_rivals(rooms, quota) { return false }
     if round == max_rounds or not @hold_back(race, rooms) { break }
@@ -174,7 +178,7 @@ pub fn Region.narrow(edit self, race: Race, quota: Int) -> Bool {
 
 fn Region.follow_rules(edit self, race: Race) -> Bool {
   proved require @is_for(race)
-  claim @sides == old @sides and @is_for(race)
+  claim @sides == old @sides and @window == old @window and @is_for(race)
   claim every awards: List<Int> {
     if race.schedule.allows(awards) and covers(old @spans, awards) {
       result and covers(@spans, awards)
@@ -192,6 +196,21 @@ fn Region.follow_rules(edit self, race: Race) -> Bool {
   true
 }
 
+// Moves each end of the window in to a haul that the spans can still give.
+fn Region.fit_window(edit self, race: Race) -> Bool {
+  proved require @is_for(race)
+  claim @spans == old @spans and @sides == old @sides
+  claim every awards: List<Int> {
+    if race.schedule.allows(awards) and (old self).has(race, awards) {
+      result and @has(race, awards)
+    }
+  }
+
+  window = @window else return true
+  @window = Hauls.of(race, @spans).within(window) else return false
+  true
+}
+
 spec fn Region.has_room_behind(self, rooms: [Int]) -> Bool {
   rooms.size == @sides.size and every rival, room in rooms { room >= 0 or @sides[rival] is :ahead }
 }
@@ -199,7 +218,7 @@ spec fn Region.has_room_behind(self, rooms: [Int]) -> Bool {
 // A rival with no room is ahead. Once the quota is used up, everyone else has to be behind.
 fn Region.place_rivals(edit self, rooms: [Int], quota: Int) -> Bool {
   proved require rooms.size == @sides.size
-  claim @spans == old @spans and @sides.size == rooms.size
+  claim @spans == old @spans and @window == old @window and @sides.size == rooms.size
   claim if result { @ahead_count() <= quota and @has_room_behind(rooms) }
   claim every race: Race {
     every awards: List<Int> {

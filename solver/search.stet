@@ -1,4 +1,5 @@
-// A depth-first search for an ending that leaves no more than a quota of rivals ahead.
+// A depth-first search for an ending that leaves no more than a quota of rivals ahead. If it's
+// given a window, the ending also has to give `who` a haul in that.
 //
 // The flows and the guide do the clever work, and nothing that they say is taken on trust. Bad
 // advice can waste steps, but can't make the answer wrong.
@@ -7,6 +8,7 @@ import random { Rng }
 import ./forced { forces_too_many_ahead }
 import ./flow { Flow, pour, useful_scales }
 import ./guide { advise }
+import ./hauls { Run, fits }
 import ./limits { Points }
 import ./overload { Scale, is_overloaded }
 import ./race { Race }
@@ -39,23 +41,27 @@ type Visit = found(List<Points>) | dead_end | split(Choice)
 // What a budget counts, in a claim: each region that the call has visited is one step.
 pub spec fn steps_taken() -> Int { visit.calls.size }
 
-pub fn search(race: Race, quota: Int, edit steps: Int) -> Answer {
+pub spec fn is_sought(race: Race, quota: Int, window: Run?, awards: [Int]) -> Bool {
+  race.is_solved_by(awards, quota) and fits(window, race.haul(awards))
+}
+
+pub fn search(race: Race, quota: Int, edit steps: Int, window: Run? = none) -> Answer {
   proved require 0 <= quota <= race.start.size
-  claim if result is :found(awards) { race.is_solved_by(awards, quota) }
+  claim if result is :found(awards) { is_sought(race, quota, window, awards) }
   claim every awards: List<Int> {
-    if race.is_solved_by(awards, quota) { result is not :impossible }
+    if is_sought(race, quota, window, awards) { result is not :impossible }
   }
 
   claim steps == old steps - steps_taken()
   claim if old steps > 0 { 0 <= steps < old steps }
   claim if result is :out_of_steps { steps <= 0 }
 
-  whole = Region.whole(race)
+  whole = Region.whole(race, window)
   scales = useful_scales(race.schedule)
   var path = List<Turn>(), rng = random.new(steps)
   while steps > 0 {
     invariant every awards: List<Int> {
-      if race.is_solved_by(awards, quota) { not is_passed(path, race, awards) }
+      if is_sought(race, quota, window, awards) { not is_passed(path, race, awards) }
     }
 
     steps -= 1
@@ -73,6 +79,7 @@ pub fn search(race: Race, quota: Int, edit steps: Int) -> Answer {
 fn follow(whole: Region, path: [Turn]) -> Region {
   proved require is_within(path, whole)
   claim result.spans.size == whole.spans.size and result.sides.size == whole.sides.size
+  claim result.window == whole.window
   claim every race: Race {
     every awards: List<Int> {
       if whole.has(race, awards) and is_on(path, race, awards) { result.has(race, awards) }
@@ -88,20 +95,21 @@ fn follow(whole: Region, path: [Turn]) -> Region {
 fn visit(race: Race, quota: Int, take region: Region, scales: [Scale], edit rng: Rng) -> Visit {
   proved require 0 <= quota <= race.start.size and region.is_for(race) and scales.size > 0
   claim if result is :split(choice) { choice.is_among(race.schedule.owners.size, race.start.size) }
-  claim if result is :found(awards) { race.is_solved_by(awards, quota) }
+  claim if result is :found(awards) { is_sought(race, quota, (old region).window, awards) }
   claim every awards: List<Int> {
     if race.is_solved_by(awards, quota) and (old region).has(race, awards) {
       result is not :dead_end
     }
   }
 
+  window = region.window
   if not region.narrow(race, quota) { return :dead_end }
   if forces_too_many_ahead(race, quota, region) { return :dead_end }
 
   if region.spans.all(span => span.is_fixed()) {
     only = region.spans.map(span => span.low)
 
-    return if solves(race, quota, only) { :found(only) } else { :dead_end }
+    return if solves(race, quota, window, only) { :found(only) } else { :dead_end }
   }
 
   var flows = List<Flow>()
@@ -115,13 +123,19 @@ fn visit(race: Race, quota: Int, take region: Region, scales: [Scale], edit rng:
   }
 
   advice = advise(race, quota, region, flows, edit rng)
-  if solves(race, quota, advice.awards) { :found(advice.awards) } else { :split(advice.split) }
+  if solves(race, quota, window, advice.awards) {
+    :found(advice.awards)
+  } else {
+    :split(advice.split)
+  }
 }
 
-fn solves(race: Race, quota: Int, awards: [Points]) -> Bool {
-  claim result == race.is_solved_by(awards, quota)
+pub fn solves(race: Race, quota: Int, window: Run?, awards: [Points]) -> Bool {
+  claim result == is_sought(race, quota, window, awards)
 
-  race.schedule.accepts(awards) and race.count_ahead(awards) <= quota
+  race.schedule.accepts(awards)
+    and race.count_ahead(awards) <= quota
+    and if window is some(run) { run.has(race.haul_in(awards)) } else { true }
 }
 
 // Takes the other half of the latest split that has one left. Returns false if none has.
