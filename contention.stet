@@ -1,4 +1,5 @@
-// Who can still win? Finds the best and worst final position that's still open to each contestant.
+// Who can still win? Finds the best and worst final position that's still open to each contestant,
+// and how many points they need.
 
 pub module
 
@@ -6,13 +7,14 @@ pub module
 must not panic
 must terminate
 
-part parts/contests, parts/problems, parts/examples, parts/prospects, parts/lemmas
+part parts/contests, parts/problems, parts/examples, parts/prospects, parts/needs, parts/lemmas
 
 import ./solver/extremes { Finding, fewest_ahead, most_ahead }
-import ./solver/limits { Points, Start, Total }
+import ./solver/limits { Points, Start, Total, max_haul }
 import ./solver/race { Race }
 import ./solver/schedule { Rule, Schedule, are_distinct, gained }
 import ./solver/search { steps_taken }
+import ./solver/thresholds { Threshold, highest_haul, lowest_haul }
 
 // A contestant, and the points that they have now.
 pub data Standing { name: Text, points: Int }
@@ -85,7 +87,8 @@ pub fn League.new(standings: [Standing], remaining: [Contest], ties: Ties) -> Le
 }
 
 // A budget is the number of search steps for each contestant's best position, and the same again
-// for their worst. It counts work and not time, so the same question always gets the same answer.
+// for their worst, or for each figure of what they need. It counts work and not time, so the same
+// question always gets the same answer.
 pub const default_budget = 10_000
 
 // What's still possible for each contestant, in the order of the standings.
@@ -122,4 +125,39 @@ pub fn League.prospect(self, name: Str, budget: Size = default_budget) -> Prospe
 
   who = try @standings.find_where(standing => standing.name == name)
   Prospect.find(Frozen.of(self), who, budget)
+}
+
+// What each contestant needs to finish in the top so many places, in the order of the standings.
+pub fn League.needs(self, top: Int, budget: Size = default_budget) -> List<Need> {
+  claim result.size == @standings.size
+  claim every who, need in result {
+    identical(need.league.value, self) and need.who == who and need.top == top
+  }
+
+  claim steps_taken() <= 2 * budget * @standings.size
+  claim steps_taken() >= budget * result.sum(need => need.open_count())
+
+  league = Frozen.of(self)
+  var needs = List<Need>()
+  for who in 0..@standings.size {
+    invariant steps_taken() <= 2 * budget * who
+
+    needs.push(Need.find(league, who, top, budget))
+  }
+
+  needs
+}
+
+// What one contestant needs, or none if the name isn't in the standings.
+pub fn League.need(self, name: Str, top: Int, budget: Size = default_budget) -> Need? {
+  claim (result is not none) == @standings.any(standing => standing.name == name)
+  claim if result is some(need) {
+    identical(need.league.value, self) and need.name == name and need.top == top
+  }
+
+  claim steps_taken() <= 2 * budget
+  claim if result is some(need) { steps_taken() >= budget * need.open_count() }
+
+  who = try @standings.find_where(standing => standing.name == name)
+  Need.find(Frozen.of(self), who, top, budget)
 }

@@ -1,7 +1,7 @@
 // Finds the fewest, or the most, rivals who can finish ahead, as closely as a budget allows.
 
 import ./first_ending { first_ending }
-import ./limits { Points, max_contestants }
+import ./limits { Points, Total, max_contestants }
 import ./race { Race }
 import ./schedule { flipped, negated }
 import ./search { search, steps_taken }
@@ -87,18 +87,26 @@ pub fn fewest_ahead(race: Race, budget: Size) -> Finding {
   finding
 }
 
-// First place is always asked about first. After that, this bisects the quotas below all those
-// that were too hard, and then the quotas above them.
+// First place is always asked about first.
 fn Finding.next_quota(self, too_hard: [Int]) -> Int? {
   proved require 0 <= @bound < @reached <= max_contestants
   claim if result is some(quota) { 0 <= quota < @reached } else { not too_hard.is_empty() }
 
   if @bound == 0 and not too_hard.has(0) { return 0 }
 
-  in_gap = too_hard.filter(quota => @bound <= quota < @reached)
-  lowest = in_gap.min() else @reached
-  if @bound < lowest { return (@bound + lowest) / 2 }
+  bisect(@bound, @reached, too_hard)
+}
+
+// Bisects the numbers in `first..end` that are below all those that were too hard, and then the
+// ones above them.
+pub fn bisect(first: Total, end: Total, too_hard: [Int]) -> Int? {
+  proved require first < end
+  claim if result is some(number) { first <= number < end } else { not too_hard.is_empty() }
+
+  in_gap = too_hard.filter(number => first <= number < end)
+  lowest = in_gap.min() else end
+  if first < lowest { return (first + lowest).floor_div(2) }
 
   highest = try in_gap.max()
-  if highest + 1 < @reached { (highest + 1 + @reached) / 2 } else { none }
+  if highest + 1 < end { (highest + 1 + end).floor_div(2) } else { none }
 }

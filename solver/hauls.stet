@@ -4,7 +4,7 @@
 // gaps are filled in when there are too many of those. So a haul that's ruled out here is
 // impossible, but one that isn't may be too.
 
-import ./limits { Haul, Width, max_haul, max_points, max_seats }
+import ./limits { Haul, Total, Width, max_haul, max_points, max_seats }
 import ./race { Race }
 import ./schedule { Rule, gained, seats_before }
 import ./spans { Span, all_fit, covers }
@@ -120,17 +120,15 @@ pub fn Hauls.of(race: Race, spans: [Span]) -> Hauls {
   Hauls { runs, base, unit }
 }
 
-// The shortest run with all of the hauls that are in this one, or none if there aren't any.
-pub fn Hauls.within(self, window: Run) -> Run? {
-  claim if result is some(run) { window.low <= run.low <= run.high <= window.high }
+// The shortest run with all of the hauls from `least` to `most`, or none if there aren't any.
+pub fn Hauls.between(self, least: Total, most: Total) -> Run? {
+  claim if result is some(run) { least <= run.low <= run.high <= most }
   claim every haul: Int {
-    if @has(haul) and window.low <= haul <= window.high {
-      result is some(run) and run.low <= haul <= run.high
-    }
+    if @has(haul) and least <= haul <= most { result is some(run) and run.low <= haul <= run.high }
   }
 
-  from = window.low + (@base - window.low).floor_mod(@unit)
-  to = window.high - (window.high - @base).floor_mod(@unit)
+  from = least + (@base - least).floor_mod(@unit)
+  to = most - (most - @base).floor_mod(@unit)
   var low = Int.max_value(), high = Int.min_value()
   for run in @runs {
     if max(run.low, from) <= min(run.high, to) {

@@ -14,9 +14,7 @@ fn win_or_lose(win: Points) -> Rule { :listed([[win, 0], [0, win]]) }
 
 fn listed_hauls(rules: [Rule]) -> List<Int> {
   hauls = hauls_in(rules)
-  List
-    .filled_by(41, at => at - 20)
-    .filter(haul => { hauls.within(Run { low: haul, high: haul }) is not none })
+  List.filled_by(41, at => at - 20).filter(haul => { hauls.between(haul, haul) is not none })
 }
 
 const football = Rule.listed([[3, 0], [1, 1], [0, 3]])
@@ -30,8 +28,8 @@ test listed_hauls {
 
 test "a thousand wins of 2 can't make an odd haul" {
   hauls = hauls_in(List.filled(1000, win_or_lose(2)))
-  expect hauls.within(Run { low: 777, high: 777 }) is none
-  expect hauls.within(Run { low: 777, high: 5000 }) == Run { low: 778, high: 2000 }
+  expect hauls.between(777, 777) is none
+  expect hauls.between(777, 5000) == Run { low: 778, high: 2000 }
 }
 
 test "no haul is lost when there are too many to list" (wins: u32) {
@@ -39,5 +37,5 @@ test "no haul is lost when there are too many to list" (wins: u32) {
   hauls = hauls_in(prizes.map(prize => win_or_lose(prize)))
   haul = List.filled_by(prizes.size, at => prizes[at] * ((Int(wins) >> at) % 2)).sum()
   expect hauls.runs.size <= max_runs
-  expect hauls.within(Run { low: haul, high: haul }) is not none
+  expect hauls.between(haul, haul) is not none
 }

@@ -207,7 +207,7 @@ fn Region.fit_window(edit self, race: Race) -> Bool {
   }
 
   window = @window else return true
-  @window = Hauls.of(race, @spans).within(window) else return false
+  @window = Hauls.of(race, @spans).between(window.low, window.high) else return false
   true
 }
 

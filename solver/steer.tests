@@ -19,7 +19,7 @@ test "any haul that's possible is reached by real results" (picks: [u8; 4], coun
   expect region.narrow(race, quota: 3)
   hauls = Hauls.of(race, region.spans)
   for haul in -12..=80 {
-    if hauls.within(Run { low: haul, high: haul }) is none { continue }
+    if hauls.between(haul, haul) is none { continue }
 
     awards = steered(race, region.spans, first_ending(race), haul)
     expect race.schedule.accepts(awards) and race.totals(awards)[race.who] == haul

@@ -1,5 +1,5 @@
 // Compares the package with a model that plays out every ending of a small league.
-import contention { Contest, Extreme, League, Outcome, Scoring, Standing, Ties, Verdict, game }
+import contention { Contest, Example, League, Outcome, Row, Scoring, Standing, Ties, Verdict, game }
 import random { Rng }
 
 // Every list of points that a contest can award.
@@ -51,7 +51,7 @@ pub fn all_final_totals(league: League) -> List<List<Int>> {
 }
 
 // The best and worst position that these final points can mean.
-fn places(ties: Ties, totals: [Int], who: Int) -> (Int, Int) {
+pub fn places(ties: Ties, totals: [Int], who: Int) -> (Int, Int) {
   top = 1 + totals.count(total => total > totals[who])
   bottom = totals.count(total => total >= totals[who])
   in_order = top + totals[..who].count(total => total == totals[who])
@@ -63,9 +63,9 @@ fn places(ties: Ties, totals: [Int], who: Int) -> (Int, Int) {
   }
 }
 
-// Adds up an example's outcomes, and expects them to give its table and its position.
-fn replay(league: League, who: Int, extreme: Extreme) {
-  outcomes = extreme.example.outcomes()
+// Adds up an example's outcomes, and expects them to give its table. Returns one contestant's row.
+pub fn replay(league: League, who: Int, example: Example) -> Row {
+  outcomes = example.outcomes()
   expect outcomes.size == league.remaining.size
   var totals = league.standings.map(standing => standing.points)
   for at, contest in league.remaining {
@@ -74,7 +74,7 @@ fn replay(league: League, who: Int, extreme: Extreme) {
     totals = after(league, totals, contest, outcomes[at].points)
   }
 
-  rows = extreme.example.final_table()
+  rows = example.final_table()
   expect rows.size == totals.size and rows.map(row => row.position).is_sorted()
   if league.ties is :undecided {
     expect every at, row in rows { row.position == at + 1 }
@@ -84,8 +84,9 @@ fn replay(league: League, who: Int, extreme: Extreme) {
     row = rows.first_where(line => line.name == standing.name) else panic("everyone has a row")
     (top, bottom) = places(league.ties, totals, number)
     expect row.points == totals[number] and top <= row.position <= bottom
-    if number == who { expect row.position == extreme.reached }
   }
+
+  rows.first_where(line => line.name == league.standings[who].name) else panic("they have a row")
 }
 
 // Each contestant's best and worst position.
@@ -113,8 +114,8 @@ pub fn compare_with(extremes: [(Int, Int)], league: League, budget: Size, must_s
       expect prospect.best.position() == best and prospect.worst.position() == worst
     }
 
-    replay(league, who, prospect.best)
-    replay(league, who, prospect.worst)
+    expect replay(league, who, prospect.best.example).position == prospect.best.reached
+    expect replay(league, who, prospect.worst.example).position == prospect.worst.reached
     for top in 0..=prospects.size + 1 {
       truth: Verdict = if worst <= top {
         :clinched

@@ -1,0 +1,143 @@
+// Finds the smallest haul that keeps few enough rivals ahead, or the largest that lets enough of
+// them past, as closely as a budget allows.
+
+import ./extremes { bisect }
+import ./first_ending { first_ending }
+import ./hauls { Hauls, Run }
+import ./limits { Haul, Points, max_haul }
+import ./race { Race }
+import ./region { Region }
+import ./schedule { flipped, negated }
+import ./search { is_sought, search, solves, steps_taken }
+import ./steer { steered }
+
+pub data Found { awards: List<Points>, haul: Haul }
+
+// The most extreme ending that was found, and the hauls beyond its own that haven't been ruled out.
+// The question is settled when there are none of those.
+pub data Threshold { best: Found?, open: Run? }
+
+// An ending with this haul would be no lower than the best, or else it's still open.
+pub spec fn Threshold.is_floor_of(self, haul: Int) -> Bool {
+  (@best is some(best) and best.haul <= haul) or (@open is some(open) and open.has(haul))
+}
+
+pub spec fn Threshold.is_ceiling_of(self, haul: Int) -> Bool {
+  (@best is some(best) and haul <= best.haul) or (@open is some(open) and open.has(haul))
+}
+
+// The largest haul that can leave at least so many rivals ahead.
+pub fn highest_haul(race: Race, ahead: Size, edit steps: Size) -> Threshold {
+  proved require ahead <= race.start.size
+  claim if result.best is some(best) {
+    race.schedule.allows(best.awards)
+      and race.ahead_count(best.awards) >= ahead
+      and race.haul(best.awards) == best.haul
+  }
+
+  claim every awards: List<Int> {
+    if race.schedule.allows(awards) and race.ahead_count(awards) >= ahead {
+      result.is_ceiling_of(race.haul(awards))
+    }
+  }
+
+  claim if result.open is some(open) and result.best is some(best) { best.haul < open.high }
+  claim if ahead == race.start.size { result.best is none and result.open is none }
+  claim steps == old steps - steps_taken() and if result.open is not none { steps == 0 }
+
+  upside_down = race.mirrored()
+  mirror = lowest_haul(upside_down, race.start.size - 1 - ahead, -max_haul, edit steps)
+  Threshold {
+    best: mirror.best.map(best => Found { awards: negated(best.awards), haul: -best.haul }),
+    open: mirror.open.map(open => Run { low: -open.high, high: -open.low }),
+  }
+}
+
+// The smallest haul, of `from` or more, that can leave at most `quota` rivals ahead.
+//
+// A larger haul isn't always better. So each search asks about all the open hauls up to a limit,
+// which is a question that can be bisected. Allowances grow as they do in `fewest_ahead`.
+pub fn lowest_haul(race: Race, quota: Int, from: Haul, edit steps: Size) -> Threshold {
+  proved require quota <= race.start.size
+  claim result.is_true(race, quota, from)
+  claim if quota < 0 { result.best is none and result.open is none }
+  claim steps == old steps - steps_taken() and if result.open is not none { steps == 0 }
+
+  // With no quota to keep to, this only finds each seat's span.
+  var region = Region.whole(race)
+  if quota < 0 or not region.narrow(race, quota: race.start.size) {
+    return Threshold { best: none, open: none }
+  }
+
+  hauls = Hauls.of(race, region.spans)
+  all = hauls.between(from, max_haul) else return Threshold { best: none, open: none }
+
+  // When any results will do, one of these settles the question without a step.
+  var threshold = Threshold { best: none, open: all }
+  first = first_ending(race)
+  for haul in [all.low, all.high] {
+    invariant threshold.is_true(race, quota, from)
+
+    open = threshold.open else break
+    awards = steered(race, region.spans, first, haul)
+    if solves(race, quota, open, awards) { threshold = improved(race, hauls, open, awards) }
+  }
+
+  var allowance = 1, too_hard = List<Int>()
+  while threshold.open is some(open) and steps > 0 {
+    decreases (steps, too_hard.size)
+    invariant threshold.is_true(race, quota, from) and steps == old steps - steps_taken()
+    invariant allowance >= 1 and (too_hard.is_empty() or steps == 0 or allowance <= old steps)
+
+    limit = next_limit(all, open, too_hard) else {
+      allowance *= 4
+      too_hard.clear()
+      continue
+    }
+
+    var allowed: Int = min(allowance, steps)
+    steps -= allowed
+    match search(race, quota, edit allowed, Run { low: open.low, high: limit }) {
+      :found(awards) => threshold = improved(race, hauls, open, awards)
+      :impossible => threshold.open = hauls.between(limit + 1, open.high)
+      :out_of_steps => too_hard.push(limit)
+    }
+
+    steps += allowed
+  }
+
+  threshold
+}
+
+pub spec fn Threshold.is_true(self, race: Race, quota: Int, from: Int) -> Bool {
+  (if @best is some(best) {
+    race.is_solved_by(best.awards, quota) and from <= best.haul == race.haul(best.awards)
+  })
+    and (if @open is some(open) {
+      from <= open.low <= open.high and if @best is some(best) { open.high < best.haul }
+    })
+    and every awards: List<Int> {
+      if race.is_solved_by(awards, quota) and race.haul(awards) >= from {
+        @is_floor_of(race.haul(awards))
+      }
+    }
+}
+
+// Makes an ending with one of the open hauls the best, which leaves open only those below it.
+inline fn improved(race: Race, hauls: Hauls, open: Run, awards: [Points]) -> Threshold {
+  haul = race.haul_in(awards)
+  Threshold { best: Found { awards, haul }, open: hauls.between(open.low, haul - 1) }
+}
+
+// The two ends are asked about first, since they say whether any haul will do, and whether all
+// will.
+fn next_limit(all: Run, open: Run, too_hard: [Int]) -> Haul? {
+  proved require open.low <= open.high
+  claim if result is some(limit) { open.has(limit) } else { not too_hard.is_empty() }
+
+  for end in [all.high, all.low] {
+    if open.has(end) and not too_hard.has(end) { return end }
+  }
+
+  try bisect(open.low, open.high + 1, too_hard)
+}

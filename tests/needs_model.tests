@@ -1,0 +1,72 @@
+// Compares what a contestant needs with a model that plays out every ending of a small league.
+import contention { Figure, League, Scenario, Ties }
+import ./model { all_final_totals, places, random_league, replay }
+
+data Truth { least: Int?, risk: Int? }
+
+fn played_out(league: League, tables: [List<Int>], who: Int, top: Int) -> Truth {
+  start = league.standings[who].points
+  getting_in = tables.filter(totals => places(league.ties, totals, who).0 <= top)
+  missing_out = tables.filter(totals => places(league.ties, totals, who).1 > top)
+  Truth {
+    least: getting_in.map(totals => totals[who] - start).min(),
+    risk: missing_out.map(totals => totals[who] - start).max(),
+  }
+}
+
+fn expect_real(league: League, who: Int, top: Int, scenario: Scenario, is_in: Bool) {
+  row = replay(league, who, scenario.example)
+  expect row.points == league.standings[who].points + scenario.haul
+  expect (row.position <= top) == is_in
+}
+
+fn compare_figure(league: League, who: Int, top: Int, figure: Figure, truth: Int?, is_in: Bool) {
+  match figure {
+    :no_haul => expect truth is none
+    :settled(scenario) => {
+      expect truth == scenario.haul
+      expect_real(league, who, top, scenario, is_in)
+    }
+    :still_open(best, bound) => {
+      if truth is some(haul) {
+        expect if is_in { bound <= haul } else { haul <= bound }
+      }
+
+      if best is some(scenario) {
+        expect scenario.haul != bound
+        expect_real(league, who, top, scenario, is_in)
+      }
+    }
+  }
+}
+
+fn compare(league: League, budget: Size, must_settle: Bool) {
+  tables = all_final_totals(league)
+  for top in 0..=league.standings.size {
+    needs = league.needs(top, budget)
+    expect needs.map(need => need.name) == league.standings.map(standing => standing.name)
+    for who, need in needs {
+      truth = played_out(league, tables, who, top)
+      compare_figure(league, who, top, need.least, truth.least, is_in: true)
+      compare_figure(league, who, top, need.risk, truth.risk, is_in: false)
+      if must_settle or top == 0 or top == needs.size {
+        expect need.least is not :still_open(_, _) and need.risk is not :still_open(_, _)
+      }
+    }
+  }
+}
+
+test "with enough budget, every figure is the model's" (seed: u32, ties: Ties) {
+  compare(random_league(seed, ties), 1_000_000, must_settle: true)
+}
+
+test "with too little budget, no figure is false" (seed: u32, ties: Ties, budget: u8) {
+  compare(random_league(seed, ties), budget % 8, must_settle: false)
+}
+
+test "a fixed batch of leagues has the model's figures" {
+  set_time_limit(120s)
+  for seed in 0..300 {
+    compare(random_league(u32(seed), Ties.all[seed % 4]), 10_000, must_settle: true)
+  }
+}
