@@ -14,12 +14,21 @@ pub type Figure =
   // The budget ran out. This has the best scenario that was found, and a haul that no results pass.
   | still_open(Scenario?, Int)
 
+// The magic number: the smallest haul that makes the place sure, along with every larger one.
+pub type Enough =
+  // Even their largest haul can miss out.
+  | no_haul
+  | settled(Int)
+  // The budget ran out. If this has a haul, that's enough, though a smaller one may do.
+  | still_open(Int?)
+
 pub type Need {
   pub readonly name: Text,
   // The smallest haul with which some results put them in the top.
   pub readonly least: Figure,
   // The largest haul with which some results leave them outside it.
   pub readonly risk: Figure,
+  pub readonly enough: Enough,
   league: Frozen<League>,
   who: Size,
   top: Int,
@@ -39,12 +48,30 @@ pub type Need {
       }
     }
   }
+  // They can really get a haul that's enough, and can't miss out with that much or more.
+  claim if @enough.haul() is some(enough) { @league.is_enough(@who, @top, enough) }
+  // Unless that's still open, any smaller haul is one that Risk's example matches or beats.
+  claim if @enough is not :still_open(_) {
+    every ending: Ending {
+      haul = @league.haul(ending, @who)
+      if @league.allows(ending) {
+        (@enough is :settled(enough) and enough <= haul)
+          or (@risk is :settled(risk) and haul <= risk.haul)
+      }
+    }
+  }
   // Whatever the budget, nobody is in the top 0 and everyone is in a top that's the whole field.
   claim if @top <= 0 { @least is :no_haul }
   claim if @top >= @league.standings.size { @risk is :no_haul }
 
 spec fn League.haul(self, ending: Ending, who: Int) -> Int {
   gained(@schedule.owners, ending.awards, who)
+}
+
+spec fn League.is_enough(self, who: Int, top: Int, haul: Int) -> Bool {
+  (any ending: Ending { @allows(ending) and @haul(ending, who) == haul }) and every ending: Ending {
+    if @allows(ending) and @haul(ending, who) >= haul { @position(ending, who) <= top }
+  }
 }
 
 spec fn Figure.bound(self) -> Int? {
@@ -66,9 +93,9 @@ spec fn Figure.is_shown(self, league: League, who: Int, top: Int, is_in: Bool) -
     and (league.position(ending, who) <= top) == is_in
 }
 
-// How many of the two budgets were spent without settling a figure.
+// How many budgets were spent without settling a figure. Risk and Enough share one.
 spec fn Need.open_count(self) -> Int {
-  Int(@least is :still_open(_, _)) + Int(@risk is :still_open(_, _))
+  Int(@least is :still_open(_, _)) + Int(@risk is :still_open(_, _) or @enough is :still_open(_))
 }
 
 fn Need.find(league: Frozen<League>, who: Size, top: Int, budget: Size) -> Need {
@@ -81,11 +108,13 @@ fn Need.find(league: Frozen<League>, who: Size, top: Int, budget: Size) -> Need 
   var least_steps = budget, risk_steps = budget
   least = lowest_haul(lucky, places - 1, -max_haul, edit least_steps)
   risk = highest_haul(unlucky, places, edit risk_steps)
+  enough = Enough.above(unlucky, risk, edit risk_steps)
 
   Need {
     name: league.standings[who].name,
     least: Figure.of(league, lucky, least, is_lucky: true),
     risk: Figure.of(league, unlucky, risk, is_lucky: false),
+    enough,
     league,
     who,
     top,
@@ -104,4 +133,75 @@ fn Figure.of(league: Frozen<League>, race: Race, threshold: Threshold, is_lucky:
   }
 
   if best is some(scenario) { :settled(scenario) } else { :no_haul }
+}
+
+// Enough can't be known without Risk, so it goes on with the steps that Risk left.
+fn Enough.above(race: Race, risk: Threshold, edit steps: Size) -> Enough {
+  highest: Int? = risk.open?.high else risk.best?.haul
+  from = if highest is some(haul) { haul + 1 } else { -max_haul }
+  next = lowest_haul(race, quota: race.start.size, from, edit steps)
+  if risk.open is not none or next.open is not none { return :still_open(next.best?.haul) }
+
+  if next.best is some(found) { :settled(found.haul) } else { :no_haul }
+}
+
+// The haul that's known to be enough, if there is one.
+fn Enough.haul(self) -> Int? {
+  match self {
+    :no_haul => none
+    :settled(haul) => haul
+    :still_open(haul) => haul
+  }
+}
+
+pub type InOwnHands = yes | no | still_open
+
+// Whether some haul makes the place sure, whatever happens elsewhere.
+pub fn Need.in_own_hands(self) -> InOwnHands {
+  claim (result is :yes) == (@enough is :settled(_) or @enough is :still_open(some(_)))
+  claim (result is :no) == (@enough is :no_haul)
+
+  match @enough {
+    :settled(_) | :still_open(some(_)) => :yes
+    :no_haul => :no
+    :still_open(none) => :still_open
+  }
+}
+
+// Shows "clinched", "out", "sure with 6, possible with 1" or "needs help, possible with 3". If the
+// budget didn't settle that, it shows what's known, and then "(still open)".
+Need is Shown {
+  fn text(self) -> Text {
+    claim if @least is :no_haul { result == "out" }
+    claim if @risk is :no_haul and @least is not :no_haul { result == "clinched" }
+    claim if @least is :settled(least) and @risk is not :no_haul {
+      match @enough {
+        :settled(enough) => result == "sure with {enough}, possible with {least.haul}"
+        :no_haul => result == "needs help, possible with {least.haul}"
+        :still_open(_) => result.ends_with(" (still open)")
+      }
+    }
+
+    claim if @least is :still_open(_, _) and @risk is not :no_haul {
+      result.ends_with(" (still open)")
+    }
+
+    hope = match @least {
+      :no_haul => return "out"
+      :settled(least) => "possible with {least.haul}"
+      :still_open(some(best), bound) => "possible with {best.haul}, needs at least {bound}"
+      :still_open(none, bound) => "needs at least {bound}"
+    }
+
+    if @risk is :no_haul { return "clinched" }
+
+    safety: Text = match @enough {
+      :settled(haul) | :still_open(some(haul)) => "sure with {haul}, "
+      :no_haul => "needs help, "
+      :still_open(none) => ""
+    }
+
+    is_open = @least is :still_open(_, _) or @enough is :still_open(_)
+    if is_open { "{safety}{hope} (still open)" } else { "{safety}{hope}" }
+  }
 }

@@ -4,7 +4,7 @@
 import ./extremes { bisect }
 import ./first_ending { first_ending }
 import ./hauls { Hauls, Run }
-import ./limits { Haul, Points, max_haul }
+import ./limits { Haul, Points, Total, max_haul }
 import ./race { Race }
 import ./region { Region }
 import ./schedule { flipped, negated }
@@ -57,7 +57,7 @@ pub fn highest_haul(race: Race, ahead: Size, edit steps: Size) -> Threshold {
 //
 // A larger haul isn't always better. So each search asks about all the open hauls up to a limit,
 // which is a question that can be bisected. Allowances grow as they do in `fewest_ahead`.
-pub fn lowest_haul(race: Race, quota: Int, from: Haul, edit steps: Size) -> Threshold {
+pub fn lowest_haul(race: Race, quota: Int, from: Total, edit steps: Size) -> Threshold {
   proved require quota <= race.start.size
   claim result.is_true(race, quota, from)
   claim if quota < 0 { result.best is none and result.open is none }

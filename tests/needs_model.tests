@@ -1,16 +1,39 @@
 // Compares what a contestant needs with a model that plays out every ending of a small league.
-import contention { Figure, League, Scenario, Ties }
+import contention { Figure, League, Need, Scenario, Ties }
 import ./model { all_final_totals, places, random_league, replay }
 
-data Truth { least: Int?, risk: Int? }
+data Truth { least: Int?, risk: Int?, enough: Int?, hauls: List<Int> }
 
 fn played_out(league: League, tables: [List<Int>], who: Int, top: Int) -> Truth {
   start = league.standings[who].points
   getting_in = tables.filter(totals => places(league.ties, totals, who).0 <= top)
   missing_out = tables.filter(totals => places(league.ties, totals, who).1 > top)
+  hauls = tables.map(totals => totals[who] - start)
+  risk = missing_out.map(totals => totals[who] - start).max()
   Truth {
     least: getting_in.map(totals => totals[who] - start).min(),
-    risk: missing_out.map(totals => totals[who] - start).max(),
+    risk,
+    enough: hauls.filter(haul => if risk is some(most) { haul > most } else { true }).min(),
+    hauls,
+  }
+}
+
+fn Truth.text(self) -> Text {
+  least = @least else return "out"
+  if @risk is none { return "clinched" }
+  enough = @enough else return "needs help, possible with {least}"
+  "sure with {enough}, possible with {least}"
+}
+
+fn compare_enough(need: Need, truth: Truth) {
+  match need.enough {
+    :no_haul => expect truth.enough is none and need.in_own_hands() == :no
+    :settled(haul) => expect truth.enough == haul and need.in_own_hands() == :yes
+    :still_open(some(haul)) => {
+      expect truth.hauls.has(haul) and truth.enough is some(smallest) and smallest <= haul
+      expect need.in_own_hands() == :yes
+    }
+    :still_open(none) => expect need.in_own_hands() == :still_open
   }
 }
 
@@ -49,8 +72,11 @@ fn compare(league: League, budget: Size, must_settle: Bool) {
       truth = played_out(league, tables, who, top)
       compare_figure(league, who, top, need.least, truth.least, is_in: true)
       compare_figure(league, who, top, need.risk, truth.risk, is_in: false)
+      compare_enough(need, truth)
+      expect "{need}" == truth.text() or "{need}".ends_with(" (still open)")
       if must_settle or top == 0 or top == needs.size {
         expect need.least is not :still_open(_, _) and need.risk is not :still_open(_, _)
+        expect need.enough is not :still_open(_) and "{need}" == truth.text()
       }
     }
   }
