@@ -1,6 +1,6 @@
 // Made-up competitions of realistic sizes, part of the way through.
 
-import contention { Contest, League, Outcome, Standing, game }
+import contention { Contest, League, Need, Outcome, Standing, game }
 import random { Rng }
 
 pub table Sport | contestants: Size | rounds: Size {
@@ -82,4 +82,9 @@ fn play(contest: Contest, forms: [Int], edit rng: Rng) -> List<Int> {
   }
 
   awards
+}
+
+pub fn open_figures(need: Need) -> Int {
+  [need.least, need.risk].count(figure => figure is :still_open(_, _))
+    + Int(need.enough is :still_open(_))
 }

@@ -4,3 +4,8 @@ test "a whole table is settled on the default budget, in every sport" {
     expect prospect.best.position() is not none and prospect.worst.position() is not none
   }
 }
+
+test "what every club needs is settled with six rounds left" {
+  needs = season(:football, rounds_left: 6, seed: 0).needs(top: each(1, 4, 17))
+  expect needs.sum(open_figures) == 0
+}
