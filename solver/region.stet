@@ -4,6 +4,7 @@ part proofs/region
 
 import ./hauls { Hauls, Run, fits }
 import ./limits { Gap, Points, Total, max_points }
+import ./meetings { pushed_ahead }
 import ./race { Race }
 import ./schedule { gained, seats_before }
 import ./spans { Span, covers, tighten, widest }
@@ -168,6 +169,7 @@ pub fn Region.narrow(edit self, race: Race, quota: Int) -> Bool {
 
   for round in 1..=max_rounds {
     if not @follow_rules(race) or not @fit_window(race) { return false }
+    if @window is not none and not @place_pushed(race) { return false }
     rooms = @rooms(race)
     if not @place_rivals(rooms, quota) { return false }
     if round == max_rounds or not @hold_back(race, rooms) { break }
@@ -208,6 +210,25 @@ fn Region.fit_window(edit self, race: Race) -> Bool {
 
   window = @window else return true
   @window = Hauls.of(race, @spans).between(window.low, window.high) else return false
+  true
+}
+
+// Without a window, `who` can take all that they're offered, so nothing is pushed onto a rival.
+fn Region.place_pushed(edit self, race: Race) -> Bool {
+  proved require @is_for(race)
+  claim @is_for(race)
+  claim every awards: List<Int> {
+    if race.schedule.allows(awards) and (old self).has(race, awards) {
+      result and @has(race, awards)
+    }
+  }
+
+  for rival, is_pushed in pushed_ahead(race, @spans, @ceiling(race)) {
+    if not is_pushed { continue }
+    if @sides[rival] is :behind { return false }
+    @sides[rival] = :ahead
+  }
+
   true
 }
 
