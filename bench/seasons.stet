@@ -1,6 +1,6 @@
 // Made-up competitions of realistic sizes, part of the way through.
 
-import contention { Contest, League, Need, Outcome, Standing, game }
+import contention { Contest, League, Need, Outcome, Standing, Ties, game }
 import random { Rng }
 
 pub table Sport | contestants: Size | rounds: Size {
@@ -66,6 +66,19 @@ pub fn season(sport: Sport, rounds_left: Int, seed: Int) -> League {
   }
 
   League(points.map((name, total) => Standing { name, points: total }), remaining, :undecided)
+}
+
+// Football clubs that are evenly matched, and so are closer together than in most real seasons.
+pub fn close_season(rounds_left: Int, seed: Int) -> League {
+  var rng = random.new(seed)
+  league = season(:football, rounds_left, seed)
+  results = [3, 3, 3, 0, 0, 0, 1, 1]
+  standings = league.standings.map(standing => {
+    played = List.filled_by(Sport.football.rounds - rounds_left, _ => results[rng.below(8)])
+    Standing { ..standing, points: played.sum() }
+  })
+
+  League(standings, league.remaining, Ties.all[seed % 4])
 }
 
 // Entrants in better form tend to get more points.

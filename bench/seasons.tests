@@ -9,3 +9,8 @@ test "what every club needs is settled with six rounds left" {
   needs = season(:football, rounds_left: 6, seed: 0).needs(top: each(1, 4, 17))
   expect needs.sum(open_figures) == 0
 }
+
+// With flows alone, almost every club's Least stayed open here.
+test "what every club needs is settled in a close season" {
+  expect close_season(rounds_left: 6, seed: 96).needs(top: 4).sum(open_figures) == 0
+}

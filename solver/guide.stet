@@ -15,13 +15,19 @@ const repair_tries = 100
 // An ending to try, and how to split the region if that isn't good enough.
 pub data Advice { awards: List<Points>, split: Choice }
 
-pub fn advise(race: Race, quota: Int, region: Region, flows: [Flow], edit rng: Rng) -> Advice {
+// The awards are an ending that's near to what the flows found.
+pub fn advise(
+  race: Race,
+  quota: Int,
+  region: Region,
+  flows: [Flow],
+  take awards: List<Points>,
+  edit rng: Rng,
+) -> Advice {
   proved require region.is_for(race) and not region.spans.all(span => span.is_fixed())
   proved require every flow in flows { flow.is_for(race) }
-  proved require flows.size > 0 and quota >= 0
+  proved require awards.size == region.spans.size and quota >= 0
   claim result.split.is_among(region.spans.size, region.sides.size)
-
-  var awards = flows[0].rounded(race, region)
 
   // The flow measured everyone's room against the top of the window.
   if region.window is some(window) { awards = steered(race, region.spans, awards, window.high) }

@@ -5,12 +5,13 @@
 // advice can waste steps, but can't make the answer wrong.
 
 import random { Rng }
+import ./blend { blend }
 import ./forced { forces_too_many_ahead }
 import ./flow { Flow, pour, useful_scales }
 import ./guide { advise }
 import ./hauls { Run, fits }
 import ./limits { Points }
-import ./overload { Scale, is_overloaded }
+import ./overload { Scale, is_overloaded, unscaled }
 import ./race { Race }
 import ./region { Choice, Region }
 
@@ -122,7 +123,14 @@ fn visit(race: Race, quota: Int, take region: Region, scales: [Scale], edit rng:
     flows.push(flow)
   }
 
-  advice = advise(race, quota, region, flows, edit rng)
+  var hint = flows[0].rounded(race, region)
+  if window is not none {
+    blended = blend(race, region, hint)
+    if is_overloaded(race, quota, region, unscaled, blended.weights) { return :dead_end }
+    hint = blended.awards
+  }
+
+  advice = advise(race, quota, region, flows, hint, edit rng)
   if solves(race, quota, window, advice.awards) {
     :found(advice.awards)
   } else {
