@@ -14,3 +14,9 @@ test "what every club needs is settled with six rounds left" {
 test "what every club needs is settled in a close season" {
   expect close_season(rounds_left: 6, seed: 96).needs(top: 4).sum(open_figures) == 0
 }
+
+// Splitting the seat of whoever had the most points left figures open in each of these.
+test "the search goes first to the clubs that are shortest of room" {
+  (seed, top) = each((18, 4), (51, 17))
+  expect close_season(rounds_left: 6, seed).needs(top).sum(open_figures) == 0
+}

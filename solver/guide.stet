@@ -62,6 +62,10 @@ fn choose_split(race: Race, region: Region, flows: [Flow], awards: [Points]) -> 
 
   open_seats =
     List.filled_by(awards.size, seat => seat).filter(seat => not region.spans[seat].is_fixed())
+  if region.window is not none {
+    return tightest_split(race, region, awards, open_seats, is_share)
+  }
+
   worst = open_seats.max_by(seat => {
     owner = race.schedule.owners[seat]
     (not is_share[seat], region.sides[owner] is :behind, totals[owner])
@@ -70,4 +74,32 @@ fn choose_split(race: Race, region: Region, flows: [Flow], awards: [Points]) -> 
   seat = worst else panic("a seat is open")
   span = region.spans[seat]
   :at_most(seat, (span.low + span.high).floor_div(2))
+}
+
+// Near the smallest haul that will do, everyone is short of room. So this splits the seat whose
+// award takes the largest part of its owner's room, and starts with the half that has that award.
+fn tightest_split(
+  race: Race,
+  region: Region,
+  awards: [Points],
+  open_seats: [Int],
+  is_share: [Bool],
+) -> Choice {
+  proved require region.is_for(race) and awards.size == is_share.size == region.spans.size
+  proved require open_seats.size > 0 and every seat in open_seats {
+    0 <= seat < awards.size and region.spans[seat].low != region.spans[seat].high
+  }
+
+  claim result.is_among(region.spans.size, region.sides.size)
+
+  rooms = region.rooms(race)
+  tightest = open_seats.max_by(seat => {
+    owner = race.schedule.owners[seat]
+    part = (F64(awards[seat] - region.spans[seat].low) + 0.5) / F64(rooms[owner] + 1)
+    (not is_share[seat], region.sides[owner] is :behind, part)
+  })
+
+  seat = tightest else panic("a seat is open")
+  middle = (region.spans[seat].low + region.spans[seat].high).floor_div(2)
+  if awards[seat] <= middle { :at_most(seat, middle) } else { :more_than(seat, middle) }
 }
