@@ -79,7 +79,7 @@ pub fn lowest_haul(race: Race, quota: Int, from: Total, edit steps: Size) -> Thr
     invariant threshold.is_true(race, quota, from)
 
     open = threshold.open else break
-    awards = steered(race, region.spans, first, haul)
+    awards = steered(race, region.spans, copy first, haul)
     if solves(race, quota, open, awards) { threshold = improved(race, hauls, open, awards) }
   }
 

@@ -4,10 +4,10 @@
 import contention { Contest, League, Outcome, Scoring, Standing, Ties, game, verdicts }
 import tasks
 
-const field = 300_000
+pub const field = 300_000
 
 // Prints why the work was stopped, if it was.
-fn is_cheap(case: Str, memory: Int, work: concurrent fn()) -> Bool {
+pub fn is_cheap(case: Str, memory: Int, work: concurrent fn()) -> Bool {
   tasks.isolated(limits: tasks.Limits { cpu: :total(10s), memory }, work) catch report {
     Console.print("{case}: {report}")
     return false
@@ -38,7 +38,7 @@ fn read_answers(league: League) {
   }
 }
 
-type Kind = listed | shared | ranked
+pub type Kind = listed | shared | ranked
 
 fn contest_of(kind: Kind, entrants: [Text]) -> Contest {
   scoring: Scoring = match kind {
@@ -66,19 +66,21 @@ fn ask_about_one(remaining: fn([Text]) -> Contest) {
   if league.prospect("7") is none { panic("7 is there") }
 }
 
-fn ask_about_quiz() {
+pub fn large_quiz() -> League {
   standings = List.filled_by(50_000, number => Standing { name: "{number}", points: number % 100 })
   entrants = standings.map(standing => standing.name)
   round = Contest { name: "round", entrants, scoring: :shared(1_000_000) }
-  league = League(standings, [round, round, round], :undecided) catch _ { panic("refused") }
-  if league.prospect("99") is none { panic("99 is there") }
+  League(standings, [round, round, round], :undecided) catch _ { panic("refused") }
+}
+
+fn ask_about_quiz() {
+  if large_quiz().prospect("99") is none { panic("99 is there") }
 }
 
 // Who still has to play.
-type Draw = last_two | pairs | everyone | everyone_and_last_two | everyone_thrice
+pub type Draw = last_two | pairs | everyone | everyone_and_last_two | everyone_thrice
 
-// The first steps of the search have to cost no more than a few passes over the league.
-fn take_steps(kind: Kind, draw: Draw, name: Str) {
+pub fn drawn(kind: Kind, draw: Draw) -> League {
   standings = List.filled_by(field, number => Standing { name: "{number}", points: number % 10 })
   names = standings.map(standing => standing.name)
   remaining: List<Contest> = match draw {
@@ -89,8 +91,12 @@ fn take_steps(kind: Kind, draw: Draw, name: Str) {
     :everyone_thrice => List.filled(3, contest_of(kind, names))
   }
 
-  league = League(standings, remaining, :undecided) catch _ { panic("refused") }
-  if league.prospect(name, budget: 3) is none { panic("{name} is there") }
+  League(standings, remaining, :undecided) catch _ { panic("refused") }
+}
+
+// The first steps of the search have to cost no more than a few passes over the league.
+fn take_steps(kind: Kind, draw: Draw, name: Str) {
+  if drawn(kind, draw).prospect(name, budget: 3) is none { panic("{name} is there") }
 }
 
 fn main() -> u8 {

@@ -16,8 +16,11 @@ fn main() {
   standings = entrants.map(name => Standing { name, points: max_points })
   vote = Contest { name: "", entrants, scoring: :shared(max_points) }
   var remaining = List.filled(max_entries / entrants.size, vote)
-  first = League(standings, remaining, :undecided).prospect("0", budget: 1) else panic("0 is there")
+  league = League(standings, remaining, :undecided)
+  first = league.prospect("0", budget: 1) else panic("0 is there")
   check("{first.best}, {first.worst}", "1, 100")
+  need = league.need("0", top: 1, budget: 1) else panic("0 is there")
+  check("{need.in_own_hands()}", "yes")
 
   remaining.push(Contest { ..vote, entrants: ["0"] })
   check(refusal(standings, remaining), "the contests have more than 10,000,000 entrants in all")

@@ -93,7 +93,7 @@ fn large(edit rng: Rng) -> Int {
   }
 }
 
-type Mix = listed | ranked | shared | mixed
+pub type Mix = listed | ranked | shared | mixed
 
 fn large_scoring(edit rng: Rng, mix: Mix, entrants: Int) -> Scoring {
   match if mix is :mixed { Mix.all[rng.below(3)] } else { mix } {
@@ -105,7 +105,7 @@ fn large_scoring(edit rng: Rng, mix: Mix, entrants: Int) -> Scoring {
   }
 }
 
-fn large_league(seed: u32, ties: Ties, mix: Mix) -> League {
+pub fn large_league(seed: u32, ties: Ties, mix: Mix) -> League {
   var rng = random.new(seed)
   names = List.filled_by(rng.between(2, 5), number => "team {number}")
   standings = names.map(name => Standing { name, points: large(edit rng) })

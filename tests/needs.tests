@@ -108,6 +108,28 @@ test "a vote of a billion is settled to the last point, in the steps of a bisect
   }
 }
 
+// Only A has contests left, each for so many points or none, and has to pass B.
+fn to_pass(lead: Int, prizes: [Int], budget: Size) -> Need {
+  remaining = prizes.map(prize => {
+    outcomes = [0, prize].map(points => Outcome { label: "{points}", points: [points] })
+    Contest { name: "question", entrants: ["A"], scoring: :one_of(outcomes) }
+  })
+
+  need_of(league_of([("A", 0), ("B", lead)], remaining), "A", top: 1, budget)
+}
+
+test "hauls that can't be made are skipped, without trying every set of results" {
+  expect figures(to_pass(777, List.filled(1000, 2), budget: 20)) == "778, 776, 778"
+  expect figures(to_pass(255, List.filled(50, 10) + [1], budget: 20)) == "260, 251, 260"
+}
+
+// Each haul is a number whose digits in base 3 are all 0 or 1, and there are half a million.
+test "the search settles hauls that are too many to list" {
+  need = to_pass(3.pow(18) + 2 * 3.pow(4), List.filled_by(19, at => 3.pow(at)), budget: 10_000)
+  (below, above) = (3.pow(18) + 121, 3.pow(18) + 3.pow(5))
+  expect figures(need) == "{above}, {below}, {above}"
+}
+
 fn with_no_budget(top: Int) -> Text {
   last_round().needs(top, budget: 0).map(need => "{need}").join("; ")
 }

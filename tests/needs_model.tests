@@ -1,5 +1,6 @@
 // Compares what a contestant needs with a model that plays out every ending of a small league.
 import contention { Figure, League, Need, Scenario, Ties }
+import ./large_points { Mix, large_league }
 import ./model { all_final_totals, places, random_league, replay }
 
 data Truth { least: Int?, risk: Int?, enough: Int?, hauls: List<Int> }
@@ -94,5 +95,40 @@ test "a fixed batch of leagues has the model's figures" {
   set_time_limit(120s)
   for seed in 0..300 {
     compare(random_league(u32(seed), Ties.all[seed % 4]), 10_000, must_settle: true)
+  }
+}
+
+test "on large points, every figure is the model's" (seed: u32, ties: Ties, is_listed: Bool) {
+  league = large_league(seed, ties, if is_listed { :listed } else { :ranked })
+  compare(league, 10_000, must_settle: true)
+}
+
+// A large shared total has too many results to play out, so these are compared with the verdicts.
+fn expect_settled(league: League) {
+  prospects = league.prospects()
+  for top in 1..league.standings.size {
+    for who, need in league.needs(top) {
+      verdict = prospects[who].verdict(top)
+      expect need.enough is not :still_open(_)
+      if need.least is :settled(least) {
+        expect_real(league, who, top, least, is_in: true)
+      } else {
+        expect need.least is :no_haul and verdict is :eliminated
+      }
+
+      if need.risk is :settled(risk) {
+        expect_real(league, who, top, risk, is_in: false)
+      } else {
+        expect need.risk is :no_haul and verdict is :clinched
+      }
+    }
+  }
+}
+
+test "a fixed batch of leagues with large points is settled on the default budget" {
+  set_time_limit(120s)
+  mix = each(Mix.all)
+  for seed in 0..1000 {
+    expect_settled(large_league(u32(seed), Ties.all[seed % 4], mix))
   }
 }
