@@ -10,9 +10,9 @@ must terminate
 part parts/contests, parts/problems, parts/examples, parts/prospects, parts/needs, parts/lemmas
 
 import ./solver/extremes { Finding, fewest_ahead, most_ahead }
-import ./solver/limits { Points, Start, Total, max_haul }
+import ./solver/limits { Haul, Points, Start, Total }
 import ./solver/race { Race }
-import ./solver/schedule { Rule, Schedule, are_distinct, gained }
+import ./solver/schedule { Rule, Schedule, are_distinct, gained, some_awards }
 import ./solver/search { steps_taken }
 import ./solver/thresholds { Threshold, highest_haul, lowest_haul }
 

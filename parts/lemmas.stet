@@ -33,3 +33,52 @@ proof fn luck_bounds_position(league: League, race: Race, is_lucky: Bool, ending
       and (if not is_lucky or has_that_luck { by_race >= by_league })
   }
 }
+
+// Each ending is on one side of the cut, and the threshold for that side covers its haul.
+proof fn thresholds_cover(
+  league: League,
+  lucky: Race,
+  unlucky: Race,
+  least: Threshold,
+  risk: Threshold,
+  top: Int,
+) {
+  spec (who, places) = (lucky.who, max(0, min(top, league.standings.size)))
+
+  require league.has_race(lucky, true), league.has_race(unlucky, false), unlucky.who == who
+  require every awards: List<Int> {
+    if lucky.is_solved_by(awards, places - 1) { least.is_floor_of(lucky.haul(awards)) }
+  }
+
+  require every awards: List<Int> {
+    if unlucky.schedule.allows(awards) and unlucky.ahead_count(awards) >= places {
+      risk.is_ceiling_of(unlucky.haul(awards))
+    }
+  }
+
+  claim every ending: Ending {
+    if league.allows(ending) {
+      haul = league.haul(ending, who)
+      if league.position(ending, who) <= top {
+        least.is_floor_of(haul)
+      } else {
+        risk.is_ceiling_of(haul)
+      }
+    }
+  } by {
+    luck_bounds_position(league, lucky, true, ending)
+    luck_bounds_position(league, unlucky, false, ending)
+  }
+
+  // There's always an ending.
+  claim least.best is not none
+    or least.open is not none
+    or risk.best is not none
+    or risk.open is not none
+
+  awards = some_awards(league.schedule, league.schedule.contests.size)
+  ending = Ending { awards, lots: range_list(0, league.standings.size) }
+  prove league.allows(ending)
+  luck_bounds_position(league, lucky, true, ending)
+  luck_bounds_position(league, unlucky, false, ending)
+}

@@ -35,8 +35,14 @@ pub type Need {
 }
   claim @who < @league.standings.size and @name == @league.standings[@who].name
   // Each example gives exactly its haul, and a position on the right side of the cut.
-  claim @least.is_shown(@league.value, @who, @top, is_in: true)
-  claim @risk.is_shown(@league.value, @who, @top, is_in: false)
+  claim if @least.scenario() is some(least) {
+    least.is_real(@league.value, @who, is_lucky: true)
+      and @league.position(least.example.ending(), @who) <= @top
+  }
+  claim if @risk.scenario() is some(risk) {
+    risk.is_real(@league.value, @who, is_lucky: false)
+      and @league.position(risk.example.ending(), @who) > @top
+  }
   // No results get them in with less than Least, or leave them out with more than Risk.
   claim every ending: Ending {
     if @league.allows(ending) {
@@ -60,6 +66,8 @@ pub type Need {
       }
     }
   }
+  // Nobody is both out and safe.
+  claim @least is not :no_haul or @risk is not :no_haul
   // Whatever the budget, nobody is in the top 0 and everyone is in a top that's the whole field.
   claim if @top <= 0 { @least is :no_haul }
   claim if @top >= @league.standings.size { @risk is :no_haul }
@@ -69,9 +77,12 @@ spec fn League.haul(self, ending: Ending, who: Int) -> Int {
 }
 
 spec fn League.is_enough(self, who: Int, top: Int, haul: Int) -> Bool {
-  (any ending: Ending { @allows(ending) and @haul(ending, who) == haul }) and every ending: Ending {
-    if @allows(ending) and @haul(ending, who) >= haul { @position(ending, who) <= top }
-  }
+  (any awards: List<Int> {
+    @schedule.allows(awards) and gained(@schedule.owners, awards, who) == haul
+  })
+    and every ending: Ending {
+      if @allows(ending) and @haul(ending, who) >= haul { @position(ending, who) <= top }
+    }
 }
 
 spec fn Figure.bound(self) -> Int? {
@@ -82,15 +93,19 @@ spec fn Figure.bound(self) -> Int? {
   }
 }
 
-// An example of getting in wins every undecided tie, and one of missing out loses them all.
-spec fn Figure.is_shown(self, league: League, who: Int, top: Int, is_in: Bool) -> Bool {
-  (:settled(scenario) | :still_open(some(scenario), _)) = self else return true
-  ending = scenario.example.ending()
-  identical(scenario.example.league.value, league)
-    and league.allows(ending)
-    and ending.has_luck(who, is_lucky: is_in)
-    and league.haul(ending, who) == scenario.haul
-    and (league.position(ending, who) <= top) == is_in
+spec fn Figure.scenario(self) -> Scenario? {
+  match self {
+    :no_haul => none
+    :settled(scenario) => scenario
+    :still_open(best, _) => best
+  }
+}
+
+spec fn Scenario.is_real(self, league: League, who: Int, is_lucky: Bool) -> Bool {
+  identical(@example.league.value, league)
+    and league.allows(@example.ending())
+    and @example.ending().has_luck(who, is_lucky)
+    and league.haul(@example.ending(), who) == @haul
 }
 
 // How many budgets were spent without settling a figure. Risk and Enough share one.
@@ -106,9 +121,10 @@ fn Need.find(league: Frozen<League>, who: Size, top: Int, budget: Size) -> Need 
   places: Size = top.clamp(0, league.standings.size)
   (lucky, unlucky) = (league.race(who, is_lucky: true), league.race(who, is_lucky: false))
   var least_steps = budget, risk_steps = budget
-  least = lowest_haul(lucky, places - 1, -max_haul, edit least_steps)
+  least = lowest_haul(lucky, places - 1, above: none, edit least_steps)
   risk = highest_haul(unlucky, places, edit risk_steps)
   enough = Enough.above(unlucky, risk, edit risk_steps)
+  proof thresholds_cover(league.value, lucky, unlucky, least, risk, top)
 
   Need {
     name: league.standings[who].name,
@@ -123,8 +139,30 @@ fn Need.find(league: Frozen<League>, who: Size, top: Int, budget: Size) -> Need 
 
 // Least is the figure for a lucky contestant, and Risk is the one for an unlucky one.
 fn Figure.of(league: Frozen<League>, race: Race, threshold: Threshold, is_lucky: Bool) -> Figure {
+  proved require league.has_race(race, is_lucky)
+  proved require if threshold.best is some(found) {
+    race.schedule.allows(found.awards) and race.haul(found.awards) == found.haul
+  }
+
+  claim if result.scenario() is some(scenario) {
+    threshold.best is some(found)
+      and scenario.haul == found.haul
+      and scenario.is_real(league.value, race.who, is_lucky)
+      and league.position(scenario.example.ending(), race.who) == 1 + race.ahead_count(found.awards)
+  }
+
+  claim match result {
+    :no_haul => threshold.open is none and threshold.best is none
+    :settled(_) => threshold.open is none
+    :still_open(_, bound) => threshold.open is some(open)
+      and bound == if is_lucky { open.low } else { open.high }
+  }
+
   best = threshold.best.map(found => {
     example = Example { league, awards: found.awards, who: race.who, is_lucky }
+
+    // With this luck, the race's count is exactly the position.
+    proof luck_bounds_position(league.value, race, is_lucky, example.ending())
     Scenario { haul: found.haul, example }
   })
 
@@ -137,16 +175,35 @@ fn Figure.of(league: Frozen<League>, race: Race, threshold: Threshold, is_lucky:
 
 // Enough can't be known without Risk, so it goes on with the steps that Risk left.
 fn Enough.above(race: Race, risk: Threshold, edit steps: Size) -> Enough {
-  highest: Int? = risk.open?.high else risk.best?.haul
-  from = if highest is some(haul) { haul + 1 } else { -max_haul }
-  next = lowest_haul(race, quota: race.start.size, from, edit steps)
+  proved require if risk.open is some(open) and risk.best is some(best) { best.haul < open.high }
+  claim if result.haul() is some(enough) {
+    (any awards: List<Int> { race.schedule.allows(awards) and race.haul(awards) == enough })
+      and every haul: Int {
+        if risk.is_ceiling_of(haul) { haul < enough }
+      }
+  }
+
+  claim if result is not :still_open(_) {
+    risk.open is none and every awards: List<Int> {
+      if race.schedule.allows(awards) {
+        (result is :settled(enough) and enough <= race.haul(awards))
+          or (risk.best is some(best) and race.haul(awards) <= best.haul)
+      }
+    }
+  }
+
+  claim steps == old steps - steps_taken()
+  claim if result is :still_open(_) and risk.open is none { steps == 0 }
+
+  highest: Haul? = risk.open?.high else risk.best?.haul
+  next = lowest_haul(race, quota: race.start.size, above: highest, edit steps)
   if risk.open is not none or next.open is not none { return :still_open(next.best?.haul) }
 
   if next.best is some(found) { :settled(found.haul) } else { :no_haul }
 }
 
 // The haul that's known to be enough, if there is one.
-fn Enough.haul(self) -> Int? {
+spec fn Enough.haul(self) -> Int? {
   match self {
     :no_haul => none
     :settled(haul) => haul
@@ -173,7 +230,7 @@ pub fn Need.in_own_hands(self) -> InOwnHands {
 Need is Shown {
   fn text(self) -> Text {
     claim if @least is :no_haul { result == "out" }
-    claim if @risk is :no_haul and @least is not :no_haul { result == "clinched" }
+    claim if @risk is :no_haul { result == "clinched" }
     claim if @least is :settled(least) and @risk is not :no_haul {
       match @enough {
         :settled(enough) => result == "sure with {enough}, possible with {least.haul}"

@@ -20,6 +20,13 @@ data Part { points: [Points], share: F64 }
 // The outcomes that are still open to the contest whose seats start at `first`.
 data Mix { first: Size, owners: [Size], parts: List<Part> }
 
+spec fn Mix.is_among(self, seats: Int, contestants: Int) -> Bool {
+  @first + @owners.size <= seats
+    and (every owner in @owners { owner < contestants })
+    and @parts.size > 0
+    and every part in @parts { part.points.size == @owners.size }
+}
+
 // Each sweep costs one pass over the outcomes.
 const max_sweeps = 60
 
@@ -55,6 +62,9 @@ pub fn blend(race: Race, region: Region, awards: [Points]) -> Blend {
 }
 
 fn mixes_of(race: Race, region: Region, awards: [Points]) -> List<Mix> {
+  proved require region.is_for(race) and awards.size == region.spans.size
+  claim every mix in result { mix.is_among(awards.size, race.start.size) }
+
   var mixes = List<Mix>()
   for contest in race.schedule.contests {
     :listed(outcomes) = contest.rule else continue
@@ -76,6 +86,11 @@ fn mixes_of(race: Race, region: Region, awards: [Points]) -> List<Mix> {
 
 // Moves some of the share of the costliest outcome to the cheapest one.
 fn Mix.shift(edit self, edit excess: [F64]) {
+  proved require @is_among(@first + @owners.size, excess.size)
+  claim every seats: Int {
+    if (old self).is_among(seats, excess.size) { @is_among(seats, excess.size) }
+  }
+
   var cheapest = 0, costliest = 0, low = F64.infinity(), high = -F64.infinity()
   for number, part in @parts {
     var cost = 0.0

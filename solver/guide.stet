@@ -60,8 +60,8 @@ fn choose_split(race: Race, region: Region, flows: [Flow], awards: [Points]) -> 
     is_share.grow_to(contest.end, contest.rule is :shared(_))
   }
 
-  open_seats =
-    List.filled_by(awards.size, seat => seat).filter(seat => not region.spans[seat].is_fixed())
+  seats = List.filled_by(region.spans.size, seat => seat)
+  open_seats = seats.filter(seat => not region.spans[seat].is_fixed())
   if region.window is not none {
     return tightest_split(race, region, awards, open_seats, is_share)
   }

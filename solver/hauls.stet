@@ -4,6 +4,8 @@
 // gaps are filled in when there are too many of those. So a haul that's ruled out here is
 // impossible, but one that isn't may be too.
 
+part proofs/hauls
+
 import ./limits { Haul, Total, Width, max_haul, max_points, max_seats }
 import ./race { Race }
 import ./schedule { Rule, gained, seats_before }
@@ -39,17 +41,6 @@ pub spec fn Entry.is_for(self, race: Race) -> Bool {
     and are_from(@options, 1)
 }
 
-// Each entry's award is one of its options.
-spec fn are_met(entries: [Entry], awards: [Int]) -> Bool {
-  every entry in entries {
-    entry.seat < awards.size and is_in(entry.options, awards[entry.seat])
-  }
-}
-
-spec fn won_in(entries: [Entry], awards: [Int]) -> Int {
-  entries.sum(entry => awards.get(entry.seat) else 0)
-}
-
 pub fn entries_of(race: Race, spans: [Span]) -> List<Entry> {
   proved require spans.size == race.schedule.owners.size
   claim result.size <= max_seats and every entry in result { entry.is_for(race) }
@@ -61,7 +52,11 @@ pub fn entries_of(race: Race, spans: [Span]) -> List<Entry> {
 
   var entries = List<Entry>()
   for at, contest in race.schedule.contests {
+    invariant are_entries(entries, race, spans, seats_before(race.schedule.contests, at))
+
     for seat in contest.first..contest.end {
+      invariant are_entries(entries, race, spans, seat)
+
       if race.schedule.owners[seat] != race.who { continue }
 
       options = options_of(contest.rule, spans[contest.first..contest.end], seat - contest.first)
@@ -88,12 +83,21 @@ fn options_of(rule: Rule, spans: [Span], seat: Size) -> List<Run> {
       }
     }
     :shared(_) => options.push(Run { low: span.low, high: span.high })
-    :ranked(prizes) => for prize in prizes {
+    :ranked(prizes) => for at, prize in prizes {
+      invariant are_from(options, 1)
+      invariant every seen in prizes[..at] {
+        if span.has(seen) { is_in(options, seen) }
+      }
+
       if span.has(prize) { options.push(Run { low: prize, high: prize }) }
     }
   }
 
-  joined(options.sorted_by(option => option.low), gap: 1)
+  prove every awards: List<Int> {
+    if rule is :ranked(prizes) and is_permutation(awards, prizes) { prizes.has(awards[seat]) }
+  }
+
+  joined(options, gap: 1)
 }
 
 // Every possible haul is in one of the runs, and a whole number of units away from `base`.
@@ -112,9 +116,27 @@ pub fn Hauls.of(race: Race, spans: [Span]) -> Hauls {
   entries = entries_of(race, spans)
   unit = common_unit(entries)
   var runs: List<Run> = [Run { low: 0, high: 0 }], base = 0
-  for entry in entries {
+  for at, entry in entries {
+    invariant are_from(runs, at) and base.abs() <= at * max_points
+    invariant every awards: List<Int> {
+      if are_met(entries, awards) {
+        is_in(runs, won_in(entries[..at], awards))
+          and (won_in(entries[..at], awards) - base) % unit == 0
+      }
+    }
+
+    // With no option, there's no haul.
+    first = entry.options.first() else return Hauls { runs: [], base: 0, unit }
+    prove every awards: List<Int> {
+      if are_met(entries, awards) {
+        (won_in(entries[..at], awards) - base + (awards[entry.seat] - first.low)) % unit == 0
+      }
+    } by {
+      multiples_add_up(won_in(entries[..at], awards) - base, awards[entry.seat] - first.low, unit)
+    }
+
     runs = sums(runs, entry.options, unit)
-    base += entry.options.first()?.low else 0
+    base += first.low
   }
 
   Hauls { runs, base, unit }
@@ -129,6 +151,13 @@ pub fn Hauls.between(self, least: Total, most: Total) -> Run? {
 
   from = least + (@base - least).floor_mod(@unit)
   to = most - (most - @base).floor_mod(@unit)
+  prove every haul: Int {
+    if @has(haul) and least <= haul <= most { from <= haul <= to }
+  } by {
+    rounding_keeps(haul, @base, @unit, least)
+    rounding_keeps(haul, @base, @unit, most)
+  }
+
   var low = Int.max_value(), high = Int.min_value()
   for run in @runs {
     if max(run.low, from) <= min(run.high, to) {
@@ -143,12 +172,27 @@ pub fn Hauls.between(self, least: Total, most: Total) -> Run? {
 // Any two options of an entry are a whole number of these apart, like the 2 points for a win.
 pub fn common_unit(entries: [Entry]) -> Width {
   proved require every entry in entries { are_from(entry.options, 1) }
-  claim result >= 1
+  claim result >= 1 and every entry in entries { entry.keeps_to(result) }
 
   var unit: Width = 0
-  for entry in entries {
-    for option in entry.options {
-      unit = unit.gcd(if option.low < option.high { 1 } else { option.low - entry.options[0].low })
+  for at, entry in entries {
+    invariant every earlier in entries[..at] { earlier.is_divided_by(unit, earlier.options.size) }
+    invariant unit >= 0
+
+    for done, option in entry.options {
+      invariant every earlier in entries[..at] { earlier.is_divided_by(unit, earlier.options.size) }
+      invariant unit >= 0 and entry.is_divided_by(unit, done)
+
+      step = if option.low < option.high { 1 } else { option.low - entry.options[0].low }
+      smaller = unit.gcd(step)
+      prove every number: Int {
+        if divides(unit, number) { divides(smaller, number) }
+      } by {
+        divides_multiples(smaller, unit, number)
+      }
+
+      prove divides(smaller, entry.step(done))
+      unit = smaller
     }
   }
 
@@ -158,12 +202,30 @@ pub fn common_unit(entries: [Entry]) -> Width {
 // What one more entry can make of these hauls. There's no haul in a gap of one unit.
 pub fn sums(runs: [Run], options: [Run], unit: Int) -> List<Run> {
   proved require are_from(runs, max_seats - 1) and are_from(options, 1)
+  claim every seats: Int {
+    if are_from(runs, seats) { are_from(result, seats + 1) }
+  }
 
-  var all = List<Run>()
-  for option in thinned(options, unit) {
-    for run in runs {
-      all.push(Run { low: run.low + option.low, high: run.high + option.high })
+  claim every haul: Int {
+    every award: Int {
+      if is_in(runs, haul) and is_in(options, award) { is_in(result, haul + award) }
     }
+  }
+
+  few = thinned(options, unit)
+  var all = List<Run>()
+  for at, option in few {
+    invariant every seats: Int {
+      if are_from(runs, seats) { are_from(all, seats + 1) }
+    }
+
+    invariant every haul: Int {
+      every award: Int {
+        if is_in(runs, haul) and is_in(few[..at], award) { is_in(all, haul + award) }
+      }
+    }
+
+    all.append(runs.map(run => Run { low: run.low + option.low, high: run.high + option.high }))
   }
 
   thinned(all, unit)
@@ -173,21 +235,24 @@ pub fn sums(runs: [Run], options: [Run], unit: Int) -> List<Run> {
 const max_runs = 128
 
 fn thinned(runs: [Run], unit: Int) -> List<Run> {
-  apart = joined(runs.sorted_by(run => run.low), gap: unit)
+  claim stands_for(result, runs)
+
+  apart = joined(runs, gap: unit)
   if apart.size <= max_runs { return apart }
 
   gaps = List.filled_by(apart.size - 1, at => apart[at + 1].low - apart[at].high).sorted()
   joined(apart, gap: gaps[apart.size - 1 - max_runs])
 }
 
-// Joins each run to the one before it, unless they're more than `gap` apart.
+// Sorts the runs, and joins each to the one before it unless they're more than `gap` apart.
 fn joined(runs: [Run], gap: Int) -> List<Run> {
-  claim every haul: Int {
-    if is_in(runs, haul) { is_in(result, haul) }
-  }
+  claim stands_for(result, runs)
 
+  in_order = runs.sorted_by(run => run.low)
   var kept = List<Run>()
-  for run in runs {
+  for at, run in in_order {
+    invariant stands_for(kept, in_order[..at])
+
     if kept.last() is some(last) and run.low - last.high <= gap {
       kept[kept.size - 1] = Run { low: min(last.low, run.low), high: max(last.high, run.high) }
     } else {

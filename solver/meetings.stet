@@ -4,9 +4,11 @@
 // It matters when a window holds `who` below all that they could get. A flow would have to try each
 // rival by themselves, and this sees at once who can't stay behind.
 
-import ./limits { Points, Total, max_seats }
+part proofs/meetings
+
+import ./limits { Gap, Points, Total }
 import ./race { Race }
-import ./schedule { Rule, seats_before }
+import ./schedule { Rule, are_distinct, gained, seats_before }
 import ./spans { Span, all_fit, covers }
 
 // Marks the rivals who are ahead whenever `who` finishes on no more than the ceiling, since the two
@@ -27,9 +29,25 @@ pub fn pushed_ahead(race: Race, spans: [Span], ceiling: Total) -> List<Bool> {
   var lows = List<Points>()
   for at, contest in race.schedule.contests {
     invariant lows.size == seats_before(race.schedule.contests, at)
+    invariant every awards: List<Int> {
+      every rival: Int {
+        if race.schedule.allows(awards) and covers(spans, awards) {
+          joint_gain(race, lows, rival) <= joint_gain(race, awards[..lows.size], rival)
+        }
+      }
+    }
 
     own_seat = race.schedule.owners[contest.first..contest.end].find(race.who)
     lows.append(joint_lows(contest.rule, spans[contest.first..contest.end], own_seat))
+    prove every awards: List<Int> {
+      every rival: Int {
+        if race.schedule.allows(awards) and covers(spans, awards) {
+          joint_gain(race, lows, rival) <= joint_gain(race, awards[..lows.size], rival)
+        }
+      }
+    } by {
+      joint_gain_grows(race, lows, awards, contest.first, rival)
+    }
   }
 
   floors = race.totals(lows)
@@ -41,6 +59,9 @@ fn joint_lows(rule: Rule, spans: [Span], own_seat: Size?) -> List<Points> {
   proved require rule.suits(spans.size)
   proved require if own_seat is some(seat) { seat < spans.size }
   claim result.size == spans.size
+  claim every awards: List<Int> {
+    if rule.allows(awards) and covers(spans, awards) { are_joint(result, awards, own_seat) }
+  }
 
   own = own_seat else return spans.map(span => span.low)
   pairs = least_pairs(rule, spans, own)
@@ -51,7 +72,7 @@ fn joint_lows(rule: Rule, spans: [Span], own_seat: Size?) -> List<Points> {
 }
 
 // The least that each other seat and the own seat can get between them.
-fn least_pairs(rule: Rule, spans: [Span], own: Size) -> List<Int> {
+fn least_pairs(rule: Rule, spans: [Span], own: Size) -> List<Gap> {
   proved require rule.suits(spans.size) and own < spans.size
   claim result.size == spans.size
   claim every awards: List<Int> {
@@ -62,7 +83,7 @@ fn least_pairs(rule: Rule, spans: [Span], own: Size) -> List<Int> {
 
   match rule {
     :listed(outcomes) => {
-      var pairs = spans.map(span => span.high + spans[own].high)
+      var pairs: List<Gap> = spans.map(span => span.high + spans[own].high)
       for outcome in outcomes {
         if not all_fit(spans, outcome) { continue }
         for seat, award in outcome { pairs[seat] = min(pairs[seat], award + outcome[own]) }

@@ -1,7 +1,7 @@
 // Changes the results of the contestant's own contests, so that an ending gives a chosen haul.
 
 import ./hauls { Run, are_from, common_unit, entries_of, sums }
-import ./limits { Haul, Points, max_points, max_seats }
+import ./limits { Haul, Points, max_haul, max_points, max_seats }
 import ./race { Race }
 import ./schedule { Rule }
 import ./spans { Span, all_fit }
@@ -16,10 +16,16 @@ pub fn steered(race: Race, spans: [Span], take awards: List<Points>, haul: Haul)
 
   // What the entries before each one can add up to.
   var earlier: List<List<Run>> = [[Run { low: 0, high: 0 }]]
-  for at, entry in entries { earlier.push(sums(earlier[at], entry.options, unit)) }
+  for at, entry in entries {
+    invariant earlier.size == at + 1 and are_from(earlier[at], at)
+
+    earlier.push(sums(earlier[at], entry.options, unit))
+  }
 
   var left: Int = haul
   for at, entry in reverse entries {
+    invariant left.abs() <= max_haul + (entries.size - at) * max_points
+
     contest = race.schedule.contests[entry.contest]
     (first, end) = (contest.first, contest.end)
     award = nearest(awards[entry.seat], entry.options, earlier[at], left) else awards[entry.seat]
@@ -35,7 +41,7 @@ pub fn steered(race: Race, spans: [Span], take awards: List<Points>, haul: Haul)
 
 // The option nearest to an award, among those that leave the earlier entries a haul they can make.
 fn nearest(award: Points, options: [Run], earlier: [Run], left: Int) -> Points? {
-  proved require are_from(options, 1)
+  proved require are_from(options, 1) and left.abs() <= 2 * max_haul
 
   var best: Points? = none
   for option in options {

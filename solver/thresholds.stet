@@ -4,8 +4,8 @@
 import ./extremes { bisect }
 import ./first_ending { first_ending }
 import ./hauls { Hauls, Run }
-import ./limits { Haul, Points, Total, max_haul }
-import ./race { Race }
+import ./limits { Haul, Points, max_haul }
+import ./race { Race, gain_flips }
 import ./region { Region }
 import ./schedule { flipped, negated }
 import ./search { is_sought, search, solves, steps_taken }
@@ -19,11 +19,15 @@ pub data Threshold { best: Found?, open: Run? }
 
 // An ending with this haul would be no lower than the best, or else it's still open.
 pub spec fn Threshold.is_floor_of(self, haul: Int) -> Bool {
-  (@best is some(best) and best.haul <= haul) or (@open is some(open) and open.has(haul))
+  (@best is some(best) and best.haul <= haul) or @is_open_to(haul)
 }
 
 pub spec fn Threshold.is_ceiling_of(self, haul: Int) -> Bool {
-  (@best is some(best) and haul <= best.haul) or (@open is some(open) and open.has(haul))
+  (@best is some(best) and haul <= best.haul) or @is_open_to(haul)
+}
+
+spec fn Threshold.is_open_to(self, haul: Int) -> Bool {
+  @open is some(open) and open.low <= haul <= open.high
 }
 
 // The largest haul that can leave at least so many rivals ahead.
@@ -46,20 +50,30 @@ pub fn highest_haul(race: Race, ahead: Size, edit steps: Size) -> Threshold {
   claim steps == old steps - steps_taken() and if result.open is not none { steps == 0 }
 
   upside_down = race.mirrored()
-  mirror = lowest_haul(upside_down, race.start.size - 1 - ahead, -max_haul, edit steps)
+  mirror = lowest_haul(upside_down, race.start.size - 1 - ahead, above: none, edit steps)
+  prove every awards: List<Int> { upside_down.haul(flipped(awards)) == -race.haul(awards) } by {
+    gain_flips(race.schedule.owners, awards, race.who)
+  }
+
+  prove every awards: List<Int> {
+    if race.schedule.allows(awards) and race.ahead_count(awards) >= ahead {
+      mirror.is_floor_of(upside_down.haul(flipped(awards)))
+    }
+  }
+
   Threshold {
     best: mirror.best.map(best => Found { awards: negated(best.awards), haul: -best.haul }),
     open: mirror.open.map(open => Run { low: -open.high, high: -open.low }),
   }
 }
 
-// The smallest haul, of `from` or more, that can leave at most `quota` rivals ahead.
+// The smallest haul that can leave at most `quota` rivals ahead, of those above any that's given.
 //
 // A larger haul isn't always better. So each search asks about all the open hauls up to a limit,
 // which is a question that can be bisected. Allowances grow as they do in `fewest_ahead`.
-pub fn lowest_haul(race: Race, quota: Int, from: Total, edit steps: Size) -> Threshold {
+pub fn lowest_haul(race: Race, quota: Int, above: Haul?, edit steps: Size) -> Threshold {
   proved require quota <= race.start.size
-  claim result.is_true(race, quota, from)
+  claim result.is_true(race, quota, above)
   claim if quota < 0 { result.best is none and result.open is none }
   claim steps == old steps - steps_taken() and if result.open is not none { steps == 0 }
 
@@ -70,13 +84,14 @@ pub fn lowest_haul(race: Race, quota: Int, from: Total, edit steps: Size) -> Thr
   }
 
   hauls = Hauls.of(race, region.spans)
-  all = hauls.between(from, max_haul) else return Threshold { best: none, open: none }
+  all = hauls.between(if above is some(haul) { haul + 1 } else { -max_haul }, max_haul)
+    else return Threshold { best: none, open: none }
 
   // When any results will do, one of these settles the question without a step.
   var threshold = Threshold { best: none, open: all }
   first = first_ending(race)
   for haul in [all.low, all.high] {
-    invariant threshold.is_true(race, quota, from)
+    invariant threshold.is_true(race, quota, above)
 
     open = threshold.open else break
     awards = steered(race, region.spans, copy first, haul)
@@ -86,7 +101,7 @@ pub fn lowest_haul(race: Race, quota: Int, from: Total, edit steps: Size) -> Thr
   var allowance = 1, too_hard = List<Int>()
   while threshold.open is some(open) and steps > 0 {
     decreases (steps, too_hard.size)
-    invariant threshold.is_true(race, quota, from) and steps == old steps - steps_taken()
+    invariant threshold.is_true(race, quota, above) and steps == old steps - steps_taken()
     invariant allowance >= 1 and (too_hard.is_empty() or steps == 0 or allowance <= old steps)
 
     limit = next_limit(all, open, too_hard) else {
@@ -109,15 +124,23 @@ pub fn lowest_haul(race: Race, quota: Int, from: Total, edit steps: Size) -> Thr
   threshold
 }
 
-pub spec fn Threshold.is_true(self, race: Race, quota: Int, from: Int) -> Bool {
+pub spec fn is_above(haul: Int, other: Haul?) -> Bool {
+  if other is some(lower) { lower < haul }
+}
+
+pub spec fn Threshold.is_true(self, race: Race, quota: Int, above: Haul?) -> Bool {
   (if @best is some(best) {
-    race.is_solved_by(best.awards, quota) and from <= best.haul == race.haul(best.awards)
+    race.is_solved_by(best.awards, quota)
+      and best.haul == race.haul(best.awards)
+      and is_above(best.haul, above)
   })
     and (if @open is some(open) {
-      from <= open.low <= open.high and if @best is some(best) { open.high < best.haul }
+      is_above(open.low, above)
+        and open.low <= open.high
+        and if @best is some(best) { open.high < best.haul }
     })
     and every awards: List<Int> {
-      if race.is_solved_by(awards, quota) and race.haul(awards) >= from {
+      if race.is_solved_by(awards, quota) and is_above(race.haul(awards), above) {
         @is_floor_of(race.haul(awards))
       }
     }

@@ -1,6 +1,6 @@
 part of race
 
-proof fn gain_flips(owners: [Size], awards: [Int], contestant: Int) {
+pub proof fn gain_flips(owners: [Size], awards: [Int], contestant: Int) {
   claim gained(owners, flipped(awards), contestant) == -gained(owners, awards, contestant)
 
   seat = min(owners.size, awards.size) - 1

@@ -39,3 +39,27 @@ proof fn mirror_allows(schedule: Schedule, mirror: Schedule, awards: [Int]) {
     can_flip(awards[..seats_before(mirror.contests, at)])
   }
 }
+
+// A result for each of the first so many contests, which shows that they have one.
+pub spec fn some_awards(schedule: Schedule, count: Int) -> [Points] {
+  require 0 <= count <= schedule.contests.size
+  claim result.size == seats_before(schedule.contests, count)
+  claim every contest in schedule.contests[..count] {
+    contest.end <= result.size and contest.rule.allows(result[contest.first..contest.end])
+  }
+
+  if count == 0 { return [] }
+  contest = schedule.contests[count - 1]
+  some_awards(schedule, count - 1) + contest.rule.some_result(contest.end - contest.first)
+}
+
+spec fn Rule.some_result(self, seats: Int) -> [Points] {
+  require @suits(seats)
+  claim result.size == seats and @allows(result)
+
+  match self {
+    :listed(outcomes) => outcomes[0]
+    :shared(total) => range_list(0, seats).map(seat => if seat == 0 { total } else { 0 })
+    :ranked(prizes) => prizes
+  }
+}
