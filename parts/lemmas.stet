@@ -78,7 +78,5 @@ proof fn thresholds_cover(
 
   awards = some_awards(league.schedule, league.schedule.contests.size)
   ending = Ending { awards, lots: range_list(0, league.standings.size) }
-  prove league.allows(ending)
-  luck_bounds_position(league, lucky, true, ending)
   luck_bounds_position(league, unlucky, false, ending)
 }

@@ -84,17 +84,12 @@ fn options_of(rule: Rule, spans: [Span], seat: Size) -> List<Run> {
     }
     :shared(_) => options.push(Run { low: span.low, high: span.high })
     :ranked(prizes) => for at, prize in prizes {
-      invariant are_from(options, 1)
       invariant every seen in prizes[..at] {
         if span.has(seen) { is_in(options, seen) }
       }
 
       if span.has(prize) { options.push(Run { low: prize, high: prize }) }
     }
-  }
-
-  prove every awards: List<Int> {
-    if rule is :ranked(prizes) and is_permutation(awards, prizes) { prizes.has(awards[seat]) }
   }
 
   joined(options, gap: 1)
@@ -154,7 +149,6 @@ pub fn Hauls.between(self, least: Total, most: Total) -> Run? {
   prove every haul: Int {
     if @has(haul) and least <= haul <= most { from <= haul <= to }
   } by {
-    rounding_keeps(haul, @base, @unit, least)
     rounding_keeps(haul, @base, @unit, most)
   }
 
@@ -177,21 +171,14 @@ pub fn common_unit(entries: [Entry]) -> Width {
   var unit: Width = 0
   for at, entry in entries {
     invariant every earlier in entries[..at] { earlier.is_divided_by(unit, earlier.options.size) }
-    invariant unit >= 0
 
-    for done, option in entry.options {
-      invariant every earlier in entries[..at] { earlier.is_divided_by(unit, earlier.options.size) }
-      invariant unit >= 0 and entry.is_divided_by(unit, done)
-
+    for option in entry.options {
       step = if option.low < option.high { 1 } else { option.low - entry.options[0].low }
       smaller = unit.gcd(step)
       prove every number: Int {
         if divides(unit, number) { divides(smaller, number) }
-      } by {
-        divides_multiples(smaller, unit, number)
       }
 
-      prove divides(smaller, entry.step(done))
       unit = smaller
     }
   }

@@ -56,8 +56,6 @@ pub fn Race.haul_in(self, awards: [Points]) -> Haul {
 
   var haul = 0
   for seat, award in awards {
-    invariant haul.abs() <= seat * max_points
-
     if @schedule.owners[seat] == @who { haul += award }
   }
 

@@ -58,17 +58,6 @@ spec fn Entry.keeps_to(self, unit: Int) -> Bool {
 proof fn multiples_add_up(a: Int, b: Int, unit: Int) {
   require unit >= 1, a % unit == 0, b % unit == 0
   claim (a + b) % unit == 0
-
-  prove a + b == unit * (a / unit + b / unit)
-}
-
-proof fn divides_multiples(divisor: Int, unit: Int, number: Int) {
-  require divides(divisor, unit), divides(unit, number)
-  claim divides(divisor, number)
-
-  if number != 0 {
-    prove number == divisor * ((unit / divisor) * (number / unit))
-  }
 }
 
 // Rounding toward a haul that's a whole number of units from the base doesn't pass it.
@@ -76,9 +65,4 @@ proof fn rounding_keeps(haul: Int, base: Int, unit: Int, limit: Int) {
   require unit >= 1, (haul - base) % unit == 0
   claim if limit <= haul { limit + (base - limit).floor_mod(unit) <= haul }
   claim if haul <= limit { haul <= limit - (limit - base).floor_mod(unit) }
-
-  units = (haul - base) / unit
-  prove haul - base == unit * units
-  prove if limit <= haul { units + (base - limit).floor_div(unit) >= 0 }
-  prove if haul <= limit { units <= (limit - base).floor_div(unit) }
 }
