@@ -2,7 +2,8 @@
 
 Who can still win? This package finds the best and worst final position that's still open to each
 contestant in a league, a quiz or a judged competition. It says who has clinched a place and who is
-out, and gives a full set of results that leads to each extreme.
+out, and gives a full set of results that leads to each extreme. It also says how many points each
+contestant needs.
 
 Add it to a project with `stet add PATH/TO/THIS/FOLDER sports/contention`, and then:
 
@@ -18,7 +19,8 @@ fn main() {
   ]
 
   remaining = [game("Harbour", "Rovers", win: 3, draw: 1), game("United", "Town", win: 3, draw: 1)]
-  prospects = League(standings, remaining, ties: :undecided).prospects()
+  league = League(standings, remaining, ties: :undecided)
+  prospects = league.prospects()
 
   title = verdicts(prospects, top: 1)
   Console.print("Out: {title.eliminated.join(", ")}")  // Out: United, Town
@@ -27,6 +29,19 @@ fn main() {
   united = prospects[2]
   Console.print("Best {united.best}, worst {united.worst}")  // Best 2, worst 3
   for outcome in united.best.example.outcomes() { Console.print(outcome.label) }
+
+  // Harbour: sure with 1, possible with 0
+  // Rovers: sure with 3, possible with 0
+  // United: needs help, possible with 3
+  // Town: out
+  for need in league.needs(top: 2) { Console.print("{need.name}: {need}") }
+
+  rovers = league.need("Rovers", top: 1) else panic("Rovers are in the standings")
+  match rovers.enough {
+    :settled(haul) => Console.print("{haul} points win the title")  // 3 points win the title
+    :no_haul => Console.print("It's out of their hands")
+    :still_open(_) => Console.print("Not settled: {rovers}")
+  }
 }
 ```
 
@@ -67,6 +82,29 @@ A `Contest` has a name, its entrants, and a scoring:
 
 Both calls take a `budget`, which is the search steps for each extreme, and 10,000 by default.
 
+### What they need
+`league.needs(top: 4)` returns a `Need` for everyone, and `league.need(name, top: 4)` for one. A
+*haul* is the points that a contestant gains from all the remaining contests, and can be negative.
+
+| From a need | | It's `:no_haul` if |
+|-|-|-|
+| `least` | The smallest haul with which some results put them in the top. | they're out. |
+| `risk` | The largest haul with which some results leave them outside it. | they've clinched. |
+| `enough` | The magic number: their smallest haul above `risk`. It and every larger haul make the place sure. | even their largest haul can miss out. |
+
+- `least` and `risk` are otherwise `:settled(scenario)`, where a scenario has the `haul` and an
+  `example` that gives it. If the budget ran out, they're `:still_open(best, bound)`, with the best
+  scenario that was found, if any, and a haul that no results pass.
+- `enough` is otherwise `:settled(haul)`, or `:still_open(haul)`. An open one may have a haul that's
+  enough, though a smaller one may do.
+- `in_own_hands()` is `:yes` if some haul is enough, `:no` if none is, or `:still_open`.
+- As text, a need is "clinched", "out", "sure with 6, possible with 1" or "needs help, possible with
+  3". If the budget didn't settle that, it says what's known, as in "sure with 6, possible with 4,
+  needs at least 1 (still open)".
+
+With undecided ties, `least` may count on winning every tie, and `risk` on losing every one. These
+calls take the same `budget` for each figure. The steps that find `risk` count for `enough` too.
+
 ## How it works
 When every contest shares out a fixed total freely (`:shared`, or games scored 1-0 or 2-1-0), one
 flow calculation settles whether a contestant can come first, and one whether they can come last.
@@ -92,6 +130,21 @@ The hardest cases are a large field with a few rounds left, and several ranked c
 positions to stay open there. A field of 200 can take many seconds, or that long for each name if
 there are many different prizes.
 
+A need is found by bisecting the hauls, with a search for each limit. When every contest shares out a
+fixed total freely, each of those takes one step for first place. These are times for a whole table
+of 20 football clubs with six rounds left, over 20 seasons, from bench/needs.stet:
+
+| Top | Average | Slowest | If the clubs are evenly matched | Figures left open |
+|-|-|-|-|-|
+| 1, the title | 2 ms | 5 ms | 3 ms, and at most 5 ms | 0 of 2,400 |
+| 4 | 5 ms | 14 ms | 12 ms, and at most 37 ms | 0 of 2,400 |
+| 17, safety | 3 ms | 5 ms | 8 ms, and at most 22 ms | 0 of 2,400 |
+
+It's harder earlier in a season, or with ranked contests. For the top four, evenly matched clubs with
+ten rounds left take 5 s on average and 30 s at worst, and leave 40 of 1,200 figures open. Twenty
+drivers with six races left take 0.5 s, and leave 10. A step can also cost the square of one
+contestant's games, so a need takes about a minute if three contestants play 100,000.
+
 ## What's proved
 For every league and budget:
 - **Examples.** An example has an outcome for each contest, with points that the contest allows. Those
@@ -102,10 +155,22 @@ For every league and budget:
   or `worst.bound`. So whoever has `:clinched` can't miss out, and whoever is `:eliminated` can't get
   in. `:in_contention` means that one example makes the cut and the other doesn't. `verdicts` lists
   each prospect once, under its own verdict, in the order that you gave them.
+- **Least and Risk.** No results, and no way of breaking undecided ties, get a contestant in with less
+  than Least or leave them out with more than Risk. For an open figure that holds of its bound, and
+  for `:no_haul` it can't happen at all. Each scenario's example gives exactly its haul, and a
+  position on the right side of the cut. Like any example, it's checked on every call.
+- **Enough.** A haul that's called enough, even in an open figure, is one that some results give, and
+  no results that give that much or more miss the top. A settled one is the smallest such haul.
+  `:no_haul` means that Risk's example has the largest haul there is. `in_own_hands()` agrees.
+- **A need's text** is one of the four forms, with those figures, when they're settled, and otherwise
+  ends in "(still open)". On any budget, it's "out" for a top of 0 or less, and "clinched" for a top
+  as large as the field.
 - **Open questions.** `position()` gives a number only when the example meets the bound. Otherwise the
   text has both ends, the smaller first, and "(still open)".
 - **The budget.** No extreme takes more steps than the budget, and one is left open only after all of
-  them were taken. A step is one visit to a part of the search, so this doesn't limit time.
+  them were taken. A need takes at most two budgets. It has spent a whole one if Least is open, and
+  another if Risk or Enough is. A step is one visit to a part of the search, so this doesn't limit
+  time.
 - **Input.** A league is accepted exactly when it keeps the rules under "What you give it". A `game`
   can end in a win for either side, or in a draw if that has points, and in no other way.
 - **No crashes.** No call panics, overflows or runs forever. Running out of memory isn't covered, and
@@ -113,10 +178,15 @@ For every league and budget:
 
 The proofs would allow a search that spent its budget and settled nothing. So these are only tested:
 - That enough budget settles every question. Small leagues are compared with two models, one for
-  points of one digit and one for points up to the limit.
+  points of one digit and one for points up to the limit. Needs are compared with a model that plays
+  out every ending, or with the verdicts where a shared total is too large for that.
 - That one flow settles first and last place when totals are shared freely.
+- That a need for first place then takes no more steps than a bisection of the hauls.
 - That a last round of games, or a last race, is settled in a few steps.
-- That a step, and a final table, stay cheap in a field of 300,000 (test/large_fields.stet).
-- That the benchmark's seasons leave no more open than the table above says (test/seasons.stet).
+- That a step, and a final table, stay cheap in a field of 300,000 (test/large_fields.stet
+  and test/large_needs.stet).
+- That the benchmark's seasons leave no more open than the tables above say (test/seasons.stet and
+  test/season_needs.stet).
+- What an open need's text says before "(still open)".
 - Which `Problem` a refusal gives, and the wording of its message and of the labels that the package
   makes up.
