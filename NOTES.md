@@ -1,8 +1,12 @@
 # Notes
 
 ## Open questions about the spec
-- **Whose budget does Enough use?** Enough can't be known without Risk, so the steps that find Risk
-  count for both, and Enough goes on with what Risk left. So Enough is open whenever Risk is.
+- **What's the safe total when someone with no Enough can reach it and still miss out?** Say that A
+  and B are on 20 with a game each against others, and a tie goes to A. A's sum is 23, and B has no
+  Enough, so the ticket's largest sum is 23. But B can finish second on 23, and nobody may be
+  declared safe unless that's proven (SPEC.md, and rule 9). So in just these leagues the total is
+  raised to one more than the most points with which anyone can miss out, here 24. It may be that
+  nobody can reach it. Would "no safe total" be better then?
 
 ## Rules that must always hold
 1. A position that I'm told I can reach comes with a result for every remaining contest. Each is a
@@ -22,6 +26,9 @@
 11. I can always tell a figure that doesn't exist from one that's still open.
 12. When every contest shares out a fixed total freely, the figures for first place are settled
     without trying results or hauls one by one.
+13. If I'm told that a total is enough, even for now, no results leave anyone outside the top with
+    that many points or more.
+14. A safe total is never less than the points plus Enough of anyone who has yet to clinch.
 
 ## Other rules
 - Nothing is said about the positions between the best and the worst. Some may be impossible.
@@ -40,3 +47,8 @@
   as large as the field.
 - A haul between Least and Risk may be impossible, or may be sure of the place, or may never get it.
 - An open Enough that has a haul already shows that the place is in their own hands.
+- Enough shares Risk's budget, so it's open whenever Risk is.
+- A safe total is settled even if someone's Enough is open, so long as that has a haul which can't
+  raise the total.
+- An open safe total has a number only once it's known that there is a safe total, and that nobody
+  needs more.
