@@ -7,7 +7,8 @@ pub module
 must not panic
 must terminate
 
-part parts/contests, parts/problems, parts/examples, parts/prospects, parts/needs, parts/lemmas
+part parts/contests, parts/problems, parts/examples, parts/prospects, parts/needs, parts/safe_totals
+part parts/lemmas
 
 import ./solver/extremes { Finding, fewest_ahead, most_ahead }
 import ./solver/limits { Haul, Points, Start, Total }
@@ -160,4 +161,16 @@ pub fn League.need(self, name: Str, top: Int, budget: Size = default_budget) -> 
 
   who = try @standings.find_where(standing => standing.name == name)
   Need.find(Frozen.of(self), who, top, budget)
+}
+
+// One total that puts anyone who reaches it in the top so many places. It's the largest sum of
+// points and Enough among those who have yet to clinch.
+pub fn League.safe_total(self, top: Int, budget: Size = default_budget) -> SafeTotal {
+  if top <= 0 or top >= @standings.size { return :no_total }
+
+  league = Frozen.of(self)
+  var tally = Tally {}
+  for who in 0..@standings.size { tally.add(Need.find(league, who, top, budget)) }
+
+  tally.safe_total()
 }

@@ -1,11 +1,11 @@
 // What a contestant needs, in cases that are small enough to work out by hand.
 import contention { Contest, Figure, League, Need, Outcome, Standing, Ties, game }
 
-fn league_of(points: [(Str, Int)], remaining: [Contest], ties: Ties = :undecided) -> League {
+pub fn league_of(points: [(Str, Int)], remaining: [Contest], ties: Ties = :undecided) -> League {
   League(points.map(((name, total)) => Standing { name, points: total }), remaining, ties)
 }
 
-fn football(home: Str, away: Str) -> Contest { game(home, away, win: 3, draw: 1) }
+pub fn football(home: Str, away: Str) -> Contest { game(home, away, win: 3, draw: 1) }
 
 fn need_of(league: League, name: Str, top: Int, budget: Size = 10_000) -> Need {
   league.need(name, top, budget) else panic("{name} is in the standings")
@@ -30,7 +30,7 @@ pub fn figures(need: Need) -> Text {
   "{shown(need.least)}, {shown(need.risk)}, {enough}"
 }
 
-fn last_round(ties: Ties = :undecided) -> League {
+pub fn last_round(ties: Ties = :undecided) -> League {
   league_of(
     [("Harbour", 20), ("Rovers", 19), ("United", 17), ("Town", 9)],
     [football("Harbour", "Rovers"), football("United", "Town")],
@@ -54,7 +54,7 @@ test in_last_round {
   "United", 2, :undecided    => "3, 3, none: needs help, possible with 3; no"
 }
 
-fn two_rounds() -> League {
+pub fn two_rounds() -> League {
   round = [football("A", "D"), football("B", "C")]
   league_of([("A", 30), ("B", 29), ("C", 29), ("D", 10)], round[..] + round)
 }

@@ -1,0 +1,78 @@
+// One total for the whole table, in cases that are small enough to work out by hand.
+import contention { Contest, League, Ties }
+import ./needs { football, last_round, league_of, two_rounds }
+
+fn in_last_round(top: Int, ties: Ties) -> Text { "{last_round(ties).safe_total(top)}" }
+
+test in_last_round {
+  1, :undecided    => "a total of 22 is enough"
+  2, :undecided    => "a total of 22 is enough"
+  2, :share_better => "a total of 20 is enough"
+  3, :undecided    => "no safe total"
+}
+
+test "two rounds left" {
+  expect two_rounds().safe_total(top: 1) == :settled(36)
+  expect two_rounds().safe_total(top: 2) == :settled(33)
+}
+
+fn two_games(a: Int, b: Int, c: Int, d: Int, ties: Ties = :undecided) -> League {
+  points = [("A", a), ("B", b), ("C", c), ("D", d)]
+  league_of(points, [football("A", "D"), football("B", "C")], ties)
+}
+
+test "the points of someone who has clinched don't count" {
+  expect two_games(50, 20, 19, 5).safe_total(top: 2) == :settled(22)
+}
+
+fn with_races(points: [(Str, Int)], count: Size, prizes: [Int]) -> League {
+  entrants: List<Text> = points.map(entry => entry.0)
+  league_of(points, List.filled(count, Contest {
+    name: "race",
+    entrants,
+    scoring: :ranked(prizes),
+  }))
+}
+
+test "a last race" {
+  points = [("A", 408), ("B", 396), ("C", 392), ("D", 300), ("E", 200), ("F", 100)]
+  league = with_races(points, 1, [25, 18, 15, 12, 10, 8])
+  expect league.safe_total(top: 1) == :settled(423)
+  expect league.safe_total(top: 2) == :settled(421)
+}
+
+test "a safe total can be negative, or zero" {
+  league = with_races([("A", -10), ("B", -12), ("C", -13), ("D", -20)], 2, [-1, -2, -3, -4])
+  expect "{league.safe_total(top: 1)}" == "a total of -13 is enough"
+  expect league.safe_total(top: 2) == :settled(-15)
+  expect two_games(50, -2, -3, -17).safe_total(top: 2) == :settled(0)
+}
+
+fn level_leaders(ties: Ties) -> League {
+  points = [("A", 20), ("B", 20), ("C", 5), ("D", 5)]
+  league_of(points, [football("A", "C"), football("B", "D")], ties)
+}
+
+test "there's no safe total if nobody has an Enough" {
+  expect level_leaders(:undecided).safe_total(top: 1) == :no_total
+}
+
+test "a vote of a billion is settled in the steps of a bisection" {
+  vote = Contest { name: "vote", entrants: ["A", "B", "C"], scoring: :shared(1_000_000_000) }
+  league = league_of([("A", 0), ("B", 0), ("C", 0)], [vote])
+  expect league.safe_total(top: 1, budget: each(32, 10_000)) == :settled(500_000_001)
+}
+
+test "a top of nobody or of everybody has no safe total, whatever the budget" {
+  top = each(Int.min_value(), -1, 0, 4, 5, Int.max_value())
+  expect last_round().safe_total(top, budget: each(0, 10_000)) == :no_total
+  expect league_of([], []).safe_total(top) == :no_total
+}
+
+fn on_a_budget(budget: Size) -> Text { "{last_round().safe_total(top: 1, budget)}" }
+
+test on_a_budget {
+  0 => "still open"
+  1 => "a total of 23 is enough (still open)"
+  2 => "a total of 22 is enough"
+}
