@@ -164,7 +164,8 @@ pub fn League.need(self, name: Str, top: Int, budget: Size = default_budget) -> 
 }
 
 // One total that puts anyone who reaches it in the top so many places. It's the largest sum of
-// points and Enough among those who have yet to clinch.
+// points and Enough among those who have yet to clinch. If someone with no Enough can miss out with
+// that much, it's one more than the most with which they can.
 pub fn League.safe_total(self, top: Int, budget: Size = default_budget) -> SafeTotal {
   if top <= 0 or top >= @standings.size { return :no_total }
 

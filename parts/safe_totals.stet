@@ -38,7 +38,10 @@ fn Tally.add(edit self, need: Need) {
 
   points = need.league.standings[need.who].points
   match need.enough {
-    :no_haul => {}
+    // Nothing makes them sure, so a total that they can reach can't be called enough.
+    :no_haul => if need.risk is :settled(risk) {
+      @settled = larger(@settled, points + risk.haul + 1)
+    }
     :settled(haul) => {
       @settled = larger(@settled, points + haul)
       @has_total = true

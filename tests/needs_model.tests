@@ -3,9 +3,9 @@ import contention { Figure, League, Need, Scenario, Ties }
 import ./large_points { Mix, large_league }
 import ./model { all_final_totals, places, random_league, replay }
 
-data Truth { least: Int?, risk: Int?, enough: Int?, hauls: List<Int> }
+pub data Truth { least: Int?, risk: Int?, enough: Int?, hauls: List<Int> }
 
-fn played_out(league: League, tables: [List<Int>], who: Int, top: Int) -> Truth {
+pub fn played_out(league: League, tables: [List<Int>], who: Int, top: Int) -> Truth {
   start = league.standings[who].points
   getting_in = tables.filter(totals => places(league.ties, totals, who).0 <= top)
   missing_out = tables.filter(totals => places(league.ties, totals, who).1 > top)

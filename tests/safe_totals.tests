@@ -1,5 +1,5 @@
 // One total for the whole table, in cases that are small enough to work out by hand.
-import contention { Contest, League, Ties }
+import contention { Contest, League, Outcome, Ties }
 import ./needs { football, last_round, league_of, two_rounds }
 
 fn in_last_round(top: Int, ties: Ties) -> Text { "{last_round(ties).safe_total(top)}" }
@@ -55,6 +55,18 @@ fn level_leaders(ties: Ties) -> League {
 
 test "there's no safe total if nobody has an Enough" {
   expect level_leaders(:undecided).safe_total(top: 1) == :no_total
+}
+
+// A is sure with 23, but B can get that too and lose the tie.
+test "a total isn't enough if someone with no Enough can miss out on it" {
+  expect level_leaders(:first_listed).safe_total(top: 1) == :settled(24)
+}
+
+// A is sure with 2, but B can lose with 7.
+test "a safe total is above the most points with which anyone can miss out" {
+  outcomes = [[0, 1], [2, 0], [9, 7]].map(points => Outcome { label: "{points}", points })
+  bout = Contest { name: "bout", entrants: ["A", "B"], scoring: :one_of(outcomes) }
+  expect league_of([("A", 0), ("B", 0)], [bout]).safe_total(top: 1) == :settled(8)
 }
 
 test "a vote of a billion is settled in the steps of a bisection" {
