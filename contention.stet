@@ -171,7 +171,9 @@ pub fn League.safe_total(self, top: Int, budget: Size = default_budget) -> SafeT
 
   league = Frozen.of(self)
   var tally = Tally {}
-  for who in 0..@standings.size { tally.add(Need.find(league, who, top, budget)) }
+  for who in 0..@standings.size {
+    tally.add(Need.find(league, who, top, budget, seeks_least: false))
+  }
 
   tally.safe_total()
 }

@@ -1,5 +1,6 @@
-// Times whole tables of what everyone needs on the default budget, and counts the figures that are
-// left open. Its arguments are the sports to try, and with none it tries them all.
+// Times whole tables of what everyone needs, and their safe totals, on the default budget, and
+// counts the figures that are left open. Its arguments are the sports to try, and with none it
+// tries them all.
 
 import contention { League }
 import ./seasons { Sport, close_season, open_figures, season }
@@ -19,6 +20,11 @@ fn measure(case: Str, leagues: [League], contestants: Int) {
 
     times = "{(total / leagues.size).ms()} ms, at worst {slowest.ms()} ms"
     Console.print("{case}, top {top}: {times}, {open} of {3 * contestants * leagues.size} open")
+
+    start = Clock.monotonic()
+    open_totals = leagues.count(league => league.safe_total(top) is :still_open(_))
+    average = (Clock.monotonic() - start) / leagues.size
+    Console.print("  safe total: {average.ms()} ms, {open_totals} of {leagues.size} open")
   }
 }
 

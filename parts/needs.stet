@@ -113,14 +113,24 @@ spec fn Need.open_count(self) -> Int {
   Int(@least is :still_open(_, _)) + Int(@risk is :still_open(_, _) or @enough is :still_open(_))
 }
 
-fn Need.find(league: Frozen<League>, who: Size, top: Int, budget: Size) -> Need {
+fn Need.find(
+  league: Frozen<League>,
+  who: Size,
+  top: Int,
+  budget: Size,
+  seeks_least: Bool = true,
+) -> Need {
   proved require who < league.standings.size
   claim identical(result.league.value, league.value) and result.who == who and result.top == top
-  claim budget * result.open_count() <= steps_taken() <= 2 * budget
+  claim if seeks_least {
+    budget * result.open_count() <= steps_taken() <= 2 * budget
+  } else {
+    steps_taken() <= budget and if result.enough is :still_open(_) { steps_taken() == budget }
+  }
 
   places: Size = top.clamp(0, league.standings.size)
   (lucky, unlucky) = (league.race(who, is_lucky: true), league.race(who, is_lucky: false))
-  var least_steps = budget, risk_steps = budget
+  var least_steps: Size = if seeks_least { budget } else { 0 }, risk_steps = budget
   least = lowest_haul(lucky, places - 1, above: none, edit least_steps)
   risk = highest_haul(unlucky, places, edit risk_steps)
   enough = Enough.above(unlucky, risk, edit risk_steps)

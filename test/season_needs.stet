@@ -8,6 +8,7 @@ import ../bench/seasons { close_season, open_figures, season }
 fn check(case: Str, league: League, top: Int) {
   tasks.isolated(limits: tasks.Limits { cpu: :total(3s) }, () => {
     if league.needs(top).sum(open_figures) > 0 { panic("figures are open") }
+    if league.safe_total(top) is :still_open(_) { panic("the safe total is open") }
   }) catch report {
     panic("{case}, top {top}: {report}")
   }
