@@ -8,10 +8,10 @@ must not panic
 must terminate
 
 part parts/contests, parts/problems, parts/examples, parts/prospects, parts/needs, parts/safe_totals
-part parts/lemmas
+part parts/lemmas, parts/tally_lemmas
 
 import ./solver/extremes { Finding, fewest_ahead, most_ahead }
-import ./solver/limits { Haul, Points, Start, Total }
+import ./solver/limits { Haul, Points, Start, Total, max_haul }
 import ./solver/race { Race }
 import ./solver/schedule { Rule, Schedule, are_distinct, gained, some_awards }
 import ./solver/search { steps_taken }
@@ -167,11 +167,40 @@ pub fn League.need(self, name: Str, top: Int, budget: Size = default_budget) -> 
 // points and Enough among those who have yet to clinch. If someone with no Enough can miss out with
 // that much, it's one more than the most with which they can.
 pub fn League.safe_total(self, top: Int, budget: Size = default_budget) -> SafeTotal {
-  if top <= 0 or top >= @standings.size { return :no_total }
+  // Nobody misses out with the total or more, and it's no less than anyone's points plus Enough.
+  claim if result.total() is some(total) {
+    every who in 0..@standings.size {
+      @is_safe_on(who, top, total) and @has_sum_within(who, top, total)
+    }
+  }
+
+  // A settled total is the smallest of which that's true.
+  claim if result is :settled(total) {
+    any who in 0..@standings.size {
+      not (@is_safe_on(who, top, total - 1) and @has_sum_within(who, top, total - 1))
+    }
+  }
+
+  // There's a total just when someone who has yet to clinch has an Enough.
+  claim if result is not :still_open(none) {
+    (result.total() is not none) == any who in 0..@standings.size { @has_sum(who, top) }
+  }
+
+  claim if top <= 0 or top >= @standings.size { result is :no_total }
+  claim steps_taken() <= budget * @standings.size
+  claim if result is :still_open(_) { steps_taken() >= budget }
+
+  if top <= 0 or top >= @standings.size {
+    proof no_sum_without_a_cut(self, top)
+    return :no_total
+  }
 
   league = Frozen.of(self)
   var tally = Tally {}
   for who in 0..@standings.size {
+    invariant tally.is_true(self, top, who) and steps_taken() <= budget * who
+    invariant if tally.open is not none or tally.has_unknown { steps_taken() >= budget }
+
     tally.add(Need.find(league, who, top, budget, seeks_least: false))
   }
 

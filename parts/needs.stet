@@ -66,6 +66,9 @@ pub type Need {
       }
     }
   }
+  claim if @risk is :still_open(_, _) { @enough is :still_open(_) }
+  claim if @risk is :settled(risk) { risk.haul.abs() <= max_haul }
+  claim if @enough.haul() is some(enough) { enough.abs() <= max_haul }
   // Nobody is both out and safe.
   claim @least is not :no_haul or @risk is not :no_haul
   // Whatever the budget, nobody is in the top 0 and everyone is in a top that's the whole field.
@@ -77,7 +80,7 @@ spec fn League.haul(self, ending: Ending, who: Int) -> Int {
 }
 
 spec fn League.is_enough(self, who: Int, top: Int, haul: Int) -> Bool {
-  (any awards: List<Int> {
+  (any awards: List<Points> {
     @schedule.allows(awards) and gained(@schedule.owners, awards, who) == haul
   })
     and every ending: Ending {
@@ -187,7 +190,7 @@ fn Figure.of(league: Frozen<League>, race: Race, threshold: Threshold, is_lucky:
 fn Enough.above(race: Race, risk: Threshold, edit steps: Size) -> Enough {
   proved require if risk.open is some(open) and risk.best is some(best) { best.haul < open.high }
   claim if result.haul() is some(enough) {
-    (any awards: List<Int> { race.schedule.allows(awards) and race.haul(awards) == enough })
+    (any awards: List<Points> { race.schedule.allows(awards) and race.haul(awards) == enough })
       and every haul: Int {
         if risk.is_ceiling_of(haul) { haul < enough }
       }

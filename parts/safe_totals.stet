@@ -9,10 +9,57 @@ pub type SafeTotal =
   // The budget ran out. If this has a total, that's enough, though a smaller one may do.
   | still_open(Int?)
 
+// The total that's known to be enough, if there is one.
+spec fn SafeTotal.total(self) -> Int? {
+  match self {
+    :no_total => none
+    :settled(total) => total
+    :still_open(total) => total
+  }
+}
+
+// No results leave them outside the top with this total or more.
+spec fn League.is_safe_on(self, who: Int, top: Int, total: Int) -> Bool {
+  require 0 <= who < @standings.size
+
+  every ending: Ending {
+    if @allows(ending) and @final_points(ending, who) >= total { @position(ending, who) <= top }
+  }
+}
+
+spec fn League.has_clinched(self, who: Int, top: Int) -> Bool {
+  every ending: Ending {
+    if @allows(ending) { @position(ending, who) <= top }
+  }
+}
+
+// They have yet to clinch, and have an Enough.
+spec fn League.has_sum(self, who: Int, top: Int) -> Bool {
+  not @has_clinched(who, top) and any haul: Int { @is_enough(who, top, haul) }
+}
+
+// If they have a sum of points and Enough, it's no more than this total.
+spec fn League.has_sum_within(self, who: Int, top: Int, total: Int) -> Bool {
+  require 0 <= who < @standings.size
+
+  if @has_sum(who, top) {
+    any haul: Int {
+      @is_enough(who, top, haul) and @standings[who].points + haul <= total
+    }
+  }
+}
+
 // Shows "a total of 36 is enough" or "no safe total". If the budget didn't settle that, it shows
 // "a total of 36 is enough (still open)" or "still open".
 SafeTotal is Shown {
   fn text(self) -> Text {
+    claim match self {
+      :no_total => result == "no safe total"
+      :settled(total) => result == "a total of {total} is enough"
+      :still_open(some(total)) => result == "a total of {total} is enough (still open)"
+      :still_open(none) => result == "still open"
+    }
+
     match self {
       :no_total => "no safe total"
       :settled(total) => "a total of {total} is enough"
@@ -34,6 +81,15 @@ type Tally {
 }
 
 fn Tally.add(edit self, need: Need) {
+  spec league = need.league.value
+  spec top = need.top
+
+  claim if (old self).is_true(league, top, need.who) { @is_true(league, top, need.who + 1) }
+  claim if need.enough is not :still_open(_) {
+    @open == old @open and @has_unknown == old @has_unknown
+  }
+
+  proof need_gives_total(need)
   if need.risk is :no_haul { return }
 
   points = need.league.standings[need.who].points
