@@ -56,6 +56,8 @@ proof fn newly_ahead_add_up(race: Race, region: Region, awards: [Int], rivals: [
 
   count = region.sides.size
   entrants_are_counted(race, region, awards, rivals, count)
+
+  // By induction: each rival who's ahead is either newly so, or was already put there.
   prove every n in 0..=count {
     range_list(0, n).count(rival => is_newly_ahead(race, region, awards, rival))
         + region.sides[..n].count(side => side is :ahead)

@@ -44,6 +44,7 @@ proof fn someone_pays(repair: Repair) {
   require repair.leads.count(lead => lead > 0) > repair.free_count()
   claim any rival, lead in repair.leads { lead > 0 and repair.penalties[rival] > 0 }
 
+  // By induction: the rivals who lead can't outnumber the free ones until one of them pays.
   prove every n in 0..=repair.leads.size {
     repair.leads[..n].count(lead => lead > 0)
         <= repair.penalties[..n].count(penalty => penalty == 0)
