@@ -88,3 +88,10 @@ test on_a_budget {
   1 => "a total of 23 is enough (still open)"
   2 => "a total of 22 is enough"
 }
+
+// A is known to be sure with 23, and nothing less will do, since B can miss out with 22.
+test "an open Enough that can't change the total leaves it settled" {
+  league = two_games(20, 19, 15, 5)
+  expect league.needs(top: 1, budget: 1)[0].enough == :still_open(3)
+  expect league.safe_total(top: 1, budget: 1) == :settled(23)
+}
