@@ -3,7 +3,7 @@
 Who can still win? This package finds the best and worst final position that's still open to each
 contestant in a league, a quiz or a judged competition. It says who has clinched a place and who is
 out, and gives a full set of results that leads to each extreme. It also says how many points each
-contestant needs.
+contestant needs, and one total that's enough for anyone.
 
 Add it to a project with `stet add PATH/TO/THIS/FOLDER sports/contention`, and then:
 
@@ -42,6 +42,8 @@ fn main() {
     :no_haul => Console.print("It's out of their hands")
     :still_open(_) => Console.print("Not settled: {rovers}")
   }
+
+  Console.print("For the top two, {league.safe_total(top: 2)}")  // a total of 22 is enough
 }
 ```
 
@@ -105,6 +107,25 @@ Both calls take a `budget`, which is the search steps for each extreme, and 10,0
 With undecided ties, `least` may count on winning every tie, and `risk` on losing every one. These
 calls take the same `budget` for each figure. The steps that find `risk` count for `enough` too.
 
+### One total for the whole table
+`league.safe_total(top: 17)` returns a `SafeTotal`, as in "forty points keeps you up". Take each
+contestant who hasn't clinched and has an Enough, and add that to their present points. The safe
+total is the largest of those sums, and can be zero or negative.
+
+Someone with no Enough may be able to reach that sum and still miss out, say by losing a tie. Then
+the safe total is one more than the most points with which anyone can miss out, even if nobody can
+get that many.
+
+| A safe total | As text | Means |
+|-|-|-|
+| `:settled(36)` | a total of 36 is enough | Anyone who finishes with 36 or more is in the top. |
+| `:no_total` | no safe total | Nobody who has yet to clinch has an Enough. |
+| `:still_open(some(36))` | a total of 36 is enough (still open) | The budget ran out. 36 is enough, though less may do. |
+| `:still_open(none)` | still open | The budget ran out, and there may or may not be a total. |
+
+It takes the same `budget` as `needs`. On any budget, it's `:no_total` for a top of 0 or less, or one
+as large as the field.
+
 ## How it works
 When every contest shares out a fixed total freely (`:shared`, or games scored 1-0 or 2-1-0), one
 flow calculation settles whether a contestant can come first, and one whether they can come last.
@@ -145,6 +166,11 @@ ten rounds left take 5 s on average and 30 s at worst, and leave 40 of 1,200 fig
 drivers with six races left take 0.5 s, and leave 10. A step can also cost the square of one
 contestant's games, so a need takes about a minute if three contestants play 100,000.
 
+A safe total does the work of a table of needs, less the search for Least, and keeps no examples. So
+it takes as long at most, and often much less: 12 ms for those evenly matched clubs' top four. Its
+time still grows with the square of the field. A quiz of 2,000 with 10 rounds of a billion points
+left takes 40 s.
+
 ## What's proved
 For every league and budget:
 - **Examples.** An example has an outcome for each contest, with points that the contest allows. Those
@@ -165,11 +191,17 @@ For every league and budget:
 - **A need's text** is one of the four forms, with those figures, when they're settled, and otherwise
   ends in "(still open)". On any budget, it's "out" for a top of 0 or less, and "clinched" for a top
   as large as the field.
+- **A safe total.** No results, and no way of breaking undecided ties, leave anyone outside the top
+  with that total or more, and it's no less than the points plus Enough of anyone who has yet to
+  clinch. That holds of an open total too, and a settled one is the smallest for which it does. A
+  total is given only if someone who has yet to clinch has an Enough, and `:no_total` only if nobody
+  does. Its text, and its answer for a top of nobody or everybody, are as above.
 - **Open questions.** `position()` gives a number only when the example meets the bound. Otherwise the
   text has both ends, the smaller first, and "(still open)".
 - **The budget.** No extreme takes more steps than the budget, and one is left open only after all of
   them were taken. A need takes at most two budgets. It has spent a whole one if Least is open, and
-  another if Risk or Enough is. A step is one visit to a part of the search, so this doesn't limit
+  another if Risk or Enough is. A safe total takes at most one budget for each contestant, and has
+  spent a whole one if it's open. A step is one visit to a part of the search, so this doesn't limit
   time.
 - **Input.** A league is accepted exactly when it keeps the rules under "What you give it". A `game`
   can end in a win for either side, or in a draw if that has points, and in no other way.
@@ -180,11 +212,14 @@ The proofs would allow a search that spent its budget and settled nothing. So th
 - That enough budget settles every question. Small leagues are compared with two models, one for
   points of one digit and one for points up to the limit. Needs are compared with a model that plays
   out every ending, or with the verdicts where a shared total is too large for that.
+  Safe totals are compared with that model too.
 - That one flow settles first and last place when totals are shared freely.
 - That a need for first place then takes no more steps than a bisection of the hauls.
 - That a last round of games, or a last race, is settled in a few steps.
 - That a step, and a final table, stay cheap in a field of 300,000 (test/large_fields.stet
   and test/large_needs.stet).
+- That a safe total's memory doesn't grow with the square of the field (test/large_totals.stet).
+- That an open safe total is no less than the sums of the open Enoughs on the same budget.
 - That the benchmark's seasons leave no more open than the tables above say (test/seasons.stet and
   test/season_needs.stet).
 - What an open need's text says before "(still open)".
