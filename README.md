@@ -174,28 +174,32 @@ left takes 40 s.
 ## What's proved
 For every league and budget:
 - **Examples.** An example has an outcome for each contest, with points that the contest allows. Those
-  put the contestant in exactly the position `reached`, and its table has everyone's position and
-  points, from the top down. Where outcomes are listed, it names the first that gives those points.
-  What the search suggests isn't trusted: it's checked on every call, and dropped if it's wrong.
+  put the contestant in exactly the position `reached`. With undecided ties, that counts on them
+  winning every tie for `best` or Least, and losing every one for `worst` or Risk. The final table has
+  everyone's position and points, from the top down. If several listed outcomes give the same points,
+  the example has the first. Results that the search suggests are checked on every call, and dropped
+  if they're wrong.
 - **Verdicts.** No results, and no way of breaking undecided ties, take a contestant past `best.bound`
   or `worst.bound`. So whoever has `:clinched` can't miss out, and whoever is `:eliminated` can't get
   in. `:in_contention` means that one example makes the cut and the other doesn't. `verdicts` lists
   each prospect once, under its own verdict, in the order that you gave them.
 - **Least and Risk.** No results, and no way of breaking undecided ties, get a contestant in with less
-  than Least or leave them out with more than Risk. For an open figure that holds of its bound, and
-  for `:no_haul` it can't happen at all. Each scenario's example gives exactly its haul, and a
-  position on the right side of the cut. Like any example, it's checked on every call.
+  than Least or leave them out with more than Risk. If a figure is open, the same is true of its bound.
+  A Least of `:no_haul` means that they can't get in, and a Risk of `:no_haul` that they can't miss
+  out. Each scenario's example gives exactly its haul, and is in the top for Least and outside it for
+  Risk.
 - **Enough.** A haul that's called enough, even in an open figure, is one that some results give, and
   no results that give that much or more miss the top. A settled one is the smallest such haul.
   `:no_haul` means that Risk's example has the largest haul there is. `in_own_hands()` agrees.
-- **A need's text** is one of the four forms, with those figures, when they're settled, and otherwise
-  ends in "(still open)". On any budget, it's "out" for a top of 0 or less, and "clinched" for a top
-  as large as the field.
+- **A need's text** is "out" or "clinched" once that's known. Otherwise it gives the settled Least and
+  Enough, or ends in "(still open)" if either is open. On any budget, it's "out" for a top of 0 or
+  less, and "clinched" for a top as large as the field.
 - **A safe total.** No results, and no way of breaking undecided ties, leave anyone outside the top
-  with that total or more, and it's no less than the points plus Enough of anyone who has yet to
-  clinch. That holds of an open total too, and a settled one is the smallest for which it does. A
-  total is given only if someone who has yet to clinch has an Enough, and `:no_total` only if nobody
-  does. Its text, and its answer for a top of nobody or everybody, are as above.
+  with that total or more. It's also no less than the points plus Enough of anyone who has yet to
+  clinch. Both are true even of an open total, and a settled one is the smallest number that does
+  both. A total is given only if someone who has yet to clinch has an Enough, and `:no_total` only if
+  nobody does. On any budget, it's `:no_total` for a top of 0 or less, or one as large as the field.
+  Its text is as in the table above.
 - **Open questions.** `position()` gives a number only when the example meets the bound. Otherwise the
   text has both ends, the smaller first, and "(still open)".
 - **The budget.** No extreme takes more steps than the budget, and one is left open only after all of
@@ -208,14 +212,17 @@ For every league and budget:
 - **No crashes.** No call panics, overflows or runs forever. Running out of memory isn't covered, and
   the claims of Stet's own libraries are taken as given.
 
-The proofs would allow a search that spent its budget and settled nothing. So these are only tested:
+The proofs don't say that a question gets settled, or how long it takes. They would allow a search
+that spent its budget and settled nothing. These are only tested:
 - That enough budget settles every question. Small leagues are compared with two models, one for
   points of one digit and one for points up to the limit. Needs are compared with a model that plays
   out every ending, or with the verdicts where a shared total is too large for that.
   Safe totals are compared with that model too.
 - That one flow settles first and last place when totals are shared freely.
 - That a need for first place then takes no more steps than a bisection of the hauls.
-- That a last round of games, or a last race, is settled in a few steps.
+- That a few steps settle any position when only one race, or one round of two-sided games, is left.
+  That isn't so of needs and safe totals, or of a round in which groups of three or more share out
+  points. Those can take minutes and stay open (REVIEWS.md).
 - That a step, and a final table, stay cheap in a field of 300,000 (test/large_fields.stet
   and test/large_needs.stet).
 - That a safe total's memory doesn't grow with the square of the field (test/large_totals.stet).
@@ -223,5 +230,6 @@ The proofs would allow a search that spent its budget and settled nothing. So th
 - That the benchmark's seasons leave no more open than the tables above say (test/seasons.stet and
   test/season_needs.stet).
 - What an open need's text says before "(still open)".
-- Which `Problem` a refusal gives, and the wording of its message and of the labels that the package
-  makes up.
+- That a label which the package makes up, such as "Harbour beats Rovers", matches the outcome's
+  points.
+- Which `Problem` a refusal gives, and the wording of its message.
