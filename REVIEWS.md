@@ -55,3 +55,58 @@ Both have undecided ties and the default budget. Contestants are numbered from 0
   worst time for football is 30 s. Take 36 clubs on 0, with the first eight rounds of a round robin to
   play, at 3 for a win and 1 for a draw. `safe_total(top: 24)` took 82 s to say "a total of 17 is
   enough (still open)". A caller who has to answer in a set time can only guess at a budget.
+
+## 2027-01-08, of 21125a5
+A second look at the same code, so the two bugs above still stand. Again no wrong answer and no panic.
+Two more bugs of time, each of which leaves an easy question open.
+
+### What I tried
+All through callers outside the project, on what the first review didn't report.
+- 6,000 made-up competitions of 2 to 20 contestants, with 1 to 60 rounds left and every rule for ties.
+  They had bonus points, overtime losses, sprints, sailing's penalties, juries, heats and questions of
+  different values. I looked only for panics, slow calls and open answers. About 200 were slow or open.
+- The same competition written in two ways, to compare answers and times.
+- Two questions left, and two contestants with many games, against scripts that play out every ending.
+  Every settled figure that I compared was right, and every bound held.
+- A last round of up to 400 with bonus points, where 15 steps settled every position, and one runner in
+  a last race of 12,000 with a different prize for each place, which took 2 s.
+- One name among ten million contestants, on a billion points either side of zero. It took 7 s.
+
+### Bugs
+Both have the default budget. Contestants are numbered from 0. The times are of `stet build`, with up
+to four runs at once on four cores.
+
+**1. With two quiz questions left, positions take two minutes, and the leader isn't told they're safe.**
+- Input: 200 contestants, where number `i` has `i` points, and ties are undecided. All are in two
+  contests, `:ranked([50])` and `:ranked([100])`, so each question's points go to one winner.
+- Right answer: everything settled, in seconds. Only two people can score, so number 199 is third at
+  worst and has clinched the top 3. A Python script plays out all 40,000 endings in 12 s.
+- What it did: `prospects()` took 113 s and left 185 of the 200 worst positions open. Number 199's is
+  "3 to 4 (still open)", `verdict(top: 3)` is `:still_open`, and their need is "sure with 50, possible
+  with 0 (still open)".
+- A field of just 20, with 400 endings, has five left open after 10,000 steps each. With 200 and
+  questions worth 100 and 200, a budget of 1,000,000 took 60 s on the leader and didn't settle it.
+  README.md warns of several ranked contests, but these have only one prize each.
+
+**2. Scoring a loss as -1 and not 0 turns a tenth of a second into two minutes with no answer.**
+- Input: 64 players on 0, with `:share_worse` ties and the first nine rounds of a round robin to play,
+  paired as by `pairings` in bench/seasons.stet. Each is `game(a, b, win: 1, loss: -1)`. Ask for
+  `needs(top: 1)`.
+- Right answer: "needs help, possible with 3" for everyone, at once. All play nine games, so every
+  table is in the same order as with `loss: 0`. For that league the package settles everyone in 108 ms,
+  as "needs help, possible with 6", and six wins and three losses make 3.
+- What it did: it took 132 s, and all 64 were "needs help, possible with 3, needs at least 1 (still
+  open)". A field of 12 is all left open too. The other rules for ties were quick where I tried them.
+
+### For the owner to decide
+Both are marked as open, as SPEC.md allows, but a user wouldn't expect it.
+- **Two ways to write one bonus point give different safe totals.** Take 20 clubs, where number `i` has
+  `i % 5` points, with undecided ties and the first six rounds of that round robin at 3 for a win and 1
+  for a draw. One more point goes to any one club. With that as `:ranked([1])`, `safe_total(top: 17)`
+  says "a total of 12 is enough" in 22 ms. As `:shared(1)`, which allows the same results, it takes 18 s
+  to say "a total of 13 is enough (still open)". Nothing tells a caller which to choose.
+- **A need can stay open with only two contestants.** A has 20 and B has 6, with undecided ties and ten
+  rugby matches between them. Each ends 4-0, 5-0, 4-1, 5-1, 4-2, 5-2, 3-2, 2-2 or 3-3, either way
+  round. For top 1, A is "sure with 28, possible with 14, needs at least 13 (still open)". Least is 14,
+  which a budget of 100,000 finds. README.md's hard cases are large fields, long seasons and ranked
+  contests.
