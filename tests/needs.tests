@@ -7,7 +7,7 @@ pub fn league_of(points: [(Str, Int)], remaining: [Contest], ties: Ties = :undec
 
 pub fn football(home: Str, away: Str) -> Contest { game(home, away, win: 3, draw: 1) }
 
-fn need_of(league: League, name: Str, top: Int, budget: Size = 10_000) -> Need {
+pub fn need_of(league: League, name: Str, top: Int, budget: Size = 10_000) -> Need {
   league.need(name, top, budget) else panic("{name} is in the standings")
 }
 

@@ -1,0 +1,39 @@
+// In a large field with only a few prizes left, only a few contestants can score.
+import contention { Contest, League, Standing, Ties }
+import ./needs { need_of }
+
+// Each question's prize goes to one winner.
+pub fn quiz(points: [Int], prizes: [Int], ties: Ties = :undecided) -> League {
+  standings = List.filled_by(points.size, at => Standing { name: "{at}", points: points[at] })
+  entrants = standings.map(standing => standing.name)
+  questions = prizes.map(prize => Contest { name: "question", entrants, scoring: :ranked([prize]) })
+  League(standings, questions, ties)
+}
+
+fn extremes(field: Size, prizes: [Int], name: Str) -> Text {
+  prospect = quiz(List.filled_by(field, at => at), prizes).prospect(name)
+    else panic("{name} is in the standings")
+  "{prospect.best}, {prospect.worst}"
+}
+
+test extremes {
+  200, [50, 100], "199"  => "1, 3"
+  200, [50, 100], "15"   => "35, 187"
+  200, [100, 200], "199" => "1, 3"
+  20, [50, 100], "15"    => "1, 7"
+  20, [50, 100], "16"    => "1, 6"
+  20, [50, 100], "17"    => "1, 5"
+  20, [50, 100], "18"    => "1, 4"
+  20, [50, 100], "19"    => "1, 3"
+}
+
+test "the leader has clinched the top 3 with two questions left" {
+  league = quiz(List.filled_by(200, at => at), [50, 100])
+  expect "{need_of(league, "199", top: 3)}" == "clinched"
+  expect "{need_of(league, "149", top: 3)}" == "sure with 50, possible with 50"
+}
+
+test "the safe total with two questions left" {
+  (field, total) = each((20, 68), (200, 248))
+  expect quiz(List.filled_by(field, at => at), [50, 100]).safe_total(top: 3) == :settled(total)
+}
