@@ -1,6 +1,8 @@
 // In a large field with only a few prizes left, only a few contestants can score.
 import contention { Contest, League, Standing, Ties }
+import random
 import ./needs { need_of }
+import ./settled { expect_settled, some_points }
 
 // Each question's prize goes to one winner.
 pub fn quiz(points: [Int], prizes: [Int], ties: Ties = :undecided) -> League {
@@ -36,4 +38,11 @@ test "the leader has clinched the top 3 with two questions left" {
 test "the safe total with two questions left" {
   (field, total) = each((20, 68), (200, 248))
   expect quiz(List.filled_by(field, at => at), [50, 100]).safe_total(top: 3) == :settled(total)
+}
+
+test "any two questions are settled" (seed: u32, ties: Ties) {
+  var rng = random.new(seed)
+  prizes = List.filled_by(2, _ => rng.between(1, 100))
+  points = some_points(edit rng, rng.between(2, 40), stake: prizes.sum())
+  expect_settled(edit rng, quiz(points, prizes, ties), budget: 1000)
 }
