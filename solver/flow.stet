@@ -30,6 +30,7 @@ pub spec fn Flow.is_for(self, race: Race) -> Bool {
 
 // The scales that are worth a flow. The first loses nothing, since it divides by a unit that every
 // award is a multiple of. The second counts a win as 2, which suits a game of 3, 1 or 0 points.
+// The third counts a rare setback as 1, so that a flow can't spread it over many rivals.
 pub fn useful_scales(schedule: Schedule) -> List<Scale> {
   claim result.size > 0
 
@@ -48,9 +49,37 @@ pub fn useful_scales(schedule: Schedule) -> List<Scale> {
   }
 
   if unit == 0 { return [unscaled] }
-  exact = Scale { up: 1, down: unit }
-  if swing > 2 * unit { [exact, Scale { up: 2, down: swing }] } else { [exact] }
+  var scales: List<Scale> = [Scale { up: 1, down: unit }]
+  if swing > 2 * unit { scales.push(Scale { up: 2, down: swing }) }
+  if worst_rare_setback(schedule) is some(setback) and setback > unit {
+    scales.push(Scale { up: 1, down: setback })
+  }
+
+  scales
 }
+
+// A *setback* is an award below the best that its contest gives, as a prize is when the table is
+// upside down. Returns the worst one, unless there are enough to go round the largest contest.
+fn worst_rare_setback(schedule: Schedule) -> Width? {
+  var spared: Int = schedule.contests.map(contest => contest.end - contest.first).max() else 0
+  var worst: Width = 0
+  for contest in schedule.contests {
+    span = widest(contest.rule)
+    setbacks = match contest.rule {
+      :listed(outcomes) => outcomes.map(outcome => count_below(outcome, span.high)).max() else 0
+      :shared(_) => contest.end - contest.first
+      :ranked(prizes) => count_below(prizes, span.high)
+    }
+
+    if setbacks >= spared { return none }
+    spared -= setbacks
+    worst = max(worst, span.high - span.low)
+  }
+
+  worst
+}
+
+fn count_below(awards: [Points], best: Points) -> Size { awards.count(award => award < best) }
 
 // How much more a rival could take by going ahead.
 type Extra = Size where it > 0

@@ -15,3 +15,16 @@ test scales_for {
   [:listed([[4, 0], [0, 4]]), :ranked([0, 6])] => [(1, 2)]
   [:listed([[3, 0], [1, 1], [0, 3]]), :shared(300)] => [(1, 1)]
 }
+
+fn scales_for_three(prizes: [Points]) -> List<(Size, Int)> {
+  var schedule = Schedule()
+  for prize in prizes { schedule.add([0, 1, 2], :ranked([prize, 0, 0].sorted())) }
+  useful_scales(schedule).map(scale => (scale.up, scale.down))
+}
+
+test scales_for_three {
+  [-50, -100]       => [(1, 50), (1, 100)]
+  [-50, -50]        => [(1, 50)]
+  [-50, -100, -100] => [(1, 50)]
+  [50, 100]         => [(1, 50)]
+}
