@@ -40,7 +40,7 @@ fn round_of(sport: Sport, names: [Text], round: Int) -> List<Contest> {
 }
 
 // A round of a round robin, by the circle method.
-fn pairings(names: [Text], round: Int) -> List<(Text, Text)> {
+pub fn pairings(names: [Text], round: Int) -> List<(Text, Text)> {
   circle = names.size - 1
   List.filled_by(names.size / 2, at => {
     opponent = if at == 0 { circle } else { (round + circle - at) % circle }
