@@ -5,7 +5,7 @@ import random
 import ./needs { figures }
 
 // Two steps ask about the smallest and the largest haul, and each later one halves the rest.
-fn expect_bisected(league: League, name: Str, range: Int) {
+pub fn expect_bisected(league: League, name: Str, range: Int) {
   var budget = 2
   while 1 << (budget - 2) < range { budget += 1 }
   need = league.need(name, top: 1, budget) else panic("{name} is in the standings")
