@@ -28,41 +28,46 @@ pub spec fn Flow.is_for(self, race: Race) -> Bool {
     and if @weights is some(weights) { weights.size == race.start.size }
 }
 
-// The scales that are worth a flow. The first loses nothing, since it divides by a unit that every
-// award is a multiple of. The second counts a win as 2, which suits a game of 3, 1 or 0 points.
-// The third counts a rare setback as 1, so that a flow can't spread it over many rivals.
+// The scales that are worth a flow. The first loses nothing, since any two awards of a contest are
+// a whole number of its units apart. The second counts a win as 2 more than a loss, which suits a
+// game of 3, 1 or 0 points. The third counts a rare setback as 1, so that a flow can't spread it
+// over many rivals.
 pub fn useful_scales(schedule: Schedule) -> List<Scale> {
   claim result.size > 0
 
-  var unit: Points = 0, swing: Width = 0
+  var unit: Width = 0, swing = Span { low: 0, high: 0 }
   for contest in schedule.contests {
     match contest.rule {
       :shared(0) => {}
       :shared(_) => return [unscaled]
-      :ranked(prizes) => for prize in prizes { unit = unit.gcd(prize) }
+      :ranked(prizes) => for prize in prizes { unit = unit.gcd(prize - prizes[0]) }
       :listed(outcomes) => {
-        for award in outcomes.flat_map(outcome => outcome) { unit = unit.gcd(award) }
         span = widest(contest.rule)
-        swing = max(swing, span.high - span.low)
+        for outcome in outcomes {
+          for award in outcome { unit = unit.gcd(award - span.low) }
+        }
+
+        if span.width() > swing.width() { swing = span }
       }
     }
   }
 
   if unit == 0 { return [unscaled] }
   var scales: List<Scale> = [Scale { up: 1, down: unit }]
-  if swing > 2 * unit { scales.push(Scale { up: 2, down: swing }) }
-  if worst_rare_setback(schedule) is some(setback) and setback > unit {
-    scales.push(Scale { up: 1, down: setback })
+  if swing.width() > 2 * unit { scales.push(Scale.across(swing, steps: 2)) }
+  if worst_rare_setback(schedule) is some(setback) and setback.width() > unit {
+    scales.push(Scale.across(setback, steps: 1))
   }
 
   scales
 }
 
 // A *setback* is an award below the best that its contest gives, as a prize is when the table is
-// upside down. Returns the worst one, unless there are enough to go round the largest contest.
-fn worst_rare_setback(schedule: Schedule) -> Width? {
+// upside down. Returns the span of the worst, unless there are enough for the largest contest to
+// have one each.
+fn worst_rare_setback(schedule: Schedule) -> Span? {
   var spared: Int = schedule.contests.map(contest => contest.end - contest.first).max() else 0
-  var worst: Width = 0
+  var worst = Span { low: 0, high: 0 }
   for contest in schedule.contests {
     span = widest(contest.rule)
     setbacks = match contest.rule {
@@ -73,7 +78,7 @@ fn worst_rare_setback(schedule: Schedule) -> Width? {
 
     if setbacks >= spared { return none }
     spared -= setbacks
-    worst = max(worst, span.high - span.low)
+    if span.width() > worst.width() { worst = span }
   }
 
   worst

@@ -11,6 +11,7 @@ test scales_for {
   [:listed([[3, 0], [1, 1], [0, 3]])]        => [(1, 1), (2, 3)]
   [:listed([[-3, 0], [-1, -1], [0, -3]])]    => [(1, 1), (2, 3)]
   [:listed([[30, 0], [10, 10]]), :shared(0)] => [(1, 10), (2, 30)]
+  [:listed([[1, -1], [-1, 1]]), :ranked([0, 4])] => [(1, 2)]
   [:listed([[2, 0], [1, 1], [0, 2]])]        => [(1, 1)]
   [:listed([[4, 0], [0, 4]]), :ranked([0, 6])] => [(1, 2)]
   [:listed([[3, 0], [1, 1], [0, 3]]), :shared(300)] => [(1, 1)]

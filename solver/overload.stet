@@ -13,23 +13,37 @@ import ./region { Region, gain_grows }
 import ./schedule { Rule, gained, seats_before }
 import ./spans { Span, all_fit, covers }
 
-// Counts an award as `up / down` of itself, rounded down. That shows, for one, that room for 5
-// points only holds two wins of 2.
-pub data Scale { up: Size, down: Int } where down >= 1 and up <= min(down, 2)
+// Counts an award as `up / down` of itself, rounded down after adding `offset / down`. That shows,
+// for one, that room for 5 points only holds two wins of 2.
+pub data Scale { up: Size, down: Width, offset: Size = 0 }
+  where up <= min(down, 2) and offset < down
 
 pub const unscaled = Scale { up: 1, down: 1 }
 
-pub fn Scale.apply(self, award: Points) -> Points { @apply_to_total(award) }
+// The scale that puts the ends of a span so many steps apart, and rounds neither of them.
+pub fn Scale.across(span: Span, steps: Size) -> Scale {
+  proved require 1 <= steps <= min(span.width(), 2)
 
-fn Scale.apply_to_total(self, total: Held) -> Held {
-  claim result == scaled(self, total)
-  claim min(total, 0) <= result <= max(total, 0)
-
-  (@up * total).floor_div(@down)
+  Scale { up: steps, down: span.width(), offset: (-steps * span.low).floor_mod(span.width()) }
 }
 
-// A total, less a start.
-type Held = Int where -max_total - max_points - 1 <= it <= max_total + max_points + 1
+pub fn Scale.apply(self, award: Points) -> Points {
+  claim result == scaled(self, award)
+  claim min(award, 0) <= result <= max(award, 0)
+
+  (@up * award + @offset).floor_div(@down)
+}
+
+// What rounding takes from an award, counted in parts of which `down` make a scaled point.
+fn Scale.loss(self, award: Points) -> Width {
+  claim result == lost(self, award) and result.abs() < @down
+
+  (@up * award + @offset).floor_mod(@down) - @offset
+}
+
+// A total, less a start, and with up to a point from the rounding of each seat.
+const max_held = max_total + max_points + 1 + max_seats
+type Held = Int where -max_held <= it <= max_held
 
 // It's large so that a flow can divide it among a rival's points precisely.
 pub const max_weight = 1 << 48
@@ -42,7 +56,7 @@ pub fn holds(race: Race, region: Region, scale: Scale) -> List<Hold> {
   proved require region.is_for(race)
   claim result.size == race.start.size
   claim every awards: List<Int> {
-    if region.has(race, awards) {
+    if race.schedule.allows(awards) and region.has(race, awards) {
       every rival in 0..result.size { is_held(result[rival], race, scale, awards, rival) }
     }
   }
@@ -50,22 +64,79 @@ pub fn holds(race: Race, region: Region, scale: Scale) -> List<Hold> {
   ceiling = region.ceiling(race)
   highs: List<Points> = region.spans.map(span => scale.apply(span.high))
   most = race.schedule.totals(List.filled(race.start.size, 0), highs)
+  losses = sure_losses(race, scale)
   prove every awards: List<Int> {
     every rival in 0..most.size {
-      if region.has(race, awards) {
-        scaled_gain(race, scale, awards, rival) <= most[rival]
-          and (race.is_ahead(awards, rival)
-            or scaled_gain(race, scale, awards, rival)
-              <= scaled(scale, ceiling - race.start[rival]))
-      }
+      if region.has(race, awards) { scaled_gain(race, scale, awards, rival) <= most[rival] }
     }
   } by {
-    gain_limits(race, scale, region.spans, highs, ceiling, awards, rival)
+    gain_grows(race.schedule.owners, awards.map(award => scaled(scale, award)), highs, rival)
   }
 
   List.filled_by(most.size, rival => {
-    Hold { if_behind: scale.apply_to_total(ceiling - race.start[rival]), if_ahead: most[rival] }
+    Hold {
+      if_behind: scale.fitting(ceiling - race.start[rival], losses[rival]),
+      if_ahead: most[rival],
+    }
   })
+}
+
+// The most scaled points that fit in a gain, if its awards lose at least so much to rounding.
+fn Scale.fitting(self, gain: Int, loss: Int) -> Held {
+  proved require gain.abs() <= max_held - max_seats and loss.abs() <= max_seats * @down
+  claim every points: Int {
+    every gained: Int {
+      if @down * points + loss <= @up * gained and gained <= gain { points <= result }
+    }
+  }
+
+  (@up * gain - loss).floor_div(@down)
+}
+
+// What rounding takes from each contestant, whatever the results. Halving a win of 1 and a loss of
+// -1 takes as much from either, and so leaves no room to spare.
+fn sure_losses(race: Race, scale: Scale) -> List<Int> {
+  claim result.size == race.start.size
+  claim every loss in result { loss.abs() <= max_seats * scale.down }
+  claim every awards: List<Int> {
+    if race.schedule.allows(awards) { are_lost(result, race, scale, awards) }
+  }
+
+  var losses = List.filled(race.start.size, 0)
+  for at, contest in race.schedule.contests {
+    invariant are_lost_before(losses, race, scale, seats_before(race.schedule.contests, at))
+
+    loss = least_loss(contest.rule, scale)
+    for seat in contest.first..contest.end {
+      invariant are_lost_before(losses, race, scale, seat)
+
+      losses[race.schedule.owners[seat]] += loss
+    }
+  }
+
+  losses
+}
+
+fn least_loss(rule: Rule, scale: Scale) -> Width {
+  claim result.abs() <= scale.down
+  claim every awards: List<Int> {
+    if rule.allows(awards) {
+      every award in awards { result <= lost(scale, award) }
+    }
+  }
+
+  if scale == unscaled { return 0 }
+
+  var least = scale.down
+  match rule {
+    :listed(outcomes) => for outcome in outcomes {
+      for award in outcome { least = min(least, scale.loss(award)) }
+    }
+    :shared(_) => least = -scale.offset
+    :ranked(prizes) => for prize in prizes { least = min(least, scale.loss(prize)) }
+  }
+
+  least
 }
 
 // If this is true, no ending in the region leaves at most `quota` rivals ahead.
@@ -91,7 +162,7 @@ fn capacity(race: Race, quota: Int, region: Region, scale: Scale, weights: [Weig
   proved require region.is_for(race) and weights.size == race.start.size
   proved require region.ahead_count() <= quota <= race.start.size
   claim every awards: List<Int> {
-    if race.ahead_count(awards) <= quota and region.has(race, awards) {
+    if race.is_solved_by(awards, quota) and region.has(race, awards) {
       held_by(race, scale, weights, awards, weights.size) <= result
     }
   }
@@ -103,7 +174,7 @@ fn capacity(race: Race, quota: Int, region: Region, scale: Scale, weights: [Weig
   for rival, limit in limits {
     invariant -3 * max_holding * rival <= total - toll * quota <= max_holding * rival
     invariant every awards: List<Int> {
-      if region.has(race, awards) {
+      if race.schedule.allows(awards) and region.has(race, awards) {
         held_by(race, scale, weights, awards, rival)
             + toll * (quota - range_list(0, rival).count(other => race.is_ahead(awards, other)))
           <= total
@@ -114,7 +185,7 @@ fn capacity(race: Race, quota: Int, region: Region, scale: Scale, weights: [Weig
     if_ahead = i128(weights[rival]) * limit.if_ahead - toll
     prove is_within(if_behind, max_holding) and is_within(if_ahead + toll, max_holding)
     prove every awards: List<Int> {
-      if region.has(race, awards) {
+      if race.schedule.allows(awards) and region.has(race, awards) {
         weights[rival] * scaled_gain(race, scale, awards, rival)
           <= if race.is_ahead(awards, rival) { if_ahead + toll } else { if_behind }
       }

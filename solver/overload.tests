@@ -32,3 +32,15 @@ test "rounding shows that room for part of a win is no use" {
 test "a shared total isn't rounded as a whole" {
   expect not is_ruled_out(:shared(3), lead: 3, quota: 0, scale: Scale { up: 1, down: 2 })
 }
+
+// Whoever wins one of the three contests ends on -1 or more.
+test "rounding takes as much from a win of 1 as from a loss of -1" {
+  rule = each(Rule.ranked([-1, -1, 1]), :listed([[1, -1, -1], [-1, 1, -1], [-1, -1, 1]]))
+  expect is_ruled_out(rule, lead: -2, quota: 0, scale: Scale { up: 1, down: 2 })
+  expect not is_ruled_out(rule, lead: -1, quota: 0, scale: Scale { up: 1, down: 2 })
+}
+
+test "a scale across a span rounds neither end" {
+  scale = Scale.across(Span { low: -1, high: 2 }, steps: 2)
+  expect [-1, 0, 1, 2].map(award => scale.apply(award)) == [0, 0, 1, 2]
+}

@@ -11,7 +11,7 @@ import ./flow { Flow, pour, useful_scales }
 import ./guide { advise }
 import ./hauls { Run, fits }
 import ./limits { Points }
-import ./overload { Scale, is_overloaded, unscaled }
+import ./overload { Scale, is_overloaded }
 import ./race { Race }
 import ./region { Choice, Region }
 
@@ -126,7 +126,7 @@ fn visit(race: Race, quota: Int, take region: Region, scales: [Scale], edit rng:
   var hint = flows[0].rounded(race, region)
   if window is not none {
     blended = blend(race, region, hint)
-    if is_overloaded(race, quota, region, unscaled, blended.weights) { return :dead_end }
+    if is_overloaded(race, quota, region, scales[0], blended.weights) { return :dead_end }
     hint = blended.awards
   }
 

@@ -2,13 +2,15 @@
 
 part proofs/spans
 
-import ./limits { Points, max_seats }
+import ./limits { Points, Width, max_seats }
 import ./schedule { Rule }
 
 // An award from `low` to `high`, inclusive.
 pub data Span { low: Points, high: Points }
 
 pub fn Span.has(self, award: Int) -> Bool { @low <= award <= @high }
+
+pub fn Span.width(self) -> Width { @high - @low }
 
 pub fn Span.is_fixed(self) -> Bool { @low == @high }
 

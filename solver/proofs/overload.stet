@@ -2,7 +2,7 @@ part of overload
 
 // Limits on the sums that are kept in 128 bits: one contestant's weighted points, the weighted step
 // from one prize to the next, and the price of a prize.
-const max_holding = i128(max_weight) * (max_total + max_points + 1)
+const max_holding = i128(max_weight) * max_held
 const max_step = i128(max_weight) * 2 * max_points
 const max_price = max_step * max_seats
 
@@ -12,7 +12,13 @@ spec fn is_load_of(load: Int, seats: Int) -> Bool {
   is_within(load, seats * (2 * max_price + max_step))
 }
 
-spec fn scaled(scale: Scale, award: Int) -> Int { (scale.up * award).floor_div(scale.down) }
+spec fn scaled(scale: Scale, award: Int) -> Int {
+  (scale.up * award + scale.offset).floor_div(scale.down)
+}
+
+spec fn lost(scale: Scale, award: Int) -> Int {
+  scale.up * award - scale.down * scaled(scale, award)
+}
 
 // The weighted points in some awards, added up seat by seat.
 spec fn weighed(awards: [Int], scale: Scale, weights: [Size]) -> Int {
@@ -37,6 +43,25 @@ spec fn is_held(hold: Hold, race: Race, scale: Scale, awards: [Int], rival: Int)
     <= if race.is_ahead(awards, rival) { hold.if_ahead } else { hold.if_behind }
 }
 
+// Rounding takes at least these losses from the contestants.
+spec fn are_lost(losses: [Int], race: Race, scale: Scale, awards: [Int]) -> Bool {
+  every rival, loss in losses {
+    scale.down * scaled_gain(race, scale, awards, rival) + loss
+      <= scale.up * gained(race.schedule.owners, awards, rival)
+  }
+}
+
+// It does so in the first so many seats, whatever the results.
+spec fn are_lost_before(losses: [Int], race: Race, scale: Scale, seats: Int) -> Bool {
+  losses.size == race.start.size
+    and (every loss in losses { loss.abs() <= seats * scale.down })
+    and every awards: List<Int> {
+      if race.schedule.allows(awards) {
+        0 <= seats <= awards.size and are_lost(losses, race, scale, awards[..seats])
+      }
+    }
+}
+
 spec fn priced(awards: [Int], prices: Map<Points, i128>) -> Int {
   awards.sum(award => price_of(prices, award))
 }
@@ -49,12 +74,6 @@ proof fn scaled_grows(scale: Scale, lower: Int, higher: Int) {
   claim if lower <= higher { scaled(scale, lower) <= scaled(scale, higher) }
 }
 
-proof fn scaled_parts(scale: Scale, a: Int, b: Int) {
-  claim scaled(scale, a) + scaled(scale, b) <= scaled(scale, a + b)
-
-  prove scale.down * scaled(scale, a) <= scale.up * a
-}
-
 proof fn last_seat_gain(race: Race, scale: Scale, awards: [Int], contestant: Int) {
   require 0 < awards.size <= race.schedule.owners.size
 
@@ -62,41 +81,6 @@ proof fn last_seat_gain(race: Race, scale: Scale, awards: [Int], contestant: Int
   claim scaled_gain(race, scale, awards, contestant)
     == scaled_gain(race, scale, awards[..seat], contestant)
       + if race.schedule.owners[seat] == contestant { scaled(scale, awards[seat]) } else { 0 }
-}
-
-// Rounding each award down loses at least as much as rounding their total does.
-proof fn rounding_loses(race: Race, scale: Scale, awards: [Int], rival: Int) {
-  require awards.size <= race.schedule.owners.size
-  claim scaled_gain(race, scale, awards, rival)
-    <= scaled(scale, gained(race.schedule.owners, awards, rival))
-
-  seat = awards.size - 1
-  if seat >= 0 {
-    rounding_loses(race, scale, awards[..seat], rival)
-    scaled_parts(scale, gained(race.schedule.owners, awards[..seat], rival), awards[seat])
-  }
-}
-
-proof fn gain_limits(
-  race: Race,
-  scale: Scale,
-  spans: [Span],
-  highs: [Int],
-  ceiling: Int,
-  awards: [Int],
-  rival: Int,
-) {
-  require covers(spans, awards), awards.size == race.schedule.owners.size, highs.size == spans.size
-  require every seat in 0..spans.size { highs[seat] == scaled(scale, spans[seat].high) }
-  require 0 <= rival < race.start.size, race.total(awards, race.who) <= ceiling
-
-  spec gain = scaled_gain(race, scale, awards, rival)
-  claim gain <= gained(race.schedule.owners, highs, rival)
-  claim race.is_ahead(awards, rival) or gain <= scaled(scale, ceiling - race.start[rival])
-
-  gain_grows(race.schedule.owners, awards.map(award => scaled(scale, award)), highs, rival)
-  rounding_loses(race, scale, awards, rival)
-  scaled_grows(scale, gained(race.schedule.owners, awards, rival), ceiling - race.start[rival])
 }
 
 proof fn weighed_grows(lower: [Int], higher: [Int], scale: Scale, weights: [Size]) {
