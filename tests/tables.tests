@@ -1,6 +1,8 @@
 // A last round at separate tables, each of which shares out some points.
 import contention { Contest, League, Standing, Ties }
+import random
 import ./needs { need_of }
+import ./settled { expect_settled, some_points }
 
 pub fn at_tables(points: [Int], seats: Size, total: Int, ties: Ties = :undecided) -> League {
   standings = List.filled_by(points.size, at => Standing { name: "{at}", points: points[at] })
@@ -26,4 +28,12 @@ test "a need with a last round in fours or threes" {
 test "a safe total with a last round in fours or threes" {
   expect quiz_night(200, seats: 4).safe_total(top: 66) == :settled(27)
   expect quiz_night(150, seats: 3).safe_total(top: 50) == :settled(28)
+}
+
+// Two steps ask about the ends, and seven more can bisect a field or a total of 128.
+test "any last round at tables takes no more steps than a bisection" (seed: u32, ties: Ties) {
+  var rng = random.new(seed)
+  total = rng.between(-40, 100)
+  points = some_points(edit rng, rng.between(2, 128), stake: total.abs())
+  expect_settled(edit rng, at_tables(points, rng.between(1, 8), total, ties), budget: 9)
 }
