@@ -1,11 +1,12 @@
-// The ending that a search starts from. Each listed or ranked contest sends as few rivals ahead as
-// it can by itself, which is the best that a last round or a last race can do.
+// The endings that a search starts from. Each contest sends as few rivals ahead as it can by
+// itself, which is the best that a last round or a last race can do.
 
 import ./forced { count_over, safe_awards }
-import ./limits { Points }
+import ./limits { Points, max_points, max_total }
 import ./race { Race }
 import ./region { Region }
 import ./schedule { Rule, seats_before }
+import ./spans { Span }
 
 pub fn first_ending(race: Race) -> List<Points> {
   claim race.schedule.allows(result)
@@ -25,6 +26,49 @@ pub fn first_ending(race: Race) -> List<Points> {
   awards
 }
 
+// Whether `redealt` is likely to do better than a flow and a repair. It's as good as can be if
+// nobody has more than one contest left.
+pub fn is_worth_dealing(race: Race) -> Bool { race.schedule.owners.size <= race.start.size }
+
+// Keeps what an ending gives `who`, and deals out the rest afresh. A rival's limit in each contest
+// keeps them behind even if they get all that they can from the later ones.
+pub fn redealt(race: Race, spans: [Span], ending: [Points]) -> List<Points> {
+  proved require spans.size == ending.size == race.schedule.owners.size
+
+  owners = race.schedule.owners
+  var awards: List<Points> = List.filled_by(spans.size, seat => {
+    if owners[seat] == race.who { ending[seat] } else { spans[seat].high }
+  })
+
+  totals = race.totals(awards)
+  var rooms: List<Int> = totals.map(total => totals[race.who] - total)
+  for at, contest in race.schedule.contests {
+    invariant are_rooms_after(rooms, seats_before(race.schedule.contests, at))
+
+    (first, end) = (contest.first, contest.end)
+    limits = List.filled_by(end - first, seat => awards[first + seat] + rooms[owners[first + seat]])
+    own_seat = owners[first..end].find(race.who)
+    dealt_here = if contest.rule is :shared(total) {
+      shared_out(total, limits, own_seat)
+    } else {
+      first_result(contest.rule, limits, own_seat)
+    }
+
+    for seat, award in dealt_here {
+      invariant are_rooms_after(rooms, first + seat)
+
+      rooms[owners[first + seat]] += awards[first + seat] - award
+      awards[first + seat] = award
+    }
+  }
+
+  awards
+}
+
+spec fn are_rooms_after(rooms: [Int], seats: Int) -> Bool {
+  every room in rooms { room.abs() <= 2 * max_total + 2 * max_points * seats }
+}
+
 fn first_result(rule: Rule, limits: [Int], own_seat: Size?) -> List<Points> {
   proved require rule.suits(limits.size)
   proved require if own_seat is some(seat) { seat < limits.size }
@@ -39,10 +83,31 @@ fn first_result(rule: Rule, limits: [Int], own_seat: Size?) -> List<Points> {
 
       best else panic("a contest has an outcome")
     }
-    // The first step's flow does better.
+    // The first step's flow does better, without the sort that `shared_out` takes.
     :shared(total) => List.filled_by(limits.size, seat => if seat == 0 { total } else { 0 })
     :ranked(prizes) => dealt(prizes, limits, own_seat)
   }
+}
+
+// `who` goes first, and then the rivals from the highest limit down. Each takes as near to their
+// limit as they can, and the last takes whatever is left.
+fn shared_out(total: Points, limits: [Int], own_seat: Size?) -> List<Points> {
+  proved require limits.size > 0
+  claim result.size == limits.size
+
+  seats = lowest_first(limits, own_seat)
+  var shares = List<Points>.filled(limits.size, 0), left = total
+  for seat in reverse seats {
+    invariant min(total, 0) <= left <= max(total, 0)
+    invariant every share in shares { min(total - left, 0) <= share <= max(total - left, 0) }
+
+    share = limits[seat].clamp(min(left, 0), max(left, 0))
+    shares[seat] += share
+    left -= share
+  }
+
+  shares[seats[0]] += left
+  shares
 }
 
 // From the lowest limit up, each rival takes the smallest prize that's left if it's within theirs.
@@ -51,8 +116,7 @@ fn dealt(prizes: [Points], limits: [Int], own_seat: Size?) -> List<Points> {
   proved require limits.size == prizes.size
   claim is_permutation(result, prizes)
 
-  seats =
-    List.filled_by(limits.size, seat => seat).sorted_by(seat => (own_seat == seat, limits[seat]))
+  seats = lowest_first(limits, own_seat)
   var behind = List<Size>(), others = List<Size>()
   for seat in seats {
     if own_seat != seat and prizes[behind.size] <= limits[seat] {
@@ -67,4 +131,11 @@ fn dealt(prizes: [Points], limits: [Int], own_seat: Size?) -> List<Points> {
     .filled_by(prizes.size, place => (takers[place], prizes[place]))
     .sorted_by(taken => taken.0)
     .map(taken => taken.1)
+}
+
+// The rivals' seats from the lowest limit up, and then the own seat.
+fn lowest_first(limits: [Int], own_seat: Size?) -> List<Int> {
+  claim result.size == limits.size
+
+  List.filled_by(limits.size, seat => seat).sorted_by(seat => (own_seat == seat, limits[seat]))
 }

@@ -6,10 +6,11 @@
 
 part proofs/forced
 
-import ./limits { Points }
+import ./limits { Points, max_points, max_seats }
 import ./race { Race }
 import ./region { Region, keeps_to }
 import ./schedule { Contest, Rule, are_distinct, seats_before }
+import ./spans { Span, covers }
 
 // If this is true, no ending in the region leaves at most `quota` rivals ahead.
 pub fn forces_too_many_ahead(race: Race, quota: Int, region: Region) -> Bool {
@@ -33,7 +34,8 @@ pub fn forces_too_many_ahead(race: Race, quota: Int, region: Region) -> Bool {
     }
 
     entrants = race.schedule.owners[contest.first..contest.end]
-    forced = fewest_over(contest.rule, limits[contest.first..contest.end])
+    spans = region.spans[contest.first..contest.end]
+    forced = fewest_over(contest.rule, spans, limits[contest.first..contest.end])
     prove every awards: List<Int> {
       if race.is_solved_by(awards, quota) and region.has(race, awards) {
         forced <= newly_ahead(race, region, awards, entrants) <= spare
@@ -83,11 +85,11 @@ pub fn safe_awards(race: Race, region: Region) -> List<Int> {
 }
 
 // Every result of the contest takes at least this many of its seats over their limits.
-fn fewest_over(rule: Rule, limits: [Int]) -> Int {
-  proved require rule.suits(limits.size)
+fn fewest_over(rule: Rule, spans: [Span], limits: [Int]) -> Int {
+  proved require rule.suits(limits.size) and spans.size == limits.size
   claim result <= limits.size
   claim every awards: List<Int> {
-    if rule.allows(awards) and awards.size == limits.size { result <= over(awards, limits) }
+    if rule.allows(awards) and covers(spans, awards) { result <= over(awards, limits) }
   }
 
   match rule {
@@ -96,9 +98,57 @@ fn fewest_over(rule: Rule, limits: [Int]) -> Int {
       for outcome in outcomes { fewest = min(fewest, count_over(outcome, limits)) }
       fewest
     }
-    :shared(total) => Int(limits.sum(limit => i128(limit)) < total)
+    :shared(total) => most_unspared(total, spans, limits)
     :ranked(prizes) => most_unplaced(prizes, limits)
   }
+}
+
+// Between them, the seats fall short of their high ends by a fixed amount. A seat has to use up
+// some of that to keep within its limit, so at best those that need the least of it do.
+fn most_unspared(total: Points, spans: [Span], limits: [Int]) -> Int {
+  proved require spans.size == limits.size <= max_seats
+  claim result <= limits.size
+  claim every awards: List<Int> {
+    if awards.sum() == total and covers(spans, awards) { result <= over(awards, limits) }
+  }
+
+  unused = max(spans.sum(span => span.high) - total, 0)
+  cuts: List<Cut> = List.filled_by(spans.size, seat => {
+    spans[seat].high - limits[seat].clamp(-max_points, spans[seat].high)
+  })
+
+  // If every cut is topped up to one price, their number is a quotient. Any price gives a true
+  // limit.
+  price = first_too_many(cuts, unused) else return 0
+  spared = (unused + cuts.sum(cut => max(price - cut, 0))) / price
+  prove every awards: List<Int> {
+    if awards.sum() == total and covers(spans, awards) {
+      limits.size - over(awards, limits) <= spared
+    }
+  } by {
+    spared_use_up(awards, spans, limits, cuts, price)
+  }
+
+  limits.size - spared
+}
+
+// How far a seat's limit is below its high end.
+type Cut = Int where 0 <= it <= 2 * max_points
+
+// If an amount is spent on the cuts from the smallest up, this is the first that it can't pay for.
+fn first_too_many(cuts: [Cut], amount: Size) -> Cut? {
+  proved require cuts.size <= max_seats
+  claim if result is some(cut) { cut > 0 }
+
+  if cuts.sum() <= amount { return none }
+
+  var left = amount
+  for cut in cuts.sorted() {
+    if cut > left { return cut }
+    left -= cut
+  }
+
+  none
 }
 
 // Each of the bigger prizes has to go to someone, even if too few seats can take them.

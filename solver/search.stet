@@ -6,6 +6,7 @@
 
 import random { Rng }
 import ./blend { blend }
+import ./first_ending { is_worth_dealing, redealt }
 import ./forced { forces_too_many_ahead }
 import ./flow { Flow, pour, useful_scales }
 import ./guide { advise }
@@ -66,7 +67,7 @@ pub fn search(race: Race, quota: Int, edit steps: Int, window: Run? = none) -> A
     }
 
     steps -= 1
-    match visit(race, quota, follow(whole, path), scales, edit rng) {
+    match visit(race, quota, follow(whole, path), scales, path.is_empty(), edit rng) {
       :found(awards) => return :found(awards)
       :split(choice) => path.push(Turn { choice, is_forced: false })
       :dead_end => if not back_up(edit path) { return :impossible }
@@ -93,7 +94,14 @@ fn follow(whole: Region, path: [Turn]) -> Region {
   region
 }
 
-fn visit(race: Race, quota: Int, take region: Region, scales: [Scale], edit rng: Rng) -> Visit {
+fn visit(
+  race: Race,
+  quota: Int,
+  take region: Region,
+  scales: [Scale],
+  is_first: Bool,
+  edit rng: Rng,
+) -> Visit {
   proved require 0 <= quota <= race.start.size and region.is_for(race) and scales.size > 0
   claim if result is :split(choice) { choice.is_among(race.schedule.owners.size, race.start.size) }
   claim if result is :found(awards) { is_sought(race, quota, (old region).window, awards) }
@@ -131,11 +139,15 @@ fn visit(race: Race, quota: Int, take region: Region, scales: [Scale], edit rng:
   }
 
   advice = advise(race, quota, region, flows, hint, edit rng)
-  if solves(race, quota, window, advice.awards) {
-    :found(advice.awards)
-  } else {
-    :split(advice.split)
+  if solves(race, quota, window, advice.awards) { return :found(advice.awards) }
+
+  // This takes little notice of the region, so it gets only one try.
+  if is_first and is_worth_dealing(race) {
+    fresh = redealt(race, region.spans, advice.awards)
+    if solves(race, quota, window, fresh) { return :found(fresh) }
   }
+
+  :split(advice.split)
 }
 
 pub fn solves(race: Race, quota: Int, window: Run?, awards: [Points]) -> Bool {

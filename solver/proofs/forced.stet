@@ -84,3 +84,18 @@ proof fn unplaced_are_over(awards: [Int], prizes: [Int], limits: [Int], prize: I
       <= range_list(0, n).count(seat => awards[seat] > limits[seat])
   }
 }
+
+// Each seat that's within its limit pays the price, from its shortfall and its top-up.
+proof fn spared_use_up(awards: [Int], spans: [Span], limits: [Int], cuts: [Int], price: Int) {
+  require covers(spans, awards), limits.size == spans.size, cuts.size == spans.size
+  require every seat, cut in cuts { cut <= max(spans[seat].high - limits[seat], 0) }
+  claim price * (limits.size - over(awards, limits))
+    <= spans.sum(span => span.high) - awards.sum() + cuts.sum(cut => max(price - cut, 0))
+
+  prove every n in 0..=limits.size {
+    price * (n - range_list(0, n).count(seat => awards[seat] > limits[seat]))
+      <= spans[..n].sum(span => span.high)
+        - awards[..n].sum()
+        + cuts[..n].sum(cut => max(price - cut, 0))
+  }
+}
