@@ -1,6 +1,7 @@
 // With one ranked contest left, a greedy choice gives the true answer for a field of any size.
 import contention { Contest, League, Standing, Ties }
 import random
+import ./needs { figures, need_of }
 
 // How many rivals can be given a prize that suits them, if each takes the first one left that does.
 fn suited(standings: [Standing], who: Int, prizes: [Int], suits: fn(Int) -> Bool) -> Int {
@@ -58,4 +59,23 @@ test "any last race takes no more steps than a bisection" (seed: u32, ties: Ties
     prospect = league.prospect(name, budget: 7) else panic("{name} is in the standings")
     expect prospect.best.position() is not none and prospect.worst.position() is not none
   }
+}
+
+fn last_tournament(field: Size) -> League {
+  standings = List.filled_by(field, at => Standing { name: "{at}", points: 6 * (field - at) })
+  prizes = List.filled_by(70, place => 500 / (place + 1))
+  entrants = standings.map(standing => standing.name)
+  League(standings, [Contest { name: "final", entrants, scoring: :ranked(prizes) }], :undecided)
+}
+
+test "what a golfer needs from the last tournament" {
+  need = need_of(last_tournament(156), "109", top: 125)
+  expect figures(need) == "0, 7, 8" and "{need}" == "sure with 8, possible with 0"
+  expect figures(need_of(last_tournament(156), "138", top: 125)) == "100, 166, 250"
+}
+
+test "the safe total with one tournament left" {
+  set_time_limit(120s)
+  expect last_tournament(156).safe_total(top: 125) == :settled(536)
+  expect last_tournament(250).safe_total(top: 200) == :settled(650)
 }
