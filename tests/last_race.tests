@@ -2,6 +2,7 @@
 import contention { Contest, League, Standing, Ties }
 import random
 import ./needs { figures, need_of }
+import ./settled { expect_settled, some_points }
 
 // How many rivals can be given a prize that suits them, if each takes the first one left that does.
 fn suited(standings: [Standing], who: Int, prizes: [Int], suits: fn(Int) -> Bool) -> Int {
@@ -78,4 +79,20 @@ test "the safe total with one tournament left" {
   set_time_limit(120s)
   expect last_tournament(156).safe_total(top: 125) == :settled(536)
   expect last_tournament(250).safe_total(top: 200) == :settled(650)
+}
+
+// Two steps ask about the ends, and eleven more can bisect the prizes.
+test "what's needed from any last race takes no more steps than a bisection" (
+  seed: u32,
+  ties: Ties,
+) {
+  var rng = random.new(seed)
+  stake = [3, 30, 1000][rng.below(3)]
+  points = some_points(edit rng, rng.between(1, 64), stake)
+  standings = List.filled_by(points.size, at => Standing { name: "{at}", points: points[at] })
+  names = standings.map(standing => standing.name)
+  entrants = rng.sample(names, names.size - rng.below(names.size) / 4)
+  prizes = List.filled_by(rng.below(70), place => rng.between(-stake / 4, stake) / (place + 1))
+  race = Contest { name: "final", entrants, scoring: :ranked(prizes) }
+  expect_settled(edit rng, League(standings, [race], ties), budget: 13)
 }

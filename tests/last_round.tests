@@ -1,6 +1,7 @@
 // When nobody has more than one contest left, the contests don't affect each other.
 import contention { Contest, League, Standing, Ties, game }
 import random
+import ./settled
 
 fn expect_settled(league: League, name: Str, budget: Size) {
   prospect = league.prospect(name, budget) else panic("{name} is in the standings")
@@ -37,4 +38,14 @@ test "any last round takes no more steps than a bisection" (seed: u32, ties: Tie
   round = List.filled_by(names.size / size, at => contest_in(sport, names[at * size..][..size]))
   league = League(standings, round, ties)
   for name in rng.sample(names, 4) { expect_settled(league, name, budget: 8) }
+}
+
+test "what's needed from any last round is settled as soon" (seed: u32, ties: Ties, sport: Sport) {
+  var rng = random.new(seed)
+  points = settled.some_points(edit rng, rng.between(2, 128), stake: 5)
+  standings = List.filled_by(points.size, at => Standing { name: "{at}", points: points[at] })
+  names = standings.map(standing => standing.name)
+  size = if sport is :heats { rng.between(2, 6) } else { 2 }
+  round = List.filled_by(names.size / size, at => contest_in(sport, names[at * size..][..size]))
+  settled.expect_settled(edit rng, League(standings, round, ties), budget: 8)
 }
