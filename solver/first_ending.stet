@@ -69,6 +69,7 @@ spec fn are_rooms_after(rooms: [Int], seats: Int) -> Bool {
   every room in rooms { room.abs() <= 2 * max_total + 2 * max_points * seats }
 }
 
+// Gives `who` the most that their limit allows, and then takes as few rivals as it can over theirs.
 fn first_result(rule: Rule, limits: [Int], own_seat: Size?) -> List<Points> {
   proved require rule.suits(limits.size)
   proved require if own_seat is some(seat) { seat < limits.size }
@@ -77,15 +78,18 @@ fn first_result(rule: Rule, limits: [Int], own_seat: Size?) -> List<Points> {
   match rule {
     :listed(outcomes) => {
       best = outcomes.min_by(outcome => {
-        own = if own_seat is some(seat) { outcome[seat] } else { 0 }
-        (-own, count_over(outcome, limits))
+        (own, limit) = if own_seat is some(seat) { (outcome[seat], limits[seat]) } else { (0, 0) }
+        (own > limit, -own, count_over(outcome, limits))
       })
 
       best else panic("a contest has an outcome")
     }
     // The first step's flow does better, without the sort that `shared_out` takes.
     :shared(total) => List.filled_by(limits.size, seat => if seat == 0 { total } else { 0 })
-    :ranked(prizes) => dealt(prizes, limits, own_seat)
+    :ranked(prizes) => {
+      own = own_seat else return dealt(prizes, limits, none)
+      dealt(with_own_last(prizes, limits[own]), limits, own)
+    }
   }
 }
 
@@ -111,7 +115,7 @@ fn shared_out(total: Points, limits: [Int], own_seat: Size?) -> List<Points> {
 }
 
 // From the lowest limit up, each rival takes the smallest prize that's left if it's within theirs.
-// The others take the bigger prizes, and `who` takes the biggest.
+// The others take the bigger prizes, and `who` takes the last in the list.
 fn dealt(prizes: [Points], limits: [Int], own_seat: Size?) -> List<Points> {
   proved require limits.size == prizes.size
   claim is_permutation(result, prizes)
@@ -131,6 +135,18 @@ fn dealt(prizes: [Points], limits: [Int], own_seat: Size?) -> List<Points> {
     .filled_by(prizes.size, place => (takers[place], prizes[place]))
     .sorted_by(taken => taken.0)
     .map(taken => taken.1)
+}
+
+// Moves the biggest prize that's within a limit to the end.
+fn with_own_last(prizes: [Points], limit: Int) -> List<Points> {
+  claim result.size == prizes.size and is_permutation(result, prizes)
+
+  var in_turn = copy prizes
+  if prizes.find_last_where(prize => prize <= limit) is some(own) {
+    for at in own + 1..prizes.size { in_turn.swap(at - 1, at) }
+  }
+
+  in_turn
 }
 
 // The rivals' seats from the lowest limit up, and then the own seat.
