@@ -1,6 +1,7 @@
 // The endings that a search starts from. Each contest sends as few rivals ahead as it can by
 // itself, which is the best that a last round or a last race can do.
 
+import ./flow { worst_rare_setback }
 import ./forced { count_over, safe_awards }
 import ./limits { Points, max_points, max_total }
 import ./race { Race }
@@ -26,9 +27,11 @@ pub fn first_ending(race: Race) -> List<Points> {
   awards
 }
 
-// Whether `redealt` is likely to do better than a flow and a repair. It's as good as can be if
-// nobody has more than one contest left.
-pub fn is_worth_dealing(race: Race) -> Bool { race.schedule.owners.size <= race.start.size }
+// Whether `redealt` is likely to do better than a flow and a repair. It is if nobody has more than
+// one contest left, or if a flow would spread a few setbacks over many rivals.
+pub fn is_worth_dealing(race: Race) -> Bool {
+  race.schedule.owners.size <= race.start.size or worst_rare_setback(race.schedule) is not none
+}
 
 // Keeps what an ending gives `who`, and deals out the rest afresh. A rival's limit in each contest
 // keeps them behind even if they get all that they can from the later ones.

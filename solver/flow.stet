@@ -65,7 +65,7 @@ pub fn useful_scales(schedule: Schedule) -> List<Scale> {
 // A *setback* is an award below the best that its contest gives, as a prize is when the table is
 // upside down. Returns the span of the worst, unless there are enough for the largest contest to
 // have one each.
-fn worst_rare_setback(schedule: Schedule) -> Span? {
+pub fn worst_rare_setback(schedule: Schedule) -> Span? {
   var spared: Int = schedule.contests.map(contest => contest.end - contest.first).max() else 0
   var worst = Span { low: 0, high: 0 }
   for contest in schedule.contests {

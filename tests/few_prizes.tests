@@ -40,9 +40,10 @@ test "the safe total with two questions left" {
   expect quiz(List.filled_by(field, at => at), [50, 100]).safe_total(top: 3) == :settled(total)
 }
 
-test "any two questions are settled" (seed: u32, ties: Ties) {
+// Two steps ask about the ends, and seven more can bisect a field of 128.
+test "any two questions take no more steps than a bisection" (seed: u32, ties: Ties) {
   var rng = random.new(seed)
   prizes = List.filled_by(2, _ => rng.between(1, 100))
-  points = some_points(edit rng, rng.between(2, 40), stake: prizes.sum())
-  expect_settled(edit rng, quiz(points, prizes, ties), budget: 1000)
+  points = some_points(edit rng, rng.between(2, 128), stake: prizes.sum())
+  expect_settled(edit rng, quiz(points, prizes, ties), budget: 9)
 }
