@@ -35,11 +35,12 @@ pub spec fn Flow.is_for(self, race: Race) -> Bool {
 pub fn useful_scales(schedule: Schedule) -> List<Scale> {
   claim result.size > 0
 
-  var unit: Width = 0, swing = Span { low: 0, high: 0 }
+  var unit: Width = 0, most_shared = 0, swing = Span { low: 0, high: 0 }
   for contest in schedule.contests {
     match contest.rule {
-      :shared(0) => {}
-      :shared(_) => return [unscaled]
+      :shared(total) => if contest.end - contest.first > 1 {
+        most_shared = max(most_shared, total.abs())
+      }
       :ranked(prizes) => for prize in prizes { unit = unit.gcd(prize - prizes[0]) }
       :listed(outcomes) => {
         span = widest(contest.rule)
@@ -52,10 +53,15 @@ pub fn useful_scales(schedule: Schedule) -> List<Scale> {
     }
   }
 
-  if unit == 0 { return [unscaled] }
+  if unit == 0 or most_shared > 0 { unit = 1 }
   var scales: List<Scale> = [Scale { up: 1, down: unit }]
-  if swing.width() > 2 * unit { scales.push(Scale.across(swing, steps: 2)) }
-  if worst_rare_setback(schedule) is some(setback) and setback.width() > unit {
+
+  // Rounding can lose all of a shared total, so a coarser scale is no use beside a large one.
+  if swing.width() > 2 * unit and swing.width() >= most_shared {
+    scales.push(Scale.across(swing, steps: 2))
+  }
+
+  if worst_rare_setback(schedule) is some(setback) and setback.width() > max(unit, most_shared) {
     scales.push(Scale.across(setback, steps: 1))
   }
 
@@ -72,7 +78,7 @@ pub fn worst_rare_setback(schedule: Schedule) -> Span? {
     span = widest(contest.rule)
     setbacks = match contest.rule {
       :listed(outcomes) => outcomes.map(outcome => count_below(outcome, span.high)).max() else 0
-      :shared(_) => contest.end - contest.first
+      :shared(total) => if total > 0 { contest.end - contest.first } else { -total }
       :ranked(prizes) => count_below(prizes, span.high)
     }
 
@@ -189,8 +195,16 @@ fn add_contest(
       )
     }
     :shared(total) => {
-      pools.add_pool(max(total - spans.sum(span => span.low), 0))
-      connect(edit pools, contest, owners, spans, span => span.high - span.low)
+      // Rounding may take all of a share, but makes no share of a penalty worse.
+      least = if scale == unscaled { total } else { min(total, 0) }
+      pools.add_pool(max(least - spans.sum(span => scale.apply(span.low)), 0))
+      connect(
+        edit pools,
+        contest,
+        owners,
+        spans,
+        span => scale.apply(span.high) - scale.apply(span.low),
+      )
     }
     // Each step up from one prize to the next is a pool, since a known number of seats take it.
     :ranked(prizes) => for at in 1..prizes.size {
@@ -241,7 +255,8 @@ pub fn Flow.rounded(self, race: Race, region: Region) -> List<Points> {
     entrants = race.schedule.owners[contest.first..contest.end]
     own_seat = if region.window is none { entrants.find(race.who) } else { none }
     match contest.rule {
-      :shared(_) => awards.extend(amounts)
+      // The first flow is unscaled if any total has more than one seat to go to.
+      :shared(total) => if amounts.size == 1 { awards.push(total) } else { awards.extend(amounts) }
       :ranked(prizes) => awards.append(in_order_of(amounts, prizes, own_seat))
       :listed(outcomes) => {
         nearest = outcomes.min_by(outcome => {

@@ -14,6 +14,7 @@ test scales_for {
   [:listed([[1, -1], [-1, 1]]), :ranked([0, 4])] => [(1, 2)]
   [:listed([[2, 0], [1, 1], [0, 2]])]        => [(1, 1)]
   [:listed([[4, 0], [0, 4]]), :ranked([0, 6])] => [(1, 2)]
+  [:listed([[3, 0], [1, 1], [0, 3]]), :shared(-1)] => [(1, 1), (2, 3)]
   [:listed([[3, 0], [1, 1], [0, 3]]), :shared(300)] => [(1, 1)]
 }
 

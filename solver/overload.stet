@@ -106,7 +106,7 @@ fn sure_losses(race: Race, scale: Scale) -> List<Int> {
   for at, contest in race.schedule.contests {
     invariant are_lost_before(losses, race, scale, seats_before(race.schedule.contests, at))
 
-    loss = least_loss(contest.rule, scale)
+    loss = least_loss(contest.rule, contest.end - contest.first, scale)
     for seat in contest.first..contest.end {
       invariant are_lost_before(losses, race, scale, seat)
 
@@ -117,10 +117,10 @@ fn sure_losses(race: Race, scale: Scale) -> List<Int> {
   losses
 }
 
-fn least_loss(rule: Rule, scale: Scale) -> Width {
+fn least_loss(rule: Rule, seats: Size, scale: Scale) -> Width {
   claim result.abs() <= scale.down
   claim every awards: List<Int> {
-    if rule.allows(awards) {
+    if rule.allows(awards) and awards.size == seats {
       every award in awards { result <= lost(scale, award) }
     }
   }
@@ -132,7 +132,7 @@ fn least_loss(rule: Rule, scale: Scale) -> Width {
     :listed(outcomes) => for outcome in outcomes {
       for award in outcome { least = min(least, scale.loss(award)) }
     }
-    :shared(_) => least = -scale.offset
+    :shared(total) => least = if seats == 1 { scale.loss(total) } else { -scale.offset }
     :ranked(prizes) => for prize in prizes { least = min(least, scale.loss(prize)) }
   }
 
@@ -278,11 +278,23 @@ fn least_of(rule: Rule, spans: [Span], scale: Scale, weights: [Weight]) -> i128 
     weighed_grows(spans.map(span => span.low), awards, scale, weights)
   }
 
+  prove every awards: List<Int> {
+    if awards.all(award => award <= 0) {
+      weighed(awards, unscaled, weights) <= weighed(awards, scale, weights)
+    }
+  } by {
+    penalties_shrink(awards, scale, weights)
+  }
+
   match rule {
     :listed(outcomes) => least_listed(outcomes, spans, scale, weights)
     :shared(total) if scale == unscaled => least_shared(total, spans, weights)
-    // Shares that are rounded down have no fixed total, so only their low ends can be counted.
-    :shared(_) => load(spans.map(span => span.low), scale, weights)
+    // Shares that are rounded down have no fixed total, so only their low ends can be counted. But
+    // rounding makes no share of a penalty worse.
+    :shared(total) => {
+      lows = load(spans.map(span => span.low), scale, weights)
+      if total < 0 { max(lows, least_shared(total, spans, weights)) } else { lows }
+    }
     :ranked(prizes) => least_ranked(prizes, spans, scale, weights)
   }
 }

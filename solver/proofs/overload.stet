@@ -94,6 +94,17 @@ proof fn weighed_grows(lower: [Int], higher: [Int], scale: Scale, weights: [Size
   }
 }
 
+proof fn penalties_shrink(awards: [Int], scale: Scale, weights: [Size]) {
+  require every award in awards { award <= 0 }
+  claim weighed(awards, unscaled, weights) <= weighed(awards, scale, weights)
+
+  last = awards.size - 1
+  if last >= 0 {
+    penalties_shrink(awards[..last], scale, weights)
+    prove awards[last] <= scaled(scale, awards[last])
+  }
+}
+
 proof fn weighed_in_parts(awards: [Int], scale: Scale, weights: [Size], first: Int, end: Int) {
   require 0 <= first <= end <= awards.size, end <= weights.size
   claim weighed(awards[..end], scale, weights)
