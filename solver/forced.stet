@@ -98,6 +98,7 @@ fn fewest_over(rule: Rule, spans: [Span], limits: [Int]) -> Int {
       for outcome in outcomes { fewest = min(fewest, count_over(outcome, limits)) }
       fewest
     }
+    :shared(total) if limits.sum(limit => i128(limit)) >= total => 0
     :shared(total) => most_unspared(total, spans, limits)
     :ranked(prizes) => most_unplaced(prizes, limits)
   }
@@ -137,10 +138,7 @@ type Cut = Int where 0 <= it <= 2 * max_points
 
 // If an amount is spent on the cuts from the smallest up, this is the first that it can't pay for.
 fn first_too_many(cuts: [Cut], amount: Size) -> Cut? {
-  proved require cuts.size <= max_seats
   claim if result is some(cut) { cut > 0 }
-
-  if cuts.sum() <= amount { return none }
 
   var left = amount
   for cut in cuts.sorted() {

@@ -31,7 +31,9 @@ pub fn Scale.apply(self, award: Points) -> Points {
   claim result == scaled(self, award)
   claim min(award, 0) <= result <= max(award, 0)
 
-  (@up * award + @offset).floor_div(@down)
+  // Most flows are unscaled, and a division is much of what a seat costs them.
+  parts = @up * award + @offset
+  if @down == 1 { parts } else { parts.floor_div(@down) }
 }
 
 // What rounding takes from an award, counted in parts of which `down` make a scaled point.
@@ -131,6 +133,7 @@ fn least_loss(rule: Rule, seats: Size, scale: Scale) -> Width {
   match rule {
     :listed(outcomes) => for outcome in outcomes {
       for award in outcome { least = min(least, scale.loss(award)) }
+      if least == -scale.offset { break }
     }
     :shared(total) => least = if seats == 1 { scale.loss(total) } else { -scale.offset }
     :ranked(prizes) => for prize in prizes { least = min(least, scale.loss(prize)) }

@@ -119,15 +119,14 @@ pub fn Region.ceiling(self, race: Race) -> Total {
   }
 
   highs: List<Points> = @spans.map(span => span.high)
-  totals = race.totals(highs)
+  haul = race.haul_in(highs)
   prove every awards: List<Int> {
     if covers(@spans, awards) { race.total(awards, race.who) <= race.total(highs, race.who) }
   } by {
     gain_grows(race.schedule.owners, awards, highs, race.who)
   }
 
-  window = @window else return totals[race.who]
-  min(totals[race.who], race.start[race.who] + window.high)
+  race.start[race.who] + if @window is some(window) { min(haul, window.high) } else { haul }
 }
 
 pub fn Region.ahead_count(self) -> Int { @sides.count(side => side is :ahead) }
