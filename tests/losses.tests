@@ -3,7 +3,6 @@ import contention { League, Standing, Ties, game }
 import random
 import ../bench/seasons { pairings }
 import ./first_place { expect_bisected }
-import ./needs { need_of }
 import ./settled { some_points }
 
 // The first rounds of a round robin are left.
@@ -21,9 +20,10 @@ pub fn round_robin(
   League(standings, pairs.map(((home, away)) => game(home, away, win, draw, loss)), ties)
 }
 
+// Each different need in the table.
 fn to_win_outright(field: Size, win: Int, loss: Int) -> Text {
   league = round_robin(List.filled(field, 0), rounds: 9, :share_worse, win, loss: loss)
-  "{need_of(league, "0", top: 1)}"
+  Set.of(league.needs(top: 1).map(need => "{need}")).keys().join("; ")
 }
 
 test to_win_outright {
