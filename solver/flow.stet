@@ -186,25 +186,13 @@ fn add_contest(
       }
 
       pools.add_pool(max(least - spans.sum(span => scale.apply(span.low)), 0))
-      connect(
-        edit pools,
-        contest,
-        owners,
-        spans,
-        span => scale.apply(span.high) - scale.apply(span.low),
-      )
+      connect(edit pools, contest, owners, spans, span => scaled_width(span, scale))
     }
     :shared(total) => {
       // Rounding may take all of a share, but makes no share of a penalty worse.
       least = if scale == unscaled { total } else { min(total, 0) }
       pools.add_pool(max(least - spans.sum(span => scale.apply(span.low)), 0))
-      connect(
-        edit pools,
-        contest,
-        owners,
-        spans,
-        span => scale.apply(span.high) - scale.apply(span.low),
-      )
+      connect(edit pools, contest, owners, spans, span => scaled_width(span, scale))
     }
     // Each step up from one prize to the next is a pool, since a known number of seats take it.
     :ranked(prizes) => for at in 1..prizes.size {
@@ -219,6 +207,10 @@ fn add_contest(
       connect(edit pools, contest, owners, spans, span => step * Int(span.low < prize <= span.high))
     }
   }
+}
+
+fn scaled_width(span: Span, scale: Scale) -> Width {
+  scale.apply(span.high) - scale.apply(span.low)
 }
 
 fn connect(

@@ -37,8 +37,8 @@ pub fn Scale.apply(self, award: Points) -> Points {
 }
 
 // What rounding takes from an award, counted in parts of which `down` make a scaled point.
-fn Scale.loss(self, award: Points) -> Width {
-  claim result == lost(self, award) and result.abs() < @down
+fn Scale.waste(self, award: Points) -> Width {
+  claim result == wasted(self, award) and result.abs() < @down
 
   (@up * award + @offset).floor_mod(@down) - @offset
 }
@@ -66,7 +66,7 @@ pub fn holds(race: Race, region: Region, scale: Scale) -> List<Hold> {
   ceiling = region.ceiling(race)
   highs: List<Points> = region.spans.map(span => scale.apply(span.high))
   most = race.schedule.totals(List.filled(race.start.size, 0), highs)
-  losses = sure_losses(race, scale)
+  wastes = sure_waste(race, scale)
   prove every awards: List<Int> {
     every rival in 0..most.size {
       if region.has(race, awards) { scaled_gain(race, scale, awards, rival) <= most[rival] }
@@ -77,53 +77,53 @@ pub fn holds(race: Race, region: Region, scale: Scale) -> List<Hold> {
 
   List.filled_by(most.size, rival => {
     Hold {
-      if_behind: scale.fitting(ceiling - race.start[rival], losses[rival]),
+      if_behind: scale.fitting(ceiling - race.start[rival], wastes[rival]),
       if_ahead: most[rival],
     }
   })
 }
 
 // The most scaled points that fit in a gain, if its awards lose at least so much to rounding.
-fn Scale.fitting(self, gain: Int, loss: Int) -> Held {
-  proved require gain.abs() <= max_held - max_seats and loss.abs() <= max_seats * @down
+fn Scale.fitting(self, gain: Int, waste: Int) -> Held {
+  proved require gain.abs() <= max_held - max_seats and waste.abs() <= max_seats * @down
   claim every points: Int {
     every gained: Int {
-      if @down * points + loss <= @up * gained and gained <= gain { points <= result }
+      if @down * points + waste <= @up * gained and gained <= gain { points <= result }
     }
   }
 
-  (@up * gain - loss).floor_div(@down)
+  (@up * gain - waste).floor_div(@down)
 }
 
 // What rounding takes from each contestant, whatever the results. Halving a win of 1 and a loss of
 // -1 takes as much from either, and so leaves no room to spare.
-fn sure_losses(race: Race, scale: Scale) -> List<Int> {
+fn sure_waste(race: Race, scale: Scale) -> List<Int> {
   claim result.size == race.start.size
-  claim every loss in result { loss.abs() <= max_seats * scale.down }
+  claim every waste in result { waste.abs() <= max_seats * scale.down }
   claim every awards: List<Int> {
-    if race.schedule.allows(awards) { are_lost(result, race, scale, awards) }
+    if race.schedule.allows(awards) { are_wasted(result, race, scale, awards) }
   }
 
-  var losses = List.filled(race.start.size, 0)
+  var wastes = List.filled(race.start.size, 0)
   for at, contest in race.schedule.contests {
-    invariant are_lost_before(losses, race, scale, seats_before(race.schedule.contests, at))
+    invariant are_wasted_before(wastes, race, scale, seats_before(race.schedule.contests, at))
 
-    loss = least_loss(contest.rule, contest.end - contest.first, scale)
+    waste = least_waste(contest.rule, contest.end - contest.first, scale)
     for seat in contest.first..contest.end {
-      invariant are_lost_before(losses, race, scale, seat)
+      invariant are_wasted_before(wastes, race, scale, seat)
 
-      losses[race.schedule.owners[seat]] += loss
+      wastes[race.schedule.owners[seat]] += waste
     }
   }
 
-  losses
+  wastes
 }
 
-fn least_loss(rule: Rule, seats: Size, scale: Scale) -> Width {
+fn least_waste(rule: Rule, seats: Size, scale: Scale) -> Width {
   claim result.abs() <= scale.down
   claim every awards: List<Int> {
     if rule.allows(awards) and awards.size == seats {
-      every award in awards { result <= lost(scale, award) }
+      every award in awards { result <= wasted(scale, award) }
     }
   }
 
@@ -132,11 +132,11 @@ fn least_loss(rule: Rule, seats: Size, scale: Scale) -> Width {
   var least = scale.down
   match rule {
     :listed(outcomes) => for outcome in outcomes {
-      for award in outcome { least = min(least, scale.loss(award)) }
+      for award in outcome { least = min(least, scale.waste(award)) }
       if least == -scale.offset { break }
     }
-    :shared(total) => least = if seats == 1 { scale.loss(total) } else { -scale.offset }
-    :ranked(prizes) => for prize in prizes { least = min(least, scale.loss(prize)) }
+    :shared(total) => least = if seats == 1 { scale.waste(total) } else { -scale.offset }
+    :ranked(prizes) => for prize in prizes { least = min(least, scale.waste(prize)) }
   }
 
   least

@@ -16,7 +16,7 @@ spec fn scaled(scale: Scale, award: Int) -> Int {
   (scale.up * award + scale.offset).floor_div(scale.down)
 }
 
-spec fn lost(scale: Scale, award: Int) -> Int {
+spec fn wasted(scale: Scale, award: Int) -> Int {
   scale.up * award - scale.down * scaled(scale, award)
 }
 
@@ -43,21 +43,21 @@ spec fn is_held(hold: Hold, race: Race, scale: Scale, awards: [Int], rival: Int)
     <= if race.is_ahead(awards, rival) { hold.if_ahead } else { hold.if_behind }
 }
 
-// Rounding takes at least these losses from the contestants.
-spec fn are_lost(losses: [Int], race: Race, scale: Scale, awards: [Int]) -> Bool {
-  every rival, loss in losses {
-    scale.down * scaled_gain(race, scale, awards, rival) + loss
+// Rounding takes at least this much from each contestant.
+spec fn are_wasted(wastes: [Int], race: Race, scale: Scale, awards: [Int]) -> Bool {
+  every rival, waste in wastes {
+    scale.down * scaled_gain(race, scale, awards, rival) + waste
       <= scale.up * gained(race.schedule.owners, awards, rival)
   }
 }
 
 // It does so in the first so many seats, whatever the results.
-spec fn are_lost_before(losses: [Int], race: Race, scale: Scale, seats: Int) -> Bool {
-  losses.size == race.start.size
-    and (every loss in losses { loss.abs() <= seats * scale.down })
+spec fn are_wasted_before(wastes: [Int], race: Race, scale: Scale, seats: Int) -> Bool {
+  wastes.size == race.start.size
+    and (every waste in wastes { waste.abs() <= seats * scale.down })
     and every awards: List<Int> {
       if race.schedule.allows(awards) {
-        0 <= seats <= awards.size and are_lost(losses, race, scale, awards[..seats])
+        0 <= seats <= awards.size and are_wasted(wastes, race, scale, awards[..seats])
       }
     }
 }
