@@ -1,12 +1,7 @@
 # Notes
 
 ## Open questions about the spec
-- **What's the safe total when someone with no Enough can reach it and still miss out?** Say that A
-  and B are on 20 with a game each against others, and a tie goes to A. A's sum is 23, and B has no
-  Enough, so the ticket's largest sum is 23. But B can finish second on 23, and nobody may be
-  declared safe unless that's proven (SPEC.md, and rule 9). So in just these leagues the total is
-  raised to one more than the most points with which anyone can miss out, here 24. It may be that
-  nobody can reach it. Would "no safe total" be better then?
+None.
 
 ## Rules that must always hold
 1. A position that I'm told I can reach comes with a result for every remaining contest. Each is a
@@ -29,6 +24,11 @@
 13. If I'm told that a total is enough, even for now, no results leave anyone outside the top with
     that many points or more.
 14. A safe total is never less than the points plus Enough of anyone who has yet to clinch.
+15. The default budget settles every question, whatever the present points and the rule for ties,
+    if all that's left is one race, one round at separate tables, or two questions with one winner
+    each.
+16. Games that can only be won or lost share out a fixed total freely, if they all score the same.
+    So rules 6 and 12 cover them, whatever a win and a loss are worth.
 
 ## Other rules
 - Nothing is said about the positions between the best and the worst. Some may be impossible.

@@ -129,9 +129,9 @@ as large as the field.
 ## How it works
 When every contest shares out a fixed total freely (`:shared`, or games scored 1-0 or 2-1-0), one
 flow calculation settles whether a contestant can come first, and one whether they can come last.
-Other positions also take a search, over which rivals to let past. Any other scoring takes a search
-over results, which the flow prunes. A last round of games, or a last race, takes only a few steps
-for any position.
+Only the differences between a game's points matter, so the same goes for a league that scores 1 and
+-1, or 3 and 1. Other positions also take a search, over which rivals to let past. Any other scoring
+takes a search over results, which the flow prunes.
 
 These are average times for a whole table on the default budget, from bench/main.stet:
 
@@ -146,10 +146,6 @@ These are average times for a whole table on the default budget, from bench/main
 Each contestant has their own search and examples, so a whole table's time grows with the square of
 the field, and so does its memory if everyone still has to play. A quiz of 2,000 with 10 rounds left
 takes 8 seconds and 1.1 GB, or 5 ms for one name. In a large field, ask by name.
-
-The hardest cases are a large field with a few rounds left, and several ranked contests. Expect some
-positions to stay open there. A field of 200 can take many seconds, or that long for each name if
-there are many different prizes.
 
 A need is found by bisecting the hauls, with a search for each limit. When every contest shares out a
 fixed total freely, each of those takes one step for first place. These are times for a whole table
@@ -170,6 +166,29 @@ A safe total does the work of a table of needs, less the search for Least, and k
 it takes as long at most, and often much less: 12 ms for those evenly matched clubs' top four. Its
 time still grows with the square of the field. A quiz of 2,000 with 10 rounds of a billion points
 left takes 40 s.
+
+### Where the limits are
+Any position or need takes only a few steps if all that's left is one race, or one round of ordinary
+games, heats or shared tables, or two questions with one winner each. That holds for any present
+points and any rule for ties. These are times for a whole table, with nothing left open:
+
+| Competition | Top | Positions | Needs | Safe total |
+|-|-|-|-|-|
+| Quiz of 200, with questions worth 50 and 100 left | 3 | 0.2 s | 0.1 s | 0.1 s |
+| Quiz of 200, with a last round at tables of four | 66 | 0.03 s | 0.1 s | 0.1 s |
+| Golf, 250 players, with a last race for 70 prizes | 200 | 0.1 s | 0.4 s | 0.4 s |
+| 64 level players, with nine rounds at 1 and -1 | 1 | 0.01 s | 0.1 s | 0.02 s |
+| Football, 20 clubs, with six rounds and a bonus point | 17 | 0.002 s | 0.02 s | 0.01 s |
+
+The hardest cases are a large field with a few rounds left, and several ranked contests. Expect some
+answers to stay open there. Even one name can take many seconds if there are many different prizes.
+- Three or more quiz questions are sometimes hard. With five left in a field of 60, a table of needs
+  can take 15 s and leave 16 figures open.
+- With two rounds left at tables of four, a table of needs for 200 takes over a minute. So does any
+  whole table for 156 golfers with two races left.
+- Games with many outcomes, such as rugby with bonus points, can leave a need open even between two
+  contestants. Outcomes in which both sides do better or worse together can be hard in a last round.
+- A shared total beside three-point games makes them harder if it's worth more than a win.
 
 ## What's proved
 For every league and budget:
@@ -220,9 +239,11 @@ that spent its budget and settled nothing. These are only tested:
   Safe totals are compared with that model too.
 - That one flow settles first and last place when totals are shared freely.
 - That a need for first place then takes no more steps than a bisection of the hauls.
-- That a few steps settle any position when only one race, or one round of two-sided games, is left.
-  That isn't so of needs and safe totals, or of a round in which groups of three or more share out
-  points. Those can take minutes and stay open (REVIEWS.md).
+- That a few steps settle any position or need when only one race, one such round or two such
+  questions are left, and that whole tables like those under "Where the limits are" take under ten
+  seconds (test/easy_questions.stet).
+- That adding the same points to every result of a league's games changes no position, on any small
+  budget, and that one step rules out as much whether a bonus point is ranked or shared.
 - That a step, and a final table, stay cheap in a field of 300,000 (test/large_fields.stet
   and test/large_needs.stet).
 - That a safe total's memory doesn't grow with the square of the field (test/large_totals.stet).
