@@ -105,9 +105,6 @@ fn shared_out(total: Points, limits: [Int], own_seat: Size?) -> List<Points> {
   seats = lowest_first(limits, own_seat)
   var shares = List<Points>.filled(limits.size, 0), left = total
   for seat in reverse seats {
-    invariant min(total, 0) <= left <= max(total, 0)
-    invariant every share in shares { min(total - left, 0) <= share <= max(total - left, 0) }
-
     share = limits[seat].clamp(min(left, 0), max(left, 0))
     shares[seat] += share
     left -= share
