@@ -130,8 +130,9 @@ as large as the field.
 When every contest shares out a fixed total freely (`:shared`, or games scored 1-0 or 2-1-0), one
 flow calculation settles whether a contestant can come first, and one whether they can come last.
 Only the differences between a game's points matter, so the same goes for a league that scores 1 and
--1, or 3 and 1. Other positions also take a search, over which rivals to let past. Any other scoring
-takes a search over results, which the flow prunes.
+-1, or 3 and 1. Other positions also take a search, over which rivals to let past, so they may stay
+open, and so may a haul for any top but 1. Any other scoring takes a search over results, which the
+flow prunes.
 
 These are average times for a whole table on the default budget, from bench/main.stet:
 
@@ -194,13 +195,14 @@ answers to stay open there. Even one name can take many seconds if there are man
 For every league and budget:
 - **Examples.** An example has an outcome for each contest, with points that the contest allows. Those
   put the contestant in exactly the position `reached`. With undecided ties, that counts on them
-  winning every tie for `best` or Least, and losing every one for `worst` or Risk. The final table has
-  everyone's position and points, from the top down. If several listed outcomes give the same points,
-  the example has the first. Results that the search suggests are checked on every call, and dropped
-  if they're wrong.
+  winning every tie for `best` or Least, and losing every one for `worst` or Risk. Other undecided
+  ties go in the order of the standings. The final table has everyone's position and points, from the
+  top down. If several listed outcomes give the same points, the example has the first. Results that
+  the search suggests are checked on every call, and dropped if they're wrong.
 - **Verdicts.** No results, and no way of breaking undecided ties, take a contestant past `best.bound`
   or `worst.bound`. So whoever has `:clinched` can't miss out, and whoever is `:eliminated` can't get
-  in. `:in_contention` means that one example makes the cut and the other doesn't. `verdicts` lists
+  in. `:in_contention` means that one example makes the cut and the other doesn't. On any budget,
+  everyone is out of a top of 0 or less, and has clinched one as large as the field. `verdicts` lists
   each prospect once, under its own verdict, in the order that you gave them.
 - **Least and Risk.** No results, and no way of breaking undecided ties, get a contestant in with less
   than Least or leave them out with more than Risk. If a figure is open, the same is true of its bound.
