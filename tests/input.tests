@@ -62,3 +62,21 @@ test "names have to match exactly" {
   expect reply(pair + [Standing { name: near, points: 0 }], []) == "accepted"
   expect League(pair, [], :undecided).prospect(near) is none
 }
+
+const a_and_b = [Standing { name: "A", points: 0 }, Standing { name: "B", points: 0 }]
+
+test "a prize that's never awarded still has to be in range" {
+  final = Contest { name: "Final", entrants: ["A", "B"], scoring: :ranked([10, 6, 1_000_000_001]) }
+  expect reply(a_and_b, [final])
+    == "contest 1 (Final): it awards points that are more than 1,000,000,000 from zero"
+}
+
+test "of several faults, the first is given" {
+  remaining = [
+    Contest { name: "Heat", entrants: ["A", "B"], scoring: :shared(1) },
+    Contest { name: "Semi", entrants: ["A", "Z"], scoring: :shared(1_000_000_001) },
+    Contest { name: "Final", entrants: [], scoring: :shared(1) },
+  ]
+
+  expect reply(a_and_b, remaining) == "contest 2 (Semi): Z isn't in the standings"
+}
