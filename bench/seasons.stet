@@ -2,6 +2,7 @@
 
 import contention { Contest, League, Need, Outcome, Standing, Ties, game }
 import random { Rng }
+import ../test_helpers/leagues { pairings }
 
 pub table Sport | contestants: Size | rounds: Size {
   football      | 20                | 38
@@ -37,15 +38,6 @@ fn round_of(sport: Sport, names: [Text], round: Int) -> List<Contest> {
       names.map(name => Contest { name: "routine", entrants: [name], scoring: :one_of(marks) })
     }
   }
-}
-
-// A round of a round robin, by the circle method.
-pub fn pairings(names: [Text], round: Int) -> List<(Text, Text)> {
-  circle = names.size - 1
-  List.filled_by(names.size / 2, at => {
-    opponent = if at == 0 { circle } else { (round + circle - at) % circle }
-    (names[(round + at) % circle], names[opponent])
-  })
 }
 
 pub fn season(sport: Sport, rounds_left: Int, seed: Int) -> League {

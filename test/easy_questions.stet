@@ -1,35 +1,29 @@
 // Holds five kinds of competition to the README: on the default budget, each whole table is settled
 // in under ten seconds.
 
-import contention { Contest, League, Scoring, Standing, Ties, game }
+import contention { League, Ties }
 import random
-import ../bench/seasons { open_figures, pairings }
+import ../bench/seasons { open_figures }
+import ../test_helpers/leagues {
+  at_tables, golf, golf_points, quiz, round_robin, table_points, with_bonus,
+}
 import ./large_fields { is_cheap }
 
 type Kind = two_questions | wins_and_losses | fours | threes | last_race | bonus_point
 
-fn remaining(kind: Kind, names: [Text]) -> List<Contest> {
+fn league_for(kind: Kind, points: [Int], ties: Ties) -> League {
   match kind {
-    :two_questions => [among(names, :ranked([50])), among(names, :ranked([100]))]
-    :wins_and_losses => rounds(names, 9).map(((home, away)) => game(home, away, win: 1, loss: -1))
-    :fours => names.chunks(4).map(entrants => among(entrants, :shared(20)))
-    :threes => names.chunks(3).map(entrants => among(entrants, :shared(20)))
-    :last_race => [among(names, :ranked(List.filled_by(70, place => 500 / (place + 1))))]
-    :bonus_point => rounds(names, 6).map(((home, away)) => game(home, away, win: 3, draw: 1))
-      + [among(names, :shared(1))]
+    :two_questions => quiz(points, [50, 100], ties)
+    :wins_and_losses => round_robin(points, rounds: 9, ties, win: 1, loss: -1)
+    :fours => at_tables(points, seats: 4, total: 20, ties)
+    :threes => at_tables(points, seats: 3, total: 20, ties)
+    :last_race => golf(points, ties)
+    :bonus_point => with_bonus(round_robin(points, rounds: 6, ties, win: 3, draw: 1), :shared(1))
   }
 }
 
-fn among(entrants: [Text], scoring: Scoring) -> Contest { Contest { name: "", entrants, scoring } }
-
-fn rounds(names: [Text], count: Size) -> List<(Text, Text)> {
-  List.filled_by(count, round => pairings(names, round)).flat_map(round => round)
-}
-
 fn settle(kind: Kind, points: [Int], ties: Ties, top: Int) {
-  standings = List.filled_by(points.size, at => Standing { name: "{at}", points: points[at] })
-  contests = remaining(kind, standings.map(standing => standing.name))
-  league = League(standings, contests, ties) catch _ { panic("refused") }
+  league = league_for(kind, points, ties)
   if league.safe_total(top) is :still_open(_) { panic("the safe total is open") }
   if kind is :bonus_point { return }
 
@@ -49,10 +43,10 @@ fn main() -> u8 {
     (:two_questions, List.filled_by(200, at => 3 * at / 10), 1),
     (:wins_and_losses, List.filled(64, 0), 1),
     (:wins_and_losses, List.filled(12, 0), 1),
-    (:fours, List.filled_by(200, at => 5 * at % 21), 66),
-    (:threes, List.filled_by(150, at => 5 * at % 21), 50),
-    (:last_race, List.filled_by(156, at => 6 * (156 - at)), 125),
-    (:last_race, List.filled_by(250, at => 6 * (250 - at)), 200),
+    (:fours, table_points(200), 66),
+    (:threes, table_points(150), 50),
+    (:last_race, golf_points(156), 125),
+    (:last_race, golf_points(250), 200),
   ]
 
   var passes = List<Bool>(), rng = random.new(1)

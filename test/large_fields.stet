@@ -1,8 +1,11 @@
 // A large field mustn't cost the square of its size. Each limit is several times what its case
 // takes, and far below what something for every pair of contestants would.
 
-import contention { Contest, League, Outcome, Scoring, Standing, Ties, game, verdicts }
+import contention { Contest, League, Outcome, Scoring, Ties, verdicts }
 import tasks
+import ../test_helpers/leagues {
+  buzzer_quiz, cycling_points, football, numbered_league, numbered_names,
+}
 
 pub const field = 300_000
 
@@ -18,13 +21,9 @@ pub fn is_cheap(case: Str, memory: Int, work: concurrent fn()) -> Bool {
 
 // Everyone has one of so many scores, and a contest of their own that awards nothing.
 fn finished(scores: Size, ties: Ties) -> League {
-  standings =
-    List.filled_by(field, number => Standing { name: "{number}", points: number % scores })
-  remaining = standings.map(standing => {
-    Contest { name: "bye", entrants: [standing.name], scoring: :shared(0) }
-  })
-
-  League(standings, remaining, ties) catch _ { panic("refused") }
+  byes = numbered_names(field)
+    .map(name => Contest { name: "bye", entrants: [name], scoring: :shared(0) })
+  numbered_league(cycling_points(field, scores), byes, ties)
 }
 
 // Makes every call that reads a prospect.
@@ -54,23 +53,17 @@ fn contest_of(kind: Kind, entrants: [Text]) -> Contest {
 
 // An example is a result for each contest, so its size mustn't depend on who has finished playing.
 fn whole_ladder(kind: Kind, ties: Ties) {
-  standings = List.filled_by(2000, number => Standing { name: "{number}", points: number % 1000 })
-  league = League(standings, [contest_of(kind, ["0", "1"])], ties) catch _ { panic("refused") }
-  if league.prospects().size != standings.size { panic("everyone has a prospect") }
+  league = numbered_league(cycling_points(2000, scores: 1000), [contest_of(kind, ["0", "1"])], ties)
+  if league.prospects().size != 2000 { panic("everyone has a prospect") }
 }
 
 fn ask_about_one(remaining: fn([Text]) -> Contest) {
-  standings = List.filled_by(field, number => Standing { name: "{number}", points: number % 10 })
-  contest = remaining(standings.map(standing => standing.name))
-  league = League(standings, [contest], :undecided) catch _ { panic("refused") }
+  league = numbered_league(cycling_points(field, scores: 10), [remaining(numbered_names(field))])
   if league.prospect("7") is none { panic("7 is there") }
 }
 
 pub fn large_quiz() -> League {
-  standings = List.filled_by(50_000, number => Standing { name: "{number}", points: number % 100 })
-  entrants = standings.map(standing => standing.name)
-  round = Contest { name: "round", entrants, scoring: :shared(1_000_000) }
-  League(standings, [round, round, round], :undecided) catch _ { panic("refused") }
+  buzzer_quiz(cycling_points(50_000, scores: 100), total: 1_000_000)
 }
 
 fn ask_about_quiz() {
@@ -81,8 +74,7 @@ fn ask_about_quiz() {
 pub type Draw = last_two | pairs | everyone | everyone_and_last_two | everyone_thrice
 
 pub fn drawn(kind: Kind, draw: Draw) -> League {
-  standings = List.filled_by(field, number => Standing { name: "{number}", points: number % 10 })
-  names = standings.map(standing => standing.name)
+  names = numbered_names(field)
   remaining: List<Contest> = match draw {
     :last_two => [contest_of(kind, names.last_items(2))]
     :pairs => List.filled_by(field / 2, at => contest_of(kind, [names[at], names[field - 1 - at]]))
@@ -91,7 +83,7 @@ pub fn drawn(kind: Kind, draw: Draw) -> League {
     :everyone_thrice => List.filled(3, contest_of(kind, names))
   }
 
-  League(standings, remaining, :undecided) catch _ { panic("refused") }
+  numbered_league(cycling_points(field, scores: 10), remaining)
 }
 
 // The first steps of the search have to cost no more than a few passes over the league.
@@ -124,7 +116,7 @@ fn main() -> u8 {
 
   passes.push(is_cheap("a quiz's last rounds", 1 << 30, () => ask_about_quiz()))
   passes.push(is_cheap("a last game", 1 << 30, () => {
-    ask_about_one(names => game(names[field - 3], names[field - 4], win: 3, draw: 1))
+    ask_about_one(names => football(names[field - 3], names[field - 4]))
   }))
 
   passes.push(is_cheap("a last race", 1 << 30, () => {

@@ -1,14 +1,11 @@
 // A safe total keeps nobody's examples, so its memory mustn't grow with the square of the field as
 // a table of needs does.
 
-import contention { Contest, League, Standing }
+import ../test_helpers/leagues { buzzer_quiz, cycling_points }
 import ./large_fields { is_cheap }
 
 fn ask_what_wins_quiz() {
-  standings = List.filled_by(500, number => Standing { name: "{number}", points: number % 100 })
-  entrants = standings.map(standing => standing.name)
-  round = Contest { name: "round", entrants, scoring: :shared(1000) }
-  league = League(standings, [round, round, round], :undecided) catch _ { panic("refused") }
+  league = buzzer_quiz(cycling_points(500, scores: 100), total: 1000)
 
   // Two leaders on 99 can split the 3,000 points.
   total = league.safe_total(top: 1)

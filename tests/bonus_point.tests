@@ -1,14 +1,8 @@
 // One bonus point allows the same results whether it's ranked or shared.
 import contention { Contest, League, Scoring, Ties }
 import random
-import ./losses { round_robin }
+import ../test_helpers/leagues { round_robin, with_bonus, with_contest }
 import ./settled { some_points }
-
-fn with_bonus(league: League, scoring: Scoring) -> League {
-  entrants = league.standings.map(standing => standing.name)
-  bonus = Contest { name: "bonus", entrants, scoring }
-  League(league.standings, league.remaining + [bonus], league.ties)
-}
 
 test "a bonus point gives the same safe total, however it's written" {
   league = round_robin(List.filled_by(20, at => at % 5), rounds: 6, :undecided, win: 3, draw: 1)
@@ -50,6 +44,6 @@ test "a bye is as easy, however it's written" {
   points = each(-2, 2)
   scoring = each(Scoring.ranked([points]), :shared(points))
   bye = Contest { name: "bye", entrants: ["1"], scoring }
-  with_bye = League(league.standings, league.remaining + [bye], league.ties)
+  with_bye = with_contest(league, bye)
   expect with_bye.needs(top: 1, budget: 10).all(need => not "{need}".contains("open"))
 }

@@ -1,10 +1,10 @@
 // What a budget buys, seen from outside.
-import contention { League, Prospect, Standing, game }
+import contention { League, Prospect }
+import ../test_helpers/leagues { football, numbered_league }
 
 // Nobody can catch anyone else, so only the budget can leave a position open.
 fn spread_out() -> League {
-  standings = List.filled_by(9, number => Standing { name: "{number + 1}", points: -10 * number })
-  League(standings, [game("4", "5", win: 3, draw: 1)], :undecided)
+  numbered_league(List.filled_by(9, number => -10 * number), [football("3", "4")])
 }
 
 fn bounds(prospect: Prospect) -> (Int, Int) { (prospect.best.bound, prospect.worst.bound) }
@@ -12,7 +12,7 @@ fn bounds(prospect: Prospect) -> (Int, Int) { (prospect.best.bound, prospect.wor
 // The bounds of whoever is fifth, which are the same whichever way they're asked for.
 fn fifth_after(budget: Size) -> (Int, Int) {
   league = spread_out()
-  by_name = league.prospect("5", budget) else panic("5 is in the standings")
+  by_name = league.prospect("4", budget) else panic("4 is in the standings")
   expect bounds(league.prospects(budget)[4]) == bounds(by_name)
   bounds(by_name)
 }

@@ -1,16 +1,9 @@
 // In a large field with only a few prizes left, only a few contestants can score.
-import contention { Contest, League, Standing, Ties }
+import contention { Ties }
 import random
+import ../test_helpers/leagues { quiz }
 import ./needs { need_of }
 import ./settled { expect_settled, some_points }
-
-// Each question's prize goes to one winner.
-pub fn quiz(points: [Int], prizes: [Int], ties: Ties = :undecided) -> League {
-  standings = List.filled_by(points.size, at => Standing { name: "{at}", points: points[at] })
-  entrants = standings.map(standing => standing.name)
-  questions = prizes.map(prize => Contest { name: "question", entrants, scoring: :ranked([prize]) })
-  League(standings, questions, ties)
-}
 
 fn extremes(field: Size, prizes: [Int], name: Str) -> Text {
   prospect = quiz(List.filled_by(field, at => at), prizes).prospect(name)

@@ -1,17 +1,12 @@
 // When every contest shares out a fixed total freely, one step settles who can still win.
-import contention { Contest, League, Standing, Ties, game, verdicts }
+import contention { Contest, Ties, game, verdicts }
 import random
+import ../test_helpers/leagues { football, league_of, numbered_league, numbered_names }
 
 // The American League East on 30 August 1996. Detroit can still reach 76 wins, one more than New
 // York has, but the four teams above it have too many games against each other.
 test "Detroit is out, though no one team is out of its reach" {
-  standings = [
-    ("New York", 75),
-    ("Baltimore", 71),
-    ("Boston", 69),
-    ("Toronto", 63),
-    ("Detroit", 49),
-  ].map(((name, points)) => Standing { name, points })
+  teams = [("New York", 75), ("Baltimore", 71), ("Boston", 69), ("Toronto", 63), ("Detroit", 49)]
   var remaining = List<Contest>()
   for (home, away, games) in [
     (0, 1, 3),
@@ -22,7 +17,7 @@ test "Detroit is out, though no one team is out of its reach" {
     (1, 3, 7),
     (1, 4, 4),
   ] {
-    remaining.grow_by(games, game(standings[home].name, standings[away].name, win: 1))
+    remaining.grow_by(games, game(teams[home].0, teams[away].0, win: 1))
   }
 
   remaining.push(Contest {
@@ -31,7 +26,7 @@ test "Detroit is out, though no one team is out of its reach" {
     scoring: :shared(20),
   })
 
-  league = League(standings + [Standing { name: "Others", points: 0 }], remaining, :undecided)
+  league = league_of(teams[..] + [("Others", 0)], remaining)
   detroit = league.prospect("Detroit", budget: 1) else panic("Detroit is in the standings")
   toronto = league.prospect("Toronto", budget: 1) else panic("Toronto is in the standings")
   expect detroit.verdict(top: 1) == :eliminated
@@ -40,8 +35,8 @@ test "Detroit is out, though no one team is out of its reach" {
 
 test "one step settles who can come first, and who can come last" (seed: u32, ties: Ties) {
   var rng = random.new(seed)
-  names = List.filled_by(10, number => "team {number}")
-  standings = names.map(name => Standing { name, points: rng.below(14) })
+  names = numbered_names(10)
+  points = names.map(_ => rng.below(14))
   remaining = List.filled_by(rng.below(50), _ => {
     entrants = rng.sample(names, rng.between(2, 4))
     match rng.below(4) {
@@ -52,7 +47,7 @@ test "one step settles who can come first, and who can come last" (seed: u32, ti
     }
   })
 
-  for prospect in League(standings, remaining, ties).prospects(budget: 1) {
+  for prospect in numbered_league(points, remaining, ties).prospects(budget: 1) {
     expect prospect.best.reached == 1 or prospect.best.bound > 1
     expect prospect.worst.reached == 10 or prospect.worst.bound < 10
   }
@@ -60,21 +55,16 @@ test "one step settles who can come first, and who can come last" (seed: u32, ti
 
 test "a vote of a billion is settled to the last point" {
   (lead, out) = each((499_999_999, "Ann"), (500_000_000, ""))
-  standings =
-    [("Ann", lead), ("Bo", 0), ("Cy", 0)].map(((name, points)) => Standing { name, points })
   vote = Contest { name: "vote", entrants: ["Bo", "Cy"], scoring: :shared(500_000_000) }
-  prospects = League(standings, [vote, vote], :share_better).prospects(budget: 1)
-  expect verdicts(prospects, top: 1).eliminated.join(" ") == out
+  league = league_of([("Ann", lead), ("Bo", 0), ("Cy", 0)], [vote, vote], :share_better)
+  expect verdicts(league.prospects(budget: 1), top: 1).eliminated.join(" ") == out
 }
 
-// Seven rivals each need four points to catch Ann, and their ten games could give them 30. But each
-// needs a win and a draw, or more, and that takes ten and a half games.
+// Seven rivals each need four points to catch the leader, and their ten games could give them 30.
+// But each needs a win and a draw, or more, and that takes ten and a half games.
 test "one step shows that a football team can't come last, though there are points enough" {
-  names = List.filled_by(7, number => "team {number}")
-  standings =
-    [Standing { name: "Ann", points: 4 }] + names.map(name => Standing { name, points: 0 })
   pairs = List.filled_by(7, at => (at, (at + 1) % 7)) + [(0, 3), (1, 4), (2, 5)]
-  remaining = pairs.map(((home, away)) => game(names[home], names[away], win: 3, draw: 1))
-  ann = League(standings, remaining, :undecided).prospects(budget: 1)[0]
-  expect ann.verdict(top: 7) == :clinched
+  remaining = pairs.map(((home, away)) => football("{home + 1}", "{away + 1}"))
+  leader = numbered_league([4, 0, 0, 0, 0, 0, 0, 0], remaining).prospects(budget: 1)[0]
+  expect leader.verdict(top: 7) == :clinched
 }

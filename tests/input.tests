@@ -1,11 +1,7 @@
 import contention { Contest, League, Outcome, Scoring, Standing, game, max_points }
+import ../test_helpers/leagues { reply }
 
 const pair = [Standing { name: "Ann", points: 3 }, Standing { name: "Bo", points: -1 }]
-
-fn reply(standings: [Standing], remaining: [Contest]) -> Text {
-  _ = League(standings, remaining, :undecided) catch problem { return "{problem}" }
-  "accepted"
-}
 
 fn reply_to(entrants: List<Text>, scoring: Scoring) -> Text {
   reply(pair, [game("Ann", "Bo", win: 1), Contest { name: "final", entrants, scoring }])

@@ -3,8 +3,9 @@
 // A large shared total has too many results to play out. So this model plays out the other
 // contests, and asks of each group of rivals whether it has room for the shares that it can't
 // avoid.
-import contention { Contest, League, Outcome, Scoring, Standing, Ties, max_points }
+import contention { Contest, League, Outcome, Scoring, Ties, max_points }
 import random { Rng }
+import ../test_helpers/leagues { league_of, names_in, numbered_league, numbered_names }
 import ./model { all_final_totals, compare_with, played_out, random_league }
 
 // A group of contestants has one bit for each.
@@ -51,7 +52,7 @@ fn wins_tie(ties: Ties, rival: Int, who: Int, is_best: Bool) -> Bool {
 
 // Each contestant's best and worst position.
 fn counted_out(league: League) -> List<(Int, Int)> {
-  names = league.standings.map(standing => standing.name)
+  names = names_in(league)
   pots = league.remaining.filter_map(contest => {
     :shared(total) = contest.scoring else return none
     Pot {
@@ -107,14 +108,14 @@ fn large_scoring(edit rng: Rng, mix: Mix, entrants: Int) -> Scoring {
 
 pub fn large_league(seed: u32, ties: Ties, mix: Mix) -> League {
   var rng = random.new(seed)
-  names = List.filled_by(rng.between(2, 5), number => "team {number}")
-  standings = names.map(name => Standing { name, points: large(edit rng) })
+  names = numbered_names(rng.between(2, 5))
+  points = names.map(_ => large(edit rng))
   remaining = List.filled_by(rng.between(1, 4), _ => {
     entrants = rng.sample(names, rng.between(1, 3))
     Contest { name: "contest", entrants, scoring: large_scoring(edit rng, mix, entrants.size) }
   })
 
-  League(standings, remaining, ties)
+  numbered_league(points, remaining, ties)
 }
 
 test "the two models agree on small points" (seed: u32, ties: Ties) {
@@ -157,9 +158,8 @@ test "a large shared total doesn't use up the budget of a small league" {
     either([-692_238_558, 750_000_001], [-1_000_000_000, 0]),
   ]
 
-  standings = [Standing { name: "Ann", points: 1 }, Standing { name: "Bo", points: -250_000_001 }]
   remaining = scorings.map(scoring => Contest { name: "round", entrants, scoring })
-  league = League(standings, remaining, :share_better)
+  league = league_of([("Ann", 1), ("Bo", -250_000_001)], remaining, :share_better)
   compare_with([(2, 2), (1, 1)], league, 100, must_settle: true)
 }
 

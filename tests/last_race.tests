@@ -1,14 +1,15 @@
 // With one ranked contest left, a greedy choice gives the true answer for a field of any size.
-import contention { Contest, League, Standing, Ties }
+import contention { Contest, Ties }
 import random
+import ../test_helpers/leagues { golf, golf_points, numbered_league, numbered_names }
 import ./needs { figures, need_of }
 import ./settled { expect_settled, some_points }
 
 // How many rivals can be given a prize that suits them, if each takes the first one left that does.
-fn suited(standings: [Standing], who: Int, prizes: [Int], suits: fn(Int) -> Bool) -> Int {
+fn suited(points: [Int], who: Int, prizes: [Int], suits: fn(Int) -> Bool) -> Int {
   var left = copy prizes
-  for rival, standing in standings {
-    if rival != who and left.find_where(prize => suits(standing.points + prize)) is some(at) {
+  for rival, start in points {
+    if rival != who and left.find_where(prize => suits(start + prize)) is some(at) {
       _ = left.remove(at)
     }
   }
@@ -19,14 +20,13 @@ fn suited(standings: [Standing], who: Int, prizes: [Int], suits: fn(Int) -> Bool
 test "a last race with steep prizes is settled for a field of 30" {
   set_time_limit(120s)
   var rng = random.new(each(0..3))
-  standings = List.filled_by(30, number => Standing { name: "{number}", points: rng.below(2000) })
+  points = List.filled_by(30, _ => rng.below(2000))
   prizes = List.filled_by(30, place => 2000 / (place + 1))
-  entrants = standings.map(standing => standing.name)
-  race = Contest { name: "final", entrants, scoring: :ranked(prizes) }
-  for who, prospect in League(standings, [race], :undecided).prospects() {
-    (most, least) = (standings[who].points + prizes[0], standings[who].points + prizes[29])
-    behind = suited(standings, who, prizes[1..], total => total <= most)
-    ahead = suited(standings, who, prizes[..29].reversed(), total => total >= least)
+  race = Contest { name: "final", entrants: numbered_names(30), scoring: :ranked(prizes) }
+  for who, prospect in numbered_league(points, [race]).prospects() {
+    (most, least) = (points[who] + prizes[0], points[who] + prizes[29])
+    behind = suited(points, who, prizes[1..], total => total <= most)
+    ahead = suited(points, who, prizes[..29].reversed(), total => total >= least)
     expect prospect.best.position() == 30 - behind
     expect prospect.worst.position() == 1 + ahead
   }
@@ -34,12 +34,8 @@ test "a last race with steep prizes is settled for a field of 30" {
 
 test "a golf season's last tournament is settled in a few steps" {
   var rng = random.new(1)
-  standings = List.filled_by(156, number => Standing { name: "{number}", points: rng.below(1000) })
-  prizes = List.filled_by(70, place => 500 / (place + 1))
-  entrants = standings.map(standing => standing.name)
-  league =
-    League(standings, [Contest { name: "final", entrants, scoring: :ranked(prizes) }], :undecided)
-  for name in entrants.first_items(3) {
+  league = golf(List.filled_by(156, _ => rng.below(1000)))
+  for name in numbered_names(3) {
     prospect = league.prospect(name, budget: 10) else panic("{name} is in the standings")
     expect prospect.best.position() is not none and prospect.worst.position() is not none
   }
@@ -49,36 +45,29 @@ test "a golf season's last tournament is settled in a few steps" {
 // settled is proved to be right, so this needs no model.
 test "any last race takes no more steps than a bisection" (seed: u32, ties: Ties) {
   var rng = random.new(seed)
-  names = List.filled_by(rng.between(1, 64), number => "{number}")
+  names = numbered_names(rng.between(1, 64))
   spread = [3, 30, 1000, 1_000_000][rng.below(4)]
-  standings = names.map(name => Standing { name, points: rng.below(spread) })
+  points = names.map(_ => rng.below(spread))
   entrants = rng.sample(names, names.size - rng.below(names.size) / 4)
   prizes = List.filled_by(rng.below(70), place => rng.between(-spread / 4, spread) / (place + 1))
   race = Contest { name: "final", entrants, scoring: :ranked(prizes) }
-  league = League(standings, [race], ties)
+  league = numbered_league(points, [race], ties)
   for name in rng.sample(names, 4) {
     prospect = league.prospect(name, budget: 7) else panic("{name} is in the standings")
     expect prospect.best.position() is not none and prospect.worst.position() is not none
   }
 }
 
-fn last_tournament(field: Size) -> League {
-  standings = List.filled_by(field, at => Standing { name: "{at}", points: 6 * (field - at) })
-  prizes = List.filled_by(70, place => 500 / (place + 1))
-  entrants = standings.map(standing => standing.name)
-  League(standings, [Contest { name: "final", entrants, scoring: :ranked(prizes) }], :undecided)
-}
-
 test "what a golfer needs from the last tournament" {
-  need = need_of(last_tournament(156), "109", top: 125)
+  need = need_of(golf(golf_points(156)), "109", top: 125)
   expect figures(need) == "0, 7, 8" and "{need}" == "sure with 8, possible with 0"
-  expect figures(need_of(last_tournament(156), "138", top: 125)) == "100, 166, 250"
+  expect figures(need_of(golf(golf_points(156)), "138", top: 125)) == "100, 166, 250"
 }
 
 test "the safe total with one tournament left" {
   set_time_limit(120s)
-  expect last_tournament(156).safe_total(top: 125) == :settled(536)
-  expect last_tournament(250).safe_total(top: 200) == :settled(650)
+  expect golf(golf_points(156)).safe_total(top: 125) == :settled(536)
+  expect golf(golf_points(250)).safe_total(top: 200) == :settled(650)
 }
 
 // Two steps ask about the ends, and eleven more can bisect the prizes.
@@ -89,10 +78,9 @@ test "what's needed from any last race takes no more steps than a bisection" (
   var rng = random.new(seed)
   stake = [3, 30, 1000][rng.below(3)]
   points = some_points(edit rng, rng.between(1, 64), stake)
-  standings = List.filled_by(points.size, at => Standing { name: "{at}", points: points[at] })
-  names = standings.map(standing => standing.name)
+  names = numbered_names(points.size)
   entrants = rng.sample(names, names.size - rng.below(names.size) / 4)
   prizes = List.filled_by(rng.below(70), place => rng.between(-stake / 4, stake) / (place + 1))
   race = Contest { name: "final", entrants, scoring: :ranked(prizes) }
-  expect_settled(edit rng, League(standings, [race], ties), budget: 13)
+  expect_settled(edit rng, numbered_league(points, [race], ties), budget: 13)
 }

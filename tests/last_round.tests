@@ -1,6 +1,7 @@
 // When nobody has more than one contest left, the contests don't affect each other.
-import contention { Contest, League, Standing, Ties, game }
-import random
+import contention { Contest, League, Ties, game }
+import random { Rng }
+import ../test_helpers/leagues { football, numbered_league, numbered_names }
 import ./settled
 
 fn expect_settled(league: League, name: Str, budget: Size) {
@@ -10,9 +11,9 @@ fn expect_settled(league: League, name: Str, budget: Size) {
 
 test "a chess open's last round is settled in a few steps" {
   var rng = random.new(1)
-  standings = List.filled_by(500, number => Standing { name: "{number}", points: rng.below(17) })
+  points = List.filled_by(500, _ => rng.below(17))
   boards = List.filled_by(250, at => game("{2 * at}", "{2 * at + 1}", win: 2, draw: 1))
-  league = League(standings, boards, :undecided)
+  league = numbered_league(points, boards)
   for number in 0..5 { expect_settled(league, "{number}", budget: 12) }
 }
 
@@ -21,31 +22,33 @@ type Sport = chess | football | plus_or_minus | split | heats
 fn contest_in(sport: Sport, entrants: [Text]) -> Contest {
   match sport {
     :chess => game(entrants[0], entrants[1], win: 2, draw: 1)
-    :football => game(entrants[0], entrants[1], win: 3, draw: 1)
+    :football => football(entrants[0], entrants[1])
     :plus_or_minus => game(entrants[0], entrants[1], win: 1, loss: -1)
     :split => Contest { name: "split", entrants, scoring: :shared(5) }
     :heats => Contest { name: "heat", entrants, scoring: :ranked([6, 4, 1]) }
   }
 }
 
+fn last_round(edit rng: Rng, points: [Int], sport: Sport, ties: Ties) -> League {
+  names = numbered_names(points.size)
+  size = if sport is :heats { rng.between(2, 6) } else { 2 }
+  round = List.filled_by(names.size / size, at => contest_in(sport, names[at * size..][..size]))
+  numbered_league(points, round, ties)
+}
+
 // One step asks about first or last place, and seven more can bisect a field of 128.
 test "any last round takes no more steps than a bisection" (seed: u32, ties: Ties, sport: Sport) {
   var rng = random.new(seed)
-  names = List.filled_by(rng.between(2, 128), number => "{number}")
+  names = numbered_names(rng.between(2, 128))
   spread = rng.between(1, 20)
-  standings = names.map(name => Standing { name, points: rng.below(spread) })
-  size = if sport is :heats { rng.between(2, 6) } else { 2 }
-  round = List.filled_by(names.size / size, at => contest_in(sport, names[at * size..][..size]))
-  league = League(standings, round, ties)
+  points = names.map(_ => rng.below(spread))
+  league = last_round(edit rng, points, sport, ties)
   for name in rng.sample(names, 4) { expect_settled(league, name, budget: 8) }
 }
 
 test "what's needed from any last round is settled as soon" (seed: u32, ties: Ties, sport: Sport) {
   var rng = random.new(seed)
   points = settled.some_points(edit rng, rng.between(2, 128), stake: 5)
-  standings = List.filled_by(points.size, at => Standing { name: "{at}", points: points[at] })
-  names = standings.map(standing => standing.name)
-  size = if sport is :heats { rng.between(2, 6) } else { 2 }
-  round = List.filled_by(names.size / size, at => contest_in(sport, names[at * size..][..size]))
-  settled.expect_settled(edit rng, League(standings, round, ties), budget: 8)
+  league = last_round(edit rng, points, sport, ties)
+  settled.expect_settled(edit rng, league, budget: 8)
 }

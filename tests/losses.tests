@@ -1,24 +1,9 @@
 // Games in which a loss scores something other than 0.
-import contention { League, Standing, Ties, game }
+import contention { League, Ties }
 import random
-import ../bench/seasons { pairings }
+import ../test_helpers/leagues { round_robin }
 import ./first_place { expect_bisected }
 import ./settled { some_points }
-
-// The first rounds of a round robin are left.
-pub fn round_robin(
-  points: [Int],
-  rounds: Size,
-  ties: Ties,
-  win: Int,
-  draw: Int? = none,
-  loss: Int = 0,
-) -> League {
-  standings = List.filled_by(points.size, at => Standing { name: "{at}", points: points[at] })
-  names = standings.map(standing => standing.name)
-  pairs = List.filled_by(rounds, round => pairings(names, round)).flat_map(round => round)
-  League(standings, pairs.map(((home, away)) => game(home, away, win, draw, loss)), ties)
-}
 
 // Each different need in the table.
 fn to_win_outright(field: Size, win: Int, loss: Int) -> Text {

@@ -1,6 +1,7 @@
 // Compares the package with a model that plays out every ending of a small league.
-import contention { Contest, Example, League, Outcome, Row, Scoring, Standing, Ties, Verdict, game }
+import contention { Contest, Example, League, Outcome, Row, Scoring, Ties, Verdict, game }
 import random { Rng }
+import ../test_helpers/leagues { football, league_of, names_in, numbered_league, numbered_names }
 
 // Every list of points that a contest can award.
 fn results_of(contest: Contest) -> List<List<Int>> {
@@ -105,7 +106,7 @@ fn compare(league: League, budget: Size, must_settle: Bool) {
 
 pub fn compare_with(extremes: [(Int, Int)], league: League, budget: Size, must_settle: Bool) {
   prospects = league.prospects(budget)
-  expect prospects.map(prospect => prospect.name) == league.standings.map(standing => standing.name)
+  expect prospects.map(prospect => prospect.name) == names_in(league)
   for who, prospect in prospects {
     (best, worst) = extremes[who]
     expect 1 <= prospect.best.bound <= best <= prospect.best.reached
@@ -137,7 +138,7 @@ fn random_contest(edit rng: Rng, names: [Text], sport: Sport) -> Contest {
   entrants = rng.sample(names, rng.between(1, 4))
   pair = rng.sample(names, 2)
   scoring: Scoring = match sport {
-    :football => return game(pair[0], pair[1], win: 3, draw: 1)
+    :football => return football(pair[0], pair[1])
     :win_or_lose => return game(pair[0], pair[1], win: 2)
     :chess => return game(pair[0], pair[1], win: 2, draw: 1)
     :quiz => :shared(rng.between(-2, 4))
@@ -156,9 +157,9 @@ fn random_contest(edit rng: Rng, names: [Text], sport: Sport) -> Contest {
 // Each league mixes one to three sports, and its points are close enough for ties to be common.
 pub fn random_league(seed: u32, ties: Ties) -> League {
   var rng = random.new(seed)
-  names = List.filled_by(rng.between(2, 6), number => "team {number}")
+  names = numbered_names(rng.between(2, 6))
   spread = rng.between(1, 8)
-  standings = names.map(name => Standing { name, points: rng.between(-1, spread) })
+  points = names.map(_ => rng.between(-1, spread))
   sports = rng.sample(Sport.all, rng.between(1, 3))
   longest = if sports.has(:quiz) or sports.has(:judged) { 4 } else { 8 }
   remaining = List.filled_by(rng.between(0, longest), _ => {
@@ -166,7 +167,7 @@ pub fn random_league(seed: u32, ties: Ties) -> League {
     random_contest(edit rng, names, sport)
   })
 
-  League(standings, remaining, ties)
+  numbered_league(points, remaining, ties)
 }
 
 test "with enough budget, every extreme is the model's" (seed: u32, ties: Ties) {
@@ -188,5 +189,5 @@ test "a league of nobody, or of one, has nothing to settle" {
   ties = each(Ties.all)
   compare(League([], [], ties), 0, must_settle: true)
   solo = Contest { name: "solo", entrants: ["Ann"], scoring: :shared(3) }
-  compare(League([Standing { name: "Ann", points: 0 }], [solo], ties), 0, must_settle: true)
+  compare(league_of([("Ann", 0)], [solo], ties), 0, must_settle: true)
 }

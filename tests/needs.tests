@@ -1,11 +1,6 @@
 // What a contestant needs, in cases that are small enough to work out by hand.
-import contention { Contest, Figure, League, Need, Outcome, Standing, Ties, game }
-
-pub fn league_of(points: [(Str, Int)], remaining: [Contest], ties: Ties = :undecided) -> League {
-  League(points.map(((name, total)) => Standing { name, points: total }), remaining, ties)
-}
-
-pub fn football(home: Str, away: Str) -> Contest { game(home, away, win: 3, draw: 1) }
+import contention { Contest, Figure, League, Need, Outcome, Ties }
+import ../test_helpers/leagues { four_clubs, league_of, two_rounds }
 
 pub fn need_of(league: League, name: Str, top: Int, budget: Size = 10_000) -> Need {
   league.need(name, top, budget) else panic("{name} is in the standings")
@@ -30,16 +25,8 @@ pub fn figures(need: Need) -> Text {
   "{shown(need.least)}, {shown(need.risk)}, {enough}"
 }
 
-pub fn last_round(ties: Ties = :undecided) -> League {
-  league_of(
-    [("Harbour", 20), ("Rovers", 19), ("United", 17), ("Town", 9)],
-    [football("Harbour", "Rovers"), football("United", "Town")],
-    ties,
-  )
-}
-
 fn in_last_round(name: Str, top: Int, ties: Ties) -> Text {
-  need = need_of(last_round(ties), name, top)
+  need = need_of(four_clubs(ties), name, top)
   "{figures(need)}: {need}; {need.in_own_hands()}"
 }
 
@@ -52,11 +39,6 @@ test in_last_round {
   "United", 2, :share_worse  => "3, 3, none: needs help, possible with 3; no"
   "United", 2, :first_listed => "3, 3, none: needs help, possible with 3; no"
   "United", 2, :undecided    => "3, 3, none: needs help, possible with 3; no"
-}
-
-pub fn two_rounds() -> League {
-  round = [football("A", "D"), football("B", "C")]
-  league_of([("A", 30), ("B", 29), ("C", 29), ("D", 10)], round[..] + round)
 }
 
 test "two rivals who play each other can't both get all their points" {
@@ -131,7 +113,7 @@ test "the search settles hauls that are too many to list" {
 }
 
 fn with_no_budget(top: Int) -> Text {
-  last_round().needs(top, budget: 0).map(need => "{need}").join("; ")
+  four_clubs().needs(top, budget: 0).map(need => "{need}").join("; ")
 }
 
 test with_no_budget {
@@ -142,15 +124,15 @@ test with_no_budget {
 }
 
 test "with no budget, each figure is right or open" {
-  settled = last_round().needs(top: 1)
-  for who, need in last_round().needs(top: 1, budget: 0) {
+  settled = four_clubs().needs(top: 1)
+  for who, need in four_clubs().needs(top: 1, budget: 0) {
     right = figures(settled[who]).split(',').map(figure => Text(figure.trim()))
     for at, figure in figures(need).split(',').list() {
       expect figure.trim() == "open" or figure.trim() == right[at]
     }
   }
 
-  harbour = need_of(last_round(), "Harbour", top: 1, budget: 0)
+  harbour = need_of(four_clubs(), "Harbour", top: 1, budget: 0)
   expect harbour.enough is not (:settled(0) | :still_open(some(0)))
 }
 
@@ -164,6 +146,6 @@ test known_of {
 }
 
 test "an unknown name gets no answer" {
-  expect last_round().need("Wanderers", top: 1, budget: each(0, 10_000)) is none
+  expect four_clubs().need("Wanderers", top: 1, budget: each(0, 10_000)) is none
   expect league_of([], []).needs(top: 1).is_empty()
 }

@@ -1,5 +1,6 @@
 // Compares what a contestant needs with a model that plays out every ending of a small league.
 import contention { Figure, League, Need, Scenario, Ties }
+import ../test_helpers/leagues { names_in }
 import ./large_points { Mix, large_league }
 import ./model { all_final_totals, places, random_league, replay }
 
@@ -68,7 +69,7 @@ fn compare(league: League, budget: Size, must_settle: Bool) {
   tables = all_final_totals(league)
   for top in 0..=league.standings.size {
     needs = league.needs(top, budget)
-    expect needs.map(need => need.name) == league.standings.map(standing => standing.name)
+    expect needs.map(need => need.name) == names_in(league)
     for who, need in needs {
       truth = played_out(league, tables, who, top)
       compare_figure(league, who, top, need.least, truth.least, is_in: true)

@@ -1,8 +1,8 @@
 // One total for the whole table, in cases that are small enough to work out by hand.
 import contention { Contest, League, Outcome, Ties }
-import ./needs { football, last_round, league_of, two_rounds }
+import ../test_helpers/leagues { football, four_clubs, league_of, two_rounds }
 
-fn in_last_round(top: Int, ties: Ties) -> Text { "{last_round(ties).safe_total(top)}" }
+fn in_last_round(top: Int, ties: Ties) -> Text { "{four_clubs(ties).safe_total(top)}" }
 
 test in_last_round {
   1, :undecided    => "a total of 22 is enough"
@@ -77,11 +77,11 @@ test "a vote of a billion is settled in the steps of a bisection" {
 
 test "a top of nobody or of everybody has no safe total, whatever the budget" {
   top = each(Int.min_value(), -1, 0, 4, 5, Int.max_value())
-  expect last_round().safe_total(top, budget: each(0, 10_000)) == :no_total
+  expect four_clubs().safe_total(top, budget: each(0, 10_000)) == :no_total
   expect league_of([], []).safe_total(top) == :no_total
 }
 
-fn on_a_budget(budget: Size) -> Text { "{last_round().safe_total(top: 1, budget)}" }
+fn on_a_budget(budget: Size) -> Text { "{four_clubs().safe_total(top: 1, budget)}" }
 
 test on_a_budget {
   0 => "still open"

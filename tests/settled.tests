@@ -2,6 +2,7 @@
 // settled is proved to be right, so these need no model.
 import contention { League }
 import random { Rng }
+import ../test_helpers/leagues { names_in }
 import ./needs { figures, need_of }
 
 // The contestants are on a few scores or on many, which are close or far apart for what's at stake.
@@ -13,7 +14,7 @@ pub fn some_points(edit rng: Rng, field: Size, stake: Int) -> List<Int> {
 
 // Asks about a few contestants, and about the tops at both ends of their range and one within it.
 pub fn expect_settled(edit rng: Rng, league: League, budget: Size) {
-  for name in rng.sample(league.standings.map(standing => standing.name), 3) {
+  for name in rng.sample(names_in(league), 3) {
     prospect = league.prospect(name, budget) else panic("{name} is in the standings")
     expect prospect.best.position() is not none and prospect.worst.position() is not none
 

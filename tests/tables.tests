@@ -1,19 +1,12 @@
 // A last round at separate tables, each of which shares out some points.
-import contention { Contest, League, Standing, Ties }
+import contention { League, Ties }
 import random
+import ../test_helpers/leagues { at_tables, table_points }
 import ./needs { need_of }
 import ./settled { expect_settled, some_points }
 
-pub fn at_tables(points: [Int], seats: Size, total: Int, ties: Ties = :undecided) -> League {
-  standings = List.filled_by(points.size, at => Standing { name: "{at}", points: points[at] })
-  names = standings.map(standing => standing.name)
-  tables = names.chunks(seats)
-    .map(entrants => Contest { name: "table", entrants, scoring: :shared(total) })
-  League(standings, tables, ties)
-}
-
 fn quiz_night(field: Size, seats: Size) -> League {
-  at_tables(List.filled_by(field, at => 5 * at % 21), seats, total: 20)
+  at_tables(table_points(field), seats, total: 20)
 }
 
 test "a worst position with a last round in fours" {

@@ -1,16 +1,15 @@
 // Cases that are small enough to work out by hand.
-import contention { Contest, League, Outcome, Standing, Ties, Verdicts, game, verdicts }
+import contention { Contest, League, Outcome, Ties, Verdicts, verdicts }
+import ../test_helpers/leagues { football, league_of }
 
 // Bo can draw level with Ann by beating her. Cy or Di can draw level with Bo, but not with Ann.
-fn last_round(ties: Ties) -> League {
-  standings = [("Ann", 12), ("Bo", 9), ("Cy", 6), ("Di", 6), ("Ed", 0)].map(
-    ((name, points)) => Standing { name, points }
-  )
-  League(standings, [game("Ann", "Bo", win: 3, draw: 1), game("Cy", "Di", win: 3, draw: 1)], ties)
+fn five_clubs(ties: Ties) -> League {
+  points = [("Ann", 12), ("Bo", 9), ("Cy", 6), ("Di", 6), ("Ed", 0)]
+  league_of(points, [football("Ann", "Bo"), football("Cy", "Di")], ties)
 }
 
 fn ranges(ties: Ties) -> Text {
-  last_round(ties).prospects().map(prospect => "{prospect.best}-{prospect.worst}").join(" ")
+  five_clubs(ties).prospects().map(prospect => "{prospect.best}-{prospect.worst}").join(" ")
 }
 
 test ranges {
@@ -21,7 +20,7 @@ test ranges {
 }
 
 test "who has clinched a place in the top two, and who is out" {
-  expect verdicts(last_round(:undecided).prospects(), top: 2) == Verdicts {
+  expect verdicts(five_clubs(:undecided).prospects(), top: 2) == Verdicts {
     clinched: ["Ann"],
     eliminated: ["Ed"],
     in_contention: ["Bo", "Cy", "Di"],
@@ -30,25 +29,25 @@ test "who has clinched a place in the top two, and who is out" {
 }
 
 test "with no budget, nobody is called safe or out" {
-  prospects = last_round(:undecided).prospects(budget: 0)
+  prospects = five_clubs(:undecided).prospects(budget: 0)
   title = verdicts(prospects, top: 1)
   expect title.clinched.is_empty() and title.eliminated.is_empty() and title.still_open.has("Ed")
   expect prospects[4].best.position() is none
 }
 
 test "an open position is shown from the top of the table down" {
-  prospects = last_round(:undecided).prospects(budget: 0)
+  prospects = five_clubs(:undecided).prospects(budget: 0)
   expect "{prospects[4].best}" == "1 to 5 (still open)"
   expect "{prospects[2].worst}" == "4 to 5 (still open)"
 }
 
 test "names are listed in the order of the prospects" {
-  backwards = last_round(:undecided).prospects().reversed()
+  backwards = five_clubs(:undecided).prospects().reversed()
   expect verdicts(backwards, top: 2).in_contention == ["Di", "Cy", "Bo"]
 }
 
 test "one contestant can be asked about by name" {
-  league = last_round(:undecided)
+  league = five_clubs(:undecided)
   bo = league.prospect("Bo") else panic("Bo is in the standings")
   expect bo.best.example.outcomes()[0].label == "Bo beats Ann"
   expect bo.best.example.final_table()[0].name == "Bo"
@@ -63,15 +62,13 @@ test "of two outcomes with the same points, an example names the first" {
     ("Bo by knockout", [0, 2]),
   ].map(((label, points)) => Outcome { label, points })
   bout = Contest { name: "bout", entrants: ["Ann", "Bo"], scoring: :one_of(outcomes) }
-  standings = bout.entrants.map(name => Standing { name, points: 0 })
-  ann = League(standings, [bout], :undecided).prospects()[0]
+  ann = league_of([("Ann", 0), ("Bo", 0)], [bout]).prospects()[0]
   expect ann.best.example.outcomes()[0].label == "Ann on points"
   expect ann.worst.example.outcomes()[0].label == "Bo on points"
 }
 
 test "an example breaks undecided ties for or against its contestant, and others as listed" {
-  standings = ["Di", "Ann", "Cy", "Bo"].map(name => Standing { name, points: 7 })
-  cy = League(standings, [], :undecided).prospects()[2]
+  cy = league_of([("Di", 7), ("Ann", 7), ("Cy", 7), ("Bo", 7)], []).prospects()[2]
   expect cy.best.example.final_table().map(row => row.name) == ["Cy", "Di", "Ann", "Bo"]
   expect cy.worst.example.final_table().map(row => row.name) == ["Di", "Ann", "Bo", "Cy"]
 }
