@@ -3,7 +3,8 @@
 // tries them all.
 
 import contention { League }
-import ./seasons { Sport, close_season, open_figures, season }
+import ../test_helpers/answers { open_figures }
+import ./seasons { Sport, close_season, season }
 
 const seasons_each = 20
 

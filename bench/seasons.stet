@@ -1,6 +1,6 @@
 // Made-up competitions of realistic sizes, part of the way through.
 
-import contention { Contest, League, Need, Outcome, Standing, Ties, game }
+import contention { Contest, League, Outcome, Standing, Ties, game }
 import random { Rng }
 import ../test_helpers/leagues { pairings }
 
@@ -87,9 +87,4 @@ fn play(contest: Contest, forms: [Int], edit rng: Rng) -> List<Int> {
   }
 
   awards
-}
-
-pub fn open_figures(need: Need) -> Int {
-  [need.least, need.risk].count(figure => figure is :still_open(_, _))
-    + Int(need.enough is :still_open(_))
 }

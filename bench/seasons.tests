@@ -1,7 +1,9 @@
+import ../test_helpers/answers { open_extremes, open_figures }
+
 test "a whole table is settled on the default budget, in every sport" {
   set_time_limit(120s)
   for prospect in season(each(Sport.all), rounds_left: 5, seed: 0).prospects() {
-    expect prospect.best.position() is not none and prospect.worst.position() is not none
+    expect open_extremes(prospect) == 0
   }
 }
 

@@ -3,7 +3,7 @@
 
 import contention { League, Ties }
 import random
-import ../bench/seasons { open_figures }
+import ../test_helpers/answers { open_extremes, open_figures }
 import ../test_helpers/leagues {
   at_tables, golf, golf_points, quiz, round_robin, table_points, with_bonus,
 }
@@ -30,11 +30,7 @@ fn settle(kind: Kind, points: [Int], ties: Ties, top: Int) {
   if league.needs(top).sum(open_figures) > 0 { panic("figures are open") }
   if kind is :wins_and_losses { return }
 
-  for prospect in league.prospects() {
-    if prospect.best.position() is none or prospect.worst.position() is none {
-      panic("a position is open")
-    }
-  }
+  if league.prospects().sum(open_extremes) > 0 { panic("a position is open") }
 }
 
 fn main() -> u8 {

@@ -3,6 +3,7 @@
 
 import contention { Contest, League, Outcome, Scoring, Ties, verdicts }
 import tasks
+import ../test_helpers/answers { prospect_of }
 import ../test_helpers/leagues {
   buzzer_quiz, cycling_points, football, numbered_league, numbered_names,
 }
@@ -28,7 +29,7 @@ fn finished(scores: Size, ties: Ties) -> League {
 
 // Makes every call that reads a prospect.
 fn read_answers(league: League) {
-  prospect = league.prospect("7") else panic("7 is there")
+  prospect = prospect_of(league, "7")
   if verdicts([prospect], top: field).clinched != ["7"] { panic("everyone is in the field") }
   for extreme in [prospect.best, prospect.worst] {
     if extreme.example.outcomes().size != field { panic("each contest has an outcome") }

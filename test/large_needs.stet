@@ -1,5 +1,6 @@
 // Asking what one contestant needs mustn't cost the square of a large field either.
 
+import ../test_helpers/answers { need_of }
 import ./large_fields { Draw, Kind, drawn, field, is_cheap, large_quiz }
 
 fn take_steps(kind: Kind, draw: Draw, name: Str, top: Int) {
@@ -7,7 +8,7 @@ fn take_steps(kind: Kind, draw: Draw, name: Str, top: Int) {
 }
 
 fn ask_what_wins_quiz() {
-  need = large_quiz().need("99", top: 1) else panic("99 is there")
+  need = need_of(large_quiz(), "99", top: 1)
   if "{need}" != "sure with 1500001, possible with 11" { panic("{need}") }
 }
 

@@ -1,6 +1,7 @@
 // The league with the most entries is accepted and answered, and anything larger is refused.
 
 import contention { Contest, max_contestants, max_entries, max_points }
+import ../test_helpers/answers { need_of, prospect_of }
 import ../test_helpers/leagues { numbered_league, numbered_names, reply }
 
 fn check(found: Str, expected: Str) {
@@ -12,9 +13,9 @@ fn main() {
   vote = Contest { name: "", entrants, scoring: :shared(max_points) }
   var remaining = List.filled(max_entries / entrants.size, vote)
   league = numbered_league(List.filled(entrants.size, max_points), remaining)
-  first = league.prospect("0", budget: 1) else panic("0 is there")
+  first = prospect_of(league, "0", budget: 1)
   check("{first.best}, {first.worst}", "1, 100")
-  need = league.need("0", top: 1, budget: 1) else panic("0 is there")
+  need = need_of(league, "0", top: 1, budget: 1)
   check("{need.in_own_hands()}", "yes")
 
   remaining.push(Contest { ..vote, entrants: ["0"] })

@@ -3,7 +3,8 @@
 
 import contention { League }
 import tasks
-import ../bench/seasons { close_season, open_figures, season }
+import ../bench/seasons { close_season, season }
+import ../test_helpers/answers { open_figures }
 
 fn check(case: Str, league: League, top: Int) {
   tasks.isolated(limits: tasks.Limits { cpu: :total(3s) }, () => {

@@ -2,6 +2,7 @@
 // extremes are left open than are today.
 
 import ../bench/seasons { Sport, season }
+import ../test_helpers/answers { open_extremes }
 
 table most_open(sport: Sport, rounds_left: Int) -> Int {
   :football | 10 => 4
@@ -16,9 +17,7 @@ fn main() -> u8 {
     for rounds_left in [1, 3, 5, 10, 15, 38].filter(rounds => rounds <= sport.rounds) {
       var open = 0
       for seed in 0..20 {
-        for prospect in season(sport, rounds_left, seed).prospects() {
-          open += Int(prospect.best.position() is none) + Int(prospect.worst.position() is none)
-        }
+        open += season(sport, rounds_left, seed).prospects().sum(open_extremes)
       }
 
       if open > most_open(sport, rounds_left) {

@@ -1,8 +1,9 @@
 // One bonus point allows the same results whether it's ranked or shared.
 import contention { Contest, League, Scoring, Ties }
 import random
+import ../test_helpers/answers { prospect_of }
 import ../test_helpers/leagues { round_robin, with_bonus, with_contest }
-import ./settled { some_points }
+import ../test_helpers/random_leagues { some_points }
 
 test "a bonus point gives the same safe total, however it's written" {
   league = round_robin(List.filled_by(20, at => at % 5), rounds: 6, :undecided, win: 3, draw: 1)
@@ -13,7 +14,7 @@ test "a bonus point gives the same safe total, however it's written" {
 // Whether the club is ruled out of first and of last place. Unlike the later steps of a search,
 // this owes nothing to luck.
 fn after_one_step(league: League) -> (Int, Int) {
-  prospect = league.prospect("0", budget: 1) else panic("0 is in the standings")
+  prospect = prospect_of(league, "0", budget: 1)
   (prospect.best.bound, prospect.worst.bound)
 }
 

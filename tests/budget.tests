@@ -1,5 +1,6 @@
 // What a budget buys, seen from outside.
 import contention { League, Prospect }
+import ../test_helpers/answers { prospect_of }
 import ../test_helpers/leagues { football, numbered_league }
 
 // Nobody can catch anyone else, so only the budget can leave a position open.
@@ -12,7 +13,7 @@ fn bounds(prospect: Prospect) -> (Int, Int) { (prospect.best.bound, prospect.wor
 // The bounds of whoever is fifth, which are the same whichever way they're asked for.
 fn fifth_after(budget: Size) -> (Int, Int) {
   league = spread_out()
-  by_name = league.prospect("4", budget) else panic("4 is in the standings")
+  by_name = prospect_of(league, "4", budget)
   expect bounds(league.prospects(budget)[4]) == bounds(by_name)
   bounds(by_name)
 }

@@ -1,13 +1,13 @@
 // In a large field with only a few prizes left, only a few contestants can score.
 import contention { Ties }
 import random
+import ../test_helpers/answers { need_of, prospect_of }
+import ../test_helpers/expectations { expect_sample_settled }
 import ../test_helpers/leagues { quiz }
-import ./needs { need_of }
-import ./settled { expect_settled, some_points }
+import ../test_helpers/random_leagues { some_points }
 
 fn extremes(field: Size, prizes: [Int], name: Str) -> Text {
-  prospect = quiz(List.filled_by(field, at => at), prizes).prospect(name)
-    else panic("{name} is in the standings")
+  prospect = prospect_of(quiz(List.filled_by(field, at => at), prizes), name)
   "{prospect.best}, {prospect.worst}"
 }
 
@@ -38,5 +38,5 @@ test "any two questions take no more steps than a bisection" (seed: u32, ties: T
   var rng = random.new(seed)
   prizes = List.filled_by(2, _ => rng.between(1, 100))
   points = some_points(edit rng, rng.between(2, 128), stake: prizes.sum())
-  expect_settled(edit rng, quiz(points, prizes, ties), budget: 9)
+  expect_sample_settled(edit rng, quiz(points, prizes, ties), budget: 9)
 }

@@ -1,7 +1,9 @@
 // When every contest shares out a fixed total freely, one step settles who can still win.
 import contention { Contest, Ties, game, verdicts }
 import random
+import ../test_helpers/answers { prospect_of }
 import ../test_helpers/leagues { football, league_of, numbered_league, numbered_names }
+import ../test_helpers/random_leagues { free_contest }
 
 // The American League East on 30 August 1996. Detroit can still reach 76 wins, one more than New
 // York has, but the four teams above it have too many games against each other.
@@ -27,8 +29,8 @@ test "Detroit is out, though no one team is out of its reach" {
   })
 
   league = league_of(teams[..] + [("Others", 0)], remaining)
-  detroit = league.prospect("Detroit", budget: 1) else panic("Detroit is in the standings")
-  toronto = league.prospect("Toronto", budget: 1) else panic("Toronto is in the standings")
+  detroit = prospect_of(league, "Detroit", budget: 1)
+  toronto = prospect_of(league, "Toronto", budget: 1)
   expect detroit.verdict(top: 1) == :eliminated
   expect toronto.best.position() == 1
 }
@@ -37,16 +39,7 @@ test "one step settles who can come first, and who can come last" (seed: u32, ti
   var rng = random.new(seed)
   names = numbered_names(10)
   points = names.map(_ => rng.below(14))
-  remaining = List.filled_by(rng.below(50), _ => {
-    entrants = rng.sample(names, rng.between(2, 4))
-    match rng.below(4) {
-      0 => game(entrants[0], entrants[1], win: 2, loss: 1)
-      1 => game(entrants[0], entrants[1], win: 2, draw: 1)
-      2 => Contest { name: "one winner", entrants, scoring: :ranked([1]) }
-      else => Contest { name: "quiz", entrants, scoring: :shared(rng.between(-3, 6)) }
-    }
-  })
-
+  remaining = List.filled_by(rng.below(50), _ => free_contest(edit rng, names, most_entrants: 4))
   for prospect in numbered_league(points, remaining, ties).prospects(budget: 1) {
     expect prospect.best.reached == 1 or prospect.best.bound > 1
     expect prospect.worst.reached == 10 or prospect.worst.bound < 10

@@ -3,10 +3,10 @@
 // A large shared total has too many results to play out. So this model plays out the other
 // contests, and asks of each group of rivals whether it has room for the shares that it can't
 // avoid.
-import contention { Contest, League, Outcome, Scoring, Ties, max_points }
-import random { Rng }
-import ../test_helpers/leagues { league_of, names_in, numbered_league, numbered_names }
-import ./model { all_final_totals, compare_with, played_out, random_league }
+import contention { Contest, League, Outcome, Scoring, Ties }
+import ../test_helpers/leagues { league_of, names_in }
+import ../test_helpers/random_leagues { Mix, large_points_league, random_league }
+import ./model { all_final_totals, compare_with, played_out }
 
 // A group of contestants has one bit for each.
 data Pot { total: Int, entrants: Int }
@@ -84,47 +84,13 @@ fn counted_out(league: League) -> List<(Int, Int)> {
   })
 }
 
-// Mostly a multiple of a quarter of the limit, give or take a point, so that ties are still common.
-fn large(edit rng: Rng) -> Int {
-  near_quarter = rng.between(-4, 4) * (max_points / 4) + rng.between(-1, 1)
-  match rng.below(8) {
-    0 => rng.between(-3, 3)
-    1 => rng.between(-max_points, max_points)
-    else => near_quarter.clamp(-max_points, max_points)
-  }
-}
-
-pub type Mix = listed | ranked | shared | mixed
-
-fn large_scoring(edit rng: Rng, mix: Mix, entrants: Int) -> Scoring {
-  match if mix is :mixed { Mix.all[rng.below(3)] } else { mix } {
-    :listed => :one_of(List.filled_by(rng.between(1, 3), at => {
-      Outcome { label: "outcome {at}", points: List.filled_by(entrants, _ => large(edit rng)) }
-    }))
-    :ranked => :ranked(List.filled_by(rng.between(1, 3), _ => large(edit rng)))
-    else => :shared(large(edit rng))
-  }
-}
-
-pub fn large_league(seed: u32, ties: Ties, mix: Mix) -> League {
-  var rng = random.new(seed)
-  names = numbered_names(rng.between(2, 5))
-  points = names.map(_ => large(edit rng))
-  remaining = List.filled_by(rng.between(1, 4), _ => {
-    entrants = rng.sample(names, rng.between(1, 3))
-    Contest { name: "contest", entrants, scoring: large_scoring(edit rng, mix, entrants.size) }
-  })
-
-  numbered_league(points, remaining, ties)
-}
-
 test "the two models agree on small points" (seed: u32, ties: Ties) {
   league = random_league(seed, ties)
   expect counted_out(league) == played_out(league)
 }
 
 test "on large points, every extreme is the model's" (seed: u32, ties: Ties, mix: Mix) {
-  league = large_league(seed, ties, mix)
+  league = large_points_league(seed, ties, mix)
   compare_with(counted_out(league), league, 10_000, must_settle: true)
 }
 
@@ -132,13 +98,13 @@ test "a fixed batch of leagues with large points agrees with the model" {
   set_time_limit(120s)
   mix = each(Mix.all)
   for seed in 0..3000 {
-    league = large_league(u32(seed), Ties.all[seed % 4], mix)
+    league = large_points_league(u32(seed), Ties.all[seed % 4], mix)
     compare_with(counted_out(league), league, 10_000, must_settle: true)
   }
 }
 
 test "on large shared totals, one step settles first and last place" (seed: u32, ties: Ties) {
-  league = large_league(seed, ties, :shared)
+  league = large_points_league(seed, ties, :shared)
   compare_with(counted_out(league), league, 1, must_settle: false)
   for prospect in league.prospects(budget: 1) {
     expect prospect.best.reached == 1 or prospect.best.bound > 1

@@ -1,9 +1,10 @@
 // With one ranked contest left, a greedy choice gives the true answer for a field of any size.
 import contention { Contest, Ties }
 import random
+import ../test_helpers/answers { figures, need_of }
+import ../test_helpers/expectations { expect_positions_settled, expect_sample_settled }
 import ../test_helpers/leagues { golf, golf_points, numbered_league, numbered_names }
-import ./needs { figures, need_of }
-import ./settled { expect_settled, some_points }
+import ../test_helpers/random_leagues { some_points }
 
 // How many rivals can be given a prize that suits them, if each takes the first one left that does.
 fn suited(points: [Int], who: Int, prizes: [Int], suits: fn(Int) -> Bool) -> Int {
@@ -35,10 +36,7 @@ test "a last race with steep prizes is settled for a field of 30" {
 test "a golf season's last tournament is settled in a few steps" {
   var rng = random.new(1)
   league = golf(List.filled_by(156, _ => rng.below(1000)))
-  for name in numbered_names(3) {
-    prospect = league.prospect(name, budget: 10) else panic("{name} is in the standings")
-    expect prospect.best.position() is not none and prospect.worst.position() is not none
-  }
+  for name in numbered_names(3) { expect_positions_settled(league, name, budget: 10) }
 }
 
 // One step asks about first or last place, and six more can bisect a field of 64. A position that's
@@ -52,10 +50,7 @@ test "any last race takes no more steps than a bisection" (seed: u32, ties: Ties
   prizes = List.filled_by(rng.below(70), place => rng.between(-spread / 4, spread) / (place + 1))
   race = Contest { name: "final", entrants, scoring: :ranked(prizes) }
   league = numbered_league(points, [race], ties)
-  for name in rng.sample(names, 4) {
-    prospect = league.prospect(name, budget: 7) else panic("{name} is in the standings")
-    expect prospect.best.position() is not none and prospect.worst.position() is not none
-  }
+  for name in rng.sample(names, 4) { expect_positions_settled(league, name, budget: 7) }
 }
 
 test "what a golfer needs from the last tournament" {
@@ -82,5 +77,5 @@ test "what's needed from any last race takes no more steps than a bisection" (
   entrants = rng.sample(names, names.size - rng.below(names.size) / 4)
   prizes = List.filled_by(rng.below(70), place => rng.between(-stake / 4, stake) / (place + 1))
   race = Contest { name: "final", entrants, scoring: :ranked(prizes) }
-  expect_settled(edit rng, numbered_league(points, [race], ties), budget: 13)
+  expect_sample_settled(edit rng, numbered_league(points, [race], ties), budget: 13)
 }

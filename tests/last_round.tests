@@ -1,20 +1,16 @@
 // When nobody has more than one contest left, the contests don't affect each other.
 import contention { Contest, League, Ties, game }
 import random { Rng }
+import ../test_helpers/expectations { expect_positions_settled, expect_sample_settled }
 import ../test_helpers/leagues { football, numbered_league, numbered_names }
-import ./settled
-
-fn expect_settled(league: League, name: Str, budget: Size) {
-  prospect = league.prospect(name, budget) else panic("{name} is in the standings")
-  expect prospect.best.position() is not none and prospect.worst.position() is not none
-}
+import ../test_helpers/random_leagues { some_points }
 
 test "a chess open's last round is settled in a few steps" {
   var rng = random.new(1)
   points = List.filled_by(500, _ => rng.below(17))
   boards = List.filled_by(250, at => game("{2 * at}", "{2 * at + 1}", win: 2, draw: 1))
   league = numbered_league(points, boards)
-  for number in 0..5 { expect_settled(league, "{number}", budget: 12) }
+  for number in 0..5 { expect_positions_settled(league, "{number}", budget: 12) }
 }
 
 type Sport = chess | football | plus_or_minus | split | heats
@@ -43,12 +39,12 @@ test "any last round takes no more steps than a bisection" (seed: u32, ties: Tie
   spread = rng.between(1, 20)
   points = names.map(_ => rng.below(spread))
   league = last_round(edit rng, points, sport, ties)
-  for name in rng.sample(names, 4) { expect_settled(league, name, budget: 8) }
+  for name in rng.sample(names, 4) { expect_positions_settled(league, name, budget: 8) }
 }
 
 test "what's needed from any last round is settled as soon" (seed: u32, ties: Ties, sport: Sport) {
   var rng = random.new(seed)
-  points = settled.some_points(edit rng, rng.between(2, 128), stake: 5)
+  points = some_points(edit rng, rng.between(2, 128), stake: 5)
   league = last_round(edit rng, points, sport, ties)
-  settled.expect_settled(edit rng, league, budget: 8)
+  expect_sample_settled(edit rng, league, budget: 8)
 }

@@ -1,9 +1,9 @@
 // Games in which a loss scores something other than 0.
 import contention { League, Ties }
 import random
+import ../test_helpers/expectations { expect_first_place_bisected }
 import ../test_helpers/leagues { round_robin }
-import ./first_place { expect_bisected }
-import ./settled { some_points }
+import ../test_helpers/random_leagues { some_points }
 
 // Each different need in the table.
 fn to_win_outright(field: Size, win: Int, loss: Int) -> Text {
@@ -26,7 +26,7 @@ test "first place takes only a bisection, whatever a win and a loss score" (seed
   win = (draw else loss) + step
   points = some_points(edit rng, 2 * rng.between(1, 10), stake: 2 * step)
   league = round_robin(points, rounds, ties, win, draw, loss)
-  for name in ["0", "1"] { expect_bisected(league, name, range: 2 * rounds) }
+  for name in ["0", "1"] { expect_first_place_bisected(league, name, range: 2 * rounds) }
 }
 
 fn positions(league: League, budget: Size) -> List<Text> {

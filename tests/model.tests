@@ -1,7 +1,7 @@
 // Compares the package with a model that plays out every ending of a small league.
-import contention { Contest, Example, League, Outcome, Row, Scoring, Ties, Verdict, game }
-import random { Rng }
-import ../test_helpers/leagues { football, league_of, names_in, numbered_league, numbered_names }
+import contention { Contest, Example, League, Row, Ties, Verdict }
+import ../test_helpers/leagues { league_of, names_in }
+import ../test_helpers/random_leagues { random_league }
 
 // Every list of points that a contest can award.
 fn results_of(contest: Contest) -> List<List<Int>> {
@@ -130,44 +130,6 @@ pub fn compare_with(extremes: [(Int, Int)], league: League, budget: Size, must_s
       expect verdict == truth or (verdict is :still_open and not must_settle)
     }
   }
-}
-
-type Sport = football | win_or_lose | chess | quiz | judged | odd_outcomes
-
-fn random_contest(edit rng: Rng, names: [Text], sport: Sport) -> Contest {
-  entrants = rng.sample(names, rng.between(1, 4))
-  pair = rng.sample(names, 2)
-  scoring: Scoring = match sport {
-    :football => return football(pair[0], pair[1])
-    :win_or_lose => return game(pair[0], pair[1], win: 2)
-    :chess => return game(pair[0], pair[1], win: 2, draw: 1)
-    :quiz => :shared(rng.between(-2, 4))
-    :judged => :ranked(List.filled_by(rng.between(0, 4), _ => rng.between(-1, 5)))
-    :odd_outcomes => :one_of(List.filled_by(rng.between(1, 4), at => {
-      Outcome {
-        label: "outcome {at}",
-        points: List.filled_by(entrants.size, _ => rng.between(-3, 5)),
-      }
-    }))
-  }
-
-  Contest { name: sport.name, entrants, scoring }
-}
-
-// Each league mixes one to three sports, and its points are close enough for ties to be common.
-pub fn random_league(seed: u32, ties: Ties) -> League {
-  var rng = random.new(seed)
-  names = numbered_names(rng.between(2, 6))
-  spread = rng.between(1, 8)
-  points = names.map(_ => rng.between(-1, spread))
-  sports = rng.sample(Sport.all, rng.between(1, 3))
-  longest = if sports.has(:quiz) or sports.has(:judged) { 4 } else { 8 }
-  remaining = List.filled_by(rng.between(0, longest), _ => {
-    sport = sports[rng.below(sports.size)]
-    random_contest(edit rng, names, sport)
-  })
-
-  numbered_league(points, remaining, ties)
 }
 
 test "with enough budget, every extreme is the model's" (seed: u32, ties: Ties) {

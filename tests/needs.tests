@@ -1,29 +1,7 @@
 // What a contestant needs, in cases that are small enough to work out by hand.
-import contention { Contest, Figure, League, Need, Outcome, Ties }
+import contention { Contest, Need, Outcome, Ties }
+import ../test_helpers/answers { figures, need_of }
 import ../test_helpers/leagues { four_clubs, league_of, two_rounds }
-
-pub fn need_of(league: League, name: Str, top: Int, budget: Size = 10_000) -> Need {
-  league.need(name, top, budget) else panic("{name} is in the standings")
-}
-
-fn shown(figure: Figure) -> Text {
-  match figure {
-    :no_haul => "none"
-    :settled(scenario) => "{scenario.haul}"
-    :still_open(_, _) => "open"
-  }
-}
-
-// Least, Risk and Enough.
-pub fn figures(need: Need) -> Text {
-  enough: Text = match need.enough {
-    :no_haul => "none"
-    :settled(haul) => "{haul}"
-    :still_open(_) => "open"
-  }
-
-  "{shown(need.least)}, {shown(need.risk)}, {enough}"
-}
 
 fn in_last_round(name: Str, top: Int, ties: Ties) -> Text {
   need = need_of(four_clubs(ties), name, top)

@@ -1,8 +1,8 @@
 // Compares what a contestant needs with a model that plays out every ending of a small league.
 import contention { Figure, League, Need, Scenario, Ties }
 import ../test_helpers/leagues { names_in }
-import ./large_points { Mix, large_league }
-import ./model { all_final_totals, places, random_league, replay }
+import ../test_helpers/random_leagues { Mix, large_points_league, random_league }
+import ./model { all_final_totals, places, replay }
 
 pub data Truth { least: Int?, risk: Int?, enough: Int?, hauls: List<Int> }
 
@@ -100,12 +100,12 @@ test "a fixed batch of leagues has the model's figures" {
 }
 
 test "on large points, every figure is the model's" (seed: u32, ties: Ties, is_listed: Bool) {
-  league = large_league(seed, ties, if is_listed { :listed } else { :ranked })
+  league = large_points_league(seed, ties, if is_listed { :listed } else { :ranked })
   compare(league, 10_000, must_settle: true)
 }
 
 // A large shared total has too many results to play out, so these are compared with the verdicts.
-fn expect_settled(league: League) {
+fn expect_needs_match_verdicts(league: League) {
   prospects = league.prospects()
   for top in 1..league.standings.size {
     for who, need in league.needs(top) {
@@ -130,6 +130,6 @@ test "a fixed batch of leagues with large points is settled on the default budge
   set_time_limit(120s)
   mix = each(Mix.all)
   for seed in 0..1000 {
-    expect_settled(large_league(u32(seed), Ties.all[seed % 4], mix))
+    expect_needs_match_verdicts(large_points_league(u32(seed), Ties.all[seed % 4], mix))
   }
 }

@@ -1,7 +1,7 @@
 // Compares the safe total with a model that plays out every ending of a small league.
 import contention { League, Ties }
-import ./large_points { large_league }
-import ./model { all_final_totals, places, random_league }
+import ../test_helpers/random_leagues { large_points_league, random_league }
+import ./model { all_final_totals, places }
 import ./needs_model { played_out }
 
 // The largest sum of points and Enough, among those who haven't clinched.
@@ -85,6 +85,6 @@ test "a fixed batch of leagues has the model's totals" {
 }
 
 test "on large points, the safe total is the model's" (seed: u32, ties: Ties, is_listed: Bool) {
-  league = large_league(seed, ties, if is_listed { :listed } else { :ranked })
+  league = large_points_league(seed, ties, if is_listed { :listed } else { :ranked })
   compare(league, 10_000, must_settle: true)
 }

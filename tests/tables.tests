@@ -1,9 +1,10 @@
 // A last round at separate tables, each of which shares out some points.
 import contention { League, Ties }
 import random
+import ../test_helpers/answers { need_of }
+import ../test_helpers/expectations { expect_sample_settled }
 import ../test_helpers/leagues { at_tables, table_points }
-import ./needs { need_of }
-import ./settled { expect_settled, some_points }
+import ../test_helpers/random_leagues { some_points }
 
 fn quiz_night(field: Size, seats: Size) -> League {
   at_tables(table_points(field), seats, total: 20)
@@ -28,5 +29,5 @@ test "any last round at tables takes no more steps than a bisection" (seed: u32,
   var rng = random.new(seed)
   total = rng.between(-40, 100)
   points = some_points(edit rng, rng.between(2, 128), stake: total.abs())
-  expect_settled(edit rng, at_tables(points, rng.between(1, 8), total, ties), budget: 9)
+  expect_sample_settled(edit rng, at_tables(points, rng.between(1, 8), total, ties), budget: 9)
 }

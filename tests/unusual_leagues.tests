@@ -1,7 +1,7 @@
 // Leagues that are unlike an ordinary season, and small enough to work out by hand.
 import contention { Contest, Figure, League, Outcome, Ties }
+import ../test_helpers/answers { need_of }
 import ../test_helpers/leagues { football, league_of }
-import ./needs { need_of }
 
 fn needs_in(league: League, top: Int) -> List<Text> { league.needs(top).map(need => "{need}") }
 
