@@ -4,10 +4,10 @@
 import contention { League, Ties }
 import random
 import ../test_helpers/answers { open_extremes, open_figures }
+import ../test_helpers/cost { is_cheap }
 import ../test_helpers/leagues {
   at_tables, golf, golf_points, quiz, round_robin, table_points, with_bonus,
 }
-import ./large_fields { is_cheap }
 
 type Kind = two_questions | wins_and_losses | fours | threes | last_race | bonus_point
 

@@ -1,24 +1,11 @@
 // A large field mustn't cost the square of its size. Each limit is several times what its case
 // takes, and far below what something for every pair of contestants would.
 
-import contention { Contest, League, Outcome, Scoring, Ties, verdicts }
-import tasks
+import contention { Contest, League, Ties, verdicts }
 import ../test_helpers/answers { prospect_of }
-import ../test_helpers/leagues {
-  buzzer_quiz, cycling_points, football, numbered_league, numbered_names,
-}
-
-pub const field = 300_000
-
-// Prints why the work was stopped, if it was.
-pub fn is_cheap(case: Str, memory: Int, work: concurrent fn()) -> Bool {
-  tasks.isolated(limits: tasks.Limits { cpu: :total(10s), memory }, work) catch report {
-    Console.print("{case}: {report}")
-    return false
-  }
-
-  true
-}
+import ../test_helpers/cost { is_cheap }
+import ../test_helpers/large_fields { Draw, Kind, contest_of, drawn, field, large_quiz }
+import ../test_helpers/leagues { cycling_points, football, numbered_league, numbered_names }
 
 // Everyone has one of so many scores, and a contest of their own that awards nothing.
 fn finished(scores: Size, ties: Ties) -> League {
@@ -38,20 +25,6 @@ fn read_answers(league: League) {
   }
 }
 
-pub type Kind = listed | shared | ranked
-
-fn contest_of(kind: Kind, entrants: [Text]) -> Contest {
-  scoring: Scoring = match kind {
-    :listed => :one_of(List.filled_by(3, turn => {
-      Outcome { label: "{turn}", points: List.filled_by(entrants.size, at => (at + turn) % 3) }
-    }))
-    :shared => :shared(5 * entrants.size)
-    :ranked => :ranked([5, 3, 1])
-  }
-
-  Contest { name: kind.name, entrants, scoring }
-}
-
 // An example is a result for each contest, so its size mustn't depend on who has finished playing.
 fn whole_ladder(kind: Kind, ties: Ties) {
   league = numbered_league(cycling_points(2000, scores: 1000), [contest_of(kind, ["0", "1"])], ties)
@@ -63,28 +36,8 @@ fn ask_about_one(remaining: fn([Text]) -> Contest) {
   if league.prospect("7") is none { panic("7 is there") }
 }
 
-pub fn large_quiz() -> League {
-  buzzer_quiz(cycling_points(50_000, scores: 100), total: 1_000_000)
-}
-
 fn ask_about_quiz() {
   if large_quiz().prospect("99") is none { panic("99 is there") }
-}
-
-// Who still has to play.
-pub type Draw = last_two | pairs | everyone | everyone_and_last_two | everyone_thrice
-
-pub fn drawn(kind: Kind, draw: Draw) -> League {
-  names = numbered_names(field)
-  remaining: List<Contest> = match draw {
-    :last_two => [contest_of(kind, names.last_items(2))]
-    :pairs => List.filled_by(field / 2, at => contest_of(kind, [names[at], names[field - 1 - at]]))
-    :everyone => [contest_of(kind, names)]
-    :everyone_and_last_two => [contest_of(kind, names), contest_of(kind, names.last_items(2))]
-    :everyone_thrice => List.filled(3, contest_of(kind, names))
-  }
-
-  numbered_league(cycling_points(field, scores: 10), remaining)
 }
 
 // The first steps of the search have to cost no more than a few passes over the league.

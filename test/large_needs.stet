@@ -1,7 +1,8 @@
 // Asking what one contestant needs mustn't cost the square of a large field either.
 
 import ../test_helpers/answers { need_of }
-import ./large_fields { Draw, Kind, drawn, field, is_cheap, large_quiz }
+import ../test_helpers/cost { is_cheap }
+import ../test_helpers/large_fields { Draw, Kind, drawn, field, large_quiz }
 
 fn take_steps(kind: Kind, draw: Draw, name: Str, top: Int) {
   if drawn(kind, draw).need(name, top, budget: 3) is none { panic("{name} is there") }

@@ -1,8 +1,8 @@
 // A safe total keeps nobody's examples, so its memory mustn't grow with the square of the field as
 // a table of needs does.
 
+import ../test_helpers/cost { is_cheap }
 import ../test_helpers/leagues { buzzer_quiz, cycling_points }
-import ./large_fields { is_cheap }
 
 fn ask_what_wins_quiz() {
   league = buzzer_quiz(cycling_points(500, scores: 100), total: 1000)

@@ -2,24 +2,25 @@
 // and no table takes more than a few seconds.
 
 import contention { League }
-import tasks
 import ../bench/seasons { close_season, season }
 import ../test_helpers/answers { open_figures }
+import ../test_helpers/cost { is_cheap }
 
-fn check(case: Str, league: League, top: Int) {
-  tasks.isolated(limits: tasks.Limits { cpu: :total(3s) }, () => {
+fn is_settled_soon(case: Str, league: League, top: Int) -> Bool {
+  is_cheap("{case}, top {top}", 1 << 30, time: 3s, work: () => {
     if league.needs(top).sum(open_figures) > 0 { panic("figures are open") }
     if league.safe_total(top) is :still_open(_) { panic("the safe total is open") }
-  }) catch report {
-    panic("{case}, top {top}: {report}")
-  }
+  })
 }
 
-fn main() {
+fn main() -> u8 {
+  var passes = List<Bool>()
   for seed in 0..100 {
     for top in [1, 4, 17] {
-      check("season {seed}", season(:football, rounds_left: 6, seed), top)
-      check("close season {seed}", close_season(rounds_left: 6, seed), top)
+      passes.push(is_settled_soon("season {seed}", season(:football, rounds_left: 6, seed), top))
+      passes.push(is_settled_soon("close season {seed}", close_season(rounds_left: 6, seed), top))
     }
   }
+
+  if passes.has(false) { 1 } else { 0 }
 }

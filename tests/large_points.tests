@@ -5,8 +5,8 @@
 // avoid.
 import contention { Contest, League, Outcome, Scoring, Ties }
 import ../test_helpers/leagues { league_of, names_in }
+import ../test_helpers/model { all_final_totals, compare_positions, true_positions }
 import ../test_helpers/random_leagues { Mix, large_points_league, random_league }
-import ./model { all_final_totals, compare_with, played_out }
 
 // A group of contestants has one bit for each.
 data Pot { total: Int, entrants: Int }
@@ -86,12 +86,12 @@ fn counted_out(league: League) -> List<(Int, Int)> {
 
 test "the two models agree on small points" (seed: u32, ties: Ties) {
   league = random_league(seed, ties)
-  expect counted_out(league) == played_out(league)
+  expect counted_out(league) == true_positions(league)
 }
 
 test "on large points, every extreme is the model's" (seed: u32, ties: Ties, mix: Mix) {
   league = large_points_league(seed, ties, mix)
-  compare_with(counted_out(league), league, 10_000, must_settle: true)
+  compare_positions(counted_out(league), league, 10_000, must_settle: true)
 }
 
 test "a fixed batch of leagues with large points agrees with the model" {
@@ -99,13 +99,13 @@ test "a fixed batch of leagues with large points agrees with the model" {
   mix = each(Mix.all)
   for seed in 0..3000 {
     league = large_points_league(u32(seed), Ties.all[seed % 4], mix)
-    compare_with(counted_out(league), league, 10_000, must_settle: true)
+    compare_positions(counted_out(league), league, 10_000, must_settle: true)
   }
 }
 
 test "on large shared totals, one step settles first and last place" (seed: u32, ties: Ties) {
   league = large_points_league(seed, ties, :shared)
-  compare_with(counted_out(league), league, 1, must_settle: false)
+  compare_positions(counted_out(league), league, 1, must_settle: false)
   for prospect in league.prospects(budget: 1) {
     expect prospect.best.reached == 1 or prospect.best.bound > 1
     expect prospect.worst.reached == league.standings.size
@@ -126,7 +126,7 @@ test "a large shared total doesn't use up the budget of a small league" {
 
   remaining = scorings.map(scoring => Contest { name: "round", entrants, scoring })
   league = league_of([("Ann", 1), ("Bo", -250_000_001)], remaining, :share_better)
-  compare_with([(2, 2), (1, 1)], league, 100, must_settle: true)
+  compare_positions([(2, 2), (1, 1)], league, 100, must_settle: true)
 }
 
 fn either(first: [Int], second: [Int]) -> Scoring {

@@ -1,24 +1,8 @@
 // Compares what a contestant needs with a model that plays out every ending of a small league.
 import contention { Figure, League, Need, Scenario, Ties }
 import ../test_helpers/leagues { names_in }
+import ../test_helpers/model { Truth, all_final_totals, replay, true_need }
 import ../test_helpers/random_leagues { Mix, large_points_league, random_league }
-import ./model { all_final_totals, places, replay }
-
-pub data Truth { least: Int?, risk: Int?, enough: Int?, hauls: List<Int> }
-
-pub fn played_out(league: League, tables: [List<Int>], who: Int, top: Int) -> Truth {
-  start = league.standings[who].points
-  getting_in = tables.filter(totals => places(league.ties, totals, who).0 <= top)
-  missing_out = tables.filter(totals => places(league.ties, totals, who).1 > top)
-  hauls = tables.map(totals => totals[who] - start)
-  risk = missing_out.map(totals => totals[who] - start).max()
-  Truth {
-    least: getting_in.map(totals => totals[who] - start).min(),
-    risk,
-    enough: hauls.filter(haul => if risk is some(most) { haul > most } else { true }).min(),
-    hauls,
-  }
-}
 
 fn Truth.text(self) -> Text {
   least = @least else return "out"
@@ -71,7 +55,7 @@ fn compare(league: League, budget: Size, must_settle: Bool) {
     needs = league.needs(top, budget)
     expect needs.map(need => need.name) == names_in(league)
     for who, need in needs {
-      truth = played_out(league, tables, who, top)
+      truth = true_need(league, tables, who, top)
       compare_figure(league, who, top, need.least, truth.least, is_in: true)
       compare_figure(league, who, top, need.risk, truth.risk, is_in: false)
       compare_enough(need, truth)

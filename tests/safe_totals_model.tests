@@ -1,14 +1,13 @@
 // Compares the safe total with a model that plays out every ending of a small league.
 import contention { League, Ties }
+import ../test_helpers/model { all_final_totals, places, true_need }
 import ../test_helpers/random_leagues { large_points_league, random_league }
-import ./model { all_final_totals, places }
-import ./needs_model { played_out }
 
 // The largest sum of points and Enough, among those who haven't clinched.
 fn largest_sum(league: League, tables: [List<Int>], top: Int) -> Int? {
   var sums = List<Int>()
   for who, standing in league.standings {
-    truth = played_out(league, tables, who, top)
+    truth = true_need(league, tables, who, top)
     if truth.risk is not none and truth.enough is some(haul) { sums.push(standing.points + haul) }
   }
 
