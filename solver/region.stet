@@ -93,6 +93,24 @@ pub fn Region.whole(race: Race, window: Run? = none) -> Region {
   Region { spans, sides, window }
 }
 
+// The region that has every ending, with what's plain before any search: each seat's own span, and
+// which rivals are out of reach.
+pub fn Region.at_outset(race: Race) -> Region {
+  claim result.is_for(race)
+  claim every awards: List<Int> {
+    if race.schedule.allows(awards) { result.has(race, awards) }
+  }
+
+  // Every contest has a result, so this can't find that the region is empty.
+  var region = Region.whole(race)
+  _ = region.follow_rules(race)
+  for rival, room in region.rooms(race) {
+    if room < 0 { region.sides[rival] = :ahead }
+  }
+
+  region
+}
+
 pub fn Region.choose(edit self, choice: Choice) {
   proved require choice.is_among(@spans.size, @sides.size)
   claim @spans.size == old @spans.size and @sides.size == old @sides.size

@@ -9,6 +9,20 @@ fn chain(start: [Start]) -> Race {
   Race(schedule, start, who: 0)
 }
 
+test "at the outset, each seat has its own span, and a rival who's out of reach is ahead" {
+  var schedule = Schedule()
+  schedule.add([0, 1], :listed([[1, 5], [2, 7]]))
+  schedule.add([2], :shared(4))
+  race = Race(schedule, [10, 7, 9], who: 0)
+  region = Region.at_outset(race)
+  expect region.spans.map(span => (span.low, span.high)) == [(1, 2), (5, 7), (4, 4)]
+  expect region.sides == [:behind, :either, :ahead]
+
+  // A quota of the whole field finds nothing more.
+  var narrowed = Region.whole(race)
+  expect narrowed.narrow(race, quota: 3) and narrowed == region
+}
+
 test "one forced result forces the next" {
   race = chain([10, 10, 7, 0])
   var region = Region.whole(race)

@@ -6,14 +6,14 @@
 
 import random { Rng }
 import ./blend { blend }
-import ./first_ending { is_worth_dealing, redealt }
-import ./forced { forces_too_many_ahead }
 import ./flow { Flow, pour, useful_scales }
+import ./forced { forces_too_many_ahead }
 import ./guide { advise }
 import ./hauls { Run, fits }
 import ./limits { Points }
 import ./overload { Scale, is_overloaded }
 import ./race { Race }
+import ./redeal { is_worth_redealing, redealt }
 import ./region { Choice, Region }
 
 pub type Answer = found(List<Points>) | impossible | out_of_steps
@@ -142,7 +142,7 @@ fn visit(
   if solves(race, quota, window, advice.awards) { return :found(advice.awards) }
 
   // This takes little notice of the region, so it gets only one try.
-  if is_first and is_worth_dealing(race) {
+  if is_first and is_worth_redealing(race) {
     fresh = redealt(race, region.spans, advice.awards)
     if solves(race, quota, window, fresh) { return :found(fresh) }
   }

@@ -15,8 +15,7 @@ test "any haul that's possible is reached by real results" (picks: [u8; 4], coun
   var schedule = Schedule()
   for pick in picks[..count % 5] { schedule.add([0, 1, 2], rules[pick % 5]) }
   race = Race(schedule, [0, 0, 0], who: who % 3)
-  var region = Region.whole(race)
-  expect region.narrow(race, quota: 3)
+  region = Region.at_outset(race)
   hauls = Hauls.of(race, region.spans)
   for haul in -12..=80 {
     if hauls.between(haul, haul) is none { continue }

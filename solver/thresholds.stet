@@ -8,7 +8,7 @@ import ./limits { Haul, Points, max_haul }
 import ./race { Race, gain_flips }
 import ./region { Region }
 import ./schedule { flipped, negated }
-import ./search { is_sought, search, solves, steps_taken }
+import ./search { search, solves, steps_taken }
 import ./steer { steered }
 
 pub data Found { awards: List<Points>, haul: Haul }
@@ -77,13 +77,10 @@ pub fn lowest_haul(race: Race, quota: Int, above: Haul?, edit steps: Size) -> Th
   claim if quota < 0 { result.best is none and result.open is none }
   claim steps == old steps - steps_taken() and if result.open is not none { steps == 0 }
 
-  // With no quota to keep to, this only finds each seat's span.
-  var region = Region.whole(race)
-  if quota < 0 or not region.narrow(race, quota: race.start.size) {
-    return Threshold { best: none, open: none }
-  }
+  if quota < 0 { return Threshold { best: none, open: none } }
 
-  hauls = Hauls.of(race, region.spans)
+  spans = Region.at_outset(race).spans
+  hauls = Hauls.of(race, spans)
   all = hauls.between(if above is some(haul) { haul + 1 } else { -max_haul }, max_haul)
     else return Threshold { best: none, open: none }
 
@@ -94,7 +91,7 @@ pub fn lowest_haul(race: Race, quota: Int, above: Haul?, edit steps: Size) -> Th
     invariant threshold.is_true(race, quota, above)
 
     open = threshold.open else break
-    awards = steered(race, region.spans, copy first, haul)
+    awards = steered(race, spans, copy first, haul)
     if solves(race, quota, open, awards) { threshold = improved(race, hauls, open, awards) }
   }
 
