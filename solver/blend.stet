@@ -6,7 +6,7 @@
 // Like the flow, this is only advice, so it can use floats.
 
 import ./limits { Points }
-import ./overload { Weight, max_weight }
+import ./loads { Weight, max_weight }
 import ./race { Race }
 import ./region { Region }
 import ./spans { all_fit }

@@ -1,5 +1,6 @@
 import ./flow { pour }
-import ./overload { is_overloaded, unscaled }
+import ./overload { is_overloaded }
+import ./scales { unscaled }
 import ./schedule { Schedule }
 
 // Contestant 0 has finished on 10 points, and 1 has three games against 2.

@@ -4,13 +4,15 @@
 // That's exact for a contest that shares out a fixed total freely. For any other it's too generous,
 // so a flow that fails still rules a region out, and one that works is only a hint.
 
+import ./holds { holds }
 import ./limits { Points, Width, max_points, max_seats }
-import ./overload { Scale, Weight, holds, max_weight, unscaled }
+import ./loads { Weight, max_weight }
 import ./pools { Pools }
 import ./race { Race }
 import ./region { Region }
-import ./schedule { Contest, Schedule, seats_before }
-import ./spans { Span, all_fit, widest }
+import ./scales { Scale, unscaled }
+import ./schedule { Contest, seats_before }
+import ./spans { Span, all_fit }
 
 pub data Flow {
   scale: Scale,
@@ -27,70 +29,6 @@ pub spec fn Flow.is_for(self, race: Race) -> Bool {
     and (every rival in @overflowing { rival < race.start.size })
     and if @weights is some(weights) { weights.size == race.start.size }
 }
-
-// The scales that are worth a flow. The first loses nothing, since any two awards of a contest are
-// a whole number of its units apart. The second counts a win as 2 more than a loss, which suits a
-// game of 3, 1 or 0 points. The third counts a rare setback as 1, so that a flow can't spread it
-// over many rivals.
-pub fn useful_scales(schedule: Schedule) -> List<Scale> {
-  claim result.size > 0
-
-  var unit: Width = 0, most_shared = 0, swing = Span { low: 0, high: 0 }
-  for contest in schedule.contests {
-    match contest.rule {
-      :shared(total) => if contest.end - contest.first > 1 {
-        most_shared = max(most_shared, total.abs())
-      }
-      :ranked(prizes) => for prize in prizes { unit = unit.gcd(prize - prizes[0]) }
-      :listed(outcomes) => {
-        span = widest(contest.rule)
-        for outcome in outcomes {
-          for award in outcome { unit = unit.gcd(award - span.low) }
-        }
-
-        if span.width() > swing.width() { swing = span }
-      }
-    }
-  }
-
-  if unit == 0 or most_shared > 0 { unit = 1 }
-  var scales: List<Scale> = [Scale { up: 1, down: unit }]
-
-  // Rounding can lose all of a shared total, so a coarser scale is no use beside a large one.
-  if swing.width() > 2 * unit and swing.width() >= most_shared {
-    scales.push(Scale.across(swing, steps: 2))
-  }
-
-  if worst_rare_setback(schedule) is some(setback) and setback.width() > max(unit, most_shared) {
-    scales.push(Scale.across(setback, steps: 1))
-  }
-
-  scales
-}
-
-// A *setback* is an award below the best that its contest gives, as a prize is when the table is
-// upside down. Returns the span of the worst, unless there are enough for the largest contest to
-// have one each.
-pub fn worst_rare_setback(schedule: Schedule) -> Span? {
-  var spared: Int = schedule.contests.map(contest => contest.end - contest.first).max() else 0
-  var worst = Span { low: 0, high: 0 }
-  for contest in schedule.contests {
-    span = widest(contest.rule)
-    setbacks = match contest.rule {
-      :listed(outcomes) => outcomes.map(outcome => count_below(outcome, span.high)).max() else 0
-      :shared(total) => if total > 0 { contest.end - contest.first } else { -total }
-      :ranked(prizes) => count_below(prizes, span.high)
-    }
-
-    if setbacks >= spared { return none }
-    spared -= setbacks
-    if span.width() > worst.width() { worst = span }
-  }
-
-  worst
-}
-
-fn count_below(awards: [Points], best: Points) -> Size { awards.count(award => award < best) }
 
 // How much more a rival could take by going ahead.
 type Extra = Size where it > 0

@@ -1,4 +1,5 @@
-import ./schedule { Schedule }
+import ./scales { unscaled }
+import ./schedule { Rule, Schedule }
 
 // Contestant 0 has finished on `lead` points. Three others on 0 meet in each of three contests.
 fn is_ruled_out(rule: Rule, lead: Int, quota: Int, scale: Scale = unscaled) -> Bool {
@@ -38,9 +39,4 @@ test "rounding takes as much from a win of 1 as from a loss of -1" {
   rule = each(Rule.ranked([-1, -1, 1]), :listed([[1, -1, -1], [-1, 1, -1], [-1, -1, 1]]))
   expect is_ruled_out(rule, lead: -2, quota: 0, scale: Scale { up: 1, down: 2 })
   expect not is_ruled_out(rule, lead: -1, quota: 0, scale: Scale { up: 1, down: 2 })
-}
-
-test "a scale across a span rounds neither end" {
-  scale = Scale.across(Span { low: -1, high: 2 }, steps: 2)
-  expect [-1, 0, 1, 2].map(award => scale.apply(award)) == [0, 0, 1, 2]
 }

@@ -6,7 +6,7 @@
 
 part proofs/pools
 
-import ./overload { Weight }
+import ./loads { Weight }
 
 pub data Pipe { pool: Size, contestant: Size, seat: Size, width: Size, flow: Size = 0 }
 

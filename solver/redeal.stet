@@ -1,9 +1,9 @@
 // A second try for a search's first step, which deals every contest afresh and in turn.
 
 import ./deal { deal }
-import ./flow { worst_rare_setback }
 import ./limits { Points, max_points, max_total }
 import ./race { Race }
+import ./scales { worst_rare_setback }
 import ./schedule { seats_before }
 import ./spans { Span }
 

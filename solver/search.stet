@@ -6,15 +6,16 @@
 
 import random { Rng }
 import ./blend { blend }
-import ./flow { Flow, pour, useful_scales }
+import ./flow { Flow, pour }
 import ./forced { forces_too_many_ahead }
 import ./guide { advise }
 import ./hauls { Run, fits }
 import ./limits { Points }
-import ./overload { Scale, is_overloaded }
+import ./overload { is_overloaded }
 import ./race { Race }
 import ./redeal { is_worth_redealing, redealt }
 import ./region { Choice, Region }
+import ./scales { Scale, useful_scales }
 
 pub type Answer = found(List<Points>) | impossible | out_of_steps
 

@@ -1,5 +1,3 @@
-import ./schedule { Rule }
-
 fn scales_for(rules: [Rule]) -> List<(Size, Int)> {
   var schedule = Schedule()
   for rule in rules { schedule.add([0, 1], rule) }
@@ -29,4 +27,9 @@ test scales_for_three {
   [-50, -50]        => [(1, 50)]
   [-50, -100, -100] => [(1, 50)]
   [50, 100]         => [(1, 50)]
+}
+
+test "a scale across a span rounds neither end" {
+  scale = Scale.across(Span { low: -1, high: 2 }, steps: 2)
+  expect [-1, 0, 1, 2].map(award => scale.apply(award)) == [0, 0, 1, 2]
 }
