@@ -170,9 +170,31 @@ fn connect(
   }
 }
 
-// The real results that are nearest to the flow. Unless a window limits the haul of `who`, they're
-// chosen among those that give `who` all that they can get.
-pub fn Flow.rounded(self, race: Race, region: Region) -> List<Points> {
+// A flow for each of the `Scales`.
+pub data Flows { exact: Flow, coarse: List<Flow> }
+
+pub spec fn Flows.is_for(self, race: Race) -> Bool {
+  @exact.is_for(race) and every flow in @coarse { flow.is_for(race) }
+}
+
+// The rival whom the flows would most like to let ahead, if there is one. The coarsest flow is
+// asked first, since it counts whole wins or setbacks. A finer one may keep a rival behind only by
+// giving them part of one.
+pub fn Flows.first_overflowing(self) -> Size? {
+  claim every race: Race {
+    if @is_for(race) and result is some(rival) { rival < race.start.size }
+  }
+
+  for flow in reverse @coarse {
+    if flow.overflowing.first() is some(rival) { return rival }
+  }
+
+  @exact.overflowing.first()
+}
+
+// The real results that are nearest to the exact flow. Unless a window limits the haul of `who`,
+// they're chosen among those that give `who` all that they can get.
+pub fn Flows.rounded(self, race: Race, region: Region) -> List<Points> {
   proved require @is_for(race) and region.is_for(race)
   claim result.size == race.schedule.owners.size
 
@@ -180,18 +202,18 @@ pub fn Flow.rounded(self, race: Race, region: Region) -> List<Points> {
   for at, contest in race.schedule.contests {
     invariant awards.size == seats_before(race.schedule.contests, at)
 
-    amounts = @amounts[contest.first..contest.end]
+    amounts = @exact.amounts[contest.first..contest.end]
     spans = region.spans[contest.first..contest.end]
     entrants = race.schedule.owners[contest.first..contest.end]
     own_seat = if region.window is none { entrants.find(race.who) } else { none }
     match contest.rule {
-      // The first flow is unscaled if any total has more than one seat to go to.
+      // The exact flow is in real points if any total has more than one seat to go to.
       :shared(total) => if amounts.size == 1 { awards.push(total) } else { awards.extend(amounts) }
       :ranked(prizes) => awards.append(in_order_of(amounts, prizes, own_seat))
       :listed(outcomes) => {
         nearest = outcomes.min_by(outcome => {
           own = if own_seat is some(seat) { outcome[seat] } else { 0 }
-          (not all_fit(spans, outcome), -own, excess(outcome, amounts, @scale))
+          (not all_fit(spans, outcome), -own, @exact.scale.excess(outcome, amounts))
         })
 
         awards.extend(nearest else panic("a contest has an outcome"))
@@ -200,14 +222,6 @@ pub fn Flow.rounded(self, race: Race, region: Region) -> List<Points> {
   }
 
   awards
-}
-
-fn excess(outcome: [Points], amounts: [Points], scale: Scale) -> Int {
-  proved require outcome.size == amounts.size <= max_seats
-
-  var total = 0
-  for seat, award in outcome { total += max(scale.apply(award) - amounts[seat], 0) }
-  total
 }
 
 fn in_order_of(amounts: [Int], prizes: [Points], own_seat: Size?) -> List<Points> {

@@ -1,7 +1,7 @@
 // Suggests what the search should do with a region that its flows haven't ruled out.
 
 import random { Rng }
-import ./flow { Flow }
+import ./flow { Flows }
 import ./limits { Points }
 import ./race { Race }
 import ./region { Choice, Region }
@@ -20,12 +20,12 @@ pub fn advise(
   race: Race,
   quota: Int,
   region: Region,
-  flows: [Flow],
+  flows: Flows,
   take awards: List<Points>,
   edit rng: Rng,
 ) -> Advice {
   proved require region.is_for(race) and not region.spans.all(span => span.is_fixed())
-  proved require every flow in flows { flow.is_for(race) }
+  proved require flows.is_for(race)
   proved require awards.size == region.spans.size and quota >= 0
   claim result.split.is_among(region.spans.size, region.sides.size)
 
@@ -36,15 +36,13 @@ pub fn advise(
 }
 
 // Who's ahead is decided before any result is. When the flow is exact, that's all that it takes.
-fn choose_split(race: Race, region: Region, flows: [Flow], awards: [Points]) -> Choice {
+fn choose_split(race: Race, region: Region, flows: Flows, awards: [Points]) -> Choice {
   proved require region.is_for(race) and not region.spans.all(span => span.is_fixed())
-  proved require every flow in flows { flow.is_for(race) }
+  proved require flows.is_for(race)
   proved require awards.size == region.spans.size
   claim result.is_among(region.spans.size, region.sides.size)
 
-  for flow in reverse flows {
-    if flow.overflowing.first() is some(rival) { return :ahead(rival) }
-  }
+  if flows.first_overflowing() is some(rival) { return :ahead(rival) }
 
   totals = race.totals(awards)
   for rival, total in totals {

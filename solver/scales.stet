@@ -2,7 +2,7 @@
 
 part proofs/scales
 
-import ./limits { Points, Width }
+import ./limits { Points, Width, max_seats }
 import ./schedule { Rule, Schedule }
 import ./spans { Span, widest }
 
@@ -27,6 +27,15 @@ pub fn Scale.apply(self, award: Points) -> Points {
   // Most flows are unscaled, and a division is much of what a seat costs them.
   parts = @up * award + @offset
   if @down == 1 { parts } else { parts.floor_div(@down) }
+}
+
+// How far an outcome's scaled awards go over some amounts, in all.
+pub fn Scale.excess(self, outcome: [Points], amounts: [Points]) -> Int {
+  proved require outcome.size == amounts.size <= max_seats
+
+  var total = 0
+  for seat, award in outcome { total += max(@apply(award) - amounts[seat], 0) }
+  total
 }
 
 // What rounding takes from an award, counted in parts of which `down` make a scaled point.
@@ -60,13 +69,16 @@ pub fn least_waste(rule: Rule, seats: Size, scale: Scale) -> Width {
   least
 }
 
-// The scales that are worth a flow. The first loses nothing, since any two awards of a contest are
-// a whole number of its units apart. The second counts a win as 2 more than a loss, which suits a
-// game of 3, 1 or 0 points. The third counts a rare setback as 1, so that a flow can't spread it
-// over many rivals.
-pub fn useful_scales(schedule: Schedule) -> List<Scale> {
-  claim result.size > 0
+// The scales that are worth a flow.
+pub data Scales {
+  // This loses nothing, since any two awards of a contest are a whole number of its units apart.
+  // It's `unscaled` if any total has more than one seat to go to.
+  exact: Scale,
+  // These round some awards down, and so can show what the exact one can't.
+  coarse: List<Scale>,
+}
 
+pub fn useful_scales(schedule: Schedule) -> Scales {
   var unit: Width = 0, most_shared = 0, swing = Span { low: 0, high: 0 }
   for contest in schedule.contests {
     match contest.rule {
@@ -86,18 +98,20 @@ pub fn useful_scales(schedule: Schedule) -> List<Scale> {
   }
 
   if unit == 0 or most_shared > 0 { unit = 1 }
-  var scales: List<Scale> = [Scale { up: 1, down: unit }]
 
-  // Rounding can lose all of a shared total, so a coarser scale is no use beside a large one.
+  // This one counts a win as 2 more than a loss, which suits a game of 3, 1 or 0 points. Rounding
+  // can lose all of a shared total, so no coarse scale is any use beside a large one.
+  var coarse = List<Scale>()
   if swing.width() > 2 * unit and swing.width() >= most_shared {
-    scales.push(Scale.across(swing, steps: 2))
+    coarse.push(Scale.across(swing, steps: 2))
   }
 
+  // This one counts a rare setback as 1, so that a flow can't spread it over many rivals.
   if worst_rare_setback(schedule) is some(setback) and setback.width() > max(unit, most_shared) {
-    scales.push(Scale.across(setback, steps: 1))
+    coarse.push(Scale.across(setback, steps: 1))
   }
 
-  scales
+  Scales { exact: Scale { up: 1, down: unit }, coarse }
 }
 
 // A *setback* is an award below the best that its contest gives, as a prize is when the table is

@@ -1,7 +1,12 @@
+// The exact scale, and then the coarse ones.
+fn ratios(scales: Scales) -> List<(Size, Int)> {
+  ([scales.exact] + scales.coarse).map(scale => (scale.up, scale.down))
+}
+
 fn scales_for(rules: [Rule]) -> List<(Size, Int)> {
   var schedule = Schedule()
   for rule in rules { schedule.add([0, 1], rule) }
-  useful_scales(schedule).map(scale => (scale.up, scale.down))
+  ratios(useful_scales(schedule))
 }
 
 test scales_for {
@@ -19,7 +24,7 @@ test scales_for {
 fn scales_for_three(prizes: [Points]) -> List<(Size, Int)> {
   var schedule = Schedule()
   for prize in prizes { schedule.add([0, 1, 2], :ranked([prize, 0, 0].sorted())) }
-  useful_scales(schedule).map(scale => (scale.up, scale.down))
+  ratios(useful_scales(schedule))
 }
 
 test scales_for_three {

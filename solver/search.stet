@@ -6,7 +6,7 @@
 
 import random { Rng }
 import ./blend { blend }
-import ./flow { Flow, pour }
+import ./flow { Flow, Flows, pour }
 import ./forced { forces_too_many_ahead }
 import ./guide { advise }
 import ./hauls { Run, fits }
@@ -15,7 +15,7 @@ import ./overload { is_overloaded }
 import ./race { Race }
 import ./redeal { is_worth_redealing, redealt }
 import ./region { Choice, Region }
-import ./scales { Scale, useful_scales }
+import ./scales { Scales, useful_scales }
 
 pub type Answer = found(List<Points>) | impossible | out_of_steps
 
@@ -99,11 +99,11 @@ fn visit(
   race: Race,
   quota: Int,
   take region: Region,
-  scales: [Scale],
+  scales: Scales,
   is_first: Bool,
   edit rng: Rng,
 ) -> Visit {
-  proved require 0 <= quota <= race.start.size and region.is_for(race) and scales.size > 0
+  proved require 0 <= quota <= race.start.size and region.is_for(race)
   claim if result is :split(choice) { choice.is_among(race.schedule.owners.size, race.start.size) }
   claim if result is :found(awards) { is_sought(race, quota, (old region).window, awards) }
   claim every awards: List<Int> {
@@ -122,20 +122,11 @@ fn visit(
     return if solves(race, quota, window, only) { :found(only) } else { :dead_end }
   }
 
-  var flows = List<Flow>()
-  for scale in scales {
-    flow = pour(race, region, scale)
-    if flow.weights is some(weights) and is_overloaded(race, quota, region, scale, weights) {
-      return :dead_end
-    }
-
-    flows.push(flow)
-  }
-
-  var hint = flows[0].rounded(race, region)
+  flows = flows_for(race, quota, region, scales) else return :dead_end
+  var hint = flows.rounded(race, region)
   if window is not none {
     blended = blend(race, region, hint)
-    if is_overloaded(race, quota, region, scales[0], blended.weights) { return :dead_end }
+    if is_overloaded(race, quota, region, scales.exact, blended.weights) { return :dead_end }
     hint = blended.awards
   }
 
@@ -149,6 +140,42 @@ fn visit(
   }
 
   :split(advice.split)
+}
+
+// Pours on each scale in turn. Returns none as soon as a flow shows that the region is overloaded.
+fn flows_for(race: Race, quota: Int, region: Region, scales: Scales) -> Flows? {
+  proved require region.is_for(race) and region.ahead_count() <= quota <= race.start.size
+  claim if result is some(flows) {
+    flows.is_for(race)
+  } else {
+    has_no_solution(race, quota, region)
+  }
+
+  exact = pour(race, region, scales.exact)
+  if shows_overload(exact, race, quota, region) { return none }
+
+  var coarse = List<Flow>()
+  for scale in scales.coarse {
+    flow = pour(race, region, scale)
+    if shows_overload(flow, race, quota, region) { return none }
+    coarse.push(flow)
+  }
+
+  Flows { exact, coarse }
+}
+
+fn shows_overload(flow: Flow, race: Race, quota: Int, region: Region) -> Bool {
+  proved require flow.is_for(race)
+  proved require region.is_for(race) and region.ahead_count() <= quota <= race.start.size
+  claim if result { has_no_solution(race, quota, region) }
+
+  flow.weights is some(weights) and is_overloaded(race, quota, region, flow.scale, weights)
+}
+
+spec fn has_no_solution(race: Race, quota: Int, region: Region) -> Bool {
+  every awards: List<Int> {
+    not (race.is_solved_by(awards, quota) and region.has(race, awards))
+  }
 }
 
 pub fn solves(race: Race, quota: Int, window: Run?, awards: [Points]) -> Bool {

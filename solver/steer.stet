@@ -1,8 +1,9 @@
 // Changes the results of the contestant's own contests, so that an ending gives a chosen haul.
 
 import ./hauls { Run, are_from, common_unit, entries_of, sums }
-import ./limits { Haul, Points, max_haul, max_points, max_seats }
+import ./limits { Haul, Points, max_haul, max_points }
 import ./race { Race }
+import ./scales { unscaled }
 import ./schedule { Rule }
 import ./spans { Span, all_fit }
 
@@ -65,7 +66,7 @@ fn give(rule: Rule, spans: [Span], edit awards: [Points], seat: Size, award: Poi
   match rule {
     :listed(outcomes) => {
       chosen = outcomes.min_by(outcome => {
-        (outcome[seat] != award, not all_fit(spans, outcome), excess(outcome, awards))
+        (outcome[seat] != award, not all_fit(spans, outcome), unscaled.excess(outcome, awards))
       })
 
       for at, points in chosen else panic("a contest has an outcome") { awards[at] = points }
@@ -81,12 +82,4 @@ fn give(rule: Rule, spans: [Span], edit awards: [Points], seat: Size, award: Poi
     }
     :ranked(_) => if awards.find(award) is some(other) { awards.swap(seat, other) }
   }
-}
-
-fn excess(outcome: [Points], awards: [Points]) -> Int {
-  proved require outcome.size == awards.size <= max_seats
-
-  var total = 0
-  for seat, award in outcome { total += max(award - awards[seat], 0) }
-  total
 }
