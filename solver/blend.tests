@@ -22,7 +22,7 @@ const lopsided: List<Points> = [3, 0, 3, 0, 3, 0]
 test "a blend sees that a draw's points can't all go to one side" {
   race = series(9, 5)
   region = with_all_behind(race)
-  expect pour(race, region, unscaled).weights is none
+  expect pour(race, region, unscaled, :unlimited).weights is none
   expect is_overloaded(race, 0, region, unscaled, blend(race, region, lopsided).weights)
 }
 

@@ -30,6 +30,9 @@ pub spec fn Flow.is_for(self, race: Race) -> Bool {
     and if @weights is some(weights) { weights.size == race.start.size }
 }
 
+// How much `who` takes: all that they can, or no more than brings them to the region's ceiling.
+pub type Intake = unlimited | up_to_ceiling
+
 // How much more a rival could take by going ahead.
 type Extra = Size where it > 0
 
@@ -38,7 +41,7 @@ const place_price = max_weight
 
 // The region has to be narrowed first. Then no pool or room is negative, and no seat is given more
 // than its span. That isn't proved, so amounts are kept in range here: at worst, it's bad advice.
-pub fn pour(race: Race, region: Region, scale: Scale) -> Flow {
+pub fn pour(race: Race, region: Region, scale: Scale, intake: Intake) -> Flow {
   proved require region.is_for(race)
   claim result.is_for(race)
 
@@ -56,7 +59,7 @@ pub fn pour(race: Race, region: Region, scale: Scale) -> Flow {
 
   // Everyone's room is measured against the most that `who` can get, so `who` has to go first.
   own_room = max(limits[race.who].if_behind - floors[race.who], 0)
-  _ = pools.fill(race.who, if region.window is none { pools.left } else { own_room }, price: 0)
+  _ = pools.fill(race.who, if intake is :unlimited { pools.left } else { own_room }, price: 0)
   var extras = List<(Size, Extra)>()
   for rival, limit in limits {
     invariant every entry in extras { entry.0 < race.start.size }
@@ -192,9 +195,9 @@ pub fn Flows.first_overflowing(self) -> Size? {
   @exact.overflowing.first()
 }
 
-// The real results that are nearest to the exact flow. Unless a window limits the haul of `who`,
-// they're chosen among those that give `who` all that they can get.
-pub fn Flows.rounded(self, race: Race, region: Region) -> List<Points> {
+// The real results that are nearest to the exact flow. With an unlimited intake, they're chosen
+// among those that give `who` all that they can get.
+pub fn Flows.rounded(self, race: Race, region: Region, intake: Intake) -> List<Points> {
   proved require @is_for(race) and region.is_for(race)
   claim result.size == race.schedule.owners.size
 
@@ -205,7 +208,7 @@ pub fn Flows.rounded(self, race: Race, region: Region) -> List<Points> {
     amounts = @exact.amounts[contest.first..contest.end]
     spans = region.spans[contest.first..contest.end]
     entrants = race.schedule.owners[contest.first..contest.end]
-    own_seat = if region.window is none { entrants.find(race.who) } else { none }
+    own_seat = if intake is :unlimited { entrants.find(race.who) } else { none }
     match contest.rule {
       // The exact flow is in real points if any total has more than one seat to go to.
       :shared(total) => if amounts.size == 1 { awards.push(total) } else { awards.extend(amounts) }

@@ -147,6 +147,9 @@ pub fn Region.ceiling(self, race: Race) -> Total {
   race.start[race.who] + if @window is some(window) { min(haul, window.high) } else { haul }
 }
 
+// Whether every seat has only one award left.
+pub fn Region.is_fixed(self) -> Bool { @spans.all(span => span.is_fixed()) }
+
 pub fn Region.ahead_count(self) -> Int { @sides.count(side => side is :ahead) }
 
 // How many points each contestant can gain, above the least that they must, and still be behind if

@@ -8,8 +8,9 @@ import ./limits { Haul, Points, max_haul }
 import ./race { Race, gain_flips }
 import ./region { Region }
 import ./schedule { flipped, negated }
-import ./search { search, solves, steps_taken }
+import ./search { search, steps_taken }
 import ./steer { steered }
+import ./step { solves }
 
 pub data Found { awards: List<Points>, haul: Haul }
 
