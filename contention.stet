@@ -7,15 +7,15 @@ pub module
 must not panic
 must terminate
 
-part parts/contests, parts/problems, parts/examples, parts/prospects, parts/needs, parts/safe_totals
-part parts/lemmas, parts/tally_lemmas
+part parts/contests, parts/problems, parts/examples, parts/prospects, parts/needs, parts/safety
+part parts/safe_totals, parts/lemmas, parts/tally_lemmas
 
 import ./solver/extremes { Finding, fewest_ahead, most_ahead }
 import ./solver/limits { Haul, Points, Start, Total, max_haul }
 import ./solver/race { Race }
 import ./solver/schedule { Rule, Schedule, are_distinct, gained, some_awards }
 import ./solver/search { steps_taken }
-import ./solver/thresholds { Threshold, highest_haul, lowest_haul }
+import ./solver/thresholds { Threshold, highest_haul, lowest_haul, next_haul }
 
 // A contestant, and the points that they have now.
 pub data Standing { name: Text, points: Int }
@@ -201,7 +201,7 @@ pub fn League.safe_total(self, top: Int, budget: Size = default_budget) -> SafeT
     invariant tally.is_true(self, top, who) and steps_taken() <= budget * who
     invariant if tally.open is not none or tally.has_unknown { steps_taken() >= budget }
 
-    tally.add(Need.find(league, who, top, budget, seeks_least: false))
+    tally.add(Safety.find(league, who, top, budget))
   }
 
   tally.safe_total()

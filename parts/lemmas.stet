@@ -34,49 +34,45 @@ proof fn luck_bounds_position(league: League, race: Race, is_lucky: Bool, ending
   }
 }
 
-// Each ending is on one side of the cut, and the threshold for that side covers its haul.
-proof fn thresholds_cover(
-  league: League,
-  lucky: Race,
-  unlucky: Race,
-  least: Threshold,
-  risk: Threshold,
-  top: Int,
-) {
-  spec (who, places) = (lucky.who, max(0, min(top, league.standings.size)))
-
-  require league.has_race(lucky, true), league.has_race(unlucky, false), unlucky.who == who
+// The lucky threshold covers the haul of each ending that's in the top.
+proof fn least_covers(league: League, lucky: Race, least: Threshold, top: Int) {
+  require league.has_race(lucky, true)
   require every awards: List<Int> {
-    if lucky.is_solved_by(awards, places - 1) { least.is_floor_of(lucky.haul(awards)) }
+    if lucky.is_solved_by(awards, league.places_in(top) - 1) {
+      least.is_floor_of(lucky.haul(awards))
+    }
   }
 
+  claim every ending: Ending {
+    if league.allows(ending) and league.position(ending, lucky.who) <= top {
+      least.is_floor_of(league.haul(ending, lucky.who))
+    }
+  } by {
+    luck_bounds_position(league, lucky, true, ending)
+  }
+}
+
+// The unlucky threshold covers the haul of each ending that's outside it.
+proof fn risk_covers(league: League, unlucky: Race, risk: Threshold, top: Int) {
+  require league.has_race(unlucky, false)
   require every awards: List<Int> {
-    if unlucky.schedule.allows(awards) and unlucky.ahead_count(awards) >= places {
+    if unlucky.schedule.allows(awards) and unlucky.ahead_count(awards) >= league.places_in(top) {
       risk.is_ceiling_of(unlucky.haul(awards))
     }
   }
 
   claim every ending: Ending {
-    if league.allows(ending) {
-      haul = league.haul(ending, who)
-      if league.position(ending, who) <= top {
-        least.is_floor_of(haul)
-      } else {
-        risk.is_ceiling_of(haul)
-      }
+    if league.allows(ending) and league.position(ending, unlucky.who) > top {
+      risk.is_ceiling_of(league.haul(ending, unlucky.who))
     }
   } by {
-    luck_bounds_position(league, lucky, true, ending)
     luck_bounds_position(league, unlucky, false, ending)
   }
+}
 
-  // There's always an ending.
-  claim least.best is not none
-    or least.open is not none
-    or risk.best is not none
-    or risk.open is not none
+proof fn has_an_ending(league: League) {
+  claim any ending: Ending { league.allows(ending) }
 
   awards = some_awards(league.schedule, league.schedule.contests.size)
-  ending = Ending { awards, lots: range_list(0, league.standings.size) }
-  luck_bounds_position(league, unlucky, false, ending)
+  prove league.allows(Ending { awards, lots: range_list(0, league.standings.size) })
 }

@@ -116,39 +116,30 @@ spec fn Need.open_count(self) -> Int {
   Int(@least is :still_open(_, _)) + Int(@risk is :still_open(_, _) or @enough is :still_open(_))
 }
 
-fn Need.find(
-  league: Frozen<League>,
-  who: Size,
-  top: Int,
-  budget: Size,
-  seeks_least: Bool = true,
-) -> Need {
+fn Need.find(league: Frozen<League>, who: Size, top: Int, budget: Size) -> Need {
   proved require who < league.standings.size
   claim identical(result.league.value, league.value) and result.who == who and result.top == top
-  claim if seeks_least {
-    budget * result.open_count() <= steps_taken() <= 2 * budget
-  } else {
-    steps_taken() <= budget and if result.enough is :still_open(_) { steps_taken() == budget }
-  }
+  claim budget * result.open_count() <= steps_taken() <= 2 * budget
 
-  places: Size = top.clamp(0, league.standings.size)
-  (lucky, unlucky) = (league.race(who, is_lucky: true), league.race(who, is_lucky: false))
-  var least_steps: Size = if seeks_least { budget } else { 0 }, risk_steps = budget
-  least = lowest_haul(lucky, places - 1, above: none, edit least_steps)
-  risk = highest_haul(unlucky, places, edit risk_steps)
-  enough = Enough.above(unlucky, risk, edit risk_steps)
-  proof thresholds_cover(league.value, lucky, unlucky, least, risk, top)
+  lucky = league.race(who, is_lucky: true)
+  var steps = budget
+  least = lowest_haul(lucky, league.places_in(top) - 1, above: none, edit steps)
+  safety = Safety.find(league, who, top, budget)
+  proof least_covers(league.value, lucky, least, top)
+  proof has_an_ending(league.value)
 
   Need {
     name: league.standings[who].name,
     least: Figure.of(league, lucky, least, is_lucky: true),
-    risk: Figure.of(league, unlucky, risk, is_lucky: false),
-    enough,
+    risk: take safety.risk,
+    enough: safety.enough,
     league,
     who,
     top,
   }
 }
+
+fn League.places_in(self, top: Int) -> Size { top.clamp(0, @standings.size) }
 
 // Least is the figure for a lucky contestant, and Risk is the one for an unlucky one.
 fn Figure.of(league: Frozen<League>, race: Race, threshold: Threshold, is_lucky: Bool) -> Figure {
@@ -184,35 +175,6 @@ fn Figure.of(league: Frozen<League>, race: Race, threshold: Threshold, is_lucky:
   }
 
   if best is some(scenario) { :settled(scenario) } else { :no_haul }
-}
-
-// Enough can't be known without Risk, so it goes on with the steps that Risk left.
-fn Enough.above(race: Race, risk: Threshold, edit steps: Size) -> Enough {
-  proved require if risk.open is some(open) and risk.best is some(best) { best.haul < open.high }
-  claim if result.haul() is some(enough) {
-    (any awards: List<Points> { race.schedule.allows(awards) and race.haul(awards) == enough })
-      and every haul: Int {
-        if risk.is_ceiling_of(haul) { haul < enough }
-      }
-  }
-
-  claim if result is not :still_open(_) {
-    risk.open is none and every awards: List<Int> {
-      if race.schedule.allows(awards) {
-        (result is :settled(enough) and enough <= race.haul(awards))
-          or (risk.best is some(best) and race.haul(awards) <= best.haul)
-      }
-    }
-  }
-
-  claim steps == old steps - steps_taken()
-  claim if result is :still_open(_) and risk.open is none { steps == 0 }
-
-  highest: Haul? = risk.open?.high else risk.best?.haul
-  next = lowest_haul(race, quota: race.start.size, above: highest, edit steps)
-  if risk.open is not none or next.open is not none { return :still_open(next.best?.haul) }
-
-  if next.best is some(found) { :settled(found.haul) } else { :no_haul }
 }
 
 // The haul that's known to be enough, if there is one.

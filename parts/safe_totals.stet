@@ -69,9 +69,9 @@ SafeTotal is Shown {
   }
 }
 
-// What the needs that have been seen so far say about the safe total.
+// What the contestants who have been seen so far say about the safe total.
 type Tally {
-  // The largest total that a settled need asks for, and the largest that an open one may.
+  // The largest total that a settled Enough or Risk asks for, and the largest that an open one may.
   settled: Int? = none,
   open: Int? = none,
   // Someone has an Enough, and is known not to have clinched.
@@ -80,22 +80,22 @@ type Tally {
   has_unknown: Bool = false,
 }
 
-fn Tally.add(edit self, need: Need) {
-  spec league = need.league.value
-  spec top = need.top
+fn Tally.add(edit self, safety: Safety) {
+  spec league = safety.league.value
+  spec top = safety.top
 
-  claim if (old self).is_true(league, top, need.who) { @is_true(league, top, need.who + 1) }
-  claim if need.enough is not :still_open(_) {
+  claim if (old self).is_true(league, top, safety.who) { @is_true(league, top, safety.who + 1) }
+  claim if safety.enough is not :still_open(_) {
     @open == old @open and @has_unknown == old @has_unknown
   }
 
-  proof need_gives_total(need)
-  if need.risk is :no_haul { return }
+  proof safety_gives_total(safety)
+  if safety.risk is :no_haul { return }
 
-  points = need.league.standings[need.who].points
-  match need.enough {
+  points = safety.league.standings[safety.who].points
+  match safety.enough {
     // Nothing makes them sure, so a total that they can reach can't be called enough.
-    :no_haul => if need.risk is :settled(risk) {
+    :no_haul => if safety.risk is :settled(risk) {
       @settled = larger(@settled, points + risk.haul + 1)
     }
     :settled(haul) => {
@@ -104,7 +104,7 @@ fn Tally.add(edit self, need: Need) {
     }
     :still_open(some(haul)) => {
       @open = larger(@open, points + haul)
-      if need.risk is not :still_open(none, _) { @has_total = true }
+      if safety.risk is not :still_open(none, _) { @has_total = true }
     }
     :still_open(none) => @has_unknown = true
   }
@@ -120,7 +120,7 @@ fn Tally.safe_total(self) -> SafeTotal {
     return if @open is none { :no_total } else { :still_open(none) }
   }
 
-  // An open need makes no difference if a settled one asks for as much.
+  // An open Enough makes no difference if a settled one asks for as much.
   if @settled is some(total) and larger(@open, total) == total { return :settled(total) }
   :still_open(@open)
 }

@@ -1,4 +1,4 @@
-// Why a tally of everyone's needs gives the safe total.
+// Why a tally of everyone's Risk and Enough gives the safe total.
 
 part of contention
 
@@ -33,23 +33,23 @@ spec fn Tally.accounts_for(self, league: League, top: Int, who: Int) -> Bool {
 }
 
 // A haul that's enough is above Risk, so it can't be below a settled Enough.
-proof fn no_less_is_enough(need: Need) {
-  spec (league, who, top) = (need.league.value, need.who, need.top)
+proof fn no_less_is_enough(safety: Safety) {
+  spec (league, who, top) = (safety.league.value, safety.who, safety.top)
 
   claim every haul: Int {
-    if need.risk is :settled(_)
-        and need.enough is not :still_open(_)
+    if safety.risk is :settled(_)
+        and safety.enough is not :still_open(_)
         and league.is_enough(who, top, haul) {
-      need.enough is :settled(enough) and enough <= haul
+      safety.enough is :settled(enough) and enough <= haul
     }
   }
 
-  :settled(risk) = need.risk else return
-  if need.enough is :still_open(_) { return }
+  :settled(risk) = safety.risk else return
+  if safety.enough is :still_open(_) { return }
   prove every awards: List<Points> {
     haul = gained(league.schedule.owners, awards, who)
     if league.schedule.allows(awards) {
-      haul <= risk.haul or (need.enough is :settled(enough) and enough <= haul)
+      haul <= risk.haul or (safety.enough is :settled(enough) and enough <= haul)
     }
   } by {
     if league.schedule.allows(awards) {
@@ -79,26 +79,26 @@ proof fn no_sum_without_a_cut(league: League, top: Int) {
   }
 }
 
-// What a need says, in terms of totals.
-proof fn need_gives_total(need: Need) {
-  spec (league, who, top) = (need.league.value, need.who, need.top)
+// What Risk and Enough say, in terms of totals.
+proof fn safety_gives_total(safety: Safety) {
+  spec (league, who, top) = (safety.league.value, safety.who, safety.top)
   spec points = league.standings[who].points
 
-  claim if need.risk is :no_haul { league.has_clinched(who, top) }
-  claim if need.enough.haul() is some(haul) { league.is_covered_by(who, top, points + haul) }
-  claim if need.enough.haul() is not none and need.risk.scenario() is not none {
+  claim if safety.risk is :no_haul { league.has_clinched(who, top) }
+  claim if safety.enough.haul() is some(haul) { league.is_covered_by(who, top, points + haul) }
+  claim if safety.enough.haul() is not none and safety.risk.scenario() is not none {
     league.has_sum(who, top)
   }
 
-  claim if need.enough is :settled(haul) and need.risk is :settled(_) {
+  claim if safety.enough is :settled(haul) and safety.risk is :settled(_) {
     league.asks_for(who, top, points + haul)
   }
 
-  claim if need.enough is :no_haul and need.risk is :settled(risk) {
+  claim if safety.enough is :no_haul and safety.risk is :settled(risk) {
     not league.has_sum(who, top)
       and league.is_covered_by(who, top, points + risk.haul + 1)
       and league.asks_for(who, top, points + risk.haul + 1)
   }
 
-  no_less_is_enough(need)
+  no_less_is_enough(safety)
 }

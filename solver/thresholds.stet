@@ -68,6 +68,16 @@ pub fn highest_haul(race: Race, ahead: Size, edit steps: Size) -> Threshold {
   }
 }
 
+// The smallest haul that any results give, of those above any that's given. Not every number can be
+// made, so even this may take a search.
+pub fn next_haul(race: Race, above: Haul?, edit steps: Size) -> Threshold {
+  claim result.is_true(race, race.start.size, above)
+  claim steps == old steps - steps_taken() and if result.open is not none { steps == 0 }
+
+  // Every ending keeps to a quota of the whole field.
+  lowest_haul(race, quota: race.start.size, above, edit steps)
+}
+
 // The smallest haul that can leave at most `quota` rivals ahead, of those above any that's given.
 //
 // A larger haul isn't always better. So each search asks about all the open hauls up to a limit,
