@@ -12,7 +12,7 @@ part parts/safe_totals, parts/lemmas, parts/tally_lemmas
 
 import ./solver/extremes { Finding, fewest_ahead, most_ahead }
 import ./solver/limits { Haul, Points, Start, Total, max_haul }
-import ./solver/race { Race }
+import ./solver/rivalry { Rivalry }
 import ./solver/schedule { Rule, Schedule, are_distinct, gained, some_awards }
 import ./solver/search { steps_taken }
 import ./solver/thresholds { Threshold, highest_haul, lowest_haul, next_haul }

@@ -2,41 +2,41 @@
 
 part of contention
 
-// The race gives an extra point to each rival who'd win a tie, if its contestant has this luck.
-spec fn League.has_race(self, race: Race, is_lucky: Bool) -> Bool {
-  identical(race.schedule, @schedule)
-    and race.start.size == @standings.size
-    and every rival in 0..race.start.size {
+// The rivalry gives an extra point to each rival who'd win a tie, if its contestant has this luck.
+spec fn League.has_rivalry(self, rivalry: Rivalry, is_lucky: Bool) -> Bool {
+  identical(rivalry.schedule, @schedule)
+    and rivalry.start.size == @standings.size
+    and every rival in 0..rivalry.start.size {
       wins_tie = @ties is :share_worse
-        or (@ties is :first_listed and rival < race.who)
+        or (@ties is :first_listed and rival < rivalry.who)
         or (@ties is :undecided and not is_lucky)
-      race.start[rival] == @standings[rival].points + Int(rival != race.who and wins_tie)
+      rivalry.start[rival] == @standings[rival].points + Int(rival != rivalry.who and wins_tie)
     }
 }
 
-proof fn luck_bounds_position(league: League, race: Race, is_lucky: Bool, ending: Ending) {
-  require league.has_race(race, is_lucky), league.allows(ending)
+proof fn luck_bounds_position(league: League, rivalry: Rivalry, is_lucky: Bool, ending: Ending) {
+  require league.has_rivalry(rivalry, is_lucky), league.allows(ending)
 
-  spec who = race.who
-  spec in_race = 1 + race.ahead_count(ending.awards)
+  spec who = rivalry.who
+  spec in_rivalry = 1 + rivalry.ahead_count(ending.awards)
   spec has_that_luck = every rival in 0..ending.lots.size {
     rival == who or (ending.lots[rival] < ending.lots[who]) != is_lucky
   }
 
-  claim if is_lucky or has_that_luck { in_race <= league.position(ending, who) }
-  claim if not is_lucky or has_that_luck { in_race >= league.position(ending, who) }
+  claim if is_lucky or has_that_luck { in_rivalry <= league.position(ending, who) }
+  claim if not is_lucky or has_that_luck { in_rivalry >= league.position(ending, who) }
 
-  prove every count in 0..=race.start.size {
-    by_race = range_list(0, count).count(rival => race.is_ahead(ending.awards, rival))
+  prove every count in 0..=rivalry.start.size {
+    by_rivalry = range_list(0, count).count(rival => rivalry.is_ahead(ending.awards, rival))
     by_league = range_list(0, count).count(rival => league.is_ahead(ending, rival, who))
-    (if is_lucky or has_that_luck { by_race <= by_league })
-      and (if not is_lucky or has_that_luck { by_race >= by_league })
+    (if is_lucky or has_that_luck { by_rivalry <= by_league })
+      and (if not is_lucky or has_that_luck { by_rivalry >= by_league })
   }
 }
 
 // The lucky threshold covers the haul of each ending that's in the top.
-proof fn least_covers(league: League, lucky: Race, least: Threshold, top: Int) {
-  require league.has_race(lucky, true)
+proof fn least_covers(league: League, lucky: Rivalry, least: Threshold, top: Int) {
+  require league.has_rivalry(lucky, true)
   require every awards: List<Int> {
     if lucky.is_solved_by(awards, league.places_in(top) - 1) {
       least.is_floor_of(lucky.haul(awards))
@@ -53,8 +53,8 @@ proof fn least_covers(league: League, lucky: Race, least: Threshold, top: Int) {
 }
 
 // The unlucky threshold covers the haul of each ending that's outside it.
-proof fn risk_covers(league: League, unlucky: Race, risk: Threshold, top: Int) {
-  require league.has_race(unlucky, false)
+proof fn risk_covers(league: League, unlucky: Rivalry, risk: Threshold, top: Int) {
+  require league.has_rivalry(unlucky, false)
   require every awards: List<Int> {
     if unlucky.schedule.allows(awards) and unlucky.ahead_count(awards) >= league.places_in(top) {
       risk.is_ceiling_of(unlucky.haul(awards))

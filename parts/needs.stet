@@ -121,7 +121,7 @@ fn Need.find(league: Frozen<League>, who: Size, top: Int, budget: Size) -> Need 
   claim identical(result.league.value, league.value) and result.who == who and result.top == top
   claim budget * result.open_count() <= steps_taken() <= 2 * budget
 
-  lucky = league.race(who, is_lucky: true)
+  lucky = league.rivalry(who, is_lucky: true)
   var steps = budget
   least = lowest_haul(lucky, league.places_in(top) - 1, above: none, edit steps)
   safety = Safety.find(league, who, top, budget)
@@ -142,17 +142,23 @@ fn Need.find(league: Frozen<League>, who: Size, top: Int, budget: Size) -> Need 
 fn League.places_in(self, top: Int) -> Size { top.clamp(0, @standings.size) }
 
 // Least is the figure for a lucky contestant, and Risk is the one for an unlucky one.
-fn Figure.of(league: Frozen<League>, race: Race, threshold: Threshold, is_lucky: Bool) -> Figure {
-  proved require league.has_race(race, is_lucky)
+fn Figure.of(
+  league: Frozen<League>,
+  rivalry: Rivalry,
+  threshold: Threshold,
+  is_lucky: Bool,
+) -> Figure {
+  proved require league.has_rivalry(rivalry, is_lucky)
   proved require if threshold.best is some(found) {
-    race.schedule.allows(found.awards) and race.haul(found.awards) == found.haul
+    rivalry.schedule.allows(found.awards) and rivalry.haul(found.awards) == found.haul
   }
 
   claim if result.scenario() is some(scenario) {
     threshold.best is some(found)
       and scenario.haul == found.haul
-      and scenario.is_real(league.value, race.who, is_lucky)
-      and league.position(scenario.example.ending(), race.who) == 1 + race.ahead_count(found.awards)
+      and scenario.is_real(league.value, rivalry.who, is_lucky)
+      and league.position(scenario.example.ending(), rivalry.who)
+        == 1 + rivalry.ahead_count(found.awards)
   }
 
   claim match result {
@@ -163,10 +169,10 @@ fn Figure.of(league: Frozen<League>, race: Race, threshold: Threshold, is_lucky:
   }
 
   best = threshold.best.map(found => {
-    example = Example { league, awards: found.awards, who: race.who, is_lucky }
+    example = Example { league, awards: found.awards, who: rivalry.who, is_lucky }
 
-    // With this luck, the race's count is exactly the position.
-    proof luck_bounds_position(league.value, race, is_lucky, example.ending())
+    // With this luck, the rivalry's count is exactly the position.
+    proof luck_bounds_position(league.value, rivalry, is_lucky, example.ending())
     Scenario { haul: found.haul, example }
   })
 

@@ -71,7 +71,7 @@ fn Prospect.find(league: Frozen<League>, who: Size, budget: Size) -> Prospect {
   claim identical(result.league.value, league.value) and result.who == who
   claim budget * result.open_count() <= steps_taken() <= 2 * budget
 
-  (lucky, unlucky) = (league.race(who, is_lucky: true), league.race(who, is_lucky: false))
+  (lucky, unlucky) = (league.rivalry(who, is_lucky: true), league.rivalry(who, is_lucky: false))
   (best, worst) = (fewest_ahead(lucky, budget), most_ahead(unlucky, budget))
   prove every ending: Ending {
     if league.allows(ending) {
@@ -94,27 +94,32 @@ fn Prospect.find(league: Frozen<League>, who: Size, budget: Size) -> Prospect {
 }
 
 // A lucky contestant wins every undecided tie, and an unlucky one loses them all.
-fn League.race(self, who: Size, is_lucky: Bool) -> Race {
+fn League.rivalry(self, who: Size, is_lucky: Bool) -> Rivalry {
   proved require who < @standings.size
-  claim @has_race(result, is_lucky) and result.who == who
+  claim @has_rivalry(result, is_lucky) and result.who == who
 
   start: List<Start> = List.filled_by(@standings.size, rival => {
     @standings[rival].points + Int(@ties.favors(rival, who, is_lucky: not is_lucky))
   })
 
-  Race(@schedule, start, who)
+  Rivalry(@schedule, start, who)
 }
 
-fn Extreme.of(league: Frozen<League>, race: Race, finding: Finding, is_lucky: Bool) -> Extreme {
-  proved require league.has_race(race, is_lucky) and finding.is_real(race)
-  proved require finding.bound < race.start.size
-  claim result.is_reached(league.value, race.who) and result.bound == finding.bound + 1
-  claim result.example.ending().has_luck(race.who, is_lucky)
+fn Extreme.of(
+  league: Frozen<League>,
+  rivalry: Rivalry,
+  finding: Finding,
+  is_lucky: Bool,
+) -> Extreme {
+  proved require league.has_rivalry(rivalry, is_lucky) and finding.is_real(rivalry)
+  proved require finding.bound < rivalry.start.size
+  claim result.is_reached(league.value, rivalry.who) and result.bound == finding.bound + 1
+  claim result.example.ending().has_luck(rivalry.who, is_lucky)
 
-  example = Example { league, awards: finding.awards, who: race.who, is_lucky }
+  example = Example { league, awards: finding.awards, who: rivalry.who, is_lucky }
 
-  // With this luck, the race's count is exactly the position.
-  proof luck_bounds_position(league.value, race, is_lucky, example.ending())
+  // With this luck, the rivalry's count is exactly the position.
+  proof luck_bounds_position(league.value, rivalry, is_lucky, example.ending())
   Extreme { reached: finding.reached + 1, bound: finding.bound + 1, example }
 }
 

@@ -36,7 +36,7 @@ fn Safety.find(league: Frozen<League>, who: Size, top: Int, budget: Size) -> Saf
   claim identical(result.league.value, league.value) and result.who == who and result.top == top
   claim steps_taken() <= budget and if result.enough is :still_open(_) { steps_taken() == budget }
 
-  unlucky = league.race(who, is_lucky: false)
+  unlucky = league.rivalry(who, is_lucky: false)
   var steps = budget
   risk = highest_haul(unlucky, league.places_in(top), edit steps)
   enough = Enough.above(unlucky, risk, edit steps)
@@ -46,10 +46,12 @@ fn Safety.find(league: Frozen<League>, who: Size, top: Int, budget: Size) -> Saf
 }
 
 // Enough can't be known without Risk, so it goes on with the steps that Risk left.
-fn Enough.above(race: Race, risk: Threshold, edit steps: Size) -> Enough {
+fn Enough.above(rivalry: Rivalry, risk: Threshold, edit steps: Size) -> Enough {
   proved require if risk.open is some(open) and risk.best is some(best) { best.haul < open.high }
   claim if result.haul() is some(enough) {
-    (any awards: List<Points> { race.schedule.allows(awards) and race.haul(awards) == enough })
+    (any awards: List<Points> {
+      rivalry.schedule.allows(awards) and rivalry.haul(awards) == enough
+    })
       and every haul: Int {
         if risk.is_ceiling_of(haul) { haul < enough }
       }
@@ -57,9 +59,9 @@ fn Enough.above(race: Race, risk: Threshold, edit steps: Size) -> Enough {
 
   claim if result is not :still_open(_) {
     risk.open is none and every awards: List<Int> {
-      if race.schedule.allows(awards) {
-        (result is :settled(enough) and enough <= race.haul(awards))
-          or (risk.best is some(best) and race.haul(awards) <= best.haul)
+      if rivalry.schedule.allows(awards) {
+        (result is :settled(enough) and enough <= rivalry.haul(awards))
+          or (risk.best is some(best) and rivalry.haul(awards) <= best.haul)
       }
     }
   }
@@ -69,7 +71,7 @@ fn Enough.above(race: Race, risk: Threshold, edit steps: Size) -> Enough {
 
   // They can't miss out above Risk, so Enough is just the next haul that they can get.
   highest: Haul? = risk.open?.high else risk.best?.haul
-  next = next_haul(race, above: highest, edit steps)
+  next = next_haul(rivalry, above: highest, edit steps)
   if risk.open is not none or next.open is not none { return :still_open(next.best?.haul) }
 
   if next.best is some(found) { :settled(found.haul) } else { :no_haul }

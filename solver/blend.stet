@@ -7,8 +7,8 @@
 
 import ./limits { Points }
 import ./loads { Weight, max_weight }
-import ./race { Race }
 import ./region { Region }
+import ./rivalry { Rivalry }
 import ./spans { all_fit }
 
 // The awards have the outcome with the largest share of each blend. The weights say how far each
@@ -31,17 +31,17 @@ spec fn Mix.is_among(self, seats: Int, contestants: Int) -> Bool {
 const max_sweeps = 60
 
 // Starts from an ending, and shifts shares to bring down the squares of everyone's excess.
-pub fn blend(race: Race, region: Region, awards: [Points]) -> Blend {
-  proved require region.is_for(race) and awards.size == region.spans.size
-  claim result.awards.size == region.spans.size and result.weights.size == race.start.size
+pub fn blend(rivalry: Rivalry, region: Region, awards: [Points]) -> Blend {
+  proved require region.is_for(rivalry) and awards.size == region.spans.size
+  claim result.awards.size == region.spans.size and result.weights.size == rivalry.start.size
 
   // How far over the ceiling each contestant is. Only those who have to stay behind can be over.
-  (totals, ceiling) = (race.totals(awards), region.ceiling(race))
+  (totals, ceiling) = (rivalry.totals(awards), region.ceiling(rivalry))
   var excess = List.filled_by(totals.size, who => {
     if region.sides[who] is :behind { F64(totals[who] - ceiling) } else { -F64.infinity() }
   })
 
-  var mixes = mixes_of(race, region, awards)
+  var mixes = mixes_of(rivalry, region, awards)
   for _ in 0..max_sweeps {
     if excess.all(points => points < 0.001) { break }
     for edit mix in mixes { mix.shift(edit excess) }
@@ -61,12 +61,12 @@ pub fn blend(race: Race, region: Region, awards: [Points]) -> Blend {
   }
 }
 
-fn mixes_of(race: Race, region: Region, awards: [Points]) -> List<Mix> {
-  proved require region.is_for(race) and awards.size == region.spans.size
-  claim every mix in result { mix.is_among(awards.size, race.start.size) }
+fn mixes_of(rivalry: Rivalry, region: Region, awards: [Points]) -> List<Mix> {
+  proved require region.is_for(rivalry) and awards.size == region.spans.size
+  claim every mix in result { mix.is_among(awards.size, rivalry.start.size) }
 
   var mixes = List<Mix>()
-  for contest in race.schedule.contests {
+  for contest in rivalry.schedule.contests {
     :listed(outcomes) = contest.rule else continue
     (first, end) = (contest.first, contest.end)
     var parts: List<Part> = [Part { points: awards[first..end], share: 1.0 }]
@@ -77,7 +77,7 @@ fn mixes_of(race: Race, region: Region, awards: [Points]) -> List<Mix> {
     }
 
     if parts.size > 1 {
-      mixes.push(Mix { first, owners: race.schedule.owners[first..end], parts })
+      mixes.push(Mix { first, owners: rivalry.schedule.owners[first..end], parts })
     }
   }
 

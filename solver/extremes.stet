@@ -2,7 +2,7 @@
 
 import ./first_ending { first_ending }
 import ./limits { Points, Total, max_contestants }
-import ./race { Race }
+import ./rivalry { Rivalry }
 import ./schedule { flipped, negated }
 import ./search { search, steps_taken }
 
@@ -10,26 +10,26 @@ import ./search { search, steps_taken }
 // ending goes past `bound`. The question is settled when the two are equal.
 pub data Finding { awards: List<Points>, reached: Int, bound: Int }
 
-pub spec fn Finding.is_real(self, race: Race) -> Bool {
-  race.schedule.allows(@awards) and @reached == race.ahead_count(@awards)
+pub spec fn Finding.is_real(self, rivalry: Rivalry) -> Bool {
+  rivalry.schedule.allows(@awards) and @reached == rivalry.ahead_count(@awards)
 }
 
-pub fn most_ahead(race: Race, budget: Size) -> Finding {
-  claim result.is_real(race) and 0 <= result.reached <= result.bound < race.start.size
+pub fn most_ahead(rivalry: Rivalry, budget: Size) -> Finding {
+  claim result.is_real(rivalry) and 0 <= result.reached <= result.bound < rivalry.start.size
   claim every awards: List<Int> {
-    if race.schedule.allows(awards) { race.ahead_count(awards) <= result.bound }
+    if rivalry.schedule.allows(awards) { rivalry.ahead_count(awards) <= result.bound }
   }
 
   claim steps_taken() <= budget
   claim if result.reached != result.bound { steps_taken() == budget }
 
-  upside_down = race.mirrored()
+  upside_down = rivalry.mirrored()
   mirror = fewest_ahead(upside_down, budget)
   prove every awards: List<Int> {
-    if race.schedule.allows(awards) { upside_down.ahead_count(flipped(awards)) >= mirror.bound }
+    if rivalry.schedule.allows(awards) { upside_down.ahead_count(flipped(awards)) >= mirror.bound }
   }
 
-  rivals = race.start.size - 1
+  rivals = rivalry.start.size - 1
   Finding {
     awards: negated(mirror.awards),
     reached: rivals - mirror.reached,
@@ -39,25 +39,25 @@ pub fn most_ahead(race: Race, budget: Size) -> Finding {
 
 // One hard quota mustn't take the whole budget while easier ones could narrow the answer. So each
 // search gets an allowance of steps, which grows only when neither end of the gap can move.
-pub fn fewest_ahead(race: Race, budget: Size) -> Finding {
-  claim result.is_real(race) and 0 <= result.bound <= result.reached < race.start.size
+pub fn fewest_ahead(rivalry: Rivalry, budget: Size) -> Finding {
+  claim result.is_real(rivalry) and 0 <= result.bound <= result.reached < rivalry.start.size
   claim every awards: List<Int> {
-    if race.schedule.allows(awards) { race.ahead_count(awards) >= result.bound }
+    if rivalry.schedule.allows(awards) { rivalry.ahead_count(awards) >= result.bound }
   }
 
   claim steps_taken() <= budget
   claim if result.reached != result.bound { steps_taken() == budget }
 
-  first = first_ending(race)
-  var finding = Finding { awards: first, reached: race.count_ahead(first), bound: 0 }
+  first = first_ending(rivalry)
+  var finding = Finding { awards: first, reached: rivalry.count_ahead(first), bound: 0 }
   var steps_left: Int = budget, allowance = 1, too_hard = List<Int>()
   while finding.bound < finding.reached and steps_left > 0 {
     decreases (steps_left, too_hard.size)
 
     // The finding is true after every search, so the budget can end at any point.
-    invariant finding.is_real(race) and finding.reached < race.start.size
+    invariant finding.is_real(rivalry) and finding.reached < rivalry.start.size
     invariant every awards: List<Int> {
-      if race.schedule.allows(awards) { race.ahead_count(awards) >= finding.bound }
+      if rivalry.schedule.allows(awards) { rivalry.ahead_count(awards) >= finding.bound }
     }
 
     invariant steps_left == budget - steps_taken() and steps_left >= 0 and allowance >= 1
@@ -71,10 +71,10 @@ pub fn fewest_ahead(race: Race, budget: Size) -> Finding {
 
     var steps = min(allowance, steps_left)
     steps_left -= steps
-    match search(race, quota, edit steps) {
+    match search(rivalry, quota, edit steps) {
       :found(better) => finding = Finding {
         awards: better,
-        reached: race.count_ahead(better),
+        reached: rivalry.count_ahead(better),
         bound: finding.bound,
       }
       :impossible => finding.bound = quota + 1

@@ -4,17 +4,17 @@
 import ./deal { deal }
 import ./forced { safe_awards }
 import ./limits { Points }
-import ./race { Race }
 import ./region { Region }
+import ./rivalry { Rivalry }
 import ./schedule { seats_before }
 
-pub fn first_ending(race: Race) -> List<Points> {
-  claim race.schedule.allows(result)
+pub fn first_ending(rivalry: Rivalry) -> List<Points> {
+  claim rivalry.schedule.allows(result)
 
-  limits = safe_awards(race, Region.at_outset(race))
+  limits = safe_awards(rivalry, Region.at_outset(rivalry))
   var awards = List<Points>()
-  for at, contest in race.schedule.contests {
-    invariant awards.size == seats_before(race.schedule.contests, at)
+  for at, contest in rivalry.schedule.contests {
+    invariant awards.size == seats_before(rivalry.schedule.contests, at)
 
     // A shared total isn't dealt yet, but left with its first seat. Dealing it takes a sort, and
     // the first step's flow does better.
@@ -23,7 +23,7 @@ pub fn first_ending(race: Race) -> List<Points> {
       awards.push(total)
       awards.grow_to(end, 0)
     } else {
-      own_seat = race.schedule.owners[first..end].find(race.who)
+      own_seat = rivalry.schedule.owners[first..end].find(rivalry.who)
       awards.append(deal(contest.rule, limits[first..end], own_seat))
     }
   }

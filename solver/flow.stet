@@ -8,8 +8,8 @@ import ./holds { holds }
 import ./limits { Points, Width, max_points, max_seats }
 import ./loads { Weight, max_weight }
 import ./pools { Pools }
-import ./race { Race }
 import ./region { Region }
+import ./rivalry { Rivalry }
 import ./scales { Scale, unscaled }
 import ./schedule { Contest, seats_before }
 import ./spans { Span, all_fit }
@@ -24,10 +24,10 @@ pub data Flow {
   weights: List<Weight>?,
 }
 
-pub spec fn Flow.is_for(self, race: Race) -> Bool {
-  @amounts.size == race.schedule.owners.size
-    and (every rival in @overflowing { rival < race.start.size })
-    and if @weights is some(weights) { weights.size == race.start.size }
+pub spec fn Flow.is_for(self, rivalry: Rivalry) -> Bool {
+  @amounts.size == rivalry.schedule.owners.size
+    and (every rival in @overflowing { rival < rivalry.start.size })
+    and if @weights is some(weights) { weights.size == rivalry.start.size }
 }
 
 // How much `who` takes: all that they can, or no more than brings them to the region's ceiling.
@@ -41,30 +41,30 @@ const place_price = max_weight
 
 // The region has to be narrowed first. Then no pool or room is negative, and no seat is given more
 // than its span. That isn't proved, so amounts are kept in range here: at worst, it's bad advice.
-pub fn pour(race: Race, region: Region, scale: Scale, intake: Intake) -> Flow {
-  proved require region.is_for(race)
-  claim result.is_for(race)
+pub fn pour(rivalry: Rivalry, region: Region, scale: Scale, intake: Intake) -> Flow {
+  proved require region.is_for(rivalry)
+  claim result.is_for(rivalry)
 
-  var pools = Pools(race.start.size, seats: region.spans.size)
-  for at, contest in race.schedule.contests {
-    invariant pools.left <= 2 * max_points * seats_before(race.schedule.contests, at)
+  var pools = Pools(rivalry.start.size, seats: region.spans.size)
+  for at, contest in rivalry.schedule.contests {
+    invariant pools.left <= 2 * max_points * seats_before(rivalry.schedule.contests, at)
 
-    add_contest(edit pools, contest, race.schedule.owners, region.spans, scale)
+    add_contest(edit pools, contest, rivalry.schedule.owners, region.spans, scale)
   }
 
   // The pools only have what the seats can gain above their low ends.
   var amounts: List<Points> = region.spans.map(span => scale.apply(span.low))
-  floors = race.schedule.totals(List.filled(race.start.size, 0), amounts)
-  limits = holds(race, region, scale)
+  floors = rivalry.schedule.totals(List.filled(rivalry.start.size, 0), amounts)
+  limits = holds(rivalry, region, scale)
 
   // Everyone's room is measured against the most that `who` can get, so `who` has to go first.
-  own_room = max(limits[race.who].if_behind - floors[race.who], 0)
-  _ = pools.fill(race.who, if intake is :unlimited { pools.left } else { own_room }, price: 0)
+  own_room = max(limits[rivalry.who].if_behind - floors[rivalry.who], 0)
+  _ = pools.fill(rivalry.who, if intake is :unlimited { pools.left } else { own_room }, price: 0)
   var extras = List<(Size, Extra)>()
   for rival, limit in limits {
-    invariant every entry in extras { entry.0 < race.start.size }
+    invariant every entry in extras { entry.0 < rivalry.start.size }
 
-    if rival == race.who { continue }
+    if rival == rivalry.who { continue }
 
     most = if region.sides[rival] is :ahead { limit.if_ahead } else { limit.if_behind }
     _ = pools.fill(rival, max(most - floors[rival], 0), price: 0)
@@ -176,16 +176,16 @@ fn connect(
 // A flow for each of the `Scales`.
 pub data Flows { exact: Flow, coarse: List<Flow> }
 
-pub spec fn Flows.is_for(self, race: Race) -> Bool {
-  @exact.is_for(race) and every flow in @coarse { flow.is_for(race) }
+pub spec fn Flows.is_for(self, rivalry: Rivalry) -> Bool {
+  @exact.is_for(rivalry) and every flow in @coarse { flow.is_for(rivalry) }
 }
 
 // The rival whom the flows would most like to let ahead, if there is one. The coarsest flow is
 // asked first, since it counts whole wins or setbacks. A finer one may keep a rival behind only by
 // giving them part of one.
 pub fn Flows.first_overflowing(self) -> Size? {
-  claim every race: Race {
-    if @is_for(race) and result is some(rival) { rival < race.start.size }
+  claim every rivalry: Rivalry {
+    if @is_for(rivalry) and result is some(rival) { rival < rivalry.start.size }
   }
 
   for flow in reverse @coarse {
@@ -197,18 +197,18 @@ pub fn Flows.first_overflowing(self) -> Size? {
 
 // The real results that are nearest to the exact flow. With an unlimited intake, they're chosen
 // among those that give `who` all that they can get.
-pub fn Flows.rounded(self, race: Race, region: Region, intake: Intake) -> List<Points> {
-  proved require @is_for(race) and region.is_for(race)
-  claim result.size == race.schedule.owners.size
+pub fn Flows.rounded(self, rivalry: Rivalry, region: Region, intake: Intake) -> List<Points> {
+  proved require @is_for(rivalry) and region.is_for(rivalry)
+  claim result.size == rivalry.schedule.owners.size
 
   var awards = List<Points>()
-  for at, contest in race.schedule.contests {
-    invariant awards.size == seats_before(race.schedule.contests, at)
+  for at, contest in rivalry.schedule.contests {
+    invariant awards.size == seats_before(rivalry.schedule.contests, at)
 
     amounts = @exact.amounts[contest.first..contest.end]
     spans = region.spans[contest.first..contest.end]
-    entrants = race.schedule.owners[contest.first..contest.end]
-    own_seat = if intake is :unlimited { entrants.find(race.who) } else { none }
+    entrants = rivalry.schedule.owners[contest.first..contest.end]
+    own_seat = if intake is :unlimited { entrants.find(rivalry.who) } else { none }
     match contest.rule {
       // The exact flow is in real points if any total has more than one seat to go to.
       :shared(total) => if amounts.size == 1 { awards.push(total) } else { awards.extend(amounts) }

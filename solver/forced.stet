@@ -7,42 +7,42 @@
 part proofs/forced
 
 import ./limits { Points, max_points, max_seats }
-import ./race { Race }
-import ./region { Region, keeps_to }
+import ./region { Region }
+import ./rivalry { Rivalry }
 import ./schedule { Contest, Rule, are_distinct, seats_before }
 import ./spans { Span, covers }
 
 // If this is true, no ending in the region leaves at most `quota` rivals ahead.
-pub fn forces_too_many_ahead(race: Race, quota: Int, region: Region) -> Bool {
-  proved require region.is_for(race) and quota >= 0
+pub fn forces_too_many_ahead(rivalry: Rivalry, quota: Int, region: Region) -> Bool {
+  proved require region.is_for(rivalry) and quota >= 0
   claim every awards: List<Int> {
-    if race.is_solved_by(awards, quota) and region.has(race, awards) { not result }
+    if rivalry.is_solved_by(awards, quota) and region.has(rivalry, awards) { not result }
   }
 
-  limits = safe_awards(race, region)
+  limits = safe_awards(rivalry, region)
   spare = quota - region.ahead_count()
-  var is_counted = List.filled(race.start.size, false), total = 0
+  var is_counted = List.filled(rivalry.start.size, false), total = 0
   spec var counted = List<Size>()
-  for at, contest in race.schedule.contests {
-    invariant are_distinct(counted) and 0 <= total <= seats_before(race.schedule.contests, at)
-    invariant is_counted.size == race.start.size
+  for at, contest in rivalry.schedule.contests {
+    invariant are_distinct(counted) and 0 <= total <= seats_before(rivalry.schedule.contests, at)
+    invariant is_counted.size == rivalry.start.size
     invariant every rival in counted { rival < is_counted.size and is_counted[rival] }
     invariant every awards: List<Int> {
-      if race.is_solved_by(awards, quota) and region.has(race, awards) {
-        total <= newly_ahead(race, region, awards, counted)
+      if rivalry.is_solved_by(awards, quota) and region.has(rivalry, awards) {
+        total <= newly_ahead(rivalry, region, awards, counted)
       }
     }
 
-    entrants = race.schedule.owners[contest.first..contest.end]
+    entrants = rivalry.schedule.owners[contest.first..contest.end]
     spans = region.spans[contest.first..contest.end]
     forced = fewest_over(contest.rule, spans, limits[contest.first..contest.end])
     prove every awards: List<Int> {
-      if race.is_solved_by(awards, quota) and region.has(race, awards) {
-        forced <= newly_ahead(race, region, awards, entrants) <= spare
+      if rivalry.is_solved_by(awards, quota) and region.has(rivalry, awards) {
+        forced <= newly_ahead(rivalry, region, awards, entrants) <= spare
       }
     } by {
-      over_go_ahead(race, region, contest, limits, awards)
-      newly_ahead_add_up(race, region, awards, entrants)
+      over_go_ahead(rivalry, region, contest, limits, awards)
+      newly_ahead_add_up(rivalry, region, awards, entrants)
     }
 
     if forced > spare { return true }
@@ -58,9 +58,9 @@ pub fn forces_too_many_ahead(race: Race, quota: Int, region: Region) -> Bool {
     spec counted = counted + entrants
     total += forced
     prove every awards: List<Int> {
-      if race.is_solved_by(awards, quota) and region.has(race, awards) { total <= spare }
+      if rivalry.is_solved_by(awards, quota) and region.has(rivalry, awards) { total <= spare }
     } by {
-      newly_ahead_add_up(race, region, awards, counted)
+      newly_ahead_add_up(rivalry, region, awards, counted)
     }
 
     if total > spare { return true }
@@ -70,16 +70,16 @@ pub fn forces_too_many_ahead(race: Race, quota: Int, region: Region) -> Bool {
 }
 
 // The most that each seat can get, without one more rival going ahead.
-pub fn safe_awards(race: Race, region: Region) -> List<Int> {
-  proved require region.is_for(race)
+pub fn safe_awards(rivalry: Rivalry, region: Region) -> List<Int> {
+  proved require region.is_for(rivalry)
   claim result.size == region.spans.size
   claim every awards: List<Int> {
-    if region.has(race, awards) { are_safe(result, race, region, awards) }
+    if region.has(rivalry, awards) { are_safe(result, rivalry, region, awards) }
   }
 
-  rooms = region.rooms(race)
+  rooms = region.rooms(rivalry)
   List.filled_by(region.spans.size, seat => {
-    (owner, span) = (race.schedule.owners[seat], region.spans[seat])
+    (owner, span) = (rivalry.schedule.owners[seat], region.spans[seat])
     if region.sides[owner] is :ahead { span.high } else { min(span.high, span.low + rooms[owner]) }
   })
 }

@@ -6,9 +6,9 @@
 
 part proofs/hauls
 
-import ./limits { Haul, Total, Width, max_haul, max_points, max_seats }
-import ./race { Race }
-import ./schedule { Rule, gained, seats_before }
+import ./limits { Haul, Total, Width, max_points, max_seats }
+import ./rivalry { Rivalry }
+import ./schedule { Rule, seats_before }
 import ./spans { Span, all_fit, covers }
 
 // The hauls from `low` to `high`, inclusive.
@@ -35,29 +35,29 @@ pub spec fn are_from(runs: [Run], seats: Int) -> Bool {
 // A seat of `who`, the number of its contest, and what it may be awarded.
 pub data Entry { seat: Size, contest: Size, options: List<Run> }
 
-pub spec fn Entry.is_for(self, race: Race) -> Bool {
-  @contest < race.schedule.contests.size
-    and race.schedule.contests[@contest].first <= @seat < race.schedule.contests[@contest].end
+pub spec fn Entry.is_for(self, rivalry: Rivalry) -> Bool {
+  @contest < rivalry.schedule.contests.size
+    and rivalry.schedule.contests[@contest].first <= @seat < rivalry.schedule.contests[@contest].end
     and are_from(@options, 1)
 }
 
-pub fn entries_of(race: Race, spans: [Span]) -> List<Entry> {
-  proved require spans.size == race.schedule.owners.size
-  claim result.size <= max_seats and every entry in result { entry.is_for(race) }
+pub fn entries_of(rivalry: Rivalry, spans: [Span]) -> List<Entry> {
+  proved require spans.size == rivalry.schedule.owners.size
+  claim result.size <= max_seats and every entry in result { entry.is_for(rivalry) }
   claim every awards: List<Int> {
-    if race.schedule.allows(awards) and covers(spans, awards) {
-      are_met(result, awards) and won_in(result, awards) == race.haul(awards)
+    if rivalry.schedule.allows(awards) and covers(spans, awards) {
+      are_met(result, awards) and won_in(result, awards) == rivalry.haul(awards)
     }
   }
 
   var entries = List<Entry>()
-  for at, contest in race.schedule.contests {
-    invariant are_entries(entries, race, spans, seats_before(race.schedule.contests, at))
+  for at, contest in rivalry.schedule.contests {
+    invariant are_entries(entries, rivalry, spans, seats_before(rivalry.schedule.contests, at))
 
     for seat in contest.first..contest.end {
-      invariant are_entries(entries, race, spans, seat)
+      invariant are_entries(entries, rivalry, spans, seat)
 
-      if race.schedule.owners[seat] != race.who { continue }
+      if rivalry.schedule.owners[seat] != rivalry.who { continue }
 
       options = options_of(contest.rule, spans[contest.first..contest.end], seat - contest.first)
       entries.push(Entry { seat, contest: at, options })
@@ -102,13 +102,15 @@ pub spec fn Hauls.has(self, haul: Int) -> Bool {
   is_in(@runs, haul) and (haul - @base) % @unit == 0
 }
 
-pub fn Hauls.of(race: Race, spans: [Span]) -> Hauls {
-  proved require spans.size == race.schedule.owners.size
+pub fn Hauls.of(rivalry: Rivalry, spans: [Span]) -> Hauls {
+  proved require spans.size == rivalry.schedule.owners.size
   claim every awards: List<Int> {
-    if race.schedule.allows(awards) and covers(spans, awards) { result.has(race.haul(awards)) }
+    if rivalry.schedule.allows(awards) and covers(spans, awards) {
+      result.has(rivalry.haul(awards))
+    }
   }
 
-  entries = entries_of(race, spans)
+  entries = entries_of(rivalry, spans)
   unit = common_unit(entries)
   var runs: List<Run> = [Run { low: 0, high: 0 }], base = 0
   for at, entry in entries {

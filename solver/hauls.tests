@@ -6,8 +6,8 @@ import ./schedule { Schedule }
 fn hauls_in(rules: [Rule]) -> Hauls {
   var schedule = Schedule()
   for rule in rules { schedule.add([0, 1], rule) }
-  race = Race(schedule, [0, 0], who: 0)
-  Hauls.of(race, Region.whole(race).spans)
+  rivalry = Rivalry(schedule, [0, 0], who: 0)
+  Hauls.of(rivalry, Region.whole(rivalry).spans)
 }
 
 fn win_or_lose(win: Points) -> Rule { :listed([[win, 0], [0, win]]) }

@@ -7,51 +7,51 @@
 part proofs/meetings
 
 import ./limits { Gap, Points, Total }
-import ./race { Race }
+import ./rivalry { Rivalry }
 import ./schedule { Rule, are_distinct, gained, seats_before }
 import ./spans { Span, all_fit, covers }
 
 // Marks the rivals who are ahead whenever `who` finishes on no more than the ceiling, since the two
 // of them have to get more than twice that.
-pub fn pushed_ahead(race: Race, spans: [Span], ceiling: Total) -> List<Bool> {
-  proved require spans.size == race.schedule.owners.size
-  claim result.size == race.start.size
+pub fn pushed_ahead(rivalry: Rivalry, spans: [Span], ceiling: Total) -> List<Bool> {
+  proved require spans.size == rivalry.schedule.owners.size
+  claim result.size == rivalry.start.size
   claim every awards: List<Int> {
-    if race.schedule.allows(awards)
+    if rivalry.schedule.allows(awards)
         and covers(spans, awards)
-        and race.total(awards, race.who) <= ceiling {
+        and rivalry.total(awards, rivalry.who) <= ceiling {
       every rival, is_pushed in result {
-        if is_pushed { race.is_ahead(awards, rival) }
+        if is_pushed { rivalry.is_ahead(awards, rival) }
       }
     }
   }
 
   var lows = List<Points>()
-  for at, contest in race.schedule.contests {
-    invariant lows.size == seats_before(race.schedule.contests, at)
+  for at, contest in rivalry.schedule.contests {
+    invariant lows.size == seats_before(rivalry.schedule.contests, at)
     invariant every awards: List<Int> {
       every rival: Int {
-        if race.schedule.allows(awards) and covers(spans, awards) {
-          joint_gain(race, lows, rival) <= joint_gain(race, awards[..lows.size], rival)
+        if rivalry.schedule.allows(awards) and covers(spans, awards) {
+          joint_gain(rivalry, lows, rival) <= joint_gain(rivalry, awards[..lows.size], rival)
         }
       }
     }
 
-    own_seat = race.schedule.owners[contest.first..contest.end].find(race.who)
+    own_seat = rivalry.schedule.owners[contest.first..contest.end].find(rivalry.who)
     lows.append(joint_lows(contest.rule, spans[contest.first..contest.end], own_seat))
     prove every awards: List<Int> {
       every rival: Int {
-        if race.schedule.allows(awards) and covers(spans, awards) {
-          joint_gain(race, lows, rival) <= joint_gain(race, awards[..lows.size], rival)
+        if rivalry.schedule.allows(awards) and covers(spans, awards) {
+          joint_gain(rivalry, lows, rival) <= joint_gain(rivalry, awards[..lows.size], rival)
         }
       }
     } by {
-      joint_gain_grows(race, lows, awards, contest.first, rival)
+      joint_gain_grows(rivalry, lows, awards, contest.first, rival)
     }
   }
 
-  floors = race.totals(lows)
-  floors.map(floor => floor + floors[race.who] > 2 * ceiling)
+  floors = rivalry.totals(lows)
+  floors.map(floor => floor + floors[rivalry.who] > 2 * ceiling)
 }
 
 // Each seat gets at least this, or else the own seat makes up the difference, on top of its own.

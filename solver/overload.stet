@@ -10,50 +10,50 @@ part proofs/overload
 import ./holds { Hold, holds, max_held, scaled_gain }
 import ./limits { max_contestants }
 import ./loads { Weight, is_load_of, is_within, least_of, max_weight, weighed, weighed_in_parts }
-import ./race { Race }
 import ./region { Region }
+import ./rivalry { Rivalry }
 import ./scales { Scale, scaled }
 import ./schedule { seats_before }
 import ./spans { covers }
 
 // If this is true, no ending in the region leaves at most `quota` rivals ahead.
 pub fn is_overloaded(
-  race: Race,
+  rivalry: Rivalry,
   quota: Int,
   region: Region,
   scale: Scale,
   weights: [Weight],
 ) -> Bool {
-  proved require region.is_for(race) and weights.size == race.start.size
-  proved require region.ahead_count() <= quota <= race.start.size
+  proved require region.is_for(rivalry) and weights.size == rivalry.start.size
+  proved require region.ahead_count() <= quota <= rivalry.start.size
   claim every awards: List<Int> {
-    if race.is_solved_by(awards, quota) and region.has(race, awards) { not result }
+    if rivalry.is_solved_by(awards, quota) and region.has(rivalry, awards) { not result }
   }
 
-  least_load(race, region, scale, weights) > capacity(race, quota, region, scale, weights)
+  least_load(rivalry, region, scale, weights) > capacity(rivalry, quota, region, scale, weights)
 }
 
 // The most weighted points that the contestants can hold between them. Each one who's ahead pays a
 // toll, and the tolls for a full quota are paid back, so any toll gives a true limit.
-fn capacity(race: Race, quota: Int, region: Region, scale: Scale, weights: [Weight]) -> i128 {
-  proved require region.is_for(race) and weights.size == race.start.size
-  proved require region.ahead_count() <= quota <= race.start.size
+fn capacity(rivalry: Rivalry, quota: Int, region: Region, scale: Scale, weights: [Weight]) -> i128 {
+  proved require region.is_for(rivalry) and weights.size == rivalry.start.size
+  proved require region.ahead_count() <= quota <= rivalry.start.size
   claim every awards: List<Int> {
-    if race.is_solved_by(awards, quota) and region.has(race, awards) {
-      held_by(race, scale, weights, awards, weights.size) <= result
+    if rivalry.is_solved_by(awards, quota) and region.has(rivalry, awards) {
+      held_by(rivalry, scale, weights, awards, weights.size) <= result
     }
   }
 
-  limits = holds(race, region, scale)
+  limits = holds(rivalry, region, scale)
   toll = max(best_toll(quota, region, limits, weights), 0)
   var total = toll * quota
   prove 0 <= total <= 2 * max_holding * max_contestants
   for rival, limit in limits {
     invariant -3 * max_holding * rival <= total - toll * quota <= max_holding * rival
     invariant every awards: List<Int> {
-      if race.schedule.allows(awards) and region.has(race, awards) {
-        held_by(race, scale, weights, awards, rival)
-            + toll * (quota - range_list(0, rival).count(other => race.is_ahead(awards, other)))
+      if rivalry.schedule.allows(awards) and region.has(rivalry, awards) {
+        held_by(rivalry, scale, weights, awards, rival)
+            + toll * (quota - range_list(0, rival).count(other => rivalry.is_ahead(awards, other)))
           <= total
       }
     }
@@ -62,9 +62,9 @@ fn capacity(race: Race, quota: Int, region: Region, scale: Scale, weights: [Weig
     if_ahead = i128(weights[rival]) * limit.if_ahead - toll
     prove is_within(if_behind, max_holding) and is_within(if_ahead + toll, max_holding)
     prove every awards: List<Int> {
-      if race.schedule.allows(awards) and region.has(race, awards) {
-        weights[rival] * scaled_gain(race, scale, awards, rival)
-          <= if race.is_ahead(awards, rival) { if_ahead + toll } else { if_behind }
+      if rivalry.schedule.allows(awards) and region.has(rivalry, awards) {
+        weights[rival] * scaled_gain(rivalry, scale, awards, rival)
+          <= if rivalry.is_ahead(awards, rival) { if_ahead + toll } else { if_behind }
       }
     }
 
@@ -96,27 +96,27 @@ fn best_toll(quota: Int, region: Region, limits: [Hold], weights: [Weight]) -> i
 }
 
 // The fewest weighted points that the contests can hand out.
-fn least_load(race: Race, region: Region, scale: Scale, weights: [Weight]) -> i128 {
-  proved require region.is_for(race) and weights.size == race.start.size
+fn least_load(rivalry: Rivalry, region: Region, scale: Scale, weights: [Weight]) -> i128 {
+  proved require region.is_for(rivalry) and weights.size == rivalry.start.size
   claim every awards: List<Int> {
-    if race.schedule.allows(awards) and covers(region.spans, awards) {
-      result <= held_by(race, scale, weights, awards, weights.size)
+    if rivalry.schedule.allows(awards) and covers(region.spans, awards) {
+      result <= held_by(rivalry, scale, weights, awards, weights.size)
     }
   }
 
-  seat_weights: List<Weight> = race.schedule.owners.map(owner => weights[owner])
+  seat_weights: List<Weight> = rivalry.schedule.owners.map(owner => weights[owner])
   var total: i128 = 0
-  for at, contest in race.schedule.contests {
-    invariant is_load_of(total, seats_before(race.schedule.contests, at))
+  for at, contest in rivalry.schedule.contests {
+    invariant is_load_of(total, seats_before(rivalry.schedule.contests, at))
     invariant every awards: List<Int> {
-      if race.schedule.allows(awards) and covers(region.spans, awards) {
-        total <= weighed(awards[..seats_before(race.schedule.contests, at)], scale, seat_weights)
+      if rivalry.schedule.allows(awards) and covers(region.spans, awards) {
+        total <= weighed(awards[..seats_before(rivalry.schedule.contests, at)], scale, seat_weights)
       }
     }
 
     (first, end) = (contest.first, contest.end)
     prove every awards: List<Int> {
-      if race.schedule.allows(awards) and covers(region.spans, awards) {
+      if rivalry.schedule.allows(awards) and covers(region.spans, awards) {
         covers(region.spans[first..end], awards[first..end])
           and weighed(awards[..end], scale, seat_weights)
             == weighed(awards[..first], scale, seat_weights)
@@ -130,11 +130,11 @@ fn least_load(race: Race, region: Region, scale: Scale, weights: [Weight]) -> i1
   }
 
   prove every awards: List<Int> {
-    if race.schedule.allows(awards) {
-      weighed(awards, scale, seat_weights) == held_by(race, scale, weights, awards, weights.size)
+    if rivalry.schedule.allows(awards) {
+      weighed(awards, scale, seat_weights) == held_by(rivalry, scale, weights, awards, weights.size)
     }
   } by {
-    weighed_by_contestant(race, scale, weights, seat_weights, awards)
+    weighed_by_contestant(rivalry, scale, weights, seat_weights, awards)
   }
 
   total

@@ -5,8 +5,8 @@ import ./schedule { Rule, Schedule }
 fn is_ruled_out(rule: Rule, lead: Int, quota: Int, scale: Scale = unscaled) -> Bool {
   var schedule = Schedule()
   for _ in 0..3 { schedule.add([1, 2, 3], rule) }
-  race = Race(schedule, [lead, 0, 0, 0], who: 0)
-  is_overloaded(race, quota, Region.whole(race), scale, [0, 1, 1, 1])
+  rivalry = Rivalry(schedule, [lead, 0, 0, 0], who: 0)
+  is_overloaded(rivalry, quota, Region.whole(rivalry), scale, [0, 1, 1, 1])
 }
 
 test "three rivals can hold 18 points on 6 each, and not on 5" {
@@ -25,9 +25,9 @@ test "rounding shows that room for part of a win is no use" {
   wins = Rule.listed([[2, 2, 0], [2, 0, 2], [0, 2, 2]])
   var schedule = Schedule()
   schedule.add([1, 2, 3], wins)
-  race = Race(schedule, [3, 0, 2, 2], who: 0)
-  expect not is_overloaded(race, 0, Region.whole(race), unscaled, [0, 1, 1, 1])
-  expect is_overloaded(race, 0, Region.whole(race), Scale { up: 1, down: 2 }, [0, 1, 1, 1])
+  rivalry = Rivalry(schedule, [3, 0, 2, 2], who: 0)
+  expect not is_overloaded(rivalry, 0, Region.whole(rivalry), unscaled, [0, 1, 1, 1])
+  expect is_overloaded(rivalry, 0, Region.whole(rivalry), Scale { up: 1, down: 2 }, [0, 1, 1, 1])
 }
 
 test "a shared total isn't rounded as a whole" {

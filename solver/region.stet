@@ -5,7 +5,7 @@ part proofs/region
 import ./hauls { Hauls, Run, fits }
 import ./limits { Gap, Points, Total, max_points }
 import ./meetings { pushed_ahead }
-import ./race { Race }
+import ./rivalry { Rivalry }
 import ./schedule { gained, seats_before }
 import ./spans { Span, covers, tighten, widest }
 
@@ -15,17 +15,19 @@ pub type Side = ahead | behind | either
 // haul of `who` is in the window, if there is one.
 pub data Region { spans: List<Span>, sides: List<Side>, window: Run? }
 
-pub spec fn Region.is_for(self, race: Race) -> Bool {
-  @spans.size == race.schedule.owners.size and @sides.size == race.start.size
+pub spec fn Region.is_for(self, rivalry: Rivalry) -> Bool {
+  @spans.size == rivalry.schedule.owners.size and @sides.size == rivalry.start.size
 }
 
-pub spec fn Region.has(self, race: Race, awards: [Int]) -> Bool {
-  covers(@spans, awards) and are_right(@sides, race, awards) and fits(@window, race.haul(awards))
+pub spec fn Region.has(self, rivalry: Rivalry, awards: [Int]) -> Bool {
+  covers(@spans, awards)
+    and are_right(@sides, rivalry, awards)
+    and fits(@window, rivalry.haul(awards))
 }
 
-spec fn are_right(sides: [Side], race: Race, awards: [Int]) -> Bool {
-  sides.size == race.start.size and every rival in 0..sides.size {
-    sides[rival] is :either or (sides[rival] is :ahead) == race.is_ahead(awards, rival)
+spec fn are_right(sides: [Side], rivalry: Rivalry, awards: [Int]) -> Bool {
+  sides.size == rivalry.start.size and every rival in 0..sides.size {
+    sides[rival] is :either or (sides[rival] is :ahead) == rivalry.is_ahead(awards, rival)
   }
 }
 
@@ -48,18 +50,18 @@ pub spec fn Choice.is_among(self, seats: Int, contestants: Int) -> Bool {
   }
 }
 
-pub spec fn Choice.is_met(self, race: Race, awards: [Int]) -> Bool {
+pub spec fn Choice.is_met(self, rivalry: Rivalry, awards: [Int]) -> Bool {
   match self {
     :at_most(seat, limit) => seat < awards.size and awards[seat] <= limit
     :more_than(seat, limit) => seat >= awards.size or awards[seat] > limit
-    :ahead(rival) => race.is_ahead(awards, rival)
-    :behind(rival) => not race.is_ahead(awards, rival)
+    :ahead(rival) => rivalry.is_ahead(awards, rival)
+    :behind(rival) => not rivalry.is_ahead(awards, rival)
   }
 }
 
 pub fn Choice.opposite(self) -> Choice {
-  claim every race: Race {
-    every awards: List<Int> { result.is_met(race, awards) != @is_met(race, awards) }
+  claim every rivalry: Rivalry {
+    every awards: List<Int> { result.is_met(rivalry, awards) != @is_met(rivalry, awards) }
   }
 
   match self {
@@ -71,17 +73,19 @@ pub fn Choice.opposite(self) -> Choice {
 }
 
 // The region that has every ending whose haul fits the window.
-pub fn Region.whole(race: Race, window: Run? = none) -> Region {
-  claim result.is_for(race) and result.window == window
+pub fn Region.whole(rivalry: Rivalry, window: Run? = none) -> Region {
+  claim result.is_for(rivalry) and result.window == window
   claim every awards: List<Int> {
-    if race.schedule.allows(awards) and fits(window, race.haul(awards)) { result.has(race, awards) }
+    if rivalry.schedule.allows(awards) and fits(window, rivalry.haul(awards)) {
+      result.has(rivalry, awards)
+    }
   }
 
-  var spans = List<Span>(), sides = List.filled(race.start.size, Side.either)
-  for at, contest in race.schedule.contests {
-    invariant spans.size == seats_before(race.schedule.contests, at)
+  var spans = List<Span>(), sides = List.filled(rivalry.start.size, Side.either)
+  for at, contest in rivalry.schedule.contests {
+    invariant spans.size == seats_before(rivalry.schedule.contests, at)
     invariant every awards: List<Int> {
-      if race.schedule.allows(awards) {
+      if rivalry.schedule.allows(awards) {
         spans.size <= awards.size and covers(spans, awards[..spans.size])
       }
     }
@@ -89,22 +93,22 @@ pub fn Region.whole(race: Race, window: Run? = none) -> Region {
     spans.grow_to(contest.end, widest(contest.rule))
   }
 
-  sides[race.who] = :behind
+  sides[rivalry.who] = :behind
   Region { spans, sides, window }
 }
 
 // The region that has every ending, with what's plain before any search: each seat's own span, and
 // which rivals are out of reach.
-pub fn Region.at_outset(race: Race) -> Region {
-  claim result.is_for(race)
+pub fn Region.at_outset(rivalry: Rivalry) -> Region {
+  claim result.is_for(rivalry)
   claim every awards: List<Int> {
-    if race.schedule.allows(awards) { result.has(race, awards) }
+    if rivalry.schedule.allows(awards) { result.has(rivalry, awards) }
   }
 
   // Every contest has a result, so this can't find that the region is empty.
-  var region = Region.whole(race)
-  _ = region.follow_rules(race)
-  for rival, room in region.rooms(race) {
+  var region = Region.whole(rivalry)
+  _ = region.follow_rules(rivalry)
+  for rival, room in region.rooms(rivalry) {
     if room < 0 { region.sides[rival] = :ahead }
   }
 
@@ -115,9 +119,11 @@ pub fn Region.choose(edit self, choice: Choice) {
   proved require choice.is_among(@spans.size, @sides.size)
   claim @spans.size == old @spans.size and @sides.size == old @sides.size
   claim @window == old @window
-  claim every race: Race {
+  claim every rivalry: Rivalry {
     every awards: List<Int> {
-      if (old self).has(race, awards) and choice.is_met(race, awards) { @has(race, awards) }
+      if (old self).has(rivalry, awards) and choice.is_met(rivalry, awards) {
+        @has(rivalry, awards)
+      }
     }
   }
 
@@ -130,21 +136,23 @@ pub fn Region.choose(edit self, choice: Choice) {
 }
 
 // The most points that `who` can finish with.
-pub fn Region.ceiling(self, race: Race) -> Total {
-  proved require @is_for(race)
+pub fn Region.ceiling(self, rivalry: Rivalry) -> Total {
+  proved require @is_for(rivalry)
   claim every awards: List<Int> {
-    if @has(race, awards) { race.total(awards, race.who) <= result }
+    if @has(rivalry, awards) { rivalry.total(awards, rivalry.who) <= result }
   }
 
   highs: List<Points> = @spans.map(span => span.high)
-  haul = race.haul_in(highs)
+  haul = rivalry.haul_in(highs)
   prove every awards: List<Int> {
-    if covers(@spans, awards) { race.total(awards, race.who) <= race.total(highs, race.who) }
+    if covers(@spans, awards) {
+      rivalry.total(awards, rivalry.who) <= rivalry.total(highs, rivalry.who)
+    }
   } by {
-    gain_grows(race.schedule.owners, awards, highs, race.who)
+    gain_grows(rivalry.schedule.owners, awards, highs, rivalry.who)
   }
 
-  race.start[race.who] + if @window is some(window) { min(haul, window.high) } else { haul }
+  rivalry.start[rivalry.who] + if @window is some(window) { min(haul, window.high) } else { haul }
 }
 
 // Whether every seat has only one award left.
@@ -154,20 +162,20 @@ pub fn Region.ahead_count(self) -> Int { @sides.count(side => side is :ahead) }
 
 // How many points each contestant can gain, above the least that they must, and still be behind if
 // `who` gains all that they can.
-pub fn Region.rooms(self, race: Race) -> List<Gap> {
-  proved require @is_for(race)
-  claim result.size == race.start.size
+pub fn Region.rooms(self, rivalry: Rivalry) -> List<Gap> {
+  proved require @is_for(rivalry)
+  claim result.size == rivalry.start.size
   claim every awards: List<Int> {
-    if @has(race, awards) { keeps_to(result, @spans, race, awards) }
+    if @has(rivalry, awards) { keeps_to(result, @spans, rivalry, awards) }
   }
 
-  ceiling = @ceiling(race)
+  ceiling = @ceiling(rivalry)
   lows: List<Points> = @spans.map(span => span.low)
-  rooms: List<Gap> = race.totals(lows).map(floor => ceiling - floor)
+  rooms: List<Gap> = rivalry.totals(lows).map(floor => ceiling - floor)
   prove every awards: List<Int> {
-    if @has(race, awards) { keeps_to(rooms, @spans, race, awards) }
+    if @has(rivalry, awards) { keeps_to(rooms, @spans, rivalry, awards) }
   } by {
-    rooms_are_kept_to(rooms, @spans, lows, ceiling, race, awards)
+    rooms_are_kept_to(rooms, @spans, lows, ceiling, rivalry, awards)
   }
 
   rooms
@@ -178,38 +186,38 @@ pub fn Region.rooms(self, race: Race) -> List<Gap> {
 const max_rounds = 8
 
 // Drops endings that can't leave at most `quota` rivals ahead. Returns false if none can.
-pub fn Region.narrow(edit self, race: Race, quota: Int) -> Bool {
-  proved require @is_for(race)
-  claim @is_for(race) and if result { @ahead_count() <= quota }
+pub fn Region.narrow(edit self, rivalry: Rivalry, quota: Int) -> Bool {
+  proved require @is_for(rivalry)
+  claim @is_for(rivalry) and if result { @ahead_count() <= quota }
   claim every awards: List<Int> {
-    if race.is_solved_by(awards, quota) and (old self).has(race, awards) {
-      result and @has(race, awards)
+    if rivalry.is_solved_by(awards, quota) and (old self).has(rivalry, awards) {
+      result and @has(rivalry, awards)
     }
   }
 
   for round in 1..=max_rounds {
-    if not @follow_rules(race) or not @fit_window(race) { return false }
-    if @window is not none and not @place_pushed(race) { return false }
-    rooms = @rooms(race)
+    if not @follow_rules(rivalry) or not @fit_window(rivalry) { return false }
+    if @window is not none and not @place_pushed(rivalry) { return false }
+    rooms = @rooms(rivalry)
     if not @place_rivals(rooms, quota) { return false }
-    if round == max_rounds or not @hold_back(race, rooms) { break }
+    if round == max_rounds or not @hold_back(rivalry, rooms) { break }
   }
 
   true
 }
 
-fn Region.follow_rules(edit self, race: Race) -> Bool {
-  proved require @is_for(race)
-  claim @sides == old @sides and @window == old @window and @is_for(race)
+fn Region.follow_rules(edit self, rivalry: Rivalry) -> Bool {
+  proved require @is_for(rivalry)
+  claim @sides == old @sides and @window == old @window and @is_for(rivalry)
   claim every awards: List<Int> {
-    if race.schedule.allows(awards) and covers(old @spans, awards) {
+    if rivalry.schedule.allows(awards) and covers(old @spans, awards) {
       result and covers(@spans, awards)
     }
   }
 
-  for contest in race.schedule.contests {
+  for contest in rivalry.schedule.contests {
     invariant every awards: List<Int> {
-      if race.schedule.allows(awards) and covers(old @spans, awards) { covers(@spans, awards) }
+      if rivalry.schedule.allows(awards) and covers(old @spans, awards) { covers(@spans, awards) }
     }
 
     if not tighten(contest.rule, edit @spans[contest.first..contest.end]) { return false }
@@ -219,31 +227,31 @@ fn Region.follow_rules(edit self, race: Race) -> Bool {
 }
 
 // Moves each end of the window in to a haul that the spans can still give.
-fn Region.fit_window(edit self, race: Race) -> Bool {
-  proved require @is_for(race)
+fn Region.fit_window(edit self, rivalry: Rivalry) -> Bool {
+  proved require @is_for(rivalry)
   claim @spans == old @spans and @sides == old @sides
   claim every awards: List<Int> {
-    if race.schedule.allows(awards) and (old self).has(race, awards) {
-      result and @has(race, awards)
+    if rivalry.schedule.allows(awards) and (old self).has(rivalry, awards) {
+      result and @has(rivalry, awards)
     }
   }
 
   window = @window else return true
-  @window = Hauls.of(race, @spans).between(window.low, window.high) else return false
+  @window = Hauls.of(rivalry, @spans).between(window.low, window.high) else return false
   true
 }
 
 // Without a window, `who` can take all that they're offered, so nothing is pushed onto a rival.
-fn Region.place_pushed(edit self, race: Race) -> Bool {
-  proved require @is_for(race)
-  claim @is_for(race)
+fn Region.place_pushed(edit self, rivalry: Rivalry) -> Bool {
+  proved require @is_for(rivalry)
+  claim @is_for(rivalry)
   claim every awards: List<Int> {
-    if race.schedule.allows(awards) and (old self).has(race, awards) {
-      result and @has(race, awards)
+    if rivalry.schedule.allows(awards) and (old self).has(rivalry, awards) {
+      result and @has(rivalry, awards)
     }
   }
 
-  for rival, is_pushed in pushed_ahead(race, @spans, @ceiling(race)) {
+  for rival, is_pushed in pushed_ahead(rivalry, @spans, @ceiling(rivalry)) {
     if not is_pushed { continue }
     if @sides[rival] is :behind { return false }
     @sides[rival] = :ahead
@@ -261,21 +269,21 @@ fn Region.place_rivals(edit self, rooms: [Int], quota: Int) -> Bool {
   proved require rooms.size == @sides.size
   claim @spans == old @spans and @window == old @window and @sides.size == rooms.size
   claim if result { @ahead_count() <= quota and @has_room_behind(rooms) }
-  claim every race: Race {
+  claim every rivalry: Rivalry {
     every awards: List<Int> {
-      if keeps_to(rooms, @spans, race, awards)
-          and are_right(old @sides, race, awards)
-          and race.ahead_count(awards) <= quota {
-        result and are_right(@sides, race, awards)
+      if keeps_to(rooms, @spans, rivalry, awards)
+          and are_right(old @sides, rivalry, awards)
+          and rivalry.ahead_count(awards) <= quota {
+        result and are_right(@sides, rivalry, awards)
       }
     }
   }
 
   for rival, room in rooms {
-    invariant every race: Race {
+    invariant every rivalry: Rivalry {
       every awards: List<Int> {
-        if keeps_to(rooms, @spans, race, awards) and are_right(old @sides, race, awards) {
-          are_right(@sides, race, awards)
+        if keeps_to(rooms, @spans, rivalry, awards) and are_right(old @sides, rivalry, awards) {
+          are_right(@sides, rivalry, awards)
         }
       }
     }
@@ -286,12 +294,14 @@ fn Region.place_rivals(edit self, rooms: [Int], quota: Int) -> Bool {
   }
 
   ahead = @ahead_count()
-  prove every race: Race {
+  prove every rivalry: Rivalry {
     every awards: List<Int> {
-      if are_right(@sides, race, awards) { counts_all_ahead(@sides, race, awards, @sides.size) }
+      if are_right(@sides, rivalry, awards) {
+        counts_all_ahead(@sides, rivalry, awards, @sides.size)
+      }
     }
   } by {
-    ahead_are_counted(@sides, race, awards, @sides.size)
+    ahead_are_counted(@sides, rivalry, awards, @sides.size)
   }
 
   if ahead == quota {
@@ -302,17 +312,17 @@ fn Region.place_rivals(edit self, rooms: [Int], quota: Int) -> Bool {
 }
 
 // No seat of a rival who's behind can gain more than their room. Returns whether a span shrank.
-fn Region.hold_back(edit self, race: Race, rooms: [Gap]) -> Bool {
-  proved require @is_for(race) and @has_room_behind(rooms)
-  claim @sides == old @sides and @is_for(race)
+fn Region.hold_back(edit self, rivalry: Rivalry, rooms: [Gap]) -> Bool {
+  proved require @is_for(rivalry) and @has_room_behind(rooms)
+  claim @sides == old @sides and @is_for(rivalry)
   claim every awards: List<Int> {
-    if (old self).has(race, awards) and keeps_to(rooms, old @spans, race, awards) {
-      @has(race, awards)
+    if (old self).has(rivalry, awards) and keeps_to(rooms, old @spans, rivalry, awards) {
+      @has(rivalry, awards)
     }
   }
 
   var has_shrunk = false
-  for seat, rival in race.schedule.owners {
+  for seat, rival in rivalry.schedule.owners {
     Span { low, high } = @spans[seat]
     if @sides[rival] is :behind and low + rooms[rival] < high {
       @spans[seat].high = low + rooms[rival]

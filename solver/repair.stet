@@ -7,7 +7,7 @@ part proofs/repair
 
 import random { Rng }
 import ./limits { Points, Width, max_points, max_total }
-import ./race { Race }
+import ./rivalry { Rivalry }
 import ./schedule { Contest }
 
 // New awards for one contest, as a listed outcome or as points passed from one seat to another.
@@ -28,16 +28,16 @@ type Repair {
 
 // Leaves the points of `who` as they are. The result may still have too many rivals ahead.
 pub fn repaired(
-  race: Race,
+  rivalry: Rivalry,
   quota: Int,
   take awards: List<Points>,
   tries: u8,
   edit rng: Rng,
 ) -> List<Points> {
-  proved require awards.size == race.schedule.owners.size and quota >= 0
+  proved require awards.size == rivalry.schedule.owners.size and quota >= 0
 
-  totals = race.totals(awards)
-  leads: List<Lead> = totals.map(total => total - totals[race.who])
+  totals = rivalry.totals(awards)
+  leads: List<Lead> = totals.map(total => total - totals[rivalry.who])
   everyone: List<Size> = List.filled_by(leads.size, contestant => contestant)
   var penalties = List<Penalty>.filled(leads.size, 1)
   for done, rival in everyone.sorted_by(contestant => -leads[contestant]).first_items(quota) {
@@ -47,10 +47,10 @@ pub fn repaired(
     penalties[rival] = 0
   }
 
-  seats = seats_by_contestant(race)
+  seats = seats_by_contestant(rivalry)
   var repair = Repair { awards, leads, penalties }
   for done in 0..Int(tries) {
-    invariant repair.is_for(race) and repair.is_after(done) and repair.free_count() <= quota
+    invariant repair.is_for(rivalry) and repair.is_after(done) and repair.free_count() <= quota
 
     if repair.leads.count(lead => lead > 0) <= quota { break }
 
@@ -58,20 +58,20 @@ pub fn repaired(
     proof someone_pays(repair)
     unwanted = everyone.filter(rival => repair.leads[rival] > 0 and repair.penalties[rival] > 0)
     rival = rng.choice(unwanted) else panic("only a quota of rivals have no penalty")
-    repair.relieve(race, rival, seats[rival], edit rng)
+    repair.relieve(rivalry, rival, seats[rival], edit rng)
   }
 
   repair.awards
 }
 
 // Each contestant's seats, with the number of the contest that each is in.
-fn seats_by_contestant(race: Race) -> List<List<(Size, Size)>> {
-  claim result.size == race.start.size and every own in result { are_seats(own, race) }
+fn seats_by_contestant(rivalry: Rivalry) -> List<List<(Size, Size)>> {
+  claim result.size == rivalry.start.size and every own in result { are_seats(own, rivalry) }
 
-  var seats = List.filled(race.start.size, List<(Size, Size)>())
-  for number, contest in race.schedule.contests {
+  var seats = List.filled(rivalry.start.size, List<(Size, Size)>())
+  for number, contest in rivalry.schedule.contests {
     for seat in contest.first..contest.end {
-      seats[race.schedule.owners[seat]].push((seat, number))
+      seats[rivalry.schedule.owners[seat]].push((seat, number))
     }
   }
 
@@ -93,21 +93,21 @@ fn Repair.saving(self, contestant: Size, gain: Width) -> Int {
 }
 
 // Makes the move that saves the most, among those that take points from this rival.
-fn Repair.relieve(edit self, race: Race, rival: Size, seats: [(Size, Size)], edit rng: Rng) {
-  proved require @is_for(race)
+fn Repair.relieve(edit self, rivalry: Rivalry, rival: Size, seats: [(Size, Size)], edit rng: Rng) {
+  proved require @is_for(rivalry)
     and @is_after(254)
-    and rival < race.start.size
-    and are_seats(seats, race)
-  claim @is_for(race) and @free_count() <= (old self).free_count()
+    and rival < rivalry.start.size
+    and are_seats(seats, rivalry)
+  claim @is_for(rivalry) and @free_count() <= (old self).free_count()
   claim every done in 0..255 {
     if (old self).is_after(done) { @is_after(done + 1) }
   }
 
   var best: (Size, Size, Move)? = none, most = 0, equals = 0
   for (seat, number) in seats {
-    @each_move(race, race.schedule.contests[number], seat, (move, saving) => {
+    @each_move(rivalry, rivalry.schedule.contests[number], seat, (move, saving) => {
       invariant equals >= 0
-        and if best is some((from, at, chosen)) { @allows(race, at, from, chosen) }
+        and if best is some((from, at, chosen)) { @allows(rivalry, at, from, chosen) }
 
       if saving < most { return }
       equals = if saving > most { 1 } else { equals.saturating_add(1) }
@@ -117,19 +117,25 @@ fn Repair.relieve(edit self, race: Race, rival: Size, seats: [(Size, Size)], edi
   }
 
   if most == 0 { @penalties[rival] += 1 }
-  if best is some((seat, number, move)) { @make(race, number, seat, move) }
+  if best is some((seat, number, move)) { @make(rivalry, number, seat, move) }
 }
 
 // Visits each move that lowers a seat's award, with what it would save.
-inline fn Repair.each_move(self, race: Race, contest: Contest, seat: Size, visit: fn(Move, Int)) {
-  proved require @is_for(race) and contest.first <= seat < contest.end <= @awards.size
+inline fn Repair.each_move(
+  self,
+  rivalry: Rivalry,
+  contest: Contest,
+  seat: Size,
+  visit: fn(Move, Int),
+) {
+  proved require @is_for(rivalry) and contest.first <= seat < contest.end <= @awards.size
   proved require contest.rule.suits(contest.end - contest.first)
 
-  owners = race.schedule.owners
+  owners = rivalry.schedule.owners
   if contest.rule is :listed(outcomes) {
     for number, outcome in outcomes {
       if outcome[seat - contest.first] >= @awards[seat] { continue }
-      if @saving_of(race, contest, outcome) is some(saving) { visit(:outcome(number), saving) }
+      if @saving_of(rivalry, contest, outcome) is some(saving) { visit(:outcome(number), saving) }
     }
 
     return
@@ -141,54 +147,54 @@ inline fn Repair.each_move(self, race: Race, contest: Contest, seat: Size, visit
       else => @awards[seat] - @awards[other]
     }
 
-    if amount > 0 and other != seat and owners[other] != race.who {
+    if amount > 0 and other != seat and owners[other] != rivalry.who {
       visit(:pass(other, amount), @saving(owners[seat], -amount) + @saving(owners[other], amount))
     }
   }
 }
 
 // Returns none if the outcome would change the points of `who`.
-fn Repair.saving_of(self, race: Race, contest: Contest, outcome: [Points]) -> Int? {
-  proved require @is_for(race)
+fn Repair.saving_of(self, rivalry: Rivalry, contest: Contest, outcome: [Points]) -> Int? {
+  proved require @is_for(rivalry)
     and contest.end <= @awards.size
     and outcome.size == contest.end - contest.first
 
   var saving = 0
   for seat in contest.first..contest.end {
-    (owner, gain) = (race.schedule.owners[seat], outcome[seat - contest.first] - @awards[seat])
-    if owner == race.who and gain != 0 { return none }
+    (owner, gain) = (rivalry.schedule.owners[seat], outcome[seat - contest.first] - @awards[seat])
+    if owner == rivalry.who and gain != 0 { return none }
     saving += @saving(owner, gain)
   }
 
   saving
 }
 
-fn Repair.make(edit self, race: Race, number: Size, seat: Size, move: Move) {
-  proved require @is_for(race) and @allows(race, number, seat, move)
+fn Repair.make(edit self, rivalry: Rivalry, number: Size, seat: Size, move: Move) {
+  proved require @is_for(rivalry) and @allows(rivalry, number, seat, move)
   proved require every lead in @leads { lead.abs() <= 3 * max_total - max_shift }
-  claim @is_for(race) and @penalties == old @penalties
+  claim @is_for(rivalry) and @penalties == old @penalties
   claim every at, lead in @leads { (lead - (old @leads)[at]).abs() <= max_shift }
 
-  contest = race.schedule.contests[number]
+  contest = rivalry.schedule.contests[number]
   match move {
     :pass(other, amount) => {
-      @add(race, seat, -amount)
-      @add(race, other, amount)
+      @add(rivalry, seat, -amount)
+      @add(rivalry, other, amount)
     }
     :outcome(chosen) => {
       :listed(outcomes) = contest.rule else panic("only a listed contest has outcomes")
       for at, award in outcomes[chosen] {
         invariant every later in contest.first + at..contest.end {
-          @leads[race.schedule.owners[later]] == (old @leads)[race.schedule.owners[later]]
+          @leads[rivalry.schedule.owners[later]] == (old @leads)[rivalry.schedule.owners[later]]
         }
 
-        @add(race, contest.first + at, award - @awards[contest.first + at])
+        @add(rivalry, contest.first + at, award - @awards[contest.first + at])
       }
     }
   }
 }
 
-inline fn Repair.add(edit self, race: Race, seat: Size, gain: Int) {
+inline fn Repair.add(edit self, rivalry: Rivalry, seat: Size, gain: Int) {
   @awards[seat] += gain
-  @leads[race.schedule.owners[seat]] += gain
+  @leads[rivalry.schedule.owners[seat]] += gain
 }

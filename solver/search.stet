@@ -4,9 +4,9 @@
 import random
 import ./hauls { Run }
 import ./limits { Points }
-import ./race { Race }
 import ./redeal { is_worth_redealing, redealt }
 import ./region { Choice, Region }
+import ./rivalry { Rivalry }
 import ./scales { useful_scales }
 import ./step { is_sought, solves, visit }
 
@@ -15,8 +15,8 @@ pub type Answer = found(List<Points>) | impossible | out_of_steps
 // A choice on the way to the current region. It's forced once its opposite has been ruled out.
 data Turn { choice: Choice, is_forced: Bool }
 
-spec fn is_on(path: [Turn], race: Race, awards: [Int]) -> Bool {
-  every at in 0..path.size { path[at].choice.is_met(race, awards) }
+spec fn is_on(path: [Turn], rivalry: Rivalry, awards: [Int]) -> Bool {
+  every at in 0..path.size { path[at].choice.is_met(rivalry, awards) }
 }
 
 spec fn is_within(path: [Turn], region: Region) -> Bool {
@@ -24,45 +24,45 @@ spec fn is_within(path: [Turn], region: Region) -> Bool {
 }
 
 // The search has left an ending behind if it first parts from the path at a forced turn.
-spec fn is_passed(path: [Turn], race: Race, awards: [Int]) -> Bool {
+spec fn is_passed(path: [Turn], rivalry: Rivalry, awards: [Int]) -> Bool {
   any at in 0..path.size {
     path[at].is_forced
-      and is_on(path[..at], race, awards)
-      and not path[at].choice.is_met(race, awards)
+      and is_on(path[..at], rivalry, awards)
+      and not path[at].choice.is_met(rivalry, awards)
   }
 }
 
 // What a budget counts, in a claim: each region that the call has visited is one step.
 pub spec fn steps_taken() -> Int { visit.calls.size }
 
-pub fn search(race: Race, quota: Int, edit steps: Int, window: Run? = none) -> Answer {
-  proved require 0 <= quota <= race.start.size
-  claim if result is :found(awards) { is_sought(race, quota, window, awards) }
+pub fn search(rivalry: Rivalry, quota: Int, edit steps: Int, window: Run? = none) -> Answer {
+  proved require 0 <= quota <= rivalry.start.size
+  claim if result is :found(awards) { is_sought(rivalry, quota, window, awards) }
   claim every awards: List<Int> {
-    if is_sought(race, quota, window, awards) { result is not :impossible }
+    if is_sought(rivalry, quota, window, awards) { result is not :impossible }
   }
 
   claim steps == old steps - steps_taken()
   claim if old steps > 0 { 0 <= steps < old steps }
   claim if result is :out_of_steps { steps <= 0 }
 
-  whole = Region.whole(race, window)
-  scales = useful_scales(race.schedule)
+  whole = Region.whole(rivalry, window)
+  scales = useful_scales(rivalry.schedule)
   var path = List<Turn>(), rng = random.new(steps)
   while steps > 0 {
     invariant every awards: List<Int> {
-      if is_sought(race, quota, window, awards) { not is_passed(path, race, awards) }
+      if is_sought(rivalry, quota, window, awards) { not is_passed(path, rivalry, awards) }
     }
 
     steps -= 1
     var region = follow(whole, path)
-    match visit(race, quota, edit region, scales, edit rng) {
+    match visit(rivalry, quota, edit region, scales, edit rng) {
       :found(awards) => return :found(awards)
       :undecided(advice) => {
         // A fresh deal takes little notice of the region, so only the first step tries one.
-        if path.is_empty() and is_worth_redealing(race) {
-          fresh = redealt(race, region.spans, advice.awards)
-          if solves(race, quota, window, fresh) { return :found(fresh) }
+        if path.is_empty() and is_worth_redealing(rivalry) {
+          fresh = redealt(rivalry, region.spans, advice.awards)
+          if solves(rivalry, quota, window, fresh) { return :found(fresh) }
         }
 
         path.push(Turn { choice: advice.split, is_forced: false })
@@ -79,9 +79,9 @@ fn follow(whole: Region, path: [Turn]) -> Region {
   proved require is_within(path, whole)
   claim result.spans.size == whole.spans.size and result.sides.size == whole.sides.size
   claim result.window == whole.window
-  claim every race: Race {
+  claim every rivalry: Rivalry {
     every awards: List<Int> {
-      if whole.has(race, awards) and is_on(path, race, awards) { result.has(race, awards) }
+      if whole.has(rivalry, awards) and is_on(path, rivalry, awards) { result.has(rivalry, awards) }
     }
   }
 
@@ -97,10 +97,10 @@ fn back_up(edit path: List<Turn>) -> Bool {
     if is_within(old path, region) { is_within(path, region) }
   }
 
-  claim every race: Race {
+  claim every rivalry: Rivalry {
     every awards: List<Int> {
-      if not is_on(old path, race, awards) and not is_passed(old path, race, awards) {
-        result and not is_passed(path, race, awards)
+      if not is_on(old path, rivalry, awards) and not is_passed(old path, rivalry, awards) {
+        result and not is_passed(path, rivalry, awards)
       }
     }
   }

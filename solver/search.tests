@@ -1,13 +1,13 @@
 import ./schedule { Schedule }
 
 // Contestant 0 has finished on `lead` points, and three others on 0 have yet to play each other.
-fn triangle(lead: Int) -> Race {
+fn triangle(lead: Int) -> Rivalry {
   var schedule = Schedule()
   for home in 1..=3 {
     schedule.add([home, home % 3 + 1], :listed([[3, 0], [1, 1], [0, 3]]))
   }
 
-  Race(schedule, [lead, 0, 0, 0], who: 0)
+  Rivalry(schedule, [lead, 0, 0, 0], who: 0)
 }
 
 fn answer(lead: Int, quota: Int, budget: Int) -> Answer {
@@ -34,9 +34,9 @@ fn haul_found(low: Int, high: Int, quota: Int) -> Int? {
     schedule.add([home, (home + 1) % 3], :listed([[3, 0], [1, 1], [0, 3]]))
   }
 
-  race = Race(schedule, [0, 0, 0], who: 0)
-  match search(race, quota, edit steps, Run { low, high }) {
-    :found(awards) => race.haul_in(awards)
+  rivalry = Rivalry(schedule, [0, 0, 0], who: 0)
+  match search(rivalry, quota, edit steps, Run { low, high }) {
+    :found(awards) => rivalry.haul_in(awards)
     :impossible => none
     :out_of_steps => panic("there are only 27 endings")
   }

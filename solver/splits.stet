@@ -7,25 +7,30 @@
 
 import ./flow { Flows }
 import ./limits { Points, Total }
-import ./race { Race }
 import ./region { Choice, Divide, Region }
+import ./rivalry { Rivalry }
 import ./schedule { Schedule, seats_before }
 import ./spans { Span }
 
 // This splits a seat of whoever has the most points, and starts with the lower half.
-pub fn split_for_position(race: Race, region: Region, flows: Flows, awards: [Points]) -> Choice {
-  proved require region.is_for(race) and not region.is_fixed()
-  proved require flows.is_for(race) and awards.size == region.spans.size
+pub fn split_for_position(
+  rivalry: Rivalry,
+  region: Region,
+  flows: Flows,
+  awards: [Points],
+) -> Choice {
+  proved require region.is_for(rivalry) and not region.is_fixed()
+  proved require flows.is_for(rivalry) and awards.size == region.spans.size
   claim result.is_among(region.spans.size, region.sides.size)
 
   if flows.first_overflowing() is some(rival) { return :ahead(rival) }
 
-  totals = race.totals(awards)
-  if first_ahead(race, region, totals) is some(rival) { return :ahead(rival) }
+  totals = rivalry.totals(awards)
+  if first_ahead(rivalry, region, totals) is some(rival) { return :ahead(rival) }
 
-  is_share = share_seats(race.schedule)
+  is_share = share_seats(rivalry.schedule)
   leading = open_seats(region).max_by(seat => {
-    owner = race.schedule.owners[seat]
+    owner = rivalry.schedule.owners[seat]
     (not is_share[seat], region.sides[owner] is :behind, totals[owner])
   })
 
@@ -35,20 +40,20 @@ pub fn split_for_position(race: Race, region: Region, flows: Flows, awards: [Poi
 
 // Near the smallest haul that will do, everyone is short of room. So this splits the seat whose
 // award takes the largest part of its owner's room, and starts with the half that has that award.
-pub fn split_for_haul(race: Race, region: Region, flows: Flows, awards: [Points]) -> Choice {
-  proved require region.is_for(race) and not region.is_fixed()
-  proved require flows.is_for(race) and awards.size == region.spans.size
+pub fn split_for_haul(rivalry: Rivalry, region: Region, flows: Flows, awards: [Points]) -> Choice {
+  proved require region.is_for(rivalry) and not region.is_fixed()
+  proved require flows.is_for(rivalry) and awards.size == region.spans.size
   claim result.is_among(region.spans.size, region.sides.size)
 
   if flows.first_overflowing() is some(rival) { return :ahead(rival) }
 
-  totals = race.totals(awards)
-  if first_ahead(race, region, totals) is some(rival) { return :ahead(rival) }
+  totals = rivalry.totals(awards)
+  if first_ahead(rivalry, region, totals) is some(rival) { return :ahead(rival) }
 
-  rooms = region.rooms(race)
-  is_share = share_seats(race.schedule)
+  rooms = region.rooms(rivalry)
+  is_share = share_seats(rivalry.schedule)
   tightest = open_seats(region).max_by(seat => {
-    owner = race.schedule.owners[seat]
+    owner = rivalry.schedule.owners[seat]
     part = (F64(awards[seat] - region.spans[seat].low) + 0.5) / F64(rooms[owner] + 1)
     (not is_share[seat], region.sides[owner] is :behind, part)
   })
@@ -59,12 +64,12 @@ pub fn split_for_haul(race: Race, region: Region, flows: Flows, awards: [Points]
 }
 
 // A rival who could be on either side, and is ahead on these totals.
-fn first_ahead(race: Race, region: Region, totals: [Total]) -> Size? {
-  proved require region.is_for(race) and totals.size == race.start.size
-  claim if result is some(rival) { rival < race.start.size }
+fn first_ahead(rivalry: Rivalry, region: Region, totals: [Total]) -> Size? {
+  proved require region.is_for(rivalry) and totals.size == rivalry.start.size
+  claim if result is some(rival) { rival < rivalry.start.size }
 
   for rival, total in totals {
-    if total > totals[race.who] and region.sides[rival] is :either { return rival }
+    if total > totals[rivalry.who] and region.sides[rival] is :either { return rival }
   }
 
   none

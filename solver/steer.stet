@@ -2,17 +2,22 @@
 
 import ./hauls { Run, are_from, common_unit, entries_of, sums }
 import ./limits { Haul, Points, max_haul, max_points }
-import ./race { Race }
+import ./rivalry { Rivalry }
 import ./scales { unscaled }
 import ./schedule { Rule }
 import ./spans { Span, all_fit }
 
 // This is only advice. It may miss the haul if there are too many to list, or if none is like it.
-pub fn steered(race: Race, spans: [Span], take awards: List<Points>, haul: Haul) -> List<Points> {
-  proved require spans.size == race.schedule.owners.size and awards.size == spans.size
+pub fn steered(
+  rivalry: Rivalry,
+  spans: [Span],
+  take awards: List<Points>,
+  haul: Haul,
+) -> List<Points> {
+  proved require spans.size == rivalry.schedule.owners.size and awards.size == spans.size
   claim result.size == spans.size
 
-  entries = entries_of(race, spans)
+  entries = entries_of(rivalry, spans)
   unit = common_unit(entries)
 
   // What the entries before each one can add up to.
@@ -27,7 +32,7 @@ pub fn steered(race: Race, spans: [Span], take awards: List<Points>, haul: Haul)
   for at, entry in reverse entries {
     invariant left.abs() <= max_haul + (entries.size - at) * max_points
 
-    contest = race.schedule.contests[entry.contest]
+    contest = rivalry.schedule.contests[entry.contest]
     (first, end) = (contest.first, contest.end)
     award = nearest(awards[entry.seat], entry.options, earlier[at], left) else awards[entry.seat]
     if award != awards[entry.seat] {

@@ -14,21 +14,21 @@ const rules = [
 test "any haul that's possible is reached by real results" (picks: [u8; 4], count: u8, who: u8) {
   var schedule = Schedule()
   for pick in picks[..count % 5] { schedule.add([0, 1, 2], rules[pick % 5]) }
-  race = Race(schedule, [0, 0, 0], who: who % 3)
-  region = Region.at_outset(race)
-  hauls = Hauls.of(race, region.spans)
+  rivalry = Rivalry(schedule, [0, 0, 0], who: who % 3)
+  region = Region.at_outset(rivalry)
+  hauls = Hauls.of(rivalry, region.spans)
   for haul in -12..=80 {
     if hauls.between(haul, haul) is none { continue }
 
-    awards = steered(race, region.spans, first_ending(race), haul)
-    expect race.schedule.accepts(awards) and race.totals(awards)[race.who] == haul
+    awards = steered(rivalry, region.spans, first_ending(rivalry), haul)
+    expect rivalry.schedule.accepts(awards) and rivalry.totals(awards)[rivalry.who] == haul
   }
 }
 
 test "an ending that gives the haul already is left alone" {
   var schedule = Schedule()
   for rule in rules { schedule.add([0, 1, 2], rule) }
-  race = Race(schedule, [0, 0, 0], who: 0)
+  rivalry = Rivalry(schedule, [0, 0, 0], who: 0)
   awards: List<Points> = [1, 2, 1, -2, 0, -1, 5, 12, 0, 1, 1, 1, 0, 10, 20]
-  expect steered(race, Region.whole(race).spans, awards, 5) == awards
+  expect steered(rivalry, Region.whole(rivalry).spans, awards, 5) == awards
 }

@@ -17,9 +17,9 @@ import ./forced { forces_too_many_ahead }
 import ./hauls { Run, fits }
 import ./limits { Points }
 import ./overload { is_overloaded }
-import ./race { Race }
 import ./region { Choice, Region }
 import ./repair { repaired }
+import ./rivalry { Rivalry }
 import ./scales { Scales }
 import ./splits { split_for_haul, split_for_position }
 import ./steer { steered }
@@ -29,44 +29,54 @@ pub type Visit = found(List<Points>) | dead_end | undecided(Advice)
 // An ending to try, and how to split the region if that isn't good enough.
 pub data Advice { awards: List<Points>, split: Choice }
 
-pub spec fn is_sought(race: Race, quota: Int, window: Run?, awards: [Int]) -> Bool {
-  race.is_solved_by(awards, quota) and fits(window, race.haul(awards))
+pub spec fn is_sought(rivalry: Rivalry, quota: Int, window: Run?, awards: [Int]) -> Bool {
+  rivalry.is_solved_by(awards, quota) and fits(window, rivalry.haul(awards))
 }
 
 // Leaves the region narrowed.
-pub fn visit(race: Race, quota: Int, edit region: Region, scales: Scales, edit rng: Rng) -> Visit {
-  proved require 0 <= quota <= race.start.size and region.is_for(race)
-  claim region.is_for(race) and if result is :undecided(advice) { advice.is_for(race) }
-  claim if result is :found(awards) { is_sought(race, quota, (old region).window, awards) }
+pub fn visit(
+  rivalry: Rivalry,
+  quota: Int,
+  edit region: Region,
+  scales: Scales,
+  edit rng: Rng,
+) -> Visit {
+  proved require 0 <= quota <= rivalry.start.size and region.is_for(rivalry)
+  claim region.is_for(rivalry) and if result is :undecided(advice) { advice.is_for(rivalry) }
+  claim if result is :found(awards) { is_sought(rivalry, quota, (old region).window, awards) }
   claim every awards: List<Int> {
-    if race.is_solved_by(awards, quota) and (old region).has(race, awards) {
+    if rivalry.is_solved_by(awards, quota) and (old region).has(rivalry, awards) {
       result is not :dead_end
     }
   }
 
   // Narrowing may shrink the window, but any haul in this one will do.
   asked = region.window
-  if not region.narrow(race, quota) { return :dead_end }
-  if forces_too_many_ahead(race, quota, region) { return :dead_end }
+  if not region.narrow(rivalry, quota) { return :dead_end }
+  if forces_too_many_ahead(rivalry, quota, region) { return :dead_end }
 
   if region.is_fixed() {
     only = region.spans.map(span => span.low)
 
-    return if solves(race, quota, asked, only) { :found(only) } else { :dead_end }
+    return if solves(rivalry, quota, asked, only) { :found(only) } else { :dead_end }
   }
 
   offered = match region.window {
-    none => advise_on_position(race, quota, region, scales, edit rng)
-    some(window) => advise_on_haul(race, quota, region, window, scales, edit rng)
+    none => advise_on_position(rivalry, quota, region, scales, edit rng)
+    some(window) => advise_on_haul(rivalry, quota, region, window, scales, edit rng)
   }
 
   advice = offered else return :dead_end
-  if solves(race, quota, asked, advice.awards) { :found(advice.awards) } else { :undecided(advice) }
+  if solves(rivalry, quota, asked, advice.awards) {
+    :found(advice.awards)
+  } else {
+    :undecided(advice)
+  }
 }
 
-pub spec fn Advice.is_for(self, race: Race) -> Bool {
-  @awards.size == race.schedule.owners.size
-    and @split.is_among(race.schedule.owners.size, race.start.size)
+pub spec fn Advice.is_for(self, rivalry: Rivalry) -> Bool {
+  @awards.size == rivalry.schedule.owners.size
+    and @split.is_among(rivalry.schedule.owners.size, rivalry.start.size)
 }
 
 // A repair is kept short, since every step starts a new one from a different ending.
@@ -74,85 +84,91 @@ const repair_tries = 100
 
 // For a position, `who` takes all that they can. Returns none if the region is overloaded.
 fn advise_on_position(
-  race: Race,
+  rivalry: Rivalry,
   quota: Int,
   region: Region,
   scales: Scales,
   edit rng: Rng,
 ) -> Advice? {
-  proved require region.is_for(race) and not region.is_fixed()
-  proved require region.ahead_count() <= quota <= race.start.size
-  claim if result is some(advice) { advice.is_for(race) }
-  claim if result is none { has_no_solution(race, quota, region) }
+  proved require region.is_for(rivalry) and not region.is_fixed()
+  proved require region.ahead_count() <= quota <= rivalry.start.size
+  claim if result is some(advice) { advice.is_for(rivalry) }
+  claim if result is none { has_no_solution(rivalry, quota, region) }
 
-  flows = try flows_for(race, quota, region, scales, :unlimited)
-  awards = flows.rounded(race, region, :unlimited)
-  split = split_for_position(race, region, flows, awards)
-  Advice { awards: repaired(race, quota, awards, repair_tries, edit rng), split }
+  flows = try flows_for(rivalry, quota, region, scales, :unlimited)
+  awards = flows.rounded(rivalry, region, :unlimited)
+  split = split_for_position(rivalry, region, flows, awards)
+  Advice { awards: repaired(rivalry, quota, awards, repair_tries, edit rng), split }
 }
 
 // For a haul, `who` takes no more than the window allows. That leaves every rival short of room, so
 // a blend refines the flow. Returns none if the region is overloaded.
 fn advise_on_haul(
-  race: Race,
+  rivalry: Rivalry,
   quota: Int,
   region: Region,
   window: Run,
   scales: Scales,
   edit rng: Rng,
 ) -> Advice? {
-  proved require region.is_for(race) and not region.is_fixed()
-  proved require region.ahead_count() <= quota <= race.start.size
-  claim if result is some(advice) { advice.is_for(race) }
-  claim if result is none { has_no_solution(race, quota, region) }
+  proved require region.is_for(rivalry) and not region.is_fixed()
+  proved require region.ahead_count() <= quota <= rivalry.start.size
+  claim if result is some(advice) { advice.is_for(rivalry) }
+  claim if result is none { has_no_solution(rivalry, quota, region) }
 
-  flows = try flows_for(race, quota, region, scales, :up_to_ceiling)
-  blended = blend(race, region, flows.rounded(race, region, :up_to_ceiling))
-  if is_overloaded(race, quota, region, scales.exact, blended.weights) { return none }
+  flows = try flows_for(rivalry, quota, region, scales, :up_to_ceiling)
+  blended = blend(rivalry, region, flows.rounded(rivalry, region, :up_to_ceiling))
+  if is_overloaded(rivalry, quota, region, scales.exact, blended.weights) { return none }
 
   // The flows measured everyone's room against the top of the window.
-  awards = steered(race, region.spans, take blended.awards, window.high)
-  split = split_for_haul(race, region, flows, awards)
-  Advice { awards: repaired(race, quota, awards, repair_tries, edit rng), split }
+  awards = steered(rivalry, region.spans, take blended.awards, window.high)
+  split = split_for_haul(rivalry, region, flows, awards)
+  Advice { awards: repaired(rivalry, quota, awards, repair_tries, edit rng), split }
 }
 
 // Pours on each scale in turn. Returns none as soon as a flow shows that the region is overloaded.
-fn flows_for(race: Race, quota: Int, region: Region, scales: Scales, intake: Intake) -> Flows? {
-  proved require region.is_for(race) and region.ahead_count() <= quota <= race.start.size
-  claim if result is some(flows) { flows.is_for(race) }
-  claim if result is none { has_no_solution(race, quota, region) }
+fn flows_for(
+  rivalry: Rivalry,
+  quota: Int,
+  region: Region,
+  scales: Scales,
+  intake: Intake,
+) -> Flows? {
+  proved require region.is_for(rivalry) and region.ahead_count() <= quota <= rivalry.start.size
+  claim if result is some(flows) { flows.is_for(rivalry) }
+  claim if result is none { has_no_solution(rivalry, quota, region) }
 
-  exact = pour(race, region, scales.exact, intake)
-  if shows_overload(exact, race, quota, region) { return none }
+  exact = pour(rivalry, region, scales.exact, intake)
+  if shows_overload(exact, rivalry, quota, region) { return none }
 
   var coarse = List<Flow>()
   for scale in scales.coarse {
-    flow = pour(race, region, scale, intake)
-    if shows_overload(flow, race, quota, region) { return none }
+    flow = pour(rivalry, region, scale, intake)
+    if shows_overload(flow, rivalry, quota, region) { return none }
     coarse.push(flow)
   }
 
   Flows { exact, coarse }
 }
 
-fn shows_overload(flow: Flow, race: Race, quota: Int, region: Region) -> Bool {
-  proved require flow.is_for(race)
-  proved require region.is_for(race) and region.ahead_count() <= quota <= race.start.size
-  claim if result { has_no_solution(race, quota, region) }
+fn shows_overload(flow: Flow, rivalry: Rivalry, quota: Int, region: Region) -> Bool {
+  proved require flow.is_for(rivalry)
+  proved require region.is_for(rivalry) and region.ahead_count() <= quota <= rivalry.start.size
+  claim if result { has_no_solution(rivalry, quota, region) }
 
-  flow.weights is some(weights) and is_overloaded(race, quota, region, flow.scale, weights)
+  flow.weights is some(weights) and is_overloaded(rivalry, quota, region, flow.scale, weights)
 }
 
-spec fn has_no_solution(race: Race, quota: Int, region: Region) -> Bool {
+spec fn has_no_solution(rivalry: Rivalry, quota: Int, region: Region) -> Bool {
   every awards: List<Int> {
-    not (race.is_solved_by(awards, quota) and region.has(race, awards))
+    not (rivalry.is_solved_by(awards, quota) and region.has(rivalry, awards))
   }
 }
 
-pub fn solves(race: Race, quota: Int, window: Run?, awards: [Points]) -> Bool {
-  claim result == is_sought(race, quota, window, awards)
+pub fn solves(rivalry: Rivalry, quota: Int, window: Run?, awards: [Points]) -> Bool {
+  claim result == is_sought(rivalry, quota, window, awards)
 
-  race.schedule.accepts(awards)
-    and race.count_ahead(awards) <= quota
-    and if window is some(run) { run.has(race.haul_in(awards)) } else { true }
+  rivalry.schedule.accepts(awards)
+    and rivalry.count_ahead(awards) <= quota
+    and if window is some(run) { run.has(rivalry.haul_in(awards)) } else { true }
 }

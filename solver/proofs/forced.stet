@@ -1,19 +1,19 @@
 part of forced
 
 // The rival is ahead, though the region doesn't say so.
-spec fn is_newly_ahead(race: Race, region: Region, awards: [Int], rival: Int) -> Bool {
+spec fn is_newly_ahead(rivalry: Rivalry, region: Region, awards: [Int], rival: Int) -> Bool {
   0 <= rival < region.sides.size
     and region.sides[rival] is not :ahead
-    and race.is_ahead(awards, rival)
+    and rivalry.is_ahead(awards, rival)
 }
 
-spec fn newly_ahead(race: Race, region: Region, awards: [Int], rivals: [Size]) -> Int {
-  rivals.count(rival => is_newly_ahead(race, region, awards, rival))
+spec fn newly_ahead(rivalry: Rivalry, region: Region, awards: [Int], rivals: [Size]) -> Int {
+  rivals.count(rival => is_newly_ahead(rivalry, region, awards, rival))
 }
 
-pub spec fn are_safe(limits: [Int], race: Race, region: Region, awards: [Int]) -> Bool {
-  limits.size == awards.size == race.schedule.owners.size and every seat, limit in limits {
-    awards[seat] <= limit or is_newly_ahead(race, region, awards, race.schedule.owners[seat])
+pub spec fn are_safe(limits: [Int], rivalry: Rivalry, region: Region, awards: [Int]) -> Bool {
+  limits.size == awards.size == rivalry.schedule.owners.size and every seat, limit in limits {
+    awards[seat] <= limit or is_newly_ahead(rivalry, region, awards, rivalry.schedule.owners[seat])
   }
 }
 
@@ -24,54 +24,60 @@ pub spec fn over(awards: [Int], limits: [Int]) -> Int {
 
 // If the entrants are all different, no more of them are newly ahead than there are in all.
 proof fn entrants_are_counted(
-  race: Race,
+  rivalry: Rivalry,
   region: Region,
   awards: [Int],
   entrants: [Size],
   count: Int,
 ) {
   require count >= 0, are_distinct(entrants)
-  claim entrants.count(rival => rival < count and is_newly_ahead(race, region, awards, rival))
-    <= range_list(0, count).count(rival => is_newly_ahead(race, region, awards, rival))
+  claim entrants.count(rival => rival < count and is_newly_ahead(rivalry, region, awards, rival))
+    <= range_list(0, count).count(rival => is_newly_ahead(rivalry, region, awards, rival))
 
   if count > 0 {
     last = count - 1
-    entrants_are_counted(race, region, awards, entrants, last)
+    entrants_are_counted(rivalry, region, awards, entrants, last)
     prove every n in 0..=entrants.size {
-      entrants[..n].count(rival => rival < count and is_newly_ahead(race, region, awards, rival))
+      entrants[..n].count(rival => rival < count and is_newly_ahead(rivalry, region, awards, rival))
         == entrants[..n].count(
-          rival => rival < last and is_newly_ahead(race, region, awards, rival)
+          rival => rival < last and is_newly_ahead(rivalry, region, awards, rival)
         )
           + Int(
-            is_newly_ahead(race, region, awards, last) and any i in 0..n { entrants[i] == last }
+            is_newly_ahead(rivalry, region, awards, last) and any i in 0..n { entrants[i] == last }
           )
     }
   }
 }
 
-proof fn newly_ahead_add_up(race: Race, region: Region, awards: [Int], rivals: [Size]) {
-  require region.has(race, awards), are_distinct(rivals)
-  claim newly_ahead(race, region, awards, rivals)
-    <= race.ahead_count(awards) - region.sides.count(side => side is :ahead)
+proof fn newly_ahead_add_up(rivalry: Rivalry, region: Region, awards: [Int], rivals: [Size]) {
+  require region.has(rivalry, awards), are_distinct(rivals)
+  claim newly_ahead(rivalry, region, awards, rivals)
+    <= rivalry.ahead_count(awards) - region.sides.count(side => side is :ahead)
 
   count = region.sides.size
-  entrants_are_counted(race, region, awards, rivals, count)
+  entrants_are_counted(rivalry, region, awards, rivals, count)
 
   // By induction: each rival who's ahead is either newly so, or was already put there.
   prove every n in 0..=count {
-    range_list(0, n).count(rival => is_newly_ahead(race, region, awards, rival))
+    range_list(0, n).count(rival => is_newly_ahead(rivalry, region, awards, rival))
         + region.sides[..n].count(side => side is :ahead)
-      == range_list(0, n).count(rival => race.is_ahead(awards, rival))
+      == range_list(0, n).count(rival => rivalry.is_ahead(awards, rival))
   }
 }
 
-proof fn over_go_ahead(race: Race, region: Region, contest: Contest, limits: [Int], awards: [Int]) {
-  require are_safe(limits, race, region, awards), contest.end <= awards.size
+proof fn over_go_ahead(
+  rivalry: Rivalry,
+  region: Region,
+  contest: Contest,
+  limits: [Int],
+  awards: [Int],
+) {
+  require are_safe(limits, rivalry, region, awards), contest.end <= awards.size
 
-  spec entrants = race.schedule.owners[contest.first..contest.end]
+  spec entrants = rivalry.schedule.owners[contest.first..contest.end]
   spec awarded = awards[contest.first..contest.end]
   spec allowed = limits[contest.first..contest.end]
-  claim over(awarded, allowed) <= newly_ahead(race, region, awards, entrants)
+  claim over(awarded, allowed) <= newly_ahead(rivalry, region, awards, entrants)
 }
 
 proof fn unplaced_are_over(awards: [Int], prizes: [Int], limits: [Int], prize: Int) {

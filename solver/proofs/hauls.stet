@@ -12,14 +12,14 @@ spec fn won_in(entries: [Entry], awards: [Int]) -> Int {
 }
 
 // These are the entries among the first so many seats.
-spec fn are_entries(entries: [Entry], race: Race, spans: [Span], seats: Int) -> Bool {
+spec fn are_entries(entries: [Entry], rivalry: Rivalry, spans: [Span], seats: Int) -> Bool {
   entries.size <= seats
-    and (every entry in entries { entry.is_for(race) })
+    and (every entry in entries { entry.is_for(rivalry) })
     and every awards: List<Int> {
-      if race.schedule.allows(awards) and covers(spans, awards) {
+      if rivalry.schedule.allows(awards) and covers(spans, awards) {
         seats <= awards.size
           and are_met(entries, awards)
-          and won_in(entries, awards) == race.haul(awards[..seats])
+          and won_in(entries, awards) == rivalry.haul(awards[..seats])
       }
     }
 }

@@ -13,8 +13,8 @@ spec fn are_joint(lows: [Int], awards: [Int], own_seat: Size?) -> Bool {
   }
 }
 
-spec fn joint_gain(race: Race, awards: [Int], rival: Int) -> Int {
-  gained(race.schedule.owners, awards, rival) + race.haul(awards)
+spec fn joint_gain(rivalry: Rivalry, awards: [Int], rival: Int) -> Int {
+  gained(rivalry.schedule.owners, awards, rival) + rivalry.haul(awards)
 }
 
 // A contestant gains from a contest just what their one seat in it gets.
@@ -35,17 +35,17 @@ proof fn gain_in_contest(owners: [Size], awards: [Int], first: Int, end: Int, co
   if end > first { gain_in_contest(owners, awards, first, end - 1, contestant) }
 }
 
-proof fn joint_gain_grows(race: Race, lows: [Int], awards: [Int], first: Int, rival: Int) {
-  spec (owners, end) = (race.schedule.owners, lows.size)
+proof fn joint_gain_grows(rivalry: Rivalry, lows: [Int], awards: [Int], first: Int, rival: Int) {
+  spec (owners, end) = (rivalry.schedule.owners, lows.size)
 
   require 0 <= first <= end <= awards.size, end <= owners.size, are_distinct(owners[first..end])
-  require are_joint(lows[first..end], awards[first..end], owners[first..end].find(race.who))
-  require joint_gain(race, lows[..first], rival) <= joint_gain(race, awards[..first], rival)
+  require are_joint(lows[first..end], awards[first..end], owners[first..end].find(rivalry.who))
+  require joint_gain(rivalry, lows[..first], rival) <= joint_gain(rivalry, awards[..first], rival)
 
-  claim joint_gain(race, lows, rival) <= joint_gain(race, awards[..end], rival)
+  claim joint_gain(rivalry, lows, rival) <= joint_gain(rivalry, awards[..end], rival)
 
   gain_in_contest(owners, lows, first, end, rival)
-  gain_in_contest(owners, lows, first, end, race.who)
+  gain_in_contest(owners, lows, first, end, rivalry.who)
   gain_in_contest(owners, awards, first, end, rival)
-  gain_in_contest(owners, awards, first, end, race.who)
+  gain_in_contest(owners, awards, first, end, rivalry.who)
 }

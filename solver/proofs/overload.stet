@@ -4,55 +4,62 @@ part of overload
 const max_holding = i128(max_weight) * max_held
 
 // The weighted points that the first `count` contestants get.
-spec fn held_by(race: Race, scale: Scale, weights: [Size], awards: [Int], count: Int) -> Int {
+spec fn held_by(rivalry: Rivalry, scale: Scale, weights: [Size], awards: [Int], count: Int) -> Int {
   if not 0 < count <= weights.size { return 0 }
-  held_by(race, scale, weights, awards, count - 1)
-    + weights[count - 1] * scaled_gain(race, scale, awards, count - 1)
+  held_by(rivalry, scale, weights, awards, count - 1)
+    + weights[count - 1] * scaled_gain(rivalry, scale, awards, count - 1)
 }
 
-proof fn last_seat_gain(race: Race, scale: Scale, awards: [Int], contestant: Int) {
-  require 0 < awards.size <= race.schedule.owners.size
+proof fn last_seat_gain(rivalry: Rivalry, scale: Scale, awards: [Int], contestant: Int) {
+  require 0 < awards.size <= rivalry.schedule.owners.size
 
   spec seat = awards.size - 1
-  claim scaled_gain(race, scale, awards, contestant)
-    == scaled_gain(race, scale, awards[..seat], contestant)
-      + if race.schedule.owners[seat] == contestant { scaled(scale, awards[seat]) } else { 0 }
+  claim scaled_gain(rivalry, scale, awards, contestant)
+    == scaled_gain(rivalry, scale, awards[..seat], contestant)
+      + if rivalry.schedule.owners[seat] == contestant { scaled(scale, awards[seat]) } else { 0 }
 }
 
-proof fn last_seat_held(race: Race, scale: Scale, weights: [Size], awards: [Int], count: Int) {
-  require 0 < awards.size <= race.schedule.owners.size, 0 <= count <= weights.size
+proof fn last_seat_held(
+  rivalry: Rivalry,
+  scale: Scale,
+  weights: [Size],
+  awards: [Int],
+  count: Int,
+) {
+  require 0 < awards.size <= rivalry.schedule.owners.size, 0 <= count <= weights.size
 
   spec seat = awards.size - 1
-  spec owner = race.schedule.owners[seat]
-  claim held_by(race, scale, weights, awards, count)
-    == held_by(race, scale, weights, awards[..seat], count)
+  spec owner = rivalry.schedule.owners[seat]
+  claim held_by(rivalry, scale, weights, awards, count)
+    == held_by(rivalry, scale, weights, awards[..seat], count)
       + if owner < count { weights[owner] * scaled(scale, awards[seat]) } else { 0 }
 
   if count > 0 {
-    last_seat_held(race, scale, weights, awards, count - 1)
-    last_seat_gain(race, scale, awards, count - 1)
+    last_seat_held(rivalry, scale, weights, awards, count - 1)
+    last_seat_gain(rivalry, scale, awards, count - 1)
   }
 }
 
 // What the seats are awarded is what the contestants get.
 proof fn weighed_by_contestant(
-  race: Race,
+  rivalry: Rivalry,
   scale: Scale,
   weights: [Size],
   seat_weights: [Size],
   awards: [Int],
 ) {
-  require awards.size <= seat_weights.size, seat_weights.size == race.schedule.owners.size
-  require every seat, owner in race.schedule.owners {
+  require awards.size <= seat_weights.size, seat_weights.size == rivalry.schedule.owners.size
+  require every seat, owner in rivalry.schedule.owners {
     owner < weights.size and seat_weights[seat] == weights[owner]
   }
 
-  claim weighed(awards, scale, seat_weights) == held_by(race, scale, weights, awards, weights.size)
+  claim weighed(awards, scale, seat_weights)
+    == held_by(rivalry, scale, weights, awards, weights.size)
 
   if awards.size == 0 {
-    prove every count in 0..=weights.size { held_by(race, scale, weights, awards, count) == 0 }
+    prove every count in 0..=weights.size { held_by(rivalry, scale, weights, awards, count) == 0 }
   } else {
-    weighed_by_contestant(race, scale, weights, seat_weights, awards[..awards.size - 1])
-    last_seat_held(race, scale, weights, awards, weights.size)
+    weighed_by_contestant(rivalry, scale, weights, seat_weights, awards[..awards.size - 1])
+    last_seat_held(rivalry, scale, weights, awards, weights.size)
   }
 }

@@ -18,13 +18,13 @@ pub proof fn gain_grows(owners: [Size], lower: [Int], higher: [Int], contestant:
 }
 
 // Each rival who's behind has room, and none of their seats gains more than that.
-pub spec fn keeps_to(rooms: [Int], spans: [Span], race: Race, awards: [Int]) -> Bool {
-  owners = race.schedule.owners
+pub spec fn keeps_to(rooms: [Int], spans: [Span], rivalry: Rivalry, awards: [Int]) -> Bool {
+  owners = rivalry.schedule.owners
   spans.size == owners.size
     and awards.size == owners.size
-    and (every rival in 0..rooms.size { race.is_ahead(awards, rival) or rooms[rival] >= 0 })
+    and (every rival in 0..rooms.size { rivalry.is_ahead(awards, rival) or rooms[rival] >= 0 })
     and every seat in 0..owners.size {
-      if owners[seat] < rooms.size and not race.is_ahead(awards, owners[seat]) {
+      if owners[seat] < rooms.size and not rivalry.is_ahead(awards, owners[seat]) {
         awards[seat] <= spans[seat].low + rooms[owners[seat]]
       }
     }
@@ -35,23 +35,26 @@ proof fn rooms_are_kept_to(
   spans: [Span],
   lows: [Int],
   ceiling: Int,
-  race: Race,
+  rivalry: Rivalry,
   awards: [Int],
 ) {
   require covers(spans, awards),
     lows == spans.map(span => span.low),
-    awards.size == race.schedule.owners.size
-  require race.total(awards, race.who) <= ceiling
-  require every rival in 0..rooms.size { rooms[rival] == ceiling - race.total(lows, rival) }
-  claim keeps_to(rooms, spans, race, awards)
+    awards.size == rivalry.schedule.owners.size
+  require rivalry.total(awards, rivalry.who) <= ceiling
+  require every rival in 0..rooms.size { rooms[rival] == ceiling - rivalry.total(lows, rival) }
+  claim keeps_to(rooms, spans, rivalry, awards)
 
-  owners = race.schedule.owners
-  prove every rival in 0..rooms.size { race.total(lows, rival) <= race.total(awards, rival) } by {
+  owners = rivalry.schedule.owners
+  prove every rival in 0..rooms.size {
+    rivalry.total(lows, rival) <= rivalry.total(awards, rival)
+  } by {
     gain_grows(owners, lows, awards, rival)
   }
 
   prove every seat in 0..owners.size {
-    awards[seat] - lows[seat] <= race.total(awards, owners[seat]) - race.total(lows, owners[seat])
+    awards[seat] - lows[seat]
+      <= rivalry.total(awards, owners[seat]) - rivalry.total(lows, owners[seat])
   } by {
     gain_grows(owners, lows, awards, owners[seat])
   }
@@ -59,18 +62,19 @@ proof fn rooms_are_kept_to(
 
 // Among the first `count` contestants, at least those marked ahead are ahead. If that's as many as
 // there are, nobody else is.
-spec fn counts_all_ahead(sides: [Side], race: Race, awards: [Int], count: Int) -> Bool {
+spec fn counts_all_ahead(sides: [Side], rivalry: Rivalry, awards: [Int], count: Int) -> Bool {
   if not 0 <= count <= sides.size { return false }
   marked = sides[..count].count(side => side is :ahead)
-  actual = range_list(0, count).count(rival => race.is_ahead(awards, rival))
+  actual = range_list(0, count).count(rival => rivalry.is_ahead(awards, rival))
   marked < actual
-    or (marked == actual
-      and every rival in 0..count { sides[rival] is :ahead or not race.is_ahead(awards, rival) })
+    or (marked == actual and every rival in 0..count {
+      sides[rival] is :ahead or not rivalry.is_ahead(awards, rival)
+    })
 }
 
-proof fn ahead_are_counted(sides: [Side], race: Race, awards: [Int], count: Int) {
-  require are_right(sides, race, awards), 0 <= count <= sides.size
-  claim counts_all_ahead(sides, race, awards, count)
+proof fn ahead_are_counted(sides: [Side], rivalry: Rivalry, awards: [Int], count: Int) {
+  require are_right(sides, rivalry, awards), 0 <= count <= sides.size
+  claim counts_all_ahead(sides, rivalry, awards, count)
 
-  if count > 0 { ahead_are_counted(sides, race, awards, count - 1) }
+  if count > 0 { ahead_are_counted(sides, rivalry, awards, count - 1) }
 }

@@ -3,10 +3,10 @@ part of repair
 // The most that one move can change a lead by.
 const max_shift = 4 * max_points
 
-spec fn Repair.is_for(self, race: Race) -> Bool {
-  @awards.size == race.schedule.owners.size
-    and @leads.size == race.start.size
-    and @penalties.size == race.start.size
+spec fn Repair.is_for(self, rivalry: Rivalry) -> Bool {
+  @awards.size == rivalry.schedule.owners.size
+    and @leads.size == rivalry.start.size
+    and @penalties.size == rivalry.start.size
 }
 
 // Nothing has grown by more than it can in so many tries.
@@ -17,20 +17,20 @@ spec fn Repair.is_after(self, tries: Int) -> Bool {
 
 spec fn Repair.free_count(self) -> Int { @penalties.count(penalty => penalty == 0) }
 
-spec fn is_seat_of(race: Race, number: Int, seat: Int) -> Bool {
-  0 <= number < race.schedule.contests.size
-    and race.schedule.contests[number].first <= seat < race.schedule.contests[number].end
+spec fn is_seat_of(rivalry: Rivalry, number: Int, seat: Int) -> Bool {
+  0 <= number < rivalry.schedule.contests.size
+    and rivalry.schedule.contests[number].first <= seat < rivalry.schedule.contests[number].end
 }
 
-spec fn are_seats(seats: [(Size, Size)], race: Race) -> Bool {
-  every entry in seats { is_seat_of(race, entry.1, entry.0) }
+spec fn are_seats(seats: [(Size, Size)], rivalry: Rivalry) -> Bool {
+  every entry in seats { is_seat_of(rivalry, entry.1, entry.0) }
 }
 
 // The move can be made from this seat of this contest, and leaves every award in range.
-spec fn Repair.allows(self, race: Race, number: Int, seat: Int, move: Move) -> Bool {
-  is_seat_of(race, number, seat) and seat < @awards.size and match move {
+spec fn Repair.allows(self, rivalry: Rivalry, number: Int, seat: Int, move: Move) -> Bool {
+  is_seat_of(rivalry, number, seat) and seat < @awards.size and match move {
     :outcome(chosen) =>
-      race.schedule.contests[number].rule is :listed(outcomes) and chosen < outcomes.size
+      rivalry.schedule.contests[number].rule is :listed(outcomes) and chosen < outcomes.size
     :pass(other, amount) => other < @awards.size
       and other != seat
       and (@awards[seat] - amount).abs() <= max_points

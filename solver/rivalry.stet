@@ -1,13 +1,14 @@
-// The one question that the solver answers: how few rivals can finish ahead of one contestant?
+// One contestant against all the others. The solver only ever asks how few of those rivals can
+// finish ahead.
 
-part proofs/race
+part proofs/rivalry
 
 import ./limits { Haul, Points, Start, Total, max_contestants, max_points }
 import ./schedule { Schedule, can_flip, flipped, gained }
 
 // A rival is *ahead* if they finish with more points than `who`, and otherwise they're *behind*.
 // The rule for ties is part of `start`, where a rival who would win a tie has an extra point.
-pub type Race {
+pub type Rivalry {
   pub readonly schedule: Schedule,
   pub readonly start: List<Start>,
   pub readonly who: Size,
@@ -15,34 +16,34 @@ pub type Race {
   claim @start.size <= max_contestants and @start[@who] <= max_points
   claim every owner in @schedule.owners { owner < @start.size }
 
-pub fn Race.new(take schedule: Schedule, take start: List<Start>, who: Size) -> Race {
+pub fn Rivalry.new(take schedule: Schedule, take start: List<Start>, who: Size) -> Rivalry {
   proved require who < start.size <= max_contestants and start[who] <= max_points
   proved require every owner in schedule.owners { owner < start.size }
 
-  Race { schedule, start, who }
+  Rivalry { schedule, start, who }
 }
 
-pub spec fn Race.total(self, awards: [Int], contestant: Int) -> Int {
+pub spec fn Rivalry.total(self, awards: [Int], contestant: Int) -> Int {
   (@start.get(contestant) else 0) + gained(@schedule.owners, awards, contestant)
 }
 
 // The points that `who` gains.
-pub spec fn Race.haul(self, awards: [Int]) -> Int { gained(@schedule.owners, awards, @who) }
+pub spec fn Rivalry.haul(self, awards: [Int]) -> Int { gained(@schedule.owners, awards, @who) }
 
-pub spec fn Race.is_ahead(self, awards: [Int], rival: Int) -> Bool {
+pub spec fn Rivalry.is_ahead(self, awards: [Int], rival: Int) -> Bool {
   @total(awards, rival) > @total(awards, @who)
 }
 
-pub spec fn Race.ahead_count(self, awards: [Int]) -> Int {
+pub spec fn Rivalry.ahead_count(self, awards: [Int]) -> Int {
   range_list(0, @start.size).count(rival => @is_ahead(awards, rival))
 }
 
 // Whether the awards are possible, and leave no more than `quota` rivals ahead.
-pub spec fn Race.is_solved_by(self, awards: [Int], quota: Int) -> Bool {
+pub spec fn Rivalry.is_solved_by(self, awards: [Int], quota: Int) -> Bool {
   @schedule.allows(awards) and @ahead_count(awards) <= quota
 }
 
-pub fn Race.totals(self, awards: [Points]) -> List<Total> {
+pub fn Rivalry.totals(self, awards: [Points]) -> List<Total> {
   proved require awards.size == @schedule.owners.size
   claim result.size == @start.size
   claim every contestant in 0..@start.size { result[contestant] == @total(awards, contestant) }
@@ -50,7 +51,7 @@ pub fn Race.totals(self, awards: [Points]) -> List<Total> {
   @schedule.totals(@start, awards)
 }
 
-pub fn Race.haul_in(self, awards: [Points]) -> Haul {
+pub fn Rivalry.haul_in(self, awards: [Points]) -> Haul {
   proved require awards.size == @schedule.owners.size
   claim result == @haul(awards)
 
@@ -62,7 +63,7 @@ pub fn Race.haul_in(self, awards: [Points]) -> Haul {
   haul
 }
 
-pub fn Race.count_ahead(self, awards: [Points]) -> Int {
+pub fn Rivalry.count_ahead(self, awards: [Points]) -> Int {
   proved require awards.size == @schedule.owners.size
   claim result == @ahead_count(awards) and 0 <= result < @start.size
 
@@ -71,8 +72,8 @@ pub fn Race.count_ahead(self, awards: [Points]) -> Int {
   totals.count(total => total > totals[@who])
 }
 
-// The race in which negated awards put just those rivals ahead who are behind in this one.
-pub fn Race.mirrored(self) -> Race {
+// The rivalry in which negated awards put just those rivals ahead who are behind in this one.
+pub fn Rivalry.mirrored(self) -> Rivalry {
   claim every awards: List<Int> {
     if @schedule.allows(awards) { can_flip(awards) and is_mirrored_by(self, result, awards) }
   }
@@ -83,7 +84,7 @@ pub fn Race.mirrored(self) -> Race {
 
   start: List<Start> =
     List.filled_by(@start.size, contestant => Int(contestant != @who) - @start[contestant])
-  mirror = Race { schedule: @schedule.mirrored(), start, who: @who }
+  mirror = Rivalry { schedule: @schedule.mirrored(), start, who: @who }
   prove every awards: List<Int> {
     swaps_sides(self, mirror, awards) and swaps_sides(mirror, self, awards)
   } by {
@@ -93,11 +94,11 @@ pub fn Race.mirrored(self) -> Race {
   mirror
 }
 
-pub spec fn is_mirrored_by(race: Race, mirror: Race, awards: [Int]) -> Bool {
-  mirror.schedule.allows(flipped(awards)) and swaps_sides(race, mirror, awards)
+pub spec fn is_mirrored_by(rivalry: Rivalry, mirror: Rivalry, awards: [Int]) -> Bool {
+  mirror.schedule.allows(flipped(awards)) and swaps_sides(rivalry, mirror, awards)
 }
 
-spec fn swaps_sides(race: Race, mirror: Race, awards: [Int]) -> Bool {
-  race.start.size == mirror.start.size
-    and race.ahead_count(awards) + mirror.ahead_count(flipped(awards)) == race.start.size - 1
+spec fn swaps_sides(rivalry: Rivalry, mirror: Rivalry, awards: [Int]) -> Bool {
+  rivalry.start.size == mirror.start.size
+    and rivalry.ahead_count(awards) + mirror.ahead_count(flipped(awards)) == rivalry.start.size - 1
 }
