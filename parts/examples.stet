@@ -181,13 +181,3 @@ fn Example.position(self, ranks: [Rank], in_order: [Rank], who: Size) -> Int {
 
   if @league.ties is :share_worse { level_or_above } else { 1 + above }
 }
-
-// Whether a rival counts as ahead of a contestant with whom they finish level.
-fn Ties.favors(self, rival: Size, who: Size, is_lucky: Bool) -> Bool {
-  rival != who and match self {
-    :share_better => false
-    :share_worse => true
-    :first_listed => rival < who
-    :undecided => is_lucky
-  }
-}

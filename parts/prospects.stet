@@ -99,10 +99,20 @@ fn League.rivalry(self, who: Size, is_lucky: Bool) -> Rivalry {
   claim @has_rivalry(result, is_lucky) and result.who == who
 
   start: List<Start> = List.filled_by(@standings.size, rival => {
-    @standings[rival].points + Int(@ties.favors(rival, who, is_lucky: not is_lucky))
+    @standings[rival].points + Int(@ties.goes_against(who, rival, is_lucky))
   })
 
   Rivalry(@schedule, start, who)
+}
+
+// Whether a contestant with this luck is behind a rival with whom they finish level.
+fn Ties.goes_against(self, who: Size, rival: Size, is_lucky: Bool) -> Bool {
+  rival != who and match self {
+    :share_better => false
+    :share_worse => true
+    :first_listed => rival < who
+    :undecided => not is_lucky
+  }
 }
 
 fn Extreme.of(
