@@ -1,9 +1,9 @@
 // Chooses how to split a region that its flows haven't ruled out, given an ending that's near to
 // them.
 //
-// Who's ahead is decided before any result is. When the flow is exact, that's all that it takes.
-// Shares are split last. One may have a billion values to try, and the flow is exact about them
-// once every other contest has its result.
+// Who's ahead is decided before any result is. When every contest shares out a fixed total freely,
+// that's all that it takes. Shares are split last. One may have a billion values to try, and a flow
+// settles them once every other contest has its result.
 
 import ./flow { Flows }
 import ./limits { Points, Total }

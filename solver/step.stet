@@ -3,9 +3,9 @@
 // 2. Pour the flows, which may rule it out too, and otherwise lead to advice.
 // 3. Check the ending that was advised.
 //
-// A search with no window is about a position, and one with a window is about a haul. They share
-// the first stage, where a region keeps to its own window, and the last. Each has its own second
-// stage.
+// A search with no window is about a position, and one with a window is about a haul. In the first
+// stage, a window caps the points of `who` and may push rivals ahead, which `Region.narrow` sees
+// to. The second is where they really differ, so each has its own function for that.
 //
 // The advice does the clever work, and isn't taken on trust. Bad advice can waste steps, but can't
 // make the answer wrong.
@@ -52,6 +52,7 @@ pub fn visit(
 
   // Narrowing may shrink the window, but any haul in this one will do.
   asked = region.window
+
   if not region.narrow(rivalry, quota) { return :dead_end }
   if forces_too_many_ahead(rivalry, quota, region) { return :dead_end }
 
