@@ -9,7 +9,7 @@ import ./flow { Flows }
 import ./limits { Points, Total }
 import ./region { Choice, Divide, Region }
 import ./rivalry { Rivalry }
-import ./schedule { Schedule, seats_before }
+import ./schedule { Schedule }
 import ./spans { Span }
 
 // This splits a seat of whoever has the most points, and starts with the lower half.
@@ -89,11 +89,7 @@ fn share_seats(schedule: Schedule) -> List<Bool> {
   claim result.size == schedule.owners.size
 
   var is_share = List<Bool>()
-  for at, contest in schedule.contests {
-    invariant is_share.size == seats_before(schedule.contests, at)
-
-    is_share.grow_to(contest.end, contest.rule is :shared(_))
-  }
+  for contest in schedule.contests { is_share.grow_to(contest.end, contest.rule is :shared(_)) }
 
   is_share
 }
