@@ -3,10 +3,14 @@
 import contention { Figure, League, Need, Prospect, default_budget }
 
 pub fn prospect_of(league: League, name: Str, budget: Size = default_budget) -> Prospect {
+  require league.standings.any(standing => standing.name == name)
+
   league.prospect(name, budget) else panic("{name} is in the standings")
 }
 
 pub fn need_of(league: League, name: Str, top: Int, budget: Size = default_budget) -> Need {
+  require league.standings.any(standing => standing.name == name)
+
   league.need(name, top, budget) else panic("{name} is in the standings")
 }
 
